@@ -1,0 +1,11 @@
+// Counts of pieces and sums of money, with the largest that the service takes.
+
+pub const max_pieces = 1_000_000
+
+pub type Count = Int where 0 <= it <= max_pieces
+pub type Pieces = Int where 1 <= it <= max_pieces
+
+pub type Rupees = Decimal(2)
+
+// The pay for one accepted piece.
+pub type Rate = Rupees where 0 <= it <= 1_000_000
