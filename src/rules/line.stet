@@ -1,0 +1,122 @@
+// Where the pieces of one order line are, as they pass through its stages.
+
+import error
+import sql { Row }
+import ./amounts { Count, Pieces, Rate }
+import ./batch { Batch, Outcome }
+import ./craft { Craft }
+
+pub data Stage {
+  craft: Craft,
+  rate: Rate,
+  ready: Count = 0,       // in the workshop, waiting to be sent for this stage
+  still_out: Count = 0,   // with artisans
+  accepted: Size = 0,     // so far, wherever they are now
+  written_off: Size = 0,  // so far, on this stage's slips
+}
+
+pub Stage is Row
+
+pub data Totals {
+  ordered: Pieces,
+  finished: Count = 0,
+  to_restart: Count = 0,  // written off, and not yet replaced
+}
+
+pub Totals is Row
+
+pub type Line { pub readonly totals: Totals, pub readonly stages: List<Stage> }
+  claim @stages.size > 0
+
+  // Every piece that was ordered is in exactly one place.
+  claim @totals.ordered
+    == @stages.sum(stage => stage.ready + stage.still_out) + @totals.finished + @totals.to_restart
+
+  claim moves_in_order(@totals, @stages)
+
+// The pieces that have reached a stage, or are finished, are just those that the stage before it
+// has passed on.
+fn moves_in_order(totals: Totals, stages: [Stage]) -> Bool {
+  last = stages.last() else return false
+  stages[0].reached() == totals.ordered
+    and totals.finished == last.passed_on()
+    and every at in 1..stages.size { stages[at].reached() == stages[at - 1].passed_on() }
+}
+
+fn Stage.reached(self) -> Int { @ready + @still_out + @accepted + @written_off }
+fn Stage.passed_on(self) -> Int { @accepted }
+
+// Starts a line with all of its pieces ready for the first stage.
+pub fn Line.new(ordered: Pieces, plan: [(Craft, Rate)]) -> Line {
+  require plan.size > 0
+  claim result.totals == Totals { ordered } and result.stages[0].ready == ordered
+
+  var stages = plan.map(((craft, rate)) => Stage { craft, rate })
+  stages[0].ready = ordered
+  Line { totals: Totals { ordered }, stages }
+}
+
+// Puts a saved line together again. Returns none if its counts don't add up.
+pub fn Line.of(totals: Totals, take stages: List<Stage>) -> Line? {
+  in_progress = stages.sum(stage => stage.ready + stage.still_out)
+  if in_progress + totals.finished + totals.to_restart != totals.ordered { return none }
+  if not moves_in_order(totals, stages) { return none }
+  Line { totals, stages }
+}
+
+fn Line.position(self, craft: Craft) -> Int {
+  @stages.find_where(stage => stage.craft == craft)
+    else fail error.conflict("the line has no {craft} stage", code: "no_such_stage")
+}
+
+// Sends pieces that are ready for a stage, at the stage's rate unless another was agreed.
+pub fn Line.send(edit self, craft: Craft, pieces: Pieces, agreed_rate: Rate? = none) -> Batch {
+  claim succeeds
+    == ((old @stages).first_where(stage => stage.craft == craft) is some(was)
+      and pieces <= was.ready)
+  claim if fails { self == old self }
+  claim if succeeds and (old @stages).find_where(stage => stage.craft == craft) is some(at) {
+    result == Batch(craft, agreed_rate else @stages[at].rate, pieces)
+      and @stages[at].still_out == (old @stages)[at].still_out + pieces
+  }
+
+  edit stage = @stages[@position(craft)]
+  if pieces > stage.ready {
+    fail error.conflict("only {stage.ready} are ready for {craft}", code: "not_ready")
+  }
+
+  stage.ready -= pieces
+  stage.still_out += pieces
+  Batch(craft, agreed_rate else stage.rate, pieces)
+}
+
+// Moves pieces of one of this line's batches to where the outcome puts them. Those for rework stay
+// out, since they leave again at once.
+pub fn Line.receive(edit self, craft: Craft, outcome: Outcome) {
+  claim if fails { self == old self }
+  claim if succeeds {
+    @totals.to_restart == old @totals.to_restart + outcome.written_off
+  }
+
+  // Only an acceptance moves a piece on, and only past its own stage.
+  claim if succeeds and (old @stages).find_where(stage => stage.craft == craft) is some(done) {
+    every at, stage in @stages {
+      stage.accepted == (old @stages)[at].accepted + if at == done { outcome.accepted } else { 0 }
+    }
+  }
+
+  at = @position(craft)
+  edit stage = @stages[at]
+  if outcome.total() > stage.still_out { panic("a slip has more out than its stage has") }
+
+  stage.still_out -= outcome.accepted + outcome.unworked + outcome.written_off
+  stage.ready += outcome.unworked
+  stage.accepted += outcome.accepted
+  stage.written_off += outcome.written_off
+  @totals.to_restart += outcome.written_off
+  if at + 1 < @stages.size {
+    @stages[at + 1].ready += outcome.accepted
+  } else {
+    @totals.finished += outcome.accepted
+  }
+}

@@ -1,0 +1,40 @@
+fn chair_backs(ordered: Pieces) -> Line {
+  Line(ordered, [(:carving, 150), (:inlay, 80), (:polishing, 40)])
+}
+
+fn Line.ready(self) -> List<Int> { @stages.map(stage => Int(stage.ready)) }
+
+test "only accepted pieces can go to the next stage" {
+  var line = chair_backs(10)
+  expect line.send(:carving, 8) == Batch(:carving, 150, 8)
+  expect line.send(:inlay, 1) fails error.Error { status: 409, .. }
+
+  line.receive(:carving, Outcome { accepted: 3, rework: 2, unworked: 1, written_off: 1 })
+  expect line.ready() == [3, 3, 0] and line.stages[0].still_out == 3
+  expect line.totals == Totals { ordered: 10, to_restart: 1 }
+  expect line.send(:inlay, 4) fails error.Error { status: 409, .. }
+  expect line.send(:polishing, 1) fails error.Error { status: 409, .. }
+  expect line.send(:inlay, 3, agreed_rate: 95) == Batch(:inlay, 95, 3)
+}
+
+test "a piece is finished when its line's last stage is accepted" {
+  var line = Line(2, [(:carving, 150), (:polishing, 40)])
+  for craft in [Craft.carving, :polishing] {
+    expect line.totals.finished == 0
+    _ = line.send(craft, 2)
+    line.receive(craft, Outcome { accepted: 2 })
+  }
+
+  expect line.totals.finished == 2
+  expect line.send(:inlay, 1) fails error.Error { status: 409, .. }
+}
+
+test "a saved line whose pieces skipped a stage isn't believed" {
+  line = chair_backs(10)
+  expect Line.of(line.totals, line.stages) == line
+
+  var stages = copy line.stages
+  stages[0].ready = 9
+  stages[1].ready = 1
+  expect Line.of(line.totals, stages) is none
+}
