@@ -1,6 +1,7 @@
 // The tables, and the rules that the database checks before each commit.
 
 import server/db
+import server/db_rules
 import server/idempotency_sql
 
 pub type Migrations {}
@@ -19,6 +20,42 @@ pub Migrations is db.Schema {
           id bigserial primary key,
           name text not null,
           crafts text[] not null)
+        """,
+    ),
+    db.step(
+      "create_orders",
+      """
+        create table customer_order (
+          id bigserial primary key,
+          customer text not null,
+          placed_at timestamptz not null default now());
+        create table order_line (
+          id bigserial primary key,
+          order_id bigint not null references customer_order,
+          item text not null,
+          ordered bigint not null check (ordered > 0),
+          finished bigint not null default 0 check (finished >= 0),
+          to_restart bigint not null default 0 check (to_restart >= 0));
+        create index line_by_order on order_line (order_id, id);
+        create table stage (
+          line_id bigint not null references order_line,
+          position bigint not null,
+          craft text not null,
+          rate numeric(9, 2) not null check (rate >= 0),
+          ready bigint not null check (ready >= 0),
+          still_out bigint not null check (still_out >= 0),
+          accepted bigint not null check (accepted >= 0),
+          written_off bigint not null check (written_off >= 0),
+          primary key (line_id, position),
+          unique (line_id, craft))
+        """,
+    ),
+    db_rules.always(
+      "line_adds_up",
+      "order_line",
+      """
+        ordered = finished + to_restart
+          + (select sum(ready + still_out) from stage where line_id = order_line.id)
         """,
     ),
   ]

@@ -1,0 +1,37 @@
+// Stores order lines and their stages. Only this module writes them, and it saves only a `Line`,
+// whose counts are proved to add up.
+
+import sql { Row }
+import server/db { Tx }
+import server/row
+import server/row_ids
+import server/tables
+import ./rules/line { Line, Stage }
+
+pub type Lines {}
+Lines is tables.Shared { name = "order_line" }
+
+pub Lines is row_ids.Table {
+  Key = Int
+  fn column() -> row_ids.Column { Lines.whole().ids_in("id") }
+}
+
+pub type Stages {}
+Stages is tables.Shared { name = "stage" }
+
+pub fn rows() -> sql.Rows<Lines> { Lines.rows().read_only() }
+pub fn stage_rows() -> sql.Rows<Stages> { Stages.rows().read_only() }
+
+pub data StageRow { line_id: Int, position: Int, stage: Stage }
+pub StageRow is Row { keyed_by = ["line_id", "position"] }
+
+pub fn add(edit tx: Tx, order_id: Int, item: Str, new: Line) {
+  line_id = row.required(tx.execute_one<Int>("""
+    insert into {Lines.rows()} (order_id, item, ordered)
+    values ({order_id}, {item}, {new.totals.ordered}) returning id
+    """))
+
+  for position, stage in new.stages {
+    tx.insert(Stages.rows(), StageRow { line_id, position, stage })
+  }
+}

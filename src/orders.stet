@@ -1,0 +1,112 @@
+// Customers' orders, and the owner's view of how far each has got.
+
+import error
+import format
+import json { Json }
+import sql { Row }
+import server/db { Page, Tx }
+import server/http { Created }
+import server/row
+import server/row_ids { Id }
+import server/tables
+import server/verbs { Verbs }
+import ./access { Owner }
+import ./fields { Name, Paging }
+import ./lines { Lines, StageRow }
+import ./rules/amounts { Pieces, Rate }
+import ./rules/craft { Craft }
+import ./rules/line { Line, Stage, Totals }
+
+pub fn add_routes(edit router: http.Router<Text>) {
+  router.change("POST /orders", add_order)
+  router.query("GET /orders", list_orders)
+  router.query("GET /orders/:id", show_order)
+}
+
+pub type Orders {}
+Orders is tables.Shared { name = "customer_order" }
+
+pub Orders is row_ids.Table {
+  Key = Int
+  fn column() -> row_ids.Column { Orders.whole().ids_in("id") }
+}
+
+// ## Taking an order
+
+data NewStage { craft: Craft, rate: Rate }
+
+// A slip names its stage by the craft, so a line has each craft at most once.
+type Plan = List<NewStage>
+  where it.size > 0 and it.all(stage => it.count(other => other.craft == stage.craft) == 1),
+    "must have at least one stage, and no craft twice"
+
+data NewLine { item: Name, pieces: Pieces, stages: Plan }
+type NewLines = List<NewLine> where it.size > 0, "must have at least one line"
+data NewOrder is Json { customer: Name, lines: NewLines }
+
+fn add_order(owner: Owner, edit tx: Tx, new: NewOrder) -> Created<OrderView> {
+  id = row.required(
+    tx.execute_one<Int>(
+      "insert into {Orders.rows()} (customer) values ({new.customer}) returning id"
+    )
+  )
+
+  for wanted in new.lines {
+    plan = wanted.stages.map(stage => (stage.craft, stage.rate))
+    lines.add(edit tx, id, wanted.item, Line(wanted.pieces, plan))
+  }
+
+  Created(show_order(owner, edit tx, id))
+}
+
+// ## Looking at orders
+
+data Summary is Json, Row {
+  id: Id<Orders>,
+  customer: Text,
+  placed_at: Moment,
+  ordered: Int,
+  finished: Int,
+  to_restart: Int,
+}
+
+fn summaries() -> sql.Rows<Summary> {
+  """
+    select customer_order.*, totals.*
+    from {Orders.rows()}, lateral (
+      select coalesce(sum(ordered), 0) as ordered, coalesce(sum(finished), 0) as finished,
+        coalesce(sum(to_restart), 0) as to_restart
+      from {lines.rows()} where order_line.order_id = customer_order.id) totals
+    """
+}
+
+data Filter is http.Query { open: Bool? = none }
+
+fn list_orders(_: Owner, edit tx: Tx, filter: Filter, paging: Paging) -> Page<Summary> {
+  var rows = summaries()
+  if filter.open is some(is_open) { rows = rows.where("(finished < ordered) = {is_open}") }
+  tx.page<Summary>(rows, "id", paging.page())
+}
+
+data LineRow is Row { id: Id<Lines>, item: Text, totals: Totals }
+data LineView { id: Id<Lines>, item: Text, totals: format.Flat<Totals>, stages: List<Stage> }
+data OrderView is Json { summary: format.Flat<Summary>, lines: List<LineView> }
+
+fn show_order(_: Owner, edit tx: Tx, id: Int) -> OrderView {
+  summary = error.found(tx.find<Summary>(summaries(), id))
+  own_lines = lines.rows().where("order_id = {id}")
+  stages = tx.all<StageRow>("""
+    select * from {lines.stage_rows()} where line_id in (select id from {own_lines})
+    order by line_id, position
+    """)
+    .group_by(each => each.line_id)
+
+  views = tx.all<LineRow>("select * from {own_lines} order by id").map(each => LineView {
+    id: each.id,
+    item: each.item,
+    totals: format.Flat(each.totals),
+    stages: (stages.get(each.id.value) else panic("a line has stages")).map(found => found.stage),
+  })
+
+  OrderView { summary: format.Flat(summary), lines: views }
+}
