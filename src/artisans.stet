@@ -1,5 +1,6 @@
 // The carvers, inlayers and polishers who take work home.
 
+import error
 import json { Json }
 import sql { Row }
 import server/db { Tx }
@@ -22,6 +23,10 @@ Artisans is tables.Shared { name = "artisan" }
 pub Artisans is row_ids.Table {
   Key = Int
   fn column() -> row_ids.Column { Artisans.whole().ids_in("id") }
+}
+
+pub fn find(edit tx: Tx, id: Int) -> Artisan {
+  tx.find<Artisan>(Artisans.rows(), id) else fail error.not_found("there's no such artisan")
 }
 
 type Crafts = Set<Craft> where not it.is_empty(), "must have at least one craft"

@@ -58,5 +58,39 @@ pub Migrations is db.Schema {
           + (select sum(ready + still_out) from stage where line_id = order_line.id)
         """,
     ),
+    db.step(
+      "create_slip",
+      """
+        create table slip (
+          number bigserial primary key,
+          line_id bigint not null,
+          stage text not null,
+          artisan_id bigint not null references artisan,
+          rate numeric(9, 2) not null check (rate >= 0),
+          note text not null,
+          sent_at timestamptz not null default now(),
+          sent bigint not null check (sent > 0),
+          accepted bigint not null default 0 check (accepted >= 0),
+          rework bigint not null default 0 check (rework >= 0),
+          unworked bigint not null default 0 check (unworked >= 0),
+          written_off bigint not null default 0 check (written_off >= 0),
+          still_out bigint not null check (still_out >= 0),
+          foreign key (line_id, stage) references stage (line_id, craft),
+          constraint slip_adds_up
+            check (sent = accepted + rework + unworked + written_off + still_out));
+        create index slip_by_stage on slip (line_id, stage);
+        create index slip_by_artisan on slip (artisan_id, number)
+        """,
+    ),
+    db_rules.always(
+      "stage_matches_slips",
+      "stage",
+      """
+        (select coalesce(sum(slip.still_out), 0) = stage.still_out
+            and coalesce(sum(slip.accepted), 0) = stage.accepted
+            and coalesce(sum(slip.written_off), 0) = stage.written_off
+          from slip where slip.line_id = stage.line_id and slip.stage = stage.craft)
+        """,
+    ),
   ]
 }

@@ -7,5 +7,7 @@ pub type Name = Text
   where it.char_count() <= 200 and not unicode.trim(it).is_empty(),
     "must have 1 to 200 characters, and not be blank"
 
+pub type Note = Text where it.char_count() <= 2000
+
 // A list's `after` and `limit`, from the query string.
 pub type Paging = owned.Wanted<100>

@@ -1,12 +1,13 @@
 // Stores order lines and their stages. Only this module writes them, and it saves only a `Line`,
 // whose counts are proved to add up.
 
+import error
 import sql { Row }
 import server/db { Tx }
 import server/row
 import server/row_ids
 import server/tables
-import ./rules/line { Line, Stage }
+import ./rules/line { Line, Stage, Totals }
 
 pub type Lines {}
 Lines is tables.Shared { name = "order_line" }
@@ -34,4 +35,27 @@ pub fn add(edit tx: Tx, order_id: Int, item: Str, new: Line) {
   for position, stage in new.stages {
     tx.insert(Stages.rows(), StageRow { line_id, position, stage })
   }
+}
+
+data TotalsRow is Row { id: Int, totals: Totals }
+
+// Loads a line, calls `move` on it, and saves the counts that changed.
+pub fn change<T: Owned>(
+  edit tx: Tx,
+  id: Int,
+  move: pure fn(edit Line) -> T fails error.Error,
+) -> T {
+  saved = tx.find_for_update<TotalsRow>(Lines.rows(), id)
+    else fail error.not_found("there's no such line")
+  stages = tx.all<StageRow>("select * from {Stages.rows()} where line_id = {id} order by position")
+  var line = Line.of(saved.totals, stages.map(each => each.stage))
+    else panic("a saved line's counts don't add up")
+
+  answer = move(edit line)
+  tx.save(Lines.rows(), saved, TotalsRow { id, totals: line.totals })
+  for at, before in stages {
+    tx.save(Stages.rows(), before, StageRow { ..before, stage: line.stages[at] })
+  }
+
+  answer
 }

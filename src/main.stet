@@ -11,11 +11,13 @@ import server/http
 import ./access
 import ./artisans
 import ./database
+import ./slips
 import ./orders
 
 fn add_routes(edit router: http.Router<Text>) {
   artisans.add_routes(edit router)
   orders.add_routes(edit router)
+  slips.add_routes(edit router)
   router.health("/healthz", () => true)
 }
 

@@ -1,9 +1,11 @@
 // These tests run the real server beside an empty database, on a simulated network and clock.
 
+import json
 import keys { FakeKeys }
 import server/db { Schema }
 import server/scenarios { Reply, TestClient, anonymous, as_user }
 import server/test_db
+import ./rules/craft { Craft }
 
 with scenarios
 
@@ -80,5 +82,62 @@ test "an order that makes no sense is refused" {
     no_stages = `{"customer":"A","lines":[{"item":"panel","pieces":1,"stages":[]}]}`
     expect owner().post("/orders", no_stages).status() == 400
     expect owner().get("/orders").int_at("items.size") == 0
+  })
+}
+
+// ## Slips
+
+const carver = 1
+const inlayer = 2
+const polisher = 3
+
+// Adds the three artisans, and an order whose line 1 is ten chair backs.
+fn with_workshop(scene: fn()) {
+  with_server(() => {
+    for (name, craft) in [("Ramesh", "carving"), ("Salim", "inlay"), ("Kamla", "polishing")] {
+      body = json.object().put("name", name).put("crafts", [craft]).finish()
+      expect owner().post("/artisans", body).status() == 201
+    }
+
+    expect owner().post("/orders", chair_backs).status() == 201
+    scene()
+  })
+}
+
+fn send(artisan_id: Int, stage: Craft, pieces: Int, line_id: Int = 1) -> Reply {
+  body =
+    json.object().put("line_id", line_id).put("stage", stage.name).put("artisan_id", artisan_id)
+  owner().post("/slips", body.put("pieces", pieces).finish())
+}
+
+fn is_refused(reply: Reply, code: Str) -> Bool {
+  reply.status() == 409 and reply.text_at("code") == code
+}
+
+test "each batch gets a numbered slip, until no pieces are ready" {
+  with_workshop(() => {
+    first = send(carver, :carving, 6)
+    expect first.int_at("number") == 1 and first.int_at("still_out") == 6
+    expect first.json_at("rate") == "150.00" and first.body == owner().get("/slips/1").body
+    expect is_refused(send(carver, :carving, 5), "not_ready")
+
+    agreed = `{"line_id":1,"stage":"carving","artisan_id":1,"pieces":4,"rate":175.25}`
+    expect owner().post("/slips", agreed).json_at("rate") == "175.25"
+    expect owner().get("/orders/1").int_at("lines.0.stages.0.still_out") == 10
+    expect owner().get("/slips?artisan_id=1&line_id=1&open=true").int_at("items.size") == 2
+    for filter in ["artisan_id=2", "line_id=2", "open=false"] {
+      expect owner().get("/slips?{filter}").int_at("items.size") == 0
+    }
+  })
+}
+
+test "a slip needs pieces that have reached its stage, and an artisan of that craft" {
+  with_workshop(() => {
+    expect is_refused(send(inlayer, :inlay, 1), "not_ready")
+    expect is_refused(send(polisher, :carving, 1), "wrong_craft")
+    expect send(carver, :carving, 0).status() == 400
+    expect send(9, :carving, 1).status() == 404
+    expect send(carver, :carving, 1, line_id: 9).status() == 404
+    expect owner().get("/slips/1").status() == 404
   })
 }

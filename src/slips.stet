@@ -1,0 +1,136 @@
+// Numbered slips. Each sends one batch of a line's pieces to one artisan, for one stage.
+
+import error
+import json { Json }
+import sql { Row }
+import server/db { Page, Tx }
+import server/http { Created }
+import server/row
+import server/row_ids { Id }
+import server/tables
+import server/verbs { Verbs }
+import ./access { Owner }
+import ./artisans
+import ./fields { Note, Paging }
+import ./lines
+import ./rules/amounts { Pieces, Rate }
+import ./rules/batch { Batch }
+import ./rules/craft { Craft }
+
+pub fn add_routes(edit router: http.Router<Text>) {
+  router.change("POST /slips", send)
+  router.query("GET /slips", list_slips)
+  router.query("GET /slips/:number", show_slip)
+}
+
+pub type Slips {}
+Slips is tables.Shared { name = "slip" }
+
+pub Slips is row_ids.Table {
+  Key = Int
+  fn column() -> row_ids.Column { Slips.whole().ids_in("number") }
+}
+
+pub data Slip {
+  number: Id<Slips>,
+  line_id: Int,
+  artisan_id: Int,
+  note: Text,
+  sent_at: Moment,
+  batch: Batch,
+}
+
+pub Slip is Row { keyed_by = ["number"] }
+
+pub fn find(edit tx: Tx, number: Int) -> Slip {
+  tx.find<Slip>(Slips.rows(), number) else fail error.not_found("there's no such slip")
+}
+
+data Unnumbered is Row { line_id: Int, artisan_id: Int, note: Text, batch: Batch }
+
+fn issue(edit tx: Tx, new: Unnumbered) -> Slip {
+  row.required(tx.execute_one<Slip>("""
+    insert into {Slips.rows()} (line_id, artisan_id, note, stage, rate, sent, still_out)
+    values ({new.line_id}, {new.artisan_id}, {new.note},
+      {new.batch.stage}, {new.batch.rate}, {new.batch.sent}, {new.batch.still_out})
+    returning *
+    """))
+}
+
+// ## Routes
+
+pub data SlipView is Json {
+  number: Id<Slips>,
+  line_id: Int,
+  stage: Craft,
+  artisan_id: Int,
+  rate: Rate,
+  note: Text,
+  sent_at: Moment,
+  sent: Int,
+  returned: Int,  // accepted, rework and unworked together
+  accepted: Int,
+  rework: Int,
+  unworked: Int,
+  written_off: Int,
+  still_out: Int,
+}
+
+pub fn Slip.view(self) -> SlipView {
+  claim result.sent == result.returned + result.written_off + result.still_out
+
+  SlipView {
+    number: @number,
+    line_id: @line_id,
+    stage: @batch.stage,
+    artisan_id: @artisan_id,
+    rate: @batch.rate,
+    note: @note,
+    sent_at: @sent_at,
+    sent: @batch.sent,
+    returned: @batch.returned(),
+    accepted: @batch.accepted,
+    rework: @batch.rework,
+    unworked: @batch.unworked,
+    written_off: @batch.written_off,
+    still_out: @batch.still_out,
+  }
+}
+
+data NewSlip is Json {
+  line_id: Int,
+  stage: Craft,
+  artisan_id: Int,
+  pieces: Pieces,
+  rate: Rate? = none,
+  note: Note = "",
+}
+
+fn send(_: Owner, edit tx: Tx, new: NewSlip) -> Created<SlipView> {
+  if not artisans.find(edit tx, new.artisan_id).crafts.has(new.stage) {
+    fail error.conflict("that artisan doesn't do {new.stage}", code: "wrong_craft")
+  }
+
+  batch = lines.change(edit tx, new.line_id, line => line.send(new.stage, new.pieces, new.rate))
+  slip = issue(edit tx, Unnumbered {
+    line_id: new.line_id,
+    artisan_id: new.artisan_id,
+    note: new.note,
+    batch,
+  })
+
+  Created(slip.view())
+}
+
+fn show_slip(_: Owner, edit tx: Tx, number: Int) -> SlipView { find(edit tx, number).view() }
+
+data Filter is http.Query { artisan_id: Int? = none, line_id: Int? = none, open: Bool? = none }
+
+fn list_slips(_: Owner, edit tx: Tx, filter: Filter, paging: Paging) -> Page<SlipView> {
+  var found = Slips.rows()
+  if filter.artisan_id is some(id) { found = found.where("artisan_id = {id}") }
+  if filter.line_id is some(id) { found = found.where("line_id = {id}") }
+  if filter.open is some(is_open) { found = found.where("(still_out > 0) = {is_open}") }
+  page = tx.page<Slip>(found, "number", paging.page())
+  Page { items: page.items.map(slip => slip.view()), next: page.next }
+}
