@@ -92,5 +92,21 @@ pub Migrations is db.Schema {
           from slip where slip.line_id = stage.line_id and slip.stage = stage.craft)
         """,
     ),
+    db.step(
+      "create_slip_return",
+      """
+        alter table slip add column rework_of bigint references slip;
+        create table slip_return (
+          id bigserial primary key,
+          slip_number bigint not null references slip,
+          accepted bigint not null check (accepted >= 0),
+          rework bigint not null check (rework >= 0),
+          unworked bigint not null check (unworked >= 0),
+          written_off bigint not null check (written_off >= 0),
+          note text not null,
+          returned_at timestamptz not null default now());
+        create index return_by_slip on slip_return (slip_number, id)
+        """,
+    ),
   ]
 }

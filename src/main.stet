@@ -11,6 +11,7 @@ import server/http
 import ./access
 import ./artisans
 import ./database
+import ./returns
 import ./slips
 import ./orders
 
@@ -18,6 +19,7 @@ fn add_routes(edit router: http.Router<Text>) {
   artisans.add_routes(edit router)
   orders.add_routes(edit router)
   slips.add_routes(edit router)
+  returns.add_routes(edit router)
   router.health("/healthz", () => true)
 }
 

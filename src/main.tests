@@ -141,3 +141,56 @@ test "a slip needs pieces that have reached its stage, and an artisan of that cr
     expect owner().get("/slips/1").status() == 404
   })
 }
+
+// ## Returns
+
+fn bring_back(number: Int, body: Str) -> Reply { owner().post("/slips/{number}/returns", body) }
+
+test "pieces return a few at a time, and only accepted ones move on" {
+  with_workshop(() => {
+    _ = send(carver, :carving, 10)
+    expect bring_back(1, `{"accepted":3}`).int_at("slip.still_out") == 7
+
+    second = bring_back(1, `{"accepted":1,"unworked":2,"written_off":1}`)
+    counts = ["returned", "written_off", "still_out"].map(name => second.int_at("slip.{name}"))
+    expect counts == [6, 1, 3] and not second.contains("rework_slip")
+    expect owner().get("/slips/1/returns").int_at("items.1.unworked") == 2
+
+    order = owner().get("/orders/1")
+    expect order.int_at("to_restart") == 1 and order.int_at("lines.0.stages.0.ready") == 2
+    expect is_refused(send(inlayer, :inlay, 5), "not_ready")
+    expect send(inlayer, :inlay, 4).status() == 201
+  })
+}
+
+test "faulty pieces go back to the same artisan on a new slip" {
+  with_workshop(() => {
+    _ = owner().post("/slips", `{"line_id":1,"stage":"carving","artisan_id":1,"pieces":2,"rate":9}`)
+    receipt = bring_back(1, `{"rework":2,"note":"peacock is too shallow"}`)
+    expect receipt.int_at("slip.still_out") == 0
+
+    again = owner().get("/slips/{receipt.int_at("rework_slip.number")}")
+    expect again.int_at("artisan_id") == carver and again.int_at("rework_of") == 1
+    expect again.int_at("still_out") == 2 and again.json_at("rate") == "9.00"
+    expect again.text_at("note") == "peacock is too shallow"
+    expect is_refused(send(inlayer, :inlay, 1), "not_ready")
+
+    expect bring_back(2, `{"accepted":2}`).status() == 201
+    expect send(inlayer, :inlay, 2).status() == 201
+  })
+}
+
+test "a return that doesn't match its slip changes nothing" {
+  with_workshop(() => {
+    for _ in 0..2 { _ = send(carver, :carving, 3) }
+    before = owner().get("/orders/1").body
+    expect is_refused(bring_back(1, `{"accepted":3,"rework":1}`), "more_than_out")
+    for body in [`{}`, `{"accepted":2,"rework":-1}`, `{"accepted":1,"acepted":1}`] {
+      expect bring_back(1, body).status() == 400
+    }
+
+    expect bring_back(9, `{"accepted":1}`).status() == 404
+    expect owner().get("/orders/1").body == before
+    expect owner().get("/slips/1/returns").int_at("items.size") == 0
+  })
+}

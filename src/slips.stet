@@ -14,7 +14,7 @@ import ./artisans
 import ./fields { Note, Paging }
 import ./lines
 import ./rules/amounts { Pieces, Rate }
-import ./rules/batch { Batch }
+import ./rules/batch { Batch, Outcome }
 import ./rules/craft { Craft }
 
 pub fn add_routes(edit router: http.Router<Text>) {
@@ -35,6 +35,7 @@ pub data Slip {
   number: Id<Slips>,
   line_id: Int,
   artisan_id: Int,
+  rework_of: Int?,  // the slip on which these pieces came back faulty
   note: Text,
   sent_at: Moment,
   batch: Batch,
@@ -46,15 +47,34 @@ pub fn find(edit tx: Tx, number: Int) -> Slip {
   tx.find<Slip>(Slips.rows(), number) else fail error.not_found("there's no such slip")
 }
 
-data Unnumbered is Row { line_id: Int, artisan_id: Int, note: Text, batch: Batch }
+data Unnumbered { line_id: Int, artisan_id: Int, rework_of: Int? = none, note: Text, batch: Batch }
 
 fn issue(edit tx: Tx, new: Unnumbered) -> Slip {
   row.required(tx.execute_one<Slip>("""
-    insert into {Slips.rows()} (line_id, artisan_id, note, stage, rate, sent, still_out)
-    values ({new.line_id}, {new.artisan_id}, {new.note},
+    insert into {Slips.rows()} (line_id, artisan_id, rework_of, note, stage, rate, sent, still_out)
+    values ({new.line_id}, {new.artisan_id}, {new.rework_of}, {new.note},
       {new.batch.stage}, {new.batch.rate}, {new.batch.sent}, {new.batch.still_out})
     returning *
     """))
+}
+
+// Books an outcome against a slip. Returns the slip as it now is, and the new one that takes any
+// faulty pieces back to the same artisan, with `fault` as its note.
+pub fn receive(edit tx: Tx, slip: Slip, outcome: Outcome, fault: Str) -> (Slip, Slip?) {
+  var updated = copy slip
+  faulty = updated.batch.receive(outcome)
+  tx.save(Slips.rows(), slip, updated)
+
+  batch = faulty else return (updated, none)
+  again = Unnumbered {
+    line_id: slip.line_id,
+    artisan_id: slip.artisan_id,
+    rework_of: slip.number.value,
+    note: fault,
+    batch,
+  }
+
+  (updated, issue(edit tx, again))
 }
 
 // ## Routes
@@ -65,6 +85,7 @@ pub data SlipView is Json {
   stage: Craft,
   artisan_id: Int,
   rate: Rate,
+  rework_of: Int?,
   note: Text,
   sent_at: Moment,
   sent: Int,
@@ -85,6 +106,7 @@ pub fn Slip.view(self) -> SlipView {
     stage: @batch.stage,
     artisan_id: @artisan_id,
     rate: @batch.rate,
+    rework_of: @rework_of,
     note: @note,
     sent_at: @sent_at,
     sent: @batch.sent,

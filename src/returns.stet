@@ -1,0 +1,68 @@
+// Pieces that come back from artisans, and what's decided about them.
+
+import error
+import format
+import json { Json }
+import sql { Row }
+import server/db { Page, Tx }
+import server/http { Created }
+import server/row
+import server/row_ids { Id }
+import server/tables
+import server/verbs { Verbs }
+import ./access { Owner }
+import ./fields { Note, Paging }
+import ./lines
+import ./rules/batch { Outcome }
+import ./slips { Slip, SlipView }
+
+pub fn add_routes(edit router: http.Router<Text>) {
+  router.change("POST /slips/:number/returns", return_on_slip)
+  router.query("GET /slips/:number/returns", list_returns)
+}
+
+pub type Returns {}
+Returns is tables.Shared { name = "slip_return" }
+
+pub Returns is row_ids.Table {
+  Key = Int
+  fn column() -> row_ids.Column { Returns.whole().ids_in("id") }
+}
+
+data Return is Json, Row {
+  id: Id<Returns>,
+  accepted: Int,
+  rework: Int,
+  unworked: Int,
+  written_off: Int,
+  note: Text,
+  returned_at: Moment,
+}
+
+data Receipt is Json { recorded: Return, slip: SlipView, rework_slip: SlipView? }
+
+// Every return is booked here, so that the slip and its line always move together.
+fn book(edit tx: Tx, slip: Slip, outcome: Outcome, note: Str) -> Receipt {
+  (updated, rework_slip) = slips.receive(edit tx, slip, outcome, note)
+  lines.change(edit tx, slip.line_id, line => line.receive(slip.batch.stage, outcome))
+  recorded = row.required(tx.execute_one<Return>("""
+    insert into {Returns.rows()} (slip_number, accepted, rework, unworked, written_off, note)
+    values ({slip.number}, {outcome.accepted}, {outcome.rework}, {outcome.unworked},
+      {outcome.written_off}, {note})
+    returning *
+    """))
+
+  Receipt { recorded, slip: updated.view(), rework_slip: rework_slip.map(again => again.view()) }
+}
+
+data NewReturn is Json { outcome: format.Flat<Outcome>, note: Note = "" }
+
+fn return_on_slip(_: Owner, edit tx: Tx, number: Int, new: NewReturn) -> Created<Receipt> {
+  error.check(new.outcome.value.total() > 0, "a return needs at least one piece")
+  Created(book(edit tx, slips.find(edit tx, number), new.outcome.value, new.note))
+}
+
+fn list_returns(_: Owner, edit tx: Tx, number: Int, paging: Paging) -> Page<Return> {
+  slip = slips.find(edit tx, number)
+  tx.page<Return>(Returns.rows().where("slip_number = {slip.number}"), "id", paging.page())
+}
