@@ -10,6 +10,7 @@ import server/row_ids { Id }
 import server/tables
 import server/verbs { Verbs }
 import ./access { Owner }
+import ./accounts
 import ./fields { Name }
 import ./rules/craft { Craft }
 
@@ -33,8 +34,11 @@ type Crafts = Set<Craft> where not it.is_empty(), "must have at least one craft"
 data Details is Json { name: Name, crafts: Crafts }
 
 fn add_artisan(_: Owner, edit tx: Tx, new: Details) -> Created<Artisan> {
-  Created(row.required(tx.execute_one<Artisan>("""
+  added = row.required(tx.execute_one<Artisan>("""
     insert into {Artisans.rows()} (name, crafts) values ({new.name}, {new.crafts}::text[])
     returning *
-    """)))
+    """))
+
+  accounts.open(edit tx, added.id.value)
+  Created(added)
 }

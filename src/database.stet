@@ -108,5 +108,34 @@ pub Migrations is db.Schema {
         create index return_by_slip on slip_return (slip_number, id)
         """,
     ),
+    db.step(
+      "create_account",
+      """
+        create table account (
+          artisan_id bigint primary key references artisan,
+          earned numeric(15, 2) not null);
+        create table entry (
+          id bigserial primary key,
+          artisan_id bigint not null references account,
+          kind text not null,
+          amount numeric(15, 2) not null check (amount >= 0),
+          slip_number bigint references slip,
+          pieces bigint,
+          note text not null default '',
+          made_at timestamptz not null default now());
+        create index entry_by_artisan on entry (artisan_id, id)
+        """,
+    ),
+    db_rules.always(
+      "earnings_match_slips",
+      "account",
+      """
+        earned = (select coalesce(sum(slip.accepted * slip.rate), 0)
+          from slip where slip.artisan_id = account.artisan_id)
+        """,
+    ),
+    db_rules.on_update("earnings_are_kept", "account", "new.earned >= old.earned"),
+    db_rules.on_update("entry_is_final", "entry", "false"),
+    db_rules.on_delete("entry_is_kept", "entry", "false"),
   ]
 }

@@ -11,6 +11,7 @@ import server/http
 import ./access
 import ./artisans
 import ./database
+import ./accounts
 import ./returns
 import ./slips
 import ./orders
@@ -20,6 +21,7 @@ fn add_routes(edit router: http.Router<Text>) {
   orders.add_routes(edit router)
   slips.add_routes(edit router)
   returns.add_routes(edit router)
+  accounts.add_routes(edit router)
   router.health("/healthz", () => true)
 }
 

@@ -194,3 +194,33 @@ test "a return that doesn't match its slip changes nothing" {
     expect owner().get("/slips/1/returns").int_at("items.size") == 0
   })
 }
+
+// ## Pay
+
+fn account_of(artisan_id: Int) -> Reply { owner().get("/artisans/{artisan_id}/account") }
+
+test "a reworked piece is paid for once, when it's accepted" {
+  with_workshop(() => {
+    _ = send(carver, :carving, 5)
+    expect bring_back(1, `{"accepted":2,"rework":2,"written_off":1}`).json_at("earned") == "300.00"
+    expect bring_back(2, `{"rework":2}`).json_at("earned") == "0.00"
+    expect bring_back(3, `{"accepted":2}`).json_at("earned") == "300.00"
+    expect account_of(carver).json_at("earned") == "600.00"
+
+    entries = owner().get("/artisans/{carver}/entries")
+    expect entries.int_at("items.size") == 2 and entries.text_at("items.1.kind") == "earning"
+    expect entries.int_at("items.1.slip_number") == 3 and entries.int_at("items.1.pieces") == 2
+    expect account_of(9).status() == 404 and owner().get("/artisans/9/entries").status() == 404
+  })
+}
+
+test "the carver keeps their pay when the inlayer ruins the pieces" {
+  with_workshop(() => {
+    _ = send(carver, :carving, 4)
+    _ = bring_back(1, `{"accepted":4}`)
+    _ = send(inlayer, :inlay, 4)
+    expect bring_back(2, `{"written_off":4}`).status() == 201
+    expect account_of(carver).json_at("earned") == "600.00"
+    expect account_of(inlayer).json_at("earned") == "0.00"
+  })
+}

@@ -11,8 +11,10 @@ import server/row_ids { Id }
 import server/tables
 import server/verbs { Verbs }
 import ./access { Owner }
+import ./accounts
 import ./fields { Note, Paging }
 import ./lines
+import ./rules/amounts { Rupees }
 import ./rules/batch { Outcome }
 import ./slips { Slip, SlipView }
 
@@ -39,12 +41,13 @@ data Return is Json, Row {
   returned_at: Moment,
 }
 
-data Receipt is Json { recorded: Return, slip: SlipView, rework_slip: SlipView? }
+data Receipt is Json { recorded: Return, earned: Rupees, slip: SlipView, rework_slip: SlipView? }
 
-// Every return is booked here, so that the slip and its line always move together.
+// Every return is booked here, so that the slip, its line and the pay always move together.
 fn book(edit tx: Tx, slip: Slip, outcome: Outcome, note: Str) -> Receipt {
   (updated, rework_slip) = slips.receive(edit tx, slip, outcome, note)
   lines.change(edit tx, slip.line_id, line => line.receive(slip.batch.stage, outcome))
+  earned = accounts.earn(edit tx, slip, outcome)
   recorded = row.required(tx.execute_one<Return>("""
     insert into {Returns.rows()} (slip_number, accepted, rework, unworked, written_off, note)
     values ({slip.number}, {outcome.accepted}, {outcome.rework}, {outcome.unworked},
@@ -52,7 +55,12 @@ fn book(edit tx: Tx, slip: Slip, outcome: Outcome, note: Str) -> Receipt {
     returning *
     """))
 
-  Receipt { recorded, slip: updated.view(), rework_slip: rework_slip.map(again => again.view()) }
+  Receipt {
+    recorded,
+    earned,
+    slip: updated.view(),
+    rework_slip: rework_slip.map(again => again.view()),
+  }
 }
 
 data NewReturn is Json { outcome: format.Flat<Outcome>, note: Note = "" }

@@ -1,0 +1,96 @@
+// Each artisan's money: running totals, and the entries that they're the sums of.
+
+import error
+import json { Json }
+import sql { Row }
+import server/db { Page, Tx }
+import server/http
+import server/row_ids { Id }
+import server/tables
+import server/verbs { Verbs }
+import ./access { Owner }
+import ./fields { Paging }
+import ./rules/amounts { Rupees }
+import ./rules/batch { Outcome }
+import ./rules/pay { Account }
+import ./slips { Slip }
+
+pub fn add_routes(edit router: http.Router<Text>) {
+  router.query("GET /artisans/:id/account", show_account)
+  router.query("GET /artisans/:id/entries", list_entries)
+}
+
+pub type Accounts {}
+Accounts is tables.Shared { name = "account" }
+
+data AccountRow { artisan_id: Int, account: Account }
+AccountRow is Row { keyed_by = ["artisan_id"] }
+
+pub type Entries {}
+Entries is tables.Shared { name = "entry" }
+
+pub Entries is row_ids.Table {
+  Key = Int
+  fn column() -> row_ids.Column { Entries.whole().ids_in("id") }
+}
+
+type Kind = earning
+Kind is Row
+
+data Entry is Json, Row {
+  id: Id<Entries>,
+  kind: Kind,
+  amount: Rupees,
+  slip_number: Int?,  // An earning says what it's for.
+  pieces: Int?,
+  note: Text,
+  made_at: Moment,
+}
+
+pub fn open(edit tx: Tx, artisan_id: Int) {
+  tx.insert(Accounts.rows(), AccountRow { artisan_id, account: Account() })
+}
+
+fn find(edit tx: Tx, artisan_id: Int) -> AccountRow {
+  tx.find<AccountRow>(Accounts.rows(), artisan_id) else fail no_such_artisan()
+}
+
+fn no_such_artisan() -> error.Error { error.not_found("there's no such artisan") }
+
+// Loads an account, calls `update` on it, and saves it. The caller adds the matching entry.
+fn change<T: Owned>(
+  edit tx: Tx,
+  artisan_id: Int,
+  update: pure fn(edit Account) -> T fails error.Error,
+) -> T {
+  saved = tx.find_for_update<AccountRow>(Accounts.rows(), artisan_id) else fail no_such_artisan()
+  var account = saved.account
+  answer = update(edit account)
+  tx.save(Accounts.rows(), saved, AccountRow { artisan_id, account })
+  answer
+}
+
+// Credits a slip's artisan for the pieces that were accepted, and returns the amount.
+pub fn earn(edit tx: Tx, slip: Slip, outcome: Outcome) -> Rupees {
+  if outcome.accepted == 0 { return 0 }
+
+  amount = change(edit tx, slip.artisan_id, account => account.earn(slip.batch.rate, outcome))
+  tx.execute("""
+    insert into {Entries.rows()} (artisan_id, kind, amount, slip_number, pieces)
+    values ({slip.artisan_id}, {Kind.earning}, {amount}, {slip.number}, {outcome.accepted})
+    """)
+  amount
+}
+
+// ## Routes
+
+pub data AccountView is Json { earned: Rupees }
+
+pub fn view(account: Account) -> AccountView { AccountView { earned: account.earned } }
+
+fn show_account(_: Owner, edit tx: Tx, id: Int) -> AccountView { view(find(edit tx, id).account) }
+
+fn list_entries(_: Owner, edit tx: Tx, id: Int, paging: Paging) -> Page<Entry> {
+  found = find(edit tx, id)
+  tx.page<Entry>(Entries.rows().where("artisan_id = {found.artisan_id}"), "id", paging.page())
+}
