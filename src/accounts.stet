@@ -4,13 +4,14 @@ import error
 import json { Json }
 import sql { Row }
 import server/db { Page, Tx }
-import server/http
+import server/http { Created }
+import server/row
 import server/row_ids { Id }
 import server/tables
 import server/verbs { Verbs }
 import ./access { Owner }
-import ./fields { Paging }
-import ./rules/amounts { Rupees }
+import ./fields { Note, Paging }
+import ./rules/amounts { Amount, Rupees }
 import ./rules/batch { Outcome }
 import ./rules/pay { Account }
 import ./slips { Slip }
@@ -18,6 +19,9 @@ import ./slips { Slip }
 pub fn add_routes(edit router: http.Router<Text>) {
   router.query("GET /artisans/:id/account", show_account)
   router.query("GET /artisans/:id/entries", list_entries)
+  router.change("POST /artisans/:id/advances", add_advance)
+  router.change("POST /artisans/:id/repayments", add_repayment)
+  router.change("POST /artisans/:id/payments", add_payment)
 }
 
 pub type Accounts {}
@@ -34,7 +38,7 @@ pub Entries is row_ids.Table {
   fn column() -> row_ids.Column { Entries.whole().ids_in("id") }
 }
 
-type Kind = earning
+type Kind = earning | advance | repayment | payment
 Kind is Row
 
 data Entry is Json, Row {
@@ -57,7 +61,8 @@ fn find(edit tx: Tx, artisan_id: Int) -> AccountRow {
 
 fn no_such_artisan() -> error.Error { error.not_found("there's no such artisan") }
 
-// Loads an account, calls `update` on it, and saves it. The caller adds the matching entry.
+// Loads an account, calls `update` on it, and saves it. The caller has to add the matching entry,
+// or the database refuses the commit.
 fn change<T: Owned>(
   edit tx: Tx,
   artisan_id: Int,
@@ -84,13 +89,59 @@ pub fn earn(edit tx: Tx, slip: Slip, outcome: Outcome) -> Rupees {
 
 // ## Routes
 
-pub data AccountView is Json { earned: Rupees }
+pub data AccountView is Json {
+  earned: Rupees,
+  advanced: Rupees,
+  repaid: Rupees,
+  paid: Rupees,
+  due: Rupees,
+  advance_outstanding: Rupees,
+}
 
-pub fn view(account: Account) -> AccountView { AccountView { earned: account.earned } }
+pub fn view(account: Account) -> AccountView {
+  AccountView {
+    earned: account.earned,
+    advanced: account.advanced,
+    repaid: account.repaid,
+    paid: account.paid,
+    due: account.due(),
+    advance_outstanding: account.advance_outstanding(),
+  }
+}
 
 fn show_account(_: Owner, edit tx: Tx, id: Int) -> AccountView { view(find(edit tx, id).account) }
 
 fn list_entries(_: Owner, edit tx: Tx, id: Int, paging: Paging) -> Page<Entry> {
   found = find(edit tx, id)
   tx.page<Entry>(Entries.rows().where("artisan_id = {found.artisan_id}"), "id", paging.page())
+}
+
+data Cash is Json { amount: Amount, note: Note = "" }
+data Receipt is Json { recorded: Entry, account: AccountView }
+
+fn add_advance(_: Owner, edit tx: Tx, id: Int, cash: Cash) -> Created<Receipt> {
+  change(edit tx, id, account => account.advance(cash.amount))
+  record(edit tx, id, :advance, cash)
+}
+
+fn add_repayment(_: Owner, edit tx: Tx, id: Int, cash: Cash) -> Created<Receipt> {
+  change(edit tx, id, account => account.repay(cash.amount))
+  record(edit tx, id, :repayment, cash)
+}
+
+// The caller names the amount, so that what's recorded is what was handed over, even if more work
+// has been accepted since they looked.
+fn add_payment(_: Owner, edit tx: Tx, id: Int, cash: Cash) -> Created<Receipt> {
+  change(edit tx, id, account => account.pay(cash.amount))
+  record(edit tx, id, :payment, cash)
+}
+
+fn record(edit tx: Tx, artisan_id: Int, kind: Kind, cash: Cash) -> Created<Receipt> {
+  recorded = row.required(tx.execute_one<Entry>("""
+    insert into {Entries.rows()} (artisan_id, kind, amount, note)
+    values ({artisan_id}, {kind}, {cash.amount}, {cash.note})
+    returning *
+    """))
+
+  Created(Receipt { recorded, account: view(find(edit tx, artisan_id).account) })
 }

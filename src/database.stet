@@ -137,5 +137,30 @@ pub Migrations is db.Schema {
     db_rules.on_update("earnings_are_kept", "account", "new.earned >= old.earned"),
     db_rules.on_update("entry_is_final", "entry", "false"),
     db_rules.on_delete("entry_is_kept", "entry", "false"),
+    db.step(
+      "add_cash_totals",
+      """
+        alter table account
+          add column advanced numeric(15, 2) not null default 0,
+          add column repaid numeric(15, 2) not null default 0,
+          add column paid numeric(15, 2) not null default 0
+        """,
+    ),
+    db_rules.always(
+      "account_matches_entries",
+      "account",
+      """
+        (select coalesce(sum(case when kind = 'earning' then amount end), 0) = account.earned
+            and coalesce(sum(case when kind = 'advance' then amount end), 0) = account.advanced
+            and coalesce(sum(case when kind = 'repayment' then amount end), 0) = account.repaid
+            and coalesce(sum(case when kind = 'payment' then amount end), 0) = account.paid
+          from entry where entry.artisan_id = account.artisan_id)
+        """,
+    ),
+    db_rules.on_update(
+      "payment_was_due",
+      "account",
+      "new.paid <= old.paid or new.paid + new.advanced - new.repaid <= new.earned",
+    ),
   ]
 }

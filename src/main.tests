@@ -224,3 +224,45 @@ test "the carver keeps their pay when the inlayer ruins the pieces" {
     expect account_of(inlayer).json_at("earned") == "0.00"
   })
 }
+
+// `kind` is advances, repayments or payments.
+fn hand_over(artisan_id: Int, kind: Str, amount: Str) -> Reply {
+  owner().post("/artisans/{artisan_id}/{kind}", "\{\"amount\":{amount}}")
+}
+
+test "an artisan is paid their piece pay less advances, and no more" {
+  with_workshop(() => {
+    expect hand_over(carver, "advances", "500").json_at("account.advance_outstanding") == "500.00"
+    expect hand_over(carver, "repayments", "99.50").status() == 201
+    expect is_refused(hand_over(carver, "repayments", "400.51"), "more_than_advanced")
+    expect is_refused(hand_over(carver, "payments", "1"), "more_than_due")
+
+    _ = send(carver, :carving, 4)
+    _ = bring_back(1, `{"accepted":4}`)
+    expect account_of(carver).json_at("due") == "199.50"
+    expect is_refused(hand_over(carver, "payments", "199.51"), "more_than_due")
+    expect hand_over(carver, "payments", "100").json_at("account.due") == "99.50"
+    expect hand_over(carver, "payments", "99.50").status() == 201
+    expect account_of(carver).body
+      == `{"earned":600.00,"advanced":500.00,"repaid":99.50,"paid":199.50,"due":0.00,"advance_outstanding":0.00}`
+
+    entries = owner().get("/artisans/{carver}/entries")
+    expect List.filled_by(5, at => entries.text_at("items.{at}.kind"))
+      == ["advance", "repayment", "earning", "payment", "payment"]
+  })
+}
+
+test "cash has to be a whole number of paise, above zero" {
+  with_workshop(() => {
+    for kind in ["advances", "repayments", "payments"] {
+      for amount in ["0", "-5", "0.001", "1e30"] {
+        expect hand_over(carver, kind, amount).status() == 400
+      }
+
+      expect hand_over(9, kind, "5").status() == 404
+    }
+
+    expect hand_over(carver, "advances", "9999999999999.99").status() == 201
+    expect is_refused(hand_over(carver, "advances", "0.01"), "account_full")
+  })
+}

@@ -10,6 +10,9 @@ pub type Rupees = Decimal(2)
 // The pay for one accepted piece.
 pub type Rate = Rupees where 0 <= it <= 1_000_000
 
+// Cash that changes hands.
+pub type Amount = Rupees where 0 < it <= 9_999_999_999_999.99
+
 // A running total. With 15 digits, a client that reads JSON numbers as floats still gets it
 // exactly.
 pub type Total = Rupees where 0 <= it <= 9_999_999_999_999.99

@@ -2,10 +2,18 @@
 
 import error
 import sql { Row }
-import ./amounts { Rate, Rupees, Total }
+import ./amounts { Amount, Rate, Rupees, Total }
 import ./batch { Outcome }
 
-pub type Account { pub readonly earned: Total = 0 }
+pub type Account {
+  pub readonly earned: Total = 0,
+  pub readonly advanced: Total = 0,
+  pub readonly repaid: Total = 0,  // advances that the artisan has handed back
+  pub readonly paid: Total = 0,
+}
+  claim @paid <= @earned
+  claim @repaid <= @advanced
+
   // Nothing takes away pay that has been earned.
   claim every method { @earned >= old @earned }
 
@@ -25,6 +33,58 @@ pub fn Account.earn(edit self, rate: Rate, outcome: Outcome) -> Rupees {
   amount: Rupees = rate * outcome.accepted
   @earned = added(@earned, amount)
   amount
+}
+
+// Piece pay, less advances and what has been paid already.
+pub fn Account.due(self) -> Rupees {
+  claim result - @advance_outstanding() == @earned - (@advanced - @repaid) - @paid
+  claim result >= 0 and @advance_outstanding() >= 0 and (result == 0 or @advance_outstanding() == 0)
+
+  max(@balance(), 0)
+}
+
+// The part of the advances that later work still has to cover.
+pub fn Account.advance_outstanding(self) -> Rupees { max(-@balance(), 0) }
+
+fn Account.balance(self) -> Rupees { @earned + @repaid - @advanced - @paid }
+
+pub fn Account.advance(edit self, amount: Amount) {
+  claim fails == (old @advanced + amount > 9_999_999_999_999.99)
+  claim if fails { self == old self }
+  claim if succeeds {
+    self == Account { ..old self, advanced: old @advanced + amount }
+  }
+
+  @advanced = added(@advanced, amount)
+}
+
+// The limit is all of the advances, and not just what's outstanding, so that an advance which was
+// entered by mistake can be put right even after pay has covered it.
+pub fn Account.repay(edit self, amount: Amount) {
+  claim fails == (amount > old @advanced - old @repaid)
+  claim if fails { self == old self }
+  claim if succeeds { self == Account { ..old self, repaid: old @repaid + amount } }
+
+  if amount > @advanced - @repaid {
+    fail error.conflict("only {@advanced - @repaid} was advanced", code: "more_than_advanced")
+  }
+
+  @repaid += amount
+}
+
+pub fn Account.pay(edit self, amount: Amount) {
+  claim fails == (amount > (old self).due())
+  claim if fails { self == old self }
+  claim if succeeds { self == Account { ..old self, paid: old @paid + amount } }
+
+  // A payment never leaves the artisan with more cash than their work has earned.
+  claim if succeeds { @paid + @advanced - @repaid <= @earned }
+
+  if amount > @due() {
+    fail error.conflict("only {@due()} is due", code: "more_than_due")
+  }
+
+  @paid += amount
 }
 
 fn added(total: Total, amount: Rupees) -> Total {

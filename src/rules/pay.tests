@@ -14,3 +14,25 @@ test "an account refuses more than it can show exactly" {
     ..,
   }
 }
+
+test "an advance is carried forward until work covers it" {
+  var account = Account {}
+  account.advance(500)
+  _ = account.earn(150, Outcome { accepted: 2 })
+  expect (account.due(), account.advance_outstanding()) == (0, 200)
+  expect account.pay(0.01) fails error.Error { status: 409, .. }
+
+  _ = account.earn(150, Outcome { accepted: 2 })
+  expect (account.due(), account.advance_outstanding()) == (100, 0)
+  account.pay(100)
+  expect (account.due(), account.advance_outstanding()) == (0, 0)
+}
+
+test "a mistaken advance can be put right after pay has covered it" {
+  var account = Account {}
+  _ = account.earn(100, Outcome { accepted: 10 })
+  account.advance(500)
+  account.repay(450)
+  expect account.due() == 950
+  expect account.repay(50.01) fails error.Error { status: 409, .. }
+}
