@@ -162,5 +162,32 @@ pub Migrations is db.Schema {
       "account",
       "new.paid <= old.paid or new.paid + new.advanced - new.repaid <= new.earned",
     ),
+    db.step(
+      "create_adjustment",
+      """
+        alter table order_line
+          add column restarted bigint not null default 0 check (restarted >= 0);
+        alter table stage add column spoiled bigint not null default 0 check (spoiled >= 0);
+        create table adjustment (
+          id bigserial primary key,
+          line_id bigint not null references order_line,
+          kind text not null,
+          after_stage text,
+          pieces bigint not null check (pieces > 0),
+          note text not null,
+          made_at timestamptz not null default now());
+        create index adjustment_by_line on adjustment (line_id, id)
+        """,
+    ),
+    db_rules.always(
+      "pieces_move_in_order",
+      "stage",
+      """
+        ready + still_out + accepted + written_off = coalesce(
+          (select earlier.accepted - earlier.spoiled from stage earlier
+            where earlier.line_id = stage.line_id and earlier.position = stage.position - 1),
+          (select ordered + restarted from order_line where order_line.id = stage.line_id))
+        """,
+    ),
   ]
 }

@@ -39,14 +39,19 @@ pub fn add(edit tx: Tx, order_id: Int, item: Str, new: Line) {
 
 data TotalsRow is Row { id: Int, totals: Totals }
 
+fn no_such_line() -> error.Error { error.not_found("there's no such line") }
+
+pub fn check_exists(edit tx: Tx, id: Int) {
+  if tx.find<TotalsRow>(Lines.rows(), id) is none { fail no_such_line() }
+}
+
 // Loads a line, calls `move` on it, and saves the counts that changed.
 pub fn change<T: Owned>(
   edit tx: Tx,
   id: Int,
   move: pure fn(edit Line) -> T fails error.Error,
 ) -> T {
-  saved = tx.find_for_update<TotalsRow>(Lines.rows(), id)
-    else fail error.not_found("there's no such line")
+  saved = tx.find_for_update<TotalsRow>(Lines.rows(), id) else fail no_such_line()
   stages = tx.all<StageRow>("select * from {Stages.rows()} where line_id = {id} order by position")
   var line = Line.of(saved.totals, stages.map(each => each.stage))
     else panic("a saved line's counts don't add up")

@@ -11,6 +11,7 @@ import server/http
 import ./access
 import ./artisans
 import ./database
+import ./losses
 import ./accounts
 import ./returns
 import ./slips
@@ -22,6 +23,7 @@ fn add_routes(edit router: http.Router<Text>) {
   slips.add_routes(edit router)
   returns.add_routes(edit router)
   accounts.add_routes(edit router)
+  losses.add_routes(edit router)
   router.health("/healthz", () => true)
 }
 

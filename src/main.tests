@@ -266,3 +266,36 @@ test "cash has to be a whole number of paise, above zero" {
     expect is_refused(hand_over(carver, "advances", "0.01"), "account_full")
   })
 }
+
+// ## Losses
+
+fn spoil(after_stage: Craft, pieces: Int, line_id: Int = 1) -> Reply {
+  body = json.object().put("after_stage", after_stage.name).put("pieces", pieces).finish()
+  owner().post("/lines/{line_id}/spoilage", body)
+}
+
+fn restart(pieces: Int, line_id: Int = 1) -> Reply {
+  owner().post("/lines/{line_id}/restarts", json.object().put("pieces", pieces).finish())
+}
+
+test "ruined pieces are counted until they're started again, and cost the carver nothing" {
+  with_workshop(() => {
+    _ = send(carver, :carving, 10)
+    _ = bring_back(1, `{"accepted":8,"written_off":2}`)
+    _ = send(inlayer, :inlay, 5)
+    expect is_refused(spoil(:carving, 4), "not_in_workshop")
+    expect spoil(:carving, 3).int_at("line.to_restart") == 5
+    expect account_of(carver).json_at("earned") == "1200.00"
+
+    expect is_refused(send(carver, :carving, 1), "not_ready")
+    expect is_refused(restart(6), "not_written_off")
+    expect restart(4).int_at("line.to_restart") == 1
+    expect send(carver, :carving, 4).status() == 201
+
+    history = owner().get("/lines/1/adjustments")
+    expect history.text_at("items.0.after_stage") == "carving"
+    expect history.text_at("items.1.kind") == "restart" and history.int_at("items.size") == 2
+    expect restart(1, line_id: 9).status() == 404
+      and owner().get("/lines/9/adjustments").status() == 404
+  })
+}

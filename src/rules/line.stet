@@ -13,6 +13,7 @@ pub data Stage {
   still_out: Count = 0,   // with artisans
   accepted: Size = 0,     // so far, wherever they are now
   written_off: Size = 0,  // so far, on this stage's slips
+  spoiled: Size = 0,      // accepted at this stage, and then ruined in the workshop
 }
 
 pub Stage is Row
@@ -21,6 +22,7 @@ pub data Totals {
   ordered: Pieces,
   finished: Count = 0,
   to_restart: Count = 0,  // written off, and not yet replaced
+  restarted: Size = 0,    // replacements so far
 }
 
 pub Totals is Row
@@ -38,13 +40,13 @@ pub type Line { pub readonly totals: Totals, pub readonly stages: List<Stage> }
 // has passed on.
 fn moves_in_order(totals: Totals, stages: [Stage]) -> Bool {
   last = stages.last() else return false
-  stages[0].reached() == totals.ordered
+  stages[0].reached() == totals.ordered + totals.restarted
     and totals.finished == last.passed_on()
     and every at in 1..stages.size { stages[at].reached() == stages[at - 1].passed_on() }
 }
 
 fn Stage.reached(self) -> Int { @ready + @still_out + @accepted + @written_off }
-fn Stage.passed_on(self) -> Int { @accepted }
+fn Stage.passed_on(self) -> Int { @accepted - @spoiled }
 
 // Starts a line with all of its pieces ready for the first stage.
 pub fn Line.new(ordered: Pieces, plan: [(Craft, Rate)]) -> Line {
@@ -75,6 +77,7 @@ pub fn Line.send(edit self, craft: Craft, pieces: Pieces, agreed_rate: Rate? = n
     == ((old @stages).first_where(stage => stage.craft == craft) is some(was)
       and pieces <= was.ready)
   claim if fails { self == old self }
+  claim every at, stage in @stages { stage.accepted == (old @stages)[at].accepted }
   claim if succeeds and (old @stages).find_where(stage => stage.craft == craft) is some(at) {
     result == Batch(craft, agreed_rate else @stages[at].rate, pieces)
       and @stages[at].still_out == (old @stages)[at].still_out + pieces
@@ -119,4 +122,54 @@ pub fn Line.receive(edit self, craft: Craft, outcome: Outcome) {
   } else {
     @totals.finished += outcome.accepted
   }
+}
+
+// Writes off pieces that were accepted at a stage and have been in the workshop since.
+pub fn Line.spoil(edit self, after_stage: Craft, pieces: Pieces) {
+  claim succeeds
+    == ((old @stages).find_where(stage => stage.craft == after_stage) is some(at)
+      and pieces <= (old self).waiting_after(at))
+  claim if fails { self == old self }
+  claim if succeeds { @totals.to_restart == old @totals.to_restart + pieces }
+  claim every at, stage in @stages { stage.accepted == (old @stages)[at].accepted }
+
+  at = @position(after_stage)
+  waiting = @waiting_after(at)
+  if pieces > waiting {
+    fail error.conflict(
+      "only {waiting} are in the workshop after {after_stage}",
+      code: "not_in_workshop",
+    )
+  }
+
+  if at + 1 < @stages.size { @stages[at + 1].ready -= pieces } else { @totals.finished -= pieces }
+  @stages[at].spoiled += pieces
+  @totals.to_restart += pieces
+}
+
+fn Line.waiting_after(self, at: Size) -> Count {
+  if at + 1 < @stages.size { @stages[at + 1].ready } else { @totals.finished }
+}
+
+// Replaces pieces that were written off with fresh ones, which begin at the first stage.
+pub fn Line.restart(edit self, pieces: Pieces) {
+  claim fails == (pieces > old @totals.to_restart)
+  claim if fails { self == old self }
+  claim if succeeds {
+    @totals.to_restart == old @totals.to_restart - pieces
+      and @stages[0].ready == (old @stages)[0].ready + pieces
+  }
+
+  claim every at, stage in @stages { stage.accepted == (old @stages)[at].accepted }
+
+  if pieces > @totals.to_restart {
+    fail error.conflict(
+      "only {@totals.to_restart} have to be started again",
+      code: "not_written_off",
+    )
+  }
+
+  @totals.to_restart -= pieces
+  @totals.restarted += pieces
+  @stages[0].ready += pieces
 }

@@ -38,3 +38,19 @@ test "a saved line whose pieces skipped a stage isn't believed" {
   stages[1].ready = 1
   expect Line.of(line.totals, stages) is none
 }
+
+test "a piece that's ruined at any point starts again from the first stage" {
+  var line = Line(3, [(:carving, 150), (:polishing, 40)])
+  _ = line.send(:carving, 3)
+  line.receive(:carving, Outcome { accepted: 3 })
+  _ = line.send(:polishing, 2)
+  line.receive(:polishing, Outcome { accepted: 1, written_off: 1 })
+  line.spoil(:carving, 1)
+  line.spoil(:polishing, 1)
+  expect line.spoil(:polishing, 1) fails error.Error { status: 409, .. }
+  expect line.totals == Totals { ordered: 3, to_restart: 3 }
+
+  line.restart(2)
+  expect line.restart(2) fails error.Error { status: 409, .. }
+  expect line.ready() == [2, 0] and line.totals.to_restart == 1
+}

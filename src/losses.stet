@@ -1,0 +1,92 @@
+// Pieces that are ruined in the workshop itself, and the fresh ones that replace any written off.
+
+import json { Json }
+import sql { Row }
+import server/db { Page, Tx }
+import server/http { Created }
+import server/row
+import server/row_ids { Id }
+import server/tables
+import server/verbs { Verbs }
+import ./access { Owner }
+import ./fields { Note, Paging }
+import ./lines
+import ./rules/amounts { Pieces }
+import ./rules/craft { Craft }
+import ./rules/line { Totals }
+
+pub fn add_routes(edit router: http.Router<Text>) {
+  router.change("POST /lines/:id/spoilage", spoil)
+  router.change("POST /lines/:id/restarts", restart)
+  router.query("GET /lines/:id/adjustments", list_adjustments)
+}
+
+pub type Adjustments {}
+Adjustments is tables.Shared { name = "adjustment" }
+
+pub Adjustments is row_ids.Table {
+  Key = Int
+  fn column() -> row_ids.Column { Adjustments.whole().ids_in("id") }
+}
+
+type Kind = spoilage | restart
+Kind is Row
+
+data Adjustment is Json, Row {
+  id: Id<Adjustments>,
+  kind: Kind,
+  after_stage: Craft?,
+  pieces: Int,
+  note: Text,
+  made_at: Moment,
+}
+
+data Receipt is Json { recorded: Adjustment, line: Totals }
+
+data Spoilage is Json { after_stage: Craft, pieces: Pieces, note: Note = "" }
+
+fn spoil(_: Owner, edit tx: Tx, id: Int, new: Spoilage) -> Created<Receipt> {
+  totals = lines.change(edit tx, id, line => {
+    line.spoil(new.after_stage, new.pieces)
+    line.totals
+  })
+
+  Created(Receipt {
+    recorded: record(edit tx, id, :spoilage, new.after_stage, new.pieces, new.note),
+    line: totals,
+  })
+}
+
+data Restart is Json { pieces: Pieces, note: Note = "" }
+
+fn restart(_: Owner, edit tx: Tx, id: Int, new: Restart) -> Created<Receipt> {
+  totals = lines.change(edit tx, id, line => {
+    line.restart(new.pieces)
+    line.totals
+  })
+
+  Created(Receipt {
+    recorded: record(edit tx, id, :restart, none, new.pieces, new.note),
+    line: totals,
+  })
+}
+
+fn record(
+  edit tx: Tx,
+  line_id: Int,
+  kind: Kind,
+  after_stage: Craft?,
+  pieces: Int,
+  note: Str,
+) -> Adjustment {
+  row.required(tx.execute_one<Adjustment>("""
+    insert into {Adjustments.rows()} (line_id, kind, after_stage, pieces, note)
+    values ({line_id}, {kind}, {after_stage}, {pieces}, {note})
+    returning *
+    """))
+}
+
+fn list_adjustments(_: Owner, edit tx: Tx, id: Int, paging: Paging) -> Page<Adjustment> {
+  lines.check_exists(edit tx, id)
+  tx.page<Adjustment>(Adjustments.rows().where("line_id = {id}"), "id", paging.page())
+}
