@@ -26,6 +26,8 @@ pub Artisans is row_ids.Table {
   fn column() -> row_ids.Column { Artisans.whole().ids_in("id") }
 }
 
+pub fn rows() -> sql.Rows<Artisans> { Artisans.rows().read_only() }
+
 pub fn find(edit tx: Tx, id: Int) -> Artisan {
   tx.find<Artisan>(Artisans.rows(), id) else fail error.not_found("there's no such artisan")
 }

@@ -189,5 +189,9 @@ pub Migrations is db.Schema {
           (select ordered + restarted from order_line where order_line.id = stage.line_id))
         """,
     ),
+    db.step(
+      "index_ready_work",
+      "create index stage_ready on stage (line_id, craft) where ready > 0",
+    ),
   ]
 }

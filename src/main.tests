@@ -299,3 +299,43 @@ test "ruined pieces are counted until they're started again, and cost the carver
       and owner().get("/lines/9/adjustments").status() == 404
   })
 }
+
+// ## The owner's view
+
+test "an order shows who holds each line's remaining pieces" {
+  with_workshop(() => {
+    expect owner().post("/orders", chair_backs).status() == 201
+    for pieces in [1, 4, 3] { _ = send(carver, :carving, pieces) }
+    _ = send(carver, :carving, 7, line_id: 2)
+    _ = bring_back(1, `{"written_off":1}`)
+    _ = bring_back(2, `{"accepted":2,"rework":1}`)
+    _ = send(inlayer, :inlay, 2)
+
+    order = owner().get("/orders/1")
+    holders = List.filled_by(order.int_at("lines.0.holders.size"), at => {
+      ["name", "stage", "pieces", "slips"]
+        .map(name => order.json_at("lines.0.holders.{at}.{name}"))
+        .join(" ")
+    })
+
+    expect holders == [`"Ramesh" "carving" 5 [2,3,5]`, `"Salim" "inlay" 2 [6]`]
+    expect order.int_at("lines.0.to_restart") == 1
+  })
+}
+
+test "accepted pieces are listed as the next stage's work" {
+  with_workshop(() => {
+    expect owner().get("/work").int_at("items.0.pieces") == 10
+    _ = send(carver, :carving, 9)
+    _ = bring_back(1, `{"accepted":4,"rework":2}`)
+    expect owner().get("/work?stage=inlay&order_id=1").json_at("items")
+      == `[{"order_id":1,"customer":"Hotel Amber","line_id":1,"item":"chair back","stage":"inlay","rate":80.50,"pieces":4}]`
+
+    first = owner().get("/work?limit=1")
+    expect first.text_at("items.0.stage") == "carving" and first.int_at("items.0.pieces") == 1
+    expect owner().get("/work?after={first.text_at("next")}").text_at("items.0.stage") == "inlay"
+    for filter in ["stage=polishing", "order_id=2"] {
+      expect owner().get("/work?{filter}").int_at("items.size") == 0
+    }
+  })
+}

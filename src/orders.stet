@@ -11,16 +11,19 @@ import server/row_ids { Id }
 import server/tables
 import server/verbs { Verbs }
 import ./access { Owner }
+import ./artisans { Artisans }
 import ./fields { Name, Paging }
 import ./lines { Lines, StageRow }
 import ./rules/amounts { Pieces, Rate }
 import ./rules/craft { Craft }
 import ./rules/line { Line, Stage, Totals }
+import ./slips
 
 pub fn add_routes(edit router: http.Router<Text>) {
   router.change("POST /orders", add_order)
   router.query("GET /orders", list_orders)
   router.query("GET /orders/:id", show_order)
+  router.query("GET /work", list_work)
 }
 
 pub type Orders {}
@@ -89,7 +92,27 @@ fn list_orders(_: Owner, edit tx: Tx, filter: Filter, paging: Paging) -> Page<Su
 }
 
 data LineRow is Row { id: Id<Lines>, item: Text, totals: Totals }
-data LineView { id: Id<Lines>, item: Text, totals: format.Flat<Totals>, stages: List<Stage> }
+
+// What one artisan holds of a line, for one stage.
+data Holder is Row {
+  artisan_id: Id<Artisans>,
+  name: Text,
+  stage: Craft,
+  pieces: Int,
+  slips: List<Int>,
+  since: Moment,  // when the oldest of those slips was sent
+}
+
+data HolderRow is Row { line_id: Int, holder: Holder }
+
+data LineView {
+  id: Id<Lines>,
+  item: Text,
+  totals: format.Flat<Totals>,
+  stages: List<Stage>,
+  holders: List<Holder>,
+}
+
 data OrderView is Json { summary: format.Flat<Summary>, lines: List<LineView> }
 
 fn show_order(_: Owner, edit tx: Tx, id: Int) -> OrderView {
@@ -101,12 +124,53 @@ fn show_order(_: Owner, edit tx: Tx, id: Int) -> OrderView {
     """)
     .group_by(each => each.line_id)
 
+  holders = tx.all<HolderRow>("""
+    select line_id, artisan_id, name, stage, sum(still_out) as pieces,
+      array_agg(number order by number) as slips, min(sent_at) as since
+    from {slips.open_rows()} join {artisans.rows()} on artisan.id = slip.artisan_id
+    where line_id in (select id from {own_lines})
+    group by line_id, artisan_id, name, stage
+    order by min(number)
+    """)
+    .group_by(each => each.line_id)
+
   views = tx.all<LineRow>("select * from {own_lines} order by id").map(each => LineView {
     id: each.id,
     item: each.item,
     totals: format.Flat(each.totals),
     stages: (stages.get(each.id.value) else panic("a line has stages")).map(found => found.stage),
+    holders: holders.get(each.id.value)?.map(found => found.holder) else [],
   })
 
   OrderView { summary: format.Flat(summary), lines: views }
+}
+
+// ## Work that's ready to send
+
+// Pieces of one line that are waiting for the same stage. It has what a new slip needs, apart from
+// the artisan.
+data Work is Json, Row {
+  order_id: Int,
+  customer: Text,
+  line_id: Int,
+  item: Text,
+  stage: Craft,
+  rate: Rate,
+  pieces: Int,
+}
+
+data WorkFilter is http.Query { stage: Craft? = none, order_id: Int? = none }
+
+fn list_work(_: Owner, edit tx: Tx, filter: WorkFilter, paging: Paging) -> Page<Work> {
+  var work: sql.Rows<Work> = """
+    select order_id, customer, line_id, item, craft as stage, rate, ready as pieces
+    from {lines.stage_rows()}
+      join {lines.rows()} on order_line.id = stage.line_id
+      join {Orders.rows()} on customer_order.id = order_line.order_id
+    where ready > 0
+    """
+
+  if filter.stage is some(craft) { work = work.where("stage = {craft}") }
+  if filter.order_id is some(id) { work = work.where("order_id = {id}") }
+  tx.page<Work>(work, "line_id, stage", paging.page())
 }

@@ -43,6 +43,8 @@ pub data Slip {
 
 pub Slip is Row { keyed_by = ["number"] }
 
+pub fn open_rows() -> sql.Rows<Slips> { Slips.rows().where("still_out > 0").read_only() }
+
 pub fn find(edit tx: Tx, number: Int) -> Slip {
   tx.find<Slip>(Slips.rows(), number) else fail error.not_found("there's no such slip")
 }
