@@ -51,6 +51,8 @@ data Entry is Json, Row {
   made_at: Moment,
 }
 
+pub fn rows() -> sql.Rows<Accounts> { Accounts.rows().read_only() }
+
 pub fn open(edit tx: Tx, artisan_id: Int) {
   tx.insert(Accounts.rows(), AccountRow { artisan_id, account: Account() })
 }

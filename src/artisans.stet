@@ -1,20 +1,26 @@
 // The carvers, inlayers and polishers who take work home.
 
 import error
+import format
 import json { Json }
 import sql { Row }
-import server/db { Tx }
+import server/db { Page, Tx }
 import server/http { Created }
 import server/row
 import server/row_ids { Id }
 import server/tables
 import server/verbs { Verbs }
 import ./access { Owner }
-import ./accounts
-import ./fields { Name }
+import ./accounts { AccountView }
+import ./fields { Name, Paging }
 import ./rules/craft { Craft }
+import ./rules/pay { Account }
 
-pub fn add_routes(edit router: http.Router<Text>) { router.change("POST /artisans", add_artisan) }
+pub fn add_routes(edit router: http.Router<Text>) {
+  router.change("POST /artisans", add_artisan)
+  router.change("PUT /artisans/:id", update_artisan)
+  router.query("GET /artisans", list_artisans)
+}
 
 pub data Artisan is Json, Row { id: Id<Artisans>, name: Text, crafts: Set<Craft> }
 
@@ -43,4 +49,28 @@ fn add_artisan(_: Owner, edit tx: Tx, new: Details) -> Created<Artisan> {
 
   accounts.open(edit tx, added.id.value)
   Created(added)
+}
+
+// Slips that are already out aren't affected, so work in a craft that's dropped can still return.
+fn update_artisan(_: Owner, edit tx: Tx, id: Int, new: Details) -> Artisan {
+  before = find(edit tx, id)
+  after = Artisan { id: before.id, name: new.name, crafts: new.crafts }
+  tx.save(Artisans.rows(), before, after)
+  after
+}
+
+data ListedRow is Row { artisan: Artisan, account: Account }
+data Listed is Json { artisan: format.Flat<Artisan>, account: AccountView }
+
+// This has what's due to each artisan, so it's also the list for payday.
+fn list_artisans(_: Owner, edit tx: Tx, paging: Paging) -> Page<Listed> {
+  joined: sql.Rows<ListedRow> =
+    "select * from {Artisans.rows()} join {accounts.rows()} on account.artisan_id = artisan.id"
+  page = tx.page<ListedRow>(joined, "id", paging.page())
+  items = page.items.map(each => Listed {
+    artisan: format.Flat(each.artisan),
+    account: accounts.view(each.account),
+  })
+
+  Page { items, next: page.next }
 }

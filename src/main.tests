@@ -339,3 +339,28 @@ test "accepted pieces are listed as the next stage's work" {
     }
   })
 }
+
+test "the list of artisans says what's due to each" {
+  with_workshop(() => {
+    _ = send(carver, :carving, 2)
+    _ = bring_back(1, `{"accepted":2}`)
+    _ = hand_over(inlayer, "advances", "50")
+    listed = owner().get("/artisans")
+    expect listed.text_at("items.0.name") == "Ramesh"
+      and listed.json_at("items.0.account.due") == "300.00"
+    expect listed.json_at("items.1.account.advance_outstanding") == "50.00"
+  })
+}
+
+test "an artisan who changes craft can still return what they hold" {
+  with_workshop(() => {
+    _ = send(carver, :carving, 2)
+    body = `{"name":"Ramesh Suthar","crafts":["inlay"]}`
+    expect owner().put("/artisans/{carver}", body).status() == 200
+    expect owner().put("/artisans/9", body).status() == 404
+    expect owner().get("/artisans").text_at("items.0.name") == "Ramesh Suthar"
+    expect is_refused(send(carver, :carving, 1), "wrong_craft")
+    expect bring_back(1, `{"accepted":2}`).status() == 201
+    expect send(carver, :inlay, 2).status() == 201
+  })
+}
