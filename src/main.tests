@@ -195,6 +195,27 @@ test "a return that doesn't match its slip changes nothing" {
   })
 }
 
+test "pieces with no slip number are matched to their artisan's oldest slips" {
+  with_workshop(() => {
+    other = owner().post("/artisans", `{"name":"Gopal","crafts":["carving"]}`).int_at("id")
+    _ = send(other, :carving, 2)
+    for pieces in [2, 3, 3] { _ = send(carver, :carving, pieces) }
+
+    body = `{"line_id":1,"stage":"carving","accepted":3,"rework":1}`
+    matched = owner().post("/artisans/{carver}/returns", body)
+    expect matched.int_at("returns.size") == 2
+    expect matched.int_at("returns.0.slip.number") == 2
+      and matched.int_at("returns.0.slip.still_out") == 0
+    expect matched.int_at("returns.1.slip.still_out") == 1
+    expect matched.int_at("returns.1.rework_slip.rework_of") == 3
+    expect account_of(carver).json_at("earned") == "450.00"
+
+    expect is_refused(owner().post("/artisans/{other}/returns", body), "more_than_out")
+    expect owner().post("/artisans/9/returns", body).status() == 404
+    expect owner().get("/slips/1").int_at("still_out") == 2
+  })
+}
+
 // ## Pay
 
 fn account_of(artisan_id: Int) -> Reply { owner().get("/artisans/{artisan_id}/account") }

@@ -12,15 +12,19 @@ import server/tables
 import server/verbs { Verbs }
 import ./access { Owner }
 import ./accounts
+import ./artisans
 import ./fields { Note, Paging }
 import ./lines
 import ./rules/amounts { Rupees }
 import ./rules/batch { Outcome }
+import ./rules/craft { Craft }
+import ./rules/matching
 import ./slips { Slip, SlipView }
 
 pub fn add_routes(edit router: http.Router<Text>) {
   router.change("POST /slips/:number/returns", return_on_slip)
   router.query("GET /slips/:number/returns", list_returns)
+  router.change("POST /artisans/:id/returns", return_without_slip)
 }
 
 pub type Returns {}
@@ -63,14 +67,41 @@ fn book(edit tx: Tx, slip: Slip, outcome: Outcome, note: Str) -> Receipt {
   }
 }
 
+fn check_has_pieces(outcome: Outcome) {
+  error.check(outcome.total() > 0, "a return needs at least one piece")
+}
+
 data NewReturn is Json { outcome: format.Flat<Outcome>, note: Note = "" }
 
 fn return_on_slip(_: Owner, edit tx: Tx, number: Int, new: NewReturn) -> Created<Receipt> {
-  error.check(new.outcome.value.total() > 0, "a return needs at least one piece")
+  check_has_pieces(new.outcome.value)
   Created(book(edit tx, slips.find(edit tx, number), new.outcome.value, new.note))
 }
 
 fn list_returns(_: Owner, edit tx: Tx, number: Int, paging: Paging) -> Page<Return> {
   slip = slips.find(edit tx, number)
   tx.page<Return>(Returns.rows().where("slip_number = {slip.number}"), "id", paging.page())
+}
+
+data UnmatchedReturn is Json {
+  line_id: Int,
+  stage: Craft,
+  outcome: format.Flat<Outcome>,
+  note: Note = "",
+}
+
+data Matched is Json { returns: List<Receipt> }
+
+fn return_without_slip(_: Owner, edit tx: Tx, id: Int, new: UnmatchedReturn) -> Created<Matched> {
+  check_has_pieces(new.outcome.value)
+  artisan = artisans.find(edit tx, id)
+  lines.check_exists(edit tx, new.line_id)
+  held = slips.held_by(edit tx, artisan.id.value, new.line_id, new.stage)
+
+  var receipts = List<Receipt>()
+  for at, share in matching.share_out(held.map(slip => slip.batch), new.outcome.value) {
+    if share.total() > 0 { receipts.push(book(edit tx, held[at], share, new.note)) }
+  }
+
+  Created(Matched { returns: receipts })
 }

@@ -49,6 +49,15 @@ pub fn find(edit tx: Tx, number: Int) -> Slip {
   tx.find<Slip>(Slips.rows(), number) else fail error.not_found("there's no such slip")
 }
 
+// The slips on which an artisan still has pieces of a line for this stage, oldest first.
+pub fn held_by(edit tx: Tx, artisan_id: Int, line_id: Int, stage: Craft) -> List<Slip> {
+  tx.all<Slip>("""
+    select * from {open_rows()}
+    where artisan_id = {artisan_id} and line_id = {line_id} and stage = {stage}
+    order by number
+    """)
+}
+
 data Unnumbered { line_id: Int, artisan_id: Int, rework_of: Int? = none, note: Text, batch: Batch }
 
 fn issue(edit tx: Tx, new: Unnumbered) -> Slip {
