@@ -2,9 +2,11 @@
 
 import json
 import keys { FakeKeys }
+import random
 import server/db { Schema }
 import server/scenarios { Reply, TestClient, anonymous, as_user }
 import server/test_db
+import ./model { ModelSlip, Verdict, Workshop }
 import ./rules/craft { Craft }
 
 with scenarios
@@ -383,5 +385,128 @@ test "an artisan who changes craft can still return what they hold" {
     expect is_refused(send(carver, :carving, 1), "wrong_craft")
     expect bring_back(1, `{"accepted":2}`).status() == 201
     expect send(carver, :inlay, 2).status() == 201
+  })
+}
+
+// ## Against a plain model
+
+fn rupees(paise: Int) -> Text { "{paise / 100}.{(paise % 100).zero_pad(2)}" }
+
+// Takes one random step on both the server and the model. Returns the server's reply, and whether
+// the model allowed it. Both artisans do every craft.
+fn take_step(edit model: Workshop, edit rng: random.Rng) -> (Reply, Bool) {
+  // The stage is usually one that some piece is waiting for, or most steps would be refused.
+  stage = if rng.choice(model.pieces) is some(:passed(next)) and next < 3 {
+    next
+  } else {
+    rng.below(3)
+  }
+
+  (artisan, count) = (1 + rng.below(2), 1 + rng.below(3))
+  craft = Craft.all[stage]
+  paise = 1 + rng.below(20_000)
+
+  // Half are accepted, so that pieces get as far as the last stage.
+  var verdicts = List<Verdict>()
+  for _ in 0..count { verdicts.push(Verdict.all[max(rng.below(6) - 2, 0)]) }
+  var counts = json.object()
+  for kind in Verdict.all {
+    counts = counts.put(kind.name, verdicts.count(each => each == kind))
+  }
+
+  open_slips = model.pieces.filter_map(place => if place is :on_slip(index) { index } else { none })
+  match rng.below(20) {
+    0..=5 => {
+      rate = [15_000, 8_050, 4_000][stage]
+      (send(artisan, craft, count), model.send(ModelSlip { artisan, stage, rate, sent: count }))
+    }
+    6 => {
+      body = json.object()
+        .put("line_id", 1)
+        .put("stage", craft.name)
+        .put("artisan_id", artisan)
+        .put("pieces", count)
+        .put("rate", 7)
+        .finish()
+      (
+        owner().post("/slips", body),
+        model.send(ModelSlip { artisan, stage, rate: 700, sent: count }),
+      )
+    }
+    7..=11 if rng.choice(open_slips) is some(index) => {
+      (bring_back(index + 1, counts.finish()), model.bring_back(index, verdicts))
+    }
+    7..=14 => {
+      body = counts.put("line_id", 1).put("stage", craft.name).finish()
+      (
+        owner().post("/artisans/{artisan}/returns", body),
+        model.bring_back_unmatched(artisan, stage, verdicts),
+      )
+    }
+    15 => (spoil(craft, count), model.spoil(stage, count))
+    16 => (restart(count), model.restart(count))
+    17 => (hand_over(artisan, "advances", rupees(paise)), model.advance(artisan, paise))
+    18 => (hand_over(artisan, "repayments", rupees(paise)), model.advance(artisan, -paise))
+    else => (hand_over(artisan, "payments", rupees(paise)), model.pay(artisan, paise))
+  }
+}
+
+fn expect_same_books(model: Workshop) {
+  order = owner().get("/orders/1")
+  expect order.int_at("finished") == model.count(:passed(3))
+  expect order.int_at("to_restart") == model.count(:lost)
+  for stage in 0..3 {
+    expect order.int_at("lines.0.stages.{stage}.ready") == model.count(:passed(stage))
+  }
+
+  var held = Map<(Int, Text), Int>(), shown = Map<(Int, Text), Int>()
+  listed = owner().get("/slips")
+  expect listed.int_at("items.size") == model.slips.size
+  for index, slip in model.slips {
+    (still_out, lost) =
+      (model.count(:on_slip(index)), slip.verdicts.count(each => each == :written_off))
+    expect ["artisan_id", "sent", "returned", "written_off", "still_out"].map(
+      name => listed.int_at("items.{index}.{name}")
+    ) == [slip.artisan, slip.sent, slip.verdicts.size - lost, lost, still_out]
+    if still_out > 0 {
+      held.get_or_insert((slip.artisan, Craft.all[slip.stage].name), 0) += still_out
+    }
+  }
+
+  for at in 0..order.int_at("lines.0.holders.size") {
+    path = "lines.0.holders.{at}"
+    shown[(order.int_at("{path}.artisan_id"), order.text_at("{path}.stage"))] =
+      order.int_at("{path}.pieces")
+  }
+
+  expect shown == held
+  for artisan in 1..=2 {
+    account = account_of(artisan)
+    expect account.json_at("earned") == rupees(model.earned(artisan))
+    expect account.json_at("due") == rupees(max(model.balance(artisan), 0))
+    expect account.json_at("advance_outstanding") == rupees(max(-model.balance(artisan), 0))
+  }
+}
+
+test "the server agrees with a workshop that follows each piece" {
+  set_time_limit(5m)
+  var rng = random.new(each(1, 2, 3, 4, 5, 6))
+  with_server(() => {
+    for _ in 0..2 {
+      _ = owner().post("/artisans", `{"name":"Ramesh","crafts":["carving","inlay","polishing"]}`)
+    }
+
+    _ = owner().post("/orders", chair_backs)
+    var model = Workshop { pieces: List.filled(10, :passed(0)) }
+    for _ in 0..300 {
+      (reply, is_allowed) = take_step(edit model, edit rng)
+      expect reply.status() == if is_allowed { 201 } else { 409 }
+      if is_allowed { expect_same_books(model) }
+    }
+
+    expect_same_books(model)
+
+    // It got far enough.
+    expect model.slips.any(slip => slip.stage == 2 and slip.verdicts.has(:accepted))
   })
 }

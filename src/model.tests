@@ -1,0 +1,114 @@
+// A slow, plain workshop that follows each piece of one order line by itself. It's written from
+// SPEC.md and NOTES.md, and uses none of the server's code. Money is in paise, stages are counted
+// from 0, and each method returns false if the workshop would refuse.
+
+pub type Verdict = accepted | rework | unworked | written_off
+
+// A piece that has passed every stage is finished.
+pub type Place = passed(Int) | on_slip(Int) | lost
+
+pub data ModelSlip { artisan: Int, stage: Int, rate: Int, sent: Int, verdicts: List<Verdict> = [] }
+
+pub data Workshop {
+  pieces: List<Place>,
+  slips: List<ModelSlip> = [],
+  advances: List<(Int, Int)> = [],  // an artisan and an amount, which is negative if it's repaid
+  payments: List<(Int, Int)> = [],
+}
+
+pub fn Workshop.count(self, place: Place) -> Int { @pieces.count(each => each == place) }
+
+fn Workshop.move(edit self, count: Int, from: Place, to: Place) -> Bool {
+  if @count(from) < count { return false }
+  for _ in 0..count {
+    at = @pieces.find(from) else panic("they were counted")
+    @pieces[at] = to
+  }
+
+  true
+}
+
+pub fn Workshop.send(edit self, slip: ModelSlip) -> Bool {
+  if not @move(slip.sent, :passed(slip.stage), :on_slip(@slips.size)) { return false }
+  @slips.push(slip)
+  true
+}
+
+pub fn Workshop.bring_back(edit self, index: Int, verdicts: [Verdict]) -> Bool {
+  if @count(:on_slip(index)) < verdicts.size { return false }
+  slip = copy @slips[index]
+  for verdict in verdicts {
+    @slips[index].verdicts.push(verdict)
+    _ = @move(1, :on_slip(index), match verdict {
+      :accepted => :passed(slip.stage + 1)
+      :rework => :on_slip(@slips.size)
+      :unworked => :passed(slip.stage)
+      :written_off => :lost
+    })
+  }
+
+  faulty = verdicts.count(verdict => verdict == :rework)
+  if faulty > 0 {
+    @slips.push(ModelSlip { ..slip, sent: faulty, verdicts: [] })
+  }
+
+  true
+}
+
+pub fn Workshop.bring_back_unmatched(
+  edit self,
+  artisan: Int,
+  stage: Int,
+  verdicts: [Verdict],
+) -> Bool {
+  var held = List<Int>()  // a slip's index for each piece
+  for index, slip in @slips {
+    if slip.artisan == artisan and slip.stage == stage {
+      held.grow_by(@count(:on_slip(index)), index)
+    }
+  }
+
+  if held.size < verdicts.size or Set.of(held.map(index => @slips[index].rate)).size > 1 {
+    return false
+  }
+
+  var by_slip = Map<Int, List<Verdict>>()
+  for at, verdict in verdicts.sorted_by(verdict => Int(verdict)) {
+    by_slip.get_or_insert(held[at], []).push(verdict)
+  }
+
+  for index, some_verdicts in by_slip { _ = @bring_back(index, some_verdicts) }
+  true
+}
+
+pub fn Workshop.spoil(edit self, stage: Int, count: Int) -> Bool {
+  @move(count, :passed(stage + 1), :lost)
+}
+
+pub fn Workshop.restart(edit self, count: Int) -> Bool { @move(count, :lost, :passed(0)) }
+
+fn total_for(artisan: Int, cash: [(Int, Int)]) -> Int {
+  cash.sum(((who, amount)) => if who == artisan { amount } else { 0 })
+}
+
+pub fn Workshop.earned(self, artisan: Int) -> Int {
+  @slips
+    .filter(slip => slip.artisan == artisan)
+    .sum(slip => slip.rate * slip.verdicts.count(verdict => verdict == :accepted))
+}
+
+pub fn Workshop.balance(self, artisan: Int) -> Int {
+  @earned(artisan) - total_for(artisan, @advances) - total_for(artisan, @payments)
+}
+
+pub fn Workshop.advance(edit self, artisan: Int, amount: Int) -> Bool {
+  if total_for(artisan, @advances) + amount < 0 { return false }
+  @advances.push((artisan, amount))
+  true
+}
+
+pub fn Workshop.pay(edit self, artisan: Int, amount: Int) -> Bool {
+  if amount > @balance(artisan) { return false }
+  @payments.push((artisan, amount))
+  true
+}
