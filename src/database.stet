@@ -134,7 +134,6 @@ pub Migrations is db.Schema {
           from slip where slip.artisan_id = account.artisan_id)
         """,
     ),
-    db_rules.on_update("earnings_are_kept", "account", "new.earned >= old.earned"),
     db_rules.on_update("entry_is_final", "entry", "false"),
     db_rules.on_delete("entry_is_kept", "entry", "false"),
     db.step(

@@ -3,6 +3,8 @@
 import json
 import keys { FakeKeys }
 import random
+import sql
+import tasks
 import server/db { Schema }
 import server/scenarios { Reply, TestClient, anonymous, as_user }
 import server/test_db
@@ -385,6 +387,93 @@ test "an artisan who changes craft can still return what they hold" {
     expect is_refused(send(carver, :carving, 1), "wrong_craft")
     expect bring_back(1, `{"accepted":2}`).status() == 201
     expect send(carver, :inlay, 2).status() == 201
+  })
+}
+
+// ## Races, retries and other writers
+
+fn count_created(requests: Int, request: concurrent fn(Int) -> Reply) -> Int {
+  statuses = tasks.map_index(requests, at => request(at).status())
+  expect statuses.all(status => status is 201 | 409)
+  statuses.count(status => status == 201)
+}
+
+test "requests that race can't use the same pieces or the same pay twice" {
+  with_workshop(() => {
+    expect count_created(4, _ => send(carver, :carving, 6)) == 1
+    number = owner().get("/slips").int_at("items.0.number")
+    expect count_created(4, _ => bring_back(number, `{"accepted":2,"written_off":1}`)) == 2
+    expect count_created(4, _ => hand_over(carver, "payments", "600")) == 1
+    expect count_created(4, _ => restart(2)) == 1
+    expect count_created(2, at => if at == 0 {
+      send(inlayer, :inlay, 3)
+    } else {
+      spoil(:carving, 3)
+    }) == 1
+
+    expect account_of(carver).json_at("earned") == "600.00"
+  })
+}
+
+test "a return that's retried is booked and paid for once, whatever fails" {
+  set_time_limit(5m)
+  with_workshop(() => {
+    _ = send(carver, :carving, 10)
+    (client, body) = (owner().with_header("idempotency-key", "k"), `{"accepted":3,"rework":1}`)
+    _ = simulate(() => client.post("/slips/1/returns", body))
+    expect client.post("/slips/1/returns", body).int_at("slip.still_out") == 6
+    expect owner().get("/slips").int_at("items.size") == 2
+    expect owner().get("/work?stage=inlay").int_at("items.0.pieces") == 3
+    expect account_of(carver).json_at("earned") == "450.00"
+  })
+}
+
+test "an advance that's retried is given once" {
+  with_workshop(() => {
+    client = owner().with_header("idempotency-key", "k")
+    _ = simulate(only: [:lost_reply], () => client.post("/artisans/1/advances", `{"amount":500}`))
+    expect client.post("/artisans/1/advances", `{"amount":500}`).status() == 201
+    expect account_of(carver).json_at("advanced") == "500.00"
+  })
+}
+
+// Sends SQL as another program would, and returns the database's reason for refusing it.
+fn refusal_of(statements: [Sql]) -> Text {
+  with db.Pool = db.new_pool(), db.Db = test_db.of_scene() {
+    db.transaction(tx => {
+      for statement in statements { tx.execute(db.unchecked(statement)) }
+    }) catch e {
+      return "{e.detail()}"
+    }
+  }
+
+  "it was saved"
+}
+
+test "the database refuses a write that breaks a rule" {
+  with_workshop(() => {
+    _ = send(carver, :carving, 6)
+    _ = bring_back(1, `{"accepted":2}`)
+    _ = hand_over(carver, "advances", "100")
+
+    expect refusal_of(["update slip set still_out = 3"]).contains("slip_adds_up")
+    expect refusal_of(["update slip set sent = 7, still_out = 5"]).contains("stage_matches_slips")
+    expect refusal_of(["update order_line set finished = 1"]).contains("line_adds_up")
+    expect refusal_of(["update stage set ready = ready + position - 1 where position <> 1"])
+      .contains("pieces_move_in_order")
+    expect refusal_of(["update slip set rate = 1"]).contains("earnings_match_slips")
+    expect refusal_of(["update account set advanced = 0"]).contains("account_matches_entries")
+    expect refusal_of(["update entry set note = 'changed'"]).contains("entry_is_final")
+    expect refusal_of(["delete from entry where kind = 'advance'"]).contains("entry_is_kept")
+    expect refusal_of([
+      "update slip set rate = 0",
+      "update account set earned = 0",
+      "insert into entry (artisan_id, kind, amount) values (1, 'earning', -300)",
+    ]).contains("entry_amount_check")
+    expect refusal_of([
+      "insert into entry (artisan_id, kind, amount) values (1, 'payment', 201)",
+      "update account set paid = 201 where artisan_id = 1",
+    ]).contains("payment_was_due")
   })
 }
 
