@@ -1,0 +1,141 @@
+#!/usr/bin/env python3
+"""Runs two copies of the built server on one database: an order from start to finish with many
+callers at once, and then the largest requests that the limits allow."""
+
+import json
+import os
+import subprocess
+import time
+import urllib.error
+import urllib.request
+from concurrent.futures import ThreadPoolExecutor
+from decimal import Decimal
+
+TOKEN = "a token for this script"
+PORTS = [int(os.environ["PORT"]), int(os.environ["PORT"]) + 1]
+MAX_BODY = 65_536
+RATES = {"carving": 150, "inlay": 80.5, "polishing": 40}
+STAGES = [{"craft": craft, "rate": rate} for craft, rate in RATES.items()]
+
+
+def encode(body):
+    return json.dumps(body, separators=(",", ":")).encode()
+
+
+def call(path, body=None, copy=0):
+    request = urllib.request.Request(
+        f"http://127.0.0.1:{PORTS[copy % 2]}{path}",
+        data=None if body is None else encode(body),
+        headers={"authorization": f"Bearer {TOKEN}", "content-type": "application/json"},
+    )
+    try:
+        with urllib.request.urlopen(request, timeout=60) as reply:
+            return reply.status, json.load(reply, parse_float=Decimal)
+    except urllib.error.HTTPError as refusal:
+        return refusal.code, refusal.read()
+
+
+def ok(path, body=None):
+    status, reply = call(path, body)
+    assert status == (200 if body is None else 201), (path, status, reply)
+    return reply
+
+
+def race(path, body, callers, winners):
+    """Sends one request many times at once, to both copies. Returns the replies that succeeded."""
+    with ThreadPoolExecutor(12) as pool:
+        replies = list(pool.map(lambda at: call(path, body, at), range(callers)))
+    statuses = sorted(status for status, _ in replies)
+    assert statuses == [201] * winners + [409] * (callers - winners), (path, statuses)
+    return [reply for status, reply in replies if status == 201]
+
+
+def wait_until_up(port):
+    for _ in range(600):
+        try:
+            return urllib.request.urlopen(f"http://127.0.0.1:{port}/healthz", timeout=5).close()
+        except OSError:
+            time.sleep(0.1)
+    raise SystemExit("the server didn't start")
+
+
+def add_artisan():
+    return ok("/artisans", {"name": "Ramesh", "crafts": list(RATES)})["id"]
+
+
+def add_order(pieces, stages):
+    line = {"item": "panel", "pieces": pieces, "stages": stages}
+    order = ok("/orders", {"customer": "Hotel Amber", "lines": [line]})
+    return order["id"], order["lines"][0]["id"]
+
+
+def busy_order():
+    artisan = add_artisan()
+    order, line = add_order(20, STAGES)
+    ok(f"/artisans/{artisan}/advances", {"amount": 410})
+    for stage in RATES:
+        slip = {"line_id": line, "stage": stage, "artisan_id": artisan, "pieces": 2}
+        race("/slips", slip, callers=16, winners=10)
+        returned = {"line_id": line, "stage": stage, "accepted": 1}
+        race(f"/artisans/{artisan}/returns", returned, callers=30, winners=20)
+
+    assert ok(f"/orders/{order}")["finished"] == 20
+    race(f"/artisans/{artisan}/payments", {"amount": 1000}, callers=12, winners=5)
+    account = ok(f"/artisans/{artisan}/account")
+    assert (account["earned"], account["due"]) == (5410, 0), account
+
+
+def largest_numbers():
+    artisan = add_artisan()
+    _, line = add_order(1_000_000, [{"craft": "carving", "rate": 999_999.99}])
+    slip = ok("/slips", {"line_id": line, "stage": "carving", "artisan_id": artisan, "pieces": 1_000_000})
+    receipt = ok(f"/slips/{slip['number']}/returns", {"accepted": 1_000_000, "note": "क" * 2000})
+    assert receipt["earned"] == 999_999_990_000
+    ok(f"/artisans/{artisan}/payments", {"amount": 999_999_990_000})
+    ok(f"/lines/{line}/spoilage", {"after_stage": "carving", "pieces": 1_000_000})
+    assert ok(f"/lines/{line}/restarts", {"pieces": 1_000_000})["line"]["to_restart"] == 0
+
+
+def largest_order(stages):
+    line = {"item": "p", "pieces": 1, "stages": stages}
+    count = (MAX_BODY - 30) // (len(encode(line)) + 1)
+    order = ok("/orders", {"customer": "A", "lines": [line] * count})
+    assert len(ok(f"/orders/{order['id']}")["lines"]) == count
+    assert call("/orders", {"customer": "A", "lines": [line] * (count + 2)})[0] == 413
+
+
+def return_across_many_slips(count):
+    artisan = add_artisan()
+    order, line = add_order(count * 2, STAGES)
+    for _ in range(count):
+        ok("/slips", {"line_id": line, "stage": "carving", "artisan_id": artisan, "pieces": 2})
+    assert len(ok(f"/orders/{order}")["lines"][0]["holders"][0]["slips"]) == count
+
+    returned = {"line_id": line, "stage": "carving", "accepted": count, "rework": count}
+    assert len(ok(f"/artisans/{artisan}/returns", returned)["returns"]) == count
+    assert ok(f"/artisans/{artisan}/account")["due"] == count * RATES["carving"]
+
+
+def timed(step, *arguments):
+    began = time.monotonic()
+    step(*arguments)
+    print(f"{step.__name__}: {time.monotonic() - began:.2f} s", flush=True)
+
+
+servers = []
+try:
+    for port in PORTS:
+        settings = {**os.environ, "PORT": str(port), "OWNER_TOKEN": TOKEN}
+        with open(f"server-{port}.log", "w") as log:
+            servers.append(subprocess.Popen([os.environ["PROGRAM"]], env=settings, stderr=log))
+        wait_until_up(port)
+
+    timed(busy_order)
+    timed(largest_numbers)
+    timed(largest_order, STAGES[:1])
+    timed(largest_order, STAGES)
+    timed(return_across_many_slips, 1000)
+finally:
+    for server in servers:
+        server.terminate()
+        server.wait()
