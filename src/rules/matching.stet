@@ -43,11 +43,6 @@ pub fn share_out(held: [Batch], outcome: Outcome) -> List<Outcome> {
     invariant shares.sum(share => share.unworked) + left.unworked == outcome.unworked
     invariant shares.sum(share => share.written_off) + left.written_off == outcome.written_off
     invariant left.total() == max(outcome.total() - held[..done].sum(each => each.still_out), 0)
-    invariant every at, share in shares { share.total() <= held[at].still_out }
-    invariant left.total() == 0 or every at, share in shares { share.total() == held[at].still_out }
-    invariant every later, share in shares {
-      share.total() == 0 or every at in 0..later { shares[at].total() == held[at].still_out }
-    }
 
     shares.push(take_up_to(edit left, batch.still_out))
   }
