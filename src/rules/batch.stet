@@ -31,6 +31,9 @@ pub type Batch {
 pub Batch is Row
 
 pub fn Batch.new(stage: Craft, rate: Rate, sent: Pieces) -> Batch {
+  claim result.stage == stage and result.rate == rate
+  claim result.sent == sent and result.still_out == sent
+
   Batch { stage, rate, sent, still_out: sent }
 }
 

@@ -52,6 +52,7 @@ fn Stage.passed_on(self) -> Int { @accepted - @spoiled }
 pub fn Line.new(ordered: Pieces, plan: [(Craft, Rate)]) -> Line {
   require plan.size > 0
   claim result.totals == Totals { ordered } and result.stages[0].ready == ordered
+  claim result.stages.map(stage => (stage.craft, stage.rate)) == plan
 
   var stages = plan.map(((craft, rate)) => Stage { craft, rate })
   stages[0].ready = ordered
@@ -96,9 +97,12 @@ pub fn Line.send(edit self, craft: Craft, pieces: Pieces, agreed_rate: Rate? = n
 // Moves pieces of one of this line's batches to where the outcome puts them. Those for rework stay
 // out, since they leave again at once.
 pub fn Line.receive(edit self, craft: Craft, outcome: Outcome) {
+  claim succeeds == (old @stages).any(stage => stage.craft == craft)
   claim if fails { self == old self }
-  claim if succeeds {
-    @totals.to_restart == old @totals.to_restart + outcome.written_off
+  claim if succeeds and (old @stages).find_where(stage => stage.craft == craft) is some(at) {
+    @stages[at].ready == (old @stages)[at].ready + outcome.unworked
+      and @stages[at].still_out == (old @stages)[at].still_out - outcome.total() + outcome.rework
+      and @totals.to_restart == old @totals.to_restart + outcome.written_off
   }
 
   // Only an acceptance moves a piece on, and only past its own stage.
