@@ -18,3 +18,17 @@ SPEC.md is a short brief. These are the guesses that the owner should check firs
 5. An artisan keeps the pay for accepted work, even if the piece is ruined later.
 6. A payment is never more than what the artisan has earned, less their advances and earlier payments.
 7. Nobody but the owner sees or changes the books.
+
+## Other rules
+- A line has at least one stage, and each craft at most once. Its stages are done in the order that they're listed.
+- A slip is for one line and one stage, and goes only to an artisan who does that craft. Dropping a craft doesn't affect slips that are already out.
+- The service numbers the slips. Their numbers, like all ids, rise but can have gaps, most often when writes arrive at the same moment.
+- On a slip, `returned` is the pieces accepted, sent for rework and brought back unworked. A piece that's ruined or lost is `written_off`, whether or not it came back.
+- A rework slip has the artisan and the rate of the slip that it follows, and the return's note.
+- Unworked pieces earn nothing, and are ready for the same stage again. That's how to undo a mistaken slip, or to give rework to someone else.
+- A return with no slip number fills the oldest slip first, with accepted pieces, then rework, unworked and written off. It's refused if the artisan's open slips for that line and stage have different rates, since a guess would decide their pay.
+- A piece that's written off stays in `to_restart` until the owner restarts it. Its replacement goes through every stage, and each is paid again.
+- An order is open until all of its pieces are finished. It opens again if a finished piece is spoiled.
+- A payment may be any part of what's due. Cash beyond that has to be given as an advance.
+- Repayments can add up to all that was ever advanced, so a mistaken advance can be put right even after pay has covered it.
+- A line has at most 1,000,000 pieces, and a rate is 0 to 1,000,000 rupees. An account's totals stay under 10,000,000,000,000 rupees. A name has at most 200 characters, a note 2,000, and a request's body 64 KiB.

@@ -1,3 +1,67 @@
 # Carving Sent Out
 
-An HTTP service on Postgres for a furniture workshop that sends pieces out to carvers, inlayers and polishers. SPEC.md has the brief, and NOTES.md has the rules.
+An HTTP service on Postgres for a furniture workshop that sends pieces out to carvers, inlayers and polishers. It numbers a slip for each batch, matches returns to slips, sends faulty pieces back, lists the next stage's work, and works out piece pay less advances. The owner sees who holds each order's remaining pieces, and how many have to be started again.
+
+## Running it
+Build it with `stet release`, which writes out/main. It needs Postgres 14 or later, and creates its tables when it starts. Several copies can share a database.
+
+    export OWNER_TOKEN=$(openssl rand -hex 16)
+    DATABASE_URL=postgres://workshop@localhost/workshop out/main
+
+It listens on 127.0.0.1:8080, unless you set HOST or PORT. If it's called by a domain name, list that in HOSTS. In another shell with the same OWNER_TOKEN:
+
+    api() { curl -s "127.0.0.1:8080$1" -H "Authorization: Bearer $OWNER_TOKEN" ${2:+--json} ${2:+"$2"}; echo; }
+
+    api /artisans '{"name": "Ramesh", "crafts": ["carving"]}'
+    api /orders '{"customer": "Hotel Amber", "lines": [{"item": "chair back", "pieces": 12, "stages":
+      [{"craft": "carving", "rate": 150}, {"craft": "inlay", "rate": 80.50}, {"craft": "polishing", "rate": 40}]}]}'
+    api /artisans/1/advances '{"amount": 500}'
+    api /slips '{"line_id": 1, "stage": "carving", "artisan_id": 1, "pieces": 12}'
+    api /slips/1/returns '{"accepted": 5, "rework": 2, "written_off": 1, "note": "cut the leaves deeper"}'
+
+    api /orders/1              # Ramesh holds 6, on slips 1 and 2, and 1 has to be started again
+    api /work                  # 5 are ready for inlay
+    api /artisans/1/account    # he has earned 750, so 250 is due
+    api /artisans/1/payments '{"amount": 250}'
+    api /lines/1/restarts '{"pieces": 1}'
+
+## Routes
+| Route | Body or query | What it does |
+|-|-|-|
+| `POST /artisans`, `PUT /artisans/:id` | `name`, `crafts` | Adds or edits an artisan. The crafts are `carving`, `inlay` and `polishing` |
+| `GET /artisans` | | Lists them, with what's due to each |
+| `POST /orders` | `customer`, `lines` | Takes an order. A line has an `item`, `pieces` and its `stages` in order, each with a `craft` and a `rate` |
+| `GET /orders` | `open` | Lists orders, with how many pieces are finished and `to_restart` |
+| `GET /orders/:id` | | Shows each line's stages, its `holders` and its `to_restart` |
+| `GET /work` | `stage`, `order_id` | Lists the pieces that are ready to send |
+| `POST /slips` | `line_id`, `stage`, `artisan_id`, `pieces`, and a `rate` if it isn't the stage's | Sends a batch |
+| `GET /slips`, `GET /slips/:number` | `artisan_id`, `line_id`, `open` | Lists slips, or shows one |
+| `POST /slips/:number/returns` | Any of `accepted`, `rework`, `unworked`, `written_off` | Books a return, and issues a slip for any rework |
+| `POST /artisans/:id/returns` | The same, with `line_id` and `stage` | Books a return that has no slip number, on their oldest slips |
+| `GET /slips/:number/returns` | | Lists a slip's returns |
+| `POST /lines/:id/spoilage` | `after_stage`, `pieces` | Writes off accepted pieces that were ruined in the workshop |
+| `POST /lines/:id/restarts` | `pieces` | Makes fresh pieces ready for the first stage, in place of those written off |
+| `GET /lines/:id/adjustments` | | Lists a line's spoilage and restarts |
+| `POST /artisans/:id/advances`, `/repayments`, `/payments` | `amount` | Records an advance, an advance that's handed back, or pay |
+| `GET /artisans/:id/account`, `/entries` | | Shows their totals and what's `due`, or lists each earning and each sum of cash |
+| `GET /healthz` | | Says that the server is up, with no token |
+
+Money is in rupees, with up to two places. Slips, returns, adjustments and cash can have a `note`. A list gives up to 100 `items`, or `limit`, and a `next` to pass as `after`. Bad input gets 400, an unknown id 404, and a request that the books don't allow gets 409 with a `code`.
+
+**Send an `Idempotency-Key` header with each write.** A retry with the same key within a day is then done only once. Without it, a return or an advance that's sent twice counts twice.
+
+## What's proved
+These are proved of the code in src/rules/, which changes one slip, line or account in memory.
+- A piece moves on only after its previous stage is accepted. Pieces can be sent exactly when they're ready for that stage.
+- The pieces sent on a slip always equal those returned, written off and still out. A return is refused only if it has more than are out, and its faulty pieces make a new batch for the same stage and rate.
+- Every piece that was ordered is ready for a stage, out, finished or to be started again.
+- A return earns the rate for each accepted piece, and nothing for the others. Nothing lowers what an artisan has earned.
+- What's due is earnings less advances and earlier payments, or nothing if that's negative. A payment is refused exactly when it's more than that.
+- A return with no slip number is split among the slips that were found, in order, with no piece dropped or counted twice. Finding them, oldest first, is only tested.
+
+It's also proved that every route but /healthz is closed to callers without the owner's role. Checking the token is only tested.
+
+## What's checked or only tested
+Before each commit, Postgres checks that slips and lines add up, that no stage has more pieces than the one before passed on, that stages and earnings agree with their slips, that accounts agree with their entries, that no entry is changed or deleted, and that a payment was due.
+
+The rest is only tested: loading and saving, booking a return on the right slip, line and artisan, the lists and the owner's view, races, and retries after a crash. One test compares the server with a model that follows each piece, and a script runs two built servers on one database.
