@@ -29,24 +29,37 @@ pub Totals is Row
 
 pub type Line { pub readonly totals: Totals, pub readonly stages: List<Stage> }
   claim @stages.size > 0
-
-  // Every piece that was ordered is in exactly one place.
-  claim @totals.ordered
-    == @stages.sum(stage => stage.ready + stage.still_out) + @totals.finished + @totals.to_restart
-
+  claim adds_up(@totals, @stages)
   claim moves_in_order(@totals, @stages)
+
+// Only claims use these spec functions. The code does its own sums, so that one slip can't change
+// both a rule and its check.
+
+// Every piece that was ordered is in exactly one place.
+spec fn adds_up(totals: Totals, stages: [Stage]) -> Bool {
+  totals.ordered
+    == stages.sum(stage => stage.ready + stage.still_out) + totals.finished + totals.to_restart
+}
 
 // The pieces that have reached a stage, or are finished, are just those that the stage before it
 // has passed on.
-fn moves_in_order(totals: Totals, stages: [Stage]) -> Bool {
-  last = stages.last() else return false
-  stages[0].reached() == totals.ordered + totals.restarted
-    and totals.finished == last.passed_on()
-    and every at in 1..stages.size { stages[at].reached() == stages[at - 1].passed_on() }
+spec fn moves_in_order(totals: Totals, stages: [Stage]) -> Bool {
+  totals.finished == supplied_to(stages.size, totals, stages) and every at, stage in stages {
+    stage.ready + stage.still_out + stage.accepted + stage.written_off
+      == supplied_to(at, totals, stages)
+  }
 }
 
-fn Stage.reached(self) -> Int { @ready + @still_out + @accepted + @written_off }
-fn Stage.passed_on(self) -> Int { @accepted - @spoiled }
+spec fn supplied_to(at: Int, totals: Totals, stages: [Stage]) -> Int {
+  earlier = stages.get(at - 1) else return totals.ordered + totals.restarted
+  earlier.accepted - earlier.spoiled
+}
+
+// The pieces in the workshop that were last accepted at this stage.
+spec fn in_workshop_after(at: Int, line: Line) -> Int {
+  next = line.stages.get(at + 1) else return line.totals.finished
+  next.ready
+}
 
 // Starts a line with all of its pieces ready for the first stage.
 pub fn Line.new(ordered: Pieces, plan: [(Craft, Rate)]) -> Line {
@@ -61,11 +74,27 @@ pub fn Line.new(ordered: Pieces, plan: [(Craft, Rate)]) -> Line {
 
 // Puts a saved line together again. Returns none if its counts don't add up.
 pub fn Line.of(totals: Totals, take stages: List<Stage>) -> Line? {
+  claim (result is not none)
+    == ((old stages).size > 0
+      and adds_up(totals, old stages)
+      and moves_in_order(totals, old stages))
+  claim if result is some(line) { line.totals == totals and line.stages == old stages }
+
   in_progress = stages.sum(stage => stage.ready + stage.still_out)
   if in_progress + totals.finished + totals.to_restart != totals.ordered { return none }
-  if not moves_in_order(totals, stages) { return none }
+  if not is_in_order(totals, stages) { return none }
   Line { totals, stages }
 }
+
+fn is_in_order(totals: Totals, stages: [Stage]) -> Bool {
+  last = stages.last() else return false
+  stages[0].reached() == totals.ordered + totals.restarted
+    and totals.finished == last.passed_on()
+    and every at in 1..stages.size { stages[at].reached() == stages[at - 1].passed_on() }
+}
+
+fn Stage.reached(self) -> Int { @ready + @still_out + @accepted + @written_off }
+fn Stage.passed_on(self) -> Int { @accepted - @spoiled }
 
 fn Line.position(self, craft: Craft) -> Int {
   @stages.find_where(stage => stage.craft == craft)
@@ -132,7 +161,7 @@ pub fn Line.receive(edit self, craft: Craft, outcome: Outcome) {
 pub fn Line.spoil(edit self, after_stage: Craft, pieces: Pieces) {
   claim succeeds
     == ((old @stages).find_where(stage => stage.craft == after_stage) is some(at)
-      and pieces <= (old self).waiting_after(at))
+      and pieces <= in_workshop_after(at, old self))
   claim if fails { self == old self }
   claim if succeeds { @totals.to_restart == old @totals.to_restart + pieces }
   claim every at, stage in @stages { stage.accepted == (old @stages)[at].accepted }
