@@ -32,6 +32,17 @@ pub type Line { pub readonly totals: Totals, pub readonly stages: List<Stage> }
   claim adds_up(@totals, @stages)
   claim moves_in_order(@totals, @stages)
 
+  // What was ordered, its stages and their rates never change, and no acceptance is undone.
+  claim every method {
+    @totals.ordered == old @totals.ordered
+      and @stages.size == (old @stages).size
+      and every at, was in old @stages {
+        @stages[at].craft == was.craft
+          and @stages[at].rate == was.rate
+          and @stages[at].accepted >= was.accepted
+      }
+  }
+
 // Only claims use these spec functions. The code does its own sums, so that one slip can't change
 // both a rule and its check.
 
@@ -59,6 +70,50 @@ spec fn supplied_to(at: Int, totals: Totals, stages: [Stage]) -> Int {
 spec fn in_workshop_after(at: Int, line: Line) -> Int {
   next = line.stages.get(at + 1) else return line.totals.finished
   next.ready
+}
+
+// Whether the counts that come from slips are all as they were.
+spec fn keeps_slip_counts(before: [Stage], after: [Stage]) -> Bool {
+  before.size == after.size and every at, stage in after {
+    stage.still_out == before[at].still_out
+      and stage.accepted == before[at].accepted
+      and stage.written_off == before[at].written_off
+  }
+}
+
+// No piece is worked on at a stage, or counted as finished, without having been accepted at every
+// stage before that.
+pub proof fn no_stage_is_skipped(line: Line, earlier: Size, later: Size) {
+  require earlier < later < line.stages.size
+  claim line.stages[later].still_out + line.stages[later].ready + line.stages[later].accepted
+    <= line.stages[earlier].accepted
+
+  if earlier + 1 < later { no_stage_is_skipped(line, earlier, later - 1) }
+}
+
+pub proof fn finished_pieces_passed_every_stage(line: Line, at: Size) {
+  require at < line.stages.size
+  claim line.totals.finished <= line.stages[at].accepted
+
+  if at + 1 < line.stages.size { no_stage_is_skipped(line, at, line.stages.size - 1) }
+}
+
+// The owner is told to start again just the pieces that were lost and haven't been replaced.
+pub proof fn every_loss_is_to_be_restarted(line: Line) {
+  claim line.totals.to_restart
+    == line.stages.sum(stage => stage.written_off + stage.spoiled) - line.totals.restarted
+
+  accounted_for(line, line.stages.size)
+}
+
+proof fn accounted_for(line: Line, upto: Size) {
+  require upto <= line.stages.size
+  claim line.totals.ordered + line.totals.restarted
+    == line.stages[..upto].sum(stage => stage.ready + stage.still_out)
+      + line.stages[..upto].sum(stage => stage.written_off + stage.spoiled)
+      + supplied_to(upto, line.totals, line.stages)
+
+  if upto > 0 { accounted_for(line, upto - 1) }
 }
 
 // Starts a line with all of its pieces ready for the first stage.
@@ -110,8 +165,12 @@ pub fn Line.send(edit self, craft: Craft, pieces: Pieces, agreed_rate: Rate? = n
   claim every at, stage in @stages { stage.accepted == (old @stages)[at].accepted }
   claim if succeeds and (old @stages).find_where(stage => stage.craft == craft) is some(at) {
     result == Batch(craft, agreed_rate else @stages[at].rate, pieces)
+      and @stages[at].ready == (old @stages)[at].ready - pieces
       and @stages[at].still_out == (old @stages)[at].still_out + pieces
+      and every other, stage in @stages { other == at or stage == (old @stages)[other] }
   }
+
+  claim @totals == old @totals
 
   edit stage = @stages[@position(craft)]
   if pieces > stage.ready {
@@ -131,7 +190,13 @@ pub fn Line.receive(edit self, craft: Craft, outcome: Outcome) {
   claim if succeeds and (old @stages).find_where(stage => stage.craft == craft) is some(at) {
     @stages[at].ready == (old @stages)[at].ready + outcome.unworked
       and @stages[at].still_out == (old @stages)[at].still_out - outcome.total() + outcome.rework
+      and @stages[at].written_off == (old @stages)[at].written_off + outcome.written_off
+      and in_workshop_after(at, self) == in_workshop_after(at, old self) + outcome.accepted
       and @totals.to_restart == old @totals.to_restart + outcome.written_off
+      and @totals.restarted == old @totals.restarted
+      and every other, stage in @stages {
+        other == at or stage.still_out == (old @stages)[other].still_out
+      }
   }
 
   // Only an acceptance moves a piece on, and only past its own stage.
@@ -163,8 +228,14 @@ pub fn Line.spoil(edit self, after_stage: Craft, pieces: Pieces) {
     == ((old @stages).find_where(stage => stage.craft == after_stage) is some(at)
       and pieces <= in_workshop_after(at, old self))
   claim if fails { self == old self }
-  claim if succeeds { @totals.to_restart == old @totals.to_restart + pieces }
-  claim every at, stage in @stages { stage.accepted == (old @stages)[at].accepted }
+  claim if succeeds and (old @stages).find_where(stage => stage.craft == after_stage) is some(at) {
+    in_workshop_after(at, self) == in_workshop_after(at, old self) - pieces
+      and @stages[at].spoiled == (old @stages)[at].spoiled + pieces
+      and @totals.to_restart == old @totals.to_restart + pieces
+      and @totals.restarted == old @totals.restarted
+  }
+
+  claim keeps_slip_counts(old @stages, @stages)
 
   at = @position(after_stage)
   waiting = @waiting_after(at)
@@ -190,10 +261,11 @@ pub fn Line.restart(edit self, pieces: Pieces) {
   claim if fails { self == old self }
   claim if succeeds {
     @totals.to_restart == old @totals.to_restart - pieces
+      and @totals.restarted == old @totals.restarted + pieces
       and @stages[0].ready == (old @stages)[0].ready + pieces
   }
 
-  claim every at, stage in @stages { stage.accepted == (old @stages)[at].accepted }
+  claim keeps_slip_counts(old @stages, @stages)
 
   if pieces > @totals.to_restart {
     fail error.conflict(
