@@ -101,6 +101,12 @@ pub data AccountView is Json {
 }
 
 pub fn view(account: Account) -> AccountView {
+  claim result.earned == account.earned and result.paid == account.paid
+  claim result.advanced == account.advanced and result.repaid == account.repaid
+  claim result.due == max(result.earned - (result.advanced - result.repaid) - result.paid, 0)
+  claim result.advance_outstanding
+    == max((result.advanced - result.repaid) + result.paid - result.earned, 0)
+
   AccountView {
     earned: account.earned,
     advanced: account.advanced,

@@ -17,20 +17,17 @@ import ./returns
 import ./slips
 import ./orders
 
+// Every route but the health check is for the owner alone, wherever it's added.
+claim before http.Router.adds(_, route, _) { route.entry is :staff or route.text == "GET /healthz" }
+
 fn add_routes(edit router: http.Router<Text>) {
-  add_owner_routes(edit router)
-  router.health("/healthz", () => true)
-}
-
-fn add_owner_routes(edit router: http.Router<Text>) {
-  claim before http.Router.adds(_, route, _) { route.entry is :staff }
-
   artisans.add_routes(edit router)
   orders.add_routes(edit router)
   slips.add_routes(edit router)
   returns.add_routes(edit router)
   accounts.add_routes(edit router)
   losses.add_routes(edit router)
+  router.health("/healthz", () => true)
 }
 
 // HOSTS lists the names that the server answers to, and DATABASE_URL names the database.

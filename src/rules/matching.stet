@@ -27,6 +27,13 @@ pub fn share_out(held: [Batch], outcome: Outcome) -> List<Outcome> {
     }
   }
 
+  // Accepted pieces go on the oldest slips, then rework, unworked and written off.
+  claim if succeeds {
+    every later, share in result {
+      every at in 0..later { comes_before(result[at], share) }
+    }
+  }
+
   // Otherwise a guess about the slip would decide the artisan's pay.
   if held.any(batch => batch.rate != held[0].rate) {
     fail error.conflict(
@@ -42,6 +49,7 @@ pub fn share_out(held: [Batch], outcome: Outcome) -> List<Outcome> {
     invariant shares.sum(share => share.rework) + left.rework == outcome.rework
     invariant shares.sum(share => share.unworked) + left.unworked == outcome.unworked
     invariant shares.sum(share => share.written_off) + left.written_off == outcome.written_off
+    invariant every share in shares { comes_before(share, left) }
     invariant left.total() == max(outcome.total() - held[..done].sum(each => each.still_out), 0)
 
     shares.push(take_up_to(edit left, batch.still_out))
@@ -52,6 +60,12 @@ pub fn share_out(held: [Batch], outcome: Outcome) -> List<Outcome> {
   }
 
   shares
+}
+
+spec fn comes_before(first: Outcome, second: Outcome) -> Bool {
+  (first.rework == 0 or second.accepted == 0)
+    and (first.unworked == 0 or second.accepted + second.rework == 0)
+    and (first.written_off == 0 or second.accepted + second.rework + second.unworked == 0)
 }
 
 fn take_up_to(edit left: Outcome, room: Count) -> Outcome {

@@ -19,7 +19,11 @@ pub type Account {
 
 pub Account is Row
 
-pub fn Account.new() -> Account { Account {} }
+pub fn Account.new() -> Account {
+  claim result.earned == 0 and result.advanced == 0 and result.repaid == 0 and result.paid == 0
+
+  Account {}
+}
 
 // Credits the pieces that were accepted, and returns what they earned.
 pub fn Account.earn(edit self, rate: Rate, outcome: Outcome) -> Rupees {
