@@ -6,7 +6,7 @@ import random
 import sql
 import tasks
 import server/db { Schema }
-import server/scenarios { Reply, TestClient, anonymous, as_user }
+import server/scenarios { Reply, TestClient, anonymous, as_user, wait }
 import server/test_db
 import ./model { ModelSlip, Verdict, Workshop }
 import ./rules/craft { Craft }
@@ -337,12 +337,7 @@ test "an order shows who holds each line's remaining pieces" {
     _ = send(inlayer, :inlay, 2)
 
     order = owner().get("/orders/1")
-    holders = List.filled_by(order.int_at("lines.0.holders.size"), at => {
-      ["name", "stage", "pieces", "slips"]
-        .map(name => order.json_at("lines.0.holders.{at}.{name}"))
-        .join(" ")
-    })
-
+    holders = table_of(order, "lines.0.holders", ["name", "stage", "pieces", "slips"])
     expect holders == [`"Ramesh" "carving" 5 [2,3,5]`, `"Salim" "inlay" 2 [6]`]
     expect order.int_at("lines.0.to_restart") == 1
   })
@@ -387,6 +382,129 @@ test "an artisan who changes craft can still return what they hold" {
     expect is_refused(send(carver, :carving, 1), "wrong_craft")
     expect bring_back(1, `{"accepted":2}`).status() == 201
     expect send(carver, :inlay, 2).status() == 201
+  })
+}
+
+// ## Several lines
+
+// Lines 2, 3 and 4, none of which has its stages in the order of the crafts' names.
+const haveli: Str = `{"customer":"Haveli","lines":[`
+  + `{"item":"panel","pieces":6,"stages":[{"craft":"polishing","rate":5},{"craft":"carving","rate":150}]},`
+  + `{"item":"box","pieces":5,"stages":[{"craft":"inlay","rate":30},{"craft":"carving","rate":70}]},`
+  + `{"item":"frame","pieces":4,"stages":[{"craft":"carving","rate":150}]}]}`
+
+// The given fields of each item in one of a reply's lists, with spaces between them.
+fn table_of(reply: Reply, list: Str, fields: [Str]) -> List<Text> {
+  List.filled_by(reply.int_at("{list}.size"), at => {
+    fields.map(field => reply.json_at("{list}.{at}.{field}")).join(" ")
+  })
+}
+
+// Sends pieces, and books `outcome` on their slip.
+fn work_on(line_id: Int, stage: Craft, pieces: Int, outcome: Str) {
+  artisan_id = [carver, inlayer, polisher][Int(stage)]
+  expect bring_back(send(artisan_id, stage, pieces, line_id).int_at("number"), outcome).status()
+    == 201
+}
+
+test "a line's stages are done in the order that they were listed" {
+  with_workshop(() => {
+    added = owner().post("/orders", haveli)
+    expect table_of(added, "lines.0.stages", ["craft", "ready"]) == [`"polishing" 6`, `"carving" 0`]
+    expect is_refused(send(carver, :carving, 1, line_id: 2), "not_ready")
+    expect is_refused(send(inlayer, :inlay, 1, line_id: 2), "no_such_stage")
+    expect is_refused(spoil(:inlay, 1, line_id: 2), "no_such_stage")
+
+    work_on(2, :polishing, 4, `{"accepted":4}`)
+    expect owner().get("/orders/2").int_at("finished") == 0
+    expect spoil(:polishing, 1, line_id: 2).status() == 201
+    work_on(2, :carving, 2, `{"accepted":2}`)
+    expect restart(1, line_id: 2).int_at("line.finished") == 2
+    expect table_of(owner().get("/orders/2"), "lines.0.stages", ["craft", "ready"])
+      == [`"polishing" 3`, `"carving" 1`]
+  })
+}
+
+test "a return with no slip number stays on its own line and stage" {
+  with_workshop(() => {
+    _ = owner().post("/orders", haveli)
+    _ = owner().put("/artisans/{carver}", `{"name":"Ramesh","crafts":["carving","polishing"]}`)
+    _ = send(carver, :carving, 3)
+    _ = send(carver, :carving, 3, line_id: 4)
+    work_on(2, :polishing, 3, `{"accepted":3}`)
+    _ = send(carver, :polishing, 3, line_id: 2)
+    _ = send(carver, :carving, 2, line_id: 2)
+    _ = send(carver, :carving, 3)
+
+    body = `{"line_id":2,"stage":"carving","accepted":2}`
+    path = "/artisans/{carver}/returns"
+    expect is_refused(owner().post(path, body.replace(":2}", ":3}")), "more_than_out")
+    expect owner().post(path, body.replace(":2,", ":9,")).status() == 404
+    expect table_of(owner().post(path, body), "returns", ["slip.number", "earned"]) == ["5 300.00"]
+    expect table_of(owner().get("/slips?open=true"), "items", ["number", "still_out"])
+      == ["1 3", "2 3", "4 3", "6 3"]
+  })
+}
+
+test "an order's totals are the sums of its lines', and it's open until all are finished" {
+  with_workshop(() => {
+    _ = owner().post("/orders", haveli)
+    work_on(2, :polishing, 6, `{"accepted":5,"written_off":1}`)
+    work_on(2, :carving, 5, `{"accepted":5}`)
+    work_on(3, :inlay, 5, `{"accepted":3,"written_off":2}`)
+    work_on(3, :carving, 3, `{"accepted":3}`)
+    work_on(4, :carving, 4, `{"accepted":4}`)
+
+    counts: List<Str> = ["id", "ordered", "finished", "to_restart"]
+    order = owner().get("/orders/2")
+    expect table_of(order, "lines", counts) == ["2 6 5 1", "3 5 3 2", "4 4 4 0"]
+    expect counts.map(name => order.int_at(name)) == [2, 15, 12, 3]
+    expect table_of(owner().get("/orders?open=true"), "items", counts) == ["1 10 0 0", "2 15 12 3"]
+
+    for (line_id, first_stage, pieces) in [(2, Craft.polishing, 1), (3, Craft.inlay, 2)] {
+      expect owner().get("/orders?open=false").int_at("items.size") == 0
+      _ = restart(pieces, line_id)
+      for stage in [first_stage, :carving] {
+        work_on(line_id, stage, pieces, "\{\"accepted\":{pieces}}")
+      }
+    }
+
+    expect table_of(owner().get("/orders?open=false"), "items", counts) == ["2 15 15 0"]
+    _ = spoil(:carving, 1, line_id: 4)
+    expect table_of(owner().get("/orders?open=true"), "items", counts) == ["1 10 0 0", "2 15 14 1"]
+  })
+}
+
+test "a holder has had a line's pieces since their oldest slip that's still open" {
+  with_workshop(() => {
+    _ = owner().post("/orders", haveli)
+    var sent_at = List<Text>()
+    for line_id in [1, 4, 4, 4] {
+      sent_at.push(send(carver, :carving, 1, line_id).json_at("sent_at"))
+      wait(1h)
+    }
+
+    fields: List<Str> = ["slips", "since"]
+    expect table_of(owner().get("/orders/2"), "lines.2.holders", fields) == ["[2,3,4] {sent_at[1]}"]
+    _ = bring_back(2, `{"accepted":1}`)
+    expect table_of(owner().get("/orders/2"), "lines.2.holders", fields) == ["[3,4] {sent_at[2]}"]
+  })
+}
+
+test "an artisan, a slip and a line each list only their own history" {
+  with_workshop(() => {
+    _ = owner().post("/orders", haveli)
+    for (id, stage) in [(1, Craft.carving), (2, Craft.polishing), (3, Craft.inlay)] {
+      work_on(id, stage, id, "\{\"written_off\":{id}}")
+      _ = restart(id, line_id: id)
+      _ = hand_over(id, "advances", "{id}")
+    }
+
+    for id in 1..=3 {
+      expect table_of(owner().get("/artisans/{id}/entries"), "items", ["amount"]) == ["{id}.00"]
+      expect table_of(owner().get("/slips/{id}/returns"), "items", ["written_off"]) == ["{id}"]
+      expect table_of(owner().get("/lines/{id}/adjustments"), "items", ["pieces"]) == ["{id}"]
+    }
   })
 }
 
