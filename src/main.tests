@@ -8,7 +8,7 @@ import tasks
 import server/db { Schema }
 import server/scenarios { Reply, TestClient, anonymous, as_user, wait }
 import server/test_db
-import ./model { ModelSlip, Verdict, Workshop }
+import ./model { ModelLine, ModelStage, Verdict, Workshop }
 import ./rules/craft { Craft }
 
 with scenarios
@@ -602,15 +602,18 @@ fn rupees(paise: Int) -> Text { "{paise / 100}.{(paise % 100).zero_pad(2)}" }
 // Takes one random step on both the server and the model. Returns the server's reply, and whether
 // the model allowed it. Both artisans do every craft.
 fn take_step(edit model: Workshop, edit rng: random.Rng) -> (Reply, Bool) {
+  line = rng.below(model.lines.size)
+  line_id = line + 1
+
   // The stage is usually one that some piece is waiting for, or most steps would be refused.
-  stage = if rng.choice(model.pieces) is some(:passed(next)) and next < 3 {
-    next
+  craft = if rng.choice(model.lines[line].pieces) is some(:passed(next))
+      and model.lines[line].stages.get(next) is some(stage) {
+    Craft.from_name(stage.craft) else panic("the model's crafts are the server's")
   } else {
-    rng.below(3)
+    Craft.all[rng.below(3)]
   }
 
   (artisan, count) = (1 + rng.below(2), 1 + rng.below(3))
-  craft = Craft.all[stage]
   paise = 1 + rng.below(20_000)
 
   // Half are accepted, so that pieces get as far as the last stage.
@@ -621,72 +624,106 @@ fn take_step(edit model: Workshop, edit rng: random.Rng) -> (Reply, Bool) {
     counts = counts.put(kind.name, verdicts.count(each => each == kind))
   }
 
-  open_slips = model.pieces.filter_map(place => if place is :on_slip(index) { index } else { none })
+  open_slips = model.lines[line].pieces.filter_map(place => if place is :on_slip(index) {
+    index
+  } else {
+    none
+  })
+
   match rng.below(20) {
-    0..=5 => {
-      rate = [15_000, 8_050, 4_000][stage]
-      (send(artisan, craft, count), model.send(ModelSlip { artisan, stage, rate, sent: count }))
-    }
+    0..=5 => (send(artisan, craft, count, line_id), model.send(line, craft.name, artisan, count))
     6 => {
       body = json.object()
-        .put("line_id", 1)
+        .put("line_id", line_id)
         .put("stage", craft.name)
         .put("artisan_id", artisan)
         .put("pieces", count)
         .put("rate", 7)
         .finish()
-      (
-        owner().post("/slips", body),
-        model.send(ModelSlip { artisan, stage, rate: 700, sent: count }),
-      )
+      (owner().post("/slips", body), model.send(line, craft.name, artisan, count, agreed_rate: 700))
     }
     7..=11 if rng.choice(open_slips) is some(index) => {
       (bring_back(index + 1, counts.finish()), model.bring_back(index, verdicts))
     }
     7..=14 => {
-      body = counts.put("line_id", 1).put("stage", craft.name).finish()
+      body = counts.put("line_id", line_id).put("stage", craft.name).finish()
       (
         owner().post("/artisans/{artisan}/returns", body),
-        model.bring_back_unmatched(artisan, stage, verdicts),
+        model.bring_back_unmatched(line, craft.name, artisan, verdicts),
       )
     }
-    15 => (spoil(craft, count), model.spoil(stage, count))
-    16 => (restart(count), model.restart(count))
+    15 => (spoil(craft, count, line_id), model.lines[line].spoil(craft.name, count))
+    16 => (restart(count, line_id), model.lines[line].restart(count))
     17 => (hand_over(artisan, "advances", rupees(paise)), model.advance(artisan, paise))
     18 => (hand_over(artisan, "repayments", rupees(paise)), model.advance(artisan, -paise))
     else => (hand_over(artisan, "payments", rupees(paise)), model.pay(artisan, paise))
   }
 }
 
+// The fields of every item in a list, as `table_of` gives them, however many pages that takes.
+fn all_items(path: Str, fields: [Str], limit: Int = 100) -> List<Text> {
+  first_page = "{path}{if path.contains("?") { "&" } else { "?" }}limit={limit}"
+  var page = owner().get(first_page), items = List<Text>()
+  loop {
+    expect page.int_at("items.size") <= limit
+    items.append(table_of(page, "items", fields))
+    next = json.parse(page.body).at("next").opt_text() else return items
+    page = owner().get("{first_page}&after={next}")
+  }
+}
+
+// Each artisan and stage with pieces of the line out, in the order of their oldest slips.
+fn holders_in(model: Workshop, line: Int) -> List<Text> {
+  open_slips = range_of(model.slips.size)
+    .filter(index => model.slips[index].line == line and model.still_out(index) > 0)
+
+  open_slips
+    .group_by(index => (model.slips[index].artisan, model.slips[index].stage))
+    .map(((artisan, stage), held) => {
+      craft = json.quote(model.lines[line].stages[stage].craft)
+      numbers = json.encode(held.map(index => index + 1))
+      "{artisan} {craft} {held.sum(index => model.still_out(index))} {numbers}"
+    })
+}
+
+fn range_of(size: Int) -> List<Int> { List.filled_by(size, at => at) }
+
+fn expect_same_order(model: Workshop, order_id: Int) {
+  order = owner().get("/orders/{order_id}")
+  own = model.lines.filter(line => line.order_id == order_id)
+  expect order.int_at("ordered") == own.sum(line => line.pieces.size)
+  expect order.int_at("finished") == own.sum(line => line.finished())
+  expect order.int_at("to_restart") == own.sum(line => line.count(:lost))
+  expect table_of(order, "lines", ["ordered", "finished", "to_restart"])
+    == own.map(line => "{line.pieces.size} {line.finished()} {line.count(:lost)}")
+
+  for at, line in own {
+    expect table_of(order, "lines.{at}.stages", ["craft", "rate", "ready"])
+      == List.filled_by(line.stages.size, position => {
+        stage = line.stages[position]
+        "{json.quote(stage.craft)} {rupees(stage.rate)} {line.count(:passed(position))}"
+      })
+
+    expect table_of(order, "lines.{at}.holders", ["artisan_id", "stage", "pieces", "slips"])
+      == holders_in(model, order.int_at("lines.{at}.id") - 1)
+  }
+}
+
 fn expect_same_books(model: Workshop) {
-  order = owner().get("/orders/1")
-  expect order.int_at("finished") == model.count(:passed(3))
-  expect order.int_at("to_restart") == model.count(:lost)
-  for stage in 0..3 {
-    expect order.int_at("lines.0.stages.{stage}.ready") == model.count(:passed(stage))
+  for order_id in Set.of(model.lines.map(line => line.order_id)) {
+    expect_same_order(model, order_id)
   }
 
-  var held = Map<(Int, Text), Int>(), shown = Map<(Int, Text), Int>()
-  listed = owner().get("/slips")
-  expect listed.int_at("items.size") == model.slips.size
-  for index, slip in model.slips {
-    (still_out, lost) =
-      (model.count(:on_slip(index)), slip.verdicts.count(each => each == :written_off))
-    expect ["artisan_id", "sent", "returned", "written_off", "still_out"].map(
-      name => listed.int_at("items.{index}.{name}")
-    ) == [slip.artisan, slip.sent, slip.verdicts.size - lost, lost, still_out]
-    if still_out > 0 {
-      held.get_or_insert((slip.artisan, Craft.all[slip.stage].name), 0) += still_out
-    }
-  }
+  fields: List<Str> = [
+    "line_id", "artisan_id", "rate", "sent", "returned", "written_off", "still_out",
+  ]
+  expect all_items("/slips", fields) == List.filled_by(model.slips.size, index => {
+    slip = model.slips[index]
+    lost = slip.verdicts.count(each => each == :written_off)
+    counts = "{slip.sent} {slip.verdicts.size - lost} {lost} {model.still_out(index)}"
+    "{slip.line + 1} {slip.artisan} {rupees(slip.rate)} {counts}"
+  })
 
-  for at in 0..order.int_at("lines.0.holders.size") {
-    path = "lines.0.holders.{at}"
-    shown[(order.int_at("{path}.artisan_id"), order.text_at("{path}.stage"))] =
-      order.int_at("{path}.pieces")
-  }
-
-  expect shown == held
   for artisan in 1..=2 {
     account = account_of(artisan)
     expect account.json_at("earned") == rupees(model.earned(artisan))
@@ -695,17 +732,28 @@ fn expect_same_books(model: Workshop) {
   }
 }
 
-test "the server agrees with a workshop that follows each piece" {
-  set_time_limit(5m)
-  var rng = random.new(each(1, 2, 3, 4, 5, 6))
+fn place_order(lines: [ModelLine]) {
+  wanted = lines.map(line => {
+    stages = line.stages.map(
+      stage => "\{\"craft\":{json.quote(stage.craft)},\"rate\":{rupees(stage.rate)}}"
+    )
+
+    "\{\"item\":\"panel\",\"pieces\":{line.pieces.size},\"stages\":[{stages.join(",")}]}"
+  })
+
+  body = "\{\"customer\":\"Haveli\",\"lines\":[{wanted.join(",")}]}"
+  expect owner().post("/orders", body).status() == 201
+}
+
+fn compare_with_model(lines: [ModelLine], edit rng: random.Rng, steps: Int) {
   with_server(() => {
     for _ in 0..2 {
       _ = owner().post("/artisans", `{"name":"Ramesh","crafts":["carving","inlay","polishing"]}`)
     }
 
-    _ = owner().post("/orders", chair_backs)
-    var model = Workshop { pieces: List.filled(10, :passed(0)) }
-    for _ in 0..300 {
+    for _, own in lines.group_by(line => line.order_id) { place_order(own) }
+    var model = Workshop { lines }
+    for _ in 0..steps {
       (reply, is_allowed) = take_step(edit model, edit rng)
       expect reply.status() == if is_allowed { 201 } else { 409 }
       if is_allowed { expect_same_books(model) }
@@ -716,4 +764,30 @@ test "the server agrees with a workshop that follows each piece" {
     // It got far enough.
     expect model.slips.any(slip => slip.stage == 2 and slip.verdicts.has(:accepted))
   })
+}
+
+test "the server agrees with a workshop that follows each piece of one line" {
+  set_time_limit(5m)
+  var rng = random.new(each(1, 2, 3, 4, 5, 6))
+  stages = [("carving", 15_000), ("inlay", 8_050), ("polishing", 4_000)].map(
+    ((craft, rate)) => ModelStage { craft, rate }
+  )
+
+  line = ModelLine { order_id: 1, stages, pieces: List.filled(10, :passed(0)) }
+  compare_with_model([line], edit rng, steps: 300)
+}
+
+test "the server agrees with a workshop that follows each piece of several orders" {
+  set_time_limit(5m)
+  var rng = random.new(each(1, 2, 3, 4, 5, 6)), lines = List<ModelLine>()
+  for (order_id, stage_count) in [(1, 3), (1, 1), (2, 2), (2, 3)] {
+    // There are few rates, so that slips of different lines often have the same one.
+    var stages =
+      Craft.all.map(craft => ModelStage { craft: craft.name, rate: 4_025 * rng.below(3) })
+    rng.shuffle(edit stages)
+    stages.truncate(stage_count)
+    lines.push(ModelLine { order_id, stages, pieces: List.filled(5 + rng.below(4), :passed(0)) })
+  }
+
+  compare_with_model(lines, edit rng, steps: 600)
 }

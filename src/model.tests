@@ -1,24 +1,39 @@
-// A slow, plain workshop that follows each piece of one order line by itself. It's written from
-// SPEC.md and NOTES.md, and uses none of the server's code. Money is in paise, stages are counted
-// from 0, and each method returns false if the workshop would refuse.
+// A slow, plain workshop that follows each piece by itself. It's written from SPEC.md and NOTES.md,
+// and uses none of the server's code. Money is in paise, lines, stages and slips are counted from
+// 0, and each method returns false if the workshop would refuse.
 
 pub type Verdict = accepted | rework | unworked | written_off
 
 // A piece that has passed every stage is finished.
 pub type Place = passed(Int) | on_slip(Int) | lost
 
-pub data ModelSlip { artisan: Int, stage: Int, rate: Int, sent: Int, verdicts: List<Verdict> = [] }
+pub data ModelStage { craft: Text, rate: Int }
+pub data ModelLine { order_id: Int, stages: List<ModelStage>, pieces: List<Place> }
+
+pub data ModelSlip {
+  line: Int,
+  artisan: Int,
+  stage: Int,
+  rate: Int,
+  sent: Int,
+  verdicts: List<Verdict> = [],
+}
 
 pub data Workshop {
-  pieces: List<Place>,
+  lines: List<ModelLine>,
   slips: List<ModelSlip> = [],
   advances: List<(Int, Int)> = [],  // an artisan and an amount, which is negative if it's repaid
   payments: List<(Int, Int)> = [],
 }
 
-pub fn Workshop.count(self, place: Place) -> Int { @pieces.count(each => each == place) }
+pub fn ModelLine.count(self, place: Place) -> Int { @pieces.count(each => each == place) }
+pub fn ModelLine.finished(self) -> Int { @count(:passed(@stages.size)) }
 
-fn Workshop.move(edit self, count: Int, from: Place, to: Place) -> Bool {
+fn ModelLine.stage_of(self, craft: Str) -> Int? {
+  @stages.find_where(stage => stage.craft == craft)
+}
+
+fn ModelLine.move(edit self, count: Int, from: Place, to: Place) -> Bool {
   if @count(from) < count { return false }
   for _ in 0..count {
     at = @pieces.find(from) else panic("they were counted")
@@ -28,18 +43,31 @@ fn Workshop.move(edit self, count: Int, from: Place, to: Place) -> Bool {
   true
 }
 
-pub fn Workshop.send(edit self, slip: ModelSlip) -> Bool {
-  if not @move(slip.sent, :passed(slip.stage), :on_slip(@slips.size)) { return false }
-  @slips.push(slip)
+pub fn Workshop.still_out(self, index: Int) -> Int {
+  @lines[@slips[index].line].count(:on_slip(index))
+}
+
+pub fn Workshop.send(
+  edit self,
+  line: Int,
+  craft: Str,
+  artisan: Int,
+  sent: Int,
+  agreed_rate: Int? = none,
+) -> Bool {
+  stage = @lines[line].stage_of(craft) else return false
+  if not @lines[line].move(sent, :passed(stage), :on_slip(@slips.size)) { return false }
+  rate = agreed_rate else @lines[line].stages[stage].rate
+  @slips.push(ModelSlip { line, artisan, stage, rate, sent })
   true
 }
 
 pub fn Workshop.bring_back(edit self, index: Int, verdicts: [Verdict]) -> Bool {
-  if @count(:on_slip(index)) < verdicts.size { return false }
+  if @still_out(index) < verdicts.size { return false }
   slip = copy @slips[index]
   for verdict in verdicts {
     @slips[index].verdicts.push(verdict)
-    _ = @move(1, :on_slip(index), match verdict {
+    _ = @lines[slip.line].move(1, :on_slip(index), match verdict {
       :accepted => :passed(slip.stage + 1)
       :rework => :on_slip(@slips.size)
       :unworked => :passed(slip.stage)
@@ -57,14 +85,16 @@ pub fn Workshop.bring_back(edit self, index: Int, verdicts: [Verdict]) -> Bool {
 
 pub fn Workshop.bring_back_unmatched(
   edit self,
+  line: Int,
+  craft: Str,
   artisan: Int,
-  stage: Int,
   verdicts: [Verdict],
 ) -> Bool {
+  stage = @lines[line].stage_of(craft) else return false
   var held = List<Int>()  // a slip's index for each piece
   for index, slip in @slips {
-    if slip.artisan == artisan and slip.stage == stage {
-      held.grow_by(@count(:on_slip(index)), index)
+    if slip.line == line and slip.artisan == artisan and slip.stage == stage {
+      held.grow_by(@still_out(index), index)
     }
   }
 
@@ -81,11 +111,12 @@ pub fn Workshop.bring_back_unmatched(
   true
 }
 
-pub fn Workshop.spoil(edit self, stage: Int, count: Int) -> Bool {
+pub fn ModelLine.spoil(edit self, craft: Str, count: Int) -> Bool {
+  stage = @stage_of(craft) else return false
   @move(count, :passed(stage + 1), :lost)
 }
 
-pub fn Workshop.restart(edit self, count: Int) -> Bool { @move(count, :lost, :passed(0)) }
+pub fn ModelLine.restart(edit self, count: Int) -> Bool { @move(count, :lost, :passed(0)) }
 
 fn total_for(artisan: Int, cash: [(Int, Int)]) -> Int {
   cash.sum(((who, amount)) => if who == artisan { amount } else { 0 })
