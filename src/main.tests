@@ -655,7 +655,7 @@ fn take_step(edit model: Workshop, edit rng: random.Rng) -> (Reply, Bool) {
     15 => (spoil(craft, count, line_id), model.lines[line].spoil(craft.name, count))
     16 => (restart(count, line_id), model.lines[line].restart(count))
     17 => (hand_over(artisan, "advances", rupees(paise)), model.advance(artisan, paise))
-    18 => (hand_over(artisan, "repayments", rupees(paise)), model.advance(artisan, -paise))
+    18 => (hand_over(artisan, "repayments", rupees(paise)), model.repay(artisan, paise))
     else => (hand_over(artisan, "payments", rupees(paise)), model.pay(artisan, paise))
   }
 }
@@ -719,8 +719,8 @@ fn expect_same_books(model: Workshop) {
   ]
   expect all_items("/slips", fields) == List.filled_by(model.slips.size, index => {
     slip = model.slips[index]
-    lost = slip.verdicts.count(each => each == :written_off)
-    counts = "{slip.sent} {slip.verdicts.size - lost} {lost} {model.still_out(index)}"
+    returned = slip.count(:accepted) + slip.count(:rework) + slip.count(:unworked)
+    counts = "{slip.sent} {returned} {slip.count(:written_off)} {model.still_out(index)}"
     "{slip.line + 1} {slip.artisan} {rupees(slip.rate)} {counts}"
   })
 
@@ -729,6 +729,82 @@ fn expect_same_books(model: Workshop) {
     expect account.json_at("earned") == rupees(model.earned(artisan))
     expect account.json_at("due") == rupees(max(model.balance(artisan), 0))
     expect account.json_at("advance_outstanding") == rupees(max(-model.balance(artisan), 0))
+  }
+}
+
+// Tries each list with each of its filters, in short pages.
+fn expect_same_lists(model: Workshop) {
+  for is_open in [true, false] {
+    for artisan in 1..=2 {
+      for line in 0..model.lines.size {
+        wanted = range_of(model.slips.size).filter(index => {
+          slip = model.slips[index]
+          slip.artisan == artisan and slip.line == line and (model.still_out(index) > 0) == is_open
+        })
+
+        path = "/slips?artisan_id={artisan}&line_id={line + 1}&open={is_open}"
+        expect all_items(path, ["number"], limit: 7) == wanted.map(index => "{index + 1}")
+      }
+    }
+
+    expect all_items("/orders?open={is_open}", ["id"], limit: 1)
+      == model.lines.group_by(line => line.order_id).filter_map((id, own) => {
+        if own.any(line => line.finished() < line.pieces.size) == is_open { "{id}" } else { none }
+      })
+  }
+
+  expect all_items("/artisans", ["id", "account.due"], limit: 1)
+    == [1, 2].map(artisan => "{artisan} {rupees(max(model.balance(artisan), 0))}")
+
+  work = work_in(model)
+  fields: List<Str> = ["order_id", "line_id", "stage", "rate", "pieces"]
+  expect all_items("/work", fields, limit: 2) == work
+  for craft in Craft.all {
+    for order_id in 1..=2 {
+      expect all_items("/work?stage={craft}&order_id={order_id}", fields)
+        == work.filter(row => row.starts_with("{order_id} ") and row.contains(craft.name))
+    }
+  }
+}
+
+// What's ready to send, by line and then by the name of the craft.
+fn work_in(model: Workshop) -> List<Text> {
+  var rows = List<Text>()
+  for at, line in model.lines {
+    for position in range_of(line.stages.size).sorted_by(each => line.stages[each].craft[..]) {
+      (stage, ready) = (line.stages[position], line.count(:passed(position)))
+      if ready == 0 { continue }
+      rows.push("{line.order_id} {at + 1} {json.quote(stage.craft)} {rupees(stage.rate)} {ready}")
+    }
+  }
+
+  rows
+}
+
+fn expect_same_history(model: Workshop) {
+  verdict_names = Verdict.all.map(verdict => verdict.name)
+  for index, slip in model.slips {
+    shown = owner().get("/slips/{index + 1}")
+    expect shown.text_at("stage") == model.lines[slip.line].stages[slip.stage].craft
+    expect json.parse(shown.body).at("rework_of").opt_int() == slip.rework_of.map(at => at + 1)
+    expect Verdict.all.all(verdict => shown.int_at(verdict.name) == slip.count(verdict))
+    expect all_items("/slips/{index + 1}/returns", verdict_names, limit: 2) == slip.returns.map(
+      verdicts => Verdict.all.map(kind => "{verdicts.count(each => each == kind)}").join(" ")
+    )
+  }
+
+  for at, line in model.lines {
+    expect all_items("/lines/{at + 1}/adjustments", ["kind", "pieces"], limit: 2)
+      == line.adjustments.map(((kind, pieces)) => "{json.quote(kind)} {pieces}")
+  }
+
+  for artisan in 1..=2 {
+    expect all_items("/artisans/{artisan}/entries", ["kind", "amount"], limit: 7)
+      == model.entries
+        .filter(entry => entry.artisan == artisan)
+        .map(entry => "{json.quote(entry.kind)} {rupees(entry.amount)}")
+    expect ["advanced", "repaid", "paid"].map(name => account_of(artisan).json_at(name))
+      == ["advance", "repayment", "payment"].map(kind => rupees(model.total(artisan, kind)))
   }
 }
 
@@ -753,16 +829,19 @@ fn compare_with_model(lines: [ModelLine], edit rng: random.Rng, steps: Int) {
 
     for _, own in lines.group_by(line => line.order_id) { place_order(own) }
     var model = Workshop { lines }
-    for _ in 0..steps {
+    for step in 0..steps {
       (reply, is_allowed) = take_step(edit model, edit rng)
       expect reply.status() == if is_allowed { 201 } else { 409 }
       if is_allowed { expect_same_books(model) }
+      if step % 100 == 50 { expect_same_lists(model) }
     }
 
     expect_same_books(model)
+    expect_same_lists(model)
+    expect_same_history(model)
 
     // It got far enough.
-    expect model.slips.any(slip => slip.stage == 2 and slip.verdicts.has(:accepted))
+    expect model.slips.any(slip => slip.stage == 2 and slip.count(:accepted) > 0)
   })
 }
 

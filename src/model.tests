@@ -8,7 +8,13 @@ pub type Verdict = accepted | rework | unworked | written_off
 pub type Place = passed(Int) | on_slip(Int) | lost
 
 pub data ModelStage { craft: Text, rate: Int }
-pub data ModelLine { order_id: Int, stages: List<ModelStage>, pieces: List<Place> }
+
+pub data ModelLine {
+  order_id: Int,
+  stages: List<ModelStage>,
+  pieces: List<Place>,
+  adjustments: List<(Text, Int)> = [],  // a kind and its pieces
+}
 
 pub data ModelSlip {
   line: Int,
@@ -16,14 +22,20 @@ pub data ModelSlip {
   stage: Int,
   rate: Int,
   sent: Int,
-  verdicts: List<Verdict> = [],
+  rework_of: Int? = none,
+  returns: List<List<Verdict>> = [],
 }
+
+pub fn ModelSlip.count(self, verdict: Verdict) -> Int {
+  @returns.sum(verdicts => verdicts.count(each => each == verdict))
+}
+
+pub data ModelEntry { artisan: Int, kind: Text, amount: Int }
 
 pub data Workshop {
   lines: List<ModelLine>,
   slips: List<ModelSlip> = [],
-  advances: List<(Int, Int)> = [],  // an artisan and an amount, which is negative if it's repaid
-  payments: List<(Int, Int)> = [],
+  entries: List<ModelEntry> = [],
 }
 
 pub fn ModelLine.count(self, place: Place) -> Int { @pieces.count(each => each == place) }
@@ -65,8 +77,8 @@ pub fn Workshop.send(
 pub fn Workshop.bring_back(edit self, index: Int, verdicts: [Verdict]) -> Bool {
   if @still_out(index) < verdicts.size { return false }
   slip = copy @slips[index]
+  @slips[index].returns.push(verdicts)
   for verdict in verdicts {
-    @slips[index].verdicts.push(verdict)
     _ = @lines[slip.line].move(1, :on_slip(index), match verdict {
       :accepted => :passed(slip.stage + 1)
       :rework => :on_slip(@slips.size)
@@ -77,7 +89,16 @@ pub fn Workshop.bring_back(edit self, index: Int, verdicts: [Verdict]) -> Bool {
 
   faulty = verdicts.count(verdict => verdict == :rework)
   if faulty > 0 {
-    @slips.push(ModelSlip { ..slip, sent: faulty, verdicts: [] })
+    @slips.push(ModelSlip { ..slip, sent: faulty, rework_of: index, returns: [] })
+  }
+
+  accepted = verdicts.count(verdict => verdict == :accepted)
+  if accepted > 0 {
+    @entries.push(ModelEntry {
+      artisan: slip.artisan,
+      kind: "earning",
+      amount: accepted * slip.rate,
+    })
   }
 
   true
@@ -113,33 +134,48 @@ pub fn Workshop.bring_back_unmatched(
 
 pub fn ModelLine.spoil(edit self, craft: Str, count: Int) -> Bool {
   stage = @stage_of(craft) else return false
-  @move(count, :passed(stage + 1), :lost)
+  if not @move(count, :passed(stage + 1), :lost) { return false }
+  @adjustments.push(("spoilage", count))
+  true
 }
 
-pub fn ModelLine.restart(edit self, count: Int) -> Bool { @move(count, :lost, :passed(0)) }
+pub fn ModelLine.restart(edit self, count: Int) -> Bool {
+  if not @move(count, :lost, :passed(0)) { return false }
+  @adjustments.push(("restart", count))
+  true
+}
 
-fn total_for(artisan: Int, cash: [(Int, Int)]) -> Int {
-  cash.sum(((who, amount)) => if who == artisan { amount } else { 0 })
+pub fn Workshop.total(self, artisan: Int, kind: Str) -> Int {
+  @entries
+    .filter(entry => entry.artisan == artisan and entry.kind == kind)
+    .sum(entry => entry.amount)
 }
 
 pub fn Workshop.earned(self, artisan: Int) -> Int {
-  @slips
-    .filter(slip => slip.artisan == artisan)
-    .sum(slip => slip.rate * slip.verdicts.count(verdict => verdict == :accepted))
+  @slips.filter(slip => slip.artisan == artisan).sum(slip => slip.rate * slip.count(:accepted))
+}
+
+fn Workshop.advances_kept(self, artisan: Int) -> Int {
+  @total(artisan, "advance") - @total(artisan, "repayment")
 }
 
 pub fn Workshop.balance(self, artisan: Int) -> Int {
-  @earned(artisan) - total_for(artisan, @advances) - total_for(artisan, @payments)
+  @earned(artisan) - @advances_kept(artisan) - @total(artisan, "payment")
 }
 
 pub fn Workshop.advance(edit self, artisan: Int, amount: Int) -> Bool {
-  if total_for(artisan, @advances) + amount < 0 { return false }
-  @advances.push((artisan, amount))
+  @entries.push(ModelEntry { artisan, kind: "advance", amount })
+  true
+}
+
+pub fn Workshop.repay(edit self, artisan: Int, amount: Int) -> Bool {
+  if amount > @advances_kept(artisan) { return false }
+  @entries.push(ModelEntry { artisan, kind: "repayment", amount })
   true
 }
 
 pub fn Workshop.pay(edit self, artisan: Int, amount: Int) -> Bool {
   if amount > @balance(artisan) { return false }
-  @payments.push((artisan, amount))
+  @entries.push(ModelEntry { artisan, kind: "payment", amount })
   true
 }
