@@ -192,5 +192,37 @@ pub Migrations is db.Schema {
       "index_ready_work",
       "create index stage_ready on stage (line_id, craft) where ready > 0",
     ),
+    db_rules.always(
+      "finished_passed_last_stage",
+      "order_line",
+      """
+        finished = (select accepted - spoiled from stage
+          where line_id = order_line.id order by position desc limit 1)
+        """,
+    ),
+
+    // Pieces could also skip a stage if the stages themselves were moved, removed or unlinked.
+    db_rules.on_insert(
+      "stage_follows_another",
+      "stage",
+      """
+        new.position = 0 or exists (select 1 from stage earlier
+          where earlier.line_id = new.line_id and earlier.position = new.position - 1)
+        """,
+    ),
+    db_rules.on_update(
+      "stage_terms_are_final",
+      "stage",
+      """
+        new.line_id = old.line_id and new.position = old.position
+          and new.craft = old.craft and new.rate = old.rate
+        """,
+    ),
+    db_rules.on_delete("stage_is_kept", "stage", "false"),
+    db_rules.on_update(
+      "line_terms_are_final",
+      "order_line",
+      "new.order_id = old.order_id and new.ordered = old.ordered",
+    ),
   ]
 }

@@ -595,6 +595,31 @@ test "the database refuses a write that breaks a rule" {
   })
 }
 
+test "the database refuses a piece that skips a stage, or is no longer ordered" {
+  with_workshop(() => {
+    work_on(1, :carving, 6, `{"accepted":4,"written_off":2}`)
+    work_on(1, :inlay, 3, `{"accepted":3}`)
+
+    expect refusal_of(["update order_line set finished = 1, to_restart = 1"])
+      .contains("finished_passed_last_stage")
+    expect refusal_of([
+      "delete from stage where craft = 'polishing'",
+      "update order_line set finished = 3",
+    ]).contains("stage_is_kept")
+    expect refusal_of(["update stage set craft = 'gilding' where craft = 'polishing'"])
+      .contains("stage_terms_are_final")
+    expect refusal_of(["update stage set rate = 0"]).contains("stage_terms_are_final")
+    expect refusal_of([
+      "update order_line set ordered = 9",
+      "update stage set ready = 3 where craft = 'carving'",
+    ]).contains("line_terms_are_final")
+    expect refusal_of([
+      "insert into order_line (order_id, item, ordered) values (1, 'panel', 5)",
+      "insert into stage values (2, 1, 'inlay', 80, 5, 0, 0, 0)",
+    ]).contains("stage_follows_another")
+  })
+}
+
 // ## Against a plain model
 
 fn rupees(paise: Int) -> Text { "{paise / 100}.{(paise % 100).zero_pad(2)}" }
