@@ -224,5 +224,53 @@ pub Migrations is db.Schema {
       "order_line",
       "new.order_id = old.order_id and new.ordered = old.ordered",
     ),
+    db.step(
+      "index_rework",
+      """
+        create index concurrently if not exists slip_by_rework on slip (rework_of)
+        where rework_of is not null
+        """,
+    ),
+    db_rules.always(
+      "rework_is_sent_back",
+      "slip",
+      """
+        rework = (select coalesce(sum(again.sent), 0) from slip again
+          where again.rework_of = slip.number)
+        """,
+    ),
+    db_rules.on_insert(
+      "rework_keeps_its_terms",
+      "slip",
+      """
+        new.rework_of is null or exists (select 1 from slip earlier
+          where earlier.number = new.rework_of and earlier.number < new.number
+            and earlier.line_id = new.line_id and earlier.stage = new.stage
+            and earlier.artisan_id = new.artisan_id and earlier.rate = new.rate)
+        """,
+    ),
+    db_rules.on_update(
+      "slip_terms_are_final",
+      "slip",
+      """
+        new.number = old.number and new.line_id = old.line_id and new.stage = old.stage
+          and new.artisan_id = old.artisan_id and new.rate = old.rate and new.sent = old.sent
+          and new.rework_of is not distinct from old.rework_of
+        """,
+    ),
+    db_rules.on_delete("slip_is_kept", "slip", "false"),
+    db_rules.always(
+      "slip_matches_returns",
+      "slip",
+      """
+        (select coalesce(sum(slip_return.accepted), 0) = slip.accepted
+            and coalesce(sum(slip_return.rework), 0) = slip.rework
+            and coalesce(sum(slip_return.unworked), 0) = slip.unworked
+            and coalesce(sum(slip_return.written_off), 0) = slip.written_off
+          from slip_return where slip_return.slip_number = slip.number)
+        """,
+    ),
+    db_rules.on_update("return_is_final", "slip_return", "false"),
+    db_rules.on_delete("return_is_kept", "slip_return", "false"),
   ]
 }

@@ -620,6 +620,51 @@ test "the database refuses a piece that skips a stage, or is no longer ordered" 
   })
 }
 
+test "the database keeps a slip's terms, its returns and its rework" {
+  with_workshop(() => {
+    work_on(1, :carving, 6, `{"accepted":2}`)
+    _ = send(carver, :carving, 1)
+
+    expect refusal_of(["update slip set sent = sent + 4, rework = rework + 4 where number = 1"])
+      .contains("rework_is_sent_back")
+    expect refusal_of(["delete from slip_return"]).contains("slip_matches_returns")
+    expect refusal_of(["truncate slip_return"]) == "it failed"  // This refusal names no rule.
+    expect refusal_of(["update slip_return set note = 'changed'"]).contains("return_is_final")
+
+    // Each of these leaves all of the counts in agreement.
+    expect refusal_of([
+      "delete from slip_return",
+      "insert into slip_return values (9, 1, 2, 0, 0, 0, 'rewritten')",
+    ]).contains("return_is_kept")
+    expect refusal_of(["update slip set artisan_id = 2 where number = 2"])
+      .contains("slip_terms_are_final")
+    expect refusal_of([
+      "update slip set sent = 5, still_out = 3 where number = 1",
+      "update slip set sent = 2, still_out = 2 where number = 2",
+    ]).contains("slip_terms_are_final")
+    expect refusal_of([
+      "delete from slip where number = 2",
+      "update stage set ready = 4, still_out = 4 where position = 0",
+    ]).contains("slip_is_kept")
+
+    expect refusal_of(rework_by_hand(inlayer, 150)).contains("rework_keeps_its_terms")
+    expect refusal_of(rework_by_hand(carver, 1)).contains("rework_keeps_its_terms")
+    expect refusal_of(rework_by_hand(carver, 150)) == "it was saved"
+  })
+}
+
+// Takes one faulty piece off slip 1, and sends it to this artisan at this rate.
+fn rework_by_hand(artisan_id: Int, rate: Int) -> List<Sql> {
+  [
+    "update slip set rework = 1, still_out = 3 where number = 1",
+    "insert into slip_return values (9, 1, 0, 1, 0, 0, '')",
+    """
+      insert into slip (line_id, stage, artisan_id, rate, note, sent, still_out, rework_of)
+      values (1, 'carving', {artisan_id}, {rate}, '', 1, 1, 1)
+      """,
+  ]
+}
+
 // ## Against a plain model
 
 fn rupees(paise: Int) -> Text { "{paise / 100}.{(paise % 100).zero_pad(2)}" }
