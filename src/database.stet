@@ -272,5 +272,33 @@ pub Migrations is db.Schema {
     ),
     db_rules.on_update("return_is_final", "slip_return", "false"),
     db_rules.on_delete("return_is_kept", "slip_return", "false"),
+    db.step(
+      "check_cash_totals",
+      """
+        alter table account
+          add constraint repaid_was_advanced check (repaid <= advanced),
+          add constraint paid_was_earned check (paid <= earned)
+        """,
+    ),
+
+    // payment_was_due sees one update at a time, so a transaction could hide an advance from it.
+    db_rules.on_insert(
+      "payment_is_covered",
+      "entry",
+      """
+        new.kind <> 'payment' or (select paid + advanced - repaid <= earned from account
+          where account.artisan_id = new.artisan_id)
+        """,
+    ),
+    db_rules.on_insert(
+      "entry_is_cash_or_piece_pay",
+      "entry",
+      """
+        new.kind in ('advance', 'repayment', 'payment')
+          or new.kind = 'earning' and exists (select 1 from slip
+            where slip.number = new.slip_number and slip.artisan_id = new.artisan_id
+              and new.pieces <= slip.accepted and new.amount = new.pieces * slip.rate)
+        """,
+    ),
   ]
 }

@@ -665,6 +665,52 @@ fn rework_by_hand(artisan_id: Int, rate: Int) -> List<Sql> {
   ]
 }
 
+// Enters cash for the carver, and adds it to the matching total.
+fn cash_by_hand(kind: Str, total: Sql, amount: Int) -> List<Sql> {
+  [
+    "insert into entry (artisan_id, kind, amount) values (1, {kind}, {amount})",
+    "update account set {total} = {total} + {amount} where artisan_id = 1",
+  ]
+}
+
+test "the database refuses cash that the account doesn't cover" {
+  with_workshop(() => {
+    expect refusal_of(cash_by_hand("repayment", "repaid", 900)).contains("repaid_was_advanced")
+    work_on(1, :carving, 2, `{"accepted":2}`)
+    _ = hand_over(carver, "advances", "100")
+    expect refusal_of(cash_by_hand("repayment", "repaid", 101)).contains("repaid_was_advanced")
+    expect refusal_of(cash_by_hand("payment", "paid", 301)).contains("paid_was_earned")
+    expect refusal_of([
+      "insert into entry (artisan_id, kind, amount) values (1, 'payment', 201)",
+      "update account set advanced = 0, paid = 201 where artisan_id = 1",
+      "update account set advanced = 100 where artisan_id = 1",
+    ]).contains("payment_is_covered")
+
+    expect refusal_of(cash_by_hand("payment", "paid", 200)) == "it was saved"
+    expect refusal_of(cash_by_hand("repayment", "repaid", 100)) == "it was saved"
+  })
+}
+
+test "the database refuses an entry that isn't cash, or pay for its artisan's slip" {
+  with_workshop(() => {
+    work_on(1, :carving, 2, `{"accepted":2}`)
+
+    // None of these changes a total.
+    entries: List<Sql> = [
+      "1, 'bonus', 50, null, null",
+      "1, 'earning', 0, null, null",
+      "1, 'earning', 0, 1, 2",
+      "2, 'earning', 0, 1, 0",
+    ]
+
+    for entry in entries {
+      expect refusal_of([
+        "insert into entry (artisan_id, kind, amount, slip_number, pieces) values ({entry})",
+      ]).contains("entry_is_cash_or_piece_pay")
+    }
+  })
+}
+
 // ## Against a plain model
 
 fn rupees(paise: Int) -> Text { "{paise / 100}.{(paise % 100).zero_pad(2)}" }
