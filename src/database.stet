@@ -300,5 +300,24 @@ pub Migrations is db.Schema {
               and new.pieces <= slip.accepted and new.amount = new.pieces * slip.rate)
         """,
     ),
+    db_rules.always(
+      "restarts_match_adjustments",
+      "order_line",
+      """
+        restarted = (select coalesce(sum(pieces), 0) from adjustment
+          where adjustment.line_id = order_line.id and kind = 'restart')
+        """,
+    ),
+    db_rules.always(
+      "spoilage_matches_adjustments",
+      "stage",
+      """
+        spoiled = (select coalesce(sum(pieces), 0) from adjustment
+          where adjustment.line_id = stage.line_id and after_stage = stage.craft
+            and kind = 'spoilage')
+        """,
+    ),
+    db_rules.on_update("adjustment_is_final", "adjustment", "false"),
+    db_rules.on_delete("adjustment_is_kept", "adjustment", "false"),
   ]
 }

@@ -665,6 +665,28 @@ fn rework_by_hand(artisan_id: Int, rate: Int) -> List<Sql> {
   ]
 }
 
+test "the database refuses spoilage or a restart that isn't on record" {
+  with_workshop(() => {
+    work_on(1, :carving, 6, `{"accepted":6}`)
+    _ = spoil(:carving, 2)
+
+    expect refusal_of([
+      "update order_line set to_restart = 0, restarted = 2",
+      "update stage set ready = 6 where position = 0",
+    ]).contains("restarts_match_adjustments")
+    expect refusal_of([
+      "update order_line set to_restart = 3",
+      "update stage set spoiled = 3 where position = 0",
+      "update stage set ready = 3 where position = 1",
+    ]).contains("spoilage_matches_adjustments")
+    expect refusal_of(["update adjustment set note = 'changed'"]).contains("adjustment_is_final")
+    expect refusal_of([
+      "delete from adjustment",
+      "insert into adjustment values (9, 1, 'spoilage', 'carving', 2, 'rewritten')",
+    ]).contains("adjustment_is_kept")
+  })
+}
+
 // Enters cash for the carver, and adds it to the matching total.
 fn cash_by_hand(kind: Str, total: Sql, amount: Int) -> List<Sql> {
   [
