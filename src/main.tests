@@ -5,9 +5,12 @@ import keys { FakeKeys }
 import random
 import sql
 import tasks
+import server/access_test { Customer }
 import server/db { Schema }
+import server/request_search
 import server/scenarios { Reply, TestClient, anonymous, as_user, wait }
 import server/test_db
+import server/two_worlds
 import ./model { ModelLine, ModelStage, Verdict, Workshop }
 import ./rules/craft { Craft }
 
@@ -506,6 +509,58 @@ test "an artisan, a slip and a line each list only their own history" {
       expect table_of(owner().get("/lines/{id}/adjustments"), "items", ["pieces"]) == ["{id}"]
     }
   })
+}
+
+// ## Strangers
+
+fn thief(token: Str) -> TestClient {
+  as_user("thief").with_header("authorization", "Bearer {token}")
+}
+
+test "only the owner's whole token opens the books" {
+  with_workshop(() => {
+    for token in ["", owner_token.trim_suffix("s"), "{owner_token}s", owner_token.upper_ascii()] {
+      expect thief(token).get("/artisans").status() == 401
+      expect thief(token).post("/artisans/1/advances", `{"amount":5}`).status() == 401
+    }
+
+    expect anonymous().get("/healthz").body == "ok"
+    expect account_of(carver).json_at("advanced") == "0.00"
+  })
+}
+
+test "a stranger can't tell what's in the books, even from a refusal" {
+  two_worlds.run(with_workshop, worlds => {
+    _ = worlds.secretly(owner: owner(), outsiders: [anonymous(), thief("guess")], () => {
+      work_on(1, :carving, 6, `{"accepted":3,"rework":1,"note":"shallow peacock"}`)
+      _ = spoil(:carving, 1)
+      hand_over(carver, "payments", "400")
+    })
+  })
+}
+
+// The owner uses every route that writes, so that a search has a working request for each.
+fn set_up_books(name: Str) -> Customer {
+  details = json.object().put("name", name).put("crafts", ["carving", "inlay"]).finish()
+  artisan_id = owner().post("/artisans", details).int_at("id")
+  _ = owner().put("/artisans/{artisan_id}", details)
+  line_id = owner().post("/orders", chair_backs.replace("Amber", name)).int_at("lines.0.id")
+  number = send(artisan_id, :carving, 6, line_id).int_at("number")
+  _ = bring_back(number, `{"accepted":2,"rework":1}`)
+  unmatched = json.object().put("line_id", line_id).put("stage", "carving").put("written_off", 1)
+  _ = owner().post("/artisans/{artisan_id}/returns", unmatched.finish())
+  _ = spoil(:carving, 1, line_id)
+  _ = restart(1, line_id)
+  for (kind, amount) in [("advances", "100"), ("repayments", "20"), ("payments", "50")] {
+    expect hand_over(artisan_id, kind, amount).status() == 201
+  }
+
+  Customer { people: [owner()] }
+}
+
+test "no request breaks a rule of the database, or gets a 500" (seed: request_search.Seed) {
+  set_time_limit(5m)
+  request_search.run(with_server, seed, set_up_books)
 }
 
 // ## Races, retries and other writers
