@@ -511,6 +511,77 @@ test "an artisan, a slip and a line each list only their own history" {
   })
 }
 
+// ## Notes and limits
+
+test "every write keeps its note, up to 2,000 characters" {
+  with_workshop(() => {
+    unmatched = `"line_id":1,"stage":"carving","written_off":1`
+    for (path, fields, note_at) in [
+      ("/slips", `"line_id":1,"stage":"carving","artisan_id":1,"pieces":6`, "note"),
+      ("/slips/1/returns", `"accepted":3`, "recorded.note"),
+      ("/artisans/1/returns", unmatched, "returns.0.recorded.note"),
+      ("/lines/1/spoilage", `"after_stage":"carving","pieces":1`, "recorded.note"),
+      ("/lines/1/restarts", `"pieces":1`, "recorded.note"),
+      ("/artisans/1/advances", `"amount":5`, "recorded.note"),
+      ("/artisans/1/repayments", `"amount":5`, "recorded.note"),
+      ("/artisans/1/payments", `"amount":5`, "recorded.note"),
+    ] {
+      longest = "क".repeat(2000)
+      for bad in ["{longest}क", `\u0000`] {
+        expect owner().post(path, "\{{fields},\"note\":\"{bad}\"}").status() == 400
+      }
+
+      expect owner().post(path, "\{{fields},\"note\":\"{longest}\"}").text_at(note_at) == longest
+    }
+  })
+}
+
+test "a name has up to 200 characters, and a rate is 0 to a million rupees" {
+  with_server(() => {
+    for (usual, allowed, refused) in [
+      ("Hotel Amber", "क".repeat(200), "क".repeat(201)),
+      ("chair back", "क".repeat(200), "क".repeat(201)),
+      ("150", "1000000", "1000000.01"),
+      ("150", "0", "-0.01"),
+    ] {
+      expect owner().post("/orders", chair_backs.replace(usual, allowed)).status() == 201
+      expect owner().post("/orders", chair_backs.replace(usual, refused)).status() == 400
+    }
+  })
+}
+
+test "a return with no slip number needs pieces, and open slips at one rate" {
+  with_workshop(() => {
+    _ = send(carver, :carving, 2)
+    _ = owner().post("/slips", `{"line_id":1,"stage":"carving","artisan_id":1,"pieces":2,"rate":0}`)
+    (path, body) = ("/artisans/{carver}/returns", `{"line_id":1,"stage":"carving","accepted":2}`)
+    expect owner().post(path, body.replace("2", "0")).status() == 400
+    expect is_refused(owner().post(path, body), "rates_differ")
+
+    _ = bring_back(1, `{"accepted":2}`)
+    expect table_of(owner().post(path, body), "returns", ["slip.number", "earned"]) == ["2 0.00"]
+  })
+}
+
+test "a return that the account can't hold is refused whole" {
+  with_workshop(() => {
+    costly = chair_backs.replace(`"pieces":10`, `"pieces":1000000`).replace("150", "1000000")
+    for line_id in 2..=11 {
+      _ = owner().post("/orders", costly)
+      _ = send(carver, :carving, 1_000_000, line_id)
+    }
+
+    for number in 1..=9 {
+      expect bring_back(number, `{"accepted":1000000}`).status() == 201
+    }
+
+    before = owner().get("/orders/11").body
+    expect is_refused(bring_back(10, `{"accepted":1000000}`), "account_full")
+    expect owner().get("/orders/11").body == before
+    expect bring_back(10, `{"accepted":999999}`).status() == 201
+  })
+}
+
 // ## Strangers
 
 fn thief(token: Str) -> TestClient {
@@ -561,6 +632,15 @@ fn set_up_books(name: Str) -> Customer {
 test "no request breaks a rule of the database, or gets a 500" (seed: request_search.Seed) {
   set_time_limit(5m)
   request_search.run(with_server, seed, set_up_books)
+}
+
+test "the server doesn't start with a token that could be guessed"
+    with Keys, KeyChecks =
+      FakeKeys.with_keys([("DATABASE_URL", "".bytes), ("OWNER_TOKEN", "fifteen bytes..".bytes)]) {
+  test_db.run(main, database.Migrations.steps, autostart: false, () => {
+    ended = scenarios.run_command("")
+    expect ended.exit_code == 2 and ended.stderr.contains("OWNER_TOKEN")
+  })
 }
 
 // ## Races, retries and other writers
