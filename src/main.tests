@@ -323,6 +323,7 @@ test "ruined pieces are counted until they're started again, and cost the carver
     history = owner().get("/lines/1/adjustments")
     expect history.text_at("items.0.after_stage") == "carving"
     expect history.text_at("items.1.kind") == "restart" and history.int_at("items.size") == 2
+    expect not history.json_at("items.1").contains("after_stage")
     expect restart(1, line_id: 9).status() == 404
       and owner().get("/lines/9/adjustments").status() == 404
   })
@@ -425,6 +426,20 @@ test "a line's stages are done in the order that they were listed" {
     expect restart(1, line_id: 2).int_at("line.finished") == 2
     expect table_of(owner().get("/orders/2"), "lines.0.stages", ["craft", "ready"])
       == [`"polishing" 3`, `"carving" 1`]
+  })
+}
+
+test "each line is shown with its own item and customer" {
+  with_workshop(() => {
+    expect table_of(owner().post("/orders", haveli), "lines", ["id", "item"])
+      == [`2 "panel"`, `3 "box"`, `4 "frame"`]
+    expect table_of(owner().get("/orders"), "items", ["customer"]) == [`"Hotel Amber"`, `"Haveli"`]
+    expect table_of(owner().get("/work"), "items", ["customer", "item", "stage"]) == [
+      `"Hotel Amber" "chair back" "carving"`,
+      `"Haveli" "panel" "polishing"`,
+      `"Haveli" "box" "inlay"`,
+      `"Haveli" "frame" "carving"`,
+    ]
   })
 }
 
@@ -601,6 +616,7 @@ test "only the owner's whole token opens the books" {
 }
 
 test "a stranger can't tell what's in the books, even from a refusal" {
+  set_time_limit(5m)
   two_worlds.run(with_workshop, worlds => {
     _ = worlds.secretly(owner: owner(), outsiders: [anonymous(), thief("guess")], () => {
       work_on(1, :carving, 6, `{"accepted":3,"rework":1,"note":"shallow peacock"}`)
