@@ -18,6 +18,9 @@ SPEC.md is a short brief. These are the guesses that the owner should check firs
 5. An artisan keeps the pay for accepted work, even if the piece is ruined later.
 6. A payment is never more than what the artisan has earned, less their advances and earlier payments.
 7. Nobody but the owner sees or changes the books.
+8. Every piece that's booked as rework goes out again on a rework slip.
+9. An artisan never repays more than they were advanced.
+10. The books are only added to. A return, an adjustment or an entry is never changed or deleted, and nor are the terms of a slip or a line. Counts and totals agree with those records.
 
 ## Other rules
 - A line has at least one stage, and each craft at most once. Its stages are done in the order that they're listed.
@@ -31,4 +34,4 @@ SPEC.md is a short brief. These are the guesses that the owner should check firs
 - An order is open until all of its pieces are finished. It opens again if a finished piece is spoiled.
 - A payment may be any part of what's due. Cash beyond that has to be given as an advance.
 - Repayments can add up to all that was ever advanced, so a mistaken advance can be put right even after pay has covered it.
-- A line has at most 1,000,000 pieces, and a rate is 0 to 1,000,000 rupees. An account's totals stay under 10,000,000,000,000 rupees. A name has at most 200 characters, a note 2,000, and a request's body 64 KiB.
+- A line has at most 1,000,000 pieces, and a rate is 0 to 1,000,000 rupees. An account's totals stay under 10,000,000,000,000 rupees. A name has at most 200 characters, a note 2,000, and a request's body 64 KiB. A note with a NUL character is refused.

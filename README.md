@@ -52,16 +52,36 @@ Money is in rupees, with up to two places. Slips, returns, adjustments and cash 
 
 ## What's proved
 These are proved of the code in src/rules/, which changes one slip, line or account in memory.
-- A piece moves on only after its previous stage is accepted. Pieces can be sent exactly when they're ready for that stage.
-- The pieces sent on a slip always equal those returned, written off and still out. A return is refused only if it has more than are out, and its faulty pieces make a new batch for the same stage and rate.
-- Every piece that was ordered is ready for a stage, out, finished or to be started again.
+- A piece moves on only after its previous stage is accepted, so none is worked on or finished without every earlier acceptance. Pieces can be sent exactly when they're ready for that stage.
+- The pieces sent on a slip always equal those returned, written off and still out. A slip refuses a return only if that has more than are out, and its faulty pieces make a new batch for the same stage and rate.
+- Every piece that was ordered is ready for a stage, out, finished or to be started again. A line's `to_restart` is just the pieces that were lost and haven't been replaced.
+- Spoilage is refused exactly when the line lacks that stage or has too few in the workshop after it, and a restart when too few are to be started again.
+- Sending, returning, spoiling and restarting move only the pieces that they name. None changes a line's stages, its rates or how many were ordered, or undoes an acceptance.
+- A line's saved counts are taken back, unchanged, exactly when they add up and are in stage order.
 - A return earns the rate for each accepted piece, and nothing for the others. Nothing lowers what an artisan has earned.
-- What's due is earnings less advances and earlier payments, or nothing if that's negative. A payment is refused exactly when it's more than that.
-- A return with no slip number is split among the slips that were found, in order, with no piece dropped or counted twice. Finding them, oldest first, is only tested.
+- What's due is earnings less advances and earlier payments, or nothing if that's negative. A payment is refused exactly when it's more than that, and a repayment when it would bring the repayments above the advances.
+- A return with no slip number is split among the slips that were found, in order and with accepted pieces first, and no piece is dropped or counted twice.
 
-It's also proved that every route but /healthz is closed to callers without the owner's role. Checking the token is only tested.
+Outside src/rules/, it's proved that every route but /healthz requires a staff role, that the counts shown for a slip add up, and that the figures shown for an account are its totals and what's due from them.
 
-## What's checked or only tested
-Before each commit, Postgres checks that slips and lines add up, that no stage has more pieces than the one before passed on, that stages and earnings agree with their slips, that accounts agree with their entries, that no entry is changed or deleted, and that a payment was due.
+The proofs stop there. They don't see the SQL, so they don't say that the right rows are loaded or saved, or that a return reaches its slip, its line and its artisan's account together. Nor do they rule out a panic: a request gets a 500 and saves nothing if a saved line doesn't add up, or if a slip has more out than its stage has.
 
-The rest is only tested: loading and saving, booking a return on the right slip, line and artisan, the lists and the owner's view, races, and retries after a crash. One test compares the server with a model that follows each piece, and a script runs two built servers on one database.
+## What's checked at run time
+Postgres checks these before each commit, whichever program wrote it. The rules are in src/database.stet, and a test has each of them refuse a bad write.
+- Slips and lines add up. Each stage has just the pieces that the one before passed on, and the finished pieces are those that the last stage passed on.
+- A stage's counts agree with its slips, a slip's with its returns, and spoilage and restarts with their records.
+- Every piece that's booked as rework is on a rework slip, for the same line, stage, artisan and rate.
+- An artisan's earnings agree with their slips, and their account with its entries. A new earning is at the rate of one of their own slips.
+- A payment was due, and repayments are never more than advances.
+- No return, adjustment or entry is changed or deleted. No slip or stage is deleted or has its terms changed, and a line keeps its order and its number of pieces.
+
+If the stored counts already break one of these, a build that adds it won't start until they're put right. The rules about new and changed rows don't look back at older ones.
+
+## What's only tested
+- Loading and saving, booking a return on the right slip, line and artisan, and finding an artisan's slips oldest first.
+- Sending work only to an artisan of that craft, and the limits on what a request may hold.
+- The owner's view, an order's totals, and the lists with their filters and pages.
+- That only the owner's token gives the staff role, and that a stranger's replies don't depend on the books.
+- Races, and retries after a crash.
+
+Two tests compare the server with a model that follows each piece, one of them on several orders whose stages come in any order. A search sends generated requests and fails at any 500, and a script runs two built servers on one database.

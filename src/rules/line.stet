@@ -95,6 +95,7 @@ pub proof fn finished_pieces_passed_every_stage(line: Line, at: Size) {
   require at < line.stages.size
   claim line.totals.finished <= line.stages[at].accepted
 
+  // A finished piece was accepted at the last stage, and so at each one before it.
   if at + 1 < line.stages.size { no_stage_is_skipped(line, at, line.stages.size - 1) }
 }
 
