@@ -196,9 +196,12 @@ pub fn Line.receive(edit self, craft: Craft, outcome: Outcome) {
       and @totals.to_restart == old @totals.to_restart + outcome.written_off
       and @totals.restarted == old @totals.restarted
       and every other, stage in @stages {
-        other == at or stage.still_out == (old @stages)[other].still_out
+        was = (old @stages)[other]
+        other == at or (stage.still_out == was.still_out and stage.written_off == was.written_off)
       }
   }
+
+  claim every at, stage in @stages { stage.spoiled == (old @stages)[at].spoiled }
 
   // Only an acceptance moves a piece on, and only past its own stage.
   claim if succeeds and (old @stages).find_where(stage => stage.craft == craft) is some(done) {
@@ -234,6 +237,9 @@ pub fn Line.spoil(edit self, after_stage: Craft, pieces: Pieces) {
       and @stages[at].spoiled == (old @stages)[at].spoiled + pieces
       and @totals.to_restart == old @totals.to_restart + pieces
       and @totals.restarted == old @totals.restarted
+      and every other, stage in @stages {
+        other == at or stage.spoiled == (old @stages)[other].spoiled
+      }
   }
 
   claim keeps_slip_counts(old @stages, @stages)
@@ -267,6 +273,7 @@ pub fn Line.restart(edit self, pieces: Pieces) {
   }
 
   claim keeps_slip_counts(old @stages, @stages)
+  claim every at, stage in @stages { stage.spoiled == (old @stages)[at].spoiled }
 
   if pieces > @totals.to_restart {
     fail error.conflict(
