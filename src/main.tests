@@ -884,6 +884,39 @@ test "the database refuses an entry that isn't cash, or pay for its artisan's sl
   })
 }
 
+// ## The cost of a large request
+
+// Each update of a row is slower than the one before it in the same transaction, and a slow
+// transaction loses to every other write. A scene takes no time, so this counts the updates.
+test "a return over many slips updates its line and its artisan's account only once" {
+  with_workshop(() => {
+    for _ in 0..5 { _ = send(carver, :carving, 2) }
+    var logging: List<Sql> = [
+      "create table updated (name text)",
+      """
+        create function log_update() returns trigger language plpgsql
+        as 'begin insert into updated values (tg_table_name); return null; end'
+        """,
+    ]
+
+    names: List<Sql> = ["account", "order_line", "stage"]
+    for name in names {
+      logging.push(
+        "create trigger log after update on {name} for each row execute function log_update()"
+      )
+    }
+
+    expect refusal_of(logging) == "it was saved"
+    body = `{"line_id":1,"stage":"carving","accepted":5,"rework":2,"written_off":3}`
+    expect table_of(owner().post("/artisans/{carver}/returns", body), "returns", ["earned"])
+      == ["300.00", "300.00", "150.00", "0.00", "0.00"]
+
+    // Two stages change, since the accepted pieces are now ready for inlay.
+    expect test_db.rows("select name, count(*) from updated group by name order by name")
+      == [["account", "1"], ["order_line", "1"], ["stage", "2"]]
+  })
+}
+
 // ## Against a plain model
 
 fn rupees(paise: Int) -> Text { "{paise / 100}.{(paise % 100).zero_pad(2)}" }
