@@ -16,9 +16,29 @@ import ./accounts
 import ./returns
 import ./slips
 import ./orders
+import ./lines
 
 // Every route but the health check is for the owner alone, wherever it's added.
 claim before http.Router.adds(_, route, _) { route.entry is :staff or route.text == "GET /healthz" }
+
+// However much a request holds, it loads and saves a line or an account only once. Each update of a
+// row is slower than the last in the same transaction, and a slow one loses to every other write.
+// A handler that isn't listed here can't change them at all.
+claim before lines.change(_, changed, _) inside slips.send,
+    returns.return_on_slip,
+    returns.return_without_slip,
+    losses.spoil,
+    losses.restart {
+  lines.change(id: changed) never called
+}
+
+claim before accounts.change(_, changed, _) inside accounts.add_advance,
+    accounts.add_repayment,
+    accounts.add_payment,
+    returns.return_on_slip,
+    returns.return_without_slip {
+  accounts.change(artisan_id: changed) never called
+}
 
 fn add_routes(edit router: http.Router<Text>) {
   artisans.add_routes(edit router)
