@@ -12,9 +12,8 @@ import server/verbs { Verbs }
 import ./access { Owner }
 import ./fields { Note, Paging }
 import ./rules/amounts { Amount, Rupees }
-import ./rules/batch { Outcome }
 import ./rules/pay { Account }
-import ./slips { Slip }
+import ./slips { Share }
 
 pub fn add_routes(edit router: http.Router<Text>) {
   router.query("GET /artisans/:id/account", show_account)
@@ -77,16 +76,24 @@ fn change<T: Owned>(
   answer
 }
 
-// Credits a slip's artisan for the pieces that were accepted, and returns the amount.
-pub fn earn(edit tx: Tx, slip: Slip, outcome: Outcome) -> Rupees {
-  if outcome.accepted == 0 { return 0 }
+// Credits an artisan for the pieces that were accepted, and returns what each share earned.
+pub fn earn(edit tx: Tx, artisan_id: Int, shares: [Share]) -> List<Rupees> {
+  require shares.all(share => share.slip.artisan_id == artisan_id)
 
-  amount = change(edit tx, slip.artisan_id, account => account.earn(slip.batch.rate, outcome))
-  tx.execute("""
-    insert into {Entries.rows()} (artisan_id, kind, amount, slip_number, pieces)
-    values ({slip.artisan_id}, {Kind.earning}, {amount}, {slip.number}, {outcome.accepted})
-    """)
-  amount
+  earnings = change(edit tx, artisan_id, account => {
+    shares.map(share => account.earn(share.slip.batch.rate, share.outcome))
+  })
+
+  for at, share in shares {
+    if share.outcome.accepted == 0 { continue }
+    tx.execute("""
+      insert into {Entries.rows()} (artisan_id, kind, amount, slip_number, pieces)
+      values ({artisan_id}, {Kind.earning}, {earnings[at]}, {share.slip.number},
+        {share.outcome.accepted})
+      """)
+  }
+
+  earnings
 }
 
 // ## Routes

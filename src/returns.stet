@@ -19,7 +19,7 @@ import ./rules/amounts { Rupees }
 import ./rules/batch { Outcome }
 import ./rules/craft { Craft }
 import ./rules/matching
-import ./slips { Slip, SlipView }
+import ./slips { Share, SlipView }
 
 pub fn add_routes(edit router: http.Router<Text>) {
   router.change("POST /slips/:number/returns", return_on_slip)
@@ -47,24 +47,41 @@ data Return is Json, Row {
 
 data Receipt is Json { recorded: Return, earned: Rupees, slip: SlipView, rework_slip: SlipView? }
 
-// Every return is booked here, so that the slip, its line and the pay always move together.
-fn book(edit tx: Tx, slip: Slip, outcome: Outcome, note: Str) -> Receipt {
-  (updated, rework_slip) = slips.receive(edit tx, slip, outcome, note)
-  lines.change(edit tx, slip.line_id, line => line.receive(slip.batch.stage, outcome))
-  earned = accounts.earn(edit tx, slip, outcome)
-  recorded = row.required(tx.execute_one<Return>("""
+// Every return is booked here, so that its slips, their line and the pay always move together.
+// Returns a receipt for each share.
+fn book(edit tx: Tx, shares: [Share], note: Str) -> List<Receipt> {
+  require shares.size > 0
+  require shares.all(share => share.slip.line_id == shares[0].slip.line_id)
+
+  // The slips come first, since it's they that refuse more pieces than are out.
+  received = shares.map(share => slips.receive(edit tx, share.slip, share.outcome, note))
+  lines.change(edit tx, shares[0].slip.line_id, line => {
+    for share in shares { line.receive(share.slip.batch.stage, share.outcome) }
+  })
+
+  earnings = accounts.earn(edit tx, shares[0].slip.artisan_id, shares)
+
+  var receipts = List<Receipt>()
+  for at, (updated, rework_slip) in received {
+    receipts.push(Receipt {
+      recorded: record(edit tx, shares[at], note),
+      earned: earnings[at],
+      slip: updated.view(),
+      rework_slip: rework_slip.map(again => again.view()),
+    })
+  }
+
+  receipts
+}
+
+fn record(edit tx: Tx, share: Share, note: Str) -> Return {
+  Share { slip, outcome } = share
+  row.required(tx.execute_one<Return>("""
     insert into {Returns.rows()} (slip_number, accepted, rework, unworked, written_off, note)
     values ({slip.number}, {outcome.accepted}, {outcome.rework}, {outcome.unworked},
       {outcome.written_off}, {note})
     returning *
     """))
-
-  Receipt {
-    recorded,
-    earned,
-    slip: updated.view(),
-    rework_slip: rework_slip.map(again => again.view()),
-  }
 }
 
 fn check_has_pieces(outcome: Outcome) {
@@ -75,7 +92,8 @@ data NewReturn is Json { outcome: format.Flat<Outcome>, note: Note = "" }
 
 fn return_on_slip(_: Owner, edit tx: Tx, number: Int, new: NewReturn) -> Created<Receipt> {
   check_has_pieces(new.outcome.value)
-  Created(book(edit tx, slips.find(edit tx, number), new.outcome.value, new.note))
+  whole = Share { slip: slips.find(edit tx, number), outcome: new.outcome.value }
+  Created(book(edit tx, [whole], new.note)[0])
 }
 
 fn list_returns(_: Owner, edit tx: Tx, number: Int, paging: Paging) -> Page<Return> {
@@ -98,10 +116,10 @@ fn return_without_slip(_: Owner, edit tx: Tx, id: Int, new: UnmatchedReturn) -> 
   lines.check_exists(edit tx, new.line_id)
   held = slips.held_by(edit tx, artisan.id.value, new.line_id, new.stage)
 
-  var receipts = List<Receipt>()
-  for at, share in matching.share_out(held.map(slip => slip.batch), new.outcome.value) {
-    if share.total() > 0 { receipts.push(book(edit tx, held[at], share, new.note)) }
+  var shares = List<Share>()
+  for at, outcome in matching.share_out(held.map(slip => slip.batch), new.outcome.value) {
+    if outcome.total() > 0 { shares.push(Share { slip: held[at], outcome }) }
   }
 
-  Created(Matched { returns: receipts })
+  Created(Matched { returns: book(edit tx, shares, new.note) })
 }

@@ -43,6 +43,9 @@ pub data Slip {
 
 pub Slip is Row { keyed_by = ["number"] }
 
+// The part of a return that's booked on one slip.
+pub data Share { slip: Slip, outcome: Outcome }
+
 pub fn open_rows() -> sql.Rows<Slips> { Slips.rows().where("still_out > 0").read_only() }
 
 pub fn find(edit tx: Tx, number: Int) -> Slip {
