@@ -113,6 +113,10 @@ pub data SlipView is Json {
 
 pub fn Slip.view(self) -> SlipView {
   claim result.sent == result.returned + result.written_off + result.still_out
+  claim result.sent == @batch.sent and result.rate == @batch.rate
+  claim result.accepted == @batch.accepted and result.rework == @batch.rework
+  claim result.unworked == @batch.unworked and result.written_off == @batch.written_off
+  claim result.returned == result.accepted + result.rework + result.unworked
 
   SlipView {
     number: @number,

@@ -13,7 +13,12 @@ pub data Outcome {
   written_off: Count = 0,  // ruined or lost
 }
 
-pub fn Outcome.total(self) -> Int { @accepted + @rework + @unworked + @written_off }
+pub fn Outcome.total(self) -> Int {
+  // Other claims use this to say when a return is refused, so a slip here would change them too.
+  claim result == @accepted + @rework + @unworked + @written_off
+
+  @accepted + @rework + @unworked + @written_off
+}
 
 pub type Batch {
   pub readonly stage: Craft,
