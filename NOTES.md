@@ -24,7 +24,7 @@ SPEC.md is a short brief. These are the guesses that the owner should check firs
 
 ## Other rules
 - A line has at least one stage, and each craft at most once. Its stages are done in the order that they're listed.
-- A slip is for one line and one stage, and goes only to an artisan who does that craft. Dropping a craft doesn't affect slips that are already out.
+- A slip is for one line and one stage, and goes only to an artisan who does that craft. Dropping a craft doesn't affect slips that are already out, and their faulty pieces still go back to that artisan.
 - The service numbers the slips. Their numbers, like all ids, rise but can have gaps, most often when writes arrive at the same moment.
 - On a slip, `returned` is the pieces accepted, sent for rework and brought back unworked. A piece that's ruined or lost is `written_off`, whether or not it came back.
 - A rework slip has the artisan and the rate of the slip that it follows, and the return's note.

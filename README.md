@@ -79,7 +79,7 @@ If the stored counts already break one of these, a build that adds it won't star
 
 ## What's only tested
 - Loading and saving, booking a return on the right slip, line and artisan, and finding an artisan's slips oldest first.
-- Sending work only to an artisan of that craft, and the limits on what a request may hold.
+- Sending new work only to an artisan of that craft, and the limits on what a request may hold.
 - The owner's view, an order's totals, and the lists with their filters and pages.
 - That only the owner's token gives the staff role, and that a stranger's replies don't depend on the books.
 - Races, and retries after a crash.

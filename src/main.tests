@@ -389,6 +389,15 @@ test "an artisan who changes craft can still return what they hold" {
   })
 }
 
+test "faulty pieces go back to their artisan even after they've dropped that craft" {
+  with_workshop(() => {
+    _ = send(carver, :carving, 2)
+    _ = owner().put("/artisans/{carver}", `{"name":"Ramesh","crafts":["inlay"]}`)
+    expect bring_back(1, `{"rework":2}`).int_at("rework_slip.artisan_id") == carver
+    expect bring_back(2, `{"accepted":2}`).json_at("earned") == "300.00"
+  })
+}
+
 // ## Several lines
 
 // Lines 2, 3 and 4, none of which has its stages in the order of the crafts' names.
