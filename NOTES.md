@@ -7,7 +7,10 @@ SPEC.md is a short brief. These are the guesses that the owner should check firs
 - **Is rework paid?** Here a stage is paid once, when the piece is accepted, however often it went back.
 - **Does an artisan bear the cost of a piece that they ruin?** Here they earn nothing for it, and nothing is deducted.
 - **Is an advance recovered all at once, or in instalments?** Here it comes out of the first pay that's earned. To leave the artisan some cash, the owner gives a new advance.
-- **Can an order be changed or canceled, or an acceptance undone?** Here they can't.
+- **Can an order be changed or canceled?** Here it can't.
+- **How is a mistaken return or payment put right?** Here it can't be. An acceptance stays paid, a written-off piece that turns up can't be booked in again, and a payment to the wrong artisan stays on their account. The alternative is an entry that reverses it.
+- **Should a write with no `Idempotency-Key` be refused?** Here it's taken, so a return or a payment that's sent twice counts twice, if the books allow both. Requiring the key would stop a retry from doing that, but every client would have to send one.
+- **Must slip numbers run without gaps?** Here they can skip when writes arrive together, so a missing number doesn't mean a lost slip. Without gaps, slips would have to be issued one at a time.
 - **Who else signs in?** Here only the owner does. Clerks and artisans have no tokens of their own.
 
 ## What must always hold
@@ -34,4 +37,5 @@ SPEC.md is a short brief. These are the guesses that the owner should check firs
 - An order is open until all of its pieces are finished. It opens again if a finished piece is spoiled.
 - A payment may be any part of what's due. Cash beyond that has to be given as an advance.
 - Repayments can add up to all that was ever advanced, so a mistaken advance can be put right even after pay has covered it.
-- A line has at most 1,000,000 pieces, and a rate is 0 to 1,000,000 rupees. An account's totals stay under 10,000,000,000,000 rupees. A name has at most 200 characters, a note 2,000, and a request's body 64 KiB. A note with a NUL character is refused.
+- A line has at most 1,000,000 pieces, and a rate is 0 to 1,000,000 rupees. An account's totals stay under 10,000,000,000,000 rupees. A name has at most 200 characters, a note 2,000, and a request's body 64 KiB. A name or a note with a NUL character is refused.
+- A write that takes over about 2 seconds, such as one return over several thousand slips, can get 503 while others are writing. Nothing is saved, and it can be sent in parts.

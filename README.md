@@ -48,7 +48,7 @@ It listens on 127.0.0.1:8080, unless you set HOST or PORT. If it's called by a d
 
 Money is in rupees, with up to two places. Slips, returns, adjustments and cash can have a `note`. A list gives up to 100 `items`, or `limit`, and a `next` to pass as `after`. Bad input gets 400, an unknown id 404, and a request that the books don't allow gets 409 with a `code`.
 
-**Send an `Idempotency-Key` header with each write.** A retry with the same key within a day is then done only once. Without it, a return or an advance that's sent twice counts twice.
+**Send an `Idempotency-Key` header with each write.** A retry with the same key within a day is then done only once. It gets the first reply, or if that was over 1 MiB, a 409 whose `code` is `already_done`. Without the key, a return or an advance that's sent twice counts twice.
 
 ## What's proved
 These are proved of the code in src/rules/, which changes one slip, line or account in memory.
@@ -62,7 +62,11 @@ These are proved of the code in src/rules/, which changes one slip, line or acco
 - What's due is earnings less advances and earlier payments, or nothing if that's negative. A payment is refused exactly when it's more than that, and a repayment when it would bring the repayments above the advances.
 - A return with no slip number is split among the slips that were found, in order and with accepted pieces first, and no piece is dropped or counted twice.
 
-Outside src/rules/, it's proved that every route but /healthz requires a staff role, that the counts shown for a slip add up, and that the figures shown for an account are its totals and what's due from them.
+These are proved outside src/rules/.
+- Every route but /healthz requires a staff role.
+- The counts and the rate shown for a slip are those that were loaded, and the counts add up.
+- The figures shown for an account are its totals, and what's due from them.
+- Each try at a request changes a line or an account only once, however many slips it covers. How long that takes isn't proved.
 
 The proofs stop there. They don't see the SQL, so they don't say that the right rows are loaded or saved, or that a return reaches its slip, its line and its artisan's account together. Nor do they rule out a panic: a request gets a 500 and saves nothing if a saved line doesn't add up, or if a slip has more out than its stage has.
 
