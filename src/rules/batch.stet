@@ -13,12 +13,7 @@ pub data Outcome {
   written_off: Count = 0,  // ruined or lost
 }
 
-pub fn Outcome.total(self) -> Int {
-  // Other claims use this to say when a return is refused, so a slip here would change them too.
-  claim result == @accepted + @rework + @unworked + @written_off
-
-  @accepted + @rework + @unworked + @written_off
-}
+pub fn Outcome.total(self) -> Int { @accepted + @rework + @unworked + @written_off }
 
 pub type Batch {
   pub readonly stage: Craft,
@@ -50,7 +45,8 @@ pub fn Batch.returned(self) -> Int {
 
 // Books the outcome against this slip. Returns the batch for a new slip, if any pieces go back.
 pub fn Batch.receive(edit self, outcome: Outcome) -> Batch? {
-  claim fails == (outcome.total() > old @still_out)
+  claim fails
+    == (outcome.accepted + outcome.rework + outcome.unworked + outcome.written_off > old @still_out)
   claim if fails { self == old self }
   claim @stage == old @stage and @rate == old @rate and @sent == old @sent
   claim if succeeds {
