@@ -535,6 +535,22 @@ test "an artisan, a slip and a line each list only their own history" {
   })
 }
 
+// ## Query names
+
+test "a list refuses a filter that it doesn't have" {
+  with_workshop(() => {
+    _ = owner().put("/artisans/2", `{"name":"Suresh","crafts":["carving","inlay"]}`)
+    for artisan_id in 1..=2 { _ = send(artisan_id, :carving, 5) }
+
+    for (path, name) in [("/slips?artisan=2", "artisan"), ("/artisans?craft=inlay", "craft")] {
+      refusal = owner().get(path)
+      expect refusal.status() == 400 and refusal.text_at("field") == name
+    }
+
+    expect table_of(owner().get("/slips?artisan_id=2&limit=1"), "items", ["number"]) == ["2"]
+  })
+}
+
 // ## Notes and limits
 
 test "every write keeps its note, up to 2,000 characters" {
