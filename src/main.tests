@@ -5,6 +5,7 @@ import keys { FakeKeys }
 import random
 import sql
 import tasks
+import url
 import server/access_test { Customer }
 import server/db { Schema }
 import server/request_search
@@ -548,6 +549,45 @@ test "a list refuses a filter that it doesn't have" {
     }
 
     expect table_of(owner().get("/slips?artisan_id=2&limit=1"), "items", ["number"]) == ["2"]
+  })
+}
+
+// Each list's filters as README.md gives them, with a value that fits.
+table filters_of(route: Str) -> List<(Str, Str)> {
+  "/orders" => [("open", "true")]
+  "/work"   => [("stage", "inlay"), ("order_id", "1")]
+  "/slips"  => [("artisan_id", "1"), ("line_id", "1"), ("open", "true")]
+  else      => []
+}
+
+// The lists come from the server's own routes, so this covers any that's added later.
+test "every list takes just its own query names, and says which one it doesn't know" (
+  drawn: List<Text>,
+) {
+  set_time_limit(5m)
+  with_workshop(() => {
+    _ = send(carver, :carving, 1)
+    var lists = 0
+    for (method, route) in scenarios.served_routes() {
+      path = route.replace(":id", "1").replace(":number", "1")
+      if method != "GET" or not owner().get(path).body.starts_with(`{"items":`) { continue }
+      lists += 1
+
+      known = filters_of(route) + [("limit", "1"), ("after", "")]
+      params = known.map(((name, value)) => url.Param { name, value })
+      expect owner().get("{path}?{url.build_query(params)}").status() == 200
+
+      others: List<Text> = ["open", "stage", "order_id", "artisan_id", "id", "Limit", "limit[]"]
+      for name in others + drawn.first_items(3) {
+        if known.any(((each, _)) => each == name) { continue }
+        query = url.build_query(params + [url.Param { name, value: "1" }])
+        refusal = owner().get("{path}?{query}")
+        expect refusal.status() == 400 and refusal.text_at("code") == "unknown_name"
+        expect (json.parse(refusal.body).at("field").opt_text() else "") == name
+      }
+    }
+
+    expect lists >= 7
   })
 }
 
