@@ -10,7 +10,7 @@ import server/row_ids { Id }
 import server/tables
 import server/verbs { Verbs }
 import ./access { Owner }
-import ./fields { Note, Paging }
+import ./fields { KnownNames, NoFilter, Note, Paging }
 import ./rules/amounts { Amount, Rupees }
 import ./rules/pay { Account }
 import ./slips { Share }
@@ -126,7 +126,13 @@ pub fn view(account: Account) -> AccountView {
 
 fn show_account(_: Owner, edit tx: Tx, id: Int) -> AccountView { view(find(edit tx, id).account) }
 
-fn list_entries(_: Owner, edit tx: Tx, id: Int, paging: Paging) -> Page<Entry> {
+fn list_entries(
+  _: Owner,
+  edit tx: Tx,
+  id: Int,
+  paging: Paging,
+  _: KnownNames<NoFilter>,
+) -> Page<Entry> {
   found = find(edit tx, id)
   tx.page<Entry>(Entries.rows().where("artisan_id = {found.artisan_id}"), "id", paging.page())
 }

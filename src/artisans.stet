@@ -12,7 +12,7 @@ import server/tables
 import server/verbs { Verbs }
 import ./access { Owner }
 import ./accounts { AccountView }
-import ./fields { Name, Paging }
+import ./fields { KnownNames, Name, NoFilter, Paging }
 import ./rules/craft { Craft }
 import ./rules/pay { Account }
 
@@ -63,7 +63,7 @@ data ListedRow is Row { artisan: Artisan, account: Account }
 data Listed is Json { artisan: format.Flat<Artisan>, account: AccountView }
 
 // This has what's due to each artisan, so it's also the list for payday.
-fn list_artisans(_: Owner, edit tx: Tx, paging: Paging) -> Page<Listed> {
+fn list_artisans(_: Owner, edit tx: Tx, paging: Paging, _: KnownNames<NoFilter>) -> Page<Listed> {
   joined: sql.Rows<ListedRow> =
     "select * from {Artisans.rows()} join {accounts.rows()} on account.artisan_id = artisan.id"
   page = tx.page<ListedRow>(joined, "id", paging.page())

@@ -1,6 +1,10 @@
 // Types that several routes read from a request.
 
+import error
+import format
 import unicode
+import url
+import server/http
 import server/owned
 
 pub type Name = Text
@@ -11,3 +15,26 @@ pub type Note = Text where it.char_count() <= 2000
 
 // A list's `after` and `limit`, from the query string.
 pub type Paging = owned.Wanted<100>
+
+// The library ignores a query's unknown names, so a mistyped filter would list everything. Every
+// list takes one of these, which refuses any name but those of `Paging` and its `Filter`.
+pub type KnownNames<Filter> {}
+
+pub data NoFilter is http.Query {}
+
+const names_in<T: http.Query>: List<Str> = format.names_of<T, http.InQuery>()
+
+pub KnownNames<Filter: http.Query> is http.Input {
+  source = :request
+  fn read(request: http.Request, _name: Str) -> KnownNames<Filter> {
+    (_, query) = request.target().cut('?')
+    for param in url.parse_query(query else "") {
+      if not names_in<Paging>.has(param.name) and not names_in<Filter>.has(param.name) {
+        unknown = error.bad_request("isn't a known field", code: "unknown_name")
+        fail error.with_field(unknown, param.name)
+      }
+    }
+
+    KnownNames {}
+  }
+}

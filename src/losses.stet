@@ -9,7 +9,7 @@ import server/row_ids { Id }
 import server/tables
 import server/verbs { Verbs }
 import ./access { Owner }
-import ./fields { Note, Paging }
+import ./fields { KnownNames, NoFilter, Note, Paging }
 import ./lines
 import ./rules/amounts { Pieces }
 import ./rules/craft { Craft }
@@ -86,7 +86,13 @@ fn record(
     """))
 }
 
-fn list_adjustments(_: Owner, edit tx: Tx, id: Int, paging: Paging) -> Page<Adjustment> {
+fn list_adjustments(
+  _: Owner,
+  edit tx: Tx,
+  id: Int,
+  paging: Paging,
+  _: KnownNames<NoFilter>,
+) -> Page<Adjustment> {
   lines.check_exists(edit tx, id)
   tx.page<Adjustment>(Adjustments.rows().where("line_id = {id}"), "id", paging.page())
 }

@@ -12,7 +12,7 @@ import server/tables
 import server/verbs { Verbs }
 import ./access { Owner }
 import ./artisans { Artisans }
-import ./fields { Name, Paging }
+import ./fields { KnownNames, Name, Paging }
 import ./lines { Lines, StageRow }
 import ./rules/amounts { Pieces, Rate }
 import ./rules/craft { Craft }
@@ -85,7 +85,13 @@ fn summaries() -> sql.Rows<Summary> {
 
 data Filter is http.Query { open: Bool? = none }
 
-fn list_orders(_: Owner, edit tx: Tx, filter: Filter, paging: Paging) -> Page<Summary> {
+fn list_orders(
+  _: Owner,
+  edit tx: Tx,
+  filter: Filter,
+  paging: Paging,
+  _: KnownNames<Filter>,
+) -> Page<Summary> {
   var rows = summaries()
   if filter.open is some(is_open) { rows = rows.where("(finished < ordered) = {is_open}") }
   tx.page<Summary>(rows, "id", paging.page())
@@ -161,7 +167,13 @@ data Work is Json, Row {
 
 data WorkFilter is http.Query { stage: Craft? = none, order_id: Int? = none }
 
-fn list_work(_: Owner, edit tx: Tx, filter: WorkFilter, paging: Paging) -> Page<Work> {
+fn list_work(
+  _: Owner,
+  edit tx: Tx,
+  filter: WorkFilter,
+  paging: Paging,
+  _: KnownNames<WorkFilter>,
+) -> Page<Work> {
   var work: sql.Rows<Work> = """
     select order_id, customer, line_id, item, craft as stage, rate, ready as pieces
     from {lines.stage_rows()}

@@ -13,7 +13,7 @@ import server/verbs { Verbs }
 import ./access { Owner }
 import ./accounts
 import ./artisans
-import ./fields { Note, Paging }
+import ./fields { KnownNames, NoFilter, Note, Paging }
 import ./lines
 import ./rules/amounts { Rupees }
 import ./rules/batch { Outcome }
@@ -96,7 +96,13 @@ fn return_on_slip(_: Owner, edit tx: Tx, number: Int, new: NewReturn) -> Created
   Created(book(edit tx, [whole], new.note)[0])
 }
 
-fn list_returns(_: Owner, edit tx: Tx, number: Int, paging: Paging) -> Page<Return> {
+fn list_returns(
+  _: Owner,
+  edit tx: Tx,
+  number: Int,
+  paging: Paging,
+  _: KnownNames<NoFilter>,
+) -> Page<Return> {
   slip = slips.find(edit tx, number)
   tx.page<Return>(Returns.rows().where("slip_number = {slip.number}"), "id", paging.page())
 }

@@ -11,7 +11,7 @@ import server/tables
 import server/verbs { Verbs }
 import ./access { Owner }
 import ./artisans
-import ./fields { Note, Paging }
+import ./fields { KnownNames, Note, Paging }
 import ./lines
 import ./rules/amounts { Pieces, Rate }
 import ./rules/batch { Batch, Outcome }
@@ -166,7 +166,13 @@ fn show_slip(_: Owner, edit tx: Tx, number: Int) -> SlipView { find(edit tx, num
 
 data Filter is http.Query { artisan_id: Int? = none, line_id: Int? = none, open: Bool? = none }
 
-fn list_slips(_: Owner, edit tx: Tx, filter: Filter, paging: Paging) -> Page<SlipView> {
+fn list_slips(
+  _: Owner,
+  edit tx: Tx,
+  filter: Filter,
+  paging: Paging,
+  _: KnownNames<Filter>,
+) -> Page<SlipView> {
   var found = Slips.rows()
   if filter.artisan_id is some(id) { found = found.where("artisan_id = {id}") }
   if filter.line_id is some(id) { found = found.where("line_id = {id}") }
