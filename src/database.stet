@@ -319,5 +319,94 @@ pub Migrations is db.Schema {
     ),
     db_rules.on_update("adjustment_is_final", "adjustment", "false"),
     db_rules.on_delete("adjustment_is_kept", "adjustment", "false"),
+    db.step(
+      "create_slip_correction",
+      """
+        create table slip_correction (
+          id bigserial primary key,
+          slip_number bigint not null references slip,
+          accepted bigint not null check (accepted >= 0),
+          written_off bigint not null check (written_off >= 0),
+          entry_id bigint unique references entry,
+          note text not null,
+          made_at timestamptz not null default now(),
+          constraint correction_has_pieces check (accepted + written_off > 0));
+        create index correction_by_slip on slip_correction (slip_number, id)
+        """,
+    ),
+    db_rules.on_update("correction_is_final", "slip_correction", "false"),
+    db_rules.on_delete("correction_is_kept", "slip_correction", "false"),
+    db_rules.on_insert(
+      "correction_has_its_entry",
+      "slip_correction",
+      """
+        new.accepted = 0 and new.entry_id is null
+          or new.accepted > 0 and exists (select 1 from entry
+            where entry.id = new.entry_id and entry.kind = 'earning_correction')
+        """,
+    ),
+    db.step(
+      "check_paid",
+      "alter table account add constraint paid_is_not_negative check (paid >= 0)",
+    ),
+
+    // In one transaction, these would cancel out, and hide that the payment wasn't due.
+    db_rules.on_insert(
+      "payment_is_corrected_apart",
+      "entry",
+      """
+        new.kind not in ('payment', 'payment_correction') or not exists (select 1 from entry later
+          where later.artisan_id = new.artisan_id and later.id > new.id
+            and later.kind in ('payment', 'payment_correction') and later.kind <> new.kind)
+        """,
+    ),
+
+    // Each of these three is added before the one that it replaces is dropped, so there's no gap.
+    db_rules.always(
+      "slip_matches_net_returns",
+      "slip",
+      """
+        (select coalesce(sum(slip_return.accepted), 0) - slip.accepted
+              = (select coalesce(sum(slip_correction.accepted), 0)
+                from slip_correction where slip_correction.slip_number = slip.number)
+            and coalesce(sum(slip_return.rework), 0) = slip.rework
+            and coalesce(sum(slip_return.unworked), 0) = slip.unworked
+            and coalesce(sum(slip_return.written_off), 0) - slip.written_off
+              = (select coalesce(sum(slip_correction.written_off), 0)
+                from slip_correction where slip_correction.slip_number = slip.number)
+          from slip_return where slip_return.slip_number = slip.number)
+        """,
+    ),
+    db_rules.drop("slip_matches_returns"),
+    db_rules.always(
+      "account_matches_net_entries",
+      "account",
+      """
+        (select coalesce(sum(case kind when 'earning' then amount
+                when 'earning_correction' then -amount end), 0) = account.earned
+            and coalesce(sum(case when kind = 'advance' then amount end), 0) = account.advanced
+            and coalesce(sum(case when kind = 'repayment' then amount end), 0) = account.repaid
+            and coalesce(sum(case kind when 'payment' then amount
+                when 'payment_correction' then -amount end), 0) = account.paid
+          from entry where entry.artisan_id = account.artisan_id)
+        """,
+    ),
+    db_rules.drop("account_matches_entries"),
+    db_rules.on_insert(
+      "entry_is_cash_or_from_a_slip",
+      "entry",
+      """
+        new.kind in ('advance', 'repayment', 'payment', 'payment_correction')
+          or exists (select 1 from slip
+            where slip.number = new.slip_number and slip.artisan_id = new.artisan_id
+              and new.amount = new.pieces * slip.rate
+              and (new.kind = 'earning' and new.pieces <= slip.accepted
+                or new.kind = 'earning_correction' and exists (select 1 from slip_correction
+                  where slip_correction.entry_id = new.id
+                    and slip_correction.slip_number = new.slip_number
+                    and slip_correction.accepted = new.pieces)))
+        """,
+    ),
+    db_rules.drop("entry_is_cash_or_piece_pay"),
   ]
 }

@@ -407,6 +407,11 @@ const haveli: Str = `{"customer":"Haveli","lines":[`
   + `{"item":"box","pieces":5,"stages":[{"craft":"inlay","rate":30},{"craft":"carving","rate":70}]},`
   + `{"item":"frame","pieces":4,"stages":[{"craft":"carving","rate":150}]}]}`
 
+// The given fields of a reply, with spaces between them.
+fn figures(reply: Reply, fields: [Str]) -> Text {
+  fields.map(field => reply.json_at(field)).join(" ")
+}
+
 // The given fields of each item in one of a reply's lists, with spaces between them.
 fn table_of(reply: Reply, list: Str, fields: [Str]) -> List<Text> {
   List.filled_by(reply.int_at("{list}.size"), at => {
@@ -796,7 +801,7 @@ test "the database refuses a write that breaks a rule" {
     expect refusal_of(["update stage set ready = ready + position - 1 where position <> 1"])
       .contains("pieces_move_in_order")
     expect refusal_of(["update slip set rate = 1"]).contains("earnings_match_slips")
-    expect refusal_of(["update account set advanced = 0"]).contains("account_matches_entries")
+    expect refusal_of(["update account set advanced = 0"]).contains("account_matches_net_entries")
     expect refusal_of(["update entry set note = 'changed'"]).contains("entry_is_final")
     expect refusal_of(["delete from entry where kind = 'advance'"]).contains("entry_is_kept")
     expect refusal_of([
@@ -843,7 +848,13 @@ test "the database keeps a slip's terms, its returns and its rework" {
 
     expect refusal_of(["update slip set sent = sent + 4, rework = rework + 4 where number = 1"])
       .contains("rework_is_sent_back")
-    expect refusal_of(["delete from slip_return"]).contains("slip_matches_returns")
+    expect refusal_of(["delete from slip_return"]).contains("return_is_kept")
+    extra_returns: List<Sql> = ["1, 0, 0, 0", "0, 1, 0, 0", "0, 0, 1, 0", "0, 0, 0, 1"]
+    for counts in extra_returns {
+      expect refusal_of(["insert into slip_return values (9, 1, {counts}, '')"])
+        .contains("slip_matches_net_returns")
+    }
+
     expect refusal_of(["truncate slip_return"]) == "it failed"  // This refusal names no rule.
     expect refusal_of(["update slip_return set note = 'changed'"]).contains("return_is_final")
 
@@ -944,8 +955,163 @@ test "the database refuses an entry that isn't cash, or pay for its artisan's sl
     for entry in entries {
       expect refusal_of([
         "insert into entry (artisan_id, kind, amount, slip_number, pieces) values ({entry})",
-      ]).contains("entry_is_cash_or_piece_pay")
+      ]).contains("entry_is_cash_or_from_a_slip")
     }
+  })
+}
+
+test "the database lowers what was paid only by a correction, and never below zero" {
+  with_workshop(() => {
+    work_on(1, :carving, 2, `{"accepted":2}`)
+    _ = hand_over(carver, "payments", "100")
+    expect refusal_of(["update account set paid = 0"]).contains("account_matches_net_entries")
+    expect refusal_of(payment_correction_by_hand(1)[..1]).contains("account_matches_net_entries")
+    expect refusal_of(payment_correction_by_hand(101)).contains("paid_is_not_negative")
+
+    // Neither order changes a total, but 900 wasn't due, and hadn't been paid.
+    kinds: List<Str> = ["payment", "payment_correction"]
+    for pair in [kinds, kinds.reversed()] {
+      expect refusal_of([
+        "insert into entry (artisan_id, kind, amount) values (1, {pair[0]}, 900), (1, {pair[1]}, 900)",
+      ]).contains("payment_is_corrected_apart")
+    }
+
+    expect refusal_of(payment_correction_by_hand(100)) == "it was saved"
+  })
+}
+
+fn payment_correction_by_hand(amount: Int) -> List<Sql> {
+  [
+    "insert into entry (artisan_id, kind, amount) values (1, 'payment_correction', {amount})",
+    "update account set paid = paid - {amount} where artisan_id = 1",
+  ]
+}
+
+// Each of these takes a piece off slip 1's counts and its line's, and makes no record of that.
+fn unaccept_by_hand() -> List<Sql> {
+  [
+    "update slip set accepted = accepted - 1, still_out = still_out + 1 where number = 1",
+    "update stage set accepted = accepted - 1, still_out = still_out + 1 where position = 0",
+    "update stage set ready = ready - 1 where position = 1",
+    "update account set earned = earned - (select rate from slip where number = 1) where artisan_id = 1",
+  ]
+}
+
+fn undo_write_off_by_hand() -> List<Sql> {
+  [
+    "update slip set written_off = written_off - 1, still_out = still_out + 1 where number = 1",
+    "update stage set written_off = written_off - 1, still_out = still_out + 1 where position = 0",
+    "update order_line set to_restart = to_restart - 1",
+  ]
+}
+
+fn entry_by_hand(values: Sql) -> Sql {
+  "insert into entry (id, artisan_id, kind, amount, slip_number, pieces) values (90, {values})"
+}
+
+// The values are an id, a slip's number, accepted, written off, and an entry's id.
+fn correction_by_hand(values: Sql) -> Sql { "insert into slip_correction values ({values}, '')" }
+
+test "the database lowers a slip's counts only by a correction, which it keeps" {
+  with_workshop(() => {
+    work_on(1, :carving, 6, `{"accepted":2,"written_off":2}`)
+    record = correction_by_hand("1, 1, 0, 1, null")
+    expect refusal_of(undo_write_off_by_hand()).contains("slip_matches_net_returns")
+    expect refusal_of(unaccept_by_hand()).contains("slip_matches_net_returns")
+    expect refusal_of([record]).contains("slip_matches_net_returns")
+    expect refusal_of([correction_by_hand("1, 1, 0, 0, null")]).contains("correction_has_pieces")
+    expect refusal_of(undo_write_off_by_hand() + [record]) == "it was saved"
+
+    expect refusal_of(["update slip_correction set note = 'a'"]).contains("correction_is_final")
+    expect refusal_of(["delete from slip_correction", record]).contains("correction_is_kept")
+    expect refusal_of(["truncate slip_correction"]) == "it failed"
+  })
+}
+
+test "the database lowers earnings only for a correction's pieces, at its slip's rate" {
+  with_workshop(() => {
+    work_on(1, :carving, 2, `{"accepted":2}`)
+    work_on(1, :carving, 2, `{"accepted":2}`)
+    entry = entry_by_hand("1, 'earning_correction', 150, 1, 1")
+    record = correction_by_hand("1, 1, 1, 0, 90")
+
+    expect refusal_of(
+      [entry_by_hand("2, 'earning_correction', 150, 1, 1"), record] + unaccept_by_hand()
+    ).contains("account_matches_net_entries")
+
+    // Each of these leaves all of the totals in agreement.
+    extra: Sql = "insert into entry (artisan_id, kind, amount, slip_number, pieces) values (1, 'earning', 150, 1, 1)"
+    expect refusal_of([entry, extra]).contains("entry_is_cash_or_from_a_slip")
+    wrong_entries: List<List<Sql>> = [
+      [entry_by_hand("1, 'earning_correction', 150, 2, 1")],
+      [entry_by_hand("1, 'earning_correction', 300, 1, 1"), extra],
+      [entry_by_hand("1, 'earning_correction', 300, 1, 2"), extra],
+    ]
+
+    for wrong in wrong_entries {
+      expect refusal_of(wrong + [record] + unaccept_by_hand())
+        .contains("entry_is_cash_or_from_a_slip")
+    }
+
+    // Entry 1 is an earning.
+    wrong_records: List<Sql> = ["1, 1, 1, 0, null", "1, 1, 1, 0, 1"]
+    for wrong in wrong_records {
+      expect refusal_of([correction_by_hand(wrong)] + unaccept_by_hand())
+        .contains("correction_has_its_entry")
+    }
+
+    expect refusal_of([entry, record] + unaccept_by_hand()) == "it was saved"
+    expect refusal_of([correction_by_hand("2, 1, 1, 0, 90")] + unaccept_by_hand())
+      .contains("slip_correction_entry_id_key")
+  })
+}
+
+test "the database refuses a correction of a piece that has moved on, or been paid for" {
+  with_workshop(() => {
+    work_on(1, :carving, 1, `{"accepted":1}`)
+    records = [
+      entry_by_hand("1, 'earning_correction', 150, 1, 1"),
+      correction_by_hand("1, 1, 1, 0, 90"),
+    ]
+
+    _ = hand_over(carver, "payments", "0.01")
+    expect refusal_of(unaccept_by_hand() + records).contains("paid_was_earned")
+    _ = send(inlayer, :inlay, 1)
+    expect refusal_of(unaccept_by_hand() + records).contains("stage_ready_check")
+  })
+}
+
+// ## Older books
+
+// Ramesh has had 3 of 6 accepted and 1 written off, and has been paid 100 of his 450.
+fn with_books_from_before_corrections(scene: fn()) {
+  // One statement is one transaction, as the database's rules need.
+  rows: Sql = """
+    do $$ begin
+    insert into artisan (name, crafts) values ('Ramesh', array['carving']);
+    insert into customer_order (customer) values ('Hotel Amber');
+    insert into order_line (order_id, item, ordered, finished, to_restart)
+      values (1, 'panel', 10, 3, 1);
+    insert into stage values (1, 0, 'carving', 150, 4, 2, 3, 1);
+    insert into slip (line_id, stage, artisan_id, rate, note, sent, accepted, written_off, still_out)
+      values (1, 'carving', 1, 150, '', 6, 3, 1, 2);
+    insert into slip_return (slip_number, accepted, rework, unworked, written_off, note)
+      values (1, 3, 0, 0, 1, '');
+    insert into account (artisan_id, earned, paid) values (1, 450, 100);
+    insert into entry (artisan_id, kind, amount, slip_number, pieces)
+      values (1, 'earning', 450, 1, 3), (1, 'payment', 100, null, null);
+    end $$
+    """
+
+  test_db.run(main, database.Migrations.steps[..38], inserts: [rows], scene)
+}
+
+test "books from before corrections open with the same figures" {
+  with_books_from_before_corrections(() => {
+    expect test_db.rows("select count(*) from slip_correction") == [["0"]]
+    expect figures(account_of(1), ["earned", "paid", "due"]) == "450.00 100.00 350.00"
+    expect figures(owner().get("/slips/1"), ["accepted", "written_off", "still_out"]) == "3 1 2"
+    expect figures(owner().get("/orders/1"), ["ordered", "finished", "to_restart"]) == "10 3 1"
   })
 }
 
