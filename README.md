@@ -43,6 +43,7 @@ It listens on 127.0.0.1:8080, unless you set HOST or PORT. If it's called by a d
 | `POST /lines/:id/restarts` | `pieces` | Makes fresh pieces ready for the first stage, in place of those written off |
 | `GET /lines/:id/adjustments` | | Lists a line's spoilage and restarts |
 | `POST /artisans/:id/advances`, `/repayments`, `/payments` | `amount` | Records an advance, an advance that's handed back, or pay |
+| `POST /artisans/:id/payment-corrections` | `amount` | Lowers `paid`, to put a mistaken payment right |
 | `GET /artisans/:id/account`, `/entries` | | Shows their totals and what's `due`, or lists each earning and each sum of cash |
 | `GET /healthz` | | Says that the server is up, with no token |
 

@@ -21,6 +21,7 @@ pub fn add_routes(edit router: http.Router<Text>) {
   router.change("POST /artisans/:id/advances", add_advance)
   router.change("POST /artisans/:id/repayments", add_repayment)
   router.change("POST /artisans/:id/payments", add_payment)
+  router.change("POST /artisans/:id/payment-corrections", correct_payment)
 }
 
 pub type Accounts {}
@@ -37,7 +38,7 @@ pub Entries is row_ids.Table {
   fn column() -> row_ids.Column { Entries.whole().ids_in("id") }
 }
 
-type Kind = earning | advance | repayment | payment
+type Kind = earning | advance | repayment | payment | payment_correction
 Kind is Row
 
 data Entry is Json, Row {
@@ -155,6 +156,11 @@ fn add_repayment(_: Owner, edit tx: Tx, id: Int, cash: Cash) -> Created<Receipt>
 fn add_payment(_: Owner, edit tx: Tx, id: Int, cash: Cash) -> Created<Receipt> {
   change(edit tx, id, account => account.pay(cash.amount))
   record(edit tx, id, :payment, cash)
+}
+
+fn correct_payment(_: Owner, edit tx: Tx, id: Int, cash: Cash) -> Created<Receipt> {
+  change(edit tx, id, account => account.correct_payment(cash.amount))
+  record(edit tx, id, :payment_correction, cash)
 }
 
 fn record(edit tx: Tx, artisan_id: Int, kind: Kind, cash: Cash) -> Created<Receipt> {

@@ -35,6 +35,7 @@ claim before lines.change(_, changed, _) inside slips.send,
 claim before accounts.change(_, changed, _) inside accounts.add_advance,
     accounts.add_repayment,
     accounts.add_payment,
+    accounts.correct_payment,
     returns.return_on_slip,
     returns.return_without_slip {
   accounts.change(artisan_id: changed) never called

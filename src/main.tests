@@ -254,7 +254,7 @@ test "the carver keeps their pay when the inlayer ruins the pieces" {
   })
 }
 
-// `kind` is advances, repayments or payments.
+// `kind` is advances, repayments, payments or payment-corrections.
 fn hand_over(artisan_id: Int, kind: Str, amount: Str) -> Reply {
   owner().post("/artisans/{artisan_id}/{kind}", "\{\"amount\":{amount}}")
 }
@@ -281,9 +281,28 @@ test "an artisan is paid their piece pay less advances, and no more" {
   })
 }
 
+test "a mistaken payment is corrected by a new entry, and no further than what was paid" {
+  with_workshop(() => {
+    work_on(1, :carving, 4, `{"accepted":4}`)
+    _ = hand_over(carver, "advances", "50")
+    expect is_refused(hand_over(carver, "payment-corrections", "0.01"), "more_than_paid")
+    for amount in ["300", "200"] { _ = hand_over(carver, "payments", amount) }
+
+    corrected = hand_over(carver, "payment-corrections", "349.50")
+    expect corrected.status() == 201 and corrected.json_at("account") == account_of(carver).body
+    expect figures(corrected, ["recorded.kind", "recorded.amount", "account.paid", "account.due"])
+      == `"payment_correction" 349.50 150.50 399.50`
+    expect is_refused(hand_over(carver, "payment-corrections", "150.51"), "more_than_paid")
+    expect hand_over(carver, "payment-corrections", "150.50").json_at("account.paid") == "0.00"
+    expect hand_over(carver, "payments", "550").status() == 201
+    expect table_of(owner().get("/artisans/{carver}/entries"), "items", ["amount"])
+      == ["600.00", "50.00", "300.00", "200.00", "349.50", "150.50", "550.00"]
+  })
+}
+
 test "cash has to be a whole number of paise, above zero" {
   with_workshop(() => {
-    for kind in ["advances", "repayments", "payments"] {
+    for kind in ["advances", "repayments", "payments", "payment-corrections"] {
       for amount in ["0", "-5", "0.001", "1e30"] {
         expect hand_over(carver, kind, amount).status() == 400
       }
@@ -610,6 +629,7 @@ test "every write keeps its note, up to 2,000 characters" {
       ("/artisans/1/advances", `"amount":5`, "recorded.note"),
       ("/artisans/1/repayments", `"amount":5`, "recorded.note"),
       ("/artisans/1/payments", `"amount":5`, "recorded.note"),
+      ("/artisans/1/payment-corrections", `"amount":5`, "recorded.note"),
     ] {
       longest = "क".repeat(2000)
       for bad in ["{longest}क", `\u0000`] {
@@ -712,6 +732,7 @@ fn set_up_books(name: Str) -> Customer {
     expect hand_over(artisan_id, kind, amount).status() == 201
   }
 
+  expect hand_over(artisan_id, "payment-corrections", "10").status() == 201
   Customer { people: [owner()] }
 }
 
@@ -743,6 +764,7 @@ test "requests that race can't use the same pieces or the same pay twice" {
     number = owner().get("/slips").int_at("items.0.number")
     expect count_created(4, _ => bring_back(number, `{"accepted":2,"written_off":1}`)) == 2
     expect count_created(4, _ => hand_over(carver, "payments", "600")) == 1
+    expect count_created(4, _ => hand_over(carver, "payment-corrections", "250")) == 2
     expect count_created(4, _ => restart(2)) == 1
     expect count_created(2, at => if at == 0 {
       send(inlayer, :inlay, 3)

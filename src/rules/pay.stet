@@ -17,6 +17,9 @@ pub type Account {
   // Nothing takes away pay that has been earned.
   claim every method { @earned >= old @earned }
 
+  // Only its own correction undoes a payment.
+  claim every method except [correct_payment] { @paid >= old @paid }
+
 pub Account is Row
 
 pub fn Account.new() -> Account {
@@ -89,6 +92,18 @@ pub fn Account.pay(edit self, amount: Amount) {
   }
 
   @paid += amount
+}
+
+pub fn Account.correct_payment(edit self, amount: Amount) {
+  claim fails == (amount > old @paid)
+  claim if fails { self == old self }
+  claim if succeeds { self == Account { ..old self, paid: old @paid - amount } }
+
+  if amount > @paid {
+    fail error.conflict("only {@paid} was paid", code: "more_than_paid")
+  }
+
+  @paid -= amount
 }
 
 fn added(total: Total, amount: Rupees) -> Total {

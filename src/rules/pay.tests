@@ -36,3 +36,12 @@ test "a mistaken advance can be put right after pay has covered it" {
   expect account.due() == 950
   expect account.repay(50.01) fails error.Error { status: 409, .. }
 }
+
+test "a payment that's corrected is due again" {
+  var account = Account {}
+  _ = account.earn(100, Outcome { accepted: 10 })
+  account.pay(600)
+  expect account.correct_payment(600.01) fails error.Error { status: 409, .. }
+  account.correct_payment(600)
+  expect (account.paid, account.due()) == (0, 1000)
+}
