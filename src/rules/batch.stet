@@ -15,6 +15,11 @@ pub data Outcome {
 
 pub fn Outcome.total(self) -> Int { @accepted + @rework + @unworked + @written_off }
 
+// Pieces that were booked as accepted or written off by mistake, and are really still out.
+pub data Correction { accepted: Count = 0, written_off: Count = 0 }
+
+pub fn Correction.total(self) -> Int { @accepted + @written_off }
+
 pub type Batch {
   pub readonly stage: Craft,
   pub readonly rate: Rate,
@@ -75,4 +80,28 @@ pub fn Batch.receive(edit self, outcome: Outcome) -> Batch? {
   @unworked += outcome.unworked
   @written_off += outcome.written_off
   if outcome.rework == 0 { none } else { Batch(@stage, @rate, outcome.rework) }
+}
+
+// Takes pieces off this slip's counts, so that they're still out on it.
+pub fn Batch.correct(edit self, correction: Correction) {
+  claim fails == (correction.accepted > old @accepted or correction.written_off > old @written_off)
+  claim if fails { self == old self }
+  claim @stage == old @stage and @rate == old @rate and @sent == old @sent
+  claim @rework == old @rework and @unworked == old @unworked
+  claim if succeeds {
+    @accepted == old @accepted - correction.accepted
+      and @written_off == old @written_off - correction.written_off
+      and @still_out == old @still_out + correction.accepted + correction.written_off
+  }
+
+  if correction.accepted > @accepted or correction.written_off > @written_off {
+    fail error.conflict(
+      "the slip has only {@accepted} accepted and {@written_off} written off",
+      code: "more_than_booked",
+    )
+  }
+
+  @accepted -= correction.accepted
+  @written_off -= correction.written_off
+  @still_out += correction.total()
 }

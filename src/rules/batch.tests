@@ -20,3 +20,14 @@ test "no more come back than are out" {
 
   expect batch == Batch(:carving, 150, 2)
 }
+
+test "corrected pieces are out again, and each count is held to its own limit" {
+  var batch = Batch(:carving, 150, 10)
+  _ = batch.receive(Outcome { accepted: 3, rework: 1, unworked: 1, written_off: 2 })
+  for too_many in [Correction { accepted: 4 }, Correction { written_off: 3 }] {
+    expect batch.correct(too_many) fails error.Error { status: 409, .. }
+  }
+
+  batch.correct(Correction { accepted: 3, written_off: 1 })
+  expect (batch.returned(), batch.written_off, batch.still_out) == (2, 1, 7)
+}

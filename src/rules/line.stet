@@ -3,7 +3,7 @@
 import error
 import sql { Row }
 import ./amounts { Count, Pieces, Rate }
-import ./batch { Batch, Outcome }
+import ./batch { Batch, Correction, Outcome }
 import ./craft { Craft }
 
 pub data Stage {
@@ -32,15 +32,19 @@ pub type Line { pub readonly totals: Totals, pub readonly stages: List<Stage> }
   claim adds_up(@totals, @stages)
   claim moves_in_order(@totals, @stages)
 
-  // What was ordered, its stages and their rates never change, and no acceptance is undone.
+  // What was ordered, its stages and their rates never change.
   claim every method {
     @totals.ordered == old @totals.ordered
       and @stages.size == (old @stages).size
       and every at, was in old @stages {
-        @stages[at].craft == was.craft
-          and @stages[at].rate == was.rate
-          and @stages[at].accepted >= was.accepted
+        @stages[at].craft == was.craft and @stages[at].rate == was.rate
       }
+  }
+
+  // Only a correction undoes an acceptance.
+  claim every method except [correct] {
+    @stages.size == (old @stages).size
+      and every at, was in old @stages { @stages[at].accepted >= was.accepted }
   }
 
 // Only claims use these spec functions. The code does its own sums, so that one slip can't change
@@ -245,21 +249,20 @@ pub fn Line.spoil(edit self, after_stage: Craft, pieces: Pieces) {
   claim keeps_slip_counts(old @stages, @stages)
 
   at = @position(after_stage)
-  waiting = @waiting_after(at)
-  if pieces > waiting {
-    fail error.conflict(
-      "only {waiting} are in the workshop after {after_stage}",
-      code: "not_in_workshop",
-    )
-  }
-
+  @check_in_workshop(at, pieces)
   if at + 1 < @stages.size { @stages[at + 1].ready -= pieces } else { @totals.finished -= pieces }
   @stages[at].spoiled += pieces
   @totals.to_restart += pieces
 }
 
-fn Line.waiting_after(self, at: Size) -> Count {
-  if at + 1 < @stages.size { @stages[at + 1].ready } else { @totals.finished }
+fn Line.check_in_workshop(self, after: Size, pieces: Count) {
+  waiting = if after + 1 < @stages.size { @stages[after + 1].ready } else { @totals.finished }
+  if pieces > waiting {
+    fail error.conflict(
+      "only {waiting} are in the workshop after {@stages[after].craft}",
+      code: "not_in_workshop",
+    )
+  }
 }
 
 // Replaces pieces that were written off with fresh ones, which begin at the first stage.
@@ -275,14 +278,63 @@ pub fn Line.restart(edit self, pieces: Pieces) {
   claim keeps_slip_counts(old @stages, @stages)
   claim every at, stage in @stages { stage.spoiled == (old @stages)[at].spoiled }
 
+  @check_to_restart(pieces)
+  @totals.to_restart -= pieces
+  @totals.restarted += pieces
+  @stages[0].ready += pieces
+}
+
+fn Line.check_to_restart(self, pieces: Count) {
   if pieces > @totals.to_restart {
     fail error.conflict(
       "only {@totals.to_restart} have to be started again",
       code: "not_written_off",
     )
   }
+}
 
-  @totals.to_restart -= pieces
-  @totals.restarted += pieces
-  @stages[0].ready += pieces
+// Moves pieces that were booked by mistake, on one of this line's batches, back to being out.
+pub fn Line.correct(edit self, craft: Craft, correction: Correction) {
+  claim succeeds
+    == ((old @stages).find_where(stage => stage.craft == craft) is some(at)
+      and correction.accepted <= in_workshop_after(at, old self)
+      and correction.written_off <= old @totals.to_restart)
+  claim if fails { self == old self }
+  claim if succeeds and (old @stages).find_where(stage => stage.craft == craft) is some(at) {
+    @stages[at].accepted == (old @stages)[at].accepted - correction.accepted
+      and @stages[at].written_off == (old @stages)[at].written_off - correction.written_off
+      and @stages[at].still_out
+        == (old @stages)[at].still_out + correction.accepted + correction.written_off
+      and in_workshop_after(at, self) == in_workshop_after(at, old self) - correction.accepted
+      and @totals.to_restart == old @totals.to_restart - correction.written_off
+      and @totals.restarted == old @totals.restarted
+      and every other, stage in @stages {
+        was = (old @stages)[other]
+        other == at
+          or (stage.still_out == was.still_out
+            and stage.accepted == was.accepted
+            and stage.written_off == was.written_off)
+      }
+  }
+
+  claim every at, stage in @stages { stage.spoiled == (old @stages)[at].spoiled }
+
+  at = @position(craft)
+  @check_in_workshop(at, correction.accepted)
+  @check_to_restart(correction.written_off)
+
+  edit stage = @stages[at]
+  if correction.written_off > stage.written_off {
+    panic("a slip has more written off than its stage has")
+  }
+
+  stage.accepted -= correction.accepted
+  stage.written_off -= correction.written_off
+  stage.still_out += correction.total()
+  @totals.to_restart -= correction.written_off
+  if at + 1 < @stages.size {
+    @stages[at + 1].ready -= correction.accepted
+  } else {
+    @totals.finished -= correction.accepted
+  }
 }

@@ -54,3 +54,30 @@ test "a piece that's ruined at any point starts again from the first stage" {
   expect line.restart(2) fails error.Error { status: 409, .. }
   expect line.ready() == [2, 0] and line.totals.to_restart == 1
 }
+
+test "a correction undoes a return, at any stage" {
+  var line = chair_backs(10)
+  for craft in Craft.all {
+    _ = line.send(craft, 5)
+    before = copy line
+    line.receive(craft, Outcome { accepted: 3, written_off: 2 })
+    line.correct(craft, Correction { accepted: 3, written_off: 2 })
+    expect line == before
+    line.receive(craft, Outcome { accepted: 5 })
+  }
+}
+
+test "a correction can't take back a piece that has moved on, or been replaced" {
+  var line = chair_backs(10)
+  _ = line.send(:carving, 10)
+  line.receive(:carving, Outcome { accepted: 5, written_off: 3 })
+  _ = line.send(:inlay, 2)
+  line.restart(2)
+  for too_many in [Correction { accepted: 4 }, Correction { accepted: 1, written_off: 2 }] {
+    expect line.correct(:carving, too_many) fails error.Error { status: 409, .. }
+  }
+
+  line.correct(:carving, Correction { accepted: 3, written_off: 1 })
+  expect line.ready() == [2, 0, 0] and line.stages[0].still_out == 6
+  expect line.totals == Totals { ordered: 10, restarted: 2 }
+}

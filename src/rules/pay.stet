@@ -3,7 +3,7 @@
 import error
 import sql { Row }
 import ./amounts { Amount, Rate, Rupees, Total }
-import ./batch { Outcome }
+import ./batch { Correction, Outcome }
 
 pub type Account {
   pub readonly earned: Total = 0,
@@ -14,8 +14,8 @@ pub type Account {
   claim @paid <= @earned
   claim @repaid <= @advanced
 
-  // Nothing takes away pay that has been earned.
-  claim every method { @earned >= old @earned }
+  // Only a slip's correction takes away pay that has been earned.
+  claim every method except [correct_earning] { @earned >= old @earned }
 
   // Only its own correction undoes a payment.
   claim every method except [correct_payment] { @paid >= old @paid }
@@ -39,6 +39,24 @@ pub fn Account.earn(edit self, rate: Rate, outcome: Outcome) -> Rupees {
 
   amount: Rupees = rate * outcome.accepted
   @earned = added(@earned, amount)
+  amount
+}
+
+// Takes back the pay for pieces that were accepted by mistake, and returns how much that was.
+pub fn Account.correct_earning(edit self, rate: Rate, correction: Correction) -> Rupees {
+  claim fails == (old @earned - rate * correction.accepted < old @paid)
+  claim if fails { self == old self }
+  claim if succeeds {
+    result == rate * correction.accepted
+      and self == Account { ..old self, earned: old @earned - result }
+  }
+
+  amount: Rupees = rate * correction.accepted
+  if amount > @earned - @paid {
+    fail error.conflict("only {@earned - @paid} is earned and not yet paid", code: "already_paid")
+  }
+
+  @earned -= amount
   amount
 }
 

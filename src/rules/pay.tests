@@ -45,3 +45,17 @@ test "a payment that's corrected is due again" {
   account.correct_payment(600)
   expect (account.paid, account.due()) == (0, 1000)
 }
+
+test "earnings can be corrected down to what was paid, whatever was advanced" {
+  var account = Account {}
+  _ = account.earn(80.35, Outcome { accepted: 3 })
+  account.pay(80.35)
+  account.advance(100)
+  expect account.correct_earning(80.35, Correction { accepted: 3 }) fails error.Error {
+    status: 409,
+    ..,
+  }
+
+  expect account.correct_earning(80.35, Correction { accepted: 2, written_off: 4 }) == 160.70
+  expect (account.earned, account.due(), account.advance_outstanding()) == (80.35, 0, 100)
+}
