@@ -39,6 +39,8 @@ It listens on 127.0.0.1:8080, unless you set HOST or PORT. If it's called by a d
 | `POST /slips/:number/returns` | Any of `accepted`, `rework`, `unworked`, `written_off` | Books a return, and issues a slip for any rework |
 | `POST /artisans/:id/returns` | The same, with `line_id` and `stage` | Books a return that has no slip number, on their oldest slips |
 | `GET /slips/:number/returns` | | Lists a slip's returns |
+| `POST /slips/:number/corrections` | Either or both of `accepted`, `written_off` | Takes mistyped pieces off a slip's counts, so that they're still out, and takes back their pay |
+| `GET /slips/:number/corrections` | | Lists a slip's corrections |
 | `POST /lines/:id/spoilage` | `after_stage`, `pieces` | Writes off accepted pieces that were ruined in the workshop |
 | `POST /lines/:id/restarts` | `pieces` | Makes fresh pieces ready for the first stage, in place of those written off |
 | `GET /lines/:id/adjustments` | | Lists a line's spoilage and restarts |

@@ -12,8 +12,9 @@ import server/verbs { Verbs }
 import ./access { Owner }
 import ./fields { KnownNames, NoFilter, Note, Paging }
 import ./rules/amounts { Amount, Rupees }
+import ./rules/batch { Correction }
 import ./rules/pay { Account }
-import ./slips { Share }
+import ./slips { Share, Slip }
 
 pub fn add_routes(edit router: http.Router<Text>) {
   router.query("GET /artisans/:id/account", show_account)
@@ -38,14 +39,14 @@ pub Entries is row_ids.Table {
   fn column() -> row_ids.Column { Entries.whole().ids_in("id") }
 }
 
-type Kind = earning | advance | repayment | payment | payment_correction
+type Kind = earning | advance | repayment | payment | earning_correction | payment_correction
 Kind is Row
 
 data Entry is Json, Row {
   id: Id<Entries>,
   kind: Kind,
   amount: Rupees,
-  slip_number: Int?,  // An earning says what it's for.
+  slip_number: Int?,  // An earning or its correction says what it's for.
   pieces: Int?,
   note: Text,
   made_at: Moment,
@@ -97,6 +98,21 @@ pub fn earn(edit tx: Tx, artisan_id: Int, shares: [Share]) -> List<Rupees> {
   earnings
 }
 
+// Takes back the pay for a correction's accepted pieces. Returns its entry's id, if it has any.
+pub fn correct_earning(edit tx: Tx, slip: Slip, correction: Correction) -> Int? {
+  if correction.accepted == 0 { return none }
+  amount = change(edit tx, slip.artisan_id, account => {
+    account.correct_earning(slip.batch.rate, correction)
+  })
+
+  row.required(tx.execute_one<Int>("""
+    insert into {Entries.rows()} (artisan_id, kind, amount, slip_number, pieces)
+    values ({slip.artisan_id}, {Kind.earning_correction}, {amount}, {slip.number},
+      {correction.accepted})
+    returning id
+    """))
+}
+
 // ## Routes
 
 pub data AccountView is Json {
@@ -125,7 +141,11 @@ pub fn view(account: Account) -> AccountView {
   }
 }
 
-fn show_account(_: Owner, edit tx: Tx, id: Int) -> AccountView { view(find(edit tx, id).account) }
+pub fn view_of(edit tx: Tx, artisan_id: Int) -> AccountView {
+  view(find(edit tx, artisan_id).account)
+}
+
+fn show_account(_: Owner, edit tx: Tx, id: Int) -> AccountView { view_of(edit tx, id) }
 
 fn list_entries(
   _: Owner,
@@ -170,5 +190,5 @@ fn record(edit tx: Tx, artisan_id: Int, kind: Kind, cash: Cash) -> Created<Recei
     returning *
     """))
 
-  Created(Receipt { recorded, account: view(find(edit tx, artisan_id).account) })
+  Created(Receipt { recorded, account: view_of(edit tx, artisan_id) })
 }

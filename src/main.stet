@@ -10,6 +10,7 @@ import server/db { Db }
 import server/http
 import ./access
 import ./artisans
+import ./corrections
 import ./database
 import ./losses
 import ./accounts
@@ -27,6 +28,7 @@ claim before http.Router.adds(_, route, _) { route.entry is :staff or route.text
 claim before lines.change(_, changed, _) inside slips.send,
     returns.return_on_slip,
     returns.return_without_slip,
+    corrections.correct_slip,
     losses.spoil,
     losses.restart {
   lines.change(id: changed) never called
@@ -37,7 +39,8 @@ claim before accounts.change(_, changed, _) inside accounts.add_advance,
     accounts.add_payment,
     accounts.correct_payment,
     returns.return_on_slip,
-    returns.return_without_slip {
+    returns.return_without_slip,
+    corrections.correct_slip {
   accounts.change(artisan_id: changed) never called
 }
 
@@ -46,6 +49,7 @@ fn add_routes(edit router: http.Router<Text>) {
   orders.add_routes(edit router)
   slips.add_routes(edit router)
   returns.add_routes(edit router)
+  corrections.add_routes(edit router)
   accounts.add_routes(edit router)
   losses.add_routes(edit router)
   router.health("/healthz", () => true)

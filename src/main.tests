@@ -560,6 +560,163 @@ test "an artisan, a slip and a line each list only their own history" {
   })
 }
 
+// ## Corrections
+
+fn correct(number: Int, body: Str) -> Reply { owner().post("/slips/{number}/corrections", body) }
+
+const ramesh = 1
+const suresh = 2
+
+// Line 1 is 60 chair backs. Ramesh has 50 to carve on slip 1, and Suresh has 10 on slip 2.
+fn with_two_carvers(scene: fn()) {
+  with_server(() => {
+    _ = owner().post("/artisans", `{"name":"Ramesh","crafts":["carving"]}`)
+    _ = owner().post("/artisans", `{"name":"Suresh","crafts":["carving","inlay"]}`)
+    order = `{"customer":"Hotel Amber","lines":[{"item":"chair back","pieces":60,"stages":[`
+      + `{"craft":"carving","rate":150},{"craft":"inlay","rate":80}]}]}`
+    _ = owner().post("/orders", order)
+    expect send(ramesh, :carving, 50).status() == 201 and send(suresh, :carving, 10).status() == 201
+    scene()
+  })
+}
+
+fn earned_by(artisan_id: Int) -> Text { account_of(artisan_id).json_at("earned") }
+
+fn entries_of(artisan_id: Int) -> List<Text> {
+  entries = owner().get("/artisans/{artisan_id}/entries")
+  table_of(entries, "items", ["kind", "amount", "pieces", "slip_number"])
+}
+
+fn ready_for_inlay() -> List<Text> {
+  table_of(owner().get("/work?stage=inlay"), "items", ["pieces"])
+}
+
+// Expects a correction to be refused, and to leave every row of the books as it was.
+fn expect_uncorrected(number: Int, body: Str, code: Str) {
+  before = test_db.read_rows()
+  expect is_refused(correct(number, body), code)
+  expect test_db.read_rows() == before
+}
+
+test "mistyped returns and payments are put right, and the mistakes stay in the history" {
+  with_two_carvers(() => {
+    // 50 is typed for 5.
+    _ = bring_back(1, `{"accepted":50}`)
+    _ = send(suresh, :inlay, 5)
+    expect_uncorrected(1, `{"accepted":51}`, "more_than_booked")
+    expect_uncorrected(1, `{"accepted":46}`, "not_in_workshop")
+    receipt = correct(1, `{"accepted":45}`)
+    expect receipt.status() == 201 and receipt.json_at("slip") == owner().get("/slips/1").body
+    expect figures(receipt, ["slip.accepted", "slip.returned", "slip.still_out"]) == "5 5 45"
+    expect table_of(owner().get("/orders/1"), "lines.0.holders", ["name", "stage", "pieces"])
+      == [`"Ramesh" "carving" 45`, `"Suresh" "carving" 10`, `"Suresh" "inlay" 5`]
+    expect ready_for_inlay() == [] and earned_by(ramesh) == "750.00"
+    expect receipt.json_at("account") == account_of(ramesh).body
+    expect table_of(owner().get("/slips/1/returns"), "items", ["accepted"]) == ["50"]
+    expect figures(receipt, ["recorded.accepted", "recorded.written_off"]) == "45 0"
+    expect owner().get("/slips/1/corrections").json_at("items") == "[{receipt.json_at("recorded")}]"
+    entries: List<Text> = [`"earning" 7500.00 50 1`, `"earning_correction" 6750.00 45 1`]
+    expect entries_of(ramesh) == entries
+
+    // Pieces that were written off turn up.
+    _ = bring_back(1, `{"written_off":3}`)
+    _ = restart(1)
+    expect_uncorrected(1, `{"written_off":3}`, "not_written_off")
+    expect_uncorrected(1, `{"written_off":2,"accepted":1}`, "not_in_workshop")
+    expect figures(correct(1, `{"written_off":2}`), ["slip.written_off", "slip.still_out"])
+      == "1 44"
+    expect figures(owner().get("/orders/1"), ["lines.0.to_restart", "lines.0.restarted"]) == "0 1"
+    expect earned_by(ramesh) == "750.00" and entries_of(ramesh) == entries
+
+    // Pay was handed over for a mistyped return.
+    _ = bring_back(2, `{"accepted":10}`)
+    _ = hand_over(suresh, "payments", "1500")
+    expect_uncorrected(2, `{"accepted":2}`, "already_paid")
+    expect is_refused(hand_over(suresh, "payment-corrections", "1500.01"), "more_than_paid")
+    expect figures(hand_over(suresh, "payment-corrections", "300"), ["account.paid", "account.due"])
+      == "1200.00 300.00"
+    _ = hand_over(suresh, "advances", "300")
+    expect correct(2, `{"accepted":2}`).status() == 201
+    expect figures(account_of(suresh), ["earned", "paid", "due", "advance_outstanding"])
+      == "1200.00 1200.00 0.00 300.00"
+    expect ready_for_inlay() == ["8"]
+
+    // Ruined pieces stay paid for.
+    expect spoil(:carving, 8).status() == 201
+    expect_uncorrected(1, `{"accepted":1}`, "not_in_workshop")
+    expect earned_by(ramesh) == "750.00" and earned_by(suresh) == "1200.00"
+
+    // A finished order opens again, and the pay that's taken back is at the slip's own rate.
+    _ = owner().post(
+      "/orders",
+      `{"customer":"Haveli","lines":[{"item":"panel","pieces":2,"stages":[{"craft":"carving","rate":100}]}]}`,
+    )
+    _ = owner()
+      .post("/slips", `{"line_id":2,"stage":"carving","artisan_id":1,"pieces":2,"rate":120}`)
+    _ = bring_back(4, `{"accepted":2}`)
+    expect earned_by(ramesh) == "990.00" and all_items("/orders?open=true", ["id"]) == ["1"]
+    client = owner().with_header("idempotency-key", "k")
+    first = client.post("/slips/4/corrections", `{"accepted":1}`)
+    expect first.status() == 201
+    expect client.post("/slips/4/corrections", `{"accepted":1}`).body == first.body
+    expect earned_by(ramesh) == "870.00"
+    expect all_items("/orders?open=true", ["id", "finished"]) == ["1 0", "2 1"]
+    matched = owner().post("/artisans/1/returns", `{"line_id":2,"stage":"carving","accepted":1}`)
+    expect table_of(matched, "returns", ["slip.number"]) == ["4"] and earned_by(ramesh) == "990.00"
+  })
+}
+
+test "a correction needs pieces, a slip or an artisan, and the owner's token" {
+  with_two_carvers(() => {
+    _ = bring_back(1, `{"accepted":5,"rework":1,"unworked":1}`)
+    for body in [
+      `{}`,
+      `{"accepted":-1}`,
+      `{"rework":1}`,
+      `{"accepted":1,"unworked":1}`,
+      `{"accepted":2,"written_off":-1}`,
+      `{"accepted":1000001}`,
+    ] {
+      expect correct(1, body).status() == 400
+    }
+
+    expect correct(99, `{"accepted":1}`).status() == 404
+    expect owner().get("/slips/99/corrections").status() == 404
+    expect hand_over(99, "payment-corrections", "1").status() == 404
+
+    expect anonymous().post("/slips/1/corrections", `{"accepted":1}`).status() == 401
+    expect anonymous().get("/slips/1/corrections").status() == 401
+    expect anonymous().post("/artisans/1/payment-corrections", `{"amount":1}`).status() == 401
+  })
+}
+
+test "a correction gets the first refusal that applies" {
+  with_two_carvers(() => {
+    _ = bring_back(1, `{"accepted":3,"written_off":2}`)
+    _ = send(suresh, :inlay, 1)
+    _ = restart(1)
+    _ = hand_over(ramesh, "payments", "300")
+
+    // All of the later refusals apply to each of these too.
+    expect_uncorrected(1, `{"accepted":4,"written_off":2}`, "more_than_booked")
+    expect_uncorrected(1, `{"accepted":3,"written_off":3}`, "more_than_booked")
+    expect_uncorrected(1, `{"accepted":3,"written_off":2}`, "not_in_workshop")
+    expect_uncorrected(1, `{"accepted":2,"written_off":2}`, "not_written_off")
+    expect_uncorrected(1, `{"accepted":2,"written_off":1}`, "already_paid")
+    expect correct(1, `{"accepted":1,"written_off":1}`).status() == 201
+  })
+}
+
+test "a correction works at a rate of nothing, and after the artisan has dropped the craft" {
+  with_workshop(() => {
+    _ = owner().post("/slips", `{"line_id":1,"stage":"carving","artisan_id":1,"pieces":2,"rate":0}`)
+    _ = bring_back(1, `{"accepted":2}`)
+    _ = owner().put("/artisans/{carver}", `{"name":"Ramesh","crafts":["inlay"]}`)
+    expect correct(1, `{"accepted":2}`).int_at("slip.still_out") == 2
+    expect entries_of(carver) == [`"earning" 0.00 2 1`, `"earning_correction" 0.00 2 1`]
+  })
+}
+
 // ## Query names
 
 test "a list refuses a filter that it doesn't have" {
@@ -611,7 +768,7 @@ test "every list takes just its own query names, and says which one it doesn't k
       }
     }
 
-    expect lists >= 7
+    expect lists >= 8
   })
 }
 
@@ -623,6 +780,7 @@ test "every write keeps its note, up to 2,000 characters" {
     for (path, fields, note_at) in [
       ("/slips", `"line_id":1,"stage":"carving","artisan_id":1,"pieces":6`, "note"),
       ("/slips/1/returns", `"accepted":3`, "recorded.note"),
+      ("/slips/1/corrections", `"accepted":1`, "recorded.note"),
       ("/artisans/1/returns", unmatched, "returns.0.recorded.note"),
       ("/lines/1/spoilage", `"after_stage":"carving","pieces":1`, "recorded.note"),
       ("/lines/1/restarts", `"pieces":1`, "recorded.note"),
@@ -711,7 +869,8 @@ test "a stranger can't tell what's in the books, even from a refusal" {
     _ = worlds.secretly(owner: owner(), outsiders: [anonymous(), thief("guess")], () => {
       work_on(1, :carving, 6, `{"accepted":3,"rework":1,"note":"shallow peacock"}`)
       _ = spoil(:carving, 1)
-      hand_over(carver, "payments", "400")
+      _ = correct(1, `{"accepted":1,"note":"miscounted"}`)
+      hand_over(carver, "payments", "250")
     })
   })
 }
@@ -723,7 +882,8 @@ fn set_up_books(name: Str) -> Customer {
   _ = owner().put("/artisans/{artisan_id}", details)
   line_id = owner().post("/orders", chair_backs.replace("Amber", name)).int_at("lines.0.id")
   number = send(artisan_id, :carving, 6, line_id).int_at("number")
-  _ = bring_back(number, `{"accepted":2,"rework":1}`)
+  _ = bring_back(number, `{"accepted":3,"rework":1,"written_off":1}`)
+  expect correct(number, `{"accepted":1,"written_off":1}`).status() == 201
   unmatched = json.object().put("line_id", line_id).put("stage", "carving").put("written_off", 1)
   _ = owner().post("/artisans/{artisan_id}/returns", unmatched.finish())
   _ = spoil(:carving, 1, line_id)
@@ -1128,12 +1288,15 @@ fn with_books_from_before_corrections(scene: fn()) {
   test_db.run(main, database.Migrations.steps[..38], inserts: [rows], scene)
 }
 
-test "books from before corrections open with the same figures" {
+test "books from before corrections open with the same figures, and can be corrected" {
   with_books_from_before_corrections(() => {
     expect test_db.rows("select count(*) from slip_correction") == [["0"]]
     expect figures(account_of(1), ["earned", "paid", "due"]) == "450.00 100.00 350.00"
     expect figures(owner().get("/slips/1"), ["accepted", "written_off", "still_out"]) == "3 1 2"
     expect figures(owner().get("/orders/1"), ["ordered", "finished", "to_restart"]) == "10 3 1"
+
+    expect hand_over(1, "payment-corrections", "100").status() == 201
+    expect correct(1, `{"accepted":3,"written_off":1}`).json_at("account.earned") == "0.00"
   })
 }
 

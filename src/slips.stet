@@ -14,7 +14,7 @@ import ./artisans
 import ./fields { KnownNames, Note, Paging }
 import ./lines
 import ./rules/amounts { Pieces, Rate }
-import ./rules/batch { Batch, Outcome }
+import ./rules/batch { Batch, Correction, Outcome }
 import ./rules/craft { Craft }
 
 pub fn add_routes(edit router: http.Router<Text>) {
@@ -89,6 +89,14 @@ pub fn receive(edit tx: Tx, slip: Slip, outcome: Outcome, fault: Str) -> (Slip, 
   }
 
   (updated, issue(edit tx, again))
+}
+
+// Takes pieces off a slip's counts, and returns the slip as it now is.
+pub fn correct(edit tx: Tx, slip: Slip, correction: Correction) -> Slip {
+  var updated = copy slip
+  updated.batch.correct(correction)
+  tx.save(Slips.rows(), slip, updated)
+  updated
 }
 
 // ## Routes
