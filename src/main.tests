@@ -936,6 +936,54 @@ test "requests that race can't use the same pieces or the same pay twice" {
   })
 }
 
+test "a correction that races can't take pieces or pay that another request has used" {
+  with_workshop(() => {
+    work_on(1, :carving, 10, `{"accepted":8,"written_off":2}`)
+    expect count_created(4, _ => correct(1, `{"accepted":3}`)) == 2
+
+    // Two pieces are accepted and two are written off. Either request would take both.
+    (rival, body) = each(
+      ("/slips", `{"line_id":1,"stage":"inlay","artisan_id":2,"pieces":2}`),
+      ("/lines/1/spoilage", `{"after_stage":"carving","pieces":2}`),
+      ("/lines/1/restarts", `{"pieces":2}`),
+      ("/artisans/1/payments", `{"amount":300}`),
+    )
+
+    corrector = each(0, 1)
+    expect count_created(2, at => if at == corrector {
+      correct(1, `{"accepted":2,"written_off":2}`)
+    } else {
+      owner().post(rival, body)
+    }) == 1
+
+    expect earned_by(carver) == rupees(15_000 * owner().get("/slips/1").int_at("accepted"))
+  })
+}
+
+test "a correction that's retried is made once, whatever fails" {
+  set_time_limit(5m)
+  with_workshop(() => {
+    work_on(1, :carving, 10, `{"accepted":8,"written_off":2}`)
+    (client, body) = (owner().with_header("idempotency-key", "k"), `{"accepted":3,"written_off":1}`)
+    _ = simulate(() => client.post("/slips/1/corrections", body))
+    expect client.post("/slips/1/corrections", body).int_at("slip.still_out") == 4
+    expect owner().get("/slips/1/corrections").int_at("items.size") == 1
+    expect ready_for_inlay() == ["5"] and earned_by(carver) == "750.00"
+  })
+}
+
+test "a payment correction that's retried is made once" {
+  with_workshop(() => {
+    work_on(1, :carving, 2, `{"accepted":2}`)
+    _ = hand_over(carver, "payments", "300")
+    (client, path) =
+      (owner().with_header("idempotency-key", "k"), "/artisans/1/payment-corrections")
+    _ = simulate(only: [:lost_reply], () => client.post(path, `{"amount":100}`))
+    expect client.post(path, `{"amount":100}`).status() == 201
+    expect account_of(carver).json_at("paid") == "200.00"
+  })
+}
+
 test "a return that's retried is booked and paid for once, whatever fails" {
   set_time_limit(5m)
   with_workshop(() => {
@@ -1398,6 +1446,27 @@ fn take_step(edit model: Workshop, edit rng: random.Rng) -> (Reply, Bool) {
   }
 }
 
+// Like `take_step`, but it corrects a slip or a payment.
+fn take_correction(edit model: Workshop, edit rng: random.Rng) -> (Reply, Bool) {
+  if rng.below(4) == 0 {
+    (artisan, paise) = (1 + rng.below(2), 1 + rng.below(20_000))
+    reply = hand_over(artisan, "payment-corrections", rupees(paise))
+    return (reply, model.correct_payment(artisan, paise))
+  }
+
+  (accepted, written_off) = [(1, 0), (1, 0), (2, 0), (0, 1), (0, 1), (1, 1)][rng.below(6)]
+
+  // The slip usually has those pieces, or most corrections would get the first refusal.
+  booked = range_of(model.slips.size).filter(at => {
+    slip = model.slips[at]
+    slip.count(:accepted) >= accepted and slip.count(:written_off) >= written_off
+  })
+
+  index = rng.choice(booked + [rng.below(model.slips.size)]) else panic("it isn't empty")
+  body = json.object().put("accepted", accepted).put("written_off", written_off).finish()
+  (correct(index + 1, body), model.correct(index, accepted, written_off))
+}
+
 // The fields of every item in a list, as `table_of` gives them, however many pages that takes.
 fn all_items(path: Str, fields: [Str], limit: Int = 100) -> List<Text> {
   first_page = "{path}{if path.contains("?") { "&" } else { "?" }}limit={limit}"
@@ -1529,6 +1598,12 @@ fn expect_same_history(model: Workshop) {
     expect all_items("/slips/{index + 1}/returns", verdict_names, limit: 2) == slip.returns.map(
       verdicts => Verdict.all.map(kind => "{verdicts.count(each => each == kind)}").join(" ")
     )
+
+    expect all_items("/slips/{index + 1}/corrections", ["accepted", "written_off"], limit: 1)
+      == slip.corrections.map(verdicts => {
+        accepted = verdicts.count(each => each == :accepted)
+        "{accepted} {verdicts.size - accepted}"
+      })
   }
 
   for at, line in model.lines {
@@ -1542,7 +1617,11 @@ fn expect_same_history(model: Workshop) {
         .filter(entry => entry.artisan == artisan)
         .map(entry => "{json.quote(entry.kind)} {rupees(entry.amount)}")
     expect ["advanced", "repaid", "paid"].map(name => account_of(artisan).json_at(name))
-      == ["advance", "repayment", "payment"].map(kind => rupees(model.total(artisan, kind)))
+      == [
+        model.total(artisan, "advance"),
+        model.total(artisan, "repayment"),
+        model.paid(artisan),
+      ].map(paise => rupees(paise))
   }
 }
 
@@ -1567,8 +1646,18 @@ fn compare_with_model(lines: [ModelLine], edit rng: random.Rng, steps: Int) {
 
     for _, own in lines.group_by(line => line.order_id) { place_order(own) }
     var model = Workshop { lines }
-    for step in 0..steps {
-      (reply, is_allowed) = take_step(edit model, edit rng)
+    for step in 0..steps + 150 {
+      // Corrections pull pieces back, so they begin once the work has got far enough.
+      if step == steps {
+        expect model.slips.any(slip => slip.stage == 2 and slip.count(:accepted) > 0)
+      }
+
+      (reply, is_allowed) = if step >= steps and rng.below(3) == 0 {
+        take_correction(edit model, edit rng)
+      } else {
+        take_step(edit model, edit rng)
+      }
+
       expect reply.status() == if is_allowed { 201 } else { 409 }
       if is_allowed { expect_same_books(model) }
       if step % 100 == 50 { expect_same_lists(model) }
@@ -1577,9 +1666,9 @@ fn compare_with_model(lines: [ModelLine], edit rng: random.Rng, steps: Int) {
     expect_same_books(model)
     expect_same_lists(model)
     expect_same_history(model)
-
-    // It got far enough.
-    expect model.slips.any(slip => slip.stage == 2 and slip.count(:accepted) > 0)
+    for kind in ["earning_correction", "payment_correction"] {
+      expect model.entries.any(entry => entry.kind == kind)
+    }
   })
 }
 

@@ -24,10 +24,12 @@ pub data ModelSlip {
   sent: Int,
   rework_of: Int? = none,
   returns: List<List<Verdict>> = [],
+  corrections: List<List<Verdict>> = [],
 }
 
 pub fn ModelSlip.count(self, verdict: Verdict) -> Int {
   @returns.sum(verdicts => verdicts.count(each => each == verdict))
+    - @corrections.sum(verdicts => verdicts.count(each => each == verdict))
 }
 
 pub data ModelEntry { artisan: Int, kind: Text, amount: Int }
@@ -89,7 +91,7 @@ pub fn Workshop.bring_back(edit self, index: Int, verdicts: [Verdict]) -> Bool {
 
   faulty = verdicts.count(verdict => verdict == :rework)
   if faulty > 0 {
-    @slips.push(ModelSlip { ..slip, sent: faulty, rework_of: index, returns: [] })
+    @slips.push(ModelSlip { ..slip, sent: faulty, rework_of: index, returns: [], corrections: [] })
   }
 
   accepted = verdicts.count(verdict => verdict == :accepted)
@@ -132,6 +134,28 @@ pub fn Workshop.bring_back_unmatched(
   true
 }
 
+// Tries the correction on a copy, and keeps that only if nothing is wrong with it.
+pub fn Workshop.correct(edit self, index: Int, accepted: Int, written_off: Int) -> Bool {
+  var after = copy self
+  ModelSlip { line, artisan, stage, rate, .. } = @slips[index]
+  after.slips[index].corrections.push(
+    List.filled(accepted, Verdict.accepted) + List.filled(written_off, Verdict.written_off)
+  )
+
+  is_allowed = Verdict.all.all(verdict => after.slips[index].count(verdict) >= 0)
+    and after.lines[line].move(accepted, :passed(stage + 1), :on_slip(index))
+    and after.lines[line].move(written_off, :lost, :on_slip(index))
+    and after.earned(artisan) >= after.paid(artisan)
+  if not is_allowed { return false }
+
+  if accepted > 0 {
+    after.entries.push(ModelEntry { artisan, kind: "earning_correction", amount: accepted * rate })
+  }
+
+  self = after
+  true
+}
+
 pub fn ModelLine.spoil(edit self, craft: Str, count: Int) -> Bool {
   stage = @stage_of(craft) else return false
   if not @move(count, :passed(stage + 1), :lost) { return false }
@@ -155,12 +179,16 @@ pub fn Workshop.earned(self, artisan: Int) -> Int {
   @slips.filter(slip => slip.artisan == artisan).sum(slip => slip.rate * slip.count(:accepted))
 }
 
+pub fn Workshop.paid(self, artisan: Int) -> Int {
+  @total(artisan, "payment") - @total(artisan, "payment_correction")
+}
+
 fn Workshop.advances_kept(self, artisan: Int) -> Int {
   @total(artisan, "advance") - @total(artisan, "repayment")
 }
 
 pub fn Workshop.balance(self, artisan: Int) -> Int {
-  @earned(artisan) - @advances_kept(artisan) - @total(artisan, "payment")
+  @earned(artisan) - @advances_kept(artisan) - @paid(artisan)
 }
 
 pub fn Workshop.advance(edit self, artisan: Int, amount: Int) -> Bool {
@@ -177,5 +205,11 @@ pub fn Workshop.repay(edit self, artisan: Int, amount: Int) -> Bool {
 pub fn Workshop.pay(edit self, artisan: Int, amount: Int) -> Bool {
   if amount > @balance(artisan) { return false }
   @entries.push(ModelEntry { artisan, kind: "payment", amount })
+  true
+}
+
+pub fn Workshop.correct_payment(edit self, artisan: Int, amount: Int) -> Bool {
+  if amount > @paid(artisan) { return false }
+  @entries.push(ModelEntry { artisan, kind: "payment_correction", amount })
   true
 }

@@ -84,6 +84,13 @@ def busy_order():
     account = ok(f"/artisans/{artisan}/account")
     assert (account["earned"], account["due"]) == (5410, 0), account
 
+    race(f"/artisans/{artisan}/payment-corrections", {"amount": 1500}, callers=12, winners=3)
+    last_slip = ok(f"/slips?line_id={line}")["items"][-1]["number"]
+    race(f"/slips/{last_slip}/corrections", {"accepted": 1}, callers=12, winners=2)
+    account = ok(f"/artisans/{artisan}/account")
+    assert (account["earned"], account["paid"]) == (5330, 500), account
+    assert ok(f"/orders/{order}")["finished"] == 18
+
 
 def largest_numbers():
     artisan = add_artisan()
@@ -94,6 +101,20 @@ def largest_numbers():
     ok(f"/artisans/{artisan}/payments", {"amount": 999_999_990_000})
     ok(f"/lines/{line}/spoilage", {"after_stage": "carving", "pieces": 1_000_000})
     assert ok(f"/lines/{line}/restarts", {"pieces": 1_000_000})["line"]["to_restart"] == 0
+
+
+def largest_corrections():
+    artisan = add_artisan()
+    _, line = add_order(1_000_000, [{"craft": "carving", "rate": 1_000_000}])
+    slip = ok("/slips", {"line_id": line, "stage": "carving", "artisan_id": artisan, "pieces": 1_000_000})
+    for count in ["accepted", "written_off"]:
+        pieces = {count: 1_000_000, "note": "क" * 2000}
+        earned = ok(f"/slips/{slip['number']}/returns", pieces)["earned"]
+        if earned > 0:
+            ok(f"/artisans/{artisan}/payments", {"amount": int(earned)})
+            ok(f"/artisans/{artisan}/payment-corrections", {"amount": int(earned)})
+        receipt = ok(f"/slips/{slip['number']}/corrections", pieces)
+        assert (receipt["slip"]["still_out"], receipt["account"]["earned"]) == (1_000_000, 0)
 
 
 def largest_order(stages):
@@ -132,6 +153,7 @@ try:
 
     timed(busy_order)
     timed(largest_numbers)
+    timed(largest_corrections)
     timed(largest_order, STAGES[:1])
     timed(largest_order, STAGES)
     timed(return_across_many_slips, 1000)
