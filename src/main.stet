@@ -18,6 +18,8 @@ import ./returns
 import ./slips
 import ./orders
 import ./lines
+import ./rules/line { Line }
+import ./rules/pay { Account }
 
 // Every route but the health check is for the owner alone, wherever it's added.
 claim before http.Router.adds(_, route, _) { route.entry is :staff or route.text == "GET /healthz" }
@@ -42,6 +44,20 @@ claim before accounts.change(_, changed, _) inside accounts.add_advance,
     returns.return_without_slip,
     corrections.correct_slip {
   accounts.change(artisan_id: changed) never called
+}
+
+// Only a slip's correction lowers earnings or undoes an acceptance. It does each at most once, for
+// just the pieces that it has taken off the slip, and at that slip's rate and stage.
+claim before Account.correct_earning(_, rate, pieces) inside corrections.correct_slip {
+  Account.correct_earning never called
+    and last slips.correct(correction: pieces) returned slip
+    and slip.batch.rate == rate
+}
+
+claim before Line.correct(_, stage, pieces) inside corrections.correct_slip {
+  Line.correct never called
+    and last slips.correct(correction: pieces) returned slip
+    and slip.batch.stage == stage
 }
 
 fn add_routes(edit router: http.Router<Text>) {

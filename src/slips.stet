@@ -93,6 +93,13 @@ pub fn receive(edit tx: Tx, slip: Slip, outcome: Outcome, fault: Str) -> (Slip, 
 
 // Takes pieces off a slip's counts, and returns the slip as it now is.
 pub fn correct(edit tx: Tx, slip: Slip, correction: Correction) -> Slip {
+  claim if succeeds {
+    result.batch.rate == slip.batch.rate
+      and result.batch.stage == slip.batch.stage
+      and result.batch.accepted == slip.batch.accepted - correction.accepted
+      and result.batch.written_off == slip.batch.written_off - correction.written_off
+  }
+
   var updated = copy slip
   updated.batch.correct(correction)
   tx.save(Slips.rows(), slip, updated)
