@@ -3,7 +3,7 @@
 An HTTP service on Postgres for a furniture workshop that sends pieces out to carvers, inlayers and polishers. It numbers a slip for each batch, matches returns to slips, sends faulty pieces back, lists the next stage's work, and works out piece pay less advances. The owner sees who holds each order's remaining pieces, and how many have to be started again.
 
 ## Running it
-Build it with `stet release`, which writes out/main. It needs Postgres 14 or later, and creates its tables when it starts. Several copies can share a database.
+Build it with `stet release`, which writes out/main. It needs Postgres 14 or later, and creates its tables when it starts. Several copies can share a database. Upgrade all of them before the first correction, since a build from before corrections can't list their entries.
 
     export OWNER_TOKEN=$(openssl rand -hex 16)
     DATABASE_URL=postgres://workshop@localhost/workshop out/main
@@ -46,12 +46,34 @@ It listens on 127.0.0.1:8080, unless you set HOST or PORT. If it's called by a d
 | `GET /lines/:id/adjustments` | | Lists a line's spoilage and restarts |
 | `POST /artisans/:id/advances`, `/repayments`, `/payments` | `amount` | Records an advance, an advance that's handed back, or pay |
 | `POST /artisans/:id/payment-corrections` | `amount` | Lowers `paid`, to put a mistaken payment right |
-| `GET /artisans/:id/account`, `/entries` | | Shows their totals and what's `due`, or lists each earning and each sum of cash |
+| `GET /artisans/:id/account`, `/entries` | | Shows their totals and what's `due`, or lists each earning, sum of cash and correction of those |
 | `GET /healthz` | | Says that the server is up, with no token |
 
-Money is in rupees, with up to two places. Slips, returns, adjustments and cash can have a `note`. A list gives up to 100 `items`, or `limit`, and a `next` to pass as `after`. A query name that a list doesn't know, like an unknown field in a body, gets 400 with that name as its `field`. Bad input gets 400, an unknown id 404, and a request that the books don't allow gets 409 with a `code`.
+Money is in rupees, with up to two places. Slips, returns, adjustments, corrections and cash can have a `note`. A list gives up to 100 `items`, or `limit`, and a `next` to pass as `after`. A query name that a list doesn't know, like an unknown field in a body, gets 400 with that name as its `field`. Bad input gets 400, an unknown id 404, and a request that the books don't allow gets 409 with a `code`.
 
 **Send an `Idempotency-Key` header with each write.** A retry with the same key within a day is then done only once. It gets the first reply, or if that was over 1 MiB, a 409 whose `code` is `already_done`. Without the key, a return or an advance that's sent twice counts twice.
+
+## Putting a mistake right
+A correction is a new record, and the mistake stays in the history. If 50 were typed as accepted for 5, correct 45. They're then still out on the slip, to be returned as usual, and the artisan's `earned` falls by the slip's rate for each. Their entries gain an `earning_correction`, or for a payment a `payment_correction`. Both show an amount that was taken off, with no sign.
+
+A slip's correction is refused whole, with 409 and the first of these that applies:
+
+| `code` | Why |
+|-|-|
+| `more_than_booked` | Either count is more than the slip now shows |
+| `not_in_workshop` | Fewer than `accepted` pieces are ready for the next stage, or finished if this is the last |
+| `not_written_off` | The line's `to_restart` is less than `written_off` |
+| `already_paid` | `earned` would fall below `paid` |
+
+A payment correction of more than `paid` gets `more_than_paid`. Rework, unworked pieces, spoilage and restarts have no correction.
+
+**Pieces aren't told apart, so a correction goes by the counts alone.** If a slip's own pieces have moved on, been spoiled or been replaced, it can still be corrected while enough of the line's other pieces are waiting in the same place. So check that it's the right slip.
+
+If pay was really handed over for a mistyped return, correct the payment, book that cash as an advance, and correct the slip. Say that Ramesh was paid in full for 10 pieces at 150, and only 8 had come back:
+
+    api /artisans/1/payment-corrections '{"amount": 300}'   # paid is 1,200
+    api /artisans/1/advances '{"amount": 300}'              # he still has that cash
+    api /slips/1/corrections '{"accepted": 2}'              # earned is 1,200, and later work covers the 300
 
 ## What's proved
 These are proved of the code in src/rules/, which changes one slip, line or account in memory.
@@ -59,35 +81,41 @@ These are proved of the code in src/rules/, which changes one slip, line or acco
 - The pieces sent on a slip always equal those returned, written off and still out. A slip refuses a return only if that has more than are out, and its faulty pieces make a new batch for the same stage and rate.
 - Every piece that was ordered is ready for a stage, out, finished or to be started again. A line's `to_restart` is just the pieces that were lost and haven't been replaced.
 - Spoilage is refused exactly when the line lacks that stage or has too few in the workshop after it, and a restart when too few are to be started again.
-- Sending, returning, spoiling and restarting move only the pieces that they name. None changes a line's stages, its rates or how many were ordered, or undoes an acceptance.
+- Sending, returning, spoiling, restarting and correcting move only the pieces that they name. None changes a line's stages, its rates or how many were ordered, and only a correction undoes an acceptance.
+- A correction's pieces are still out again, on the slip and at its stage, and the rules above hold after it too. It's refused exactly when the slip shows too few, the line has too few in the workshop or to be started again, or earnings would fall below what was paid.
 - A line's saved counts are taken back, unchanged, exactly when they add up and are in stage order.
-- A return earns the rate for each accepted piece, and nothing for the others. Nothing lowers what an artisan has earned.
+- A return earns the rate for each accepted piece, and nothing for the others. Only a slip's correction lowers what an artisan has earned, by the rate for each accepted piece.
 - What's due is earnings less advances and earlier payments, or nothing if that's negative. A payment is refused exactly when it's more than that, and a repayment when it would bring the repayments above the advances.
+- Only a payment correction lowers what was paid, by just its amount. It's refused exactly when that's more than was paid.
 - A return with no slip number is split among the slips that were found, in order and with accepted pieces first, and no piece is dropped or counted twice.
 
 These are proved outside src/rules/.
 - Every route but /healthz requires a staff role.
+- No request but a slip's correction can use the rules that lower earnings or undo an acceptance. It uses each at most once, for the pieces that it took off the slip, and at that slip's rate and stage.
 - The counts and the rate shown for a slip are those that were loaded, and the counts add up.
 - The figures shown for an account are its totals, and what's due from them.
 - Each try at a request changes a line or an account only once, however many slips it covers. How long that takes isn't proved.
 
-The proofs stop there. They don't see the SQL, so they don't say that the right rows are loaded or saved, or that a return reaches its slip, its line and its artisan's account together. Nor do they rule out a panic: a request gets a 500 and saves nothing if a saved line doesn't add up, or if a slip has more out than its stage has.
+The proofs stop there. They don't see the SQL, so they don't say that the right rows are loaded or saved, or that a return or a correction reaches its slip, its line and its artisan's account together. Nor do they rule out a panic: a request gets a 500 and saves nothing if a saved line doesn't add up, or if a slip has more out or written off than its stage has.
 
 ## What's checked at run time
 Postgres checks these before each commit, whichever program wrote it. The rules are in src/database.stet, and a test has each of them refuse a bad write.
 - Slips and lines add up. Each stage has just the pieces that the one before passed on, and the finished pieces are those that the last stage passed on.
-- A stage's counts agree with its slips, a slip's with its returns, and spoilage and restarts with their records.
+- A stage's counts agree with its slips, a slip's with its returns less its corrections, and spoilage and restarts with their records.
 - Every piece that's booked as rework is on a rework slip, for the same line, stage, artisan and rate.
 - An artisan's earnings agree with their slips, and their account with its entries. A new earning is at the rate of one of their own slips.
-- A payment was due, and repayments are never more than advances.
-- No return, adjustment or entry is changed or deleted. No slip or stage is deleted or has its terms changed, and a line keeps its order and its number of pieces.
+- A correction of accepted pieces has one `earning_correction`, for those pieces at its slip's rate, and no such entry is without its correction.
+- A payment was due, and isn't corrected in the transaction that adds it. What's paid is never below zero or above what's earned, and repayments are never more than advances.
+- No return, adjustment, entry or correction is changed or deleted. No slip or stage is deleted or has its terms changed, and a line keeps its order and its number of pieces.
 
 If the stored counts already break one of these, a build that adds it won't start until they're put right. The rules about new and changed rows don't look back at older ones.
 
 ## What's only tested
-- Loading and saving, booking a return on the right slip, line and artisan, and finding an artisan's slips oldest first.
+- Loading and saving, booking a return or a correction on the right slip, line and artisan, and finding an artisan's slips oldest first.
 - Sending new work only to an artisan of that craft, and the limits on what a request may hold.
-- The owner's view, an order's totals, and the lists with their filters and pages.
+- Which `code` a refusal has, and which comes first.
+- The owner's view, an order's totals, and the lists with their filters and pages. That every list refuses an unknown query name.
+- That books from before corrections open with the same figures.
 - That only the owner's token gives the staff role, and that a stranger's replies don't depend on the books.
 - Races, and retries after a crash.
 
