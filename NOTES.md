@@ -29,7 +29,7 @@
 - A return with no slip number fills the oldest slip first, with accepted pieces, then rework, unworked and written off. It's refused if the artisan's open slips for that line and stage have different rates, since a guess would decide their pay.
 - A piece that's written off stays in `to_restart` until the owner restarts it. Its replacement goes through every stage, and each is paid again.
 - An order is open until all of its pieces are finished. It opens again if a finished piece is spoiled, or its acceptance is corrected.
-- A correction is of a slip's counts, and not of one return. Its pieces are out on that slip again, at its rate, even if the artisan has since dropped the craft. A mistaken correction is put right by returning them again.
+- A correction is of a slip's counts, and not of one return. Its pieces are out on that slip again, at its rate, even if the artisan has since dropped the craft. A mistaken correction is put right by a new return of those pieces.
 - Advances don't stop a correction. Any part of them that the corrected earnings no longer cover is outstanding again.
 - A payment correction is of the total `paid`, and not of one payment.
 - An advance comes out of the first pay that's earned. To leave the artisan some cash, the owner gives a new advance.
