@@ -1,34 +1,39 @@
 # Notes
 
 ## Open questions
-- **Should a filter with no value be refused?** Here `GET /slips?artisan_id=` counts as no filter, so it lists everyone's slips. Only a name that the list doesn't know gets 400.
+- **Should a repair with `redo_from` be correctable once its own pieces have gone on?** Here it is, like any slip, while enough other pieces are ready for that stage. If the wrong slip is corrected, and that piece is then returned unworked and released, a piece that never passed the redone stages is put after them. The counts can't show that, since another piece was accepted there twice.
 
 ## What must always hold
 1. A piece moves on only after its previous stage is accepted. Only a slip's correction undoes an acceptance, and it leaves no piece past a stage that it isn't accepted at.
 2. The pieces sent on a slip always equal those returned, written off and still out.
-3. Every piece that was ordered is in one place: ready for a stage, with an artisan, finished, or to be started again.
+3. Every piece that was ordered is in exactly one place: ready for a stage, out on an ordinary slip, in repair, finished, or to be started again. No repair or release carries one past a stage that it wasn't accepted at.
 4. An artisan earns the slip's rate, once, for each piece that's accepted, and nothing for any other.
-5. An artisan keeps the pay for accepted work, even if the piece is ruined later. Only a slip's correction lowers what they've earned, by exactly the slip's rate for each accepted piece that it takes back.
+5. An artisan keeps the pay for accepted work, even if the piece is ruined later. Finding a fault, or ruining a piece in repair, never lowers anyone's earnings or accepted counts. Only a slip's correction lowers what an artisan has earned, by exactly the slip's rate for each accepted piece that it takes back.
 6. A payment is never more than what the artisan has earned, less their advances and earlier payments. A correction never leaves `earned` below `paid`, or `paid` below zero.
 7. Nobody but the owner sees or changes the books.
 8. Every piece that's booked as rework goes out again on a rework slip.
 9. An artisan never repays more than they were advanced.
-10. The books are only added to. A return, an adjustment, an entry or a correction is never changed or deleted, and nor are the terms of a slip or a line. Counts and totals agree with those records.
+10. The books are only added to. A return, an adjustment, an entry, a correction or a release is never changed or deleted, and nor are the terms of a slip, a line or a fault. Counts and totals agree with those records.
+11. A fault's pieces always equal those waiting, still out, repaired, written off and released. None is worked on further or finished until its repair is accepted or the owner releases it.
 
 ## Other rules
 - Only the owner signs in. Clerks and artisans have no tokens of their own.
 - An order can't be changed or canceled.
 - A line has at least one stage, and each craft at most once. Its stages are done in the order that they're listed.
-- A slip is for one line and one stage, and goes only to an artisan who does that craft. Dropping a craft doesn't affect slips that are already out, and their faulty pieces still go back to that artisan.
+- A slip is for one line and one stage. An ordinary one goes only to an artisan who does that craft. Dropping a craft doesn't affect slips that are already out, and their faulty pieces still go back to that artisan.
 - The service numbers the slips. Their numbers, like all ids, rise but can have gaps, most often when writes arrive at the same moment.
 - On a slip, `returned` is the pieces accepted, sent for rework and brought back unworked. A piece that's ruined or lost is `written_off`, whether or not it came back.
-- A piece never goes back to an earlier stage for rework. A faulty one goes only to the artisan who has just returned it, so if a polisher finds a fault in accepted carving, the piece is polished anyway or written off.
-- A stage is paid once, when the piece is accepted, however often it went back. An artisan earns nothing for a piece that they ruin, and nothing is deducted.
-- A rework slip has the artisan and the rate of the slip that it follows, and the return's note.
-- Unworked pieces earn nothing, and are ready for the same stage again. That's how to undo a mistaken slip, or to give rework to someone else.
-- A return with no slip number fills the oldest slip first, with accepted pieces, then rework, unworked and written off. It's refused if the artisan's open slips for that line and stage have different rates, since a guess would decide their pay.
+- Rework goes only to the artisan who has just returned it. To send a piece back to an earlier stage, the owner records a fault, once the piece is in the workshop.
+- A piece is paid for when it's accepted, however often it went back as rework. A repair is paid at its own slip's rate, and a stage that's redone after one is paid again. An artisan earns nothing for a piece that they ruin, and nothing is deducted.
+- A rework slip has the artisan, the rate and any fault of the slip that it follows, and the return's note.
+- Unworked pieces earn nothing, and are ready for the same stage again, or wait in their fault again. That's how to undo a mistaken slip, or to give rework to someone else.
+- A return with no slip number fills the oldest slip first, with accepted pieces, then rework, unworked and written off. It matches only ordinary slips, or with a `fault_id` only that fault's, and it names the line and the stage either way. It's refused if the open slips that it matches have different rates, since a guess would decide their pay.
+- An artisan repairs at 0, unless the owner gives a rate, if their ordinary slips show accepted pieces for that line and stage after any corrections. They needn't still do the craft. Anyone else needs the craft and a rate, even if they've repaired for that line before.
+- A fault's `repaired` and `written_off` are what its slips show after any corrections. Its waiting pieces can only be sent or released, so to write one off, release it and book it as spoilage.
+- A release has no note and no correction. A mistaken one is put right by a new fault.
+- An artisan who holds both repairs and ordinary work for a line's stage is one holder, with all of those slips.
 - A piece that's written off stays in `to_restart` until the owner restarts it. Its replacement goes through every stage, and each is paid again.
-- An order is open until all of its pieces are finished. It opens again if a finished piece is spoiled, or its acceptance is corrected.
+- An order is open until all of its pieces are finished. It opens again if a finished piece is spoiled or set aside for a fault, or its acceptance is corrected.
 - A correction is of a slip's counts, and not of one return. Its pieces are out on that slip again, at its rate, even if the artisan has since dropped the craft. A mistaken correction is put right by a new return of those pieces.
 - Advances don't stop a correction. Any part of them that the corrected earnings no longer cover is outstanding again.
 - A payment correction is of the total `paid`, and not of one payment.
@@ -36,5 +41,6 @@
 - A payment may be any part of what's due. Cash beyond that has to be given as an advance.
 - Repayments can add up to all that was ever advanced, so a mistaken advance can be put right even after pay has covered it.
 - A line has at most 1,000,000 pieces, and a rate is 0 to 1,000,000 rupees. An account's totals stay under 10,000,000,000,000 rupees. A name has at most 200 characters, a note 2,000, and a request's body 64 KiB. A name or a note with a NUL character is refused.
+- A list refuses a filter that has no value. An empty `after` means the first page.
 - `Idempotency-Key` is optional. A write that's sent twice without one counts twice, if the books allow both.
 - A write that takes over about 2 seconds, such as one return over several thousand slips, can get 503 while others are writing. Nothing is saved, and it can be sent in parts.
