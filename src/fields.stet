@@ -16,8 +16,9 @@ pub type Note = Text where it.char_count() <= 2000
 // A list's `after` and `limit`, from the query string.
 pub type Paging = owned.Wanted<100>
 
-// The library ignores a query's unknown names, so a mistyped filter would list everything. Every
-// list takes one of these, which refuses any name but those of `Paging` and its `Filter`.
+// The library ignores a query's unknown names and empty values, so a mistyped filter would list
+// everything. Every list takes one of these, which refuses any name but those of `Paging` and its
+// `Filter`, and a filter with no value.
 pub type KnownNames<Filter> {}
 
 pub data NoFilter is http.Query {}
@@ -32,6 +33,10 @@ pub KnownNames<Filter: http.Query> is http.Input {
       if not names_in<Paging>.has(param.name) and not names_in<Filter>.has(param.name) {
         unknown = error.bad_request("isn't a known field", code: "unknown_name")
         fail error.with_field(unknown, param.name)
+      }
+
+      if names_in<Filter>.has(param.name) and param.value.is_empty() {
+        fail error.with_field(error.bad_request("needs a value"), param.name)
       }
     }
 

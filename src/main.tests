@@ -772,6 +772,26 @@ test "every list takes just its own query names, and says which one it doesn't k
   })
 }
 
+test "every list refuses a filter with no value, and an empty `after` is its first page" {
+  with_workshop(() => {
+    _ = send(carver, :carving, 1)
+    var filters = 0
+    for (method, route) in scenarios.served_routes() {
+      if method != "GET" { continue }
+      for (name, _) in filters_of(route) {
+        filters += 1
+        for query in ["{name}=", "{name}", "after=&{name}=&limit=1"] {
+          refusal = owner().get("{route}?{query}")
+          expect refusal.status() == 400 and refusal.text_at("field") == name
+        }
+      }
+    }
+
+    expect filters == 6
+    expect table_of(owner().get("/slips?after="), "items", ["number"]) == ["1"]
+  })
+}
+
 // ## Notes and limits
 
 test "every write keeps its note, up to 2,000 characters" {
