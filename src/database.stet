@@ -408,5 +408,137 @@ pub Migrations is db.Schema {
         """,
     ),
     db_rules.drop("entry_is_cash_or_piece_pay"),
+    db.step(
+      "add_line_in_repair",
+      "alter table order_line add column in_repair bigint not null default 0 check (in_repair >= 0)",
+    ),
+    db.step(
+      "add_stage_repairs",
+      """
+        alter table stage
+          add column in_repair bigint not null default 0 check (in_repair >= 0),
+          add column lost_in_repair bigint not null default 0 check (lost_in_repair >= 0),
+          add column redone bigint not null default 0 check (redone >= 0)
+        """,
+    ),
+    db.step(
+      "create_fault",
+      """
+        create table fault (
+          id bigserial primary key,
+          line_id bigint not null,
+          after_stage text not null,
+          stage text not null,
+          redo_from text,
+          pieces bigint not null check (pieces > 0),
+          waiting bigint not null check (waiting >= 0),
+          still_out bigint not null default 0 check (still_out >= 0),
+          repaired bigint not null default 0 check (repaired >= 0),
+          written_off bigint not null default 0 check (written_off >= 0),
+          released bigint not null default 0 check (released >= 0),
+          note text not null,
+          made_at timestamptz not null default now(),
+          foreign key (line_id, after_stage) references stage (line_id, craft),
+          foreign key (line_id, stage) references stage (line_id, craft),
+          foreign key (line_id, redo_from) references stage (line_id, craft),
+          unique (line_id, stage, id),
+          constraint fault_adds_up
+            check (pieces = waiting + still_out + repaired + written_off + released));
+        create table fault_release (
+          id bigserial primary key,
+          fault_id bigint not null references fault,
+          pieces bigint not null check (pieces > 0),
+          made_at timestamptz not null default now());
+        create index release_by_fault on fault_release (fault_id, id)
+        """,
+    ),
+    db_rules.on_insert(
+      "fault_stages_are_in_order",
+      "fault",
+      """
+        exists (select 1 from stage cause, stage found
+          where cause.line_id = new.line_id and cause.craft = new.stage
+            and found.line_id = new.line_id and found.craft = new.after_stage
+            and cause.position <= found.position
+            and (new.redo_from is null or exists (select 1 from stage redo
+              where redo.line_id = new.line_id and redo.craft = new.redo_from
+                and cause.position < redo.position and redo.position <= found.position)))
+        """,
+    ),
+    db_rules.on_update(
+      "fault_terms_are_final",
+      "fault",
+      """
+        new.id = old.id and new.line_id = old.line_id and new.after_stage = old.after_stage
+          and new.stage = old.stage and new.redo_from is not distinct from old.redo_from
+          and new.pieces = old.pieces and new.note = old.note and new.made_at = old.made_at
+        """,
+    ),
+    db_rules.on_delete("fault_is_kept", "fault", "false"),
+    db_rules.always(
+      "fault_matches_releases",
+      "fault",
+      """
+        released = (select coalesce(sum(fault_release.pieces), 0) from fault_release
+          where fault_release.fault_id = fault.id)
+        """,
+    ),
+    db_rules.on_update("release_is_final", "fault_release", "false"),
+    db_rules.on_delete("release_is_kept", "fault_release", "false"),
+    db_rules.always(
+      "stage_matches_faults",
+      "stage",
+      """
+        (select coalesce(sum(fault.waiting + fault.still_out), 0) = stage.in_repair
+            and coalesce(sum(fault.written_off), 0) = stage.lost_in_repair
+          from fault where fault.line_id = stage.line_id and fault.after_stage = stage.craft)
+        """,
+    ),
+    db_rules.always(
+      "redone_matches_faults",
+      "stage",
+      """
+        redone = (select coalesce(sum(fault.repaired), 0) from fault, stage redo, stage found
+          where fault.line_id = stage.line_id
+            and redo.line_id = stage.line_id and redo.craft = fault.redo_from
+            and found.line_id = stage.line_id and found.craft = fault.after_stage
+            and redo.position <= stage.position and stage.position <= found.position)
+        """,
+    ),
+
+    // On a line with no faults, each of these three says just what the one that it replaces did.
+    db_rules.always(
+      "line_adds_up_with_repairs",
+      "order_line",
+      """
+        (select order_line.ordered = order_line.finished + order_line.to_restart
+              + order_line.in_repair + sum(stage.ready + stage.still_out)
+            and order_line.in_repair = sum(stage.in_repair)
+          from stage where stage.line_id = order_line.id)
+        """,
+    ),
+    db_rules.drop("line_adds_up"),
+    db_rules.always(
+      "pieces_move_in_order_with_repairs",
+      "stage",
+      """
+        ready + still_out + accepted - redone + written_off = coalesce(
+          (select earlier.accepted - earlier.redone
+              - earlier.spoiled - earlier.in_repair - earlier.lost_in_repair
+            from stage earlier
+            where earlier.line_id = stage.line_id and earlier.position = stage.position - 1),
+          (select ordered + restarted from order_line where order_line.id = stage.line_id))
+        """,
+    ),
+    db_rules.drop("pieces_move_in_order"),
+    db_rules.always(
+      "finished_passed_last_stage_with_repairs",
+      "order_line",
+      """
+        finished = (select accepted - redone - spoiled - stage.in_repair - lost_in_repair from stage
+          where line_id = order_line.id order by position desc limit 1)
+        """,
+    ),
+    db_rules.drop("finished_passed_last_stage"),
   ]
 }

@@ -1331,6 +1331,88 @@ test "the database refuses a correction of a piece that has moved on, or been pa
   })
 }
 
+// Four pieces are ready for polishing.
+fn with_inlaid_pieces(scene: fn()) {
+  with_workshop(() => {
+    for stage in [Craft.carving, :inlay] { work_on(1, stage, 4, `{"accepted":4}`) }
+    scene()
+  })
+}
+
+// Takes pieces that are ready for polishing into repair, or puts them back if `pieces` is negative.
+fn set_aside_by_hand(pieces: Int) -> List<Sql> {
+  [
+    "update order_line set in_repair = in_repair + {pieces}",
+    "update stage set in_repair = in_repair + {pieces} where position = 1",
+    "update stage set ready = ready - {pieces} where position = 2",
+  ]
+}
+
+// Records fault 1, of two pieces that were found after inlay. `stages` is its stage and redo_from.
+fn fault_by_hand(stages: Sql) -> List<Sql> {
+  record: Sql = """
+    insert into fault (id, line_id, after_stage, stage, redo_from, pieces, waiting, note)
+    values (1, 1, 'inlay', {stages}, 2, 2, '')
+    """
+
+  [record] + set_aside_by_hand(2)
+}
+
+test "the database takes pieces into repair only for a fault whose stages are in order" {
+  with_inlaid_pieces(() => {
+    fault = fault_by_hand("'carving', 'inlay'")
+    expect refusal_of(fault[..1]).contains("stage_matches_faults")
+    expect refusal_of(set_aside_by_hand(2)).contains("stage_matches_faults")
+    expect refusal_of(fault + ["update order_line set in_repair = 0, to_restart = 2"])
+      .contains("line_adds_up_with_repairs")
+    expect refusal_of(fault + ["update stage set ready = 4 where position in (0, 2)"])
+      .contains("pieces_move_in_order_with_repairs")
+
+    wrong_orders: List<Sql> = ["'polishing', null", "'inlay', 'inlay'", "'carving', 'polishing'"]
+    for stages in wrong_orders {
+      expect refusal_of(fault_by_hand(stages)).contains("fault_stages_are_in_order")
+    }
+
+    expect refusal_of(fault_by_hand("'carving', 'gilding'")).contains("redo_from_fkey")
+    expect refusal_of(fault) == "it was saved"
+
+    // Each of these leaves all of the line's counts in agreement.
+    expect refusal_of([
+      "update stage set redone = 1, ready = 1 where position = 1",
+      "update stage set ready = 1 where position = 2",
+    ]).contains("redone_matches_faults")
+    expect refusal_of([
+      "update order_line set to_restart = 1",
+      "update stage set lost_in_repair = 1 where position = 1",
+      "update stage set ready = 1 where position = 2",
+    ]).contains("stage_matches_faults")
+  })
+}
+
+test "the database keeps a fault's terms and its releases" {
+  with_inlaid_pieces(() => {
+    expect refusal_of(fault_by_hand("'carving', null")) == "it was saved"
+    expect refusal_of(["update fault set waiting = 1"]).contains("fault_adds_up")
+    changes: List<Sql> = ["stage = 'inlay'", "redo_from = 'inlay'", "note = 'a'", "id = 2"]
+    for change in changes {
+      expect refusal_of(["update fault set {change}"]).contains("fault_terms_are_final")
+    }
+
+    expect refusal_of(["update fault set pieces = 1, waiting = 1"] + set_aside_by_hand(-1))
+      .contains("fault_terms_are_final")
+    expect refusal_of(["delete from fault"] + set_aside_by_hand(-2)).contains("fault_is_kept")
+
+    release = set_aside_by_hand(-1) + ["update fault set waiting = 1, released = 1"]
+    record: Sql = "insert into fault_release (fault_id, pieces) values (1, 1)"
+    expect refusal_of(release).contains("fault_matches_releases")
+    expect refusal_of([record]).contains("fault_matches_releases")
+    expect refusal_of(release + [record]) == "it was saved"
+    expect refusal_of(["update fault_release set id = 9"]).contains("release_is_final")
+    expect refusal_of(["delete from fault_release", record]).contains("release_is_kept")
+    expect refusal_of(["truncate fault_release"]) == "it failed"
+  })
+}
+
 // ## Older books
 
 // Ramesh has had 3 of 6 accepted and 1 written off, and has been paid 100 of his 450.
