@@ -540,5 +540,57 @@ pub Migrations is db.Schema {
         """,
     ),
     db_rules.drop("finished_passed_last_stage"),
+    db.step(
+      "add_slip_fault",
+      """
+        alter table slip add column fault_id bigint,
+          add constraint repair_is_for_its_fault foreign key (line_id, stage, fault_id)
+            references fault (line_id, stage, id) not valid
+        """,
+    ),
+    db.step("validate_slip_fault", "alter table slip validate constraint repair_is_for_its_fault"),
+    db.step(
+      "index_repairs",
+      """
+        create index concurrently if not exists slip_by_fault on slip (fault_id)
+        where fault_id is not null
+        """,
+    ),
+    db_rules.on_update(
+      "slip_keeps_its_fault",
+      "slip",
+      "new.fault_id is not distinct from old.fault_id",
+    ),
+    db_rules.on_insert(
+      "rework_keeps_its_fault",
+      "slip",
+      """
+        new.rework_of is null or exists (select 1 from slip earlier
+          where earlier.number = new.rework_of
+            and earlier.fault_id is not distinct from new.fault_id)
+        """,
+    ),
+    db_rules.always(
+      "fault_matches_slips",
+      "fault",
+      """
+        (select coalesce(sum(slip.still_out), 0) = fault.still_out
+            and coalesce(sum(slip.accepted), 0) = fault.repaired
+            and coalesce(sum(slip.written_off), 0) = fault.written_off
+          from slip where slip.fault_id = fault.id)
+        """,
+    ),
+    db_rules.always(
+      "stage_matches_ordinary_slips",
+      "stage",
+      """
+        (select coalesce(sum(slip.still_out), 0) = stage.still_out
+            and coalesce(sum(slip.accepted), 0) = stage.accepted
+            and coalesce(sum(slip.written_off), 0) = stage.written_off
+          from slip
+          where slip.line_id = stage.line_id and slip.stage = stage.craft and slip.fault_id is null)
+        """,
+    ),
+    db_rules.drop("stage_matches_slips"),
   ]
 }

@@ -1046,7 +1046,11 @@ test "the database refuses a write that breaks a rule" {
     _ = hand_over(carver, "advances", "100")
 
     expect refusal_of(["update slip set still_out = 3"]).contains("slip_adds_up")
-    expect refusal_of(["update slip set sent = 7, still_out = 5"]).contains("stage_matches_slips")
+    expect refusal_of(["update slip set sent = 7, still_out = 5"]).contains("slip_terms_are_final")
+    expect refusal_of(["update stage set ready = 3, still_out = 5 where position = 0"])
+      .contains("stage_matches_ordinary_slips")
+    expect refusal_of([slip_by_hand(2, "'carving', null, null")])
+      .contains("stage_matches_ordinary_slips")
     expect refusal_of(["update order_line set finished = 1"]).contains("line_adds_up")
     expect refusal_of(["update stage set ready = ready + position - 1 where position <> 1"])
       .contains("pieces_move_in_order")
@@ -1410,6 +1414,53 @@ test "the database keeps a fault's terms and its releases" {
     expect refusal_of(["update fault_release set id = 9"]).contains("release_is_final")
     expect refusal_of(["delete from fault_release", record]).contains("release_is_kept")
     expect refusal_of(["truncate fault_release"]) == "it failed"
+  })
+}
+
+// Adds a slip for one piece, at a rate of nothing. The values are a stage, a fault and a rework_of.
+fn slip_by_hand(number: Int, values: Sql) -> Sql {
+  """
+    insert into slip
+      (number, line_id, artisan_id, rate, note, sent, still_out, stage, fault_id, rework_of)
+    values ({number}, 1, 1, 0, '', 1, 1, {values})
+    """
+}
+
+test "the database keeps a repair slip, and its rework, with their fault" {
+  with_inlaid_pieces(() => {
+    expect refusal_of(fault_by_hand("'carving', null")) == "it was saved"
+    sent: Sql = "update fault set waiting = 1, still_out = 1"
+    slip = slip_by_hand(3, "'carving', 1, null")
+    expect refusal_of([sent]).contains("fault_matches_slips")
+    expect refusal_of([slip]).contains("fault_matches_slips")
+    expect refusal_of([sent, slip_by_hand(3, "'inlay', 1, null")])
+      .contains("repair_is_for_its_fault")
+    expect refusal_of([sent, slip]) == "it was saved"
+
+    // The rest leave all of the line's counts in agreement.
+    expect refusal_of(set_aside_by_hand(-1) + ["update fault set waiting = 0, repaired = 1"])
+      .contains("fault_matches_slips")
+    expect refusal_of([
+      "update fault set waiting = 0, written_off = 1",
+      "update stage set in_repair = 1, lost_in_repair = 1 where position = 1",
+      "update order_line set in_repair = 1, to_restart = 1",
+    ]).contains("fault_matches_slips")
+
+    as_ordinary: List<Sql> = [
+      "update fault set waiting = 2, still_out = 0",
+      "update stage set ready = 5, still_out = 1 where position = 0",
+    ]
+
+    expect refusal_of(as_ordinary + ["update slip set fault_id = null"])
+      .contains("slip_keeps_its_fault")
+    rework: List<Sql> = [
+      "update slip set rework = 1, still_out = 0 where number = 3",
+      "insert into slip_return values (9, 3, 0, 1, 0, 0, '')",
+    ]
+
+    expect refusal_of(rework + as_ordinary + [slip_by_hand(4, "'carving', null, 3")])
+      .contains("rework_keeps_its_fault")
+    expect refusal_of(rework + [slip_by_hand(4, "'carving', 1, 3")]) == "it was saved"
   })
 }
 
