@@ -71,6 +71,7 @@ data Summary is Json, Row {
   ordered: Int,
   finished: Int,
   to_restart: Int,
+  in_repair: Int,
 }
 
 fn summaries() -> sql.Rows<Summary> {
@@ -78,7 +79,7 @@ fn summaries() -> sql.Rows<Summary> {
     select customer_order.*, totals.*
     from {Orders.rows()}, lateral (
       select coalesce(sum(ordered), 0) as ordered, coalesce(sum(finished), 0) as finished,
-        coalesce(sum(to_restart), 0) as to_restart
+        coalesce(sum(to_restart), 0) as to_restart, coalesce(sum(in_repair), 0) as in_repair
       from {lines.rows()} where order_line.order_id = customer_order.id) totals
     """
 }

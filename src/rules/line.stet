@@ -1,28 +1,37 @@
 // Where the pieces of one order line are, as they pass through its stages.
+part line_repairs
 
 import error
+import json { Json }
 import sql { Row }
 import ./amounts { Count, Pieces, Rate }
 import ./batch { Batch, Correction, Outcome }
 import ./craft { Craft }
+import ./fault { Fault, Finding }
 
+// A stage's `still_out`, `accepted` and `written_off` count only its ordinary slips.
 pub data Stage {
   craft: Craft,
   rate: Rate,
-  ready: Count = 0,       // in the workshop, waiting to be sent for this stage
-  still_out: Count = 0,   // with artisans
-  accepted: Size = 0,     // so far, wherever they are now
-  written_off: Size = 0,  // so far, on this stage's slips
-  spoiled: Size = 0,      // accepted at this stage, and then ruined in the workshop
+  ready: Count = 0,          // in the workshop, waiting to be sent for this stage
+  still_out: Count = 0,      // with artisans
+  accepted: Size = 0,        // so far, wherever they are now
+  written_off: Size = 0,     // so far, on this stage's slips
+  spoiled: Size = 0,         // accepted at this stage, and then ruined in the workshop
+  in_repair: Count = 0,      // found faulty after this stage, and now waiting or out for repair
+  lost_in_repair: Size = 0,  // found faulty after this stage, and then written off
+  redone: Size = 0,          // accepted at this stage, and then sent by a repair to pass it again
 }
 
 pub Stage is Row
+pub Stage is Json { skip in_repair, lost_in_repair, redone }
 
 pub data Totals {
   ordered: Pieces,
   finished: Count = 0,
   to_restart: Count = 0,  // written off, and not yet replaced
   restarted: Size = 0,    // replacements so far
+  in_repair: Count = 0,   // waiting in a fault, or out on a repair slip
 }
 
 pub Totals is Row
@@ -47,28 +56,44 @@ pub type Line { pub readonly totals: Totals, pub readonly stages: List<Stage> }
       and every at, was in old @stages { @stages[at].accepted >= was.accepted }
   }
 
+  // Pieces in repair can't be sent, spoiled, restarted or used by an ordinary slip's correction.
+  claim every method except [set_aside] { adds_to_repair(0, 0, old self, self) }
+
+  claim every method {
+    @stages.size == (old @stages).size and every at, was in old @stages {
+      @stages[at].redone == was.redone and @stages[at].lost_in_repair == was.lost_in_repair
+    }
+  }
+
 // Only claims use these spec functions. The code does its own sums, so that one slip can't change
 // both a rule and its check.
 
 // Every piece that was ordered is in exactly one place.
 spec fn adds_up(totals: Totals, stages: [Stage]) -> Bool {
-  totals.ordered
-    == stages.sum(stage => stage.ready + stage.still_out) + totals.finished + totals.to_restart
+  totals.in_repair == stages.sum(stage => stage.in_repair)
+    and totals.ordered
+      == stages.sum(stage => stage.ready + stage.still_out)
+        + totals.in_repair
+        + totals.finished
+        + totals.to_restart
 }
 
 // The pieces that have reached a stage, or are finished, are just those that the stage before it
 // has passed on.
 spec fn moves_in_order(totals: Totals, stages: [Stage]) -> Bool {
   totals.finished == supplied_to(stages.size, totals, stages) and every at, stage in stages {
-    stage.ready + stage.still_out + stage.accepted + stage.written_off
+    stage.ready + stage.still_out + standing(stage) + stage.written_off
       == supplied_to(at, totals, stages)
   }
 }
 
 spec fn supplied_to(at: Int, totals: Totals, stages: [Stage]) -> Int {
   earlier = stages.get(at - 1) else return totals.ordered + totals.restarted
-  earlier.accepted - earlier.spoiled
+  standing(earlier) - earlier.spoiled - earlier.in_repair - earlier.lost_in_repair
 }
+
+// The acceptances that still count. A piece that has to pass a stage again can't use its old one.
+spec fn standing(stage: Stage) -> Int { stage.accepted - stage.redone }
 
 // The pieces in the workshop that were last accepted at this stage.
 spec fn in_workshop_after(at: Int, line: Line) -> Int {
@@ -86,18 +111,18 @@ spec fn keeps_slip_counts(before: [Stage], after: [Stage]) -> Bool {
 }
 
 // No piece is worked on at a stage, or counted as finished, without having been accepted at every
-// stage before that.
+// stage before that, and accepted again at each that a repair sent it back to.
 pub proof fn no_stage_is_skipped(line: Line, earlier: Size, later: Size) {
   require earlier < later < line.stages.size
-  claim line.stages[later].still_out + line.stages[later].ready + line.stages[later].accepted
-    <= line.stages[earlier].accepted
+  claim line.stages[later].still_out + line.stages[later].ready + standing(line.stages[later])
+    <= standing(line.stages[earlier])
 
   if earlier + 1 < later { no_stage_is_skipped(line, earlier, later - 1) }
 }
 
 pub proof fn finished_pieces_passed_every_stage(line: Line, at: Size) {
   require at < line.stages.size
-  claim line.totals.finished <= line.stages[at].accepted
+  claim line.totals.finished <= standing(line.stages[at]) <= line.stages[at].accepted
 
   // A finished piece was accepted at the last stage, and so at each one before it.
   if at + 1 < line.stages.size { no_stage_is_skipped(line, at, line.stages.size - 1) }
@@ -106,7 +131,8 @@ pub proof fn finished_pieces_passed_every_stage(line: Line, at: Size) {
 // The owner is told to start again just the pieces that were lost and haven't been replaced.
 pub proof fn every_loss_is_to_be_restarted(line: Line) {
   claim line.totals.to_restart
-    == line.stages.sum(stage => stage.written_off + stage.spoiled) - line.totals.restarted
+    == line.stages.sum(stage => stage.written_off + stage.spoiled + stage.lost_in_repair)
+      - line.totals.restarted
 
   accounted_for(line, line.stages.size)
 }
@@ -115,7 +141,8 @@ proof fn accounted_for(line: Line, upto: Size) {
   require upto <= line.stages.size
   claim line.totals.ordered + line.totals.restarted
     == line.stages[..upto].sum(stage => stage.ready + stage.still_out)
-      + line.stages[..upto].sum(stage => stage.written_off + stage.spoiled)
+      + line.stages[..upto].sum(stage => stage.in_repair)
+      + line.stages[..upto].sum(stage => stage.written_off + stage.spoiled + stage.lost_in_repair)
       + supplied_to(upto, line.totals, line.stages)
 
   if upto > 0 { accounted_for(line, upto - 1) }
@@ -140,7 +167,8 @@ pub fn Line.of(totals: Totals, take stages: List<Stage>) -> Line? {
       and moves_in_order(totals, old stages))
   claim if result is some(line) { line.totals == totals and line.stages == old stages }
 
-  in_progress = stages.sum(stage => stage.ready + stage.still_out)
+  if totals.in_repair != stages.sum(stage => stage.in_repair) { return none }
+  in_progress = stages.sum(stage => stage.ready + stage.still_out) + totals.in_repair
   if in_progress + totals.finished + totals.to_restart != totals.ordered { return none }
   if not is_in_order(totals, stages) { return none }
   Line { totals, stages }
@@ -153,8 +181,11 @@ fn is_in_order(totals: Totals, stages: [Stage]) -> Bool {
     and every at in 1..stages.size { stages[at].reached() == stages[at - 1].passed_on() }
 }
 
-fn Stage.reached(self) -> Int { @ready + @still_out + @accepted + @written_off }
-fn Stage.passed_on(self) -> Int { @accepted - @spoiled }
+fn Stage.reached(self) -> Int { @ready + @still_out + @accepted - @redone + @written_off }
+
+fn Stage.passed_on(self) -> Int {
+  @accepted - @redone - @spoiled - @in_repair - @lost_in_repair
+}
 
 fn Line.position(self, craft: Craft) -> Int {
   @stages.find_where(stage => stage.craft == craft)
@@ -223,10 +254,15 @@ pub fn Line.receive(edit self, craft: Craft, outcome: Outcome) {
   stage.accepted += outcome.accepted
   stage.written_off += outcome.written_off
   @totals.to_restart += outcome.written_off
-  if at + 1 < @stages.size {
-    @stages[at + 1].ready += outcome.accepted
+  add_to_workshop(edit @totals, edit @stages, at, outcome.accepted)
+}
+
+// The pieces in the workshop after a stage are ready for the next, or finished if it's the last.
+fn add_to_workshop(edit totals: Totals, edit stages: [Stage], after: Size, pieces: Int) {
+  if after + 1 < stages.size {
+    stages[after + 1].ready += pieces
   } else {
-    @totals.finished += outcome.accepted
+    totals.finished += pieces
   }
 }
 
@@ -250,7 +286,7 @@ pub fn Line.spoil(edit self, after_stage: Craft, pieces: Pieces) {
 
   at = @position(after_stage)
   @check_in_workshop(at, pieces)
-  if at + 1 < @stages.size { @stages[at + 1].ready -= pieces } else { @totals.finished -= pieces }
+  add_to_workshop(edit @totals, edit @stages, at, -pieces)
   @stages[at].spoiled += pieces
   @totals.to_restart += pieces
 }
@@ -332,9 +368,5 @@ pub fn Line.correct(edit self, craft: Craft, correction: Correction) {
   stage.written_off -= correction.written_off
   stage.still_out += correction.total()
   @totals.to_restart -= correction.written_off
-  if at + 1 < @stages.size {
-    @stages[at + 1].ready -= correction.accepted
-  } else {
-    @totals.finished -= correction.accepted
-  }
+  add_to_workshop(edit @totals, edit @stages, at, -correction.accepted)
 }

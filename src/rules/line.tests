@@ -81,3 +81,40 @@ test "a correction can't take back a piece that has moved on, or been replaced" 
   expect line.ready() == [2, 0, 0] and line.stages[0].still_out == 6
   expect line.totals == Totals { ordered: 10, restarted: 2 }
 }
+
+// Every piece has been accepted at the first `stages` stages.
+fn worked_on(ordered: Pieces, stages: Int) -> Line {
+  var line = chair_backs(ordered)
+  for craft in Craft.all[..stages] {
+    _ = line.send(craft, ordered)
+    line.receive(craft, Outcome { accepted: ordered })
+  }
+
+  line
+}
+
+test "pieces that are set aside can't be sent, spoiled or corrected" {
+  var line = worked_on(5, stages: 2)
+  finding = Finding { after_stage: :inlay, stage: :carving }
+  expect line.set_aside(finding, 6) fails error.Error { status: 409, .. }
+  expect line.set_aside(finding, 4) == Fault(finding, 4)
+  expect line.ready() == [0, 0, 1] and line.totals == Totals { ordered: 5, in_repair: 4 }
+  expect Line.of(line.totals, line.stages) == line
+
+  expect line.send(:polishing, 2) fails error.Error { status: 409, .. }
+  expect line.spoil(:inlay, 2) fails error.Error { status: 409, .. }
+  expect line.correct(:inlay, Correction { accepted: 2 }) fails error.Error { status: 409, .. }
+}
+
+test "a fault's stages go by the line's own order" {
+  var line = Line(1, [(:polishing, 5), (:carving, 150)])
+  for craft in [Craft.polishing, :carving] {
+    _ = line.send(craft, 1)
+    line.receive(craft, Outcome { accepted: 1 })
+  }
+
+  backward = Finding { after_stage: :carving, stage: :carving, redo_from: :polishing }
+  expect line.set_aside(backward, 1) fails error.Error { status: 409, .. }
+  _ = line.set_aside(Finding { after_stage: :carving, stage: :polishing, redo_from: :carving }, 1)
+  expect line.totals == Totals { ordered: 1, in_repair: 1 }
+}
