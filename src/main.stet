@@ -12,6 +12,7 @@ import ./access
 import ./artisans
 import ./corrections
 import ./database
+import ./faults
 import ./losses
 import ./accounts
 import ./returns
@@ -32,7 +33,8 @@ claim before lines.change(_, changed, _) inside slips.send,
     returns.return_without_slip,
     corrections.correct_slip,
     losses.spoil,
-    losses.restart {
+    losses.restart,
+    faults.add_fault {
   lines.change(id: changed) never called
 }
 
@@ -68,6 +70,7 @@ fn add_routes(edit router: http.Router<Text>) {
   corrections.add_routes(edit router)
   accounts.add_routes(edit router)
   losses.add_routes(edit router)
+  faults.add_routes(edit router)
   router.health("/healthz", () => true)
 }
 

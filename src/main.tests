@@ -717,6 +717,125 @@ test "a correction works at a rate of nothing, and after the artisan has dropped
   })
 }
 
+// ## Faults
+
+const mohan = 3
+const gopal = 4
+
+// Line 1 is 10 panels. Slips 1 and 2 had all 10 accepted, and on slip 3 Mohan polished 6.
+fn with_panels(scene: fn()) {
+  with_server(() => {
+    for (name, craft) in [
+      ("Ramesh", "carving"),
+      ("Suresh", "inlay"),
+      ("Mohan", "polishing"),
+      ("Gopal", "inlay"),
+    ] {
+      _ = owner().post("/artisans", json.object().put("name", name).put("crafts", [craft]).finish())
+    }
+
+    _ = owner().post("/orders", chair_backs.replace("chair back", "panel").replace("80.5", "80"))
+    for stage in [Craft.carving, :inlay] { work_on(1, stage, 10, `{"accepted":10}`) }
+    work_on(1, :polishing, 10, `{"accepted":6,"unworked":4}`)
+    expect earnings() == "1500.00 800.00 240.00 0.00"
+    scene()
+  })
+}
+
+fn earnings() -> Text { all_items("/artisans", ["account.earned"]).join(" ") }
+
+fn set_aside(
+  pieces: Int,
+  after_stage: Craft,
+  stage: Craft,
+  redo_from: Craft? = none,
+  line_id: Int = 1,
+) -> Reply {
+  var body = json.object()
+    .put("pieces", pieces)
+    .put("after_stage", after_stage.name)
+    .put("stage", stage.name)
+  if redo_from is some(craft) { body = body.put("redo_from", craft.name) }
+  owner().post("/lines/{line_id}/faults", body.finish())
+}
+
+// A fault's pieces that are waiting, still out, repaired, written off and released.
+fn counts_of(fault_id: Int) -> Text {
+  fault = owner().get("/faults/{fault_id}")
+  figures(fault, ["waiting", "still_out", "repaired", "written_off", "released"])
+}
+
+// The pieces that are finished, in repair and to be started again, on an order of one line.
+fn progress_of(order_id: Int) -> Text {
+  order = owner().get("/orders/{order_id}")
+  names: List<Str> = ["finished", "in_repair", "to_restart"]
+  expect table_of(order, "lines", names) == [figures(order, names)]
+  figures(order, names)
+}
+
+fn work_to_send() -> List<Text> { all_items("/work", ["stage", "pieces"]) }
+
+// The next few functions are one story, and each begins where the one before it ends.
+fn find_loose_inlay() {
+  expect is_refused(set_aside(1, :inlay, :polishing), "wrong_order")
+  expect is_refused(set_aside(1, :inlay, :inlay, redo_from: :inlay), "wrong_order")
+  expect is_refused(set_aside(1, :inlay, :carving, redo_from: :polishing), "wrong_order")
+  expect is_refused(set_aside(5, :inlay, :inlay), "not_in_workshop")
+
+  body = `{"after_stage":"inlay","stage":"inlay","pieces":4,"note":"loose inlay"}`
+  fault = owner().post("/lines/1/faults", body)
+  expect fault.status() == 201 and fault.body == owner().get("/faults/1").body
+  expect figures(fault, ["id", "line_id", "after_stage", "stage", "pieces", "note"])
+    == `1 1 "inlay" "inlay" 4 "loose inlay"`
+  expect fault.text_at("made_at").starts_with("2027-03-01") and not fault.contains("redo_from")
+  expect counts_of(1) == "4 0 0 0 0" and progress_of(1) == "6 4 0" and work_to_send() == []
+  expect all_items("/orders", ["in_repair"]) == ["4"]
+  expect is_refused(send(mohan, :polishing, 1), "not_ready")
+  expect earnings() == "1500.00 800.00 240.00 0.00"
+}
+
+test "faulty panels go back to the stage at fault, and then on through the line" {
+  with_panels(() => { find_loose_inlay() })
+}
+
+test "a fault gets the first refusal that applies" {
+  with_workshop(() => {
+    _ = owner().post("/orders", haveli)
+
+    // Line 2 is polished and then carved. All of the later refusals apply to each of these too.
+    expect is_refused(set_aside(1, :inlay, :carving, :carving, line_id: 2), "no_such_stage")
+    expect is_refused(set_aside(1, :polishing, :inlay, :carving, line_id: 2), "no_such_stage")
+    expect is_refused(set_aside(1, :polishing, :carving, :inlay, line_id: 2), "no_such_stage")
+    expect is_refused(set_aside(1, :polishing, :carving, line_id: 2), "wrong_order")
+    expect is_refused(set_aside(1, :carving, :polishing, line_id: 2), "not_in_workshop")
+  })
+}
+
+test "a fault leaves the figures that are shown for the stage before it alone" {
+  with_panels(() => {
+    _ = set_aside(4, :inlay, :carving)
+    expect owner().get("/orders/1").json_at("lines.0.stages.1")
+      == `{"craft":"inlay","rate":80.00,"ready":0,"still_out":0,"accepted":10,"written_off":0,"spoiled":0}`
+  })
+}
+
+test "a fault that makes no sense is refused" {
+  with_panels(() => {
+    body = `{"after_stage":"inlay","stage":"carving","redo_from":"inlay","pieces":1}`
+    for (good, bad) in [
+      (":1", ":0"),
+      (":1", ":1000001"),
+      ("carving", "gilding"),
+      ("redo_from", "redo"),
+      (`"stage":"carving",`, ""),
+    ] {
+      expect owner().post("/lines/1/faults", body.replace(good, bad)).status() == 400
+    }
+
+    expect owner().post("/lines/1/faults", body).text_at("redo_from") == "inlay"
+  })
+}
+
 // ## Query names
 
 test "a list refuses a filter that it doesn't have" {
@@ -738,6 +857,7 @@ table filters_of(route: Str) -> List<(Str, Str)> {
   "/orders" => [("open", "true")]
   "/work"   => [("stage", "inlay"), ("order_id", "1")]
   "/slips"  => [("artisan_id", "1"), ("line_id", "1"), ("open", "true")]
+  "/faults" => [("line_id", "1"), ("stage", "inlay"), ("open", "true")]
   else      => []
 }
 
@@ -768,7 +888,7 @@ test "every list takes just its own query names, and says which one it doesn't k
       }
     }
 
-    expect lists >= 8
+    expect lists >= 9
   })
 }
 
@@ -787,7 +907,7 @@ test "every list refuses a filter with no value, and an empty `after` is its fir
       }
     }
 
-    expect filters == 6
+    expect filters == 9
     expect table_of(owner().get("/slips?after="), "items", ["number"]) == ["1"]
   })
 }
@@ -804,6 +924,7 @@ test "every write keeps its note, up to 2,000 characters" {
       ("/artisans/1/returns", unmatched, "returns.0.recorded.note"),
       ("/lines/1/spoilage", `"after_stage":"carving","pieces":1`, "recorded.note"),
       ("/lines/1/restarts", `"pieces":1`, "recorded.note"),
+      ("/lines/1/faults", `"after_stage":"carving","stage":"carving","pieces":1`, "note"),
       ("/artisans/1/advances", `"amount":5`, "recorded.note"),
       ("/artisans/1/repayments", `"amount":5`, "recorded.note"),
       ("/artisans/1/payments", `"amount":5`, "recorded.note"),

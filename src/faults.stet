@@ -1,0 +1,111 @@
+// Faults that are found in accepted work. Each sets some of a line's pieces aside for repair.
+
+import error
+import format
+import json { Json }
+import sql { Row }
+import server/db { Page, Tx }
+import server/http { Created }
+import server/row
+import server/row_ids { Id }
+import server/tables
+import server/verbs { Verbs }
+import ./access { Owner }
+import ./fields { KnownNames, Note, Paging }
+import ./lines
+import ./rules/amounts { Pieces }
+import ./rules/craft { Craft }
+import ./rules/fault { Fault, Finding }
+
+pub fn add_routes(edit router: http.Router<Text>) {
+  router.change("POST /lines/:id/faults", add_fault)
+  router.query("GET /faults", list_faults)
+  router.query("GET /faults/:id", show_fault)
+}
+
+pub type Faults {}
+Faults is tables.Shared { name = "fault" }
+
+pub Faults is row_ids.Table {
+  Key = Int
+  fn column() -> row_ids.Column { Faults.whole().ids_in("id") }
+}
+
+pub data FaultRow is Row { id: Id<Faults>, line_id: Int, note: Text, made_at: Moment, fault: Fault }
+
+fn no_such_fault() -> error.Error { error.not_found("there's no such fault") }
+
+pub fn find(edit tx: Tx, id: Int) -> FaultRow {
+  tx.find<FaultRow>(Faults.rows(), id) else fail no_such_fault()
+}
+
+// ## Routes
+
+data FaultView is Json {
+  id: Id<Faults>,
+  line_id: Int,
+  finding: format.Flat<Finding>,
+  note: Text,
+  made_at: Moment,
+  pieces: Int,
+  waiting: Int,
+  still_out: Int,
+  repaired: Int,
+  written_off: Int,
+  released: Int,
+}
+
+fn FaultRow.view(self) -> FaultView {
+  claim result.pieces
+    == result.waiting + result.still_out + result.repaired + result.written_off + result.released
+  claim result.waiting == @fault.waiting and result.still_out == @fault.still_out
+  claim result.repaired == @fault.repaired and result.written_off == @fault.written_off
+  claim result.released == @fault.released
+
+  FaultView {
+    id: @id,
+    line_id: @line_id,
+    finding: format.Flat(@fault.finding),
+    note: @note,
+    made_at: @made_at,
+    pieces: @fault.pieces,
+    waiting: @fault.waiting,
+    still_out: @fault.still_out,
+    repaired: @fault.repaired,
+    written_off: @fault.written_off,
+    released: @fault.released,
+  }
+}
+
+data NewFault is Json { finding: format.Flat<Finding>, pieces: Pieces, note: Note = "" }
+
+fn add_fault(_: Owner, edit tx: Tx, id: Int, new: NewFault) -> Created<FaultView> {
+  fault = lines.change(edit tx, id, line => line.set_aside(new.finding.value, new.pieces))
+  Finding { after_stage, stage, redo_from } = fault.finding
+  added = row.required(tx.execute_one<FaultRow>("""
+    insert into {Faults.rows()} (line_id, after_stage, stage, redo_from, pieces, waiting, note)
+    values ({id}, {after_stage}, {stage}, {redo_from}, {fault.pieces}, {fault.waiting}, {new.note})
+    returning *
+    """))
+
+  Created(added.view())
+}
+
+fn show_fault(_: Owner, edit tx: Tx, id: Int) -> FaultView { find(edit tx, id).view() }
+
+data Filter is http.Query { line_id: Int? = none, stage: Craft? = none, open: Bool? = none }
+
+fn list_faults(
+  _: Owner,
+  edit tx: Tx,
+  filter: Filter,
+  paging: Paging,
+  _: KnownNames<Filter>,
+) -> Page<FaultView> {
+  var found = Faults.rows()
+  if filter.line_id is some(id) { found = found.where("line_id = {id}") }
+  if filter.stage is some(craft) { found = found.where("stage = {craft}") }
+  if filter.open is some(is_open) { found = found.where("(waiting + still_out > 0) = {is_open}") }
+  page = tx.page<FaultRow>(found, "id", paging.page())
+  Page { items: page.items.map(each => each.view()), next: page.next }
+}
