@@ -21,6 +21,7 @@ pub fn add_routes(edit router: http.Router<Text>) {
   router.change("POST /lines/:id/faults", add_fault)
   router.query("GET /faults", list_faults)
   router.query("GET /faults/:id", show_fault)
+  router.change("POST /faults/:id/releases", release)
 }
 
 pub type Faults {}
@@ -31,12 +32,29 @@ pub Faults is row_ids.Table {
   fn column() -> row_ids.Column { Faults.whole().ids_in("id") }
 }
 
+pub type Releases {}
+Releases is tables.Shared { name = "fault_release" }
+
 pub data FaultRow is Row { id: Id<Faults>, line_id: Int, note: Text, made_at: Moment, fault: Fault }
 
 fn no_such_fault() -> error.Error { error.not_found("there's no such fault") }
 
 pub fn find(edit tx: Tx, id: Int) -> FaultRow {
   tx.find<FaultRow>(Faults.rows(), id) else fail no_such_fault()
+}
+
+// Loads a fault, calls `update` on it, and saves it. Returns it as it now is, and that call's
+// answer.
+pub fn change<T: Owned>(
+  edit tx: Tx,
+  id: Int,
+  update: pure fn(edit Fault) -> T fails error.Error,
+) -> (FaultRow, T) {
+  saved = tx.find_for_update<FaultRow>(Faults.rows(), id) else fail no_such_fault()
+  var updated = copy saved
+  answer = update(edit updated.fault)
+  tx.save(Faults.rows(), saved, updated)
+  (updated, answer)
 }
 
 // ## Routes
@@ -89,6 +107,15 @@ fn add_fault(_: Owner, edit tx: Tx, id: Int, new: NewFault) -> Created<FaultView
     """))
 
   Created(added.view())
+}
+
+data Release is Json { pieces: Pieces }
+
+fn release(_: Owner, edit tx: Tx, id: Int, new: Release) -> Created<FaultView> {
+  (updated, _) = change(edit tx, id, fault => fault.release(new.pieces))
+  lines.change(edit tx, updated.line_id, line => line.release(updated.fault.finding, new.pieces))
+  tx.execute("insert into {Releases.rows()} (fault_id, pieces) values ({id}, {new.pieces})")
+  Created(updated.view())
 }
 
 fn show_fault(_: Owner, edit tx: Tx, id: Int) -> FaultView { find(edit tx, id).view() }

@@ -34,7 +34,8 @@ claim before lines.change(_, changed, _) inside slips.send,
     corrections.correct_slip,
     losses.spoil,
     losses.restart,
-    faults.add_fault {
+    faults.add_fault,
+    faults.release {
   lines.change(id: changed) never called
 }
 

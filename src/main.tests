@@ -775,6 +775,10 @@ fn progress_of(order_id: Int) -> Text {
 
 fn work_to_send() -> List<Text> { all_items("/work", ["stage", "pieces"]) }
 
+fn release(fault_id: Int, pieces: Int) -> Reply {
+  owner().post("/faults/{fault_id}/releases", json.object().put("pieces", pieces).finish())
+}
+
 // The next few functions are one story, and each begins where the one before it ends.
 fn find_loose_inlay() {
   expect is_refused(set_aside(1, :inlay, :polishing), "wrong_order")
@@ -833,6 +837,23 @@ test "a fault that makes no sense is refused" {
     }
 
     expect owner().post("/lines/1/faults", body).text_at("redo_from") == "inlay"
+  })
+}
+
+test "released pieces go back where they were found, even if a repair would have redone a stage" {
+  with_panels(() => {
+    _ = set_aside(3, :inlay, :carving, redo_from: :inlay)
+    _ = set_aside(2, :polishing, :carving, redo_from: :inlay)
+    expect is_refused(release(1, 4), "not_ready") and release(1, 0).status() == 400
+
+    released = release(1, 2)
+    expect released.status() == 201 and released.body == owner().get("/faults/1").body
+    expect counts_of(1) == "1 0 0 0 2" and work_to_send() == [`"polishing" 3`]
+    expect release(2, 2).status() == 201 and progress_of(1) == "6 1 0"
+    expect is_refused(release(2, 1), "not_ready")
+    expect all_items("/faults?open=true", ["id"]) == ["1"]
+    expect all_items("/faults?open=false", ["id"]) == ["2"]
+    expect earnings() == "1500.00 800.00 240.00 0.00"
   })
 }
 

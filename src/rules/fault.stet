@@ -1,5 +1,6 @@
 // Pieces that were set aside as faulty after they'd been accepted, and what has become of them.
 
+import error
 import sql { Row }
 import ./amounts { Count, Pieces }
 import ./craft { Craft }
@@ -20,6 +21,7 @@ pub type Fault {
   pub readonly released: Count = 0,
 }
   claim @pieces == @waiting + @still_out + @repaired + @written_off + @released
+  claim every method { @finding == old @finding and @pieces == old @pieces }
 
 pub Fault is Row
 
@@ -27,4 +29,23 @@ pub fn Fault.new(finding: Finding, pieces: Pieces) -> Fault {
   claim result.finding == finding and result.pieces == pieces and result.waiting == pieces
 
   Fault { finding, pieces, waiting: pieces }
+}
+
+// Lets waiting pieces go without a repair, after a false alarm.
+pub fn Fault.release(edit self, pieces: Pieces) {
+  claim fails == (pieces > old @waiting)
+  claim if fails { self == old self }
+  claim if succeeds {
+    self == Fault { ..old self, waiting: old @waiting - pieces, released: old @released + pieces }
+  }
+
+  @check_waiting(pieces)
+  @waiting -= pieces
+  @released += pieces
+}
+
+fn Fault.check_waiting(self, pieces: Pieces) {
+  if pieces > @waiting {
+    fail error.conflict("only {@waiting} are waiting", code: "not_ready")
+  }
 }

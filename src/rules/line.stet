@@ -57,7 +57,7 @@ pub type Line { pub readonly totals: Totals, pub readonly stages: List<Stage> }
   }
 
   // Pieces in repair can't be sent, spoiled, restarted or used by an ordinary slip's correction.
-  claim every method except [set_aside] { adds_to_repair(0, 0, old self, self) }
+  claim every method except [set_aside, release] { adds_to_repair(0, 0, old self, self) }
 
   claim every method {
     @stages.size == (old @stages).size and every at, was in old @stages {

@@ -65,6 +65,27 @@ pub fn Line.set_aside(edit self, finding: Finding, pieces: Pieces) -> Fault {
   Fault(finding, pieces)
 }
 
+// Puts pieces of one of this line's faults back where they were found.
+pub fn Line.release(edit self, finding: Finding, pieces: Pieces) {
+  spec found = found_after(finding, old @stages)
+  claim succeeds == fits(finding, old @stages)
+  claim if fails { self == old self }
+  claim if succeeds {
+    in_workshop_after(found, self) == in_workshop_after(found, old self) + pieces
+      and adds_to_repair(-pieces, found, old self, self)
+  }
+
+  claim keeps_slip_counts(old @stages, @stages) and keeps_spoilage_and_restarts(old self, self)
+  claim @totals.to_restart == old @totals.to_restart
+
+  (at, _) = @locate(finding)
+  if pieces > @stages[at].in_repair { panic("a fault has more in repair than its line has") }
+
+  @stages[at].in_repair -= pieces
+  @totals.in_repair -= pieces
+  add_to_workshop(edit @totals, edit @stages, at, pieces)
+}
+
 spec fn keeps_spoilage_and_restarts(before: Line, after: Line) -> Bool {
   after.totals.restarted == before.totals.restarted
     and before.stages.size == after.stages.size
