@@ -2,7 +2,8 @@
 
 import error
 import sql { Row }
-import ./amounts { Count, Pieces }
+import ./amounts { Count, Pieces, Rate }
+import ./batch { Batch, Outcome }
 import ./craft { Craft }
 
 pub data Finding {
@@ -48,4 +49,55 @@ fn Fault.check_waiting(self, pieces: Pieces) {
   if pieces > @waiting {
     fail error.conflict("only {@waiting} are waiting", code: "not_ready")
   }
+}
+
+// Whoever was paid for a stage's work puts it right for nothing, unless a rate was agreed.
+pub fn repair_rate(did_the_work: Bool, has_the_craft: Bool, agreed_rate: Rate?) -> Rate {
+  claim succeeds == (did_the_work or (has_the_craft and agreed_rate is not none))
+  claim if succeeds { result == (agreed_rate else 0) }
+
+  // Nobody is made to mend another's work unpaid, unless the owner says so.
+  claim if succeeds and result == 0 { did_the_work or agreed_rate == 0 }
+
+  if did_the_work { return agreed_rate else 0 }
+  if not has_the_craft {
+    fail error.conflict("that artisan doesn't do the craft that's at fault", code: "wrong_craft")
+  }
+
+  agreed_rate else fail error.conflict(
+    "that artisan didn't do this work, so give a rate",
+    code: "rate_needed",
+  )
+}
+
+// Sends waiting pieces to be repaired at the stage that's at fault.
+pub fn Fault.send(edit self, pieces: Pieces, rate: Rate) -> Batch {
+  claim fails == (pieces > old @waiting)
+  claim if fails { self == old self }
+  claim if succeeds {
+    result == Batch(@finding.stage, rate, pieces)
+      and self
+        == Fault { ..old self, waiting: old @waiting - pieces, still_out: old @still_out + pieces }
+  }
+
+  @check_waiting(pieces)
+  @waiting -= pieces
+  @still_out += pieces
+  Batch(@finding.stage, rate, pieces)
+}
+
+// Books the outcome of one of this fault's batches. Pieces for rework stay out, since they leave
+// again at once.
+pub fn Fault.receive(edit self, outcome: Outcome) {
+  claim @waiting == old @waiting + outcome.unworked
+  claim @repaired == old @repaired + outcome.accepted
+  claim @written_off == old @written_off + outcome.written_off
+  claim @released == old @released
+
+  if outcome.total() > @still_out { panic("a slip has more out than its fault has") }
+
+  @still_out -= outcome.accepted + outcome.unworked + outcome.written_off
+  @waiting += outcome.unworked
+  @repaired += outcome.accepted
+  @written_off += outcome.written_off
 }

@@ -118,3 +118,20 @@ test "a fault's stages go by the line's own order" {
   _ = line.set_aside(Finding { after_stage: :carving, stage: :polishing, redo_from: :carving }, 1)
   expect line.totals == Totals { ordered: 1, in_repair: 1 }
 }
+
+test "a repaired piece goes back where it was found, or to the first stage that it has to redo" {
+  var line = worked_on(4, stages: 3)
+  (redo_from, ready, finished) = each(
+    (none, [0, 0, 0], 1),
+    (some(Craft.polishing), [0, 0, 1], 0),
+    (some(Craft.inlay), [0, 1, 0], 0),
+  )
+  finding = Finding { after_stage: :polishing, stage: :carving, redo_from }
+  _ = line.set_aside(finding, 4)
+  line.receive_repair(finding, Outcome { accepted: 1, rework: 1, unworked: 1, written_off: 1 })
+
+  expect line.ready() == ready
+  expect line.totals == Totals { ordered: 4, finished, in_repair: 2, to_restart: 1 }
+  expect line.stages.all(stage => stage.accepted == 4 and stage.written_off == 0)
+  expect Line.of(line.totals, line.stages) == line
+}

@@ -13,9 +13,14 @@ spec fn fits(finding: Finding, stages: [Stage]) -> Bool {
     }
 }
 
-// This is a position, and means nothing unless the finding fits.
+// This and the next are positions, and mean nothing unless the finding fits.
 spec fn found_after(finding: Finding, stages: [Stage]) -> Int {
   stages.find_where(stage => stage.craft == finding.after_stage) else 0
+}
+
+spec fn repaired_after(finding: Finding, stages: [Stage]) -> Int {
+  redo_from = finding.redo_from else return found_after(finding, stages)
+  (stages.find_where(stage => stage.craft == redo_from) else 0) - 1
 }
 
 // Whether just this many pieces have joined those in repair, all of them found after this stage.
@@ -84,6 +89,48 @@ pub fn Line.release(edit self, finding: Finding, pieces: Pieces) {
   @stages[at].in_repair -= pieces
   @totals.in_repair -= pieces
   add_to_workshop(edit @totals, edit @stages, at, pieces)
+}
+
+// Moves the pieces of a repair batch that were accepted or written off. The others stay in repair.
+pub fn Line.receive_repair(edit self, finding: Finding, outcome: Outcome) {
+  claim succeeds == fits(finding, old @stages)
+  claim if fails { self == old self }
+  claim if succeeds {
+    ends_repair(outcome.accepted, outcome.written_off, finding, old self, self)
+  }
+
+  claim keeps_slip_counts(old @stages, @stages) and keeps_spoilage_and_restarts(old self, self)
+
+  // A repair never puts a piece further on than where it was found.
+  claim every at in found_after(finding, old @stages) + 1..@stages.size {
+    in_workshop_after(at, self) == in_workshop_after(at, old self)
+  }
+
+  (found, back) = @locate(finding)
+  leaving = outcome.accepted + outcome.written_off
+  if leaving > @stages[found].in_repair { panic("a fault has more in repair than its line has") }
+
+  @stages[found].in_repair -= leaving
+  @totals.in_repair -= leaving
+  @stages[found].lost_in_repair += outcome.written_off
+  @totals.to_restart += outcome.written_off
+  add_to_workshop(edit @totals, edit @stages, back, outcome.accepted)
+  for at in back + 1..=found { @stages[at].redone += outcome.accepted }
+}
+
+// Whether just these pieces of a fault have left repair, for the workshop or to be started again.
+// The repaired ones can't use their acceptances at the stages that they have to redo.
+spec fn ends_repair(repaired: Int, lost: Int, finding: Finding, before: Line, after: Line) -> Bool {
+  found = found_after(finding, before.stages)
+  back = repaired_after(finding, before.stages)
+  adds_to_repair(-repaired - lost, found, before, after)
+    and in_workshop_after(back, after) == in_workshop_after(back, before) + repaired
+    and after.totals.to_restart == before.totals.to_restart + lost
+    and every at, stage in after.stages {
+      was = before.stages[at]
+      stage.lost_in_repair == was.lost_in_repair + (if at == found { lost } else { 0 })
+        and stage.redone == was.redone + (if back < at <= found { repaired } else { 0 })
+    }
 }
 
 spec fn keeps_spoilage_and_restarts(before: Line, after: Line) -> Bool {
