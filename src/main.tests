@@ -779,6 +779,12 @@ fn release(fault_id: Int, pieces: Int) -> Reply {
   owner().post("/faults/{fault_id}/releases", json.object().put("pieces", pieces).finish())
 }
 
+fn send_for_repair(fault_id: Int, artisan_id: Int, pieces: Int, rate: Int? = none) -> Reply {
+  var body = json.object().put("artisan_id", artisan_id).put("pieces", pieces)
+  if rate is some(agreed) { body = body.put("rate", agreed) }
+  owner().post("/faults/{fault_id}/slips", body.finish())
+}
+
 // The next few functions are one story, and each begins where the one before it ends.
 fn find_loose_inlay() {
   expect is_refused(set_aside(1, :inlay, :polishing), "wrong_order")
@@ -798,8 +804,61 @@ fn find_loose_inlay() {
   expect earnings() == "1500.00 800.00 240.00 0.00"
 }
 
+fn repair_for_nothing() {
+  _ = owner().put("/artisans/{suresh}", `{"name":"Suresh","crafts":["carving"]}`)
+  expect is_refused(send_for_repair(1, mohan, 1), "wrong_craft")
+  expect is_refused(send_for_repair(1, gopal, 1), "rate_needed")
+  expect is_refused(send_for_repair(1, suresh, 5), "not_ready")
+
+  slip = send_for_repair(1, suresh, 4)
+  expect slip.status() == 201 and slip.body == owner().get("/slips/4").body
+  expect figures(slip, ["stage", "rate", "fault_id", "note"]) == `"inlay" 0.00 1 "loose inlay"`
+  expect not owner().get("/slips/2").contains("fault_id")
+  order = owner().get("/orders/1")
+  expect table_of(order, "lines.0.holders", ["name", "pieces"]) == [`"Suresh" 4`]
+  expect figures(order, ["lines.0.stages.1.still_out", "lines.0.stages.1.accepted"]) == "0 10"
+
+  receipt = bring_back(4, `{"accepted":1,"rework":1,"unworked":1,"written_off":1}`)
+  expect figures(receipt, ["rework_slip.number", "rework_slip.rate", "rework_slip.fault_id"])
+    == "5 0.00 1"
+  expect counts_of(1) == "1 1 1 1 0"
+  expect work_to_send() == [`"polishing" 1`] and progress_of(1) == "6 2 1"
+  expect earnings() == "1500.00 800.00 240.00 0.00"
+}
+
+fn repair_at_a_rate() {
+  expect send_for_repair(1, gopal, 1, rate: 30).int_at("number") == 6
+  (path, body) = ("/artisans/{gopal}/returns", `{"line_id":1,"stage":"inlay","accepted":1}`)
+  expect is_refused(owner().post(path, body), "more_than_out")
+  matched = owner().post(path, body.replace("}", `,"fault_id":1}`))
+  expect table_of(matched, "returns", ["slip.number"]) == ["6"] and earned_by(gopal) == "30.00"
+
+  expect bring_back(5, `{"accepted":1}`).status() == 201
+  expect work_to_send() == [`"polishing" 3`] and all_items("/faults?open=true", ["id"]) == []
+}
+
+fn repair_and_polish_again() {
+  expect set_aside(3, :polishing, :carving, redo_from: :polishing).int_at("id") == 2
+  expect progress_of(1) == "3 3 1" and is_refused(release(2, 4), "not_ready")
+  expect release(2, 1).status() == 201 and progress_of(1) == "4 2 1"
+
+  expect send_for_repair(2, ramesh, 2).int_at("number") == 7
+  expect bring_back(7, `{"accepted":2}`).status() == 201 and earned_by(ramesh) == "1500.00"
+  expect progress_of(1) == "4 0 1" and work_to_send() == [`"polishing" 5`]
+
+  expect send(mohan, :polishing, 5).int_at("number") == 8
+  expect bring_back(8, `{"accepted":5}`).status() == 201 and earned_by(mohan) == "440.00"
+  expect owner().get("/orders/1").int_at("lines.0.stages.2.accepted") == 11
+  expect progress_of(1) == "9 0 1"
+}
+
 test "faulty panels go back to the stage at fault, and then on through the line" {
-  with_panels(() => { find_loose_inlay() })
+  with_panels(() => {
+    find_loose_inlay()
+    repair_for_nothing()
+    repair_at_a_rate()
+    repair_and_polish_again()
+  })
 }
 
 test "a fault gets the first refusal that applies" {
@@ -854,6 +913,59 @@ test "released pieces go back where they were found, even if a repair would have
     expect all_items("/faults?open=true", ["id"]) == ["1"]
     expect all_items("/faults?open=false", ["id"]) == ["2"]
     expect earnings() == "1500.00 800.00 240.00 0.00"
+  })
+}
+
+test "only accepted ordinary work on that line and stage lets an artisan repair with no rate" {
+  with_workshop(() => {
+    other = owner().post("/artisans", `{"name":"Gopal","crafts":["carving","inlay"]}`).int_at("id")
+    _ = owner().post("/orders", chair_backs)
+    work_on(1, :carving, 6, `{"accepted":6}`)
+    _ = set_aside(4, :carving, :carving)
+
+    // Each of these misses in one way: the line, the stage, a correction, or being a repair.
+    accept = `{"accepted":1}`
+    _ = bring_back(send(other, :carving, 1, line_id: 2).int_at("number"), accept)
+    _ = bring_back(send(other, :inlay, 1).int_at("number"), accept)
+    mistyped = send(other, :carving, 1).int_at("number")
+    expect bring_back(mistyped, accept).status() == 201
+      and correct(mistyped, accept).status() == 201
+    _ = bring_back(send_for_repair(1, other, 1, rate: 0).int_at("number"), accept)
+
+    // Too few are waiting for these, but that's the last refusal.
+    expect is_refused(send_for_repair(1, other, 9), "rate_needed")
+    expect is_refused(send_for_repair(1, polisher, 9, rate: 5), "wrong_craft")
+
+    _ = bring_back(mistyped, accept)
+    expect send_for_repair(1, other, 1).json_at("rate") == "0.00"
+    expect send_for_repair(1, carver, 1, rate: 20).json_at("rate") == "20.00"
+  })
+}
+
+test "a return with no slip number matches one fault's slips, or else ordinary ones" {
+  with_workshop(() => {
+    work_on(1, :carving, 6, `{"accepted":6}`)
+    for _ in 0..2 { _ = set_aside(3, :carving, :carving) }
+    for (fault_id, pieces, rate) in [(1, 1, 5), (2, 2, 7), (1, 2, 5)] {
+      _ = send_for_repair(fault_id, carver, pieces, rate)
+    }
+
+    _ = send(carver, :carving, 4)
+    expect table_of(owner().get("/orders/1"), "lines.0.holders", ["pieces", "slips"])
+      == ["9 [2,3,4,5]"]
+    expect all_items("/slips?open=true", ["number"]) == ["2", "3", "4", "5"]
+
+    path = "/artisans/{carver}/returns"
+    body = `{"line_id":1,"stage":"carving","accepted":2,"rework":1,"fault_id":1}`
+    for (good, bad) in [("carving", "inlay"), (`"fault_id":1`, `"fault_id":2`)] {
+      expect is_refused(owner().post(path, body.replace(good, bad)), "more_than_out")
+    }
+
+    fields: List<Str> = ["slip.number", "earned"]
+    expect table_of(owner().post(path, body), "returns", fields) == ["2 5.00", "4 5.00"]
+    expect table_of(owner().post(path, body.replace(`,"fault_id":1`, "")), "returns", fields)
+      == ["5 300.00"]
+    expect counts_of(1) == "0 1 2 0 0" and counts_of(2) == "1 2 0 0 0"
   })
 }
 
@@ -946,6 +1058,7 @@ test "every write keeps its note, up to 2,000 characters" {
       ("/lines/1/spoilage", `"after_stage":"carving","pieces":1`, "recorded.note"),
       ("/lines/1/restarts", `"pieces":1`, "recorded.note"),
       ("/lines/1/faults", `"after_stage":"carving","stage":"carving","pieces":1`, "note"),
+      ("/faults/1/slips", `"artisan_id":1,"pieces":1`, "note"),
       ("/artisans/1/advances", `"amount":5`, "recorded.note"),
       ("/artisans/1/repayments", `"amount":5`, "recorded.note"),
       ("/artisans/1/payments", `"amount":5`, "recorded.note"),

@@ -13,6 +13,7 @@ import server/verbs { Verbs }
 import ./access { Owner }
 import ./accounts
 import ./artisans
+import ./faults
 import ./fields { KnownNames, NoFilter, Note, Paging }
 import ./lines
 import ./rules/amounts { Rupees }
@@ -47,17 +48,28 @@ data Return is Json, Row {
 
 data Receipt is Json { recorded: Return, earned: Rupees, slip: SlipView, rework_slip: SlipView? }
 
-// Every return is booked here, so that its slips, their line and the pay always move together.
-// Returns a receipt for each share.
+// Every return is booked here, so that its slips, any fault, their line and the pay always move
+// together. Returns a receipt for each share.
 fn book(edit tx: Tx, shares: [Share], note: Str) -> List<Receipt> {
   require shares.size > 0
   require shares.all(share => share.slip.line_id == shares[0].slip.line_id)
+  require shares.all(share => share.slip.fault_id == shares[0].slip.fault_id)
 
   // The slips come first, since it's they that refuse more pieces than are out.
   received = shares.map(share => slips.receive(edit tx, share.slip, share.outcome, note))
-  lines.change(edit tx, shares[0].slip.line_id, line => {
-    for share in shares { line.receive(share.slip.batch.stage, share.outcome) }
-  })
+  if shares[0].slip.fault_id is some(fault_id) {
+    (updated, _) = faults.change(edit tx, fault_id, fault => {
+      for share in shares { fault.receive(share.outcome) }
+    })
+
+    lines.change(edit tx, updated.line_id, line => {
+      for share in shares { line.receive_repair(updated.fault.finding, share.outcome) }
+    })
+  } else {
+    lines.change(edit tx, shares[0].slip.line_id, line => {
+      for share in shares { line.receive(share.slip.batch.stage, share.outcome) }
+    })
+  }
 
   earnings = accounts.earn(edit tx, shares[0].slip.artisan_id, shares)
 
@@ -110,6 +122,7 @@ fn list_returns(
 data UnmatchedReturn is Json {
   line_id: Int,
   stage: Craft,
+  fault_id: Int? = none,
   outcome: format.Flat<Outcome>,
   note: Note = "",
 }
@@ -120,7 +133,8 @@ fn return_without_slip(_: Owner, edit tx: Tx, id: Int, new: UnmatchedReturn) -> 
   check_has_pieces(new.outcome.value)
   artisan = artisans.find(edit tx, id)
   lines.check_exists(edit tx, new.line_id)
-  held = slips.held_by(edit tx, artisan.id.value, new.line_id, new.stage)
+  if new.fault_id is some(fault_id) { _ = faults.find(edit tx, fault_id) }
+  held = slips.held_by(edit tx, artisan.id.value, new.line_id, new.stage, new.fault_id)
 
   var shares = List<Share>()
   for at, outcome in matching.share_out(held.map(slip => slip.batch), new.outcome.value) {

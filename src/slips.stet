@@ -11,14 +11,17 @@ import server/tables
 import server/verbs { Verbs }
 import ./access { Owner }
 import ./artisans
+import ./faults
 import ./fields { KnownNames, Note, Paging }
 import ./lines
 import ./rules/amounts { Pieces, Rate }
 import ./rules/batch { Batch, Correction, Outcome }
 import ./rules/craft { Craft }
+import ./rules/fault { repair_rate }
 
 pub fn add_routes(edit router: http.Router<Text>) {
   router.change("POST /slips", send)
+  router.change("POST /faults/:id/slips", send_for_repair)
   router.query("GET /slips", list_slips)
   router.query("GET /slips/:number", show_slip)
 }
@@ -36,6 +39,7 @@ pub data Slip {
   line_id: Int,
   artisan_id: Int,
   rework_of: Int?,  // the slip on which these pieces came back faulty
+  fault_id: Int?,   // Only a repair slip has one.
   note: Text,
   sent_at: Moment,
   batch: Batch,
@@ -52,29 +56,56 @@ pub fn find(edit tx: Tx, number: Int) -> Slip {
   tx.find<Slip>(Slips.rows(), number) else fail error.not_found("there's no such slip")
 }
 
-// The slips on which an artisan still has pieces of a line for this stage, oldest first.
-pub fn held_by(edit tx: Tx, artisan_id: Int, line_id: Int, stage: Craft) -> List<Slip> {
+// The slips on which an artisan still has pieces of a line for this stage, oldest first. They're
+// the repair slips of one fault, or with no fault the ordinary ones.
+pub fn held_by(
+  edit tx: Tx,
+  artisan_id: Int,
+  line_id: Int,
+  stage: Craft,
+  fault_id: Int?,
+) -> List<Slip> {
   tx.all<Slip>("""
     select * from {open_rows()}
     where artisan_id = {artisan_id} and line_id = {line_id} and stage = {stage}
+      and fault_id is not distinct from {fault_id}
     order by number
     """)
 }
 
-data Unnumbered { line_id: Int, artisan_id: Int, rework_of: Int? = none, note: Text, batch: Batch }
+// Whether an artisan's ordinary slips show accepted pieces for this line and stage.
+fn has_accepted_work(edit tx: Tx, artisan_id: Int, line_id: Int, stage: Craft) -> Bool {
+  tx.one<Int>("""
+    select number from {Slips.rows()}
+    where artisan_id = {artisan_id} and line_id = {line_id} and stage = {stage}
+      and fault_id is null and accepted > 0
+    limit 1
+    """)
+    is not none
+}
+
+data Unnumbered {
+  line_id: Int,
+  artisan_id: Int,
+  rework_of: Int? = none,
+  fault_id: Int? = none,
+  note: Text,
+  batch: Batch,
+}
 
 fn issue(edit tx: Tx, new: Unnumbered) -> Slip {
   row.required(tx.execute_one<Slip>("""
-    insert into {Slips.rows()} (line_id, artisan_id, rework_of, note, stage, rate, sent, still_out)
-    values ({new.line_id}, {new.artisan_id}, {new.rework_of}, {new.note},
+    insert into {Slips.rows()}
+      (line_id, artisan_id, rework_of, fault_id, note, stage, rate, sent, still_out)
+    values ({new.line_id}, {new.artisan_id}, {new.rework_of}, {new.fault_id}, {new.note},
       {new.batch.stage}, {new.batch.rate}, {new.batch.sent}, {new.batch.still_out})
     returning *
     """))
 }
 
 // Books an outcome against a slip. Returns the slip as it now is, and the new one that takes any
-// faulty pieces back to the same artisan, with `fault` as its note.
-pub fn receive(edit tx: Tx, slip: Slip, outcome: Outcome, fault: Str) -> (Slip, Slip?) {
+// faulty pieces back to the same artisan, with this note.
+pub fn receive(edit tx: Tx, slip: Slip, outcome: Outcome, note: Str) -> (Slip, Slip?) {
   var updated = copy slip
   faulty = updated.batch.receive(outcome)
   tx.save(Slips.rows(), slip, updated)
@@ -84,7 +115,8 @@ pub fn receive(edit tx: Tx, slip: Slip, outcome: Outcome, fault: Str) -> (Slip, 
     line_id: slip.line_id,
     artisan_id: slip.artisan_id,
     rework_of: slip.number.value,
-    note: fault,
+    fault_id: slip.fault_id,
+    note,
     batch,
   }
 
@@ -115,6 +147,7 @@ pub data SlipView is Json {
   artisan_id: Int,
   rate: Rate,
   rework_of: Int?,
+  fault_id: Int?,
   note: Text,
   sent_at: Moment,
   sent: Int,
@@ -140,6 +173,7 @@ pub fn Slip.view(self) -> SlipView {
     artisan_id: @artisan_id,
     rate: @batch.rate,
     rework_of: @rework_of,
+    fault_id: @fault_id,
     note: @note,
     sent_at: @sent_at,
     sent: @batch.sent,
@@ -171,6 +205,30 @@ fn send(_: Owner, edit tx: Tx, new: NewSlip) -> Created<SlipView> {
     line_id: new.line_id,
     artisan_id: new.artisan_id,
     note: new.note,
+    batch,
+  })
+
+  Created(slip.view())
+}
+
+data NewRepair is Json { artisan_id: Int, pieces: Pieces, rate: Rate? = none, note: Note? = none }
+
+fn send_for_repair(_: Owner, edit tx: Tx, id: Int, new: NewRepair) -> Created<SlipView> {
+  found = faults.find(edit tx, id)
+  stage = found.fault.finding.stage
+  rate = repair_rate(
+    did_the_work: has_accepted_work(edit tx, new.artisan_id, found.line_id, stage),
+    has_the_craft: artisans.find(edit tx, new.artisan_id).crafts.has(stage),
+    agreed_rate: new.rate,
+  )
+
+  // The line doesn't change, since its pieces are in repair whether they're waiting or out.
+  (_, batch) = faults.change(edit tx, id, fault => fault.send(new.pieces, rate))
+  slip = issue(edit tx, Unnumbered {
+    line_id: found.line_id,
+    artisan_id: new.artisan_id,
+    fault_id: id,
+    note: new.note else found.note,
     batch,
   })
 
