@@ -12,6 +12,7 @@ import server/tables
 import server/verbs { Verbs }
 import ./access { Owner }
 import ./accounts { AccountView }
+import ./faults
 import ./fields { KnownNames, NoFilter, Note, Paging }
 import ./lines
 import ./rules/batch { Correction }
@@ -45,9 +46,19 @@ fn correct_slip(_: Owner, edit tx: Tx, number: Int, new: NewCorrection) -> Creat
   correction = new.correction.value
   error.check(correction.total() > 0, "a correction needs at least one piece")
 
-  // The order of these three decides which refusal the caller gets.
+  // The order of the slip, the line and the account decides which refusal the caller gets.
   slip = slips.correct(edit tx, slips.find(edit tx, number), correction)
-  lines.change(edit tx, slip.line_id, line => line.correct(slip.batch.stage, correction))
+  if slip.fault_id is some(fault_id) {
+    (updated, _) = faults.change(edit tx, fault_id, fault => fault.correct(correction))
+    lines.change(
+      edit tx,
+      slip.line_id,
+      line => line.correct_repair(updated.fault.finding, correction),
+    )
+  } else {
+    lines.change(edit tx, slip.line_id, line => line.correct(slip.batch.stage, correction))
+  }
+
   entry_id = accounts.correct_earning(edit tx, slip, correction)
 
   recorded = row.required(tx.execute_one<Recorded>("""

@@ -852,12 +852,86 @@ fn repair_and_polish_again() {
   expect progress_of(1) == "9 0 1"
 }
 
+fn correct_repairs() {
+  expect_uncorrected(7, `{"accepted":1}`, "not_in_workshop")
+  expect correct(4, `{"written_off":1}`).status() == 201
+  expect all_items("/faults?open=true", ["id", "still_out"]) == ["1 1"]
+  expect progress_of(1) == "9 1 0"
+
+  expect bring_back(4, `{"accepted":1}`).status() == 201
+  expect hand_over(gopal, "payments", "30").status() == 201
+  expect_uncorrected(6, `{"accepted":1}`, "already_paid")
+  expect hand_over(gopal, "payment-corrections", "30").status() == 201
+  expect correct(6, `{"accepted":1}`).status() == 201
+  expect earned_by(gopal) == "0.00" and work_to_send() == [] and counts_of(1) == "0 1 3 0 0"
+}
+
+fn repair_finished_stools() {
+  stools = `{"item":"stool","pieces":2,"stages":[{"craft":"carving","rate":100}]}`
+  _ = owner().post("/orders", "\{\"customer\":\"Haveli\",\"lines\":[{stools}]}")
+  work_on(2, :carving, 2, `{"accepted":2}`)
+  expect all_items("/orders?open=true", ["id"]) == ["1"]
+  expect is_refused(set_aside(2, :carving, :inlay, line_id: 2), "no_such_stage")
+
+  client = owner().with_header("idempotency-key", "k")
+  for _ in 0..2 {
+    fault = client.post("/lines/2/faults", `{"after_stage":"carving","stage":"carving","pieces":2}`)
+    expect fault.status() == 201 and fault.int_at("id") == 3
+  }
+
+  expect all_items("/faults", ["id"]) == ["1", "2", "3"]
+  expect all_items("/orders?open=true", ["id"]) == ["1", "2"]
+  expect is_refused(spoil(:carving, 1, line_id: 2), "not_in_workshop")
+  expect_uncorrected(9, `{"accepted":1}`, "not_in_workshop")
+
+  _ = bring_back(send_for_repair(3, ramesh, 2).int_at("number"), `{"accepted":2}`)
+  expect progress_of(2) == "2 0 0" and all_items("/orders?open=true", ["id"]) == ["1"]
+  expect earned_by(ramesh) == "1700.00"
+}
+
+fn ask_wrongly_about_faults() {
+  expect all_items("/faults?line_id=1&stage=carving", ["id"]) == ["2"]
+  for (path, name) in [
+    ("/faults?line=1", "line"),
+    ("/faults?open=", "open"),
+    ("/slips?artisan_id=", "artisan_id"),
+  ] {
+    refusal = owner().get(path)
+    expect refusal.status() == 400 and refusal.text_at("field") == name
+  }
+
+  expect owner().get("/slips?after=").body == owner().get("/slips").body
+  for reply in [set_aside(0, :carving, :carving), send_for_repair(1, suresh, 0), release(1, 0)] {
+    expect reply.status() == 400
+  }
+
+  unmatched = `{"line_id":1,"stage":"inlay","accepted":1,"fault_id":99}`
+  for reply in [
+    set_aside(1, :carving, :carving, line_id: 99),
+    owner().get("/faults/99"),
+    send_for_repair(99, suresh, 1),
+    send_for_repair(1, 99, 1),
+    release(99, 1),
+    owner().post("/artisans/{gopal}/returns", unmatched),
+  ] {
+    expect reply.status() == 404
+  }
+
+  for path in ["/faults", "/faults/1"] { expect anonymous().get(path).status() == 401 }
+  for path in ["/lines/1/faults", "/faults/1/slips", "/faults/1/releases"] {
+    expect anonymous().post(path, `{"pieces":1}`).status() == 401
+  }
+}
+
 test "faulty panels go back to the stage at fault, and then on through the line" {
   with_panels(() => {
     find_loose_inlay()
     repair_for_nothing()
     repair_at_a_rate()
     repair_and_polish_again()
+    correct_repairs()
+    repair_finished_stools()
+    ask_wrongly_about_faults()
   })
 }
 
@@ -966,6 +1040,26 @@ test "a return with no slip number matches one fault's slips, or else ordinary o
     expect table_of(owner().post(path, body.replace(`,"fault_id":1`, "")), "returns", fields)
       == ["5 300.00"]
     expect counts_of(1) == "0 1 2 0 0" and counts_of(2) == "1 2 0 0 0"
+  })
+}
+
+test "a repair's correction gets the first refusal that applies, and looks where its pieces went" {
+  with_panels(() => {
+    _ = set_aside(5, :polishing, :carving, redo_from: :inlay)
+    _ = send_for_repair(1, ramesh, 5, rate: 10)
+    _ = bring_back(4, `{"accepted":3,"written_off":2}`)
+    _ = send(suresh, :inlay, 1)
+    _ = restart(1)
+    _ = hand_over(ramesh, "payments", "1520")
+
+    // All of the later refusals apply to each of these too.
+    expect_uncorrected(4, `{"accepted":4,"written_off":2}`, "more_than_booked")
+    expect_uncorrected(4, `{"accepted":3,"written_off":2}`, "not_in_workshop")
+    expect_uncorrected(4, `{"accepted":2,"written_off":2}`, "not_written_off")
+    expect_uncorrected(4, `{"accepted":2,"written_off":1}`, "already_paid")
+    expect correct(4, `{"accepted":1,"written_off":1}`).json_at("account.earned") == "1520.00"
+    expect counts_of(1) == "0 2 2 1 0" and progress_of(1) == "1 2 0"
+    expect work_to_send() == [`"carving" 1`, `"inlay" 1`, `"polishing" 4`]
   })
 }
 

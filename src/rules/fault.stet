@@ -3,7 +3,7 @@
 import error
 import sql { Row }
 import ./amounts { Count, Pieces, Rate }
-import ./batch { Batch, Outcome }
+import ./batch { Batch, Correction, Outcome }
 import ./craft { Craft }
 
 pub data Finding {
@@ -100,4 +100,19 @@ pub fn Fault.receive(edit self, outcome: Outcome) {
   @waiting += outcome.unworked
   @repaired += outcome.accepted
   @written_off += outcome.written_off
+}
+
+// Moves pieces that were booked by mistake, on one of this fault's batches, back to being out.
+pub fn Fault.correct(edit self, correction: Correction) {
+  claim @repaired == old @repaired - correction.accepted
+  claim @written_off == old @written_off - correction.written_off
+  claim @waiting == old @waiting and @released == old @released
+
+  if correction.accepted > @repaired or correction.written_off > @written_off {
+    panic("a slip has more booked than its fault has")
+  }
+
+  @repaired -= correction.accepted
+  @written_off -= correction.written_off
+  @still_out += correction.total()
 }

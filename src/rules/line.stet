@@ -57,12 +57,12 @@ pub type Line { pub readonly totals: Totals, pub readonly stages: List<Stage> }
   }
 
   // Pieces in repair can't be sent, spoiled, restarted or used by an ordinary slip's correction.
-  claim every method except [set_aside, release, receive_repair] {
+  claim every method except [set_aside, release, receive_repair, correct_repair] {
     adds_to_repair(0, 0, old self, self)
   }
 
   // Only a repair's outcome sends a piece back to redo a stage, or counts it as lost in repair.
-  claim every method except [receive_repair] {
+  claim every method except [receive_repair, correct_repair] {
     @stages.size == (old @stages).size and every at, was in old @stages {
       @stages[at].redone == was.redone and @stages[at].lost_in_repair == was.lost_in_repair
     }

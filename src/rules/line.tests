@@ -135,3 +135,14 @@ test "a repaired piece goes back where it was found, or to the first stage that 
   expect line.stages.all(stage => stage.accepted == 4 and stage.written_off == 0)
   expect Line.of(line.totals, line.stages) == line
 }
+
+test "a correction undoes a repair's return, wherever its pieces went" {
+  var line = worked_on(5, stages: 3)
+  redo_from = each(none, some(Craft.inlay), some(Craft.polishing))
+  finding = Finding { after_stage: :polishing, stage: :carving, redo_from }
+  _ = line.set_aside(finding, 5)
+  before = copy line
+  line.receive_repair(finding, Outcome { accepted: 3, written_off: 2 })
+  line.correct_repair(finding, Correction { accepted: 3, written_off: 2 })
+  expect line == before
+}

@@ -118,6 +118,34 @@ pub fn Line.receive_repair(edit self, finding: Finding, outcome: Outcome) {
   for at in back + 1..=found { @stages[at].redone += outcome.accepted }
 }
 
+// Moves pieces that were booked by mistake, on a repair batch, back into repair.
+pub fn Line.correct_repair(edit self, finding: Finding, correction: Correction) {
+  claim succeeds
+    == (fits(finding, old @stages)
+      and correction.accepted <= in_workshop_after(repaired_after(finding, old @stages), old self)
+      and correction.written_off <= old @totals.to_restart)
+  claim if fails { self == old self }
+  claim if succeeds {
+    ends_repair(-correction.accepted, -correction.written_off, finding, old self, self)
+  }
+
+  claim keeps_slip_counts(old @stages, @stages) and keeps_spoilage_and_restarts(old self, self)
+
+  (found, back) = @locate(finding)
+  @check_in_workshop(back, correction.accepted)
+  @check_to_restart(correction.written_off)
+  if correction.written_off > @stages[found].lost_in_repair {
+    panic("a fault has more written off than its line has")
+  }
+
+  add_to_workshop(edit @totals, edit @stages, back, -correction.accepted)
+  for at in back + 1..=found { @stages[at].redone -= correction.accepted }
+  @stages[found].lost_in_repair -= correction.written_off
+  @totals.to_restart -= correction.written_off
+  @stages[found].in_repair += correction.total()
+  @totals.in_repair += correction.total()
+}
+
 // Whether just these pieces of a fault have left repair, for the workshop or to be started again.
 // The repaired ones can't use their acceptances at the stages that they have to redo.
 spec fn ends_repair(repaired: Int, lost: Int, finding: Finding, before: Line, after: Line) -> Bool {
