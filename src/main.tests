@@ -12,7 +12,7 @@ import server/request_search
 import server/scenarios { Reply, TestClient, anonymous, as_user, wait }
 import server/test_db
 import server/two_worlds
-import ./model { ModelLine, ModelStage, Verdict, Workshop }
+import ./model { ModelFault, ModelLine, ModelStage, Verdict, Workshop }
 import ./rules/craft { Craft }
 
 with scenarios
@@ -1887,6 +1887,22 @@ test "a return over many slips updates its line and its artisan's account only o
 
 fn rupees(paise: Int) -> Text { "{paise / 100}.{(paise % 100).zero_pad(2)}" }
 
+// Half are accepted, so that pieces get as far as the last stage.
+fn draw_verdicts(count: Int, edit rng: random.Rng) -> List<Verdict> {
+  var verdicts = List<Verdict>()
+  for _ in 0..count { verdicts.push(Verdict.all[max(rng.below(6) - 2, 0)]) }
+  verdicts
+}
+
+fn counts_in(verdicts: [Verdict]) -> json.Writer {
+  var counts = json.object()
+  for kind in Verdict.all {
+    counts = counts.put(kind.name, verdicts.count(each => each == kind))
+  }
+
+  counts
+}
+
 // Takes one random step on both the server and the model. Returns the server's reply, and whether
 // the model allowed it. Both artisans do every craft.
 fn take_step(edit model: Workshop, edit rng: random.Rng) -> (Reply, Bool) {
@@ -1904,14 +1920,8 @@ fn take_step(edit model: Workshop, edit rng: random.Rng) -> (Reply, Bool) {
   (artisan, count) = (1 + rng.below(2), 1 + rng.below(3))
   paise = 1 + rng.below(20_000)
 
-  // Half are accepted, so that pieces get as far as the last stage.
-  var verdicts = List<Verdict>()
-  for _ in 0..count { verdicts.push(Verdict.all[max(rng.below(6) - 2, 0)]) }
-  var counts = json.object()
-  for kind in Verdict.all {
-    counts = counts.put(kind.name, verdicts.count(each => each == kind))
-  }
-
+  verdicts = draw_verdicts(count, edit rng)
+  counts = counts_in(verdicts)
   open_slips = model.lines[line].pieces.filter_map(place => if place is :on_slip(index) {
     index
   } else {
@@ -1956,17 +1966,94 @@ fn take_correction(edit model: Workshop, edit rng: random.Rng) -> (Reply, Bool) 
     return (reply, model.correct_payment(artisan, paise))
   }
 
+  correct_one_of(range_of(model.slips.size), edit model, edit rng)
+}
+
+fn correct_one_of(slips: [Int], edit model: Workshop, edit rng: random.Rng) -> (Reply, Bool) {
   (accepted, written_off) = [(1, 0), (1, 0), (2, 0), (0, 1), (0, 1), (1, 1)][rng.below(6)]
 
   // The slip usually has those pieces, or most corrections would get the first refusal.
-  booked = range_of(model.slips.size).filter(at => {
+  booked = slips.filter(at => {
     slip = model.slips[at]
     slip.count(:accepted) >= accepted and slip.count(:written_off) >= written_off
   })
 
-  index = rng.choice(booked + [rng.below(model.slips.size)]) else panic("it isn't empty")
+  index = rng.choice(booked + [slips[rng.below(slips.size)]]) else panic("it isn't empty")
   body = json.object().put("accepted", accepted).put("written_off", written_off).finish()
   (correct(index + 1, body), model.correct(index, accepted, written_off))
+}
+
+// Like `take_step`, but it finds a fault in a piece that's in the workshop.
+fn find_fault(edit model: Workshop, edit rng: random.Rng) -> (Reply, Bool) {
+  // Only a line with several stages can redo one, so this takes the longer of two.
+  line = [rng.below(model.lines.size), rng.below(model.lines.size)].max_by(
+    at => model.lines[at].stages.size
+  ) else panic("it isn't empty")
+  count = 1 + rng.below(2)
+
+  // Pieces pile up on slips, so this often has one accepted instead.
+  if rng.choice(model.lines[line].pieces) is some(:on_slip(index)) {
+    return (bring_back(index + 1, `{"accepted":1}`), model.bring_back(index, [:accepted]))
+  }
+
+  crafts = model.lines[line].stages.map(stage => {
+    Craft.from_name(stage.craft) else panic("the model's crafts are the server's")
+  })
+
+  // The stages are usually in order, and some piece is usually there.
+  occupied = range_of(crafts.size).filter(at => model.lines[line].count(:passed(at + 1)) > 0)
+  after = occupied.last() else rng.below(crafts.size)
+  (stage, redo_from): (Craft, Craft?) = match rng.below(8) {
+    0 => (Craft.all[rng.below(3)], some(Craft.all[rng.below(3)]))
+    1..=5 if after > 0 => {
+      redo = 1 + rng.below(after)
+      (crafts[rng.below(redo)], some(crafts[redo]))
+    }
+    else => (crafts[rng.below(after + 1)], none)
+  }
+
+  (
+    set_aside(count, crafts[after], stage, redo_from, line + 1),
+    model.set_aside(
+      line,
+      count,
+      crafts[after].name,
+      stage.name,
+      redo_from.map(craft => craft.name),
+    ),
+  )
+}
+
+// Like `take_step`, but it corrects a repair, finds a fault, or moves an open one's pieces.
+fn take_repair_step(edit model: Workshop, edit rng: random.Rng) -> (Reply, Bool) {
+  repairs = range_of(model.slips.size).filter(at => model.slips[at].fault is not none)
+  if repairs.size > 0 and rng.below(6) == 0 { return correct_one_of(repairs, edit model, edit rng) }
+
+  open_faults = range_of(model.faults.size).filter(fault => model.unsettled(fault) > 0)
+  if rng.below(open_faults.size + 2) < 2 { return find_fault(edit model, edit rng) }
+
+  fault = rng.choice(open_faults) else panic("it isn't empty")
+  (artisan, count) = (1 + rng.below(2), 1 + rng.below(2))
+  match rng.below(8) {
+    0..=1 => (release(fault + 1, count), model.release(fault, count))
+    2..=6 if model.waiting(fault) > 0 => {
+      rate = if rng.below(2) == 0 { some(7 * rng.below(2)) } else { none }
+      (
+        send_for_repair(fault + 1, artisan, count, rate),
+        model.send_for_repair(fault, artisan, count, rate.map(whole => 100 * whole)),
+      )
+    }
+    else => {
+      ModelFault { line, stage, .. } = model.faults[fault]
+      (craft, verdicts) = (model.lines[line].stages[stage].craft, draw_verdicts(count, edit rng))
+      body =
+        counts_in(verdicts).put("line_id", line + 1).put("stage", craft).put("fault_id", fault + 1)
+      (
+        owner().post("/artisans/{artisan}/returns", body.finish()),
+        model.bring_back_unmatched(line, craft, artisan, verdicts, fault),
+      )
+    }
+  }
 }
 
 // The fields of every item in a list, as `table_of` gives them, however many pages that takes.
@@ -2003,8 +2090,10 @@ fn expect_same_order(model: Workshop, order_id: Int) {
   expect order.int_at("ordered") == own.sum(line => line.pieces.size)
   expect order.int_at("finished") == own.sum(line => line.finished())
   expect order.int_at("to_restart") == own.sum(line => line.count(:lost))
-  expect table_of(order, "lines", ["ordered", "finished", "to_restart"])
-    == own.map(line => "{line.pieces.size} {line.finished()} {line.count(:lost)}")
+  expect order.int_at("in_repair") == own.sum(line => model.in_repair(line))
+  expect table_of(order, "lines", ["ordered", "finished", "to_restart", "in_repair"]) == own.map(
+    line => "{line.pieces.size} {line.finished()} {line.count(:lost)} {model.in_repair(line)}"
+  )
 
   for at, line in own {
     expect table_of(order, "lines.{at}.stages", ["craft", "rate", "ready"])
@@ -2013,8 +2102,16 @@ fn expect_same_order(model: Workshop, order_id: Int) {
         "{json.quote(stage.craft)} {rupees(stage.rate)} {line.count(:passed(position))}"
       })
 
+    index = order.int_at("lines.{at}.id") - 1
+    expect table_of(order, "lines.{at}.stages", ["accepted", "written_off", "still_out"])
+      == List.filled_by(line.stages.size, position => {
+        slips = model.ordinary_slips(index, position)
+        totals = Verdict.all.map(verdict => slips.sum(slip => slip.count(verdict)))
+        "{totals[0]} {totals[3]} {slips.sum(slip => slip.sent) - totals.sum()}"
+      })
+
     expect table_of(order, "lines.{at}.holders", ["artisan_id", "stage", "pieces", "slips"])
-      == holders_in(model, order.int_at("lines.{at}.id") - 1)
+      == holders_in(model, index)
   }
 }
 
@@ -2031,6 +2128,14 @@ fn expect_same_books(model: Workshop) {
     returned = slip.count(:accepted) + slip.count(:rework) + slip.count(:unworked)
     counts = "{slip.sent} {returned} {slip.count(:written_off)} {model.still_out(index)}"
     "{slip.line + 1} {slip.artisan} {rupees(slip.rate)} {counts}"
+  })
+
+  counts: List<Str> = ["waiting", "still_out", "repaired", "written_off", "released"]
+  expect all_items("/faults", counts) == List.filled_by(model.faults.size, fault => {
+    slips = model.slips.filter(slip => slip.fault == fault)
+    booked = [Verdict.accepted, :written_off].map(kind => "{slips.sum(slip => slip.count(kind))}")
+    still_out = model.unsettled(fault) - model.waiting(fault)
+    "{model.waiting(fault)} {still_out} {booked.join(" ")} {model.faults[fault].released}"
   })
 
   for artisan in 1..=2 {
@@ -2053,6 +2158,18 @@ fn expect_same_lists(model: Workshop) {
 
         path = "/slips?artisan_id={artisan}&line_id={line + 1}&open={is_open}"
         expect all_items(path, ["number"], limit: 7) == wanted.map(index => "{index + 1}")
+      }
+    }
+
+    for at, line in model.lines {
+      for position, stage in line.stages {
+        wanted = range_of(model.faults.size).filter(index => {
+          fault = model.faults[index]
+          fault.line == at and fault.stage == position and (model.unsettled(index) > 0) == is_open
+        })
+
+        path = "/faults?line_id={at + 1}&stage={stage.craft}&open={is_open}"
+        expect all_items(path, ["id"], limit: 3) == wanted.map(index => "{index + 1}")
       }
     }
 
@@ -2096,6 +2213,7 @@ fn expect_same_history(model: Workshop) {
     shown = owner().get("/slips/{index + 1}")
     expect shown.text_at("stage") == model.lines[slip.line].stages[slip.stage].craft
     expect json.parse(shown.body).at("rework_of").opt_int() == slip.rework_of.map(at => at + 1)
+    expect json.parse(shown.body).at("fault_id").opt_int() == slip.fault.map(at => at + 1)
     expect Verdict.all.all(verdict => shown.int_at(verdict.name) == slip.count(verdict))
     expect all_items("/slips/{index + 1}/returns", verdict_names, limit: 2) == slip.returns.map(
       verdicts => Verdict.all.map(kind => "{verdicts.count(each => each == kind)}").join(" ")
@@ -2148,13 +2266,16 @@ fn compare_with_model(lines: [ModelLine], edit rng: random.Rng, steps: Int) {
 
     for _, own in lines.group_by(line => line.order_id) { place_order(own) }
     var model = Workshop { lines }
-    for step in 0..steps + 150 {
-      // Corrections pull pieces back, so they begin once the work has got far enough.
+    for step in 0..steps + 450 {
+      // Corrections and then faults pull pieces back, so they begin once the work has got far
+      // enough.
       if step == steps {
         expect model.slips.any(slip => slip.stage == 2 and slip.count(:accepted) > 0)
       }
 
-      (reply, is_allowed) = if step >= steps and rng.below(3) == 0 {
+      (reply, is_allowed) = if step >= steps + 150 and rng.below(3) > 0 {
+        take_repair_step(edit model, edit rng)
+      } else if step >= steps and rng.below(3) == 0 {
         take_correction(edit model, edit rng)
       } else {
         take_step(edit model, edit rng)
@@ -2171,6 +2292,13 @@ fn compare_with_model(lines: [ModelLine], edit rng: random.Rng, steps: Int) {
     for kind in ["earning_correction", "payment_correction"] {
       expect model.entries.any(entry => entry.kind == kind)
     }
+
+    expect model.faults.any(fault => fault.released > 0)
+    expect model.slips.any(slip => slip.fault is not none and slip.corrections.size > 0)
+    expect model.slips.any(slip => {
+      fault = model.faults[slip.fault else return false]
+      fault.repaired != fault.found and slip.returns.any(verdicts => verdicts.has(:accepted))
+    })
   })
 }
 

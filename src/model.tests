@@ -1,11 +1,11 @@
 // A slow, plain workshop that follows each piece by itself. It's written from SPEC.md and NOTES.md,
-// and uses none of the server's code. Money is in paise, lines, stages and slips are counted from
-// 0, and each method returns false if the workshop would refuse.
+// and uses none of the server's code. Money is in paise, lines, stages, slips and faults are
+// counted from 0, and each method returns false if the workshop would refuse.
 
 pub type Verdict = accepted | rework | unworked | written_off
 
 // A piece that has passed every stage is finished.
-pub type Place = passed(Int) | on_slip(Int) | lost
+pub type Place = passed(Int) | on_slip(Int) | in_fault(Int) | lost
 
 pub data ModelStage { craft: Text, rate: Int }
 
@@ -23,6 +23,7 @@ pub data ModelSlip {
   rate: Int,
   sent: Int,
   rework_of: Int? = none,
+  fault: Int? = none,
   returns: List<List<Verdict>> = [],
   corrections: List<List<Verdict>> = [],
 }
@@ -32,11 +33,15 @@ pub fn ModelSlip.count(self, verdict: Verdict) -> Int {
     - @corrections.sum(verdicts => verdicts.count(each => each == verdict))
 }
 
+// `found` and `repaired` are where its pieces were found, and where they go once they're repaired.
+pub data ModelFault { line: Int, stage: Int, found: Place, repaired: Place, released: Int = 0 }
+
 pub data ModelEntry { artisan: Int, kind: Text, amount: Int }
 
 pub data Workshop {
   lines: List<ModelLine>,
   slips: List<ModelSlip> = [],
+  faults: List<ModelFault> = [],
   entries: List<ModelEntry> = [],
 }
 
@@ -76,15 +81,20 @@ pub fn Workshop.send(
   true
 }
 
+fn Workshop.once_accepted(self, slip: ModelSlip) -> Place {
+  if slip.fault is some(fault) { @faults[fault].repaired } else { :passed(slip.stage + 1) }
+}
+
 pub fn Workshop.bring_back(edit self, index: Int, verdicts: [Verdict]) -> Bool {
   if @still_out(index) < verdicts.size { return false }
   slip = copy @slips[index]
+  accepted_to = @once_accepted(slip)
   @slips[index].returns.push(verdicts)
   for verdict in verdicts {
     _ = @lines[slip.line].move(1, :on_slip(index), match verdict {
-      :accepted => :passed(slip.stage + 1)
+      :accepted => accepted_to
       :rework => :on_slip(@slips.size)
-      :unworked => :passed(slip.stage)
+      :unworked => if slip.fault is some(fault) { :in_fault(fault) } else { :passed(slip.stage) }
       :written_off => :lost
     })
   }
@@ -112,11 +122,15 @@ pub fn Workshop.bring_back_unmatched(
   craft: Str,
   artisan: Int,
   verdicts: [Verdict],
+  fault: Int? = none,
 ) -> Bool {
   stage = @lines[line].stage_of(craft) else return false
   var held = List<Int>()  // a slip's index for each piece
   for index, slip in @slips {
-    if slip.line == line and slip.artisan == artisan and slip.stage == stage {
+    if slip.line == line
+        and slip.artisan == artisan
+        and slip.stage == stage
+        and slip.fault == fault {
       held.grow_by(@still_out(index), index)
     }
   }
@@ -137,13 +151,13 @@ pub fn Workshop.bring_back_unmatched(
 // Tries the correction on a copy, and keeps that only if nothing is wrong with it.
 pub fn Workshop.correct(edit self, index: Int, accepted: Int, written_off: Int) -> Bool {
   var after = copy self
-  ModelSlip { line, artisan, stage, rate, .. } = @slips[index]
+  ModelSlip { line, artisan, rate, .. } = @slips[index]
   after.slips[index].corrections.push(
     List.filled(accepted, Verdict.accepted) + List.filled(written_off, Verdict.written_off)
   )
 
   is_allowed = Verdict.all.all(verdict => after.slips[index].count(verdict) >= 0)
-    and after.lines[line].move(accepted, :passed(stage + 1), :on_slip(index))
+    and after.lines[line].move(accepted, @once_accepted(@slips[index]), :on_slip(index))
     and after.lines[line].move(written_off, :lost, :on_slip(index))
     and after.earned(artisan) >= after.paid(artisan)
   if not is_allowed { return false }
@@ -154,6 +168,80 @@ pub fn Workshop.correct(edit self, index: Int, accepted: Int, written_off: Int) 
 
   self = after
   true
+}
+
+pub fn Workshop.set_aside(
+  edit self,
+  line: Int,
+  count: Int,
+  after_craft: Str,
+  craft: Str,
+  redo_craft: Str?,
+) -> Bool {
+  after = @lines[line].stage_of(after_craft) else return false
+  stage = @lines[line].stage_of(craft) else return false
+  if stage > after { return false }
+
+  found = Place.passed(after + 1)
+  var repaired = found
+  if redo_craft is some(name) {
+    redo = @lines[line].stage_of(name) else return false
+    if redo > after or redo <= stage { return false }
+    repaired = :passed(redo)
+  }
+
+  if not @lines[line].move(count, found, :in_fault(@faults.size)) { return false }
+  @faults.push(ModelFault { line, stage, found, repaired })
+  true
+}
+
+pub fn Workshop.release(edit self, fault: Int, count: Int) -> Bool {
+  ModelFault { line, found, .. } = @faults[fault]
+  if not @lines[line].move(count, :in_fault(fault), found) { return false }
+  @faults[fault].released += count
+  true
+}
+
+pub fn Workshop.send_for_repair(
+  edit self,
+  fault: Int,
+  artisan: Int,
+  sent: Int,
+  agreed_rate: Int?,
+) -> Bool {
+  ModelFault { line, stage, .. } = @faults[fault]
+  did_it =
+    @ordinary_slips(line, stage).any(slip => slip.artisan == artisan and slip.count(:accepted) > 0)
+  if agreed_rate is none and not did_it { return false }
+  if not @lines[line].move(sent, :in_fault(fault), :on_slip(@slips.size)) { return false }
+  @slips.push(ModelSlip { line, artisan, stage, rate: agreed_rate else 0, sent, fault })
+  true
+}
+
+pub fn Workshop.ordinary_slips(self, line: Int, stage: Int) -> List<ModelSlip> {
+  @slips.filter(slip => slip.line == line and slip.stage == stage and slip.fault is none)
+}
+
+pub fn Workshop.waiting(self, fault: Int) -> Int {
+  @lines[@faults[fault].line].count(:in_fault(fault))
+}
+
+// The fault that a piece is waiting in, or is out for repair from.
+pub fn Workshop.fault_at(self, place: Place) -> Int? {
+  match place {
+    :in_fault(fault) => fault
+    :on_slip(index) => @slips[index].fault
+    :passed(_) | :lost => none
+  }
+}
+
+pub fn Workshop.in_repair(self, line: ModelLine) -> Int {
+  line.pieces.count(place => @fault_at(place) is not none)
+}
+
+// A fault's pieces that are waiting or still out.
+pub fn Workshop.unsettled(self, fault: Int) -> Int {
+  @lines[@faults[fault].line].pieces.count(place => @fault_at(place) == fault)
 }
 
 pub fn ModelLine.spoil(edit self, craft: Str, count: Int) -> Bool {
