@@ -1239,6 +1239,9 @@ test "a stranger can't tell what's in the books, even from a refusal" {
       work_on(1, :carving, 6, `{"accepted":3,"rework":1,"note":"shallow peacock"}`)
       _ = spoil(:carving, 1)
       _ = correct(1, `{"accepted":1,"note":"miscounted"}`)
+      fault_id = set_aside(1, :carving, :carving).int_at("id")
+      _ = bring_back(send_for_repair(fault_id, carver, 1).int_at("number"), `{"unworked":1}`)
+      _ = release(fault_id, 1)
       hand_over(carver, "payments", "250")
     })
   })
@@ -1255,6 +1258,12 @@ fn set_up_books(name: Str) -> Customer {
   expect correct(number, `{"accepted":1,"written_off":1}`).status() == 201
   unmatched = json.object().put("line_id", line_id).put("stage", "carving").put("written_off", 1)
   _ = owner().post("/artisans/{artisan_id}/returns", unmatched.finish())
+  _ = bring_back(send(artisan_id, :carving, 3, line_id).int_at("number"), `{"accepted":3}`)
+  fault_id = set_aside(4, :carving, :carving, line_id: line_id).int_at("id")
+  expect release(fault_id, 1).status() == 201
+  repair = send_for_repair(fault_id, artisan_id, 1).int_at("number")
+  _ = bring_back(repair, `{"accepted":1}`)
+  expect correct(repair, `{"accepted":1}`).status() == 201
   _ = spoil(:carving, 1, line_id)
   _ = restart(1, line_id)
   for (kind, amount) in [("advances", "100"), ("repayments", "20"), ("payments", "50")] {
@@ -1326,6 +1335,66 @@ test "a correction that races can't take pieces or pay that another request has 
     }) == 1
 
     expect earned_by(carver) == rupees(15_000 * owner().get("/slips/1").int_at("accepted"))
+  })
+}
+
+test "requests that race can't set aside, release or send the same pieces twice" {
+  with_panels(() => {
+    expect count_created(4, _ => set_aside(3, :polishing, :carving)) == 2
+    fault_id = owner().get("/faults").int_at("items.0.id")
+    expect count_created(4, at => if at % 2 == 0 {
+      release(fault_id, 2)
+    } else {
+      send_for_repair(fault_id, ramesh, 2)
+    }) == 1
+
+    // Four pieces are ready for polishing. Either request would take three.
+    (rival, body) = each(
+      ("/slips", `{"line_id":1,"stage":"polishing","artisan_id":3,"pieces":3}`),
+      ("/lines/1/spoilage", `{"after_stage":"inlay","pieces":3}`),
+      ("/slips/2/corrections", `{"accepted":3}`),
+    )
+
+    finder = each(0, 1)
+    expect count_created(2, at => if at == finder {
+      set_aside(3, :inlay, :inlay)
+    } else {
+      owner().post(rival, body)
+    }) == 1
+  })
+}
+
+test "a repair's returns and corrections can race with each other and with a release" {
+  with_panels(() => {
+    _ = set_aside(6, :polishing, :carving, redo_from: :inlay)
+    _ = send_for_repair(1, ramesh, 4, rate: 10)
+    expect count_created(6, at => if at % 2 == 0 {
+      bring_back(4, `{"accepted":2}`)
+    } else {
+      release(1, 1)
+    }) == 4
+
+    expect count_created(4, _ => correct(4, `{"accepted":3}`)) == 1
+    expect counts_of(1) == "0 3 1 0 2" and progress_of(1) == "2 3 0"
+    expect ready_for_inlay() == ["1"] and earned_by(ramesh) == "1510.00"
+  })
+}
+
+test "a fault, a release and a repair slip that are retried are each made once" {
+  set_time_limit(5m)
+  with_workshop(() => {
+    work_on(1, :carving, 10, `{"accepted":10}`)
+    _ = set_aside(6, :carving, :carving)
+    (path, body, after) = each(
+      ("/lines/1/faults", `{"after_stage":"carving","stage":"carving","pieces":2}`, "6 0 0,2 0 0"),
+      ("/faults/1/releases", `{"pieces":2}`, "4 0 2"),
+      ("/faults/1/slips", `{"artisan_id":1,"pieces":2}`, "4 2 0"),
+    )
+
+    client = owner().with_header("idempotency-key", "k")
+    _ = simulate(() => client.post(path, body))
+    expect client.post(path, body).status() == 201
+    expect all_items("/faults", ["waiting", "still_out", "released"]).join(",") == after
   })
 }
 
@@ -1816,7 +1885,7 @@ test "the database keeps a repair slip, and its rework, with their fault" {
 // ## Older books
 
 // Ramesh has had 3 of 6 accepted and 1 written off, and has been paid 100 of his 450.
-fn with_books_from_before_corrections(scene: fn()) {
+fn with_older_books(migrations: Int, scene: fn()) {
   // One statement is one transaction, as the database's rules need.
   rows: Sql = """
     do $$ begin
@@ -1835,11 +1904,11 @@ fn with_books_from_before_corrections(scene: fn()) {
     end $$
     """
 
-  test_db.run(main, database.Migrations.steps[..38], inserts: [rows], scene)
+  test_db.run(main, database.Migrations.steps[..migrations], inserts: [rows], scene)
 }
 
 test "books from before corrections open with the same figures, and can be corrected" {
-  with_books_from_before_corrections(() => {
+  with_older_books(migrations: 38, () => {
     expect test_db.rows("select count(*) from slip_correction") == [["0"]]
     expect figures(account_of(1), ["earned", "paid", "due"]) == "450.00 100.00 350.00"
     expect figures(owner().get("/slips/1"), ["accepted", "written_off", "still_out"]) == "3 1 2"
@@ -1847,6 +1916,19 @@ test "books from before corrections open with the same figures, and can be corre
 
     expect hand_over(1, "payment-corrections", "100").status() == 201
     expect correct(1, `{"accepted":3,"written_off":1}`).json_at("account.earned") == "0.00"
+  })
+}
+
+test "books from before faults open with the same figures, and their pieces can be repaired" {
+  with_older_books(migrations: 50, () => {
+    expect figures(account_of(1), ["earned", "paid", "due"]) == "450.00 100.00 350.00"
+    expect progress_of(1) == "3 0 1" and not owner().get("/slips/1").contains("fault_id")
+    counts: List<Str> = ["ready", "still_out", "accepted", "written_off"]
+    expect table_of(owner().get("/orders/1"), "lines.0.stages", counts) == ["4 2 3 1"]
+
+    _ = set_aside(3, :carving, :carving)
+    expect send_for_repair(1, ramesh, 3).json_at("rate") == "0.00"
+    expect bring_back(2, `{"accepted":2}`).status() == 201 and progress_of(1) == "2 1 1"
   })
 }
 

@@ -16,6 +16,7 @@ PORTS = [int(os.environ["PORT"]), int(os.environ["PORT"]) + 1]
 MAX_BODY = 65_536
 RATES = {"carving": 150, "inlay": 80.5, "polishing": 40}
 STAGES = [{"craft": craft, "rate": rate} for craft, rate in RATES.items()]
+FINDING = {"after_stage": "inlay", "stage": "carving", "redo_from": "inlay"}
 
 
 def encode(body):
@@ -92,6 +93,44 @@ def busy_order():
     assert ok(f"/orders/{order}")["finished"] == 18
 
 
+def inlaid_line(pieces):
+    """Adds a line whose pieces are all carved and inlaid. Returns its artisan, order and line."""
+    artisan = add_artisan()
+    order, line = add_order(pieces, STAGES)
+    for stage in ["carving", "inlay"]:
+        slip = ok("/slips", {"line_id": line, "stage": stage, "artisan_id": artisan, "pieces": pieces})
+        ok(f"/slips/{slip['number']}/returns", {"accepted": pieces})
+    return artisan, order, line
+
+
+def busy_repairs():
+    artisan, order, line = inlaid_line(20)
+    found = {**FINDING, "pieces": 8}
+    fault = race(f"/lines/{line}/faults", found, callers=12, winners=2)[0]["id"]
+    race(f"/faults/{fault}/slips", {"artisan_id": artisan, "pieces": 3}, callers=12, winners=2)
+    race(f"/faults/{fault}/releases", {"pieces": 1}, callers=12, winners=2)
+    returned = {"line_id": line, "stage": "carving", "fault_id": fault, "accepted": 1}
+    race(f"/artisans/{artisan}/returns", returned, callers=12, winners=6)
+
+    shown = ok(f"/orders/{order}")["lines"][0]
+    assert (shown["in_repair"], [stage["ready"] for stage in shown["stages"]]) == (8, [0, 6, 6]), shown
+
+
+def largest_repairs():
+    artisan, order, line = inlaid_line(1_000_000)
+    everything = {"pieces": 1_000_000}
+    found = {**FINDING, **everything, "note": "क" * 2000}
+    ok(f"/faults/{ok(f'/lines/{line}/faults', found)['id']}/releases", everything)
+
+    fault = ok(f"/lines/{line}/faults", found)["id"]
+    slip = ok(f"/faults/{fault}/slips", {"artisan_id": artisan, "rate": 1_000_000, **everything})
+    for count in ["accepted", "written_off"]:
+        ok(f"/slips/{slip['number']}/returns", {count: 1_000_000})
+        assert ok(f"/orders/{order}")["in_repair"] == 0
+        ok(f"/slips/{slip['number']}/corrections", {count: 1_000_000})
+        assert ok(f"/faults/{fault}")["still_out"] == 1_000_000
+
+
 def largest_numbers():
     artisan = add_artisan()
     _, line = add_order(1_000_000, [{"craft": "carving", "rate": 999_999.99}])
@@ -137,6 +176,17 @@ def return_across_many_slips(count):
     assert ok(f"/artisans/{artisan}/account")["due"] == count * RATES["carving"]
 
 
+def repair_across_many_slips(count):
+    artisan, order, line = inlaid_line(count * 2)
+    fault = ok(f"/lines/{line}/faults", {**FINDING, "pieces": count * 2})["id"]
+    for _ in range(count):
+        ok(f"/faults/{fault}/slips", {"artisan_id": artisan, "pieces": 2})
+
+    returned = {"line_id": line, "stage": "carving", "fault_id": fault, "accepted": count, "rework": count}
+    assert len(ok(f"/artisans/{artisan}/returns", returned)["returns"]) == count
+    assert ok(f"/orders/{order}")["in_repair"] == count
+
+
 def timed(step, *arguments):
     began = time.monotonic()
     step(*arguments)
@@ -152,11 +202,14 @@ try:
         wait_until_up(port)
 
     timed(busy_order)
+    timed(busy_repairs)
+    timed(largest_repairs)
     timed(largest_numbers)
     timed(largest_corrections)
     timed(largest_order, STAGES[:1])
     timed(largest_order, STAGES)
     timed(return_across_many_slips, 1000)
+    timed(repair_across_many_slips, 1000)
 finally:
     for server in servers:
         server.terminate()
