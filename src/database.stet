@@ -430,6 +430,8 @@ pub Migrations is db.Schema {
           after_stage text not null,
           stage text not null,
           redo_from text,
+          after_position bigint not null,
+          redo_position bigint,
           pieces bigint not null check (pieces > 0),
           waiting bigint not null check (waiting >= 0),
           still_out bigint not null default 0 check (still_out >= 0),
@@ -442,6 +444,7 @@ pub Migrations is db.Schema {
           foreign key (line_id, stage) references stage (line_id, craft),
           foreign key (line_id, redo_from) references stage (line_id, craft),
           unique (line_id, stage, id),
+          constraint fault_redoes_from_a_stage check ((redo_from is null) = (redo_position is null)),
           constraint fault_adds_up
             check (pieces = waiting + still_out + repaired + written_off + released));
         create table fault_release (
@@ -459,9 +462,10 @@ pub Migrations is db.Schema {
         exists (select 1 from stage cause, stage found
           where cause.line_id = new.line_id and cause.craft = new.stage
             and found.line_id = new.line_id and found.craft = new.after_stage
-            and cause.position <= found.position
+            and found.position = new.after_position and cause.position <= found.position
             and (new.redo_from is null or exists (select 1 from stage redo
               where redo.line_id = new.line_id and redo.craft = new.redo_from
+                and redo.position = new.redo_position
                 and cause.position < redo.position and redo.position <= found.position)))
         """,
     ),
@@ -471,6 +475,8 @@ pub Migrations is db.Schema {
       """
         new.id = old.id and new.line_id = old.line_id and new.after_stage = old.after_stage
           and new.stage = old.stage and new.redo_from is not distinct from old.redo_from
+          and new.after_position = old.after_position
+          and new.redo_position is not distinct from old.redo_position
           and new.pieces = old.pieces and new.note = old.note and new.made_at = old.made_at
         """,
     ),
@@ -485,24 +491,19 @@ pub Migrations is db.Schema {
     ),
     db_rules.on_update("release_is_final", "fault_release", "false"),
     db_rules.on_delete("release_is_kept", "fault_release", "false"),
+
+    // A fault keeps its stages' positions, since looking them up here would slow every new order.
     db_rules.always(
       "stage_matches_faults",
       "stage",
       """
-        (select coalesce(sum(fault.waiting + fault.still_out), 0) = stage.in_repair
-            and coalesce(sum(fault.written_off), 0) = stage.lost_in_repair
-          from fault where fault.line_id = stage.line_id and fault.after_stage = stage.craft)
-        """,
-    ),
-    db_rules.always(
-      "redone_matches_faults",
-      "stage",
-      """
-        redone = (select coalesce(sum(fault.repaired), 0) from fault, stage redo, stage found
-          where fault.line_id = stage.line_id
-            and redo.line_id = stage.line_id and redo.craft = fault.redo_from
-            and found.line_id = stage.line_id and found.craft = fault.after_stage
-            and redo.position <= stage.position and stage.position <= found.position)
+        (select coalesce(sum(case when after_stage = stage.craft
+                then fault.waiting + fault.still_out end), 0) = stage.in_repair
+            and coalesce(sum(case when after_stage = stage.craft
+                then fault.written_off end), 0) = stage.lost_in_repair
+            and coalesce(sum(case when stage.position between redo_position and after_position
+                then fault.repaired end), 0) = stage.redone
+          from fault where fault.line_id = stage.line_id)
         """,
     ),
 
@@ -562,14 +563,17 @@ pub Migrations is db.Schema {
       "new.fault_id is not distinct from old.fault_id",
     ),
     db_rules.on_insert(
-      "rework_keeps_its_fault",
+      "rework_keeps_its_terms_and_fault",
       "slip",
       """
         new.rework_of is null or exists (select 1 from slip earlier
-          where earlier.number = new.rework_of
+          where earlier.number = new.rework_of and earlier.number < new.number
+            and earlier.line_id = new.line_id and earlier.stage = new.stage
+            and earlier.artisan_id = new.artisan_id and earlier.rate = new.rate
             and earlier.fault_id is not distinct from new.fault_id)
         """,
     ),
+    db_rules.drop("rework_keeps_its_terms"),
     db_rules.always(
       "fault_matches_slips",
       "fault",

@@ -100,9 +100,13 @@ data NewFault is Json { finding: format.Flat<Finding>, pieces: Pieces, note: Not
 fn add_fault(_: Owner, edit tx: Tx, id: Int, new: NewFault) -> Created<FaultView> {
   fault = lines.change(edit tx, id, line => line.set_aside(new.finding.value, new.pieces))
   Finding { after_stage, stage, redo_from } = fault.finding
+  stages = lines.stage_rows().where("line_id = {id}")
   added = row.required(tx.execute_one<FaultRow>("""
-    insert into {Faults.rows()} (line_id, after_stage, stage, redo_from, pieces, waiting, note)
-    values ({id}, {after_stage}, {stage}, {redo_from}, {fault.pieces}, {fault.waiting}, {new.note})
+    insert into {Faults.rows()}
+      (line_id, after_stage, stage, redo_from, pieces, waiting, note, after_position, redo_position)
+    values ({id}, {after_stage}, {stage}, {redo_from}, {fault.pieces}, {fault.waiting}, {new.note},
+      (select position from {stages} where craft = {after_stage}),
+      (select position from {stages} where craft = {redo_from}))
     returning *
     """))
 

@@ -1770,11 +1770,13 @@ fn set_aside_by_hand(pieces: Int) -> List<Sql> {
   ]
 }
 
-// Records fault 1, of two pieces that were found after inlay. `stages` is its stage and redo_from.
-fn fault_by_hand(stages: Sql) -> List<Sql> {
+// Records fault 1, of two pieces that were found after inlay. `stages` is its stage, its redo_from
+// and that one's position.
+fn fault_by_hand(stages: Sql, after_position: Int = 1) -> List<Sql> {
   record: Sql = """
-    insert into fault (id, line_id, after_stage, stage, redo_from, pieces, waiting, note)
-    values (1, 1, 'inlay', {stages}, 2, 2, '')
+    insert into fault
+      (id, line_id, after_stage, after_position, stage, redo_from, redo_position, pieces, waiting, note)
+    values (1, 1, 'inlay', {after_position}, {stages}, 2, 2, '')
     """
 
   [record] + set_aside_by_hand(2)
@@ -1782,7 +1784,7 @@ fn fault_by_hand(stages: Sql) -> List<Sql> {
 
 test "the database takes pieces into repair only for a fault whose stages are in order" {
   with_inlaid_pieces(() => {
-    fault = fault_by_hand("'carving', 'inlay'")
+    fault = fault_by_hand("'carving', 'inlay', 1")
     expect refusal_of(fault[..1]).contains("stage_matches_faults")
     expect refusal_of(set_aside_by_hand(2)).contains("stage_matches_faults")
     expect refusal_of(fault + ["update order_line set in_repair = 0, to_restart = 2"])
@@ -1790,19 +1792,27 @@ test "the database takes pieces into repair only for a fault whose stages are in
     expect refusal_of(fault + ["update stage set ready = 4 where position in (0, 2)"])
       .contains("pieces_move_in_order_with_repairs")
 
-    wrong_orders: List<Sql> = ["'polishing', null", "'inlay', 'inlay'", "'carving', 'polishing'"]
+    wrong_orders: List<Sql> = [
+      "'polishing', null, null",
+      "'inlay', 'inlay', 1",
+      "'carving', 'polishing', 2",
+      "'carving', 'inlay', 2",
+    ]
     for stages in wrong_orders {
       expect refusal_of(fault_by_hand(stages)).contains("fault_stages_are_in_order")
     }
 
-    expect refusal_of(fault_by_hand("'carving', 'gilding'")).contains("redo_from_fkey")
+    expect refusal_of(fault_by_hand("'carving', null, null", after_position: 0))
+      .contains("fault_stages_are_in_order")
+    expect refusal_of(fault_by_hand("'carving', null, 1")).contains("fault_redoes_from_a_stage")
+    expect refusal_of(fault_by_hand("'carving', 'gilding', 1")).contains("redo_from_fkey")
     expect refusal_of(fault) == "it was saved"
 
     // Each of these leaves all of the line's counts in agreement.
     expect refusal_of([
       "update stage set redone = 1, ready = 1 where position = 1",
       "update stage set ready = 1 where position = 2",
-    ]).contains("redone_matches_faults")
+    ]).contains("stage_matches_faults")
     expect refusal_of([
       "update order_line set to_restart = 1",
       "update stage set lost_in_repair = 1 where position = 1",
@@ -1813,9 +1823,15 @@ test "the database takes pieces into repair only for a fault whose stages are in
 
 test "the database keeps a fault's terms and its releases" {
   with_inlaid_pieces(() => {
-    expect refusal_of(fault_by_hand("'carving', null")) == "it was saved"
+    expect refusal_of(fault_by_hand("'carving', null, null")) == "it was saved"
     expect refusal_of(["update fault set waiting = 1"]).contains("fault_adds_up")
-    changes: List<Sql> = ["stage = 'inlay'", "redo_from = 'inlay'", "note = 'a'", "id = 2"]
+    changes: List<Sql> = [
+      "stage = 'inlay'",
+      "redo_from = 'inlay', redo_position = 1",
+      "after_position = 2",
+      "note = 'a'",
+      "id = 2",
+    ]
     for change in changes {
       expect refusal_of(["update fault set {change}"]).contains("fault_terms_are_final")
     }
@@ -1846,7 +1862,7 @@ fn slip_by_hand(number: Int, values: Sql) -> Sql {
 
 test "the database keeps a repair slip, and its rework, with their fault" {
   with_inlaid_pieces(() => {
-    expect refusal_of(fault_by_hand("'carving', null")) == "it was saved"
+    expect refusal_of(fault_by_hand("'carving', null, null")) == "it was saved"
     sent: Sql = "update fault set waiting = 1, still_out = 1"
     slip = slip_by_hand(3, "'carving', 1, null")
     expect refusal_of([sent]).contains("fault_matches_slips")
@@ -1877,7 +1893,7 @@ test "the database keeps a repair slip, and its rework, with their fault" {
     ]
 
     expect refusal_of(rework + as_ordinary + [slip_by_hand(4, "'carving', null, 3")])
-      .contains("rework_keeps_its_fault")
+      .contains("rework_keeps_its_terms_and_fault")
     expect refusal_of(rework + [slip_by_hand(4, "'carving', 1, 3")]) == "it was saved"
   })
 }
