@@ -19,15 +19,16 @@ import ./returns
 import ./slips
 import ./orders
 import ./lines
+import ./rules/fault { Fault }
 import ./rules/line { Line }
 import ./rules/pay { Account }
 
 // Every route but the health check is for the owner alone, wherever it's added.
 claim before http.Router.adds(_, route, _) { route.entry is :staff or route.text == "GET /healthz" }
 
-// However much a request holds, it loads and saves a line or an account only once. Each update of a
-// row is slower than the last in the same transaction, and a slow one loses to every other write.
-// A handler that isn't listed here can't change them at all.
+// However much a request holds, it loads and saves a line, an account or a fault only once. Each
+// update of a row is slower than the last in the same transaction, and a slow one loses to every
+// other write. A handler that isn't listed here can't change them at all.
 claim before lines.change(_, changed, _) inside slips.send,
     returns.return_on_slip,
     returns.return_without_slip,
@@ -49,6 +50,14 @@ claim before accounts.change(_, changed, _) inside accounts.add_advance,
   accounts.change(artisan_id: changed) never called
 }
 
+claim before faults.change(_, changed, _) inside faults.release,
+    slips.send_for_repair,
+    returns.return_on_slip,
+    returns.return_without_slip,
+    corrections.correct_slip {
+  faults.change(id: changed) never called
+}
+
 // Only a slip's correction lowers earnings or undoes an acceptance. It does each at most once, for
 // just the pieces that it has taken off the slip, and at that slip's rate and stage.
 claim before Account.correct_earning(_, rate, pieces) inside corrections.correct_slip {
@@ -61,7 +70,26 @@ claim before Line.correct(_, stage, pieces) inside corrections.correct_slip {
   Line.correct never called
     and last slips.correct(correction: pieces) returned slip
     and slip.batch.stage == stage
+    and slip.fault_id is none
 }
+
+claim before Fault.correct(_, pieces) inside corrections.correct_slip {
+  Fault.correct never called
+    and last slips.correct(correction: pieces) returned slip
+    and slip.fault_id is not none
+}
+
+claim before Line.correct_repair(_, _, pieces) inside corrections.correct_slip {
+  Line.correct_repair never called and Fault.correct(correction: pieces) returned _
+}
+
+// Pieces leave repair only by a return, or by a release that their fault has allowed.
+claim before Line.release(_, _, released) inside faults.release {
+  Line.release never called and Fault.release(pieces: released) returned _
+}
+
+claim before Line.receive_repair(_, _, _) inside returns.return_on_slip,
+  returns.return_without_slip { faults.change returned _ }
 
 fn add_routes(edit router: http.Router<Text>) {
   artisans.add_routes(edit router)

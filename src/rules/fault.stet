@@ -24,6 +24,12 @@ pub type Fault {
   claim @pieces == @waiting + @still_out + @repaired + @written_off + @released
   claim every method { @finding == old @finding and @pieces == old @pieces }
 
+  // Only a correction undoes a repair or a write-off, and nothing undoes a release.
+  claim every method except [correct] {
+    @repaired >= old @repaired and @written_off >= old @written_off
+  }
+  claim every method { @released >= old @released }
+
 pub Fault is Row
 
 pub fn Fault.new(finding: Finding, pieces: Pieces) -> Fault {

@@ -131,6 +131,20 @@ pub proof fn finished_pieces_passed_every_stage(line: Line, at: Size) {
   if at + 1 < line.stages.size { no_stage_is_skipped(line, at, line.stages.size - 1) }
 }
 
+// However pieces have been repaired or released, no more are past a stage than it has accepted.
+// That includes those in repair, which can be put back where they were found.
+pub proof fn pieces_past_a_stage_were_accepted(line: Line, at: Size) {
+  require at < line.stages.size
+  claim line.stages[at + 1..].sum(stage => stage.ready + stage.still_out)
+      + line.stages[at..].sum(stage => stage.in_repair)
+      + line.totals.finished
+    <= standing(line.stages[at])
+  claim 0 <= standing(line.stages[at]) <= line.stages[at].accepted
+  decreases line.stages.size - at
+
+  if at + 1 < line.stages.size { pieces_past_a_stage_were_accepted(line, at + 1) }
+}
+
 // The owner is told to start again just the pieces that were lost and haven't been replaced.
 pub proof fn every_loss_is_to_be_restarted(line: Line) {
   claim line.totals.to_restart
