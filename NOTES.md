@@ -28,7 +28,7 @@
 - A rework slip has the artisan, the rate and any fault of the slip that it follows, and the return's note.
 - Unworked pieces earn nothing, and are ready for the same stage again, or wait in their fault again. That's how to undo a mistaken slip, or to give rework to someone else.
 - A return with no slip number fills the oldest slip first, with accepted pieces, then rework, unworked and written off. It matches only ordinary slips, or with a `fault_id` only that fault's, and it names the line and the stage either way. It's refused if the open slips that it matches have different rates, since a guess would decide their pay.
-- An artisan repairs at 0, unless the owner gives a rate, if their ordinary slips show accepted pieces for that line and stage after any corrections. They needn't still do the craft. Anyone else needs the craft and a rate, even if they've repaired for that line before.
+- Who repairs at 0 goes by what their ordinary slips show when the repair is sent, after any corrections. An earlier repair doesn't count.
 - A fault's `repaired` and `written_off` are what its slips show after any corrections. Its waiting pieces can only be sent or released, so to write one off, release it and book it as spoilage.
 - A release has no note and no correction. A mistaken one is put right by a new fault.
 - An artisan who holds both repairs and ordinary work for a line's stage is one holder, with all of those slips.
@@ -41,6 +41,6 @@
 - A payment may be any part of what's due. Cash beyond that has to be given as an advance.
 - Repayments can add up to all that was ever advanced, so a mistaken advance can be put right even after pay has covered it.
 - A line has at most 1,000,000 pieces, and a rate is 0 to 1,000,000 rupees. An account's totals stay under 10,000,000,000,000 rupees. A name has at most 200 characters, a note 2,000, and a request's body 64 KiB. A name or a note with a NUL character is refused.
-- A list refuses a filter that has no value. An empty `after` means the first page.
+- An empty `after` means the first page, but an empty `limit` gets 400.
 - `Idempotency-Key` is optional. A write that's sent twice without one counts twice, if the books allow both.
 - A write that takes over about 2 seconds, such as one return over several thousand slips, can get 503 while others are writing. Nothing is saved, and it can be sent in parts.

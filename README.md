@@ -1,9 +1,9 @@
 # Carving Sent Out
 
-An HTTP service on Postgres for a furniture workshop that sends pieces out to carvers, inlayers and polishers. It numbers a slip for each batch, matches returns to slips, sends faulty pieces back, lists the next stage's work, and works out piece pay less advances. The owner sees who holds each order's remaining pieces, and how many have to be started again.
+An HTTP service on Postgres for a furniture workshop that sends pieces out to carvers, inlayers and polishers. It numbers a slip for each batch, matches returns to slips, sends faulty pieces back to the stage at fault, lists the next stage's work, and works out piece pay less advances. The owner sees who holds each order's remaining pieces, and how many have to be started again.
 
 ## Running it
-Build it with `stet release`, which writes out/main. It needs Postgres 14 or later, and creates its tables when it starts. Several copies can share a database. Upgrade all of them before the first correction, since a build from before corrections can't list their entries.
+Build it with `stet release`, which writes out/main. It needs Postgres 14 or later, and creates its tables when it starts. Several copies can share a database. Upgrade all of them before the first correction or fault. A build from before corrections can't list their entries, and one from before faults doesn't show pieces in repair, and fails at a write to their line.
 
     export OWNER_TOKEN=$(openssl rand -hex 16)
     DATABASE_URL=postgres://workshop@localhost/workshop out/main
@@ -31,27 +31,54 @@ It listens on 127.0.0.1:8080, unless you set HOST or PORT. If it's called by a d
 | `POST /artisans`, `PUT /artisans/:id` | `name`, `crafts` | Adds or edits an artisan. The crafts are `carving`, `inlay` and `polishing` |
 | `GET /artisans` | | Lists them, with what's due to each |
 | `POST /orders` | `customer`, `lines` | Takes an order. A line has an `item`, `pieces` and its `stages` in order, each with a `craft` and a `rate` |
-| `GET /orders` | `open` | Lists orders, with how many pieces are finished and `to_restart` |
-| `GET /orders/:id` | | Shows each line's stages, its `holders` and its `to_restart` |
+| `GET /orders` | `open` | Lists orders, with how many pieces are finished, `in_repair` and `to_restart` |
+| `GET /orders/:id` | | Shows each line's stages, its `holders`, its `in_repair` and its `to_restart` |
 | `GET /work` | `stage`, `order_id` | Lists the pieces that are ready to send |
 | `POST /slips` | `line_id`, `stage`, `artisan_id`, `pieces`, and a `rate` if it isn't the stage's | Sends a batch |
 | `GET /slips`, `GET /slips/:number` | `artisan_id`, `line_id`, `open` | Lists slips, or shows one |
 | `POST /slips/:number/returns` | Any of `accepted`, `rework`, `unworked`, `written_off` | Books a return, and issues a slip for any rework |
-| `POST /artisans/:id/returns` | The same, with `line_id` and `stage` | Books a return that has no slip number, on their oldest slips |
+| `POST /artisans/:id/returns` | The same, with `line_id`, `stage` and for repairs a `fault_id` | Books a return that has no slip number, on their oldest ordinary slips, or that fault's |
 | `GET /slips/:number/returns` | | Lists a slip's returns |
 | `POST /slips/:number/corrections` | Either or both of `accepted`, `written_off` | Takes mistyped pieces off a slip's counts, so that they're still out, and takes back their pay |
 | `GET /slips/:number/corrections` | | Lists a slip's corrections |
 | `POST /lines/:id/spoilage` | `after_stage`, `pieces` | Writes off accepted pieces that were ruined in the workshop |
 | `POST /lines/:id/restarts` | `pieces` | Makes fresh pieces ready for the first stage, in place of those written off |
 | `GET /lines/:id/adjustments` | | Lists a line's spoilage and restarts |
+| `POST /lines/:id/faults` | `after_stage`, `stage`, `pieces`, and optionally `redo_from` | Sets aside pieces in the workshop whose accepted work is faulty |
+| `GET /faults`, `GET /faults/:id` | `line_id`, `stage`, `open` | Lists faults, or shows one |
+| `POST /faults/:id/slips` | `artisan_id`, `pieces`, and any `rate` | Sends waiting pieces for repair |
+| `POST /faults/:id/releases` | `pieces` | Puts waiting pieces back where they were found, after a false alarm |
 | `POST /artisans/:id/advances`, `/repayments`, `/payments` | `amount` | Records an advance, an advance that's handed back, or pay |
 | `POST /artisans/:id/payment-corrections` | `amount` | Lowers `paid`, to put a mistaken payment right |
 | `GET /artisans/:id/account`, `/entries` | | Shows their totals and what's `due`, or lists each earning, sum of cash and correction of those |
 | `GET /healthz` | | Says that the server is up, with no token |
 
-Money is in rupees, with up to two places. Slips, returns, adjustments, corrections and cash can have a `note`. A list gives up to 100 `items`, or `limit`, and a `next` to pass as `after`. A query name that a list doesn't know, like an unknown field in a body, gets 400 with that name as its `field`, and so does a filter with no value. Bad input gets 400, an unknown id 404, and a request that the books don't allow gets 409 with a `code`.
+Money is in rupees, with up to two places. Slips, returns, adjustments, faults, corrections and cash can have a `note`. A list gives up to 100 `items`, or `limit`, and a `next` to pass as `after`. A query name that a list doesn't know, like an unknown field in a body, gets 400 with that name as its `field`, and so does a filter with no value. Bad input gets 400, an unknown id 404, and a request that the books don't allow gets 409 with a `code`.
 
 **Send an `Idempotency-Key` header with each write.** A retry with the same key within a day is then done only once. It gets the first reply, or if that was over 1 MiB, a 409 whose `code` is `already_done`. Without the key, a return or an advance that's sent twice counts twice.
+
+## Repairing accepted work
+A fault sets aside pieces that are in the workshop after `after_stage`, finished ones included, and names the `stage` that caused it. Say that 4 inlaid panels turn out to have loose inlay:
+
+    api /lines/1/faults '{"after_stage": "inlay", "stage": "inlay", "pieces": 4, "note": "loose inlay"}'
+    api /faults/1/releases '{"pieces": 1}'                 # that one was sound, and is ready for polishing
+    api /faults/1/slips '{"artisan_id": 2, "pieces": 3}'   # a repair slip, with the fault's note
+
+A fault is refused with 409 and the first of these that applies:
+
+| `code` | Why |
+|-|-|
+| `no_such_stage` | The line lacks a stage that's named |
+| `wrong_order` | `stage` or `redo_from` is later than `after_stage`, or `redo_from` isn't later than `stage` |
+| `not_in_workshop` | Too few are in the workshop after `after_stage` |
+
+It counts its pieces as `waiting`, `still_out`, `repaired`, `written_off` and `released`. While any are waiting or still out, it's open, and they're the line's `in_repair`. Those aren't finished or in `/work`, and can't be spoiled or used for an ordinary slip's correction.
+
+Whoever has accepted pieces on their ordinary slips for that line and stage repairs at 0, unless the slip gives a `rate`. Anyone else needs the craft (`wrong_craft`), and then a rate (`rate_needed`). Sending or releasing more than are waiting gets `not_ready`. A repair slip shows its `fault_id`, and is returned like any other:
+- Accepted pieces earn its rate, and go back where they were found. With `redo_from`, they're ready for that stage instead, and pass it and each later one on ordinary slips, paid as usual.
+- Rework goes out on another repair slip, unworked pieces wait in the fault again, and written-off ones join `to_restart`.
+
+Holders and lists of slips include repair slips. A stage's `still_out`, `accepted` and `written_off` count only ordinary ones, so with redone work a stage can accept more than were ordered.
 
 ## Putting a mistake right
 A correction is a new record, and the mistake stays in the history. If 50 were typed as accepted for 5, correct 45. They're then still out on the slip, to be returned as usual, and the artisan's `earned` falls by the slip's rate for each. Their entries gain an `earning_correction`, or for a payment a `payment_correction`. Both show an amount that was taken off, with no sign.
@@ -61,13 +88,13 @@ A slip's correction is refused whole, with 409 and the first of these that appli
 | `code` | Why |
 |-|-|
 | `more_than_booked` | Either count is more than the slip now shows |
-| `not_in_workshop` | Fewer than `accepted` pieces are ready for the next stage, or finished if this is the last |
+| `not_in_workshop` | Fewer than `accepted` pieces are ready for the next stage, or finished if this is the last. For a repair slip, fewer are where its fault's repaired pieces go |
 | `not_written_off` | The line's `to_restart` is less than `written_off` |
 | `already_paid` | `earned` would fall below `paid` |
 
-A payment correction of more than `paid` gets `more_than_paid`. Rework, unworked pieces, spoilage and restarts have no correction.
+A payment correction of more than `paid` gets `more_than_paid`. Rework, unworked pieces, spoilage, restarts and releases have no correction.
 
-**Pieces aren't told apart, so a correction goes by the counts alone.** If a slip's own pieces have moved on, been spoiled or been replaced, it can still be corrected while enough of the line's other pieces are waiting in the same place. So check that it's the right slip.
+**Pieces aren't told apart, so a correction goes by the counts alone.** If a slip's own pieces have moved on, been spoiled or been replaced, it can still be corrected while enough of the line's other pieces are waiting in the same place. So check that it's the right slip, most of all for a repair with `redo_from`, whose pieces can then be released past the stages that they were to redo.
 
 If pay was really handed over for a mistyped return, correct the payment, book that cash as an advance, and correct the slip. Say that Ramesh was paid in full for 10 pieces at 150, and only 8 had come back:
 
@@ -76,13 +103,18 @@ If pay was really handed over for a mistyped return, correct the payment, book t
     api /slips/1/corrections '{"accepted": 2}'              # earned is 1,200, and later work covers the 300
 
 ## What's proved
-These are proved of the code in src/rules/, which changes one slip, line or account in memory.
-- A piece moves on only after its previous stage is accepted, so none is worked on or finished without every earlier acceptance. Pieces can be sent exactly when they're ready for that stage.
+These are proved of the code in src/rules/, which changes one slip, line, fault or account in memory. They're about counts, since pieces aren't told apart.
+- A piece moves on only after its previous stage is accepted, so none is worked on or finished without every earlier acceptance. A piece that a repair sends back to redo a stage has to be accepted there again. Pieces can be sent exactly when they're ready for that stage.
 - The pieces sent on a slip always equal those returned, written off and still out. A slip refuses a return only if that has more than are out, and its faulty pieces make a new batch for the same stage and rate.
-- Every piece that was ordered is ready for a stage, out, finished or to be started again. A line's `to_restart` is just the pieces that were lost and haven't been replaced.
+- Every piece that was ordered is ready for a stage, out, in repair, finished or to be started again. A line's `to_restart` is just the pieces that were lost and haven't been replaced.
 - Spoilage is refused exactly when the line lacks that stage or has too few in the workshop after it, and a restart when too few are to be started again.
-- Sending, returning, spoiling, restarting and correcting move only the pieces that they name. None changes a line's stages, its rates or how many were ordered, and only a correction undoes an acceptance.
-- A correction's pieces are still out again, on the slip and at its stage, and the rules above hold after it too. It's refused exactly when the slip shows too few, the line has too few in the workshop or to be started again, or earnings would fall below what was paid.
+- A fault's pieces always equal those waiting, still out, repaired, written off and released. They can be sent or released exactly when they're waiting, and a repair is for the stage at fault.
+- A fault is refused exactly when the line lacks a stage that it names, those are in the wrong order, or too few are in the workshop.
+- Pieces leave repair only when they're accepted, written off or released. Released ones go back where they were found, and so do repaired ones, or else to `redo_from`. No more are ever past a stage than it has accepted, counting those in repair.
+- A fault, a release, and a repair's return or correction leave every stage's `still_out`, `accepted` and `written_off` alone.
+- A repair's rate is the one that was given, or else 0. It's refused exactly when the artisan didn't do the work, and lacks the craft or a rate. Finding out whether they did it is only tested.
+- Sending, returning, spoiling, restarting, correcting, setting aside and releasing move only the pieces that they name. None changes a line's stages, its rates or how many were ordered, and only a correction undoes an acceptance.
+- A correction's pieces are still out again, on the slip and at its stage or in its fault, and the rules above hold after it too. It's refused exactly when the slip shows too few, the line has too few in the workshop or to be started again, or earnings would fall below what was paid.
 - A line's saved counts are taken back, unchanged, exactly when they add up and are in stage order.
 - A return earns the rate for each accepted piece, and nothing for the others. Only a slip's correction lowers what an artisan has earned, by the rate for each accepted piece.
 - What's due is earnings less advances and earlier payments, or nothing if that's negative. A payment is refused exactly when it's more than that, and a repayment when it would bring the repayments above the advances.
@@ -91,31 +123,34 @@ These are proved of the code in src/rules/, which changes one slip, line or acco
 
 These are proved outside src/rules/.
 - Every route but /healthz requires a staff role.
-- No request but a slip's correction can use the rules that lower earnings or undo an acceptance. It uses each at most once, for the pieces that it took off the slip, and at that slip's rate and stage.
-- The counts and the rate shown for a slip are those that were loaded, and the counts add up.
+- No request but a slip's correction can use the rules that lower earnings or undo an acceptance. It uses each at most once, for the pieces that it took off the slip, and at that slip's rate. A stage's acceptances are undone only for an ordinary slip of that stage, and a fault's repairs only for a repair slip.
+- Finding a fault, releasing its pieces and sending them for repair can't change any account. Only a return or a release can use the rules that take pieces out of repair.
+- The counts and the rate shown for a slip are those that were loaded, and the counts add up. So are a fault's counts.
 - The figures shown for an account are its totals, and what's due from them.
-- Each try at a request changes a line or an account only once, however many slips it covers. How long that takes isn't proved.
+- Each try at a request changes a line, a fault or an account only once, however many slips it covers. How long that takes isn't proved.
 
-The proofs stop there. They don't see the SQL, so they don't say that the right rows are loaded or saved, or that a return or a correction reaches its slip, its line and its artisan's account together. Nor do they rule out a panic: a request gets a 500 and saves nothing if a saved line doesn't add up, or if a slip has more out or written off than its stage has.
+The proofs stop there. They don't see the SQL, so they don't say that the right rows are loaded or saved, or that a return or a correction reaches its slip, its line, its fault and its artisan's account together. Nor do they rule out a panic: a request gets a 500 and saves nothing if a saved line doesn't add up, or if a slip's counts don't fit in its stage's or its fault's, or a fault's in its line's.
 
 ## What's checked at run time
 Postgres checks these before each commit, whichever program wrote it. The rules are in src/database.stet, and a test has each of them refuse a bad write.
-- Slips and lines add up. Each stage has just the pieces that the one before passed on, and the finished pieces are those that the last stage passed on.
-- A stage's counts agree with its slips, a slip's with its returns less its corrections, and spoilage and restarts with their records.
-- Every piece that's booked as rework is on a rework slip, for the same line, stage, artisan and rate.
+- Slips and lines add up. Each stage has just the pieces that the one before passed on or that a repair sent back to it, and the finished pieces are those that the last stage passed on.
+- A stage's counts agree with its ordinary slips, a slip's with its returns less its corrections, and spoilage and restarts with their records.
+- A fault adds up, and agrees with its repair slips and its releases. Its stages are the line's, and in order, and its slips are for its line and the stage at fault.
+- A line's pieces that are in repair, lost in repair or sent to redo a stage agree with its faults.
+- Every piece that's booked as rework is on a rework slip, for the same line, stage, artisan, rate and fault.
 - An artisan's earnings agree with their slips, and their account with its entries. A new earning is at the rate of one of their own slips.
 - A correction of accepted pieces has one `earning_correction`, for those pieces at its slip's rate, and no such entry is without its correction.
 - A payment was due, and isn't corrected in the transaction that adds it. What's paid is never below zero or above what's earned, and repayments are never more than advances.
-- No return, adjustment, entry or correction is changed or deleted. No slip or stage is deleted or has its terms changed, and a line keeps its order and its number of pieces.
+- No return, adjustment, entry, correction or release is changed or deleted. No slip, stage or fault is deleted or has its terms changed, and a line keeps its order and its number of pieces.
 
 If the stored counts already break one of these, a build that adds it won't start until they're put right. The rules about new and changed rows don't look back at older ones.
 
 ## What's only tested
-- Loading and saving, booking a return or a correction on the right slip, line and artisan, and finding an artisan's slips oldest first.
+- Loading and saving, booking a return or a correction on the right slip, line, fault and artisan, and finding an artisan's slips oldest first.
 - Sending new work only to an artisan of that craft, and the limits on what a request may hold.
 - Which `code` a refusal has, and which comes first.
-- The owner's view, an order's totals, and the lists with their filters and pages. That every list refuses an unknown query name.
-- That books from before corrections open with the same figures.
+- The owner's view, an order's totals, and the lists with their filters and pages. That every list refuses an unknown query name, and a filter with no value.
+- That books from before corrections or faults open with the same figures.
 - That only the owner's token gives the staff role, and that a stranger's replies don't depend on the books.
 - Races, and retries after a crash.
 
