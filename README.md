@@ -3,7 +3,7 @@
 An HTTP service on Postgres for a furniture workshop that sends pieces out to carvers, inlayers and polishers. It numbers a slip for each batch, matches returns to slips, sends faulty pieces back to the stage at fault, lists the next stage's work, and works out piece pay less advances. The owner sees who holds each order's remaining pieces, and how many have to be started again.
 
 ## Running it
-Build it with `stet release`, which writes out/main. It needs Postgres 14 or later, and creates its tables when it starts. Several copies can share a database. Upgrade all of them before the first correction or fault. A build from before corrections can't list their entries, and one from before faults doesn't show pieces in repair, and fails at a write to their line.
+Build it with `stet release`, which writes out/main. It needs Postgres 14 or later, and creates its tables when it starts. Several copies can share a database. Upgrade all of them before the first correction or fault. A build from before corrections can't list their entries, and one from before faults doesn't show pieces in repair, and can refuse writes to their line with a 500.
 
     export OWNER_TOKEN=$(openssl rand -hex 16)
     DATABASE_URL=postgres://workshop@localhost/workshop out/main
