@@ -1,12 +1,12 @@
 # Notes
 
 ## Open questions
-- **Should a repair with `redo_from` be correctable once its own pieces have gone on?** Here it is, like any slip, while enough other pieces are ready for that stage. If the wrong slip is corrected, and that piece is then returned unworked and released, a piece that never passed the redone stages is put after them. The counts can't show that, since another piece was accepted there twice.
+- **Should pieces that are out on a slip, or in repair, be cancelable?** The ticket counts them as unfinished, but doesn't list them among the places that a cancellation takes from. Taking them would break rule 2, 3 or 11. So a cancellation that would need any of them is refused whole, with 409 `not_in_workshop`. The owner can cancel the rest now, and those once they're returned or released, unless that finishes them.
 
 ## What must always hold
 1. A piece moves on only after its previous stage is accepted. Only a slip's correction undoes an acceptance, and it leaves no piece past a stage that it isn't accepted at.
 2. The pieces sent on a slip always equal those returned, written off and still out.
-3. Every piece that was ordered is in exactly one place: ready for a stage, out on an ordinary slip, in repair, finished, or to be started again. No repair or release carries one past a stage that it wasn't accepted at.
+3. Every piece that was ordered is in exactly one place: ready for a stage, out on an ordinary slip, in repair, finished, to be started again, or canceled. No repair or release carries one past a stage that it wasn't accepted at.
 4. An artisan earns the slip's rate, once, for each piece that's accepted, and nothing for any other.
 5. An artisan keeps the pay for accepted work, even if the piece is ruined later. Finding a fault, or ruining a piece in repair, never lowers anyone's earnings or accepted counts. Only a slip's correction lowers what an artisan has earned, by exactly the slip's rate for each accepted piece that it takes back.
 6. A payment is never more than what the artisan has earned, less their advances and earlier payments. A correction never leaves `earned` below `paid`, or `paid` below zero.
@@ -15,10 +15,14 @@
 9. An artisan never repays more than they were advanced.
 10. The books are only added to. A return, an adjustment, an entry, a correction or a release is never changed or deleted, and nor are the terms of a slip, a line or a fault. Counts and totals agree with those records.
 11. A fault's pieces always equal those waiting, still out, repaired, written off and released. None is worked on further or finished until its repair is accepted or the owner releases it.
+12. A line's `canceled` always equals the pieces in its cancellations.
+13. A canceled piece is never offered as work or started again, and a finished piece is never canceled.
+14. Canceling never changes anyone's account.
 
 ## Other rules
 - Only the owner signs in. Clerks and artisans have no tokens of their own.
-- An order can't be changed or canceled.
+- A line's unfinished pieces can be canceled, and nothing else about an order can be changed. `ordered` stays what was first ordered, and a cancellation has no correction.
+- A cancellation takes from `to_restart`, and then from the pieces that are ready for each stage, first stage first. It leaves every stage's `accepted`, `written_off` and `spoiled` alone.
 - A line has at least one stage, and each craft at most once. Its stages are done in the order that they're listed.
 - A slip is for one line and one stage. An ordinary one goes only to an artisan who does that craft. Dropping a craft doesn't affect slips that are already out, and their faulty pieces still go back to that artisan.
 - The service numbers the slips. Their numbers, like all ids, rise but can have gaps, most often when writes arrive at the same moment.
@@ -32,9 +36,9 @@
 - A fault's `repaired` and `written_off` are what its slips show after any corrections. Its waiting pieces can only be sent or released, so to write one off, release it and book it as spoilage.
 - A release has no note and no correction. A mistaken one is put right by a new fault.
 - An artisan who holds both repairs and ordinary work for a line's stage is one holder, with all of those slips.
-- A piece that's written off stays in `to_restart` until the owner restarts it. Its replacement goes through every stage, and each is paid again.
-- An order is open until all of its pieces are finished. It opens again if a finished piece is spoiled or set aside for a fault, or its acceptance is corrected.
-- A correction is of a slip's counts, and not of one return. Its pieces are out on that slip again, at its rate, even if the artisan has since dropped the craft. A mistaken correction is put right by a new return of those pieces.
+- A piece that's written off stays in `to_restart` until the owner restarts or cancels it. Its replacement goes through every stage, and each is paid again.
+- An order is open until all of its pieces are finished or canceled. It opens again if a finished piece is spoiled or set aside for a fault, or its acceptance is corrected.
+- A correction is of a slip's counts, and not of one return. It goes by the counts alone, even for a repair with `redo_from`, and README.md has to warn of that. Its pieces are out on that slip again, at its rate, even if the artisan has since dropped the craft. A mistaken correction is put right by a new return of those pieces.
 - Advances don't stop a correction. Any part of them that the corrected earnings no longer cover is outstanding again.
 - A payment correction is of the total `paid`, and not of one payment.
 - An advance comes out of the first pay that's earned. To leave the artisan some cash, the owner gives a new advance.
