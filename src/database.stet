@@ -596,5 +596,49 @@ pub Migrations is db.Schema {
         """,
     ),
     db_rules.drop("stage_matches_slips"),
+    db.step(
+      "add_line_canceled",
+      "alter table order_line add column canceled bigint not null default 0 check (canceled >= 0)",
+    ),
+    db.step(
+      "add_stage_canceled",
+      "alter table stage add column canceled bigint not null default 0 check (canceled >= 0)",
+    ),
+    db_rules.always(
+      "cancellations_match_adjustments",
+      "order_line",
+      """
+        canceled = (select coalesce(sum(pieces), 0) from adjustment
+          where adjustment.line_id = order_line.id and kind = 'cancellation')
+        """,
+    ),
+    db_rules.on_update("stage_keeps_its_cancellations", "stage", "new.canceled >= old.canceled"),
+
+    // On a line with no cancellations, each of these two says just what the one it replaces did.
+    db_rules.always(
+      "line_adds_up_with_cancellations",
+      "order_line",
+      """
+        (select order_line.ordered = order_line.finished + order_line.to_restart
+              + order_line.in_repair + order_line.canceled + sum(stage.ready + stage.still_out)
+            and order_line.in_repair = sum(stage.in_repair)
+            and order_line.canceled >= sum(stage.canceled)
+          from stage where stage.line_id = order_line.id)
+        """,
+    ),
+    db_rules.drop("line_adds_up_with_repairs"),
+    db_rules.always(
+      "pieces_move_in_order_with_cancellations",
+      "stage",
+      """
+        ready + still_out + accepted - redone + written_off + canceled = coalesce(
+          (select earlier.accepted - earlier.redone
+              - earlier.spoiled - earlier.in_repair - earlier.lost_in_repair
+            from stage earlier
+            where earlier.line_id = stage.line_id and earlier.position = stage.position - 1),
+          (select ordered + restarted from order_line where order_line.id = stage.line_id))
+        """,
+    ),
+    db_rules.drop("pieces_move_in_order_with_repairs"),
   ]
 }

@@ -1469,7 +1469,8 @@ test "the database refuses a write that breaks a rule" {
       .contains("stage_matches_ordinary_slips")
     expect refusal_of([slip_by_hand(2, "'carving', null, null")])
       .contains("stage_matches_ordinary_slips")
-    expect refusal_of(["update order_line set finished = 1"]).contains("line_adds_up")
+    expect refusal_of(["update order_line set to_restart = 1"]).contains("line_adds_up")
+    expect refusal_of(["update order_line set finished = 1"]).contains("finished_passed_last_stage")
     expect refusal_of(["update stage set ready = ready + position - 1 where position <> 1"])
       .contains("pieces_move_in_order")
     expect refusal_of(["update slip set rate = 1"]).contains("earnings_match_slips")
@@ -1583,6 +1584,34 @@ test "the database refuses spoilage or a restart that isn't on record" {
       "delete from adjustment",
       "insert into adjustment values (9, 1, 'spoilage', 'carving', 2, 'rewritten')",
     ]).contains("adjustment_is_kept")
+  })
+}
+
+test "the database cancels pieces only on record, and never gives them back" {
+  with_workshop(() => {
+    work_on(1, :carving, 6, `{"accepted":4,"written_off":2}`)
+
+    // These cancel both of the pieces that were written off, and one that's ready for carving.
+    record: Sql = "insert into adjustment values (9, 1, 'cancellation', null, 3, '')"
+    from_line: Sql = "update order_line set to_restart = 0, canceled = 3"
+    from_stage: Sql = "update stage set ready = 3, canceled = 1 where position = 0"
+    expect refusal_of([record]).contains("cancellations_match_adjustments")
+    expect refusal_of([from_line, from_stage]).contains("cancellations_match_adjustments")
+    expect refusal_of([record, from_line]).contains("line_adds_up_with_cancellations")
+    expect refusal_of([record, from_line, "update stage set ready = 3 where position = 0"])
+      .contains("pieces_move_in_order_with_cancellations")
+    expect refusal_of([from_stage, "update order_line set to_restart = 3"])
+      .contains("line_adds_up_with_cancellations")
+    expect refusal_of([record, from_line, from_stage]) == "it was saved"
+
+    expect refusal_of(["update order_line set to_restart = 2, canceled = 1"])
+      .contains("cancellations_match_adjustments")
+
+    // This leaves all of the counts in agreement.
+    expect refusal_of([
+      "update stage set ready = 4, canceled = 0 where position = 0",
+      "update stage set ready = 3, canceled = 1 where position = 1",
+    ]).contains("stage_keeps_its_cancellations")
   })
 }
 
@@ -1788,9 +1817,9 @@ test "the database takes pieces into repair only for a fault whose stages are in
     expect refusal_of(fault[..1]).contains("stage_matches_faults")
     expect refusal_of(set_aside_by_hand(2)).contains("stage_matches_faults")
     expect refusal_of(fault + ["update order_line set in_repair = 0, to_restart = 2"])
-      .contains("line_adds_up_with_repairs")
+      .contains("line_adds_up_with_cancellations")
     expect refusal_of(fault + ["update stage set ready = 4 where position in (0, 2)"])
-      .contains("pieces_move_in_order_with_repairs")
+      .contains("pieces_move_in_order_with_cancellations")
 
     wrong_orders: List<Sql> = [
       "'polishing', null, null",
