@@ -1,5 +1,5 @@
 // Where the pieces of one order line are, as they pass through its stages.
-part line_repairs
+part line_cancellations, line_repairs
 
 import error
 import json { Json }
@@ -21,10 +21,11 @@ pub data Stage {
   in_repair: Count = 0,      // found faulty after this stage, and now waiting or out for repair
   lost_in_repair: Size = 0,  // found faulty after this stage, and then written off
   redone: Size = 0,          // accepted at this stage, and then sent by a repair to pass it again
+  canceled: Count = 0,       // canceled while they were ready for this stage
 }
 
 pub Stage is Row
-pub Stage is Json { skip in_repair, lost_in_repair, redone }
+pub Stage is Json { skip in_repair, lost_in_repair, redone, canceled }
 
 pub data Totals {
   ordered: Pieces,
@@ -32,6 +33,7 @@ pub data Totals {
   to_restart: Count = 0,  // written off, and not yet replaced
   restarted: Size = 0,    // replacements so far
   in_repair: Count = 0,   // waiting in a fault, or out on a repair slip
+  canceled: Count = 0,    // taken from `to_restart`, or from those ready for a stage
 }
 
 pub Totals is Row
@@ -56,7 +58,8 @@ pub type Line { pub readonly totals: Totals, pub readonly stages: List<Stage> }
       and every at, was in old @stages { @stages[at].accepted >= was.accepted }
   }
 
-  // Pieces in repair can't be sent, spoiled, restarted or used by an ordinary slip's correction.
+  // Pieces in repair can't be sent, spoiled, restarted, canceled or used by an ordinary slip's
+  // correction.
   claim every method except [set_aside, release, receive_repair, correct_repair] {
     adds_to_repair(0, 0, old self, self)
   }
@@ -74,18 +77,20 @@ pub type Line { pub readonly totals: Totals, pub readonly stages: List<Stage> }
 // Every piece that was ordered is in exactly one place.
 spec fn adds_up(totals: Totals, stages: [Stage]) -> Bool {
   totals.in_repair == stages.sum(stage => stage.in_repair)
+    and totals.canceled >= stages.sum(stage => stage.canceled)
     and totals.ordered
       == stages.sum(stage => stage.ready + stage.still_out)
         + totals.in_repair
         + totals.finished
         + totals.to_restart
+        + totals.canceled
 }
 
 // The pieces that have reached a stage, or are finished, are just those that the stage before it
 // has passed on.
 spec fn moves_in_order(totals: Totals, stages: [Stage]) -> Bool {
   totals.finished == supplied_to(stages.size, totals, stages) and every at, stage in stages {
-    stage.ready + stage.still_out + standing(stage) + stage.written_off
+    stage.ready + stage.still_out + standing(stage) + stage.written_off + stage.canceled
       == supplied_to(at, totals, stages)
   }
 }
@@ -145,11 +150,13 @@ pub proof fn pieces_past_a_stage_were_accepted(line: Line, at: Size) {
   if at + 1 < line.stages.size { pieces_past_a_stage_were_accepted(line, at + 1) }
 }
 
-// The owner is told to start again just the pieces that were lost and haven't been replaced.
+// The owner is told to start again just the pieces that were lost and haven't been replaced or
+// canceled.
 pub proof fn every_loss_is_to_be_restarted(line: Line) {
   claim line.totals.to_restart
     == line.stages.sum(stage => stage.written_off + stage.spoiled + stage.lost_in_repair)
       - line.totals.restarted
+      - (line.totals.canceled - line.stages.sum(stage => stage.canceled))
 
   accounted_for(line, line.stages.size)
 }
@@ -160,6 +167,7 @@ proof fn accounted_for(line: Line, upto: Size) {
     == line.stages[..upto].sum(stage => stage.ready + stage.still_out)
       + line.stages[..upto].sum(stage => stage.in_repair)
       + line.stages[..upto].sum(stage => stage.written_off + stage.spoiled + stage.lost_in_repair)
+      + line.stages[..upto].sum(stage => stage.canceled)
       + supplied_to(upto, line.totals, line.stages)
 
   if upto > 0 { accounted_for(line, upto - 1) }
@@ -185,8 +193,10 @@ pub fn Line.of(totals: Totals, take stages: List<Stage>) -> Line? {
   claim if result is some(line) { line.totals == totals and line.stages == old stages }
 
   if totals.in_repair != stages.sum(stage => stage.in_repair) { return none }
+  if totals.canceled < stages.sum(stage => stage.canceled) { return none }
   in_progress = stages.sum(stage => stage.ready + stage.still_out) + totals.in_repair
-  if in_progress + totals.finished + totals.to_restart != totals.ordered { return none }
+  still_wanted = in_progress + totals.finished + totals.to_restart
+  if still_wanted + totals.canceled != totals.ordered { return none }
   if not is_in_order(totals, stages) { return none }
   Line { totals, stages }
 }
@@ -198,7 +208,9 @@ fn is_in_order(totals: Totals, stages: [Stage]) -> Bool {
     and every at in 1..stages.size { stages[at].reached() == stages[at - 1].passed_on() }
 }
 
-fn Stage.reached(self) -> Int { @ready + @still_out + @accepted - @redone + @written_off }
+fn Stage.reached(self) -> Int {
+  @ready + @still_out + @accepted - @redone + @written_off + @canceled
+}
 
 fn Stage.passed_on(self) -> Int {
   @accepted - @redone - @spoiled - @in_repair - @lost_in_repair

@@ -146,3 +146,56 @@ test "a correction undoes a repair's return, wherever its pieces went" {
   line.correct_repair(finding, Correction { accepted: 3, written_off: 2 })
   expect line == before
 }
+
+// Of 12 pieces, 2 are to be started again, 2 are ready for each stage, and 2 are finished. One is
+// out for carving, and one is in repair.
+fn spread_out() -> Line {
+  var line = chair_backs(12)
+  _ = line.send(:carving, 10)
+  line.receive(:carving, Outcome { accepted: 7, written_off: 2 })
+  for (craft, pieces) in [(Craft.inlay, 5), (Craft.polishing, 2)] {
+    _ = line.send(craft, pieces)
+    line.receive(craft, Outcome { accepted: pieces })
+  }
+
+  _ = line.set_aside(Finding { after_stage: :inlay, stage: :inlay }, 1)
+  line
+}
+
+test "a cancellation takes the pieces that have had the least work" {
+  var line = spread_out()
+  (canceled, to_restart, ready) = each(
+    (1, 1, [2, 2, 2]),
+    (2, 0, [2, 2, 2]),
+    (3, 0, [1, 2, 2]),
+    (5, 0, [0, 1, 2]),
+    (8, 0, [0, 0, 0]),
+  )
+  line.cancel(canceled)
+
+  expect line.ready() == ready
+  expect line.totals == Totals { ordered: 12, finished: 2, in_repair: 1, to_restart, canceled }
+  expect Line.of(line.totals, line.stages) == line
+}
+
+test "pieces that are out, in repair or finished can't be canceled" {
+  var line = spread_out()
+  expect line.cancel(each(9..=11)) fails error.Error { status: 409, .. }
+  expect line == spread_out()
+}
+
+test "a canceled piece can't be sent, restarted, spoiled, set aside or corrected" {
+  var line = spread_out()
+  line.cancel(8)
+  for craft in Craft.all {
+    expect line.send(craft, 1) fails error.Error { status: 409, .. }
+  }
+
+  expect line.restart(1) fails error.Error { status: 409, .. }
+  expect line.spoil(:carving, 1) fails error.Error { status: 409, .. }
+  finding = Finding { after_stage: :carving, stage: :carving }
+  expect line.set_aside(finding, 1) fails error.Error { status: 409, .. }
+  for correction in [Correction { accepted: 1 }, Correction { written_off: 1 }] {
+    expect line.correct(:carving, correction) fails error.Error { status: 409, .. }
+  }
+}

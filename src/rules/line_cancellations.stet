@@ -1,0 +1,41 @@
+// How pieces that the customer no longer wants leave a line.
+part of line
+
+// Cancels the pieces that have had the least work: those that would have to be started again, and
+// then those that are ready for each stage in turn. Pieces that are out or in repair have to stay
+// on their slip or in their fault, so it refuses if it would need any of those.
+pub fn Line.cancel(edit self, pieces: Pieces) {
+  claim fails == (pieces > old @totals.to_restart + (old @stages).sum(stage => stage.ready))
+  claim if fails { self == old self }
+  claim if succeeds { @totals.canceled == old @totals.canceled + pieces }
+  claim @totals.finished == old @totals.finished
+  claim keeps_slip_counts(old @stages, @stages) and keeps_spoilage_and_restarts(old self, self)
+
+  @check_can_cancel(pieces)
+  lost = min(pieces, @totals.to_restart)
+  @totals.to_restart -= lost
+  @totals.canceled += pieces
+
+  var left = pieces - lost
+  for edit stage in @stages {
+    taken = min(left, stage.ready)
+    stage.ready -= taken
+    stage.canceled += taken
+    left -= taken
+  }
+}
+
+fn Line.check_can_cancel(self, pieces: Pieces) {
+  unfinished = @totals.ordered - @totals.finished - @totals.canceled
+  if pieces > unfinished {
+    fail error.conflict("only {unfinished} are unfinished", code: "more_than_unfinished")
+  }
+
+  idle = @totals.to_restart + @stages.sum(stage => stage.ready)
+  if pieces > idle {
+    fail error.conflict(
+      "only {idle} can be canceled now, since the rest are out on slips or in repair",
+      code: "not_in_workshop",
+    )
+  }
+}
