@@ -1,4 +1,5 @@
-// Pieces that are ruined in the workshop itself, and the fresh ones that replace any written off.
+// Pieces that are ruined in the workshop itself, the fresh ones that replace any written off, and
+// those that the customer no longer wants.
 
 import json { Json }
 import sql { Row }
@@ -18,6 +19,7 @@ import ./rules/line { Totals }
 pub fn add_routes(edit router: http.Router<Text>) {
   router.change("POST /lines/:id/spoilage", spoil)
   router.change("POST /lines/:id/restarts", restart)
+  router.change("POST /lines/:id/cancellations", cancel)
   router.query("GET /lines/:id/adjustments", list_adjustments)
 }
 
@@ -29,7 +31,7 @@ pub Adjustments is row_ids.Table {
   fn column() -> row_ids.Column { Adjustments.whole().ids_in("id") }
 }
 
-type Kind = spoilage | restart
+type Kind = spoilage | restart | cancellation
 Kind is Row
 
 data Adjustment is Json, Row {
@@ -67,6 +69,20 @@ fn restart(_: Owner, edit tx: Tx, id: Int, new: Restart) -> Created<Receipt> {
 
   Created(Receipt {
     recorded: record(edit tx, id, :restart, none, new.pieces, new.note),
+    line: totals,
+  })
+}
+
+data Cancellation is Json { pieces: Pieces, note: Note = "" }
+
+fn cancel(_: Owner, edit tx: Tx, id: Int, new: Cancellation) -> Created<Receipt> {
+  totals = lines.change(edit tx, id, line => {
+    line.cancel(new.pieces)
+    line.totals
+  })
+
+  Created(Receipt {
+    recorded: record(edit tx, id, :cancellation, none, new.pieces, new.note),
     line: totals,
   })
 }

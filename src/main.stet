@@ -35,6 +35,7 @@ claim before lines.change(_, changed, _) inside slips.send,
     corrections.correct_slip,
     losses.spoil,
     losses.restart,
+    losses.cancel,
     faults.add_fault,
     faults.release {
   lines.change(id: changed) never called

@@ -1063,6 +1063,163 @@ test "a repair's correction gets the first refusal that applies, and looks where
   })
 }
 
+// ## Cancellations
+
+fn cancel(pieces: Int, line_id: Int = 1) -> Reply {
+  owner().post("/lines/{line_id}/cancellations", json.object().put("pieces", pieces).finish())
+}
+
+// Expects a cancellation to be refused, and to leave every row of the books as it was.
+fn expect_uncanceled(pieces: Int, code: Str) {
+  before = test_db.read_rows()
+  expect is_refused(cancel(pieces), code)
+  expect test_db.read_rows() == before
+}
+
+// The pieces that were ordered, finished, canceled and to be started again, on an order of one
+// line.
+fn totals_of(order_id: Int) -> Text {
+  order = owner().get("/orders/{order_id}")
+  names: List<Str> = ["ordered", "finished", "canceled", "to_restart"]
+  expect table_of(order, "lines", names) == [figures(order, names)]
+  figures(order, names)
+}
+
+fn open_orders() -> List<Text> { all_items("/orders?open=true", ["id"]) }
+
+fn carving_counts() -> Text {
+  stages =
+    table_of(owner().get("/orders/1"), "lines.0.stages", ["accepted", "written_off", "spoiled"])
+  stages[0]
+}
+
+// The next few functions are one story, and each begins where the one before it ends.
+fn cancel_before_any_work() {
+  receipt = owner().post("/lines/1/cancellations", `{"pieces":4,"note":"hotel wants 16"}`)
+  expect receipt.status() == 201 and not receipt.contains("after_stage")
+  expect figures(receipt, ["recorded.kind", "recorded.pieces", "recorded.note"])
+    == `"cancellation" 4 "hotel wants 16"`
+  expect figures(receipt, ["line.ordered", "line.canceled"]) == "20 4"
+  expect work_to_send() == [`"carving" 16`] and open_orders() == ["1"]
+  expect is_refused(send(ramesh, :carving, 17), "not_ready")
+}
+
+fn cancel_after_carving() {
+  work_on(1, :carving, 12, `{"accepted":10,"written_off":2}`)
+  expect cancel(3).status() == 201 and totals_of(1) == "20 0 7 0"
+  expect work_to_send() == [`"carving" 3`, `"polishing" 10`] and carving_counts() == "10 2 0"
+  expect is_refused(restart(1), "not_written_off")
+}
+
+fn cancel_after_polishing() {
+  expect send(ramesh, :polishing, 6).int_at("number") == 2
+  expect bring_back(2, `{"accepted":6}`).status() == 201 and earned_by(ramesh) == "1740.00"
+  expect cancel(5).status() == 201 and totals_of(1) == "20 6 12 0"
+  expect work_to_send() == [`"polishing" 2`] and carving_counts() == "10 2 0"
+  expect earned_by(ramesh) == "1740.00"
+}
+
+fn cancel_the_rest() {
+  expect_uncanceled(3, "more_than_unfinished")
+  client = owner().with_header("idempotency-key", "k")
+  first = client.post("/lines/1/cancellations", `{"pieces":2}`)
+  expect first.status() == 201
+  expect client.post("/lines/1/cancellations", `{"pieces":2}`).body == first.body
+  expect totals_of(1) == "20 6 14 0" and work_to_send() == [] and open_orders() == []
+  expect all_items("/lines/1/adjustments", ["kind", "pieces"])
+    == [`"cancellation" 4`, `"cancellation" 3`, `"cancellation" 5`, `"cancellation" 2`]
+}
+
+fn cancel_a_spoiled_piece() {
+  expect spoil(:polishing, 1).int_at("line.canceled") == 14
+  expect totals_of(1) == "20 5 14 1" and open_orders() == ["1"]
+  expect cancel(1).status() == 201 and totals_of(1) == "20 5 15 0" and open_orders() == []
+  expect earned_by(ramesh) == "1740.00"
+}
+
+fn cancel_a_whole_order() {
+  stools = `{"item":"stool","pieces":3,"stages":[{"craft":"carving","rate":100}]}`
+  trays = `{"item":"tray","pieces":2,"stages":[{"craft":"carving","rate":100}]}`
+  _ = owner().post("/orders", "\{\"customer\":\"Haveli\",\"lines\":[{stools},{trays}]}")
+  expect cancel(3, line_id: 2).status() == 201
+  expect all_items("/orders?open=true", ["id", "ordered", "canceled"]) == ["2 5 3"]
+  expect all_items("/work", ["item", "pieces"]) == [`"tray" 2`]
+
+  expect cancel(2, line_id: 3).status() == 201 and open_orders() == []
+  expect all_items("/orders?open=false", ["id", "canceled"]) == ["1 15", "2 5"]
+}
+
+fn cancel_wrongly() {
+  expect cancel(0).status() == 400 and cancel(1_000_001).status() == 400
+  expect owner().post("/lines/1/cancellations", `{"pieces":1,"after_stage":"carving"}`).status()
+    == 400
+  expect cancel(1, line_id: 99).status() == 404
+  expect anonymous().post("/lines/1/cancellations", `{"pieces":1}`).status() == 401
+}
+
+test "a customer cuts an order, which closes once the rest is finished" {
+  with_server(() => {
+    _ = owner().post("/artisans", `{"name":"Ramesh","crafts":["carving","polishing"]}`)
+    order = `{"customer":"Hotel Amber","lines":[{"item":"panel","pieces":20,"stages":[`
+      + `{"craft":"carving","rate":150},{"craft":"polishing","rate":40}]}]}`
+    expect owner().post("/orders", order).int_at("canceled") == 0
+
+    cancel_before_any_work()
+    cancel_after_carving()
+    cancel_after_polishing()
+    cancel_the_rest()
+    cancel_a_spoiled_piece()
+    cancel_a_whole_order()
+    cancel_wrongly()
+  })
+}
+
+test "pieces on a slip can be canceled only once they're back, and their pay is kept" {
+  with_workshop(() => {
+    _ = send(carver, :carving, 6)
+    expect_uncanceled(11, "more_than_unfinished")
+    for pieces in [10, 5] { expect_uncanceled(pieces, "not_in_workshop") }
+    expect cancel(4).status() == 201 and open_orders() == ["1"]
+    expect_uncanceled(7, "more_than_unfinished")
+
+    _ = bring_back(1, `{"accepted":3,"rework":1,"unworked":1,"written_off":1}`)
+    expect_uncanceled(6, "not_in_workshop")
+    expect cancel(5).status() == 201 and work_to_send() == []
+
+    _ = bring_back(2, `{"accepted":1}`)
+    expect cancel(1).status() == 201 and totals_of(1) == "10 0 10 0" and open_orders() == []
+    expect earned_by(carver) == "600.00"
+  })
+}
+
+test "pieces in repair can be canceled only once they're released or repaired" {
+  with_panels(() => {
+    _ = set_aside(3, :inlay, :carving, redo_from: :inlay)
+    _ = send_for_repair(1, ramesh, 2)
+    expect_uncanceled(5, "more_than_unfinished")
+    expect_uncanceled(2, "not_in_workshop")
+    expect cancel(1).status() == 201 and counts_of(1) == "1 2 0 0 0"
+
+    _ = release(1, 1)
+    _ = bring_back(4, `{"accepted":1,"written_off":1}`)
+    expect cancel(2).status() == 201 and work_to_send() == [`"polishing" 1`]
+    for body in [`{"accepted":1}`, `{"written_off":1}`] { expect correct(4, body).status() == 409 }
+    expect cancel(1).status() == 201 and totals_of(1) == "10 6 4 0" and open_orders() == []
+    expect counts_of(1) == "0 0 1 1 1" and earnings() == "1500.00 800.00 240.00 0.00"
+  })
+}
+
+test "a correction can't bring back a canceled piece, or take back its pay" {
+  with_workshop(() => {
+    work_on(1, :carving, 10, `{"accepted":8,"written_off":2}`)
+    _ = cancel(7)
+    expect_uncorrected(1, `{"written_off":1}`, "not_written_off")
+    expect_uncorrected(1, `{"accepted":4}`, "not_in_workshop")
+    expect correct(1, `{"accepted":3}`).json_at("account.earned") == "750.00"
+    expect totals_of(1) == "10 0 7 0" and work_to_send() == []
+  })
+}
+
 // ## Query names
 
 test "a list refuses a filter that it doesn't have" {
@@ -1151,6 +1308,7 @@ test "every write keeps its note, up to 2,000 characters" {
       ("/artisans/1/returns", unmatched, "returns.0.recorded.note"),
       ("/lines/1/spoilage", `"after_stage":"carving","pieces":1`, "recorded.note"),
       ("/lines/1/restarts", `"pieces":1`, "recorded.note"),
+      ("/lines/1/cancellations", `"pieces":1`, "recorded.note"),
       ("/lines/1/faults", `"after_stage":"carving","stage":"carving","pieces":1`, "note"),
       ("/faults/1/slips", `"artisan_id":1,"pieces":1`, "note"),
       ("/artisans/1/advances", `"amount":5`, "recorded.note"),
@@ -1242,6 +1400,7 @@ test "a stranger can't tell what's in the books, even from a refusal" {
       fault_id = set_aside(1, :carving, :carving).int_at("id")
       _ = bring_back(send_for_repair(fault_id, carver, 1).int_at("number"), `{"unworked":1}`)
       _ = release(fault_id, 1)
+      _ = cancel(1)
       hand_over(carver, "payments", "250")
     })
   })
@@ -1256,6 +1415,7 @@ fn set_up_books(name: Str) -> Customer {
   number = send(artisan_id, :carving, 6, line_id).int_at("number")
   _ = bring_back(number, `{"accepted":3,"rework":1,"written_off":1}`)
   expect correct(number, `{"accepted":1,"written_off":1}`).status() == 201
+  expect cancel(1, line_id).status() == 201
   unmatched = json.object().put("line_id", line_id).put("stage", "carving").put("written_off", 1)
   _ = owner().post("/artisans/{artisan_id}/returns", unmatched.finish())
   _ = bring_back(send(artisan_id, :carving, 3, line_id).int_at("number"), `{"accepted":3}`)

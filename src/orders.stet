@@ -72,6 +72,7 @@ data Summary is Json, Row {
   finished: Int,
   to_restart: Int,
   in_repair: Int,
+  canceled: Int,
 }
 
 fn summaries() -> sql.Rows<Summary> {
@@ -79,7 +80,8 @@ fn summaries() -> sql.Rows<Summary> {
     select customer_order.*, totals.*
     from {Orders.rows()}, lateral (
       select coalesce(sum(ordered), 0) as ordered, coalesce(sum(finished), 0) as finished,
-        coalesce(sum(to_restart), 0) as to_restart, coalesce(sum(in_repair), 0) as in_repair
+        coalesce(sum(to_restart), 0) as to_restart, coalesce(sum(in_repair), 0) as in_repair,
+        coalesce(sum(canceled), 0) as canceled
       from {lines.rows()} where order_line.order_id = customer_order.id) totals
     """
 }
@@ -94,7 +96,10 @@ fn list_orders(
   _: KnownNames<Filter>,
 ) -> Page<Summary> {
   var rows = summaries()
-  if filter.open is some(is_open) { rows = rows.where("(finished < ordered) = {is_open}") }
+  if filter.open is some(is_open) {
+    rows = rows.where("(finished + canceled < ordered) = {is_open}")
+  }
+
   tx.page<Summary>(rows, "id", paging.page())
 }
 
