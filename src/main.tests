@@ -2343,6 +2343,22 @@ fn take_repair_step(edit model: Workshop, edit rng: random.Rng) -> (Reply, Bool)
   }
 }
 
+// Like `take_step`, but it cancels pieces. Nothing brings them back, so it usually asks for few.
+fn take_cancellation(edit model: Workshop, edit rng: random.Rng) -> (Reply, Bool) {
+  line = rng.below(model.lines.size)
+  unfinished = model.lines[line].unfinished()
+  count = [1, 1, 2, 3, max(unfinished, 1), unfinished + 1][rng.below(6)]
+  (reply, is_allowed) = (cancel(count, line + 1), model.lines[line].cancel(count))
+  if not is_allowed {
+    expect is_refused(
+      reply,
+      if count > unfinished { "more_than_unfinished" } else { "not_in_workshop" },
+    )
+  }
+
+  (reply, is_allowed)
+}
+
 // The fields of every item in a list, as `table_of` gives them, however many pages that takes.
 fn all_items(path: Str, fields: [Str], limit: Int = 100) -> List<Text> {
   first_page = "{path}{if path.contains("?") { "&" } else { "?" }}limit={limit}"
@@ -2378,6 +2394,8 @@ fn expect_same_order(model: Workshop, order_id: Int) {
   expect order.int_at("finished") == own.sum(line => line.finished())
   expect order.int_at("to_restart") == own.sum(line => line.count(:lost))
   expect order.int_at("in_repair") == own.sum(line => model.in_repair(line))
+  expect order.int_at("canceled") == own.sum(line => line.count(:canceled))
+  expect table_of(order, "lines", ["canceled"]) == own.map(line => "{line.count(:canceled)}")
   expect table_of(order, "lines", ["ordered", "finished", "to_restart", "in_repair"]) == own.map(
     line => "{line.pieces.size} {line.finished()} {line.count(:lost)} {model.in_repair(line)}"
   )
@@ -2462,7 +2480,7 @@ fn expect_same_lists(model: Workshop) {
 
     expect all_items("/orders?open={is_open}", ["id"], limit: 1)
       == model.lines.group_by(line => line.order_id).filter_map((id, own) => {
-        if own.any(line => line.finished() < line.pieces.size) == is_open { "{id}" } else { none }
+        if own.any(line => line.unfinished() > 0) == is_open { "{id}" } else { none }
       })
   }
 
@@ -2553,14 +2571,16 @@ fn compare_with_model(lines: [ModelLine], edit rng: random.Rng, steps: Int) {
 
     for _, own in lines.group_by(line => line.order_id) { place_order(own) }
     var model = Workshop { lines }
-    for step in 0..steps + 450 {
-      // Corrections and then faults pull pieces back, so they begin once the work has got far
-      // enough.
+    for step in 0..steps + 650 {
+      // Corrections, faults and cancellations pull pieces back, so they begin in turn once the work
+      // has got far enough.
       if step == steps {
         expect model.slips.any(slip => slip.stage == 2 and slip.count(:accepted) > 0)
       }
 
-      (reply, is_allowed) = if step >= steps + 150 and rng.below(3) > 0 {
+      (reply, is_allowed) = if step >= steps + 450 and rng.below(10) == 0 {
+        take_cancellation(edit model, edit rng)
+      } else if step >= steps + 150 and rng.below(3) > 0 {
         take_repair_step(edit model, edit rng)
       } else if step >= steps and rng.below(3) == 0 {
         take_correction(edit model, edit rng)
@@ -2581,6 +2601,7 @@ fn compare_with_model(lines: [ModelLine], edit rng: random.Rng, steps: Int) {
     }
 
     expect model.faults.any(fault => fault.released > 0)
+    expect model.lines.any(line => line.count(:canceled) > 0)
     expect model.slips.any(slip => slip.fault is not none and slip.corrections.size > 0)
     expect model.slips.any(slip => {
       fault = model.faults[slip.fault else return false]

@@ -5,7 +5,7 @@
 pub type Verdict = accepted | rework | unworked | written_off
 
 // A piece that has passed every stage is finished.
-pub type Place = passed(Int) | on_slip(Int) | in_fault(Int) | lost
+pub type Place = passed(Int) | on_slip(Int) | in_fault(Int) | lost | canceled
 
 pub data ModelStage { craft: Text, rate: Int }
 
@@ -47,6 +47,7 @@ pub data Workshop {
 
 pub fn ModelLine.count(self, place: Place) -> Int { @pieces.count(each => each == place) }
 pub fn ModelLine.finished(self) -> Int { @count(:passed(@stages.size)) }
+pub fn ModelLine.unfinished(self) -> Int { @pieces.size - @finished() - @count(:canceled) }
 
 fn ModelLine.stage_of(self, craft: Str) -> Int? {
   @stages.find_where(stage => stage.craft == craft)
@@ -231,7 +232,7 @@ pub fn Workshop.fault_at(self, place: Place) -> Int? {
   match place {
     :in_fault(fault) => fault
     :on_slip(index) => @slips[index].fault
-    :passed(_) | :lost => none
+    :passed(_) | :lost | :canceled => none
   }
 }
 
@@ -254,6 +255,20 @@ pub fn ModelLine.spoil(edit self, craft: Str, count: Int) -> Bool {
 pub fn ModelLine.restart(edit self, count: Int) -> Bool {
   if not @move(count, :lost, :passed(0)) { return false }
   @adjustments.push(("restart", count))
+  true
+}
+
+// Takes one piece at a time, from the first place that has any.
+pub fn ModelLine.cancel(edit self, count: Int) -> Bool {
+  var after = copy self
+  places = [Place.lost] + List.filled_by(@stages.size, stage => Place.passed(stage))
+  for _ in 0..count {
+    from = places.first_where(place => after.count(place) > 0) else return false
+    _ = after.move(1, from, :canceled)
+  }
+
+  after.adjustments.push(("cancellation", count))
+  self = after
   true
 }
 
