@@ -1540,6 +1540,41 @@ test "a repair's returns and corrections can race with each other and with a rel
   })
 }
 
+test "a cancellation that races can't take pieces that another request has used" {
+  with_workshop(() => {
+    work_on(1, :carving, 10, `{"accepted":2,"unworked":6,"written_off":2}`)
+    expect count_created(4, _ => cancel(4)) == 2
+    _ = spoil(:carving, 1)
+
+    // One piece is to be started again, and one is ready for inlay. The cancellation needs both.
+    (rival, body) = each(
+      ("/slips", `{"line_id":1,"stage":"inlay","artisan_id":2,"pieces":1}`),
+      ("/lines/1/faults", `{"after_stage":"carving","stage":"carving","pieces":1}`),
+      ("/slips/1/corrections", `{"accepted":1}`),
+      ("/slips/1/corrections", `{"written_off":1}`),
+    )
+
+    canceler = each(0, 1)
+    expect count_created(2, at => if at == canceler {
+      cancel(2)
+    } else {
+      owner().post(rival, body)
+    }) == 1
+  })
+}
+
+test "a cancellation that's retried is made once, whatever fails" {
+  set_time_limit(5m)
+  with_workshop(() => {
+    work_on(1, :carving, 9, `{"accepted":8,"written_off":1}`)
+    (client, path) = (owner().with_header("idempotency-key", "k"), "/lines/1/cancellations")
+    _ = simulate(() => client.post(path, `{"pieces":3}`))
+    expect client.post(path, `{"pieces":3}`).status() == 201
+    expect all_items("/lines/1/adjustments", ["pieces"]) == ["3"]
+    expect totals_of(1) == "10 0 3 0" and work_to_send() == [`"inlay" 7`]
+  })
+}
+
 test "a fault, a release and a repair slip that are retried are each made once" {
   set_time_limit(5m)
   with_workshop(() => {
@@ -2134,6 +2169,16 @@ test "books from before faults open with the same figures, and their pieces can 
     _ = set_aside(3, :carving, :carving)
     expect send_for_repair(1, ramesh, 3).json_at("rate") == "0.00"
     expect bring_back(2, `{"accepted":2}`).status() == 201 and progress_of(1) == "2 1 1"
+  })
+}
+
+test "books from before cancellations open with the same figures, and none canceled" {
+  with_older_books(migrations: 75, () => {
+    expect totals_of(1) == "10 3 0 1" and open_orders() == ["1"]
+    expect work_to_send() == [`"carving" 4`] and carving_counts() == "3 1 0"
+
+    expect cancel(5).status() == 201 and totals_of(1) == "10 3 5 0" and work_to_send() == []
+    expect figures(account_of(1), ["earned", "paid", "due"]) == "450.00 100.00 350.00"
   })
 }
 

@@ -116,6 +116,24 @@ def busy_repairs():
     assert (shown["in_repair"], [stage["ready"] for stage in shown["stages"]]) == (8, [0, 6, 6]), shown
 
 
+def busy_cancellations():
+    _, order, line = inlaid_line(20)
+    ok(f"/lines/{line}/spoilage", {"after_stage": "inlay", "pieces": 5})
+    race(f"/lines/{line}/cancellations", {"pieces": 3}, callers=16, winners=6)
+
+    shown = ok(f"/orders/{order}")["lines"][0]
+    assert (shown["canceled"], shown["to_restart"], shown["stages"][2]["ready"]) == (18, 0, 2), shown
+
+
+def largest_cancellation():
+    _, order, line = inlaid_line(1_000_000)
+    ok(f"/lines/{line}/spoilage", {"after_stage": "inlay", "pieces": 600_000})
+    ok(f"/lines/{line}/restarts", {"pieces": 300_000})
+    ok(f"/lines/{line}/cancellations", {"pieces": 1_000_000, "note": "क" * 2000})
+    assert ok(f"/orders/{order}")["canceled"] == 1_000_000
+    assert ok(f"/work?order_id={order}")["items"] == []
+
+
 def largest_repairs():
     artisan, order, line = inlaid_line(1_000_000)
     everything = {"pieces": 1_000_000}
@@ -203,6 +221,8 @@ try:
 
     timed(busy_order)
     timed(busy_repairs)
+    timed(busy_cancellations)
+    timed(largest_cancellation)
     timed(largest_repairs)
     timed(largest_numbers)
     timed(largest_corrections)
