@@ -14,7 +14,7 @@ import ./fields { KnownNames, NoFilter, Note, Paging }
 import ./lines
 import ./rules/amounts { Pieces }
 import ./rules/craft { Craft }
-import ./rules/line { Totals }
+import ./rules/line { Line, Totals }
 
 pub fn add_routes(edit router: http.Router<Text>) {
   router.change("POST /lines/:id/spoilage", spoil)
@@ -76,6 +76,11 @@ fn restart(_: Owner, edit tx: Tx, id: Int, new: Restart) -> Created<Receipt> {
 data Cancellation is Json { pieces: Pieces, note: Note = "" }
 
 fn cancel(_: Owner, edit tx: Tx, id: Int, new: Cancellation) -> Created<Receipt> {
+  claim if succeeds {
+    Line.cancel(pieces: new.pieces) returned _
+      and record(line_id: id, kind: Kind.cancellation, pieces: new.pieces) returned _
+  }
+
   totals = lines.change(edit tx, id, line => {
     line.cancel(new.pieces)
     line.totals

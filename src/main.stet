@@ -92,6 +92,9 @@ claim before Line.release(_, _, released) inside faults.release {
 claim before Line.receive_repair(_, _, _) inside returns.return_on_slip,
   returns.return_without_slip { faults.change returned _ }
 
+// Only a request to cancel pieces can do that, and it does so once.
+claim before Line.cancel(_, _) inside losses.cancel { Line.cancel never called }
+
 fn add_routes(edit router: http.Router<Text>) {
   artisans.add_routes(edit router)
   orders.add_routes(edit router)

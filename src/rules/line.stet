@@ -71,6 +71,9 @@ pub type Line { pub readonly totals: Totals, pub readonly stages: List<Stage> }
     }
   }
 
+  // Nothing brings a canceled piece back, and only a cancellation adds to them.
+  claim every method except [cancel] { @totals.canceled == old @totals.canceled }
+
 // Only claims use these spec functions. The code does its own sums, so that one slip can't change
 // both a rule and its check.
 

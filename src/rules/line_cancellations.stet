@@ -11,13 +11,36 @@ pub fn Line.cancel(edit self, pieces: Pieces) {
   claim @totals.finished == old @totals.finished
   claim keeps_slip_counts(old @stages, @stages) and keeps_spoilage_and_restarts(old self, self)
 
+  // No work is thrown away while a piece with less work in it is left, and no new work is offered.
+  claim @totals.to_restart <= old @totals.to_restart
+  claim every at, stage in @stages {
+    was = (old @stages)[at]
+    stage.ready == was.ready
+      or (stage.ready < was.ready
+        and @totals.to_restart == 0
+        and every earlier in 0..at { @stages[earlier].ready == 0 })
+  }
+
   @check_can_cancel(pieces)
   lost = min(pieces, @totals.to_restart)
   @totals.to_restart -= lost
   @totals.canceled += pieces
 
   var left = pieces - lost
-  for edit stage in @stages {
+  for at, edit stage in @stages {
+    invariant 0 <= left <= @stages[at..].sum(each => each.ready)
+    invariant @stages.sum(each => each.ready + each.still_out) - left
+      == (old @stages).sum(each => each.ready + each.still_out) - (pieces - lost)
+    invariant @stages.sum(each => each.canceled) + left <= @totals.canceled
+    invariant left == 0
+      or (@totals.to_restart == 0 and every done in 0..at { @stages[done].ready == 0 })
+    invariant every done in 0..at {
+      @stages[done].ready == (old @stages)[done].ready
+        or (@stages[done].ready < (old @stages)[done].ready
+          and @totals.to_restart == 0
+          and every earlier in 0..done { @stages[earlier].ready == 0 })
+    }
+
     taken = min(left, stage.ready)
     stage.ready -= taken
     stage.canceled += taken
