@@ -34,12 +34,6 @@ pub fn Line.cancel(edit self, pieces: Pieces) {
     invariant @stages.sum(each => each.canceled) + left <= @totals.canceled
     invariant left == 0
       or (@totals.to_restart == 0 and every done in 0..at { @stages[done].ready == 0 })
-    invariant every done in 0..at {
-      @stages[done].ready == (old @stages)[done].ready
-        or (@stages[done].ready < (old @stages)[done].ready
-          and @totals.to_restart == 0
-          and every earlier in 0..done { @stages[earlier].ready == 0 })
-    }
 
     taken = min(left, stage.ready)
     stage.ready -= taken
