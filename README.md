@@ -3,7 +3,7 @@
 An HTTP service on Postgres for a furniture workshop that sends pieces out to carvers, inlayers and polishers. It numbers a slip for each batch, matches returns to slips, sends faulty pieces back to the stage at fault, lists the next stage's work, and works out piece pay less advances. The owner sees who holds each order's remaining pieces, and how many have to be started again.
 
 ## Running it
-Build it with `stet release`, which writes out/main. It needs Postgres 14 or later, and creates its tables when it starts. Several copies can share a database. Upgrade all of them before the first correction or fault. A build from before corrections can't list their entries, and one from before faults doesn't show pieces in repair, and can refuse writes to their line with a 500.
+Build it with `stet release`, which writes out/main. It needs Postgres 14 or later, and creates its tables when it starts. Several copies can share a database. Upgrade all of them before the first correction, fault or cancellation. A build from before corrections can't list their entries. One from before faults or cancellations doesn't show those pieces, and can refuse requests about their line with a 500.
 
     export OWNER_TOKEN=$(openssl rand -hex 16)
     DATABASE_URL=postgres://workshop@localhost/workshop out/main
@@ -31,8 +31,8 @@ It listens on 127.0.0.1:8080, unless you set HOST or PORT. If it's called by a d
 | `POST /artisans`, `PUT /artisans/:id` | `name`, `crafts` | Adds or edits an artisan. The crafts are `carving`, `inlay` and `polishing` |
 | `GET /artisans` | | Lists them, with what's due to each |
 | `POST /orders` | `customer`, `lines` | Takes an order. A line has an `item`, `pieces` and its `stages` in order, each with a `craft` and a `rate` |
-| `GET /orders` | `open` | Lists orders, with how many pieces are finished, `in_repair` and `to_restart` |
-| `GET /orders/:id` | | Shows each line's stages, its `holders`, its `in_repair` and its `to_restart` |
+| `GET /orders` | `open` | Lists orders, with how many pieces are finished, `in_repair`, `to_restart` and `canceled`. An order is open until all are finished or canceled |
+| `GET /orders/:id` | | Shows each line's stages, its `holders`, its `in_repair`, its `to_restart` and its `canceled` |
 | `GET /work` | `stage`, `order_id` | Lists the pieces that are ready to send |
 | `POST /slips` | `line_id`, `stage`, `artisan_id`, `pieces`, and a `rate` if it isn't the stage's | Sends a batch |
 | `GET /slips`, `GET /slips/:number` | `artisan_id`, `line_id`, `open` | Lists slips, or shows one |
@@ -43,7 +43,8 @@ It listens on 127.0.0.1:8080, unless you set HOST or PORT. If it's called by a d
 | `GET /slips/:number/corrections` | | Lists a slip's corrections |
 | `POST /lines/:id/spoilage` | `after_stage`, `pieces` | Writes off accepted pieces that were ruined in the workshop |
 | `POST /lines/:id/restarts` | `pieces` | Makes fresh pieces ready for the first stage, in place of those written off |
-| `GET /lines/:id/adjustments` | | Lists a line's spoilage and restarts |
+| `POST /lines/:id/cancellations` | `pieces` | Cancels unfinished pieces that the customer no longer wants |
+| `GET /lines/:id/adjustments` | | Lists a line's spoilage, restarts and cancellations |
 | `POST /lines/:id/faults` | `after_stage`, `stage`, `pieces`, and optionally `redo_from` | Sets aside pieces in the workshop whose accepted work is faulty |
 | `GET /faults`, `GET /faults/:id` | `line_id`, `stage`, `open` | Lists faults, or shows one |
 | `POST /faults/:id/slips` | `artisan_id`, `pieces`, and any `rate` | Sends waiting pieces for repair |
@@ -80,6 +81,20 @@ Whoever has accepted pieces on their ordinary slips for that line and stage repa
 
 Holders and lists of slips include repair slips. A stage's `still_out`, `accepted` and `written_off` count only ordinary ones, so with redone work a stage can accept more than were ordered.
 
+## Canceling pieces
+    api /lines/1/cancellations '{"pieces": 2, "note": "hotel wants 10"}'
+
+To waste the least work, a cancellation takes first from `to_restart`, then from the pieces that are ready for the first stage, and then from each later stage in turn. The line's `canceled` rises, and its `ordered` stays what was first ordered. Artisans keep their pay, and each stage's `accepted`, `written_off` and `spoiled` stay as they were. If the customer changes their mind, enter a new order.
+
+It's refused whole, with 409 and the first of these that applies:
+
+| `code` | Why |
+|-|-|
+| `more_than_unfinished` | It's more than `ordered`, less those that are finished or already canceled |
+| `not_in_workshop` | It would need pieces that are out on a slip or in repair. The message says how many can be canceled now |
+
+To cancel pieces that are out, book their return first, and for those that are waiting in a fault, release them first. Any that this finishes can't be canceled.
+
 ## Putting a mistake right
 A correction is a new record, and the mistake stays in the history. If 50 were typed as accepted for 5, correct 45. They're then still out on the slip, to be returned as usual, and the artisan's `earned` falls by the slip's rate for each. Their entries gain an `earning_correction`, or for a payment a `payment_correction`. Both show an amount that was taken off, with no sign.
 
@@ -92,9 +107,9 @@ A slip's correction is refused whole, with 409 and the first of these that appli
 | `not_written_off` | The line's `to_restart` is less than `written_off` |
 | `already_paid` | `earned` would fall below `paid` |
 
-A payment correction of more than `paid` gets `more_than_paid`. Rework, unworked pieces, spoilage, restarts and releases have no correction.
+A payment correction of more than `paid` gets `more_than_paid`. Rework, unworked pieces, spoilage, restarts, cancellations and releases have no correction.
 
-**Pieces aren't told apart, so a correction goes by the counts alone.** If a slip's own pieces have moved on, been spoiled or been replaced, it can still be corrected while enough of the line's other pieces are waiting in the same place. So check that it's the right slip, most of all for a repair with `redo_from`, whose pieces can then be released past the stages that they were to redo.
+**Pieces aren't told apart, so a correction goes by the counts alone.** If a slip's own pieces have moved on, or been spoiled, replaced or canceled, it can still be corrected while enough of the line's other pieces are waiting in the same place. So check that it's the right slip, most of all for a repair with `redo_from`, whose pieces can then be released past the stages that they were to redo.
 
 If pay was really handed over for a mistyped return, correct the payment, book that cash as an advance, and correct the slip. Say that Ramesh was paid in full for 10 pieces at 150, and only 8 had come back:
 
@@ -106,14 +121,16 @@ If pay was really handed over for a mistyped return, correct the payment, book t
 These are proved of the code in src/rules/, which changes one slip, line, fault or account in memory. They're about counts, since pieces aren't told apart.
 - A piece moves on only after its previous stage is accepted, so none is worked on or finished without every earlier acceptance. A piece that a repair sends back to redo a stage has to be accepted there again. Pieces can be sent exactly when they're ready for that stage.
 - The pieces sent on a slip always equal those returned, written off and still out. A slip refuses a return only if that has more than are out, and its faulty pieces make a new batch for the same stage and rate.
-- Every piece that was ordered is ready for a stage, out, in repair, finished or to be started again. A line's `to_restart` is just the pieces that were lost and haven't been replaced.
+- Every piece that was ordered is ready for a stage, out, in repair, finished, to be started again or canceled. A line's `to_restart` is just the pieces that were lost and haven't been replaced or canceled.
 - Spoilage is refused exactly when the line lacks that stage or has too few in the workshop after it, and a restart when too few are to be started again.
+- A cancellation adds just its pieces to `canceled`, and nothing else changes that count, so no canceled piece is ever ready or to be started again. It's refused exactly when too few are ready or to be started again.
+- It takes from a stage only once `to_restart` and every earlier stage are empty. It leaves pieces that are finished, out or in repair alone, and every stage's `accepted`, `written_off` and `spoiled`.
 - A fault's pieces always equal those waiting, still out, repaired, written off and released. They can be sent or released exactly when they're waiting, and a repair is for the stage at fault.
 - A fault is refused exactly when the line lacks a stage that it names, those are in the wrong order, or too few are in the workshop.
 - Pieces leave repair only when they're accepted, written off or released. Released ones go back where they were found, and so do repaired ones, or else to `redo_from`. No more are ever past a stage than it has accepted, counting those in repair.
 - A fault, a release, and a repair's return or correction leave every stage's `still_out`, `accepted` and `written_off` alone.
 - A repair's rate is the one that was given, or else 0. It's refused exactly when the artisan didn't do the work, and lacks the craft or a rate. Finding out whether they did it is only tested.
-- Sending, returning, spoiling, restarting, correcting, setting aside and releasing move only the pieces that they name. None changes a line's stages, its rates or how many were ordered, and only a correction undoes an acceptance.
+- Sending, returning, spoiling, restarting, correcting, canceling, setting aside and releasing move only the pieces that they name. None changes a line's stages, its rates or how many were ordered, and only a correction undoes an acceptance.
 - A correction's pieces are still out again, on the slip and at its stage or in its fault, and the rules above hold after it too. It's refused exactly when the slip shows too few, the line has too few in the workshop or to be started again, or earnings would fall below what was paid.
 - A line's saved counts are taken back, unchanged, exactly when they add up and are in stage order.
 - A return earns the rate for each accepted piece, and nothing for the others. Only a slip's correction lowers what an artisan has earned, by the rate for each accepted piece.
@@ -125,6 +142,7 @@ These are proved outside src/rules/.
 - Every route but /healthz requires a staff role.
 - No request but a slip's correction can use the rules that lower earnings or undo an acceptance. It uses each at most once, for the pieces that it took off the slip, and at that slip's rate. A stage's acceptances are undone only for an ordinary slip of that stage, and a fault's repairs only for a repair slip.
 - Finding a fault, releasing its pieces and sending them for repair can't change any account. Only a return or a release can use the rules that take pieces out of repair.
+- Only a request to cancel pieces can use the rule that does that. If it succeeds, it has used that once, for the pieces that it names, and asked for a record of as many. It can't change any account.
 - The counts and the rate shown for a slip are those that were loaded, and the counts add up. So are a fault's counts.
 - The figures shown for an account are its totals, and what's due from them.
 - Each try at a request changes a line, a fault or an account only once, however many slips it covers. How long that takes isn't proved.
@@ -133,8 +151,9 @@ The proofs stop there. They don't see the SQL, so they don't say that the right 
 
 ## What's checked at run time
 Postgres checks these before each commit, whichever program wrote it. The rules are in src/database.stet, and a test has each of them refuse a bad write.
-- Slips and lines add up. Each stage has just the pieces that the one before passed on or that a repair sent back to it, and the finished pieces are those that the last stage passed on.
+- Slips and lines add up. Each stage has just the pieces that the one before passed on or that a repair sent back to it, less those canceled there, and the finished pieces are those that the last stage passed on.
 - A stage's counts agree with its ordinary slips, a slip's with its returns less its corrections, and spoilage and restarts with their records.
+- A line's `canceled` equals the pieces in its cancellations. Those that were canceled at its stages are no more than that, and no stage's count of them falls.
 - A fault adds up, and agrees with its repair slips and its releases. Its stages are the line's, and in order, and its slips are for its line and the stage at fault.
 - A line's pieces that are in repair, lost in repair or sent to redo a stage agree with its faults.
 - Every piece that's booked as rework is on a rework slip, for the same line, stage, artisan, rate and fault.
@@ -149,8 +168,8 @@ If the stored counts already break one of these, a build that adds it won't star
 - Loading and saving, booking a return or a correction on the right slip, line, fault and artisan, and finding an artisan's slips oldest first.
 - Sending new work only to an artisan of that craft, and the limits on what a request may hold.
 - Which `code` a refusal has, and which comes first.
-- The owner's view, an order's totals, and the lists with their filters and pages. That every list refuses an unknown query name, and a filter with no value.
-- That books from before corrections or faults open with the same figures.
+- The owner's view, an order's totals, whether it's open, and the lists with their filters and pages. That every list refuses an unknown query name, and a filter with no value.
+- That books from before corrections, faults or cancellations open with the same figures.
 - That only the owner's token gives the staff role, and that a stranger's replies don't depend on the books.
 - Races, and retries after a crash.
 
