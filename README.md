@@ -118,36 +118,46 @@ If pay was really handed over for a mistyped return, correct the payment, book t
     api /slips/1/corrections '{"accepted": 2}'              # earned is 1,200, and later work covers the 300
 
 ## What's proved
-These are proved of the code in src/rules/, which changes one slip, line, fault or account in memory. They're about counts, since pieces aren't told apart.
-- A piece moves on only after its previous stage is accepted, so none is worked on or finished without every earlier acceptance. A piece that a repair sends back to redo a stage has to be accepted there again. Pieces can be sent exactly when they're ready for that stage.
-- The pieces sent on a slip always equal those returned, written off and still out. A slip refuses a return only if that has more than are out, and its faulty pieces make a new batch for the same stage and rate.
+The rules below are proved of the code in src/rules/, which changes one slip, line, fault or account in memory. The proofs have three limits.
+- **They're about counts, since pieces aren't told apart.** So after a correction, one piece's acceptance can stand in for another's. "Putting a mistake right" says when that matters.
+- **They don't cover the routes or the SQL,** apart from what's under "Requests" below. It isn't proved that a request loads and saves the right rows, gives a rule the right pieces, rate or amount, or updates a slip, its line, its fault and its artisan's account together. The next two sections say how that's checked.
+- **They don't rule out a 500.** A request gets one, and saves nothing, if the saved counts of a line, its slips and its faults don't add up.
+
+**Lines and slips**
+- A piece moves on only after its previous stage is accepted: no more are past a stage than it has accepted, counting those in repair. A line sends pieces exactly when that many are ready for the stage.
+- The pieces sent on a slip always equal those returned, written off and still out. A slip refuses a return exactly when it's for more than are out. Pieces for rework make a new batch, for the same stage and rate.
 - Every piece that was ordered is ready for a stage, out, in repair, finished, to be started again or canceled. A line's `to_restart` is just the pieces that were lost and haven't been replaced or canceled.
-- Spoilage is refused exactly when the line lacks that stage or has too few in the workshop after it, and a restart when too few are to be started again.
-- A cancellation adds just its pieces to `canceled`, and nothing else changes that count, so no canceled piece is ever ready or to be started again. It's refused exactly when too few are ready or to be started again.
-- It takes from a stage only once `to_restart` and every earlier stage are empty. It leaves pieces that are finished, out or in repair alone, and every stage's `accepted`, `written_off` and `spoiled`.
+- Spoilage is refused exactly when the line lacks that stage or has too few in the workshop after it. A restart is refused exactly when it's for more than `to_restart`.
+- Each change to a line moves just the pieces that it names, but see the gap under "Cancellations". None changes its stages, its rates or how many were ordered, and only a correction lowers a stage's `accepted`.
+- A return with no slip number is split among the slips that were found, in order and with accepted pieces first. No piece is dropped or counted twice.
+- A saved line is loaded unchanged if its counts add up and no stage was skipped, and otherwise it's refused.
+
+**Cancellations**
+- A cancellation adds just its pieces to the line's `canceled`, and nothing else changes that total. It's refused exactly when it's for more than `to_restart` and the ready pieces together.
+- It takes from a stage only once `to_restart` is 0 and none are ready for an earlier stage. It doesn't touch pieces that are finished, out or in repair, or any stage's `accepted`, `written_off` and `spoiled`.
+- A canceled piece is never offered as work or started again. There's one gap: only the line's total is proved, so the proofs would allow swapping a canceled piece for one that's ready at another stage. Postgres refuses such a swap.
+
+**Faults and repairs**
 - A fault's pieces always equal those waiting, still out, repaired, written off and released. They can be sent or released exactly when they're waiting, and a repair is for the stage at fault.
 - A fault is refused exactly when the line lacks a stage that it names, those are in the wrong order, or too few are in the workshop.
-- Pieces leave repair only when they're accepted, written off or released. Released ones go back where they were found, and so do repaired ones, or else to `redo_from`. No more are ever past a stage than it has accepted, counting those in repair.
+- Pieces leave repair only when they're accepted, written off or released. Released and repaired ones go back where they were found. With `redo_from`, repaired ones go to that stage instead, and have to be accepted there again, unless the repair is corrected.
 - A fault, a release, and a repair's return or correction leave every stage's `still_out`, `accepted` and `written_off` alone.
-- A repair's rate is the one that was given, or else 0. It's refused exactly when the artisan didn't do the work, and lacks the craft or a rate. Finding out whether they did it is only tested.
-- Sending, returning, spoiling, restarting, correcting, canceling, setting aside and releasing move only the pieces that they name. None changes a line's stages, its rates or how many were ordered, and only a correction undoes an acceptance.
-- A correction's pieces are still out again, on the slip and at its stage or in its fault, and the rules above hold after it too. It's refused exactly when the slip shows too few, the line has too few in the workshop or to be started again, or earnings would fall below what was paid.
-- A line's saved counts are taken back, unchanged, exactly when they add up and are in stage order.
-- A return earns the rate for each accepted piece, and nothing for the others. Only a slip's correction lowers what an artisan has earned, by the rate for each accepted piece.
-- What's due is earnings less advances and earlier payments, or nothing if that's negative. A payment is refused exactly when it's more than that, and a repayment when it would bring the repayments above the advances.
+- A repair's rate is the one that was given, or else 0. An artisan is refused exactly when they didn't do the work, and either lack the craft or weren't given a rate. Finding out whether they did it is only tested.
+
+**Pay and corrections**
+- A return earns the rate for each accepted piece, and nothing for the others. Only a slip's correction lowers what an artisan has earned, by the rate for each accepted piece that it takes back.
+- What's due is earnings, less earlier payments and advances that weren't handed back, and never below 0. A payment is refused exactly when it's more than that, and a repayment when it would bring the repayments above the advances.
 - Only a payment correction lowers what was paid, by just its amount. It's refused exactly when that's more than was paid.
-- A return with no slip number is split among the slips that were found, in order and with accepted pieces first, and no piece is dropped or counted twice.
+- A slip's correction makes its pieces still out again, on the slip and at its stage or in its fault. It's refused exactly when the slip shows too few, the line has too few in the workshop or to be started again, or earnings would fall below what was paid.
 
-These are proved outside src/rules/.
+**Requests.** These are proved of the routes. They're about which rules a request uses, so they wouldn't notice SQL that changed the books directly.
 - Every route but /healthz requires a staff role.
-- No request but a slip's correction can use the rules that lower earnings or undo an acceptance. It uses each at most once, for the pieces that it took off the slip, and at that slip's rate. A stage's acceptances are undone only for an ordinary slip of that stage, and a fault's repairs only for a repair slip.
-- Finding a fault, releasing its pieces and sending them for repair can't change any account. Only a return or a release can use the rules that take pieces out of repair.
-- Only a request to cancel pieces can use the rule that does that. If it succeeds, it has used that once, for the pieces that it names, and asked for a record of as many. It can't change any account.
-- The counts and the rate shown for a slip are those that were loaded, and the counts add up. So are a fault's counts.
-- The figures shown for an account are its totals, and what's due from them.
-- Each try at a request changes a line, a fault or an account only once, however many slips it covers. How long that takes isn't proved.
-
-The proofs stop there. They don't see the SQL, so they don't say that the right rows are loaded or saved, or that a return or a correction reaches its slip, its line, its fault and its artisan's account together. Nor do they rule out a panic: a request gets a 500 and saves nothing if a saved line doesn't add up, or if a slip's counts don't fit in its stage's or its fault's, or a fault's in its line's.
+- Only a slip's correction uses the rules that lower earnings, a stage's `accepted` or a fault's `repaired`. It uses each at most once, for the pieces that it took off the slip, and at that slip's rate. It lowers `accepted` only at an ordinary slip's own stage, and `repaired` only for a repair slip.
+- Only a return or a release uses the rules that take pieces out of repair.
+- Only a cancellation uses the rule that cancels pieces. If it succeeds, it has used that once, for the pieces that it names, and asked for a record of as many.
+- Canceling, finding a fault, releasing its pieces and sending them for repair never use the function that updates an account.
+- Each try at a request updates a line, a fault or an account only once, however many slips it covers.
+- A slip is shown with the counts and the rate that were loaded, and a fault with its counts. Both add up. An account is shown with its totals, and what's due from them.
 
 ## What's checked at run time
 Postgres checks these before each commit, whichever program wrote it. The rules are in src/database.stet, and a test has each of them refuse a bad write.
@@ -165,7 +175,7 @@ Postgres checks these before each commit, whichever program wrote it. The rules 
 If the stored counts already break one of these, a build that adds it won't start until they're put right. The rules about new and changed rows don't look back at older ones.
 
 ## What's only tested
-- Loading and saving, booking a return or a correction on the right slip, line, fault and artisan, and finding an artisan's slips oldest first.
+- Loading and saving. That each request is booked on the right slip, line, fault and artisan, with the pieces, rate or amount that it gave, and that an artisan's slips are found oldest first.
 - Sending new work only to an artisan of that craft, and the limits on what a request may hold.
 - Which `code` a refusal has, and which comes first.
 - The owner's view, an order's totals, whether it's open, and the lists with their filters and pages. That every list refuses an unknown query name, and a filter with no value.
