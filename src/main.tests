@@ -1220,6 +1220,74 @@ test "a correction can't bring back a canceled piece, or take back its pay" {
   })
 }
 
+// ## Mix-ups, and putting them right
+
+// Adds an order of one line, and returns the line's id.
+fn order_of(item: Str, pieces: Int, stages: [(Craft, Int)]) -> Int {
+  plan =
+    stages.map(((craft, rate)) => json.object().put("craft", craft.name).put("rate", rate).finish())
+  line = "\{\"item\":{json.quote(item)},\"pieces\":{pieces},\"stages\":[{plan.join(",")}]}"
+  owner().post("/orders", "\{\"customer\":\"Haveli\",\"lines\":[{line}]}").int_at("lines.0.id")
+}
+
+// Returns accepted carving with no slip number.
+fn accept_carving(artisan_id: Int, line_id: Int, pieces: Int, fault_id: Int? = none) -> Reply {
+  var body = json.object().put("line_id", line_id).put("stage", "carving").put("accepted", pieces)
+  if fault_id is some(id) { body = body.put("fault_id", id) }
+  owner().post("/artisans/{artisan_id}/returns", body.finish())
+}
+
+// The pieces that are ready for each stage, on an order of one line.
+fn ready_on(order_id: Int) -> Text {
+  table_of(owner().get("/orders/{order_id}"), "lines.0.stages", ["ready"]).join(" ")
+}
+
+// The next few functions are one story, and each begins where the one before it ends.
+fn return_repairs_beside_new_work() {
+  expect order_of("panel", 7, [(:carving, 150), (:polishing, 40)]) == 1
+  work_on(1, :carving, 3, `{"accepted":3}`)
+  expect send(ramesh, :carving, 4).int_at("number") == 2
+  expect set_aside(3, :carving, :carving).int_at("id") == 1
+  expect figures(send_for_repair(1, ramesh, 3), ["number", "rate"]) == "3 0.00"
+
+  before = test_db.read_rows()
+  for pieces in [3, 8] {
+    refusal = accept_carving(ramesh, 1, pieces)
+    expect is_refused(refusal, "holds_repairs")
+    expect refusal.contains("slip's number") and refusal.contains("fault_id")
+  }
+
+  expect test_db.read_rows() == before and earned_by(ramesh) == "450.00"
+  expect accept_carving(ramesh, 1, 2, fault_id: 1).status() == 201
+  expect bring_back(2, `{"accepted":1}`).status() == 201 and earned_by(ramesh) == "600.00"
+  expect is_refused(accept_carving(ramesh, 1, 1), "holds_repairs")
+
+  expect bring_back(3, `{"unworked":1}`).status() == 201
+  expect table_of(accept_carving(ramesh, 1, 3), "returns", ["slip.number"]) == ["2"]
+  expect earned_by(ramesh) == "1050.00" and ready_on(1) == "0 6" and progress_of(1) == "0 1 0"
+}
+
+fn return_paid_repairs() {
+  expect order_of("stool", 4, [(:carving, 100)]) == 2
+  work_on(2, :carving, 2, `{"accepted":2}`)
+  expect set_aside(2, :carving, :carving, line_id: 2).int_at("id") == 2
+  expect send_for_repair(2, ramesh, 2, rate: 100).status() == 201
+  expect is_refused(accept_carving(ramesh, 2, 1), "holds_repairs")
+
+  expect send(suresh, :carving, 2, line_id: 2).status() == 201
+  expect table_of(accept_carving(suresh, 2, 2), "returns", ["earned"]) == ["200.00"]
+}
+
+test "mix-ups are refused or put right, and nobody is paid for them" {
+  with_server(() => {
+    _ = owner().post("/artisans", `{"name":"Ramesh","crafts":["carving","inlay","polishing"]}`)
+    _ = owner().post("/artisans", `{"name":"Suresh","crafts":["carving"]}`)
+
+    return_repairs_beside_new_work()
+    return_paid_repairs()
+  })
+}
+
 // ## Query names
 
 test "a list refuses a filter that it doesn't have" {
