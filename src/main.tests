@@ -1043,6 +1043,47 @@ test "a return with no slip number matches one fault's slips, or else ordinary o
   })
 }
 
+test "a return that names no slip or fault is booked only if none of its pieces could be repairs" {
+  with_workshop(() => {
+    for id in 1..=2 {
+      _ = owner().put("/artisans/{id}", `{"name":"Ramesh","crafts":["carving","inlay"]}`)
+    }
+
+    _ = owner().post("/orders", chair_backs)
+    (holder, line_id, stage) =
+      each((1, 1, Craft.carving), (2, 1, Craft.carving), (1, 2, Craft.carving), (1, 1, Craft.inlay))
+    for craft in [Craft.carving, :inlay] { work_on(line_id, craft, 1, `{"accepted":1}`) }
+    _ = set_aside(1, :inlay, stage, line_id: line_id)
+
+    // Each of these is what has become of the repair, and whether that leaves it in their hands.
+    (outcome, is_corrected, is_out) = each(
+      (`{"rework":1}`, false, true),
+      (`{"accepted":1}`, true, true),
+      (`{"accepted":1}`, false, false),
+      (`{"unworked":1}`, false, false),
+      (`{"written_off":1}`, false, false),
+    )
+    repair = send_for_repair(1, holder, 1, rate: each(0, 150)).int_at("number")
+    expect bring_back(repair, outcome).status() == 201
+    if is_corrected { expect correct(repair, outcome).status() == 201 }
+
+    is_unclear = is_out and (holder, line_id, stage) == (1, 1, Craft.carving)
+    _ = send(1, :carving, 5)
+    for verdict in Verdict.all {
+      body = counts_in([verdict]).put("line_id", 1).put("stage", "carving").finish()
+      reply = owner().post("/artisans/1/returns", body)
+      expect if is_unclear { is_refused(reply, "holds_repairs") } else { reply.status() == 201 }
+    }
+
+    // Their ordinary slips now have different rates, and too few pieces.
+    _ = owner().post("/slips", `{"line_id":1,"stage":"carving","artisan_id":1,"pieces":1,"rate":9}`)
+    expect is_refused(
+      accept_carving(1, 1, 9),
+      if is_unclear { "holds_repairs" } else { "rates_differ" },
+    )
+  })
+}
+
 test "a repair's correction gets the first refusal that applies, and looks where its pieces went" {
   with_panels(() => {
     _ = set_aside(5, :polishing, :carving, redo_from: :inlay)
@@ -2343,19 +2384,27 @@ fn take_step(edit model: Workshop, edit rng: random.Rng) -> (Reply, Bool) {
     7..=11 if rng.choice(open_slips) is some(index) => {
       (bring_back(index + 1, counts.finish()), model.bring_back(index, verdicts))
     }
-    7..=14 => {
-      body = counts.put("line_id", line_id).put("stage", craft.name).finish()
-      (
-        owner().post("/artisans/{artisan}/returns", body),
-        model.bring_back_unmatched(line, craft.name, artisan, verdicts),
-      )
-    }
+    7..=14 => return_by_stage(edit model, line, craft.name, artisan, verdicts)
     15 => (spoil(craft, count, line_id), model.lines[line].spoil(craft.name, count))
     16 => (restart(count, line_id), model.lines[line].restart(count))
     17 => (hand_over(artisan, "advances", rupees(paise)), model.advance(artisan, paise))
     18 => (hand_over(artisan, "repayments", rupees(paise)), model.repay(artisan, paise))
     else => (hand_over(artisan, "payments", rupees(paise)), model.pay(artisan, paise))
   }
+}
+
+// Like `take_step`, but it returns pieces with neither a slip number nor a fault.
+fn return_by_stage(
+  edit model: Workshop,
+  line: Int,
+  craft: Str,
+  artisan: Int,
+  verdicts: [Verdict],
+) -> (Reply, Bool) {
+  body = counts_in(verdicts).put("line_id", line + 1).put("stage", craft).finish()
+  reply = owner().post("/artisans/{artisan}/returns", body)
+  expect is_refused(reply, "holds_repairs") == model.holds_repairs(line, craft, artisan)
+  (reply, model.bring_back_unmatched(line, craft, artisan, verdicts))
 }
 
 // Like `take_step`, but it corrects a slip or a payment.

@@ -117,6 +117,17 @@ pub fn Workshop.bring_back(edit self, index: Int, verdicts: [Verdict]) -> Bool {
   true
 }
 
+// Whether any piece in the artisan's hands is a repair of this line's work in that craft.
+pub fn Workshop.holds_repairs(self, line: Int, craft: Str, artisan: Int) -> Bool {
+  @lines[line].pieces.any(place => {
+    :on_slip(index) = place else return false
+    slip = @slips[index]
+    slip.fault is not none
+      and slip.artisan == artisan
+      and @lines[line].stage_of(craft) == slip.stage
+  })
+}
+
 pub fn Workshop.bring_back_unmatched(
   edit self,
   line: Int,
@@ -126,6 +137,8 @@ pub fn Workshop.bring_back_unmatched(
   fault: Int? = none,
 ) -> Bool {
   stage = @lines[line].stage_of(craft) else return false
+  if fault is none and @holds_repairs(line, craft, artisan) { return false }
+
   var held = List<Int>()  // a slip's index for each piece
   for index, slip in @slips {
     if slip.line == line

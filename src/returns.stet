@@ -130,6 +130,12 @@ data UnmatchedReturn is Json {
 data Matched is Json { returns: List<Receipt> }
 
 fn return_without_slip(_: Owner, edit tx: Tx, id: Int, new: UnmatchedReturn) -> Created<Matched> {
+  // Pieces are booked only if every slip that they could be from is for the work that was named.
+  claim before book(_, _, _) {
+    last slips.held_by(_, id, new.line_id, new.stage, new.fault_id) returned held
+      and (new.fault_id is not none or every slip in held { slip.fault_id is none })
+  }
+
   check_has_pieces(new.outcome.value)
   artisan = artisans.find(edit tx, id)
   lines.check_exists(edit tx, new.line_id)
