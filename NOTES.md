@@ -18,6 +18,7 @@
 12. A line's `canceled` always equals the pieces in its cancellations.
 13. A canceled piece is never offered as work or started again, and a finished piece is never canceled.
 14. Canceling never changes anyone's account.
+15. A return that names no slip or fault is never booked while its artisan holds repairs for that line and stage.
 
 ## Other rules
 - Only the owner signs in. Clerks and artisans have no tokens of their own.
@@ -31,7 +32,7 @@
 - A piece is paid for when it's accepted, however often it went back as rework. A repair is paid at its own slip's rate, and a stage that's redone after one is paid again. An artisan earns nothing for a piece that they ruin, and nothing is deducted.
 - A rework slip has the artisan, the rate and any fault of the slip that it follows, and the return's note.
 - Unworked pieces earn nothing, and are ready for the same stage again, or wait in their fault again. That's how to undo a mistaken slip, or to give rework to someone else.
-- A return with no slip number fills the oldest slip first, with accepted pieces, then rework, unworked and written off. It matches only ordinary slips, or with a `fault_id` only that fault's, and it names the line and the stage either way. It's refused if the open slips that it matches have different rates, since a guess would decide their pay.
+- A return with no slip number fills the oldest slip first, with accepted pieces, then rework, unworked and written off. With a `fault_id` it matches only that fault's slips, and it names the line and the stage either way. It's refused if the open slips that it matches have different rates, since a guess would decide their pay.
 - Who repairs at 0 goes by what their ordinary slips show when the repair is sent, after any corrections. An earlier repair doesn't count.
 - A fault's `repaired` and `written_off` are what its slips show after any corrections. Its waiting pieces can only be sent or released, so to write one off, release it and book it as spoilage.
 - A release has no note and no correction. A mistaken one is put right by a new fault.

@@ -79,6 +79,8 @@ Whoever has accepted pieces on their ordinary slips for that line and stage repa
 - Accepted pieces earn its rate, and go back where they were found. With `redo_from`, they're ready for that stage instead, and pass it and each later one on ordinary slips, paid as usual.
 - Rework goes out on another repair slip, unworked pieces wait in the fault again, and written-off ones join `to_restart`.
 
+While an artisan has repairs out for a line and stage, at any rate, each of their returns for it needs a slip's number or a `fault_id`. One with neither gets 409 `holds_repairs`, which comes before `rates_differ` and `more_than_out`.
+
 Holders and lists of slips include repair slips. A stage's `still_out`, `accepted` and `written_off` count only ordinary ones, so with redone work a stage can accept more than were ordered.
 
 ## Canceling pieces

@@ -829,7 +829,7 @@ fn repair_for_nothing() {
 fn repair_at_a_rate() {
   expect send_for_repair(1, gopal, 1, rate: 30).int_at("number") == 6
   (path, body) = ("/artisans/{gopal}/returns", `{"line_id":1,"stage":"inlay","accepted":1}`)
-  expect is_refused(owner().post(path, body), "more_than_out")
+  expect is_refused(owner().post(path, body), "holds_repairs")
   matched = owner().post(path, body.replace("}", `,"fault_id":1}`))
   expect table_of(matched, "returns", ["slip.number"]) == ["6"] and earned_by(gopal) == "30.00"
 
@@ -1037,9 +1037,17 @@ test "a return with no slip number matches one fault's slips, or else ordinary o
 
     fields: List<Str> = ["slip.number", "earned"]
     expect table_of(owner().post(path, body), "returns", fields) == ["2 5.00", "4 5.00"]
-    expect table_of(owner().post(path, body.replace(`,"fault_id":1`, "")), "returns", fields)
-      == ["5 300.00"]
     expect counts_of(1) == "0 1 2 0 0" and counts_of(2) == "1 2 0 0 0"
+
+    // Slip 6 has the rework of a repair.
+    ordinary = body.replace(`,"fault_id":1`, "")
+    for (number, outcome) in [(3, `{"unworked":2}`), (6, `{"unworked":1}`)] {
+      expect is_refused(owner().post(path, ordinary), "holds_repairs")
+      expect bring_back(number, outcome).status() == 201
+    }
+
+    expect table_of(owner().post(path, ordinary), "returns", fields) == ["5 300.00"]
+    expect counts_of(1) == "1 0 2 0 0" and counts_of(2) == "3 0 0 0 0"
   })
 }
 
@@ -1530,7 +1538,10 @@ fn set_up_books(name: Str) -> Customer {
   _ = bring_back(send(artisan_id, :carving, 3, line_id).int_at("number"), `{"accepted":3}`)
   fault_id = set_aside(4, :carving, :carving, line_id: line_id).int_at("id")
   expect release(fault_id, 1).status() == 201
-  repair = send_for_repair(fault_id, artisan_id, 1).int_at("number")
+
+  // Someone else has the repair, so that the return with no slip number would still work.
+  mender_id = owner().post("/artisans", details).int_at("id")
+  repair = send_for_repair(fault_id, mender_id, 1, rate: 30).int_at("number")
   _ = bring_back(repair, `{"accepted":1}`)
   expect correct(repair, `{"accepted":1}`).status() == 201
   _ = spoil(:carving, 1, line_id)

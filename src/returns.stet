@@ -137,10 +137,16 @@ fn return_without_slip(_: Owner, edit tx: Tx, id: Int, new: UnmatchedReturn) -> 
   }
 
   check_has_pieces(new.outcome.value)
-  artisan = artisans.find(edit tx, id)
+  _ = artisans.find(edit tx, id)
   lines.check_exists(edit tx, new.line_id)
   if new.fault_id is some(fault_id) { _ = faults.find(edit tx, fault_id) }
-  held = slips.held_by(edit tx, artisan.id.value, new.line_id, new.stage, new.fault_id)
+  held = slips.held_by(edit tx, id, new.line_id, new.stage, new.fault_id)
+  if new.fault_id is none and held.any(slip => slip.fault_id is not none) {
+    fail error.conflict(
+      "they hold repairs for that line and stage, so give the slip's number or the fault_id",
+      code: "holds_repairs",
+    )
+  }
 
   var shares = List<Share>()
   for at, outcome in matching.share_out(held.map(slip => slip.batch), new.outcome.value) {

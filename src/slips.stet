@@ -57,7 +57,7 @@ pub fn find(edit tx: Tx, number: Int) -> Slip {
 }
 
 // The slips on which an artisan still has pieces of a line for this stage, oldest first. They're
-// the repair slips of one fault, or with no fault the ordinary ones.
+// the repair slips of one fault, or with no fault all of them, repairs included.
 pub fn held_by(
   edit tx: Tx,
   artisan_id: Int,
@@ -65,12 +65,10 @@ pub fn held_by(
   stage: Craft,
   fault_id: Int?,
 ) -> List<Slip> {
-  tx.all<Slip>("""
-    select * from {open_rows()}
-    where artisan_id = {artisan_id} and line_id = {line_id} and stage = {stage}
-      and fault_id is not distinct from {fault_id}
-    order by number
-    """)
+  var held =
+    open_rows().where("artisan_id = {artisan_id} and line_id = {line_id} and stage = {stage}")
+  if fault_id is some(id) { held = held.where("fault_id = {id}") }
+  tx.all<Slip>("select * from {held} order by number")
 }
 
 // Whether an artisan's ordinary slips show accepted pieces for this line and stage.
