@@ -1,7 +1,7 @@
 # Notes
 
 ## Open questions
-- **Should pieces that are out on a slip, or in repair, be cancelable?** The ticket counts them as unfinished, but doesn't list them among the places that a cancellation takes from. Taking them would break rule 2, 3 or 11. So a cancellation that would need any of them is refused whole, with 409 `not_in_workshop`. The owner can cancel the rest now, and those once they're returned or released, unless that finishes them.
+None.
 
 ## What must always hold
 1. A piece moves on only after its previous stage is accepted. Only a slip's correction undoes an acceptance, and it leaves no piece past a stage that it isn't accepted at.
@@ -14,16 +14,18 @@
 8. Every piece that's booked as rework goes out again on a rework slip.
 9. An artisan never repays more than they were advanced.
 10. The books are only added to. A return, an adjustment, an entry, a correction or a release is never changed or deleted, and nor are the terms of a slip, a line or a fault. Counts and totals agree with those records.
-11. A fault's pieces always equal those waiting, still out, repaired, written off and released. None is worked on further or finished until its repair is accepted or the owner releases it.
-12. A line's `canceled` always equals the pieces in its cancellations.
+11. A fault's pieces always equal those waiting, still out, repaired, written off, released and canceled. None is worked on further or finished until its repair is accepted or the owner releases it.
+12. A line's `canceled` always equals the pieces in its cancellations, and a fault's those in the cancellations that name it.
 13. A canceled piece is never offered as work or started again, and a finished piece is never canceled.
-14. Canceling never changes anyone's account.
+14. Neither canceling, nor spoilage or its correction, ever changes anyone's account.
 15. A return that names no slip or fault is never booked while its artisan holds repairs for that line and stage.
+16. A stage's `spoiled` always equals its spoilage less its spoilage corrections.
 
 ## Other rules
 - Only the owner signs in. Clerks and artisans have no tokens of their own.
 - A line's unfinished pieces can be canceled, and nothing else about an order can be changed. `ordered` stays what was first ordered, and a cancellation has no correction.
-- A cancellation takes from `to_restart`, and then from the pieces that are ready for each stage, first stage first. It leaves every stage's `accepted`, `written_off` and `spoiled` alone.
+- A cancellation takes from `to_restart`, and then from the pieces that are ready for each stage, first stage first. With a `fault_id`, it takes only that fault's waiting pieces instead. It leaves every stage's `accepted`, `written_off` and `spoiled` alone.
+- Pieces that are out have to be returned before they're canceled. A cancellation can stop a mistyped return or spoilage from being corrected, and README.md has to warn of that.
 - A line has at least one stage, and each craft at most once. Its stages are done in the order that they're listed.
 - A slip is for one line and one stage. An ordinary one goes only to an artisan who does that craft. Dropping a craft doesn't affect slips that are already out, and their faulty pieces still go back to that artisan.
 - The service numbers the slips. Their numbers, like all ids, rise but can have gaps, most often when writes arrive at the same moment.
@@ -34,12 +36,13 @@
 - Unworked pieces earn nothing, and are ready for the same stage again, or wait in their fault again. That's how to undo a mistaken slip, or to give rework to someone else.
 - A return with no slip number fills the oldest slip first, with accepted pieces, then rework, unworked and written off. With a `fault_id` it matches only that fault's slips, and it names the line and the stage either way. It's refused if the open slips that it matches have different rates, since a guess would decide their pay.
 - Who repairs at 0 goes by what their ordinary slips show when the repair is sent, after any corrections. An earlier repair doesn't count.
-- A fault's `repaired` and `written_off` are what its slips show after any corrections. Its waiting pieces can only be sent or released, so to write one off, release it and book it as spoilage.
+- A fault's `repaired` and `written_off` are what its slips show after any corrections. Its waiting pieces can only be sent, released or canceled, so to write one off, release it and book it as spoilage.
 - A release has no note and no correction. A mistaken one is put right by a new fault.
 - An artisan who holds both repairs and ordinary work for a line's stage is one holder, with all of those slips.
-- A piece that's written off stays in `to_restart` until the owner restarts or cancels it. Its replacement goes through every stage, and each is paid again.
+- A piece that's written off stays in `to_restart` until the owner restarts or cancels it, or corrects its loss. Its replacement goes through every stage, and each is paid again.
 - An order is open until all of its pieces are finished or canceled. It opens again if a finished piece is spoiled or set aside for a fault, or its acceptance is corrected.
 - A correction is of a slip's counts, and not of one return. It goes by the counts alone, even for a repair with `redo_from`, and README.md has to warn of that. Its pieces are out on that slip again, at its rate, even if the artisan has since dropped the craft. A mistaken correction is put right by a new return of those pieces.
+- A spoilage correction is of a stage's `spoiled`, and not of one spoilage. It goes by the counts alone, and README.md has to give that limit. A mistaken one is put right by new spoilage.
 - Advances don't stop a correction. Any part of them that the corrected earnings no longer cover is outstanding again.
 - A payment correction is of the total `paid`, and not of one payment.
 - An advance comes out of the first pay that's earned. To leave the artisan some cash, the owner gives a new advance.
