@@ -640,5 +640,17 @@ pub Migrations is db.Schema {
         """,
     ),
     db_rules.drop("pieces_move_in_order_with_repairs"),
+
+    // On a line with no spoilage corrections, this says just what the one that it replaces did.
+    db_rules.always(
+      "spoilage_matches_net_adjustments",
+      "stage",
+      """
+        spoiled = (select coalesce(sum(case kind when 'spoilage' then pieces
+              when 'spoilage_correction' then -pieces end), 0)
+          from adjustment where adjustment.line_id = stage.line_id and after_stage = stage.craft)
+        """,
+    ),
+    db_rules.drop("spoilage_matches_adjustments"),
   ]
 }

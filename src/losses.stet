@@ -18,6 +18,7 @@ import ./rules/line { Line, Totals }
 
 pub fn add_routes(edit router: http.Router<Text>) {
   router.change("POST /lines/:id/spoilage", spoil)
+  router.change("POST /lines/:id/spoilage-corrections", correct_spoilage)
   router.change("POST /lines/:id/restarts", restart)
   router.change("POST /lines/:id/cancellations", cancel)
   router.query("GET /lines/:id/adjustments", list_adjustments)
@@ -31,7 +32,7 @@ pub Adjustments is row_ids.Table {
   fn column() -> row_ids.Column { Adjustments.whole().ids_in("id") }
 }
 
-type Kind = spoilage | restart | cancellation
+type Kind = spoilage | restart | cancellation | spoilage_correction
 Kind is Row
 
 data Adjustment is Json, Row {
@@ -55,6 +56,18 @@ fn spoil(_: Owner, edit tx: Tx, id: Int, new: Spoilage) -> Created<Receipt> {
 
   Created(Receipt {
     recorded: record(edit tx, id, :spoilage, new.after_stage, new.pieces, new.note),
+    line: totals,
+  })
+}
+
+fn correct_spoilage(_: Owner, edit tx: Tx, id: Int, new: Spoilage) -> Created<Receipt> {
+  totals = lines.change(edit tx, id, line => {
+    line.correct_spoilage(new.after_stage, new.pieces)
+    line.totals
+  })
+
+  Created(Receipt {
+    recorded: record(edit tx, id, :spoilage_correction, new.after_stage, new.pieces, new.note),
     line: totals,
   })
 }

@@ -34,6 +34,7 @@ claim before lines.change(_, changed, _) inside slips.send,
     returns.return_without_slip,
     corrections.correct_slip,
     losses.spoil,
+    losses.correct_spoilage,
     losses.restart,
     losses.cancel,
     faults.add_fault,

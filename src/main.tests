@@ -322,6 +322,11 @@ fn spoil(after_stage: Craft, pieces: Int, line_id: Int = 1) -> Reply {
   owner().post("/lines/{line_id}/spoilage", body)
 }
 
+fn correct_spoilage(after_stage: Craft, pieces: Int, line_id: Int = 1) -> Reply {
+  body = json.object().put("after_stage", after_stage.name).put("pieces", pieces).finish()
+  owner().post("/lines/{line_id}/spoilage-corrections", body)
+}
+
 fn restart(pieces: Int, line_id: Int = 1) -> Reply {
   owner().post("/lines/{line_id}/restarts", json.object().put("pieces", pieces).finish())
 }
@@ -1136,10 +1141,9 @@ fn totals_of(order_id: Int) -> Text {
 
 fn open_orders() -> List<Text> { all_items("/orders?open=true", ["id"]) }
 
-fn carving_counts() -> Text {
-  stages =
-    table_of(owner().get("/orders/1"), "lines.0.stages", ["accepted", "written_off", "spoiled"])
-  stages[0]
+fn carving_counts(order_id: Int = 1) -> Text {
+  order = owner().get("/orders/{order_id}")
+  table_of(order, "lines.0.stages", ["accepted", "written_off", "spoiled"])[0]
 }
 
 // The next few functions are one story, and each begins where the one before it ends.
@@ -1327,6 +1331,53 @@ fn return_paid_repairs() {
   expect table_of(accept_carving(suresh, 2, 2), "returns", ["earned"]) == ["200.00"]
 }
 
+fn take_back_spoilage() {
+  expect order_of("panel", 50, [(:carving, 150), (:polishing, 40)]) == 3
+  _ = send(ramesh, :carving, 50, line_id: 3)
+  expect accept_carving(ramesh, 3, 50).status() == 201 and earned_by(ramesh) == "8750.00"
+  expect spoil(:carving, 50, line_id: 3).status() == 201
+
+  receipt = correct_spoilage(:carving, 45, line_id: 3)
+  expect receipt.status() == 201
+  expect figures(receipt, ["recorded.kind", "recorded.after_stage", "recorded.pieces"])
+    == `"spoilage_correction" "carving" 45`
+  expect receipt.int_at("line.to_restart") == 5 and progress_of(3) == "0 0 5"
+  expect ready_on(3) == "0 45" and carving_counts(3) == "50 0 5"
+
+  // All of the later refusals apply to each of these too.
+  expect is_refused(correct_spoilage(:carving, 6, line_id: 3), "more_than_booked")
+  for pieces in [1, 6] {
+    expect is_refused(correct_spoilage(:inlay, pieces, line_id: 3), "no_such_stage")
+  }
+
+  expect restart(3, line_id: 3).status() == 201
+  expect is_refused(correct_spoilage(:carving, 3, line_id: 3), "not_written_off")
+  expect correct_spoilage(:carving, 2, line_id: 3).status() == 201
+  expect ready_on(3) == "3 47" and progress_of(3) == "0 0 0" and carving_counts(3) == "50 0 3"
+  expect all_items("/lines/3/adjustments", ["pieces"]) == ["50", "45", "3", "2"]
+  expect earned_by(ramesh) == "8750.00"
+}
+
+fn take_back_spoilage_of_finished_pieces() {
+  expect order_of("tray", 10, [(:carving, 100)]) == 4
+  work_on(4, :carving, 10, `{"accepted":10}`)
+  expect spoil(:carving, 2, line_id: 4).status() == 201 and open_orders().has("4")
+
+  client = owner().with_header("idempotency-key", "k")
+  (path, body) = ("/lines/4/spoilage-corrections", `{"after_stage":"carving","pieces":2}`)
+  first = client.post(path, body)
+  expect first.status() == 201 and client.post(path, body).body == first.body
+  expect progress_of(4) == "10 0 0" and carving_counts(4) == "10 0 0" and not open_orders().has("4")
+  expect all_items("/lines/4/adjustments", ["kind"]) == [`"spoilage"`, `"spoilage_correction"`]
+
+  for pieces in [0, 1_000_001] {
+    expect correct_spoilage(:carving, pieces, line_id: 4).status() == 400
+  }
+
+  expect correct_spoilage(:carving, 1, line_id: 99).status() == 404
+  expect anonymous().post(path, body).status() == 401
+}
+
 test "mix-ups are refused or put right, and nobody is paid for them" {
   with_server(() => {
     _ = owner().post("/artisans", `{"name":"Ramesh","crafts":["carving","inlay","polishing"]}`)
@@ -1334,6 +1385,23 @@ test "mix-ups are refused or put right, and nobody is paid for them" {
 
     return_repairs_beside_new_work()
     return_paid_repairs()
+    take_back_spoilage()
+    take_back_spoilage_of_finished_pieces()
+  })
+}
+
+test "a spoilage correction goes by the counts, and can't bring back a canceled piece" {
+  with_workshop(() => {
+    work_on(1, :carving, 6, `{"accepted":4}`)
+    _ = spoil(:carving, 2)
+    _ = cancel(2)
+    expect is_refused(correct_spoilage(:carving, 1), "not_written_off")
+
+    // A piece that's written off on a slip stands in for one of those that were spoiled.
+    _ = bring_back(1, `{"written_off":1}`)
+    expect is_refused(correct_spoilage(:inlay, 1), "more_than_booked")
+    expect correct_spoilage(:carving, 1).status() == 201
+    expect totals_of(1) == "10 0 2 0" and ready_on(1) == "4 3 0" and carving_counts() == "4 1 1"
   })
 }
 
@@ -1424,6 +1492,7 @@ test "every write keeps its note, up to 2,000 characters" {
       ("/slips/1/corrections", `"accepted":1`, "recorded.note"),
       ("/artisans/1/returns", unmatched, "returns.0.recorded.note"),
       ("/lines/1/spoilage", `"after_stage":"carving","pieces":1`, "recorded.note"),
+      ("/lines/1/spoilage-corrections", `"after_stage":"carving","pieces":1`, "recorded.note"),
       ("/lines/1/restarts", `"pieces":1`, "recorded.note"),
       ("/lines/1/cancellations", `"pieces":1`, "recorded.note"),
       ("/lines/1/faults", `"after_stage":"carving","stage":"carving","pieces":1`, "note"),
@@ -1512,7 +1581,9 @@ test "a stranger can't tell what's in the books, even from a refusal" {
   two_worlds.run(with_workshop, worlds => {
     _ = worlds.secretly(owner: owner(), outsiders: [anonymous(), thief("guess")], () => {
       work_on(1, :carving, 6, `{"accepted":3,"rework":1,"note":"shallow peacock"}`)
-      _ = spoil(:carving, 1)
+      _ = spoil(:carving, 2)
+      _ = correct_spoilage(:carving, 1)
+      _ = restart(1)
       _ = correct(1, `{"accepted":1,"note":"miscounted"}`)
       fault_id = set_aside(1, :carving, :carving).int_at("id")
       _ = bring_back(send_for_repair(fault_id, carver, 1).int_at("number"), `{"unworked":1}`)
@@ -1544,6 +1615,8 @@ fn set_up_books(name: Str) -> Customer {
   repair = send_for_repair(fault_id, mender_id, 1, rate: 30).int_at("number")
   _ = bring_back(repair, `{"accepted":1}`)
   expect correct(repair, `{"accepted":1}`).status() == 201
+  _ = spoil(:carving, 1, line_id)
+  expect correct_spoilage(:carving, 1, line_id).status() == 201
   _ = spoil(:carving, 1, line_id)
   _ = restart(1, line_id)
   for (kind, amount) in [("advances", "100"), ("repayments", "20"), ("payments", "50")] {
@@ -1893,12 +1966,46 @@ test "the database refuses spoilage or a restart that isn't on record" {
       "update order_line set to_restart = 3",
       "update stage set spoiled = 3 where position = 0",
       "update stage set ready = 3 where position = 1",
-    ]).contains("spoilage_matches_adjustments")
+    ]).contains("spoilage_matches_net_adjustments")
     expect refusal_of(["update adjustment set note = 'changed'"]).contains("adjustment_is_final")
     expect refusal_of([
       "delete from adjustment",
       "insert into adjustment values (9, 1, 'spoilage', 'carving', 2, 'rewritten')",
     ]).contains("adjustment_is_kept")
+  })
+}
+
+// Moves pieces from those to be started again to the workshop after carving, and makes no record.
+fn unspoil_by_hand(pieces: Int) -> List<Sql> {
+  [
+    "update stage set spoiled = spoiled - {pieces} where position = 0",
+    "update stage set ready = ready + {pieces} where position = 1",
+    "update order_line set to_restart = to_restart - {pieces}",
+  ]
+}
+
+fn spoilage_correction_by_hand(after_stage: Str, pieces: Int) -> Sql {
+  "insert into adjustment values (9, 1, 'spoilage_correction', {after_stage}, {pieces}, '')"
+}
+
+test "the database takes spoilage back only on record, and only while it's to be started again" {
+  with_workshop(() => {
+    work_on(1, :carving, 6, `{"accepted":6}`)
+    _ = spoil(:carving, 2)
+    _ = restart(1)
+
+    record = spoilage_correction_by_hand("carving", 1)
+    elsewhere = spoilage_correction_by_hand("inlay", 1)
+    for statements in [[record], unspoil_by_hand(1), unspoil_by_hand(1) + [elsewhere]] {
+      expect refusal_of(statements).contains("spoilage_matches_net_adjustments")
+    }
+
+    for (pieces, rule) in [(3, "stage_spoiled_check"), (2, "order_line_to_restart_check")] {
+      expect refusal_of(unspoil_by_hand(pieces) + [spoilage_correction_by_hand("carving", pieces)])
+        .contains(rule)
+    }
+
+    expect refusal_of(unspoil_by_hand(1) + [record]) == "it was saved"
   })
 }
 

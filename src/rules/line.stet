@@ -323,6 +323,22 @@ pub fn Line.spoil(edit self, after_stage: Craft, pieces: Pieces) {
   @totals.to_restart += pieces
 }
 
+// Puts pieces that were booked as spoiled by mistake back in the workshop.
+pub fn Line.correct_spoilage(edit self, after_stage: Craft, pieces: Pieces) {
+  at = @position(after_stage)
+  if pieces > @stages[at].spoiled {
+    fail error.conflict(
+      "only {@stages[at].spoiled} are booked as spoiled after {after_stage}",
+      code: "more_than_booked",
+    )
+  }
+
+  @check_to_restart(pieces)
+  @totals.to_restart -= pieces
+  @stages[at].spoiled -= pieces
+  add_to_workshop(edit @totals, edit @stages, at, pieces)
+}
+
 fn Line.check_in_workshop(self, after: Size, pieces: Count) {
   waiting = if after + 1 < @stages.size { @stages[after + 1].ready } else { @totals.finished }
   if pieces > waiting {

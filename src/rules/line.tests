@@ -82,6 +82,18 @@ test "a correction can't take back a piece that has moved on, or been replaced" 
   expect line.totals == Totals { ordered: 10, restarted: 2 }
 }
 
+test "a spoilage correction undoes spoilage, at any stage" {
+  var line = chair_backs(10)
+  for craft in Craft.all {
+    _ = line.send(craft, 5)
+    line.receive(craft, Outcome { accepted: 5 })
+    before = copy line
+    line.spoil(craft, 3)
+    for pieces in [1, 2] { line.correct_spoilage(craft, pieces) }
+    expect line == before
+  }
+}
+
 // Every piece has been accepted at the first `stages` stages.
 fn worked_on(ordered: Pieces, stages: Int) -> Line {
   var line = chair_backs(ordered)
