@@ -652,5 +652,102 @@ pub Migrations is db.Schema {
         """,
     ),
     db_rules.drop("spoilage_matches_adjustments"),
+    db.step(
+      "add_stage_canceled_in_repair",
+      """
+        alter table stage
+          add column canceled_in_repair bigint not null default 0 check (canceled_in_repair >= 0)
+        """,
+    ),
+    db.step(
+      "add_fault_canceled",
+      """
+        alter table fault
+          add column canceled bigint not null default 0 check (canceled >= 0),
+          drop constraint fault_adds_up,
+          add constraint fault_adds_up
+            check (pieces = waiting + still_out + repaired + written_off + released + canceled)
+            not valid
+        """,
+    ),
+    db.step("validate_fault_adds_up", "alter table fault validate constraint fault_adds_up"),
+    db.step("add_adjustment_fault", "alter table adjustment add column fault_id bigint"),
+    db.step(
+      "index_fault_cancellations",
+      """
+        create index concurrently if not exists adjustment_by_fault on adjustment (fault_id)
+        where fault_id is not null
+        """,
+    ),
+    db_rules.on_insert(
+      "only_cancellations_name_a_fault",
+      "adjustment",
+      """
+        new.fault_id is null or new.kind = 'cancellation' and exists (select 1 from fault
+          where fault.id = new.fault_id and fault.line_id = new.line_id)
+        """,
+    ),
+    db_rules.always(
+      "fault_matches_cancellations",
+      "fault",
+      """
+        canceled = (select coalesce(sum(adjustment.pieces), 0) from adjustment
+          where adjustment.fault_id = fault.id)
+        """,
+    ),
+
+    // Until a fault's pieces are canceled, each of these four says just what the one that it
+    // replaces did.
+    db_rules.always(
+      "stage_matches_faults_with_canceled",
+      "stage",
+      """
+        (select coalesce(sum(case when after_stage = stage.craft
+                then fault.waiting + fault.still_out end), 0) = stage.in_repair
+            and coalesce(sum(case when after_stage = stage.craft
+                then fault.written_off end), 0) = stage.lost_in_repair
+            and coalesce(sum(case when after_stage = stage.craft
+                then fault.canceled end), 0) = stage.canceled_in_repair
+            and coalesce(sum(case when stage.position between redo_position and after_position
+                then fault.repaired end), 0) = stage.redone
+          from fault where fault.line_id = stage.line_id)
+        """,
+    ),
+    db_rules.drop("stage_matches_faults"),
+    db_rules.always(
+      "finished_passed_last_stage_less_canceled",
+      "order_line",
+      """
+        finished = (select accepted - redone - spoiled
+            - stage.in_repair - lost_in_repair - canceled_in_repair
+          from stage where line_id = order_line.id order by position desc limit 1)
+        """,
+    ),
+    db_rules.drop("finished_passed_last_stage_with_repairs"),
+    db_rules.always(
+      "line_adds_up_with_canceled_faults",
+      "order_line",
+      """
+        (select order_line.ordered = order_line.finished + order_line.to_restart
+              + order_line.in_repair + order_line.canceled + sum(stage.ready + stage.still_out)
+            and order_line.in_repair = sum(stage.in_repair)
+            and order_line.canceled >= sum(stage.canceled + stage.canceled_in_repair)
+          from stage where stage.line_id = order_line.id)
+        """,
+    ),
+    db_rules.drop("line_adds_up_with_cancellations"),
+    db_rules.always(
+      "pieces_move_in_order_less_canceled",
+      "stage",
+      """
+        ready + still_out + accepted - redone + written_off + canceled = coalesce(
+          (select earlier.accepted - earlier.redone - earlier.spoiled
+              - earlier.in_repair - earlier.lost_in_repair - earlier.canceled_in_repair
+            from stage earlier
+            where earlier.line_id = stage.line_id and earlier.position = stage.position - 1),
+          (select ordered + restarted from order_line where order_line.id = stage.line_id))
+        """,
+    ),
+    db_rules.drop("pieces_move_in_order_with_cancellations"),
   ]
 }

@@ -2019,11 +2019,11 @@ test "the database cancels pieces only on record, and never gives them back" {
     from_stage: Sql = "update stage set ready = 3, canceled = 1 where position = 0"
     expect refusal_of([record]).contains("cancellations_match_adjustments")
     expect refusal_of([from_line, from_stage]).contains("cancellations_match_adjustments")
-    expect refusal_of([record, from_line]).contains("line_adds_up_with_cancellations")
+    expect refusal_of([record, from_line]).contains("line_adds_up_with_canceled_faults")
     expect refusal_of([record, from_line, "update stage set ready = 3 where position = 0"])
-      .contains("pieces_move_in_order_with_cancellations")
+      .contains("pieces_move_in_order_less_canceled")
     expect refusal_of([from_stage, "update order_line set to_restart = 3"])
-      .contains("line_adds_up_with_cancellations")
+      .contains("line_adds_up_with_canceled_faults")
     expect refusal_of([record, from_line, from_stage]) == "it was saved"
 
     expect refusal_of(["update order_line set to_restart = 2, canceled = 1"])
@@ -2239,9 +2239,9 @@ test "the database takes pieces into repair only for a fault whose stages are in
     expect refusal_of(fault[..1]).contains("stage_matches_faults")
     expect refusal_of(set_aside_by_hand(2)).contains("stage_matches_faults")
     expect refusal_of(fault + ["update order_line set in_repair = 0, to_restart = 2"])
-      .contains("line_adds_up_with_cancellations")
+      .contains("line_adds_up_with_canceled_faults")
     expect refusal_of(fault + ["update stage set ready = 4 where position in (0, 2)"])
-      .contains("pieces_move_in_order_with_cancellations")
+      .contains("pieces_move_in_order_less_canceled")
 
     wrong_orders: List<Sql> = [
       "'polishing', null, null",
@@ -2299,6 +2299,67 @@ test "the database keeps a fault's terms and its releases" {
     expect refusal_of(["update fault_release set id = 9"]).contains("release_is_final")
     expect refusal_of(["delete from fault_release", record]).contains("release_is_kept")
     expect refusal_of(["truncate fault_release"]) == "it failed"
+  })
+}
+
+// Records an adjustment of one piece. The values are a line's id, a kind and a fault's id.
+fn adjustment_by_hand(values: Sql) -> Sql {
+  "insert into adjustment (line_id, kind, fault_id, pieces, note) values ({values}, 1, '')"
+}
+
+test "the database cancels a fault's pieces only on record, and never gives them back" {
+  with_inlaid_pieces(() => {
+    expect refusal_of(fault_by_hand("'carving', null, null")) == "it was saved"
+    expect refusal_of(["update fault set canceled = 1"]).contains("fault_adds_up")
+
+    // These cancel one of the two pieces that are waiting.
+    record = adjustment_by_hand("1, 'cancellation', 1")
+    from_fault: Sql = "update fault set waiting = 1, canceled = 1"
+    from_line: Sql = "update order_line set in_repair = 1, canceled = 1"
+    from_stage: Sql = "update stage set in_repair = 1, canceled_in_repair = 1 where position = 1"
+
+    // Each of these leaves all of the line's counts in agreement.
+    unnamed = adjustment_by_hand("1, 'cancellation', null")
+    expect refusal_of([unnamed, from_fault, from_line, from_stage])
+      .contains("fault_matches_cancellations")
+    sound: Sql = "update stage set ready = ready - 1, canceled = 1 where position = 2"
+    expect refusal_of([record, "update order_line set canceled = 1", sound])
+      .contains("fault_matches_cancellations")
+    expect refusal_of([record, from_fault, from_line, from_stage]) == "it was saved"
+    expect refusal_of([
+      "update stage set canceled_in_repair = 0 where position = 1",
+      "update stage set canceled = 1 where position = 2",
+    ]).contains("stage_matches_faults")
+
+    // This would start the piece again, and cancel a sound one in its place.
+    expect refusal_of([sound, "update order_line set to_restart = 1"]).contains("line_adds_up")
+  })
+}
+
+test "the database lets only a cancellation name a fault, and only one of its own line's" {
+  with_inlaid_pieces(() => {
+    expect refusal_of(fault_by_hand("'carving', null, null")) == "it was saved"
+    _ = owner().post("/orders", chair_backs)
+    from_fault: List<Sql> = [
+      adjustment_by_hand("1, 'cancellation', null"),
+      "update fault set waiting = 1, canceled = 1",
+      "update order_line set in_repair = 1, canceled = 1 where id = 1",
+      "update stage set in_repair = 1, canceled_in_repair = 1 where line_id = 1 and position = 1",
+    ]
+
+    from_line_2: List<Sql> = [
+      "update order_line set canceled = 1 where id = 2",
+      "update stage set ready = 9, canceled = 1 where line_id = 2 and position = 0",
+    ]
+
+    // Each of these leaves all of the counts in agreement.
+    for statements in [
+      from_fault + [adjustment_by_hand("1, 'gift', 1")],
+      from_fault + from_line_2 + [adjustment_by_hand("2, 'cancellation', 1")],
+      from_line_2 + [adjustment_by_hand("2, 'cancellation', 9")],
+    ] {
+      expect refusal_of(statements).contains("only_cancellations_name_a_fault")
+    }
   })
 }
 
@@ -2371,7 +2432,12 @@ fn with_older_books(migrations: Int, scene: fn()) {
     end $$
     """
 
-  test_db.run(main, database.Migrations.steps[..migrations], inserts: [rows], scene)
+  // The later migrations take more simulated time than the 10 s that `autostart` waits.
+  steps = database.Migrations.steps[..migrations]
+  test_db.run(main, steps, autostart: false, settings: ["PORT=8090"], inserts: [rows], () => {
+    scenarios.main_host().start_service("")
+    scene()
+  })
 }
 
 test "books from before corrections open with the same figures, and can be corrected" {
