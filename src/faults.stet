@@ -71,14 +71,20 @@ data FaultView is Json {
   repaired: Int,
   written_off: Int,
   released: Int,
+  canceled: Int,
 }
 
 fn FaultRow.view(self) -> FaultView {
   claim result.pieces
-    == result.waiting + result.still_out + result.repaired + result.written_off + result.released
+    == result.waiting
+      + result.still_out
+      + result.repaired
+      + result.written_off
+      + result.released
+      + result.canceled
   claim result.waiting == @fault.waiting and result.still_out == @fault.still_out
   claim result.repaired == @fault.repaired and result.written_off == @fault.written_off
-  claim result.released == @fault.released
+  claim result.released == @fault.released and result.canceled == @fault.canceled
 
   FaultView {
     id: @id,
@@ -92,6 +98,7 @@ fn FaultRow.view(self) -> FaultView {
     repaired: @fault.repaired,
     written_off: @fault.written_off,
     released: @fault.released,
+    canceled: @fault.canceled,
   }
 }
 

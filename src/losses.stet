@@ -1,6 +1,7 @@
 // Pieces that are ruined in the workshop itself, the fresh ones that replace any written off, and
 // those that the customer no longer wants.
 
+import error
 import json { Json }
 import sql { Row }
 import server/db { Page, Tx }
@@ -10,6 +11,7 @@ import server/row_ids { Id }
 import server/tables
 import server/verbs { Verbs }
 import ./access { Owner }
+import ./faults
 import ./fields { KnownNames, NoFilter, Note, Paging }
 import ./lines
 import ./rules/amounts { Pieces }
@@ -39,6 +41,7 @@ data Adjustment is Json, Row {
   id: Id<Adjustments>,
   kind: Kind,
   after_stage: Craft?,
+  fault_id: Int?,  // Only a cancellation of a fault's pieces has one.
   pieces: Int,
   note: Text,
   made_at: Moment,
@@ -86,22 +89,38 @@ fn restart(_: Owner, edit tx: Tx, id: Int, new: Restart) -> Created<Receipt> {
   })
 }
 
-data Cancellation is Json { pieces: Pieces, note: Note = "" }
+data Cancellation is Json { pieces: Pieces, fault_id: Int? = none, note: Note = "" }
 
 fn cancel(_: Owner, edit tx: Tx, id: Int, new: Cancellation) -> Created<Receipt> {
   claim if succeeds {
-    Line.cancel(pieces: new.pieces) returned _
+    (new.fault_id is not none or Line.cancel(pieces: new.pieces) returned _)
       and record(line_id: id, kind: Kind.cancellation, pieces: new.pieces) returned _
   }
 
-  totals = lines.change(edit tx, id, line => {
-    line.cancel(new.pieces)
-    line.totals
-  })
+  totals = if new.fault_id is some(fault_id) {
+    cancel_faulty(edit tx, id, fault_id, new.pieces)
+  } else {
+    lines.change(edit tx, id, line => {
+      line.cancel(new.pieces)
+      line.totals
+    })
+  }
 
   Created(Receipt {
-    recorded: record(edit tx, id, :cancellation, none, new.pieces, new.note),
+    recorded: record(edit tx, id, :cancellation, none, new.pieces, new.note, new.fault_id),
     line: totals,
+  })
+}
+
+fn cancel_faulty(edit tx: Tx, line_id: Int, fault_id: Int, pieces: Pieces) -> Totals {
+  if faults.find(edit tx, fault_id).line_id != line_id {
+    fail error.not_found("the line has no such fault")
+  }
+
+  (updated, _) = faults.change(edit tx, fault_id, fault => fault.cancel(pieces))
+  lines.change(edit tx, line_id, line => {
+    line.cancel_faulty(updated.fault.finding, pieces)
+    line.totals
   })
 }
 
@@ -112,10 +131,11 @@ fn record(
   after_stage: Craft?,
   pieces: Int,
   note: Str,
+  fault_id: Int? = none,
 ) -> Adjustment {
   row.required(tx.execute_one<Adjustment>("""
-    insert into {Adjustments.rows()} (line_id, kind, after_stage, pieces, note)
-    values ({line_id}, {kind}, {after_stage}, {pieces}, {note})
+    insert into {Adjustments.rows()} (line_id, kind, after_stage, fault_id, pieces, note)
+    values ({line_id}, {kind}, {after_stage}, {fault_id}, {pieces}, {note})
     returning *
     """))
 }

@@ -53,6 +53,7 @@ claim before accounts.change(_, changed, _) inside accounts.add_advance,
 }
 
 claim before faults.change(_, changed, _) inside faults.release,
+    losses.cancel,
     slips.send_for_repair,
     returns.return_on_slip,
     returns.return_without_slip,

@@ -1119,8 +1119,10 @@ test "a repair's correction gets the first refusal that applies, and looks where
 
 // ## Cancellations
 
-fn cancel(pieces: Int, line_id: Int = 1) -> Reply {
-  owner().post("/lines/{line_id}/cancellations", json.object().put("pieces", pieces).finish())
+fn cancel(pieces: Int, line_id: Int = 1, fault_id: Int? = none) -> Reply {
+  var body = json.object().put("pieces", pieces)
+  if fault_id is some(id) { body = body.put("fault_id", id) }
+  owner().post("/lines/{line_id}/cancellations", body.finish())
 }
 
 // Expects a cancellation to be refused, and to leave every row of the books as it was.
@@ -1245,7 +1247,7 @@ test "pieces on a slip can be canceled only once they're back, and their pay is 
   })
 }
 
-test "pieces in repair can be canceled only once they're released or repaired" {
+test "with no fault named, pieces in repair can be canceled only once they're released or repaired" {
   with_panels(() => {
     _ = set_aside(3, :inlay, :carving, redo_from: :inlay)
     _ = send_for_repair(1, ramesh, 2)
@@ -1378,6 +1380,50 @@ fn take_back_spoilage_of_finished_pieces() {
   expect anonymous().post(path, body).status() == 401
 }
 
+fn cancel_faulty_trays() {
+  expect set_aside(3, :carving, :carving, line_id: 4).int_at("canceled") == 0
+  repair = send_for_repair(3, ramesh, 1).int_at("number")
+
+  before = test_db.read_rows()
+  expect is_refused(cancel(1, line_id: 4), "not_in_workshop")
+  for (pieces, line_id, fault_id) in [(1, 4, 1), (2, 4, 1), (1, 4, 99), (1, 99, 3)] {
+    expect cancel(pieces, line_id, fault_id).status() == 404
+  }
+
+  for pieces in [3, 4, 11] {
+    expect is_refused(cancel(pieces, line_id: 4, fault_id: 3), "not_ready")
+  }
+
+  expect cancel(0, line_id: 4, fault_id: 3).status() == 400 and test_db.read_rows() == before
+
+  receipt = cancel(2, line_id: 4, fault_id: 3)
+  expect receipt.status() == 201 and not receipt.contains("after_stage")
+  expect figures(receipt, ["recorded.kind", "recorded.fault_id"]) == `"cancellation" 3`
+  expect figures(receipt, ["line.in_repair", "line.canceled"]) == "1 2"
+  expect figures(owner().get("/faults/3"), ["waiting", "still_out", "canceled"]) == "0 1 2"
+
+  expect bring_back(repair, `{"unworked":1}`).status() == 201
+  expect cancel(1, line_id: 4, fault_id: 3).status() == 201
+  expect totals_of(4) == "10 7 3 0" and progress_of(4) == "7 0 0" and carving_counts(4) == "10 0 0"
+  expect not all_items("/faults?open=true", ["id"]).has("3") and not open_orders().has("4")
+  expect earned_by(ramesh) == "9750.00"
+}
+
+fn cancel_a_faulty_panel_and_a_sound_one() {
+  expect cancel(1, fault_id: 1).status() == 201 and ready_on(1) == "0 6"
+  expect figures(owner().get("/faults/1"), ["repaired", "canceled"]) == "2 1"
+  expect is_refused(release(1, 1), "not_ready")
+
+  receipt = cancel(1)
+  expect receipt.int_at("line.canceled") == 2 and not receipt.contains("fault_id")
+  expect ready_on(1) == "0 5" and owner().get("/faults/1").int_at("canceled") == 1
+
+  history = owner().get("/lines/1/adjustments")
+  expect history.int_at("items.0.fault_id") == 1
+  expect history.json_at("items.1") == receipt.json_at("recorded")
+  expect not owner().get("/lines/3/adjustments").contains("fault_id")
+}
+
 test "mix-ups are refused or put right, and nobody is paid for them" {
   with_server(() => {
     _ = owner().post("/artisans", `{"name":"Ramesh","crafts":["carving","inlay","polishing"]}`)
@@ -1387,6 +1433,8 @@ test "mix-ups are refused or put right, and nobody is paid for them" {
     return_paid_repairs()
     take_back_spoilage()
     take_back_spoilage_of_finished_pieces()
+    cancel_faulty_trays()
+    cancel_a_faulty_panel_and_a_sound_one()
   })
 }
 

@@ -20,8 +20,9 @@ pub type Fault {
   pub readonly repaired: Count = 0,
   pub readonly written_off: Count = 0,
   pub readonly released: Count = 0,
+  pub readonly canceled: Count = 0,
 }
-  claim @pieces == @waiting + @still_out + @repaired + @written_off + @released
+  claim @pieces == @waiting + @still_out + @repaired + @written_off + @released + @canceled
   claim every method { @finding == old @finding and @pieces == old @pieces }
 
   // Only a correction undoes a repair or a write-off, and nothing undoes a release.
@@ -49,6 +50,13 @@ pub fn Fault.release(edit self, pieces: Pieces) {
   @check_waiting(pieces)
   @waiting -= pieces
   @released += pieces
+}
+
+// Gives up waiting pieces that the customer no longer wants.
+pub fn Fault.cancel(edit self, pieces: Pieces) {
+  @check_waiting(pieces)
+  @waiting -= pieces
+  @canceled += pieces
 }
 
 fn Fault.check_waiting(self, pieces: Pieces) {

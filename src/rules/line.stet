@@ -13,19 +13,23 @@ import ./fault { Fault, Finding }
 pub data Stage {
   craft: Craft,
   rate: Rate,
-  ready: Count = 0,          // in the workshop, waiting to be sent for this stage
-  still_out: Count = 0,      // with artisans
-  accepted: Size = 0,        // so far, wherever they are now
-  written_off: Size = 0,     // so far, on this stage's slips
-  spoiled: Size = 0,         // accepted at this stage, and then ruined in the workshop
-  in_repair: Count = 0,      // found faulty after this stage, and now waiting or out for repair
-  lost_in_repair: Size = 0,  // found faulty after this stage, and then written off
-  redone: Size = 0,          // accepted at this stage, and then sent by a repair to pass it again
-  canceled: Count = 0,       // canceled while they were ready for this stage
+  ready: Count = 0,               // in the workshop, waiting to be sent for this stage
+  still_out: Count = 0,           // with artisans
+  accepted: Size = 0,             // so far, wherever they are now
+  written_off: Size = 0,          // so far, on this stage's slips
+  spoiled: Size = 0,              // accepted at this stage, and then ruined in the workshop
+  in_repair: Count = 0,           // found faulty after this stage, and waiting or out for repair
+  lost_in_repair: Size = 0,       // found faulty after this stage, and then written off
+  redone: Size = 0,               // accepted at this stage, and then sent by a repair to redo it
+  canceled: Count = 0,            // canceled while they were ready for this stage
+  canceled_in_repair: Count = 0,  // found faulty after this stage, and then canceled
 }
 
 pub Stage is Row
-pub Stage is Json { skip in_repair, lost_in_repair, redone, canceled }
+
+pub Stage is Json {
+  skip in_repair, lost_in_repair, redone, canceled, canceled_in_repair
+}
 
 pub data Totals {
   ordered: Pieces,
@@ -33,7 +37,7 @@ pub data Totals {
   to_restart: Count = 0,  // written off, and not yet replaced
   restarted: Size = 0,    // replacements so far
   in_repair: Count = 0,   // waiting in a fault, or out on a repair slip
-  canceled: Count = 0,    // taken from `to_restart`, or from those ready for a stage
+  canceled: Count = 0,    // taken from `to_restart`, those ready for a stage, or a fault
 }
 
 pub Totals is Row
@@ -58,9 +62,9 @@ pub type Line { pub readonly totals: Totals, pub readonly stages: List<Stage> }
       and every at, was in old @stages { @stages[at].accepted >= was.accepted }
   }
 
-  // Pieces in repair can't be sent, spoiled, restarted, canceled or used by an ordinary slip's
-  // correction.
-  claim every method except [set_aside, release, receive_repair, correct_repair] {
+  // Pieces in repair can't be sent, spoiled, restarted, used by an ordinary slip's correction, or
+  // canceled without naming their fault.
+  claim every method except [set_aside, release, receive_repair, correct_repair, cancel_faulty] {
     adds_to_repair(0, 0, old self, self)
   }
 
@@ -72,7 +76,7 @@ pub type Line { pub readonly totals: Totals, pub readonly stages: List<Stage> }
   }
 
   // Nothing brings a canceled piece back, and only a cancellation adds to them.
-  claim every method except [cancel] { @totals.canceled == old @totals.canceled }
+  claim every method except [cancel, cancel_faulty] { @totals.canceled == old @totals.canceled }
 
 // Only claims use these spec functions. The code does its own sums, so that one slip can't change
 // both a rule and its check.
@@ -80,7 +84,7 @@ pub type Line { pub readonly totals: Totals, pub readonly stages: List<Stage> }
 // Every piece that was ordered is in exactly one place.
 spec fn adds_up(totals: Totals, stages: [Stage]) -> Bool {
   totals.in_repair == stages.sum(stage => stage.in_repair)
-    and totals.canceled >= stages.sum(stage => stage.canceled)
+    and totals.canceled >= stages.sum(stage => stage.canceled + stage.canceled_in_repair)
     and totals.ordered
       == stages.sum(stage => stage.ready + stage.still_out)
         + totals.in_repair
@@ -100,7 +104,11 @@ spec fn moves_in_order(totals: Totals, stages: [Stage]) -> Bool {
 
 spec fn supplied_to(at: Int, totals: Totals, stages: [Stage]) -> Int {
   earlier = stages.get(at - 1) else return totals.ordered + totals.restarted
-  standing(earlier) - earlier.spoiled - earlier.in_repair - earlier.lost_in_repair
+  standing(earlier)
+    - earlier.spoiled
+    - earlier.in_repair
+    - earlier.lost_in_repair
+    - earlier.canceled_in_repair
 }
 
 // The acceptances that still count. A piece that has to pass a stage again can't use its old one.
@@ -159,7 +167,7 @@ pub proof fn every_loss_is_to_be_restarted(line: Line) {
   claim line.totals.to_restart
     == line.stages.sum(stage => stage.written_off + stage.spoiled + stage.lost_in_repair)
       - line.totals.restarted
-      - (line.totals.canceled - line.stages.sum(stage => stage.canceled))
+      - (line.totals.canceled - line.stages.sum(stage => stage.canceled + stage.canceled_in_repair))
 
   accounted_for(line, line.stages.size)
 }
@@ -170,7 +178,7 @@ proof fn accounted_for(line: Line, upto: Size) {
     == line.stages[..upto].sum(stage => stage.ready + stage.still_out)
       + line.stages[..upto].sum(stage => stage.in_repair)
       + line.stages[..upto].sum(stage => stage.written_off + stage.spoiled + stage.lost_in_repair)
-      + line.stages[..upto].sum(stage => stage.canceled)
+      + line.stages[..upto].sum(stage => stage.canceled + stage.canceled_in_repair)
       + supplied_to(upto, line.totals, line.stages)
 
   if upto > 0 { accounted_for(line, upto - 1) }
@@ -196,7 +204,10 @@ pub fn Line.of(totals: Totals, take stages: List<Stage>) -> Line? {
   claim if result is some(line) { line.totals == totals and line.stages == old stages }
 
   if totals.in_repair != stages.sum(stage => stage.in_repair) { return none }
-  if totals.canceled < stages.sum(stage => stage.canceled) { return none }
+  if totals.canceled < stages.sum(stage => stage.canceled + stage.canceled_in_repair) {
+    return none
+  }
+
   in_progress = stages.sum(stage => stage.ready + stage.still_out) + totals.in_repair
   still_wanted = in_progress + totals.finished + totals.to_restart
   if still_wanted + totals.canceled != totals.ordered { return none }
@@ -216,7 +227,7 @@ fn Stage.reached(self) -> Int {
 }
 
 fn Stage.passed_on(self) -> Int {
-  @accepted - @redone - @spoiled - @in_repair - @lost_in_repair
+  @accepted - @redone - @spoiled - @in_repair - @lost_in_repair - @canceled_in_repair
 }
 
 fn Line.position(self, craft: Craft) -> Int {

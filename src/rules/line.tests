@@ -196,6 +196,19 @@ test "pieces that are out, in repair or finished can't be canceled" {
   expect line == spread_out()
 }
 
+test "canceling a fault's pieces leaves the sound ones, wherever the fault was found" {
+  stages = each(1..=3)
+  var line = worked_on(5, stages)
+  finding = Finding { after_stage: Craft.all[stages - 1], stage: :carving }
+  _ = line.set_aside(finding, 3)
+  before = copy line
+  line.cancel_faulty(finding, 2)
+
+  expect line.ready() == before.ready()
+  expect line.totals == Totals { ..before.totals, in_repair: 1, canceled: 2 }
+  expect Line.of(line.totals, line.stages) == line
+}
+
 test "a canceled piece can't be sent, restarted, spoiled, set aside or corrected" {
   var line = spread_out()
   line.cancel(8)

@@ -31,7 +31,8 @@ pub fn Line.cancel(edit self, pieces: Pieces) {
     invariant 0 <= left <= @stages[at..].sum(each => each.ready)
     invariant @stages.sum(each => each.ready + each.still_out) - left
       == (old @stages).sum(each => each.ready + each.still_out) - (pieces - lost)
-    invariant @stages.sum(each => each.canceled) + left <= @totals.canceled
+    invariant @stages.sum(each => each.canceled + each.canceled_in_repair) + left
+      <= @totals.canceled
     invariant left == 0
       or (@totals.to_restart == 0 and every done in 0..at { @stages[done].ready == 0 })
 
@@ -55,4 +56,15 @@ fn Line.check_can_cancel(self, pieces: Pieces) {
       code: "not_in_workshop",
     )
   }
+}
+
+// Cancels pieces of one of this line's faults.
+pub fn Line.cancel_faulty(edit self, finding: Finding, pieces: Pieces) {
+  (at, _) = @locate(finding)
+  if pieces > @stages[at].in_repair { panic("a fault has more in repair than its line has") }
+
+  @stages[at].in_repair -= pieces
+  @totals.in_repair -= pieces
+  @stages[at].canceled_in_repair += pieces
+  @totals.canceled += pieces
 }
