@@ -1574,6 +1574,35 @@ test "a name has up to 200 characters, and a rate is 0 to a million rupees" {
   })
 }
 
+// Gives this name to a new artisan, to artisan 1, to a customer and to an item. Returns each reply,
+// and where it would show the name.
+fn use_name(name: Str) -> List<(Reply, Text)> {
+  artisan = json.object().put("name", name).put("crafts", ["carving"]).finish()
+  (customer, item) = (`"Hotel Amber"`, `"chair back"`)
+  [
+    (owner().post("/artisans", artisan), "name"),
+    (owner().put("/artisans/1", artisan), "name"),
+    (owner().post("/orders", chair_backs.replace(customer, json.quote(name))), "customer"),
+    (owner().post("/orders", chair_backs.replace(item, json.quote(name))), "lines.0.item"),
+  ]
+}
+
+test "a name that nobody can see is refused as a blank one is, and any other is kept as typed" {
+  with_workshop(() => {
+    blank = use_name(" ").map(((reply, _)) => reply.body)
+    for name in ["\u{200b}", "\u{feff}", "\u{3164}", "\u{7}", " \u{200d}\u{ad}"] {
+      for at, (reply, _) in use_name(name) {
+        expect reply.status() == 400 and reply.body == blank[at]
+      }
+    }
+
+    for name in ["\u{930}\u{94d}\u{200d}\u{92f}", "\u{200b} R\u{7} "] {
+      for (reply, field) in use_name(name) { expect reply.text_at(field) == name }
+      expect owner().get("/artisans").text_at("items.0.name") == name
+    }
+  })
+}
+
 test "a return with no slip number needs pieces, and open slips at one rate" {
   with_workshop(() => {
     _ = send(carver, :carving, 2)
