@@ -49,6 +49,7 @@ None.
 - A payment may be any part of what's due. Cash beyond that has to be given as an advance.
 - Repayments can add up to all that was ever advanced, so a mistaken advance can be put right even after pay has covered it.
 - A line has at most 1,000,000 pieces, and a rate is 0 to 1,000,000 rupees. An account's totals stay under 10,000,000,000,000 rupees. A name has at most 200 characters, a note 2,000, and a request's body 64 KiB. A name or a note with a NUL character is refused.
+- An invisible name that's already in the books is shown as it was. Editing that artisan needs a visible one.
 - An empty `after` means the first page, but an empty `limit` gets 400.
 - `Idempotency-Key` is optional. A write that's sent twice without one counts twice, if the books allow both.
 - A write that takes over about 2 seconds, such as one return over several thousand slips, can get 503 while others are writing. Nothing is saved, and it can be sent in parts.

@@ -54,7 +54,9 @@ It listens on 127.0.0.1:8080, unless you set HOST or PORT. If it's called by a d
 | `GET /artisans/:id/account`, `/entries` | | Shows their totals and what's `due`, or lists each earning, sum of cash and correction of those |
 | `GET /healthz` | | Says that the server is up, with no token |
 
-Money is in rupees, with up to two places. Slips, returns, adjustments, faults, corrections and cash can have a `note`. A list gives up to 100 `items`, or `limit`, and a `next` to pass as `after`. A query name that a list doesn't know, like an unknown field in a body, gets 400 with that name as its `field`, and so does a filter with no value. Bad input gets 400, an unknown id 404, and a request that the books don't allow gets 409 with a `code`.
+Money is in rupees, with up to two places. Slips, returns, adjustments, faults, corrections and cash can have a `note`. A `name`, `customer` or `item` is kept exactly as typed, but one made only of spaces, control characters and Unicode's default-ignorable characters counts as blank, and gets 400.
+
+A list gives up to 100 `items`, or `limit`, and a `next` to pass as `after`. A query name that a list doesn't know, like an unknown field in a body, gets 400 with that name as its `field`, and so does a filter with no value. Bad input gets 400, an unknown id 404, and a request that the books don't allow gets 409 with a `code`.
 
 **Send an `Idempotency-Key` header with each write.** A retry with the same key within a day is then done only once. It gets the first reply, or if that was over 1 MiB, a 409 whose `code` is `already_done`. Without the key, a return or an advance that's sent twice counts twice.
 

@@ -8,8 +8,12 @@ import server/http
 import server/owned
 
 pub type Name = Text
-  where it.char_count() <= 200 and not unicode.trim(it).is_empty(),
+  where it.char_count() <= 200 and it.chars.any(char => is_visible(char)),
     "must have 1 to 200 characters, and not be blank"
+
+fn is_visible(char: Char) -> Bool {
+  not (char.is_space() or unicode.category(char) is :control or unicode.is_default_ignorable(char))
+}
 
 pub type Note = Text where it.char_count() <= 2000
 
