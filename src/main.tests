@@ -2605,6 +2605,12 @@ fn counts_in(verdicts: [Verdict]) -> json.Writer {
   counts
 }
 
+fn crafts_of(line: ModelLine) -> List<Craft> {
+  line.stages.map(stage => {
+    Craft.from_name(stage.craft) else panic("the model's crafts are the server's")
+  })
+}
+
 // Takes one random step on both the server and the model. Returns the server's reply, and whether
 // the model allowed it. Both artisans do every craft.
 fn take_step(edit model: Workshop, edit rng: random.Rng) -> (Reply, Bool) {
@@ -2668,8 +2674,28 @@ fn return_by_stage(
   (reply, model.bring_back_unmatched(line, craft, artisan, verdicts))
 }
 
-// Like `take_step`, but it corrects a slip or a payment.
+// Like `take_step`, but it corrects spoilage, usually after a stage that has some.
+fn take_spoilage_correction(edit model: Workshop, edit rng: random.Rng) -> (Reply, Bool) {
+  (line, count) = (rng.below(model.lines.size), [1, 1, 2, 3][rng.below(4)])
+  crafts = crafts_of(model.lines[line])
+
+  // There's seldom any to correct, so this often books some first.
+  if rng.choice(model.lines[line].pieces) is some(:passed(next))
+      and crafts.get(next - 1) is some(done) {
+    expect spoil(done, 1, line + 1).status() == 201 and model.lines[line].spoil(done.name, 1)
+  }
+
+  spoiled = model.lines[line].spoiled.map(stage => crafts[stage])
+  craft = rng.choice(spoiled + [Craft.all[rng.below(3)]]) else panic("it isn't empty")
+  reply = correct_spoilage(craft, count, line + 1)
+  refusal = model.lines[line].correct_spoilage(craft.name, count)
+  if refusal is some(code) { expect is_refused(reply, code) }
+  (reply, refusal is none)
+}
+
+// Like `take_step`, but it corrects a slip, a payment or spoilage.
 fn take_correction(edit model: Workshop, edit rng: random.Rng) -> (Reply, Bool) {
+  if rng.below(4) == 0 { return take_spoilage_correction(edit model, edit rng) }
   if rng.below(4) == 0 {
     (artisan, paise) = (1 + rng.below(2), 1 + rng.below(20_000))
     reply = hand_over(artisan, "payment-corrections", rupees(paise))
@@ -2706,9 +2732,7 @@ fn find_fault(edit model: Workshop, edit rng: random.Rng) -> (Reply, Bool) {
     return (bring_back(index + 1, `{"accepted":1}`), model.bring_back(index, [:accepted]))
   }
 
-  crafts = model.lines[line].stages.map(stage => {
-    Craft.from_name(stage.craft) else panic("the model's crafts are the server's")
-  })
+  crafts = crafts_of(model.lines[line])
 
   // The stages are usually in order, and some piece is usually there.
   occupied = range_of(crafts.size).filter(at => model.lines[line].count(:passed(at + 1)) > 0)
@@ -2782,6 +2806,16 @@ fn take_cancellation(edit model: Workshop, edit rng: random.Rng) -> (Reply, Bool
   (reply, is_allowed)
 }
 
+// Like `take_cancellation`, but it names a fault, which usually has pieces waiting.
+fn take_faulty_cancellation(edit model: Workshop, edit rng: random.Rng) -> (Reply, Bool) {
+  with_waiting = range_of(model.faults.size).filter(fault => model.waiting(fault) > 0)
+  fault = rng.choice(with_waiting) else rng.below(model.faults.size)
+  count = [1, 1, max(model.waiting(fault), 1), model.waiting(fault) + 1][rng.below(4)]
+  reply = cancel(count, model.faults[fault].line + 1, fault + 1)
+  expect reply.status() == 201 or is_refused(reply, "not_ready")
+  (reply, model.cancel_faulty(fault, count))
+}
+
 // The fields of every item in a list, as `table_of` gives them, however many pages that takes.
 fn all_items(path: Str, fields: [Str], limit: Int = 100) -> List<Text> {
   first_page = "{path}{if path.contains("?") { "&" } else { "?" }}limit={limit}"
@@ -2824,10 +2858,11 @@ fn expect_same_order(model: Workshop, order_id: Int) {
   )
 
   for at, line in own {
-    expect table_of(order, "lines.{at}.stages", ["craft", "rate", "ready"])
+    expect table_of(order, "lines.{at}.stages", ["craft", "rate", "ready", "spoiled"])
       == List.filled_by(line.stages.size, position => {
         stage = line.stages[position]
-        "{json.quote(stage.craft)} {rupees(stage.rate)} {line.count(:passed(position))}"
+        counts = "{line.count(:passed(position))} {line.spoiled.count(each => each == position)}"
+        "{json.quote(stage.craft)} {rupees(stage.rate)} {counts}"
       })
 
     index = order.int_at("lines.{at}.id") - 1
@@ -2858,12 +2893,13 @@ fn expect_same_books(model: Workshop) {
     "{slip.line + 1} {slip.artisan} {rupees(slip.rate)} {counts}"
   })
 
-  counts: List<Str> = ["waiting", "still_out", "repaired", "written_off", "released"]
+  counts: List<Str> = ["waiting", "still_out", "repaired", "written_off", "released", "canceled"]
   expect all_items("/faults", counts) == List.filled_by(model.faults.size, fault => {
     slips = model.slips.filter(slip => slip.fault == fault)
     booked = [Verdict.accepted, :written_off].map(kind => "{slips.sum(slip => slip.count(kind))}")
     still_out = model.unsettled(fault) - model.waiting(fault)
-    "{model.waiting(fault)} {still_out} {booked.join(" ")} {model.faults[fault].released}"
+    ModelFault { released, canceled, .. } = model.faults[fault]
+    "{model.waiting(fault)} {still_out} {booked.join(" ")} {released} {canceled}"
   })
 
   for artisan in 1..=2 {
@@ -3003,6 +3039,8 @@ fn compare_with_model(lines: [ModelLine], edit rng: random.Rng, steps: Int) {
 
       (reply, is_allowed) = if step >= steps + 450 and rng.below(10) == 0 {
         take_cancellation(edit model, edit rng)
+      } else if step >= steps + 400 and rng.below(12) == 0 {
+        take_faulty_cancellation(edit model, edit rng)
       } else if step >= steps + 150 and rng.below(3) > 0 {
         take_repair_step(edit model, edit rng)
       } else if step >= steps and rng.below(3) == 0 {
@@ -3024,7 +3062,12 @@ fn compare_with_model(lines: [ModelLine], edit rng: random.Rng, steps: Int) {
     }
 
     expect model.faults.any(fault => fault.released > 0)
-    expect model.lines.any(line => line.count(:canceled) > 0)
+    expect model.faults.any(fault => fault.canceled > 0)
+    expect model.lines.any(
+      line => line.adjustments.any(((kind, _)) => kind == "spoilage_correction")
+    )
+    expect model.lines.sum(line => line.count(:canceled))
+      > model.faults.sum(fault => fault.canceled)
     expect model.slips.any(slip => slip.fault is not none and slip.corrections.size > 0)
     expect model.slips.any(slip => {
       fault = model.faults[slip.fault else return false]

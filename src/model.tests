@@ -14,6 +14,7 @@ pub data ModelLine {
   stages: List<ModelStage>,
   pieces: List<Place>,
   adjustments: List<(Text, Int)> = [],  // a kind and its pieces
+  spoiled: List<Int> = [],              // a stage for each piece that's booked as spoiled after it
 }
 
 pub data ModelSlip {
@@ -34,7 +35,14 @@ pub fn ModelSlip.count(self, verdict: Verdict) -> Int {
 }
 
 // `found` and `repaired` are where its pieces were found, and where they go once they're repaired.
-pub data ModelFault { line: Int, stage: Int, found: Place, repaired: Place, released: Int = 0 }
+pub data ModelFault {
+  line: Int,
+  stage: Int,
+  found: Place,
+  repaired: Place,
+  released: Int = 0,
+  canceled: Int = 0,
+}
 
 pub data ModelEntry { artisan: Int, kind: Text, amount: Int }
 
@@ -216,6 +224,14 @@ pub fn Workshop.release(edit self, fault: Int, count: Int) -> Bool {
   true
 }
 
+pub fn Workshop.cancel_faulty(edit self, fault: Int, count: Int) -> Bool {
+  edit line = @lines[@faults[fault].line]
+  if not line.move(count, :in_fault(fault), :canceled) { return false }
+  line.adjustments.push(("cancellation", count))
+  @faults[fault].canceled += count
+  true
+}
+
 pub fn Workshop.send_for_repair(
   edit self,
   fault: Int,
@@ -261,8 +277,24 @@ pub fn Workshop.unsettled(self, fault: Int) -> Int {
 pub fn ModelLine.spoil(edit self, craft: Str, count: Int) -> Bool {
   stage = @stage_of(craft) else return false
   if not @move(count, :passed(stage + 1), :lost) { return false }
+  @spoiled.grow_by(count, stage)
   @adjustments.push(("spoilage", count))
   true
+}
+
+// Returns the first reason to refuse it, or none once it's done.
+pub fn ModelLine.correct_spoilage(edit self, craft: Str, count: Int) -> Text? {
+  stage = @stage_of(craft) else return "no_such_stage"
+  var spoiled = copy @spoiled
+  for _ in 0..count {
+    _ = spoiled.remove(spoiled.find(stage) else return "more_than_booked")
+  }
+
+  if not @move(count, :lost, :passed(stage + 1)) { return "not_written_off" }
+
+  @spoiled = spoiled
+  @adjustments.push(("spoilage_correction", count))
+  none
 }
 
 pub fn ModelLine.restart(edit self, count: Int) -> Bool {
