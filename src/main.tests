@@ -1833,6 +1833,51 @@ test "a cancellation that races can't take pieces that another request has used"
   })
 }
 
+test "a spoilage correction or a fault's cancellation can't take pieces that a rival has used" {
+  with_workshop(() => {
+    work_on(1, :carving, 10, `{"accepted":10}`)
+    _ = spoil(:carving, 5)
+    _ = set_aside(5, :carving, :carving)
+    expect count_created(4, _ => correct_spoilage(:carving, 2)) == 2
+    expect count_created(4, _ => cancel(2, fault_id: 1)) == 2
+
+    // One piece is to be started again, and one is waiting. Each pair needs the same one.
+    unspoil = ("/lines/1/spoilage-corrections", `{"after_stage":"carving","pieces":1}`)
+    give_up = ("/lines/1/cancellations", `{"pieces":1,"fault_id":1}`)
+    pair = each(
+      [unspoil, ("/lines/1/restarts", `{"pieces":1}`)],
+      [give_up, ("/faults/1/releases", `{"pieces":1}`)],
+      [give_up, ("/faults/1/slips", `{"artisan_id":1,"pieces":1}`)],
+    )
+
+    first = each(0, 1)
+    expect count_created(2, at => {
+      (path, body) = pair[(first + at) % 2]
+      owner().post(path, body)
+    }) == 1
+
+    expect earned_by(carver) == "1500.00"
+  })
+}
+
+test "a spoilage correction and a fault's cancellation that are retried are each made once" {
+  set_time_limit(5m)
+  with_workshop(() => {
+    work_on(1, :carving, 10, `{"accepted":10}`)
+    _ = spoil(:carving, 5)
+    _ = set_aside(5, :carving, :carving)
+    (path, body, after) = each(
+      ("/lines/1/spoilage-corrections", `{"after_stage":"carving","pieces":2}`, "0 5 3"),
+      ("/lines/1/cancellations", `{"pieces":2,"fault_id":1}`, "0 3 5"),
+    )
+
+    client = owner().with_header("idempotency-key", "k")
+    _ = simulate(() => client.post(path, body))
+    expect client.post(path, body).status() == 201 and progress_of(1) == after
+    expect all_items("/lines/1/adjustments", ["pieces"]) == ["5", "2"]
+  })
+}
+
 test "a cancellation that's retried is made once, whatever fails" {
   set_time_limit(5m)
   with_workshop(() => {
@@ -2490,7 +2535,7 @@ test "the database keeps a repair slip, and its rework, with their fault" {
 // ## Older books
 
 // Ramesh has had 3 of 6 accepted and 1 written off, and has been paid 100 of his 450.
-fn with_older_books(migrations: Int, scene: fn()) {
+fn with_older_books(migrations: Int, later_rows: [Sql] = [], scene: fn()) {
   // One statement is one transaction, as the database's rules need.
   rows: Sql = """
     do $$ begin
@@ -2511,10 +2556,17 @@ fn with_older_books(migrations: Int, scene: fn()) {
 
   // The later migrations take more simulated time than the 10 s that `autostart` waits.
   steps = database.Migrations.steps[..migrations]
-  test_db.run(main, steps, autostart: false, settings: ["PORT=8090"], inserts: [rows], () => {
-    scenarios.main_host().start_service("")
-    scene()
-  })
+  test_db.run(
+    main,
+    steps,
+    autostart: false,
+    settings: ["PORT=8090"],
+    inserts: [rows] + later_rows,
+    () => {
+      scenarios.main_host().start_service("")
+      scene()
+    },
+  )
 }
 
 test "books from before corrections open with the same figures, and can be corrected" {
@@ -2549,6 +2601,42 @@ test "books from before cancellations open with the same figures, and none cance
 
     expect cancel(5).status() == 201 and totals_of(1) == "10 3 5 0" and work_to_send() == []
     expect figures(account_of(1), ["earned", "paid", "due"]) == "450.00 100.00 350.00"
+  })
+}
+
+test "older books keep their invisible names, and their spoilage and faults can be put right" {
+  // Of the 3 finished pieces, 1 has been spoiled and 2 set aside. One lost piece was canceled.
+  rows: Sql = """
+    do $$ begin
+    update artisan set name = chr(8203);
+    update customer_order set customer = chr(8203);
+    update order_line set item = chr(8203), finished = 0, in_repair = 2, canceled = 1;
+    update stage set spoiled = 1, in_repair = 2;
+    insert into adjustment (line_id, kind, after_stage, pieces, note)
+      values (1, 'spoilage', 'carving', 1, ''), (1, 'cancellation', null, 1, '');
+    insert into fault (line_id, after_stage, stage, after_position, pieces, waiting, note)
+      values (1, 'carving', 'carving', 0, 2, 2, '');
+    end $$
+    """
+
+  with_older_books(migrations: 83, later_rows: [rows], () => {
+    expect totals_of(1) == "10 0 1 1" and progress_of(1) == "0 2 1" and carving_counts() == "3 1 1"
+    expect counts_of(1) == "2 0 0 0 0" and owner().get("/faults/1").int_at("canceled") == 0
+    expect not owner().get("/lines/1/adjustments").contains("fault_id")
+    for (path, field) in [
+      ("/artisans", "items.0.name"),
+      ("/orders", "items.0.customer"),
+      ("/orders/1", "lines.0.item"),
+      ("/orders/1", "lines.0.holders.0.name"),
+      ("/work", "items.0.item"),
+    ] {
+      expect owner().get(path).text_at(field) == "\u{200b}"
+    }
+
+    expect correct_spoilage(:carving, 1).status() == 201 and cancel(2, fault_id: 1).status() == 201
+    expect totals_of(1) == "10 1 3 0" and accept_carving(ramesh, 1, 2).status() == 201
+    expect owner().put("/artisans/1", `{"name":"Ramesh","crafts":["carving"]}`).status() == 200
+    expect figures(account_of(1), ["earned", "paid", "due"]) == "750.00 100.00 650.00"
   })
 }
 

@@ -125,6 +125,28 @@ def busy_cancellations():
     assert (shown["canceled"], shown["to_restart"], shown["stages"][2]["ready"]) == (18, 0, 2), shown
 
 
+def busy_second_thoughts():
+    _, order, line = inlaid_line(20)
+    ok(f"/lines/{line}/spoilage", {"after_stage": "inlay", "pieces": 10})
+    fault = ok(f"/lines/{line}/faults", {**FINDING, "pieces": 10})["id"]
+    race(f"/lines/{line}/spoilage-corrections", {"after_stage": "inlay", "pieces": 3}, callers=12, winners=3)
+    race(f"/lines/{line}/cancellations", {"fault_id": fault, "pieces": 4}, callers=12, winners=2)
+
+    shown = ok(f"/orders/{order}")["lines"][0]
+    counts = [shown["to_restart"], shown["in_repair"], shown["canceled"], shown["stages"][2]["ready"]]
+    assert counts == [1, 2, 8, 9], shown
+
+
+def largest_second_thoughts():
+    _, order, line = inlaid_line(1_000_000)
+    everything = {"pieces": 1_000_000, "note": "क" * 2000}
+    for path in ["spoilage", "spoilage-corrections"]:
+        ok(f"/lines/{line}/{path}", {"after_stage": "inlay", **everything})
+    fault = ok(f"/lines/{line}/faults", {**FINDING, **everything})["id"]
+    ok(f"/lines/{line}/cancellations", {"fault_id": fault, **everything})
+    assert ok(f"/orders/{order}")["canceled"] == ok(f"/faults/{fault}")["canceled"] == 1_000_000
+
+
 def largest_cancellation():
     _, order, line = inlaid_line(1_000_000)
     ok(f"/lines/{line}/spoilage", {"after_stage": "inlay", "pieces": 600_000})
@@ -200,8 +222,10 @@ def repair_across_many_slips(count):
     for _ in range(count):
         ok(f"/faults/{fault}/slips", {"artisan_id": artisan, "pieces": 2})
 
-    returned = {"line_id": line, "stage": "carving", "fault_id": fault, "accepted": count, "rework": count}
-    assert len(ok(f"/artisans/{artisan}/returns", returned)["returns"]) == count
+    returned = {"line_id": line, "stage": "carving", "accepted": count, "rework": count}
+    status, refusal = call(f"/artisans/{artisan}/returns", returned)
+    assert (status, json.loads(refusal)["code"]) == (409, "holds_repairs")
+    assert len(ok(f"/artisans/{artisan}/returns", {**returned, "fault_id": fault})["returns"]) == count
     assert ok(f"/orders/{order}")["in_repair"] == count
 
 
@@ -222,6 +246,8 @@ try:
     timed(busy_order)
     timed(busy_repairs)
     timed(busy_cancellations)
+    timed(busy_second_thoughts)
+    timed(largest_second_thoughts)
     timed(largest_cancellation)
     timed(largest_repairs)
     timed(largest_numbers)
