@@ -1424,6 +1424,20 @@ fn cancel_a_faulty_panel_and_a_sound_one() {
   expect not owner().get("/lines/3/adjustments").contains("fault_id")
 }
 
+fn restart_beside_a_canceled_piece() {
+  expect order_of("panel", 4, [(:carving, 150), (:inlay, 80), (:polishing, 40)]) == 5
+  for (stage, pieces) in [(Craft.carving, 4), (Craft.inlay, 3)] {
+    _ = bring_back(
+      send(ramesh, stage, pieces, line_id: 5).int_at("number"),
+      "\{\"accepted\":{pieces}}",
+    )
+  }
+
+  expect cancel(1, line_id: 5).status() == 201 and spoil(:inlay, 1, line_id: 5).status() == 201
+  expect restart(1, line_id: 5).status() == 201
+  expect ready_on(5) == "1 0 2" and totals_of(5) == "4 0 1 0"
+}
+
 test "mix-ups are refused or put right, and nobody is paid for them" {
   with_server(() => {
     _ = owner().post("/artisans", `{"name":"Ramesh","crafts":["carving","inlay","polishing"]}`)
@@ -1435,6 +1449,7 @@ test "mix-ups are refused or put right, and nobody is paid for them" {
     take_back_spoilage_of_finished_pieces()
     cancel_faulty_trays()
     cancel_a_faulty_panel_and_a_sound_one()
+    restart_beside_a_canceled_piece()
   })
 }
 
@@ -1450,6 +1465,71 @@ test "a spoilage correction goes by the counts, and can't bring back a canceled 
     expect is_refused(correct_spoilage(:inlay, 1), "more_than_booked")
     expect correct_spoilage(:carving, 1).status() == 201
     expect totals_of(1) == "10 0 2 0" and ready_on(1) == "4 3 0" and carving_counts() == "4 1 1"
+  })
+}
+
+// Line 2 has 2 pieces canceled from each place that they can be, and 8 ready for each stage. Slips
+// 1 to 3 are its stages', and slip 4 is a repair.
+fn with_canceled_everywhere(scene: fn()) {
+  with_workshop(() => {
+    _ = order_of("panel", 100, [(:carving, 150), (:inlay, 80), (:polishing, 40)])
+    work_on(2, :carving, 100, `{"accepted":70,"unworked":2,"written_off":2}`)
+    work_on(2, :inlay, 68, `{"accepted":50}`)
+    work_on(2, :polishing, 48, `{"accepted":30}`)
+    expect cancel(8, line_id: 2).status() == 201 and ready_on(2) == "0 0 0"
+
+    for number in 1..=3 { _ = bring_back(number, `{"unworked":8}`) }
+    _ = bring_back(1, `{"written_off":8}`)
+    _ = set_aside(12, :polishing, :carving, redo_from: :inlay, line_id: 2)
+    _ = send_for_repair(1, carver, 6)
+    expect cancel(2, line_id: 2, fault_id: 1).status() == 201 and ready_on(2) == "8 8 8"
+    scene()
+  })
+}
+
+// Line 2's canceled pieces in all, and then at each stage and in its faults after each stage.
+fn where_canceled() -> Text {
+  rows = test_db.rows("select canceled from order_line where id = 2")
+    + test_db.rows("select canceled from stage where line_id = 2 order by position")
+    + test_db.rows("select canceled_in_repair from stage where line_id = 2 order by position")
+  rows.map(row => row[0] else panic("no count is null")).join(" ")
+}
+
+test "no write swaps a canceled piece for another, wherever it was canceled" {
+  with_canceled_everywhere(() => {
+    var writes: List<(Text, Text)> = [
+      ("/lines/2/restarts", `"pieces":1`),
+      ("/faults/1/slips", `"artisan_id":1,"pieces":1`),
+      ("/faults/1/releases", `"pieces":1`),
+      ("/artisans/1/returns", `"line_id":2,"stage":"carving","fault_id":1,"accepted":1`),
+      ("/artisans/2/returns", `"line_id":2,"stage":"inlay","accepted":1`),
+    ]
+
+    for at, craft in Craft.all {
+      spoilage = "\"after_stage\":\"{craft}\",\"pieces\":1"
+      writes += [
+        ("/slips", "\"line_id\":2,\"stage\":\"{craft}\",\"artisan_id\":{at + 1},\"pieces\":1"),
+        ("/lines/2/spoilage", spoilage),
+        ("/lines/2/spoilage-corrections", spoilage),
+        ("/lines/2/faults", "{spoilage},\"stage\":\"carving\""),
+      ]
+    }
+
+    for number in 1..=4 {
+      writes += [
+        ("/slips/{number}/returns", `"accepted":1,"rework":1,"unworked":1,"written_off":1`),
+        ("/slips/{number}/corrections", `"accepted":1,"written_off":1`),
+      ]
+    }
+
+    for (path, fields) in writes {
+      expect owner().post(path, "\{{fields}}").status() == 201
+      expect where_canceled() == "10 2 2 2 0 0 2"
+    }
+
+    // Seven are to be started again, so only the eighth comes from a stage.
+    expect cancel(1, line_id: 2, fault_id: 2).status() == 201
+    expect cancel(8, line_id: 2).status() == 201 and where_canceled() == "19 3 2 2 1 0 2"
   })
 }
 
