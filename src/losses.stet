@@ -16,6 +16,7 @@ import ./fields { KnownNames, NoFilter, Note, Paging }
 import ./lines
 import ./rules/amounts { Pieces }
 import ./rules/craft { Craft }
+import ./rules/fault { Fault }
 import ./rules/line { Line, Totals }
 
 pub fn add_routes(edit router: http.Router<Text>) {
@@ -64,6 +65,16 @@ fn spoil(_: Owner, edit tx: Tx, id: Int, new: Spoilage) -> Created<Receipt> {
 }
 
 fn correct_spoilage(_: Owner, edit tx: Tx, id: Int, new: Spoilage) -> Created<Receipt> {
+  claim if succeeds {
+    Line.correct_spoilage(after_stage: new.after_stage, pieces: new.pieces) returned _
+      and record(
+        line_id: id,
+        kind: Kind.spoilage_correction,
+        after_stage: some(new.after_stage),
+        pieces: new.pieces,
+      ) returned _
+  }
+
   totals = lines.change(edit tx, id, line => {
     line.correct_spoilage(new.after_stage, new.pieces)
     line.totals
@@ -93,8 +104,23 @@ data Cancellation is Json { pieces: Pieces, fault_id: Int? = none, note: Note = 
 
 fn cancel(_: Owner, edit tx: Tx, id: Int, new: Cancellation) -> Created<Receipt> {
   claim if succeeds {
-    (new.fault_id is not none or Line.cancel(pieces: new.pieces) returned _)
-      and record(line_id: id, kind: Kind.cancellation, pieces: new.pieces) returned _
+    record(
+      line_id: id,
+      kind: Kind.cancellation,
+      pieces: new.pieces,
+      fault_id: new.fault_id,
+    ) returned _
+  }
+
+  claim if new.fault_id is some(fault_id) {
+    Line.cancel never called
+      and if succeeds {
+        faults.change(id: fault_id) returned _
+          and Fault.cancel(pieces: new.pieces) returned _
+          and Line.cancel_faulty(pieces: new.pieces) returned _
+      }
+  } else {
+    Fault.cancel never called and if succeeds { Line.cancel(pieces: new.pieces) returned _ }
   }
 
   totals = if new.fault_id is some(fault_id) {

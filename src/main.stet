@@ -86,9 +86,14 @@ claim before Line.correct_repair(_, _, pieces) inside corrections.correct_slip {
   Line.correct_repair never called and Fault.correct(correction: pieces) returned _
 }
 
-// Pieces leave repair only by a return, or by a release that their fault has allowed.
+// Pieces leave repair only by a return, or by a release or a cancellation that their fault has
+// allowed.
 claim before Line.release(_, _, released) inside faults.release {
   Line.release never called and Fault.release(pieces: released) returned _
+}
+
+claim before Line.cancel_faulty(_, _, canceled) inside losses.cancel {
+  Line.cancel_faulty never called and Fault.cancel(pieces: canceled) returned _
 }
 
 claim before Line.receive_repair(_, _, _) inside returns.return_on_slip,
@@ -96,6 +101,12 @@ claim before Line.receive_repair(_, _, _) inside returns.return_on_slip,
 
 // Only a request to cancel pieces can do that, and it does so once.
 claim before Line.cancel(_, _) inside losses.cancel { Line.cancel never called }
+claim before Fault.cancel(_, _) inside losses.cancel { Fault.cancel never called }
+
+// Only a request to correct spoilage can lower it, and it does so once.
+claim before Line.correct_spoilage(_, _, _) inside losses.correct_spoilage {
+  Line.correct_spoilage never called
+}
 
 fn add_routes(edit router: http.Router<Text>) {
   artisans.add_routes(edit router)

@@ -31,6 +31,9 @@ pub type Fault {
   }
   claim every method { @released >= old @released }
 
+  // Nothing brings a canceled piece back, and only a cancellation adds to them.
+  claim every method except [cancel] { @canceled == old @canceled }
+
 pub Fault is Row
 
 pub fn Fault.new(finding: Finding, pieces: Pieces) -> Fault {
@@ -54,6 +57,12 @@ pub fn Fault.release(edit self, pieces: Pieces) {
 
 // Gives up waiting pieces that the customer no longer wants.
 pub fn Fault.cancel(edit self, pieces: Pieces) {
+  claim fails == (pieces > old @waiting)
+  claim if fails { self == old self }
+  claim if succeeds {
+    self == Fault { ..old self, waiting: old @waiting - pieces, canceled: old @canceled + pieces }
+  }
+
   @check_waiting(pieces)
   @waiting -= pieces
   @canceled += pieces

@@ -75,6 +75,12 @@ pub type Line { pub readonly totals: Totals, pub readonly stages: List<Stage> }
     }
   }
 
+  // Only spoilage and its correction change a stage's `spoiled`.
+  claim every method except [spoil, correct_spoilage] {
+    @stages.size == (old @stages).size
+      and every at, was in old @stages { @stages[at].spoiled == was.spoiled }
+  }
+
   // Nothing brings a canceled piece back, and only a cancellation adds to them.
   claim every method except [cancel, cancel_faulty] { @totals.canceled == old @totals.canceled }
 
@@ -309,6 +315,17 @@ fn add_to_workshop(edit totals: Totals, edit stages: [Stage], after: Size, piece
   }
 }
 
+// Whether just this many pieces have left the workshop after a stage, as spoiled there.
+spec fn adds_spoilage(pieces: Int, after_stage: Int, before: Line, after: Line) -> Bool {
+  in_workshop_after(after_stage, after) == in_workshop_after(after_stage, before) - pieces
+    and after.totals.to_restart == before.totals.to_restart + pieces
+    and after.totals.restarted == before.totals.restarted
+    and before.stages.size == after.stages.size
+    and every at, stage in after.stages {
+      stage.spoiled == before.stages[at].spoiled + if at == after_stage { pieces } else { 0 }
+    }
+}
+
 // Writes off pieces that were accepted at a stage and have been in the workshop since.
 pub fn Line.spoil(edit self, after_stage: Craft, pieces: Pieces) {
   claim succeeds
@@ -316,13 +333,7 @@ pub fn Line.spoil(edit self, after_stage: Craft, pieces: Pieces) {
       and pieces <= in_workshop_after(at, old self))
   claim if fails { self == old self }
   claim if succeeds and (old @stages).find_where(stage => stage.craft == after_stage) is some(at) {
-    in_workshop_after(at, self) == in_workshop_after(at, old self) - pieces
-      and @stages[at].spoiled == (old @stages)[at].spoiled + pieces
-      and @totals.to_restart == old @totals.to_restart + pieces
-      and @totals.restarted == old @totals.restarted
-      and every other, stage in @stages {
-        other == at or stage.spoiled == (old @stages)[other].spoiled
-      }
+    adds_spoilage(pieces, at, old self, self)
   }
 
   claim keeps_slip_counts(old @stages, @stages)
@@ -336,6 +347,17 @@ pub fn Line.spoil(edit self, after_stage: Craft, pieces: Pieces) {
 
 // Puts pieces that were booked as spoiled by mistake back in the workshop.
 pub fn Line.correct_spoilage(edit self, after_stage: Craft, pieces: Pieces) {
+  claim succeeds
+    == ((old @stages).first_where(stage => stage.craft == after_stage) is some(was)
+      and pieces <= was.spoiled
+      and pieces <= old @totals.to_restart)
+  claim if fails { self == old self }
+  claim if succeeds and (old @stages).find_where(stage => stage.craft == after_stage) is some(at) {
+    adds_spoilage(-pieces, at, old self, self)
+  }
+
+  claim keeps_slip_counts(old @stages, @stages)
+
   at = @position(after_stage)
   if pieces > @stages[at].spoiled {
     fail error.conflict(

@@ -60,6 +60,24 @@ fn Line.check_can_cancel(self, pieces: Pieces) {
 
 // Cancels pieces of one of this line's faults.
 pub fn Line.cancel_faulty(edit self, finding: Finding, pieces: Pieces) {
+  spec found = found_after(finding, old @stages)
+  claim succeeds == fits(finding, old @stages)
+  claim if fails { self == old self }
+  claim if succeeds {
+    adds_to_repair(-pieces, found, old self, self)
+      and @totals.canceled == old @totals.canceled + pieces
+      and every at, stage in @stages {
+        stage.canceled_in_repair
+          == (old @stages)[at].canceled_in_repair + if at == found { pieces } else { 0 }
+      }
+  }
+
+  claim keeps_slip_counts(old @stages, @stages) and keeps_spoilage_and_restarts(old self, self)
+
+  // No sound piece is taken, and no faulty one is finished, offered as work or started again.
+  claim @totals.finished == old @totals.finished and @totals.to_restart == old @totals.to_restart
+  claim every at, stage in @stages { stage.ready == (old @stages)[at].ready }
+
   (at, _) = @locate(finding)
   if pieces > @stages[at].in_repair { panic("a fault has more in repair than its line has") }
 
