@@ -7,7 +7,7 @@ import server/db { Tx }
 import server/row
 import server/row_ids
 import server/tables
-import ./rules/line { Line, Stage, Totals }
+import ./rules/line { Line, Stage, Totals, keeps_canceled }
 
 pub type Lines {}
 Lines is tables.Shared { name = "order_line" }
@@ -56,11 +56,19 @@ pub fn change<T: Owned>(
   var line = Line.of(saved.totals, stages.map(each => each.stage))
     else panic("a saved line's counts don't add up")
 
-  answer = move(edit line)
+  answer = apply(edit line, move)
   tx.save(Lines.rows(), saved, TotalsRow { id, totals: line.totals })
   for at, before in stages {
     tx.save(Stages.rows(), before, StageRow { ..before, stage: line.stages[at] })
   }
 
   answer
+}
+
+// The claim is proved for each `move` in the program, so it also covers one that goes around the
+// line's own methods.
+fn apply<T: Owned>(edit line: Line, move: pure fn(edit Line) -> T fails error.Error) -> T {
+  claim if succeeds { keeps_canceled(old line, line) }
+
+  move(edit line)
 }

@@ -81,7 +81,9 @@ pub type Line { pub readonly totals: Totals, pub readonly stages: List<Stage> }
       and every at, was in old @stages { @stages[at].spoiled == was.spoiled }
   }
 
-  // Nothing brings a canceled piece back, and only a cancellation adds to them.
+  // Nothing brings a canceled piece back, even in exchange for another, and only a cancellation
+  // adds to them.
+  claim every method { keeps_canceled(old self, self) }
   claim every method except [cancel, cancel_faulty] { @totals.canceled == old @totals.canceled }
 
 // Only claims use these spec functions. The code does its own sums, so that one slip can't change
@@ -173,7 +175,7 @@ pub proof fn every_loss_is_to_be_restarted(line: Line) {
   claim line.totals.to_restart
     == line.stages.sum(stage => stage.written_off + stage.spoiled + stage.lost_in_repair)
       - line.totals.restarted
-      - (line.totals.canceled - line.stages.sum(stage => stage.canceled + stage.canceled_in_repair))
+      - canceled_losses(line)
 
   accounted_for(line, line.stages.size)
 }
