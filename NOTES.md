@@ -16,7 +16,7 @@ None.
 10. The books are only added to. A return, an adjustment, an entry, a correction or a release is never changed or deleted, and nor are the terms of a slip, a line or a fault. Counts and totals agree with those records.
 11. A fault's pieces always equal those waiting, still out, repaired, written off, released and canceled. None is worked on further or finished until its repair is accepted or the owner releases it.
 12. A line's `canceled` always equals the pieces in its cancellations, and a fault's those in the cancellations that name it.
-13. A canceled piece is never offered as work or started again, and a finished piece is never canceled.
+13. A canceled piece is never offered as work, started again or swapped for another, and a finished piece is never canceled.
 14. Neither canceling, nor spoilage or its correction, ever changes anyone's account.
 15. A return that names no slip or fault is never booked while its artisan holds repairs for that line and stage.
 16. A stage's `spoiled` always equals its spoilage less its spoilage corrections.

@@ -3,7 +3,7 @@
 An HTTP service on Postgres for a furniture workshop that sends pieces out to carvers, inlayers and polishers. It numbers a slip for each batch, matches returns to slips, sends faulty pieces back to the stage at fault, lists the next stage's work, and works out piece pay less advances. The owner sees who holds each order's remaining pieces, and how many have to be started again.
 
 ## Running it
-Build it with `stet release`, which writes out/main. It needs Postgres 14 or later, and creates its tables when it starts. Several copies can share a database. Upgrade all of them before the first correction, fault or cancellation. A build from before corrections can't list their entries. One from before faults or cancellations doesn't show those pieces, and can refuse requests about their line with a 500.
+Build it with `stet release`, which writes out/main. It needs Postgres 14 or later, and creates its tables when it starts. Several copies can share a database. Upgrade all of them before the first correction, fault or cancellation of a kind that the older build lacks. That build can't list a correction that it doesn't know. It doesn't show such a fault's or cancellation's pieces, and can refuse requests about their line with a 500. An older build that's still serving also still pays repairs as new work, where this one gives `holds_repairs`.
 
     export OWNER_TOKEN=$(openssl rand -hex 16)
     DATABASE_URL=postgres://workshop@localhost/workshop out/main
@@ -42,9 +42,10 @@ It listens on 127.0.0.1:8080, unless you set HOST or PORT. If it's called by a d
 | `POST /slips/:number/corrections` | Either or both of `accepted`, `written_off` | Takes mistyped pieces off a slip's counts, so that they're still out, and takes back their pay |
 | `GET /slips/:number/corrections` | | Lists a slip's corrections |
 | `POST /lines/:id/spoilage` | `after_stage`, `pieces` | Writes off accepted pieces that were ruined in the workshop |
+| `POST /lines/:id/spoilage-corrections` | `after_stage`, `pieces` | Puts pieces that were booked as spoiled by mistake back in the workshop |
 | `POST /lines/:id/restarts` | `pieces` | Makes fresh pieces ready for the first stage, in place of those written off |
-| `POST /lines/:id/cancellations` | `pieces` | Cancels unfinished pieces that the customer no longer wants |
-| `GET /lines/:id/adjustments` | | Lists a line's spoilage, restarts and cancellations |
+| `POST /lines/:id/cancellations` | `pieces`, and optionally `fault_id` | Cancels unfinished pieces that the customer no longer wants, or that fault's waiting ones |
+| `GET /lines/:id/adjustments` | | Lists a line's spoilage, spoilage corrections, restarts and cancellations |
 | `POST /lines/:id/faults` | `after_stage`, `stage`, `pieces`, and optionally `redo_from` | Sets aside pieces in the workshop whose accepted work is faulty |
 | `GET /faults`, `GET /faults/:id` | `line_id`, `stage`, `open` | Lists faults, or shows one |
 | `POST /faults/:id/slips` | `artisan_id`, `pieces`, and any `rate` | Sends waiting pieces for repair |
@@ -75,7 +76,7 @@ A fault is refused with 409 and the first of these that applies:
 | `wrong_order` | `stage` or `redo_from` is later than `after_stage`, or `redo_from` isn't later than `stage` |
 | `not_in_workshop` | Too few are in the workshop after `after_stage` |
 
-It counts its pieces as `waiting`, `still_out`, `repaired`, `written_off` and `released`. While any are waiting or still out, it's open, and they're the line's `in_repair`. Those aren't finished or in `/work`, and can't be spoiled or used for an ordinary slip's correction.
+It counts its pieces as `waiting`, `still_out`, `repaired`, `written_off`, `released` and `canceled`. While any are waiting or still out, it's open, and they're the line's `in_repair`. Those aren't finished or in `/work`, and can't be spoiled or used for an ordinary slip's correction.
 
 Whoever has accepted pieces on their ordinary slips for that line and stage repairs at 0, unless the slip gives a `rate`. Anyone else needs the craft (`wrong_craft`), and then a rate (`rate_needed`). Sending or releasing more than are waiting gets `not_ready`. A repair slip shows its `fault_id`, and is returned like any other:
 - Accepted pieces earn its rate, and go back where they were found. With `redo_from`, they're ready for that stage instead, and pass it and each later one on ordinary slips, paid as usual.
@@ -97,7 +98,15 @@ It's refused whole, with 409 and the first of these that applies:
 | `more_than_unfinished` | It's more than `ordered`, less those that are finished or already canceled |
 | `not_in_workshop` | It would need pieces that are out on a slip or in repair. The message says how many can be canceled now |
 
-To cancel pieces that are out, book their return first, and for those that are waiting in a fault, release them first. Any that this finishes can't be canceled.
+To cancel pieces that are out, book their return first. Any that this finishes can't be canceled.
+
+To cancel faulty pieces, name their fault. Don't release them first, since they'd then count as sound.
+
+    api /lines/1/cancellations '{"pieces": 1, "fault_id": 3}'
+
+That takes only the fault's waiting pieces. They leave `in_repair`, and join both the line's `canceled` and the fault's. Only such a cancellation's record shows a `fault_id`. A fault that isn't this line's gets 404, and the only 409 is `not_ready`, for more than are waiting.
+
+**A cancellation has no correction, and it can stop a mistyped return or spoilage from being corrected.** Those corrections need their pieces to be in the workshop or in `to_restart` still, and a cancellation takes from both. So put any mistake on the line right before you cancel.
 
 ## Putting a mistake right
 A correction is a new record, and the mistake stays in the history. If 50 were typed as accepted for 5, correct 45. They're then still out on the slip, to be returned as usual, and the artisan's `earned` falls by the slip's rate for each. Their entries gain an `earning_correction`, or for a payment a `payment_correction`. Both show an amount that was taken off, with no sign.
@@ -111,7 +120,7 @@ A slip's correction is refused whole, with 409 and the first of these that appli
 | `not_written_off` | The line's `to_restart` is less than `written_off` |
 | `already_paid` | `earned` would fall below `paid` |
 
-A payment correction of more than `paid` gets `more_than_paid`. Rework, unworked pieces, spoilage, restarts, cancellations and releases have no correction.
+A payment correction of more than `paid` gets `more_than_paid`. Rework, unworked pieces, restarts, cancellations and releases have no correction.
 
 **Pieces aren't told apart, so a correction goes by the counts alone.** If a slip's own pieces have moved on, or been spoiled, replaced or canceled, it can still be corrected while enough of the line's other pieces are waiting in the same place. So check that it's the right slip, most of all for a repair with `redo_from`, whose pieces can then be released past the stages that they were to redo.
 
@@ -120,6 +129,21 @@ If pay was really handed over for a mistyped return, correct the payment, book t
     api /artisans/1/payment-corrections '{"amount": 300}'   # paid is 1,200
     api /artisans/1/advances '{"amount": 300}'              # he still has that cash
     api /slips/1/corrections '{"accepted": 2}'              # earned is 1,200, and later work covers the 300
+
+### Mistyped spoilage
+If 50 were spoiled for 5, correct 45:
+
+    api /lines/1/spoilage-corrections '{"after_stage": "carving", "pieces": 45}'
+
+They leave `to_restart` for the workshop after that stage, and the stage's `spoiled` falls. The line's adjustments gain a `spoilage_correction`, and nobody's account changes. It's refused whole, with 409 and the first of these that applies:
+
+| `code` | Why |
+|-|-|
+| `no_such_stage` | The line lacks that stage |
+| `more_than_booked` | It's more than the stage's `spoiled` |
+| `not_written_off` | It's more than the line's `to_restart` |
+
+**This goes by the counts alone too.** If the spoiled pieces have already been restarted or canceled, it's still allowed while enough of the line's other losses are in `to_restart`, and it takes those in their place. Nor can it tell real spoilage from mistyped. So check that the pieces are on the shelf and sound, since they're then ready for the next stage, or finished. A mistaken correction is put right by new spoilage.
 
 ## What's proved
 The rules below are proved of the code in src/rules/, which changes one slip, line, fault or account in memory. The proofs have three limits.
@@ -132,19 +156,21 @@ The rules below are proved of the code in src/rules/, which changes one slip, li
 - The pieces sent on a slip always equal those returned, written off and still out. A slip refuses a return exactly when it's for more than are out. Pieces for rework make a new batch, for the same stage and rate.
 - Every piece that was ordered is ready for a stage, out, in repair, finished, to be started again or canceled. A line's `to_restart` is just the pieces that were lost and haven't been replaced or canceled.
 - Spoilage is refused exactly when the line lacks that stage or has too few in the workshop after it. A restart is refused exactly when it's for more than `to_restart`.
-- Each change to a line moves just the pieces that it names, but see the gap under "Cancellations". None changes its stages, its rates or how many were ordered, and only a correction lowers a stage's `accepted`.
+- A spoilage correction moves just its pieces from `to_restart` to the workshop after its stage. It's refused exactly when the line lacks that stage, or it's for more than the stage's `spoiled` or than `to_restart`. Only spoilage and its correction change a stage's `spoiled`, each by just its pieces.
+- Each change to a line moves just the pieces that it names. None changes its stages, its rates or how many were ordered, and only a slip's correction lowers a stage's `accepted`.
 - A return with no slip number is split among the slips that were found, in order and with accepted pieces first. No piece is dropped or counted twice.
 - A saved line is loaded unchanged if its counts add up and no stage was skipped, and otherwise it's refused.
 
 **Cancellations**
-- A cancellation adds just its pieces to the line's `canceled`, and nothing else changes that total. It's refused exactly when it's for more than `to_restart` and the ready pieces together.
-- It takes from a stage only once `to_restart` is 0 and none are ready for an earlier stage. It doesn't touch pieces that are finished, out or in repair, or any stage's `accepted`, `written_off` and `spoiled`.
-- A canceled piece is never offered as work or started again. There's one gap: only the line's total is proved, so the proofs would allow swapping a canceled piece for one that's ready at another stage. Postgres refuses such a swap.
+- A cancellation adds just its pieces to the line's `canceled`, and nothing else changes that total. It doesn't touch pieces that are finished or out, or any stage's `accepted`, `written_off` and `spoiled`.
+- With no fault, it's refused exactly when it's for more than `to_restart` and the ready pieces together. It takes from a stage only once `to_restart` is 0 and none are ready for an earlier stage, and it leaves those in repair alone.
+- With a fault, it takes only waiting pieces, and the fault refuses it exactly when too few are waiting. They join the fault's `canceled`, which nothing else changes. What's ready and `to_restart` stay as they were. That the fault is this line's is only tested, and checked by Postgres.
+- A canceled piece is never offered as work or started again, even in exchange for another. The pieces that were canceled from each stage, from the faults found after each, and from `to_restart` are counted apart, and none of those counts ever falls.
 
 **Faults and repairs**
-- A fault's pieces always equal those waiting, still out, repaired, written off and released. They can be sent or released exactly when they're waiting, and a repair is for the stage at fault.
+- A fault's pieces always equal those waiting, still out, repaired, written off, released and canceled. They can be sent, released or canceled exactly when they're waiting, and a repair is for the stage at fault.
 - A fault is refused exactly when the line lacks a stage that it names, those are in the wrong order, or too few are in the workshop.
-- Pieces leave repair only when they're accepted, written off or released. Released and repaired ones go back where they were found. With `redo_from`, repaired ones go to that stage instead, and have to be accepted there again, unless the repair is corrected.
+- Pieces leave repair only when they're accepted, written off, released or canceled. Released and repaired ones go back where they were found. With `redo_from`, repaired ones go to that stage instead, and have to be accepted there again, unless the repair is corrected.
 - A fault, a release, and a repair's return or correction leave every stage's `still_out`, `accepted` and `written_off` alone.
 - A repair's rate is the one that was given, or else 0. An artisan is refused exactly when they didn't do the work, and either lack the craft or weren't given a rate. Finding out whether they did it is only tested.
 
@@ -157,19 +183,21 @@ The rules below are proved of the code in src/rules/, which changes one slip, li
 **Requests.** These are proved of the routes. They're about which rules a request uses, so they wouldn't notice SQL that changed the books directly.
 - Every route but /healthz requires a staff role.
 - Only a slip's correction uses the rules that lower earnings, a stage's `accepted` or a fault's `repaired`. It uses each at most once, for the pieces that it took off the slip, and at that slip's rate. It lowers `accepted` only at an ordinary slip's own stage, and `repaired` only for a repair slip.
-- Only a return or a release uses the rules that take pieces out of repair.
-- Only a cancellation uses the rule that cancels pieces. If it succeeds, it has used that once, for the pieces that it names, and asked for a record of as many.
-- Canceling, finding a fault, releasing its pieces and sending them for repair never use the function that updates an account.
+- A return with no slip number or fault is never booked if a repair is among the open slips that were found for its artisan, line and stage. Finding them is only tested.
+- Only a return, a release or a cancellation uses the rules that take pieces out of repair.
+- Only a cancellation uses the rules that cancel pieces, and only a spoilage correction the one that lowers `spoiled`. If either succeeds, it has used its rule once, for the pieces that it names, and asked for a record of as many. A cancellation that names a fault never uses the rule that cancels sound pieces.
+- Whatever a route does to a line between loading and saving it, none of its counts of canceled pieces falls.
+- Canceling, spoilage and its correction, finding a fault, releasing its pieces and sending them for repair never use the function that updates an account.
 - Each try at a request updates a line, a fault or an account only once, however many slips it covers.
 - A slip is shown with the counts and the rate that were loaded, and a fault with its counts. Both add up. An account is shown with its totals, and what's due from them.
 
 ## What's checked at run time
 Postgres checks these before each commit, whichever program wrote it. The rules are in src/database.stet, and a test has each of them refuse a bad write.
 - Slips and lines add up. Each stage has just the pieces that the one before passed on or that a repair sent back to it, less those canceled there, and the finished pieces are those that the last stage passed on.
-- A stage's counts agree with its ordinary slips, a slip's with its returns less its corrections, and spoilage and restarts with their records.
-- A line's `canceled` equals the pieces in its cancellations. Those that were canceled at its stages are no more than that, and no stage's count of them falls.
-- A fault adds up, and agrees with its repair slips and its releases. Its stages are the line's, and in order, and its slips are for its line and the stage at fault.
-- A line's pieces that are in repair, lost in repair or sent to redo a stage agree with its faults.
+- A stage's counts agree with its ordinary slips, and its `spoiled` with its spoilage less its spoilage corrections. A slip's agree with its returns less its corrections, and restarts with their records.
+- A line's `canceled` equals the pieces in its cancellations. Those that were canceled at its stages and in its faults are no more than that, and no stage's count of them falls. Only a cancellation names a fault, and only one of its own line's.
+- A fault adds up, and agrees with its repair slips, its releases and its cancellations. Its stages are the line's, and in order, and its slips are for its line and the stage at fault.
+- A line's pieces that are in repair, lost or canceled in repair, or sent to redo a stage agree with its faults.
 - Every piece that's booked as rework is on a rework slip, for the same line, stage, artisan, rate and fault.
 - An artisan's earnings agree with their slips, and their account with its entries. A new earning is at the rate of one of their own slips.
 - A correction of accepted pieces has one `earning_correction`, for those pieces at its slip's rate, and no such entry is without its correction.
@@ -180,10 +208,10 @@ If the stored counts already break one of these, a build that adds it won't star
 
 ## What's only tested
 - Loading and saving. That each request is booked on the right slip, line, fault and artisan, with the pieces, rate or amount that it gave, and that an artisan's slips are found oldest first.
-- Sending new work only to an artisan of that craft, and the limits on what a request may hold.
+- Sending new work only to an artisan of that craft, and the limits on what a request may hold. Every Unicode character is tried as a name.
 - Which `code` a refusal has, and which comes first.
 - The owner's view, an order's totals, whether it's open, and the lists with their filters and pages. That every list refuses an unknown query name, and a filter with no value.
-- That books from before corrections, faults or cancellations open with the same figures.
+- That books from before corrections, faults, cancellations or spoilage corrections open with the same figures and names.
 - That only the owner's token gives the staff role, and that a stranger's replies don't depend on the books.
 - Races, and retries after a crash.
 
