@@ -1,7 +1,6 @@
 // These tests run the real server beside an empty database, on a simulated network and clock.
 
 import json
-import keys { FakeKeys }
 import random
 import sql
 import tasks
@@ -14,20 +13,22 @@ import server/test_db
 import server/two_worlds
 import ./model { ModelFault, ModelLine, ModelStage, Verdict, Workshop }
 import ./rules/craft { Craft }
+import ./scenes/helpers/replies {
+  account_of, all_items, carving_counts, counts_of, earned_by, earnings, entries_of,
+  expect_uncanceled, expect_uncorrected, figures, is_refused, open_orders, progress_of,
+  ready_for_inlay, ready_on, rupees, table_of, totals_of, work_to_send,
+}
+import ./scenes/helpers/requests {
+  accept_carving, bring_back, cancel, chair_backs, correct, correct_spoilage, hand_over, haveli,
+  order_of, owner, owner_token, release, restart, send, send_for_repair, set_aside, spoil,
+}
+import ./scenes/helpers/setups {
+  carver, gopal, inlayer, mohan, polisher, ramesh, suresh, test_keys, with_panels, with_server,
+  with_workshop, work_on,
+}
 
 with scenarios
-
-const owner_token: Str = "the owner's token for tests"
-
-// The test database accepts any client, so its password is empty.
-with Keys, KeyChecks =
-  FakeKeys.with_keys([("DATABASE_URL", "".bytes), ("OWNER_TOKEN", owner_token.bytes)])
-
-fn with_server(scene: fn()) { test_db.run(main, database.Migrations.steps, scene) }
-
-fn owner() -> TestClient {
-  as_user("owner").with_header("authorization", "Bearer {owner_token}")
-}
+with Keys, KeyChecks = test_keys()
 
 test "the owner adds an artisan, and nobody else can" {
   with_server(() => {
@@ -56,10 +57,6 @@ test "an artisan needs a name and a craft" {
 }
 
 // ## Orders
-
-const chair_backs: Str =
-  `{"customer":"Hotel Amber","lines":[{"item":"chair back","pieces":10,"stages":[`
-    + `{"craft":"carving","rate":150},{"craft":"inlay","rate":80.5},{"craft":"polishing","rate":40}]}]}`
 
 test "an order starts with every piece ready for its line's first stage" {
   with_server(() => {
@@ -95,33 +92,6 @@ test "an order that makes no sense is refused" {
 
 // ## Slips
 
-const carver = 1
-const inlayer = 2
-const polisher = 3
-
-// Adds the three artisans, and an order whose line 1 is ten chair backs.
-fn with_workshop(scene: fn()) {
-  with_server(() => {
-    for (name, craft) in [("Ramesh", "carving"), ("Salim", "inlay"), ("Kamla", "polishing")] {
-      body = json.object().put("name", name).put("crafts", [craft]).finish()
-      expect owner().post("/artisans", body).status() == 201
-    }
-
-    expect owner().post("/orders", chair_backs).status() == 201
-    scene()
-  })
-}
-
-fn send(artisan_id: Int, stage: Craft, pieces: Int, line_id: Int = 1) -> Reply {
-  body =
-    json.object().put("line_id", line_id).put("stage", stage.name).put("artisan_id", artisan_id)
-  owner().post("/slips", body.put("pieces", pieces).finish())
-}
-
-fn is_refused(reply: Reply, code: Str) -> Bool {
-  reply.status() == 409 and reply.text_at("code") == code
-}
-
 test "each batch gets a numbered slip, until no pieces are ready" {
   with_workshop(() => {
     first = send(carver, :carving, 6)
@@ -151,8 +121,6 @@ test "a slip needs pieces that have reached its stage, and an artisan of that cr
 }
 
 // ## Returns
-
-fn bring_back(number: Int, body: Str) -> Reply { owner().post("/slips/{number}/returns", body) }
 
 test "pieces return a few at a time, and only accepted ones move on" {
   with_workshop(() => {
@@ -226,8 +194,6 @@ test "pieces with no slip number are matched to their artisan's oldest slips" {
 
 // ## Pay
 
-fn account_of(artisan_id: Int) -> Reply { owner().get("/artisans/{artisan_id}/account") }
-
 test "a reworked piece is paid for once, when it's accepted" {
   with_workshop(() => {
     _ = send(carver, :carving, 5)
@@ -252,11 +218,6 @@ test "the carver keeps their pay when the inlayer ruins the pieces" {
     expect account_of(carver).json_at("earned") == "600.00"
     expect account_of(inlayer).json_at("earned") == "0.00"
   })
-}
-
-// `kind` is advances, repayments, payments or payment-corrections.
-fn hand_over(artisan_id: Int, kind: Str, amount: Str) -> Reply {
-  owner().post("/artisans/{artisan_id}/{kind}", "\{\"amount\":{amount}}")
 }
 
 test "an artisan is paid their piece pay less advances, and no more" {
@@ -316,20 +277,6 @@ test "cash has to be a whole number of paise, above zero" {
 }
 
 // ## Losses
-
-fn spoil(after_stage: Craft, pieces: Int, line_id: Int = 1) -> Reply {
-  body = json.object().put("after_stage", after_stage.name).put("pieces", pieces).finish()
-  owner().post("/lines/{line_id}/spoilage", body)
-}
-
-fn correct_spoilage(after_stage: Craft, pieces: Int, line_id: Int = 1) -> Reply {
-  body = json.object().put("after_stage", after_stage.name).put("pieces", pieces).finish()
-  owner().post("/lines/{line_id}/spoilage-corrections", body)
-}
-
-fn restart(pieces: Int, line_id: Int = 1) -> Reply {
-  owner().post("/lines/{line_id}/restarts", json.object().put("pieces", pieces).finish())
-}
 
 test "ruined pieces are counted until they're started again, and cost the carver nothing" {
   with_workshop(() => {
@@ -424,31 +371,6 @@ test "faulty pieces go back to their artisan even after they've dropped that cra
 }
 
 // ## Several lines
-
-// Lines 2, 3 and 4, none of which has its stages in the order of the crafts' names.
-const haveli: Str = `{"customer":"Haveli","lines":[`
-  + `{"item":"panel","pieces":6,"stages":[{"craft":"polishing","rate":5},{"craft":"carving","rate":150}]},`
-  + `{"item":"box","pieces":5,"stages":[{"craft":"inlay","rate":30},{"craft":"carving","rate":70}]},`
-  + `{"item":"frame","pieces":4,"stages":[{"craft":"carving","rate":150}]}]}`
-
-// The given fields of a reply, with spaces between them.
-fn figures(reply: Reply, fields: [Str]) -> Text {
-  fields.map(field => reply.json_at(field)).join(" ")
-}
-
-// The given fields of each item in one of a reply's lists, with spaces between them.
-fn table_of(reply: Reply, list: Str, fields: [Str]) -> List<Text> {
-  List.filled_by(reply.int_at("{list}.size"), at => {
-    fields.map(field => reply.json_at("{list}.{at}.{field}")).join(" ")
-  })
-}
-
-// Sends pieces, and books `outcome` on their slip.
-fn work_on(line_id: Int, stage: Craft, pieces: Int, outcome: Str) {
-  artisan_id = [carver, inlayer, polisher][Int(stage)]
-  expect bring_back(send(artisan_id, stage, pieces, line_id).int_at("number"), outcome).status()
-    == 201
-}
 
 test "a line's stages are done in the order that they were listed" {
   with_workshop(() => {
@@ -567,11 +489,6 @@ test "an artisan, a slip and a line each list only their own history" {
 
 // ## Corrections
 
-fn correct(number: Int, body: Str) -> Reply { owner().post("/slips/{number}/corrections", body) }
-
-const ramesh = 1
-const suresh = 2
-
 // Line 1 is 60 chair backs. Ramesh has 50 to carve on slip 1, and Suresh has 10 on slip 2.
 fn with_two_carvers(scene: fn()) {
   with_server(() => {
@@ -583,24 +500,6 @@ fn with_two_carvers(scene: fn()) {
     expect send(ramesh, :carving, 50).status() == 201 and send(suresh, :carving, 10).status() == 201
     scene()
   })
-}
-
-fn earned_by(artisan_id: Int) -> Text { account_of(artisan_id).json_at("earned") }
-
-fn entries_of(artisan_id: Int) -> List<Text> {
-  entries = owner().get("/artisans/{artisan_id}/entries")
-  table_of(entries, "items", ["kind", "amount", "pieces", "slip_number"])
-}
-
-fn ready_for_inlay() -> List<Text> {
-  table_of(owner().get("/work?stage=inlay"), "items", ["pieces"])
-}
-
-// Expects a correction to be refused, and to leave every row of the books as it was.
-fn expect_uncorrected(number: Int, body: Str, code: Str) {
-  before = test_db.read_rows()
-  expect is_refused(correct(number, body), code)
-  expect test_db.read_rows() == before
 }
 
 test "mistyped returns and payments are put right, and the mistakes stay in the history" {
@@ -723,72 +622,6 @@ test "a correction works at a rate of nothing, and after the artisan has dropped
 }
 
 // ## Faults
-
-const mohan = 3
-const gopal = 4
-
-// Line 1 is 10 panels. Slips 1 and 2 had all 10 accepted, and on slip 3 Mohan polished 6.
-fn with_panels(scene: fn()) {
-  with_server(() => {
-    for (name, craft) in [
-      ("Ramesh", "carving"),
-      ("Suresh", "inlay"),
-      ("Mohan", "polishing"),
-      ("Gopal", "inlay"),
-    ] {
-      _ = owner().post("/artisans", json.object().put("name", name).put("crafts", [craft]).finish())
-    }
-
-    _ = owner().post("/orders", chair_backs.replace("chair back", "panel").replace("80.5", "80"))
-    for stage in [Craft.carving, :inlay] { work_on(1, stage, 10, `{"accepted":10}`) }
-    work_on(1, :polishing, 10, `{"accepted":6,"unworked":4}`)
-    expect earnings() == "1500.00 800.00 240.00 0.00"
-    scene()
-  })
-}
-
-fn earnings() -> Text { all_items("/artisans", ["account.earned"]).join(" ") }
-
-fn set_aside(
-  pieces: Int,
-  after_stage: Craft,
-  stage: Craft,
-  redo_from: Craft? = none,
-  line_id: Int = 1,
-) -> Reply {
-  var body = json.object()
-    .put("pieces", pieces)
-    .put("after_stage", after_stage.name)
-    .put("stage", stage.name)
-  if redo_from is some(craft) { body = body.put("redo_from", craft.name) }
-  owner().post("/lines/{line_id}/faults", body.finish())
-}
-
-// A fault's pieces that are waiting, still out, repaired, written off and released.
-fn counts_of(fault_id: Int) -> Text {
-  fault = owner().get("/faults/{fault_id}")
-  figures(fault, ["waiting", "still_out", "repaired", "written_off", "released"])
-}
-
-// The pieces that are finished, in repair and to be started again, on an order of one line.
-fn progress_of(order_id: Int) -> Text {
-  order = owner().get("/orders/{order_id}")
-  names: List<Str> = ["finished", "in_repair", "to_restart"]
-  expect table_of(order, "lines", names) == [figures(order, names)]
-  figures(order, names)
-}
-
-fn work_to_send() -> List<Text> { all_items("/work", ["stage", "pieces"]) }
-
-fn release(fault_id: Int, pieces: Int) -> Reply {
-  owner().post("/faults/{fault_id}/releases", json.object().put("pieces", pieces).finish())
-}
-
-fn send_for_repair(fault_id: Int, artisan_id: Int, pieces: Int, rate: Int? = none) -> Reply {
-  var body = json.object().put("artisan_id", artisan_id).put("pieces", pieces)
-  if rate is some(agreed) { body = body.put("rate", agreed) }
-  owner().post("/faults/{fault_id}/slips", body.finish())
-}
 
 // The next few functions are one story, and each begins where the one before it ends.
 fn find_loose_inlay() {
@@ -1119,35 +952,6 @@ test "a repair's correction gets the first refusal that applies, and looks where
 
 // ## Cancellations
 
-fn cancel(pieces: Int, line_id: Int = 1, fault_id: Int? = none) -> Reply {
-  var body = json.object().put("pieces", pieces)
-  if fault_id is some(id) { body = body.put("fault_id", id) }
-  owner().post("/lines/{line_id}/cancellations", body.finish())
-}
-
-// Expects a cancellation to be refused, and to leave every row of the books as it was.
-fn expect_uncanceled(pieces: Int, code: Str) {
-  before = test_db.read_rows()
-  expect is_refused(cancel(pieces), code)
-  expect test_db.read_rows() == before
-}
-
-// The pieces that were ordered, finished, canceled and to be started again, on an order of one
-// line.
-fn totals_of(order_id: Int) -> Text {
-  order = owner().get("/orders/{order_id}")
-  names: List<Str> = ["ordered", "finished", "canceled", "to_restart"]
-  expect table_of(order, "lines", names) == [figures(order, names)]
-  figures(order, names)
-}
-
-fn open_orders() -> List<Text> { all_items("/orders?open=true", ["id"]) }
-
-fn carving_counts(order_id: Int = 1) -> Text {
-  order = owner().get("/orders/{order_id}")
-  table_of(order, "lines.0.stages", ["accepted", "written_off", "spoiled"])[0]
-}
-
 // The next few functions are one story, and each begins where the one before it ends.
 fn cancel_before_any_work() {
   receipt = owner().post("/lines/1/cancellations", `{"pieces":4,"note":"hotel wants 16"}`)
@@ -1276,26 +1080,6 @@ test "a correction can't bring back a canceled piece, or take back its pay" {
 }
 
 // ## Mix-ups, and putting them right
-
-// Adds an order of one line, and returns the line's id.
-fn order_of(item: Str, pieces: Int, stages: [(Craft, Int)]) -> Int {
-  plan =
-    stages.map(((craft, rate)) => json.object().put("craft", craft.name).put("rate", rate).finish())
-  line = "\{\"item\":{json.quote(item)},\"pieces\":{pieces},\"stages\":[{plan.join(",")}]}"
-  owner().post("/orders", "\{\"customer\":\"Haveli\",\"lines\":[{line}]}").int_at("lines.0.id")
-}
-
-// Returns accepted carving with no slip number.
-fn accept_carving(artisan_id: Int, line_id: Int, pieces: Int, fault_id: Int? = none) -> Reply {
-  var body = json.object().put("line_id", line_id).put("stage", "carving").put("accepted", pieces)
-  if fault_id is some(id) { body = body.put("fault_id", id) }
-  owner().post("/artisans/{artisan_id}/returns", body.finish())
-}
-
-// The pieces that are ready for each stage, on an order of one line.
-fn ready_on(order_id: Int) -> Text {
-  table_of(owner().get("/orders/{order_id}"), "lines.0.stages", ["ready"]).join(" ")
-}
 
 // The next few functions are one story, and each begins where the one before it ends.
 fn return_repairs_beside_new_work() {
@@ -1790,8 +1574,7 @@ test "no request breaks a rule of the database, or gets a 500" (seed: request_se
 }
 
 test "the server doesn't start with a token that could be guessed"
-    with Keys, KeyChecks =
-      FakeKeys.with_keys([("DATABASE_URL", "".bytes), ("OWNER_TOKEN", "fifteen bytes..".bytes)]) {
+    with Keys, KeyChecks = test_keys("fifteen bytes..") {
   test_db.run(main, database.Migrations.steps, autostart: false, () => {
     ended = scenarios.run_command("")
     expect ended.exit_code == 2 and ended.stderr.contains("OWNER_TOKEN")
@@ -2755,8 +2538,6 @@ test "a return over many slips updates its line and its artisan's account only o
 
 // ## Against a plain model
 
-fn rupees(paise: Int) -> Text { "{paise / 100}.{(paise % 100).zero_pad(2)}" }
-
 // Half are accepted, so that pieces get as far as the last stage.
 fn draw_verdicts(count: Int, edit rng: random.Rng) -> List<Verdict> {
   var verdicts = List<Verdict>()
@@ -2982,18 +2763,6 @@ fn take_faulty_cancellation(edit model: Workshop, edit rng: random.Rng) -> (Repl
   reply = cancel(count, model.faults[fault].line + 1, fault + 1)
   expect reply.status() == 201 or is_refused(reply, "not_ready")
   (reply, model.cancel_faulty(fault, count))
-}
-
-// The fields of every item in a list, as `table_of` gives them, however many pages that takes.
-fn all_items(path: Str, fields: [Str], limit: Int = 100) -> List<Text> {
-  first_page = "{path}{if path.contains("?") { "&" } else { "?" }}limit={limit}"
-  var page = owner().get(first_page), items = List<Text>()
-  loop {
-    expect page.int_at("items.size") <= limit
-    items.append(table_of(page, "items", fields))
-    next = json.parse(page.body).at("next").opt_text() else return items
-    page = owner().get("{first_page}&after={next}")
-  }
 }
 
 // Each artisan and stage with pieces of the line out, in the order of their oldest slips.
