@@ -19,12 +19,13 @@ import ./scenes/helpers/replies {
   ready_for_inlay, ready_on, rupees, table_of, totals_of, work_to_send,
 }
 import ./scenes/helpers/requests {
-  accept_carving, bring_back, cancel, chair_backs, correct, correct_spoilage, hand_over, haveli,
-  order_of, owner, owner_token, release, restart, send, send_for_repair, set_aside, spoil,
+  accept_carving, add_artisan, bring_back, cancel, chair_backs, correct, correct_spoilage,
+  details_of, edit_artisan, hand_over, haveli, order_of, owner, owner_token, release, restart, send,
+  send_for_repair, set_aside, spoil,
 }
 import ./scenes/helpers/setups {
-  carver, gopal, inlayer, mohan, polisher, ramesh, suresh, test_keys, with_panels, with_server,
-  with_workshop, work_on,
+  gopal, kamla, ramesh, suresh, test_keys, with_artisans, with_panels, with_server, with_workshop,
+  work_on,
 }
 
 with scenarios
@@ -94,10 +95,10 @@ test "an order that makes no sense is refused" {
 
 test "each batch gets a numbered slip, until no pieces are ready" {
   with_workshop(() => {
-    first = send(carver, :carving, 6)
+    first = send(ramesh, :carving, 6)
     expect first.int_at("number") == 1 and first.int_at("still_out") == 6
     expect first.json_at("rate") == "150.00" and first.body == owner().get("/slips/1").body
-    expect is_refused(send(carver, :carving, 5), "not_ready")
+    expect is_refused(send(ramesh, :carving, 5), "not_ready")
 
     agreed = `{"line_id":1,"stage":"carving","artisan_id":1,"pieces":4,"rate":175.25}`
     expect owner().post("/slips", agreed).json_at("rate") == "175.25"
@@ -111,11 +112,11 @@ test "each batch gets a numbered slip, until no pieces are ready" {
 
 test "a slip needs pieces that have reached its stage, and an artisan of that craft" {
   with_workshop(() => {
-    expect is_refused(send(inlayer, :inlay, 1), "not_ready")
-    expect is_refused(send(polisher, :carving, 1), "wrong_craft")
-    expect send(carver, :carving, 0).status() == 400
+    expect is_refused(send(suresh, :inlay, 1), "not_ready")
+    expect is_refused(send(kamla, :carving, 1), "wrong_craft")
+    expect send(ramesh, :carving, 0).status() == 400
     expect send(9, :carving, 1).status() == 404
-    expect send(carver, :carving, 1, line_id: 9).status() == 404
+    expect send(ramesh, :carving, 1, line_id: 9).status() == 404
     expect owner().get("/slips/1").status() == 404
   })
 }
@@ -124,7 +125,7 @@ test "a slip needs pieces that have reached its stage, and an artisan of that cr
 
 test "pieces return a few at a time, and only accepted ones move on" {
   with_workshop(() => {
-    _ = send(carver, :carving, 10)
+    _ = send(ramesh, :carving, 10)
     expect bring_back(1, `{"accepted":3}`).int_at("slip.still_out") == 7
 
     second = bring_back(1, `{"accepted":1,"unworked":2,"written_off":1}`)
@@ -134,8 +135,8 @@ test "pieces return a few at a time, and only accepted ones move on" {
 
     order = owner().get("/orders/1")
     expect order.int_at("to_restart") == 1 and order.int_at("lines.0.stages.0.ready") == 2
-    expect is_refused(send(inlayer, :inlay, 5), "not_ready")
-    expect send(inlayer, :inlay, 4).status() == 201
+    expect is_refused(send(suresh, :inlay, 5), "not_ready")
+    expect send(suresh, :inlay, 4).status() == 201
   })
 }
 
@@ -146,19 +147,19 @@ test "faulty pieces go back to the same artisan on a new slip" {
     expect receipt.int_at("slip.still_out") == 0
 
     again = owner().get("/slips/{receipt.int_at("rework_slip.number")}")
-    expect again.int_at("artisan_id") == carver and again.int_at("rework_of") == 1
+    expect again.int_at("artisan_id") == ramesh and again.int_at("rework_of") == 1
     expect again.int_at("still_out") == 2 and again.json_at("rate") == "9.00"
     expect again.text_at("note") == "peacock is too shallow"
-    expect is_refused(send(inlayer, :inlay, 1), "not_ready")
+    expect is_refused(send(suresh, :inlay, 1), "not_ready")
 
     expect bring_back(2, `{"accepted":2}`).status() == 201
-    expect send(inlayer, :inlay, 2).status() == 201
+    expect send(suresh, :inlay, 2).status() == 201
   })
 }
 
 test "a return that doesn't match its slip changes nothing" {
   with_workshop(() => {
-    for _ in 0..2 { _ = send(carver, :carving, 3) }
+    for _ in 0..2 { _ = send(ramesh, :carving, 3) }
     before = owner().get("/orders/1").body
     expect is_refused(bring_back(1, `{"accepted":3,"rework":1}`), "more_than_out")
     for body in [`{}`, `{"accepted":2,"rework":-1}`, `{"accepted":1,"acepted":1}`] {
@@ -173,20 +174,19 @@ test "a return that doesn't match its slip changes nothing" {
 
 test "pieces with no slip number are matched to their artisan's oldest slips" {
   with_workshop(() => {
-    other = owner().post("/artisans", `{"name":"Gopal","crafts":["carving"]}`).int_at("id")
-    _ = send(other, :carving, 2)
-    for pieces in [2, 3, 3] { _ = send(carver, :carving, pieces) }
+    _ = send(gopal, :carving, 2)
+    for pieces in [2, 3, 3] { _ = send(ramesh, :carving, pieces) }
 
     body = `{"line_id":1,"stage":"carving","accepted":3,"rework":1}`
-    matched = owner().post("/artisans/{carver}/returns", body)
+    matched = owner().post("/artisans/{ramesh}/returns", body)
     expect matched.int_at("returns.size") == 2
     expect matched.int_at("returns.0.slip.number") == 2
       and matched.int_at("returns.0.slip.still_out") == 0
     expect matched.int_at("returns.1.slip.still_out") == 1
     expect matched.int_at("returns.1.rework_slip.rework_of") == 3
-    expect account_of(carver).json_at("earned") == "450.00"
+    expect account_of(ramesh).json_at("earned") == "450.00"
 
-    expect is_refused(owner().post("/artisans/{other}/returns", body), "more_than_out")
+    expect is_refused(owner().post("/artisans/{gopal}/returns", body), "more_than_out")
     expect owner().post("/artisans/9/returns", body).status() == 404
     expect owner().get("/slips/1").int_at("still_out") == 2
   })
@@ -196,13 +196,13 @@ test "pieces with no slip number are matched to their artisan's oldest slips" {
 
 test "a reworked piece is paid for once, when it's accepted" {
   with_workshop(() => {
-    _ = send(carver, :carving, 5)
+    _ = send(ramesh, :carving, 5)
     expect bring_back(1, `{"accepted":2,"rework":2,"written_off":1}`).json_at("earned") == "300.00"
     expect bring_back(2, `{"rework":2}`).json_at("earned") == "0.00"
     expect bring_back(3, `{"accepted":2}`).json_at("earned") == "300.00"
-    expect account_of(carver).json_at("earned") == "600.00"
+    expect account_of(ramesh).json_at("earned") == "600.00"
 
-    entries = owner().get("/artisans/{carver}/entries")
+    entries = owner().get("/artisans/{ramesh}/entries")
     expect entries.int_at("items.size") == 2 and entries.text_at("items.1.kind") == "earning"
     expect entries.int_at("items.1.slip_number") == 3 and entries.int_at("items.1.pieces") == 2
     expect account_of(9).status() == 404 and owner().get("/artisans/9/entries").status() == 404
@@ -211,32 +211,32 @@ test "a reworked piece is paid for once, when it's accepted" {
 
 test "the carver keeps their pay when the inlayer ruins the pieces" {
   with_workshop(() => {
-    _ = send(carver, :carving, 4)
+    _ = send(ramesh, :carving, 4)
     _ = bring_back(1, `{"accepted":4}`)
-    _ = send(inlayer, :inlay, 4)
+    _ = send(suresh, :inlay, 4)
     expect bring_back(2, `{"written_off":4}`).status() == 201
-    expect account_of(carver).json_at("earned") == "600.00"
-    expect account_of(inlayer).json_at("earned") == "0.00"
+    expect account_of(ramesh).json_at("earned") == "600.00"
+    expect account_of(suresh).json_at("earned") == "0.00"
   })
 }
 
 test "an artisan is paid their piece pay less advances, and no more" {
   with_workshop(() => {
-    expect hand_over(carver, "advances", "500").json_at("account.advance_outstanding") == "500.00"
-    expect hand_over(carver, "repayments", "99.50").status() == 201
-    expect is_refused(hand_over(carver, "repayments", "400.51"), "more_than_advanced")
-    expect is_refused(hand_over(carver, "payments", "1"), "more_than_due")
+    expect hand_over(ramesh, "advances", "500").json_at("account.advance_outstanding") == "500.00"
+    expect hand_over(ramesh, "repayments", "99.50").status() == 201
+    expect is_refused(hand_over(ramesh, "repayments", "400.51"), "more_than_advanced")
+    expect is_refused(hand_over(ramesh, "payments", "1"), "more_than_due")
 
-    _ = send(carver, :carving, 4)
+    _ = send(ramesh, :carving, 4)
     _ = bring_back(1, `{"accepted":4}`)
-    expect account_of(carver).json_at("due") == "199.50"
-    expect is_refused(hand_over(carver, "payments", "199.51"), "more_than_due")
-    expect hand_over(carver, "payments", "100").json_at("account.due") == "99.50"
-    expect hand_over(carver, "payments", "99.50").status() == 201
-    expect account_of(carver).body
+    expect account_of(ramesh).json_at("due") == "199.50"
+    expect is_refused(hand_over(ramesh, "payments", "199.51"), "more_than_due")
+    expect hand_over(ramesh, "payments", "100").json_at("account.due") == "99.50"
+    expect hand_over(ramesh, "payments", "99.50").status() == 201
+    expect account_of(ramesh).body
       == `{"earned":600.00,"advanced":500.00,"repaid":99.50,"paid":199.50,"due":0.00,"advance_outstanding":0.00}`
 
-    entries = owner().get("/artisans/{carver}/entries")
+    entries = owner().get("/artisans/{ramesh}/entries")
     expect List.filled_by(5, at => entries.text_at("items.{at}.kind"))
       == ["advance", "repayment", "earning", "payment", "payment"]
   })
@@ -245,18 +245,18 @@ test "an artisan is paid their piece pay less advances, and no more" {
 test "a mistaken payment is corrected by a new entry, and no further than what was paid" {
   with_workshop(() => {
     work_on(1, :carving, 4, `{"accepted":4}`)
-    _ = hand_over(carver, "advances", "50")
-    expect is_refused(hand_over(carver, "payment-corrections", "0.01"), "more_than_paid")
-    for amount in ["300", "200"] { _ = hand_over(carver, "payments", amount) }
+    _ = hand_over(ramesh, "advances", "50")
+    expect is_refused(hand_over(ramesh, "payment-corrections", "0.01"), "more_than_paid")
+    for amount in ["300", "200"] { _ = hand_over(ramesh, "payments", amount) }
 
-    corrected = hand_over(carver, "payment-corrections", "349.50")
-    expect corrected.status() == 201 and corrected.json_at("account") == account_of(carver).body
+    corrected = hand_over(ramesh, "payment-corrections", "349.50")
+    expect corrected.status() == 201 and corrected.json_at("account") == account_of(ramesh).body
     expect figures(corrected, ["recorded.kind", "recorded.amount", "account.paid", "account.due"])
       == `"payment_correction" 349.50 150.50 399.50`
-    expect is_refused(hand_over(carver, "payment-corrections", "150.51"), "more_than_paid")
-    expect hand_over(carver, "payment-corrections", "150.50").json_at("account.paid") == "0.00"
-    expect hand_over(carver, "payments", "550").status() == 201
-    expect table_of(owner().get("/artisans/{carver}/entries"), "items", ["amount"])
+    expect is_refused(hand_over(ramesh, "payment-corrections", "150.51"), "more_than_paid")
+    expect hand_over(ramesh, "payment-corrections", "150.50").json_at("account.paid") == "0.00"
+    expect hand_over(ramesh, "payments", "550").status() == 201
+    expect table_of(owner().get("/artisans/{ramesh}/entries"), "items", ["amount"])
       == ["600.00", "50.00", "300.00", "200.00", "349.50", "150.50", "550.00"]
   })
 }
@@ -265,14 +265,14 @@ test "cash has to be a whole number of paise, above zero" {
   with_workshop(() => {
     for kind in ["advances", "repayments", "payments", "payment-corrections"] {
       for amount in ["0", "-5", "0.001", "1e30"] {
-        expect hand_over(carver, kind, amount).status() == 400
+        expect hand_over(ramesh, kind, amount).status() == 400
       }
 
       expect hand_over(9, kind, "5").status() == 404
     }
 
-    expect hand_over(carver, "advances", "9999999999999.99").status() == 201
-    expect is_refused(hand_over(carver, "advances", "0.01"), "account_full")
+    expect hand_over(ramesh, "advances", "9999999999999.99").status() == 201
+    expect is_refused(hand_over(ramesh, "advances", "0.01"), "account_full")
   })
 }
 
@@ -280,17 +280,17 @@ test "cash has to be a whole number of paise, above zero" {
 
 test "ruined pieces are counted until they're started again, and cost the carver nothing" {
   with_workshop(() => {
-    _ = send(carver, :carving, 10)
+    _ = send(ramesh, :carving, 10)
     _ = bring_back(1, `{"accepted":8,"written_off":2}`)
-    _ = send(inlayer, :inlay, 5)
+    _ = send(suresh, :inlay, 5)
     expect is_refused(spoil(:carving, 4), "not_in_workshop")
     expect spoil(:carving, 3).int_at("line.to_restart") == 5
-    expect account_of(carver).json_at("earned") == "1200.00"
+    expect account_of(ramesh).json_at("earned") == "1200.00"
 
-    expect is_refused(send(carver, :carving, 1), "not_ready")
+    expect is_refused(send(ramesh, :carving, 1), "not_ready")
     expect is_refused(restart(6), "not_written_off")
     expect restart(4).int_at("line.to_restart") == 1
-    expect send(carver, :carving, 4).status() == 201
+    expect send(ramesh, :carving, 4).status() == 201
 
     history = owner().get("/lines/1/adjustments")
     expect history.text_at("items.0.after_stage") == "carving"
@@ -306,15 +306,15 @@ test "ruined pieces are counted until they're started again, and cost the carver
 test "an order shows who holds each line's remaining pieces" {
   with_workshop(() => {
     expect owner().post("/orders", chair_backs).status() == 201
-    for pieces in [1, 4, 3] { _ = send(carver, :carving, pieces) }
-    _ = send(carver, :carving, 7, line_id: 2)
+    for pieces in [1, 4, 3] { _ = send(ramesh, :carving, pieces) }
+    _ = send(ramesh, :carving, 7, line_id: 2)
     _ = bring_back(1, `{"written_off":1}`)
     _ = bring_back(2, `{"accepted":2,"rework":1}`)
-    _ = send(inlayer, :inlay, 2)
+    _ = send(suresh, :inlay, 2)
 
     order = owner().get("/orders/1")
     holders = table_of(order, "lines.0.holders", ["name", "stage", "pieces", "slips"])
-    expect holders == [`"Ramesh" "carving" 5 [2,3,5]`, `"Salim" "inlay" 2 [6]`]
+    expect holders == [`"Ramesh" "carving" 5 [2,3,5]`, `"Suresh" "inlay" 2 [6]`]
     expect order.int_at("lines.0.to_restart") == 1
   })
 }
@@ -322,7 +322,7 @@ test "an order shows who holds each line's remaining pieces" {
 test "accepted pieces are listed as the next stage's work" {
   with_workshop(() => {
     expect owner().get("/work").int_at("items.0.pieces") == 10
-    _ = send(carver, :carving, 9)
+    _ = send(ramesh, :carving, 9)
     _ = bring_back(1, `{"accepted":4,"rework":2}`)
     expect owner().get("/work?stage=inlay&order_id=1").json_at("items")
       == `[{"order_id":1,"customer":"Hotel Amber","line_id":1,"item":"chair back","stage":"inlay","rate":80.50,"pieces":4}]`
@@ -338,9 +338,9 @@ test "accepted pieces are listed as the next stage's work" {
 
 test "the list of artisans says what's due to each" {
   with_workshop(() => {
-    _ = send(carver, :carving, 2)
+    _ = send(ramesh, :carving, 2)
     _ = bring_back(1, `{"accepted":2}`)
-    _ = hand_over(inlayer, "advances", "50")
+    _ = hand_over(suresh, "advances", "50")
     listed = owner().get("/artisans")
     expect listed.text_at("items.0.name") == "Ramesh"
       and listed.json_at("items.0.account.due") == "300.00"
@@ -350,22 +350,21 @@ test "the list of artisans says what's due to each" {
 
 test "an artisan who changes craft can still return what they hold" {
   with_workshop(() => {
-    _ = send(carver, :carving, 2)
-    body = `{"name":"Ramesh Suthar","crafts":["inlay"]}`
-    expect owner().put("/artisans/{carver}", body).status() == 200
-    expect owner().put("/artisans/9", body).status() == 404
+    _ = send(ramesh, :carving, 2)
+    expect edit_artisan(ramesh, "Ramesh Suthar", [:inlay]).status() == 200
+    expect edit_artisan(9, "Ramesh Suthar", [:inlay]).status() == 404
     expect owner().get("/artisans").text_at("items.0.name") == "Ramesh Suthar"
-    expect is_refused(send(carver, :carving, 1), "wrong_craft")
+    expect is_refused(send(ramesh, :carving, 1), "wrong_craft")
     expect bring_back(1, `{"accepted":2}`).status() == 201
-    expect send(carver, :inlay, 2).status() == 201
+    expect send(ramesh, :inlay, 2).status() == 201
   })
 }
 
 test "faulty pieces go back to their artisan even after they've dropped that craft" {
   with_workshop(() => {
-    _ = send(carver, :carving, 2)
-    _ = owner().put("/artisans/{carver}", `{"name":"Ramesh","crafts":["inlay"]}`)
-    expect bring_back(1, `{"rework":2}`).int_at("rework_slip.artisan_id") == carver
+    _ = send(ramesh, :carving, 2)
+    _ = edit_artisan(ramesh, "Ramesh", [:inlay])
+    expect bring_back(1, `{"rework":2}`).int_at("rework_slip.artisan_id") == ramesh
     expect bring_back(2, `{"accepted":2}`).json_at("earned") == "300.00"
   })
 }
@@ -376,8 +375,8 @@ test "a line's stages are done in the order that they were listed" {
   with_workshop(() => {
     added = owner().post("/orders", haveli)
     expect table_of(added, "lines.0.stages", ["craft", "ready"]) == [`"polishing" 6`, `"carving" 0`]
-    expect is_refused(send(carver, :carving, 1, line_id: 2), "not_ready")
-    expect is_refused(send(inlayer, :inlay, 1, line_id: 2), "no_such_stage")
+    expect is_refused(send(ramesh, :carving, 1, line_id: 2), "not_ready")
+    expect is_refused(send(suresh, :inlay, 1, line_id: 2), "no_such_stage")
     expect is_refused(spoil(:inlay, 1, line_id: 2), "no_such_stage")
 
     work_on(2, :polishing, 4, `{"accepted":4}`)
@@ -407,16 +406,16 @@ test "each line is shown with its own item and customer" {
 test "a return with no slip number stays on its own line and stage" {
   with_workshop(() => {
     _ = owner().post("/orders", haveli)
-    _ = owner().put("/artisans/{carver}", `{"name":"Ramesh","crafts":["carving","polishing"]}`)
-    _ = send(carver, :carving, 3)
-    _ = send(carver, :carving, 3, line_id: 4)
+    _ = edit_artisan(ramesh, "Ramesh", [:carving, :polishing])
+    _ = send(ramesh, :carving, 3)
+    _ = send(ramesh, :carving, 3, line_id: 4)
     work_on(2, :polishing, 3, `{"accepted":3}`)
-    _ = send(carver, :polishing, 3, line_id: 2)
-    _ = send(carver, :carving, 2, line_id: 2)
-    _ = send(carver, :carving, 3)
+    _ = send(ramesh, :polishing, 3, line_id: 2)
+    _ = send(ramesh, :carving, 2, line_id: 2)
+    _ = send(ramesh, :carving, 3)
 
     body = `{"line_id":2,"stage":"carving","accepted":2}`
-    path = "/artisans/{carver}/returns"
+    path = "/artisans/{ramesh}/returns"
     expect is_refused(owner().post(path, body.replace(":2}", ":3}")), "more_than_out")
     expect owner().post(path, body.replace(":2,", ":9,")).status() == 404
     expect table_of(owner().post(path, body), "returns", ["slip.number", "earned"]) == ["5 300.00"]
@@ -459,7 +458,7 @@ test "a holder has had a line's pieces since their oldest slip that's still open
     _ = owner().post("/orders", haveli)
     var sent_at = List<Text>()
     for line_id in [1, 4, 4, 4] {
-      sent_at.push(send(carver, :carving, 1, line_id).json_at("sent_at"))
+      sent_at.push(send(ramesh, :carving, 1, line_id).json_at("sent_at"))
       wait(1h)
     }
 
@@ -489,15 +488,13 @@ test "an artisan, a slip and a line each list only their own history" {
 
 // ## Corrections
 
-// Line 1 is 60 chair backs. Ramesh has 50 to carve on slip 1, and Suresh has 10 on slip 2.
+// Line 1 is 60 chair backs. Ramesh has 50 to carve on slip 1, and Gopal has 10 on slip 2.
 fn with_two_carvers(scene: fn()) {
-  with_server(() => {
-    _ = owner().post("/artisans", `{"name":"Ramesh","crafts":["carving"]}`)
-    _ = owner().post("/artisans", `{"name":"Suresh","crafts":["carving","inlay"]}`)
+  with_artisans(() => {
     order = `{"customer":"Hotel Amber","lines":[{"item":"chair back","pieces":60,"stages":[`
       + `{"craft":"carving","rate":150},{"craft":"inlay","rate":80}]}]}`
     _ = owner().post("/orders", order)
-    expect send(ramesh, :carving, 50).status() == 201 and send(suresh, :carving, 10).status() == 201
+    expect send(ramesh, :carving, 50).status() == 201 and send(gopal, :carving, 10).status() == 201
     scene()
   })
 }
@@ -506,14 +503,14 @@ test "mistyped returns and payments are put right, and the mistakes stay in the 
   with_two_carvers(() => {
     // 50 is typed for 5.
     _ = bring_back(1, `{"accepted":50}`)
-    _ = send(suresh, :inlay, 5)
+    _ = send(gopal, :inlay, 5)
     expect_uncorrected(1, `{"accepted":51}`, "more_than_booked")
     expect_uncorrected(1, `{"accepted":46}`, "not_in_workshop")
     receipt = correct(1, `{"accepted":45}`)
     expect receipt.status() == 201 and receipt.json_at("slip") == owner().get("/slips/1").body
     expect figures(receipt, ["slip.accepted", "slip.returned", "slip.still_out"]) == "5 5 45"
     expect table_of(owner().get("/orders/1"), "lines.0.holders", ["name", "stage", "pieces"])
-      == [`"Ramesh" "carving" 45`, `"Suresh" "carving" 10`, `"Suresh" "inlay" 5`]
+      == [`"Ramesh" "carving" 45`, `"Gopal" "carving" 10`, `"Gopal" "inlay" 5`]
     expect ready_for_inlay() == [] and earned_by(ramesh) == "750.00"
     expect receipt.json_at("account") == account_of(ramesh).body
     expect table_of(owner().get("/slips/1/returns"), "items", ["accepted"]) == ["50"]
@@ -534,21 +531,21 @@ test "mistyped returns and payments are put right, and the mistakes stay in the 
 
     // Pay was handed over for a mistyped return.
     _ = bring_back(2, `{"accepted":10}`)
-    _ = hand_over(suresh, "payments", "1500")
+    _ = hand_over(gopal, "payments", "1500")
     expect_uncorrected(2, `{"accepted":2}`, "already_paid")
-    expect is_refused(hand_over(suresh, "payment-corrections", "1500.01"), "more_than_paid")
-    expect figures(hand_over(suresh, "payment-corrections", "300"), ["account.paid", "account.due"])
+    expect is_refused(hand_over(gopal, "payment-corrections", "1500.01"), "more_than_paid")
+    expect figures(hand_over(gopal, "payment-corrections", "300"), ["account.paid", "account.due"])
       == "1200.00 300.00"
-    _ = hand_over(suresh, "advances", "300")
+    _ = hand_over(gopal, "advances", "300")
     expect correct(2, `{"accepted":2}`).status() == 201
-    expect figures(account_of(suresh), ["earned", "paid", "due", "advance_outstanding"])
+    expect figures(account_of(gopal), ["earned", "paid", "due", "advance_outstanding"])
       == "1200.00 1200.00 0.00 300.00"
     expect ready_for_inlay() == ["8"]
 
     // Ruined pieces stay paid for.
     expect spoil(:carving, 8).status() == 201
     expect_uncorrected(1, `{"accepted":1}`, "not_in_workshop")
-    expect earned_by(ramesh) == "750.00" and earned_by(suresh) == "1200.00"
+    expect earned_by(ramesh) == "750.00" and earned_by(gopal) == "1200.00"
 
     // A finished order opens again, and the pay that's taken back is at the slip's own rate.
     _ = owner().post(
@@ -597,7 +594,7 @@ test "a correction needs pieces, a slip or an artisan, and the owner's token" {
 test "a correction gets the first refusal that applies" {
   with_two_carvers(() => {
     _ = bring_back(1, `{"accepted":3,"written_off":2}`)
-    _ = send(suresh, :inlay, 1)
+    _ = send(gopal, :inlay, 1)
     _ = restart(1)
     _ = hand_over(ramesh, "payments", "300")
 
@@ -615,9 +612,9 @@ test "a correction works at a rate of nothing, and after the artisan has dropped
   with_workshop(() => {
     _ = owner().post("/slips", `{"line_id":1,"stage":"carving","artisan_id":1,"pieces":2,"rate":0}`)
     _ = bring_back(1, `{"accepted":2}`)
-    _ = owner().put("/artisans/{carver}", `{"name":"Ramesh","crafts":["inlay"]}`)
+    _ = edit_artisan(ramesh, "Ramesh", [:inlay])
     expect correct(1, `{"accepted":2}`).int_at("slip.still_out") == 2
-    expect entries_of(carver) == [`"earning" 0.00 2 1`, `"earning_correction" 0.00 2 1`]
+    expect entries_of(ramesh) == [`"earning" 0.00 2 1`, `"earning_correction" 0.00 2 1`]
   })
 }
 
@@ -638,13 +635,13 @@ fn find_loose_inlay() {
   expect fault.text_at("made_at").starts_with("2027-03-01") and not fault.contains("redo_from")
   expect counts_of(1) == "4 0 0 0 0" and progress_of(1) == "6 4 0" and work_to_send() == []
   expect all_items("/orders", ["in_repair"]) == ["4"]
-  expect is_refused(send(mohan, :polishing, 1), "not_ready")
+  expect is_refused(send(kamla, :polishing, 1), "not_ready")
   expect earnings() == "1500.00 800.00 240.00 0.00"
 }
 
 fn repair_for_nothing() {
-  _ = owner().put("/artisans/{suresh}", `{"name":"Suresh","crafts":["carving"]}`)
-  expect is_refused(send_for_repair(1, mohan, 1), "wrong_craft")
+  _ = edit_artisan(suresh, "Suresh", [:carving])
+  expect is_refused(send_for_repair(1, kamla, 1), "wrong_craft")
   expect is_refused(send_for_repair(1, gopal, 1), "rate_needed")
   expect is_refused(send_for_repair(1, suresh, 5), "not_ready")
 
@@ -684,8 +681,8 @@ fn repair_and_polish_again() {
   expect bring_back(7, `{"accepted":2}`).status() == 201 and earned_by(ramesh) == "1500.00"
   expect progress_of(1) == "4 0 1" and work_to_send() == [`"polishing" 5`]
 
-  expect send(mohan, :polishing, 5).int_at("number") == 8
-  expect bring_back(8, `{"accepted":5}`).status() == 201 and earned_by(mohan) == "440.00"
+  expect send(kamla, :polishing, 5).int_at("number") == 8
+  expect bring_back(8, `{"accepted":5}`).status() == 201 and earned_by(kamla) == "440.00"
   expect owner().get("/orders/1").int_at("lines.0.stages.2.accepted") == 11
   expect progress_of(1) == "9 0 1"
 }
@@ -830,27 +827,26 @@ test "released pieces go back where they were found, even if a repair would have
 
 test "only accepted ordinary work on that line and stage lets an artisan repair with no rate" {
   with_workshop(() => {
-    other = owner().post("/artisans", `{"name":"Gopal","crafts":["carving","inlay"]}`).int_at("id")
     _ = owner().post("/orders", chair_backs)
     work_on(1, :carving, 6, `{"accepted":6}`)
     _ = set_aside(4, :carving, :carving)
 
     // Each of these misses in one way: the line, the stage, a correction, or being a repair.
     accept = `{"accepted":1}`
-    _ = bring_back(send(other, :carving, 1, line_id: 2).int_at("number"), accept)
-    _ = bring_back(send(other, :inlay, 1).int_at("number"), accept)
-    mistyped = send(other, :carving, 1).int_at("number")
+    _ = bring_back(send(gopal, :carving, 1, line_id: 2).int_at("number"), accept)
+    _ = bring_back(send(gopal, :inlay, 1).int_at("number"), accept)
+    mistyped = send(gopal, :carving, 1).int_at("number")
     expect bring_back(mistyped, accept).status() == 201
       and correct(mistyped, accept).status() == 201
-    _ = bring_back(send_for_repair(1, other, 1, rate: 0).int_at("number"), accept)
+    _ = bring_back(send_for_repair(1, gopal, 1, rate: 0).int_at("number"), accept)
 
     // Too few are waiting for these, but that's the last refusal.
-    expect is_refused(send_for_repair(1, other, 9), "rate_needed")
-    expect is_refused(send_for_repair(1, polisher, 9, rate: 5), "wrong_craft")
+    expect is_refused(send_for_repair(1, gopal, 9), "rate_needed")
+    expect is_refused(send_for_repair(1, kamla, 9, rate: 5), "wrong_craft")
 
     _ = bring_back(mistyped, accept)
-    expect send_for_repair(1, other, 1).json_at("rate") == "0.00"
-    expect send_for_repair(1, carver, 1, rate: 20).json_at("rate") == "20.00"
+    expect send_for_repair(1, gopal, 1).json_at("rate") == "0.00"
+    expect send_for_repair(1, ramesh, 1, rate: 20).json_at("rate") == "20.00"
   })
 }
 
@@ -859,15 +855,15 @@ test "a return with no slip number matches one fault's slips, or else ordinary o
     work_on(1, :carving, 6, `{"accepted":6}`)
     for _ in 0..2 { _ = set_aside(3, :carving, :carving) }
     for (fault_id, pieces, rate) in [(1, 1, 5), (2, 2, 7), (1, 2, 5)] {
-      _ = send_for_repair(fault_id, carver, pieces, rate)
+      _ = send_for_repair(fault_id, ramesh, pieces, rate)
     }
 
-    _ = send(carver, :carving, 4)
+    _ = send(ramesh, :carving, 4)
     expect table_of(owner().get("/orders/1"), "lines.0.holders", ["pieces", "slips"])
       == ["9 [2,3,4,5]"]
     expect all_items("/slips?open=true", ["number"]) == ["2", "3", "4", "5"]
 
-    path = "/artisans/{carver}/returns"
+    path = "/artisans/{ramesh}/returns"
     body = `{"line_id":1,"stage":"carving","accepted":2,"rework":1,"fault_id":1}`
     for (good, bad) in [("carving", "inlay"), (`"fault_id":1`, `"fault_id":2`)] {
       expect is_refused(owner().post(path, body.replace(good, bad)), "more_than_out")
@@ -891,13 +887,14 @@ test "a return with no slip number matches one fault's slips, or else ordinary o
 
 test "a return that names no slip or fault is booked only if none of its pieces could be repairs" {
   with_workshop(() => {
-    for id in 1..=2 {
-      _ = owner().put("/artisans/{id}", `{"name":"Ramesh","crafts":["carving","inlay"]}`)
-    }
-
+    _ = edit_artisan(ramesh, "Ramesh", [:carving, :inlay])
     _ = owner().post("/orders", chair_backs)
-    (holder, line_id, stage) =
-      each((1, 1, Craft.carving), (2, 1, Craft.carving), (1, 2, Craft.carving), (1, 1, Craft.inlay))
+    (holder, line_id, stage) = each(
+      (ramesh, 1, Craft.carving),
+      (gopal, 1, Craft.carving),
+      (ramesh, 2, Craft.carving),
+      (ramesh, 1, Craft.inlay),
+    )
     for craft in [Craft.carving, :inlay] { work_on(line_id, craft, 1, `{"accepted":1}`) }
     _ = set_aside(1, :inlay, stage, line_id: line_id)
 
@@ -913,8 +910,8 @@ test "a return that names no slip or fault is booked only if none of its pieces 
     expect bring_back(repair, outcome).status() == 201
     if is_corrected { expect correct(repair, outcome).status() == 201 }
 
-    is_unclear = is_out and (holder, line_id, stage) == (1, 1, Craft.carving)
-    _ = send(1, :carving, 5)
+    is_unclear = is_out and (holder, line_id, stage) == (ramesh, 1, Craft.carving)
+    _ = send(ramesh, :carving, 5)
     for verdict in Verdict.all {
       body = counts_in([verdict]).put("line_id", 1).put("stage", "carving").finish()
       reply = owner().post("/artisans/1/returns", body)
@@ -924,7 +921,7 @@ test "a return that names no slip or fault is booked only if none of its pieces 
     // Their ordinary slips now have different rates, and too few pieces.
     _ = owner().post("/slips", `{"line_id":1,"stage":"carving","artisan_id":1,"pieces":1,"rate":9}`)
     expect is_refused(
-      accept_carving(1, 1, 9),
+      accept_carving(ramesh, 1, 9),
       if is_unclear { "holds_repairs" } else { "rates_differ" },
     )
   })
@@ -1018,7 +1015,7 @@ fn cancel_wrongly() {
 
 test "a customer cuts an order, which closes once the rest is finished" {
   with_server(() => {
-    _ = owner().post("/artisans", `{"name":"Ramesh","crafts":["carving","polishing"]}`)
+    _ = add_artisan("Ramesh", [:carving, :polishing])
     order = `{"customer":"Hotel Amber","lines":[{"item":"panel","pieces":20,"stages":[`
       + `{"craft":"carving","rate":150},{"craft":"polishing","rate":40}]}]}`
     expect owner().post("/orders", order).int_at("canceled") == 0
@@ -1035,7 +1032,7 @@ test "a customer cuts an order, which closes once the rest is finished" {
 
 test "pieces on a slip can be canceled only once they're back, and their pay is kept" {
   with_workshop(() => {
-    _ = send(carver, :carving, 6)
+    _ = send(ramesh, :carving, 6)
     expect_uncanceled(11, "more_than_unfinished")
     for pieces in [10, 5] { expect_uncanceled(pieces, "not_in_workshop") }
     expect cancel(4).status() == 201 and open_orders() == ["1"]
@@ -1047,7 +1044,7 @@ test "pieces on a slip can be canceled only once they're back, and their pay is 
 
     _ = bring_back(2, `{"accepted":1}`)
     expect cancel(1).status() == 201 and totals_of(1) == "10 0 10 0" and open_orders() == []
-    expect earned_by(carver) == "600.00"
+    expect earned_by(ramesh) == "600.00"
   })
 }
 
@@ -1224,8 +1221,8 @@ fn restart_beside_a_canceled_piece() {
 
 test "mix-ups are refused or put right, and nobody is paid for them" {
   with_server(() => {
-    _ = owner().post("/artisans", `{"name":"Ramesh","crafts":["carving","inlay","polishing"]}`)
-    _ = owner().post("/artisans", `{"name":"Suresh","crafts":["carving"]}`)
+    _ = add_artisan("Ramesh", [:carving, :inlay, :polishing])
+    _ = add_artisan("Suresh", [:carving])
 
     return_repairs_beside_new_work()
     return_paid_repairs()
@@ -1265,7 +1262,7 @@ fn with_canceled_everywhere(scene: fn()) {
     for number in 1..=3 { _ = bring_back(number, `{"unworked":8}`) }
     _ = bring_back(1, `{"written_off":8}`)
     _ = set_aside(12, :polishing, :carving, redo_from: :inlay, line_id: 2)
-    _ = send_for_repair(1, carver, 6)
+    _ = send_for_repair(1, ramesh, 6)
     expect cancel(2, line_id: 2, fault_id: 1).status() == 201 and ready_on(2) == "8 8 8"
     scene()
   })
@@ -1321,15 +1318,14 @@ test "no write swaps a canceled piece for another, wherever it was canceled" {
 
 test "a list refuses a filter that it doesn't have" {
   with_workshop(() => {
-    _ = owner().put("/artisans/2", `{"name":"Suresh","crafts":["carving","inlay"]}`)
-    for artisan_id in 1..=2 { _ = send(artisan_id, :carving, 5) }
+    for artisan_id in [ramesh, gopal] { _ = send(artisan_id, :carving, 5) }
 
-    for (path, name) in [("/slips?artisan=2", "artisan"), ("/artisans?craft=inlay", "craft")] {
+    for (path, name) in [("/slips?artisan=4", "artisan"), ("/artisans?craft=inlay", "craft")] {
       refusal = owner().get(path)
       expect refusal.status() == 400 and refusal.text_at("field") == name
     }
 
-    expect table_of(owner().get("/slips?artisan_id=2&limit=1"), "items", ["number"]) == ["2"]
+    expect table_of(owner().get("/slips?artisan_id={gopal}&limit=1"), "items", ["number"]) == ["2"]
   })
 }
 
@@ -1348,7 +1344,7 @@ test "every list takes just its own query names, and says which one it doesn't k
 ) {
   set_time_limit(5m)
   with_workshop(() => {
-    _ = send(carver, :carving, 1)
+    _ = send(ramesh, :carving, 1)
     var lists = 0
     for (method, route) in scenarios.served_routes() {
       path = route.replace(":id", "1").replace(":number", "1")
@@ -1375,7 +1371,7 @@ test "every list takes just its own query names, and says which one it doesn't k
 
 test "every list refuses a filter with no value, and an empty `after` is its first page" {
   with_workshop(() => {
-    _ = send(carver, :carving, 1)
+    _ = send(ramesh, :carving, 1)
     var filters = 0
     for (method, route) in scenarios.served_routes() {
       if method != "GET" { continue }
@@ -1441,7 +1437,7 @@ test "a name has up to 200 characters, and a rate is 0 to a million rupees" {
 // Gives this name to a new artisan, to artisan 1, to a customer and to an item. Returns each reply,
 // and where it would show the name.
 fn use_name(name: Str) -> List<(Reply, Text)> {
-  artisan = json.object().put("name", name).put("crafts", ["carving"]).finish()
+  artisan = details_of(name, [:carving])
   (customer, item) = (`"Hotel Amber"`, `"chair back"`)
   [
     (owner().post("/artisans", artisan), "name"),
@@ -1469,9 +1465,9 @@ test "a name that nobody can see is refused as a blank one is, and any other is 
 
 test "a return with no slip number needs pieces, and open slips at one rate" {
   with_workshop(() => {
-    _ = send(carver, :carving, 2)
+    _ = send(ramesh, :carving, 2)
     _ = owner().post("/slips", `{"line_id":1,"stage":"carving","artisan_id":1,"pieces":2,"rate":0}`)
-    (path, body) = ("/artisans/{carver}/returns", `{"line_id":1,"stage":"carving","accepted":2}`)
+    (path, body) = ("/artisans/{ramesh}/returns", `{"line_id":1,"stage":"carving","accepted":2}`)
     expect owner().post(path, body.replace("2", "0")).status() == 400
     expect is_refused(owner().post(path, body), "rates_differ")
 
@@ -1485,7 +1481,7 @@ test "a return that the account can't hold is refused whole" {
     costly = chair_backs.replace(`"pieces":10`, `"pieces":1000000`).replace("150", "1000000")
     for line_id in 2..=11 {
       _ = owner().post("/orders", costly)
-      _ = send(carver, :carving, 1_000_000, line_id)
+      _ = send(ramesh, :carving, 1_000_000, line_id)
     }
 
     for number in 1..=9 {
@@ -1513,7 +1509,7 @@ test "only the owner's whole token opens the books" {
     }
 
     expect anonymous().get("/healthz").body == "ok"
-    expect account_of(carver).json_at("advanced") == "0.00"
+    expect account_of(ramesh).json_at("advanced") == "0.00"
   })
 }
 
@@ -1527,19 +1523,18 @@ test "a stranger can't tell what's in the books, even from a refusal" {
       _ = restart(1)
       _ = correct(1, `{"accepted":1,"note":"miscounted"}`)
       fault_id = set_aside(1, :carving, :carving).int_at("id")
-      _ = bring_back(send_for_repair(fault_id, carver, 1).int_at("number"), `{"unworked":1}`)
+      _ = bring_back(send_for_repair(fault_id, ramesh, 1).int_at("number"), `{"unworked":1}`)
       _ = release(fault_id, 1)
       _ = cancel(1)
-      hand_over(carver, "payments", "250")
+      hand_over(ramesh, "payments", "250")
     })
   })
 }
 
 // The owner uses every route that writes, so that a search has a working request for each.
 fn set_up_books(name: Str) -> Customer {
-  details = json.object().put("name", name).put("crafts", ["carving", "inlay"]).finish()
-  artisan_id = owner().post("/artisans", details).int_at("id")
-  _ = owner().put("/artisans/{artisan_id}", details)
+  artisan_id = add_artisan(name, [:carving, :inlay])
+  _ = edit_artisan(artisan_id, name, [:carving, :inlay])
   line_id = owner().post("/orders", chair_backs.replace("Amber", name)).int_at("lines.0.id")
   number = send(artisan_id, :carving, 6, line_id).int_at("number")
   _ = bring_back(number, `{"accepted":3,"rework":1,"written_off":1}`)
@@ -1552,7 +1547,7 @@ fn set_up_books(name: Str) -> Customer {
   expect release(fault_id, 1).status() == 201
 
   // Someone else has the repair, so that the return with no slip number would still work.
-  mender_id = owner().post("/artisans", details).int_at("id")
+  mender_id = add_artisan(name, [:carving, :inlay])
   repair = send_for_repair(fault_id, mender_id, 1, rate: 30).int_at("number")
   _ = bring_back(repair, `{"accepted":1}`)
   expect correct(repair, `{"accepted":1}`).status() == 201
@@ -1591,19 +1586,19 @@ fn count_created(requests: Int, request: concurrent fn(Int) -> Reply) -> Int {
 
 test "requests that race can't use the same pieces or the same pay twice" {
   with_workshop(() => {
-    expect count_created(4, _ => send(carver, :carving, 6)) == 1
+    expect count_created(4, _ => send(ramesh, :carving, 6)) == 1
     number = owner().get("/slips").int_at("items.0.number")
     expect count_created(4, _ => bring_back(number, `{"accepted":2,"written_off":1}`)) == 2
-    expect count_created(4, _ => hand_over(carver, "payments", "600")) == 1
-    expect count_created(4, _ => hand_over(carver, "payment-corrections", "250")) == 2
+    expect count_created(4, _ => hand_over(ramesh, "payments", "600")) == 1
+    expect count_created(4, _ => hand_over(ramesh, "payment-corrections", "250")) == 2
     expect count_created(4, _ => restart(2)) == 1
     expect count_created(2, at => if at == 0 {
-      send(inlayer, :inlay, 3)
+      send(suresh, :inlay, 3)
     } else {
       spoil(:carving, 3)
     }) == 1
 
-    expect account_of(carver).json_at("earned") == "600.00"
+    expect account_of(ramesh).json_at("earned") == "600.00"
   })
 }
 
@@ -1627,7 +1622,7 @@ test "a correction that races can't take pieces or pay that another request has 
       owner().post(rival, body)
     }) == 1
 
-    expect earned_by(carver) == rupees(15_000 * owner().get("/slips/1").int_at("accepted"))
+    expect earned_by(ramesh) == rupees(15_000 * owner().get("/slips/1").int_at("accepted"))
   })
 }
 
@@ -1719,7 +1714,7 @@ test "a spoilage correction or a fault's cancellation can't take pieces that a r
       owner().post(path, body)
     }) == 1
 
-    expect earned_by(carver) == "1500.00"
+    expect earned_by(ramesh) == "1500.00"
   })
 }
 
@@ -1779,32 +1774,32 @@ test "a correction that's retried is made once, whatever fails" {
     _ = simulate(() => client.post("/slips/1/corrections", body))
     expect client.post("/slips/1/corrections", body).int_at("slip.still_out") == 4
     expect owner().get("/slips/1/corrections").int_at("items.size") == 1
-    expect ready_for_inlay() == ["5"] and earned_by(carver) == "750.00"
+    expect ready_for_inlay() == ["5"] and earned_by(ramesh) == "750.00"
   })
 }
 
 test "a payment correction that's retried is made once" {
   with_workshop(() => {
     work_on(1, :carving, 2, `{"accepted":2}`)
-    _ = hand_over(carver, "payments", "300")
+    _ = hand_over(ramesh, "payments", "300")
     (client, path) =
       (owner().with_header("idempotency-key", "k"), "/artisans/1/payment-corrections")
     _ = simulate(only: [:lost_reply], () => client.post(path, `{"amount":100}`))
     expect client.post(path, `{"amount":100}`).status() == 201
-    expect account_of(carver).json_at("paid") == "200.00"
+    expect account_of(ramesh).json_at("paid") == "200.00"
   })
 }
 
 test "a return that's retried is booked and paid for once, whatever fails" {
   set_time_limit(5m)
   with_workshop(() => {
-    _ = send(carver, :carving, 10)
+    _ = send(ramesh, :carving, 10)
     (client, body) = (owner().with_header("idempotency-key", "k"), `{"accepted":3,"rework":1}`)
     _ = simulate(() => client.post("/slips/1/returns", body))
     expect client.post("/slips/1/returns", body).int_at("slip.still_out") == 6
     expect owner().get("/slips").int_at("items.size") == 2
     expect owner().get("/work?stage=inlay").int_at("items.0.pieces") == 3
-    expect account_of(carver).json_at("earned") == "450.00"
+    expect account_of(ramesh).json_at("earned") == "450.00"
   })
 }
 
@@ -1813,7 +1808,7 @@ test "an advance that's retried is given once" {
     client = owner().with_header("idempotency-key", "k")
     _ = simulate(only: [:lost_reply], () => client.post("/artisans/1/advances", `{"amount":500}`))
     expect client.post("/artisans/1/advances", `{"amount":500}`).status() == 201
-    expect account_of(carver).json_at("advanced") == "500.00"
+    expect account_of(ramesh).json_at("advanced") == "500.00"
   })
 }
 
@@ -1832,9 +1827,9 @@ fn refusal_of(statements: [Sql]) -> Text {
 
 test "the database refuses a write that breaks a rule" {
   with_workshop(() => {
-    _ = send(carver, :carving, 6)
+    _ = send(ramesh, :carving, 6)
     _ = bring_back(1, `{"accepted":2}`)
-    _ = hand_over(carver, "advances", "100")
+    _ = hand_over(ramesh, "advances", "100")
 
     expect refusal_of(["update slip set still_out = 3"]).contains("slip_adds_up")
     expect refusal_of(["update slip set sent = 7, still_out = 5"]).contains("slip_terms_are_final")
@@ -1890,7 +1885,7 @@ test "the database refuses a piece that skips a stage, or is no longer ordered" 
 test "the database keeps a slip's terms, its returns and its rework" {
   with_workshop(() => {
     work_on(1, :carving, 6, `{"accepted":2}`)
-    _ = send(carver, :carving, 1)
+    _ = send(ramesh, :carving, 1)
 
     expect refusal_of(["update slip set sent = sent + 4, rework = rework + 4 where number = 1"])
       .contains("rework_is_sent_back")
@@ -1920,9 +1915,9 @@ test "the database keeps a slip's terms, its returns and its rework" {
       "update stage set ready = 4, still_out = 4 where position = 0",
     ]).contains("slip_is_kept")
 
-    expect refusal_of(rework_by_hand(inlayer, 150)).contains("rework_keeps_its_terms")
-    expect refusal_of(rework_by_hand(carver, 1)).contains("rework_keeps_its_terms")
-    expect refusal_of(rework_by_hand(carver, 150)) == "it was saved"
+    expect refusal_of(rework_by_hand(suresh, 150)).contains("rework_keeps_its_terms")
+    expect refusal_of(rework_by_hand(ramesh, 1)).contains("rework_keeps_its_terms")
+    expect refusal_of(rework_by_hand(ramesh, 150)) == "it was saved"
   })
 }
 
@@ -2034,7 +2029,7 @@ test "the database refuses cash that the account doesn't cover" {
   with_workshop(() => {
     expect refusal_of(cash_by_hand("repayment", "repaid", 900)).contains("repaid_was_advanced")
     work_on(1, :carving, 2, `{"accepted":2}`)
-    _ = hand_over(carver, "advances", "100")
+    _ = hand_over(ramesh, "advances", "100")
     expect refusal_of(cash_by_hand("repayment", "repaid", 101)).contains("repaid_was_advanced")
     expect refusal_of(cash_by_hand("payment", "paid", 301)).contains("paid_was_earned")
     expect refusal_of([
@@ -2071,7 +2066,7 @@ test "the database refuses an entry that isn't cash, or pay for its artisan's sl
 test "the database lowers what was paid only by a correction, and never below zero" {
   with_workshop(() => {
     work_on(1, :carving, 2, `{"accepted":2}`)
-    _ = hand_over(carver, "payments", "100")
+    _ = hand_over(ramesh, "payments", "100")
     expect refusal_of(["update account set paid = 0"]).contains("account_matches_net_entries")
     expect refusal_of(payment_correction_by_hand(1)[..1]).contains("account_matches_net_entries")
     expect refusal_of(payment_correction_by_hand(101)).contains("paid_is_not_negative")
@@ -2182,9 +2177,9 @@ test "the database refuses a correction of a piece that has moved on, or been pa
       correction_by_hand("1, 1, 1, 0, 90"),
     ]
 
-    _ = hand_over(carver, "payments", "0.01")
+    _ = hand_over(ramesh, "payments", "0.01")
     expect refusal_of(unaccept_by_hand() + records).contains("paid_was_earned")
-    _ = send(inlayer, :inlay, 1)
+    _ = send(suresh, :inlay, 1)
     expect refusal_of(unaccept_by_hand() + records).contains("stage_ready_check")
   })
 }
@@ -2435,18 +2430,18 @@ fn with_older_books(migrations: Int, later_rows: [Sql] = [], scene: fn()) {
 test "books from before corrections open with the same figures, and can be corrected" {
   with_older_books(migrations: 38, () => {
     expect test_db.rows("select count(*) from slip_correction") == [["0"]]
-    expect figures(account_of(1), ["earned", "paid", "due"]) == "450.00 100.00 350.00"
+    expect figures(account_of(ramesh), ["earned", "paid", "due"]) == "450.00 100.00 350.00"
     expect figures(owner().get("/slips/1"), ["accepted", "written_off", "still_out"]) == "3 1 2"
     expect figures(owner().get("/orders/1"), ["ordered", "finished", "to_restart"]) == "10 3 1"
 
-    expect hand_over(1, "payment-corrections", "100").status() == 201
+    expect hand_over(ramesh, "payment-corrections", "100").status() == 201
     expect correct(1, `{"accepted":3,"written_off":1}`).json_at("account.earned") == "0.00"
   })
 }
 
 test "books from before faults open with the same figures, and their pieces can be repaired" {
   with_older_books(migrations: 50, () => {
-    expect figures(account_of(1), ["earned", "paid", "due"]) == "450.00 100.00 350.00"
+    expect figures(account_of(ramesh), ["earned", "paid", "due"]) == "450.00 100.00 350.00"
     expect progress_of(1) == "3 0 1" and not owner().get("/slips/1").contains("fault_id")
     counts: List<Str> = ["ready", "still_out", "accepted", "written_off"]
     expect table_of(owner().get("/orders/1"), "lines.0.stages", counts) == ["4 2 3 1"]
@@ -2463,7 +2458,7 @@ test "books from before cancellations open with the same figures, and none cance
     expect work_to_send() == [`"carving" 4`] and carving_counts() == "3 1 0"
 
     expect cancel(5).status() == 201 and totals_of(1) == "10 3 5 0" and work_to_send() == []
-    expect figures(account_of(1), ["earned", "paid", "due"]) == "450.00 100.00 350.00"
+    expect figures(account_of(ramesh), ["earned", "paid", "due"]) == "450.00 100.00 350.00"
   })
 }
 
@@ -2498,8 +2493,8 @@ test "older books keep their invisible names, and their spoilage and faults can 
 
     expect correct_spoilage(:carving, 1).status() == 201 and cancel(2, fault_id: 1).status() == 201
     expect totals_of(1) == "10 1 3 0" and accept_carving(ramesh, 1, 2).status() == 201
-    expect owner().put("/artisans/1", `{"name":"Ramesh","crafts":["carving"]}`).status() == 200
-    expect figures(account_of(1), ["earned", "paid", "due"]) == "750.00 100.00 650.00"
+    expect edit_artisan(ramesh, "Ramesh", [:carving]).status() == 200
+    expect figures(account_of(ramesh), ["earned", "paid", "due"]) == "750.00 100.00 650.00"
   })
 }
 
@@ -2509,7 +2504,7 @@ test "older books keep their invisible names, and their spoilage and faults can 
 // transaction loses to every other write. A scene takes no time, so this counts the updates.
 test "a return over many slips updates its line and its artisan's account only once" {
   with_workshop(() => {
-    for _ in 0..5 { _ = send(carver, :carving, 2) }
+    for _ in 0..5 { _ = send(ramesh, :carving, 2) }
     var logging: List<Sql> = [
       "create table updated (name text)",
       """
@@ -2527,7 +2522,7 @@ test "a return over many slips updates its line and its artisan's account only o
 
     expect refusal_of(logging) == "it was saved"
     body = `{"line_id":1,"stage":"carving","accepted":5,"rework":2,"written_off":3}`
-    expect table_of(owner().post("/artisans/{carver}/returns", body), "returns", ["earned"])
+    expect table_of(owner().post("/artisans/{ramesh}/returns", body), "returns", ["earned"])
       == ["300.00", "300.00", "150.00", "0.00", "0.00"]
 
     // Two stages change, since the accepted pieces are now ready for inlay.
@@ -2961,10 +2956,7 @@ fn place_order(lines: [ModelLine]) {
 
 fn compare_with_model(lines: [ModelLine], edit rng: random.Rng, steps: Int) {
   with_server(() => {
-    for _ in 0..2 {
-      _ = owner().post("/artisans", `{"name":"Ramesh","crafts":["carving","inlay","polishing"]}`)
-    }
-
+    for name in ["Ramesh", "Suresh"] { _ = add_artisan(name, Craft.all) }
     for _, own in lines.group_by(line => line.order_id) { place_order(own) }
     var model = Workshop { lines }
     for step in 0..steps + 650 {

@@ -1,4 +1,4 @@
-// The owner's requests. Each returns the server's reply, whether or not that's a refusal.
+// The owner's requests. One that returns a `Reply` leaves it to the test to check for a refusal.
 
 import json
 import server/scenarios { Reply, TestClient, as_user }
@@ -8,6 +8,19 @@ pub const owner_token: Str = "the owner's token for tests"
 
 pub fn owner() -> TestClient {
   as_user("owner").with_header("authorization", "Bearer {owner_token}")
+}
+
+// Returns the new artisan's id.
+pub fn add_artisan(name: Str, crafts: [Craft]) -> Int {
+  owner().post("/artisans", details_of(name, crafts)).int_at("id")
+}
+
+pub fn edit_artisan(id: Int, name: Str, crafts: [Craft]) -> Reply {
+  owner().put("/artisans/{id}", details_of(name, crafts))
+}
+
+pub fn details_of(name: Str, crafts: [Craft]) -> Text {
+  json.object().put("name", name).put("crafts", crafts.map(craft => craft.name)).finish()
 }
 
 pub const chair_backs: Str =
