@@ -19,13 +19,13 @@ import ./scenes/helpers/replies {
   ready_for_inlay, ready_on, rupees, table_of, totals_of, work_to_send,
 }
 import ./scenes/helpers/requests {
-  accept_carving, add_artisan, bring_back, cancel, chair_backs, correct, correct_spoilage,
-  details_of, edit_artisan, hand_over, haveli, order_of, owner, owner_token, release, restart, send,
-  send_for_repair, set_aside, spoil,
+  NewLine, TypedRate, add_artisan, bring_back, bring_back_unmatched, cancel, correct,
+  correct_spoilage, details_of, edit_artisan, hand_over, owner, owner_token, place_order, release,
+  restart, send, send_for_repair, set_aside, spoil,
 }
 import ./scenes/helpers/setups {
-  gopal, kamla, ramesh, suresh, test_keys, with_artisans, with_panels, with_server, with_workshop,
-  work_on,
+  chair_backs, gopal, kamla, order_for_haveli, panels, ramesh, suresh, test_keys, with_artisans,
+  with_panels, with_server, with_workshop, work_on,
 }
 
 with scenarios
@@ -61,7 +61,7 @@ test "an artisan needs a name and a craft" {
 
 test "an order starts with every piece ready for its line's first stage" {
   with_server(() => {
-    added = owner().post("/orders", chair_backs)
+    added = place_order([chair_backs])
     expect added.status() == 201 and added.body == owner().get("/orders/1").body
     expect added.int_at("lines.0.stages.0.ready") == 10
       and added.int_at("lines.0.stages.1.ready") == 0
@@ -74,19 +74,18 @@ test "an order starts with every piece ready for its line's first stage" {
 
 test "an order that makes no sense is refused" {
   with_server(() => {
-    for (good, bad) in [
-      (`"pieces":10`, `"pieces":0`),
-      (`"pieces":10`, `"pieces":1000001`),
-      (`"rate":150`, `"rate":-1`),
-      (`"rate":150`, `"rate":1.005`),
-      ("inlay", "carving"),
+    for line in [
+      NewLine { ..chair_backs, pieces: 0 },
+      NewLine { ..chair_backs, pieces: 1_000_001 },
+      NewLine { ..chair_backs, stages: [(:carving, -1), (:inlay, 80.5)] },
+      NewLine { ..chair_backs, stages: [(:carving, 1.005), (:inlay, 80.5)] },
+      NewLine { ..chair_backs, stages: [(:carving, 150), (:carving, 80.5), (:polishing, 40)] },
+      NewLine { ..chair_backs, stages: [] },
     ] {
-      expect owner().post("/orders", chair_backs.replace(good, bad)).status() == 400
+      expect place_order([line]).status() == 400
     }
 
-    expect owner().post("/orders", `{"customer":"A","lines":[]}`).status() == 400
-    no_stages = `{"customer":"A","lines":[{"item":"panel","pieces":1,"stages":[]}]}`
-    expect owner().post("/orders", no_stages).status() == 400
+    expect place_order([]).status() == 400
     expect owner().get("/orders").int_at("items.size") == 0
   })
 }
@@ -100,8 +99,7 @@ test "each batch gets a numbered slip, until no pieces are ready" {
     expect first.json_at("rate") == "150.00" and first.body == owner().get("/slips/1").body
     expect is_refused(send(ramesh, :carving, 5), "not_ready")
 
-    agreed = `{"line_id":1,"stage":"carving","artisan_id":1,"pieces":4,"rate":175.25}`
-    expect owner().post("/slips", agreed).json_at("rate") == "175.25"
+    expect send(ramesh, :carving, 4, rate: 175.25).json_at("rate") == "175.25"
     expect owner().get("/orders/1").int_at("lines.0.stages.0.still_out") == 10
     expect owner().get("/slips?artisan_id=1&line_id=1&open=true").int_at("items.size") == 2
     for filter in ["artisan_id=2", "line_id=2", "open=false"] {
@@ -142,7 +140,7 @@ test "pieces return a few at a time, and only accepted ones move on" {
 
 test "faulty pieces go back to the same artisan on a new slip" {
   with_workshop(() => {
-    _ = owner().post("/slips", `{"line_id":1,"stage":"carving","artisan_id":1,"pieces":2,"rate":9}`)
+    _ = send(ramesh, :carving, 2, rate: 9)
     receipt = bring_back(1, `{"rework":2,"note":"peacock is too shallow"}`)
     expect receipt.int_at("slip.still_out") == 0
 
@@ -177,8 +175,8 @@ test "pieces with no slip number are matched to their artisan's oldest slips" {
     _ = send(gopal, :carving, 2)
     for pieces in [2, 3, 3] { _ = send(ramesh, :carving, pieces) }
 
-    body = `{"line_id":1,"stage":"carving","accepted":3,"rework":1}`
-    matched = owner().post("/artisans/{ramesh}/returns", body)
+    outcome = `{"accepted":3,"rework":1}`
+    matched = bring_back_unmatched(ramesh, 1, :carving, outcome)
     expect matched.int_at("returns.size") == 2
     expect matched.int_at("returns.0.slip.number") == 2
       and matched.int_at("returns.0.slip.still_out") == 0
@@ -186,8 +184,8 @@ test "pieces with no slip number are matched to their artisan's oldest slips" {
     expect matched.int_at("returns.1.rework_slip.rework_of") == 3
     expect account_of(ramesh).json_at("earned") == "450.00"
 
-    expect is_refused(owner().post("/artisans/{gopal}/returns", body), "more_than_out")
-    expect owner().post("/artisans/9/returns", body).status() == 404
+    expect is_refused(bring_back_unmatched(gopal, 1, :carving, outcome), "more_than_out")
+    expect bring_back_unmatched(9, 1, :carving, outcome).status() == 404
     expect owner().get("/slips/1").int_at("still_out") == 2
   })
 }
@@ -305,7 +303,7 @@ test "ruined pieces are counted until they're started again, and cost the carver
 
 test "an order shows who holds each line's remaining pieces" {
   with_workshop(() => {
-    expect owner().post("/orders", chair_backs).status() == 201
+    expect place_order([chair_backs]).status() == 201
     for pieces in [1, 4, 3] { _ = send(ramesh, :carving, pieces) }
     _ = send(ramesh, :carving, 7, line_id: 2)
     _ = bring_back(1, `{"written_off":1}`)
@@ -373,7 +371,7 @@ test "faulty pieces go back to their artisan even after they've dropped that cra
 
 test "a line's stages are done in the order that they were listed" {
   with_workshop(() => {
-    added = owner().post("/orders", haveli)
+    added = order_for_haveli()
     expect table_of(added, "lines.0.stages", ["craft", "ready"]) == [`"polishing" 6`, `"carving" 0`]
     expect is_refused(send(ramesh, :carving, 1, line_id: 2), "not_ready")
     expect is_refused(send(suresh, :inlay, 1, line_id: 2), "no_such_stage")
@@ -391,7 +389,7 @@ test "a line's stages are done in the order that they were listed" {
 
 test "each line is shown with its own item and customer" {
   with_workshop(() => {
-    expect table_of(owner().post("/orders", haveli), "lines", ["id", "item"])
+    expect table_of(order_for_haveli(), "lines", ["id", "item"])
       == [`2 "panel"`, `3 "box"`, `4 "frame"`]
     expect table_of(owner().get("/orders"), "items", ["customer"]) == [`"Hotel Amber"`, `"Haveli"`]
     expect table_of(owner().get("/work"), "items", ["customer", "item", "stage"]) == [
@@ -405,7 +403,7 @@ test "each line is shown with its own item and customer" {
 
 test "a return with no slip number stays on its own line and stage" {
   with_workshop(() => {
-    _ = owner().post("/orders", haveli)
+    _ = order_for_haveli()
     _ = edit_artisan(ramesh, "Ramesh", [:carving, :polishing])
     _ = send(ramesh, :carving, 3)
     _ = send(ramesh, :carving, 3, line_id: 4)
@@ -414,11 +412,10 @@ test "a return with no slip number stays on its own line and stage" {
     _ = send(ramesh, :carving, 2, line_id: 2)
     _ = send(ramesh, :carving, 3)
 
-    body = `{"line_id":2,"stage":"carving","accepted":2}`
-    path = "/artisans/{ramesh}/returns"
-    expect is_refused(owner().post(path, body.replace(":2}", ":3}")), "more_than_out")
-    expect owner().post(path, body.replace(":2,", ":9,")).status() == 404
-    expect table_of(owner().post(path, body), "returns", ["slip.number", "earned"]) == ["5 300.00"]
+    expect is_refused(bring_back_unmatched(ramesh, 2, :carving, `{"accepted":3}`), "more_than_out")
+    expect bring_back_unmatched(ramesh, 9, :carving, `{"accepted":2}`).status() == 404
+    matched = bring_back_unmatched(ramesh, 2, :carving, `{"accepted":2}`)
+    expect table_of(matched, "returns", ["slip.number", "earned"]) == ["5 300.00"]
     expect table_of(owner().get("/slips?open=true"), "items", ["number", "still_out"])
       == ["1 3", "2 3", "4 3", "6 3"]
   })
@@ -426,7 +423,7 @@ test "a return with no slip number stays on its own line and stage" {
 
 test "an order's totals are the sums of its lines', and it's open until all are finished" {
   with_workshop(() => {
-    _ = owner().post("/orders", haveli)
+    _ = order_for_haveli()
     work_on(2, :polishing, 6, `{"accepted":5,"written_off":1}`)
     work_on(2, :carving, 5, `{"accepted":5}`)
     work_on(3, :inlay, 5, `{"accepted":3,"written_off":2}`)
@@ -455,7 +452,7 @@ test "an order's totals are the sums of its lines', and it's open until all are 
 
 test "a holder has had a line's pieces since their oldest slip that's still open" {
   with_workshop(() => {
-    _ = owner().post("/orders", haveli)
+    _ = order_for_haveli()
     var sent_at = List<Text>()
     for line_id in [1, 4, 4, 4] {
       sent_at.push(send(ramesh, :carving, 1, line_id).json_at("sent_at"))
@@ -471,7 +468,7 @@ test "a holder has had a line's pieces since their oldest slip that's still open
 
 test "an artisan, a slip and a line each list only their own history" {
   with_workshop(() => {
-    _ = owner().post("/orders", haveli)
+    _ = order_for_haveli()
     for (id, stage) in [(1, Craft.carving), (2, Craft.polishing), (3, Craft.inlay)] {
       work_on(id, stage, id, "\{\"written_off\":{id}}")
       _ = restart(id, line_id: id)
@@ -491,9 +488,7 @@ test "an artisan, a slip and a line each list only their own history" {
 // Line 1 is 60 chair backs. Ramesh has 50 to carve on slip 1, and Gopal has 10 on slip 2.
 fn with_two_carvers(scene: fn()) {
   with_artisans(() => {
-    order = `{"customer":"Hotel Amber","lines":[{"item":"chair back","pieces":60,"stages":[`
-      + `{"craft":"carving","rate":150},{"craft":"inlay","rate":80}]}]}`
-    _ = owner().post("/orders", order)
+    _ = place_order([NewLine("chair back", 60, [(:carving, 150), (:inlay, 80)])])
     expect send(ramesh, :carving, 50).status() == 201 and send(gopal, :carving, 10).status() == 201
     scene()
   })
@@ -548,12 +543,8 @@ test "mistyped returns and payments are put right, and the mistakes stay in the 
     expect earned_by(ramesh) == "750.00" and earned_by(gopal) == "1200.00"
 
     // A finished order opens again, and the pay that's taken back is at the slip's own rate.
-    _ = owner().post(
-      "/orders",
-      `{"customer":"Haveli","lines":[{"item":"panel","pieces":2,"stages":[{"craft":"carving","rate":100}]}]}`,
-    )
-    _ = owner()
-      .post("/slips", `{"line_id":2,"stage":"carving","artisan_id":1,"pieces":2,"rate":120}`)
+    _ = place_order([NewLine("panel", 2, [(:carving, 100)])])
+    _ = send(ramesh, :carving, 2, line_id: 2, rate: 120)
     _ = bring_back(4, `{"accepted":2}`)
     expect earned_by(ramesh) == "990.00" and all_items("/orders?open=true", ["id"]) == ["1"]
     client = owner().with_header("idempotency-key", "k")
@@ -562,7 +553,7 @@ test "mistyped returns and payments are put right, and the mistakes stay in the 
     expect client.post("/slips/4/corrections", `{"accepted":1}`).body == first.body
     expect earned_by(ramesh) == "870.00"
     expect all_items("/orders?open=true", ["id", "finished"]) == ["1 0", "2 1"]
-    matched = owner().post("/artisans/1/returns", `{"line_id":2,"stage":"carving","accepted":1}`)
+    matched = bring_back_unmatched(ramesh, 2, :carving, `{"accepted":1}`)
     expect table_of(matched, "returns", ["slip.number"]) == ["4"] and earned_by(ramesh) == "990.00"
   })
 }
@@ -610,7 +601,7 @@ test "a correction gets the first refusal that applies" {
 
 test "a correction works at a rate of nothing, and after the artisan has dropped the craft" {
   with_workshop(() => {
-    _ = owner().post("/slips", `{"line_id":1,"stage":"carving","artisan_id":1,"pieces":2,"rate":0}`)
+    _ = send(ramesh, :carving, 2, rate: 0)
     _ = bring_back(1, `{"accepted":2}`)
     _ = edit_artisan(ramesh, "Ramesh", [:inlay])
     expect correct(1, `{"accepted":2}`).int_at("slip.still_out") == 2
@@ -663,9 +654,8 @@ fn repair_for_nothing() {
 
 fn repair_at_a_rate() {
   expect send_for_repair(1, gopal, 1, rate: 30).int_at("number") == 6
-  (path, body) = ("/artisans/{gopal}/returns", `{"line_id":1,"stage":"inlay","accepted":1}`)
-  expect is_refused(owner().post(path, body), "holds_repairs")
-  matched = owner().post(path, body.replace("}", `,"fault_id":1}`))
+  expect is_refused(bring_back_unmatched(gopal, 1, :inlay, `{"accepted":1}`), "holds_repairs")
+  matched = bring_back_unmatched(gopal, 1, :inlay, `{"accepted":1}`, fault_id: 1)
   expect table_of(matched, "returns", ["slip.number"]) == ["6"] and earned_by(gopal) == "30.00"
 
   expect bring_back(5, `{"accepted":1}`).status() == 201
@@ -702,8 +692,7 @@ fn correct_repairs() {
 }
 
 fn repair_finished_stools() {
-  stools = `{"item":"stool","pieces":2,"stages":[{"craft":"carving","rate":100}]}`
-  _ = owner().post("/orders", "\{\"customer\":\"Haveli\",\"lines\":[{stools}]}")
+  _ = place_order([NewLine("stool", 2, [(:carving, 100)])])
   work_on(2, :carving, 2, `{"accepted":2}`)
   expect all_items("/orders?open=true", ["id"]) == ["1"]
   expect is_refused(set_aside(2, :carving, :inlay, line_id: 2), "no_such_stage")
@@ -740,14 +729,13 @@ fn ask_wrongly_about_faults() {
     expect reply.status() == 400
   }
 
-  unmatched = `{"line_id":1,"stage":"inlay","accepted":1,"fault_id":99}`
   for reply in [
     set_aside(1, :carving, :carving, line_id: 99),
     owner().get("/faults/99"),
     send_for_repair(99, suresh, 1),
     send_for_repair(1, 99, 1),
     release(99, 1),
-    owner().post("/artisans/{gopal}/returns", unmatched),
+    bring_back_unmatched(gopal, 1, :inlay, `{"accepted":1}`, fault_id: 99),
   ] {
     expect reply.status() == 404
   }
@@ -772,7 +760,7 @@ test "faulty panels go back to the stage at fault, and then on through the line"
 
 test "a fault gets the first refusal that applies" {
   with_workshop(() => {
-    _ = owner().post("/orders", haveli)
+    _ = order_for_haveli()
 
     // Line 2 is polished and then carved. All of the later refusals apply to each of these too.
     expect is_refused(set_aside(1, :inlay, :carving, :carving, line_id: 2), "no_such_stage")
@@ -827,7 +815,7 @@ test "released pieces go back where they were found, even if a repair would have
 
 test "only accepted ordinary work on that line and stage lets an artisan repair with no rate" {
   with_workshop(() => {
-    _ = owner().post("/orders", chair_backs)
+    _ = place_order([chair_backs])
     work_on(1, :carving, 6, `{"accepted":6}`)
     _ = set_aside(4, :carving, :carving)
 
@@ -854,33 +842,31 @@ test "a return with no slip number matches one fault's slips, or else ordinary o
   with_workshop(() => {
     work_on(1, :carving, 6, `{"accepted":6}`)
     for _ in 0..2 { _ = set_aside(3, :carving, :carving) }
-    for (fault_id, pieces, rate) in [(1, 1, 5), (2, 2, 7), (1, 2, 5)] {
-      _ = send_for_repair(fault_id, ramesh, pieces, rate)
-    }
-
+    _ = send_for_repair(1, ramesh, 1, rate: 5)
+    _ = send_for_repair(2, ramesh, 2, rate: 7)
+    _ = send_for_repair(1, ramesh, 2, rate: 5)
     _ = send(ramesh, :carving, 4)
     expect table_of(owner().get("/orders/1"), "lines.0.holders", ["pieces", "slips"])
       == ["9 [2,3,4,5]"]
     expect all_items("/slips?open=true", ["number"]) == ["2", "3", "4", "5"]
 
-    path = "/artisans/{ramesh}/returns"
-    body = `{"line_id":1,"stage":"carving","accepted":2,"rework":1,"fault_id":1}`
-    for (good, bad) in [("carving", "inlay"), (`"fault_id":1`, `"fault_id":2`)] {
-      expect is_refused(owner().post(path, body.replace(good, bad)), "more_than_out")
+    three = `{"accepted":2,"rework":1}`
+    for (stage, fault_id) in [(Craft.inlay, 1), (Craft.carving, 2)] {
+      expect is_refused(bring_back_unmatched(ramesh, 1, stage, three, fault_id), "more_than_out")
     }
 
-    fields: List<Str> = ["slip.number", "earned"]
-    expect table_of(owner().post(path, body), "returns", fields) == ["2 5.00", "4 5.00"]
+    repairs = bring_back_unmatched(ramesh, 1, :carving, three, fault_id: 1)
+    expect table_of(repairs, "returns", ["slip.number", "earned"]) == ["2 5.00", "4 5.00"]
     expect counts_of(1) == "0 1 2 0 0" and counts_of(2) == "1 2 0 0 0"
 
     // Slip 6 has the rework of a repair.
-    ordinary = body.replace(`,"fault_id":1`, "")
     for (number, outcome) in [(3, `{"unworked":2}`), (6, `{"unworked":1}`)] {
-      expect is_refused(owner().post(path, ordinary), "holds_repairs")
+      expect is_refused(bring_back_unmatched(ramesh, 1, :carving, three), "holds_repairs")
       expect bring_back(number, outcome).status() == 201
     }
 
-    expect table_of(owner().post(path, ordinary), "returns", fields) == ["5 300.00"]
+    ordinary = bring_back_unmatched(ramesh, 1, :carving, three)
+    expect table_of(ordinary, "returns", ["slip.number", "earned"]) == ["5 300.00"]
     expect counts_of(1) == "1 0 2 0 0" and counts_of(2) == "3 0 0 0 0"
   })
 }
@@ -888,7 +874,7 @@ test "a return with no slip number matches one fault's slips, or else ordinary o
 test "a return that names no slip or fault is booked only if none of its pieces could be repairs" {
   with_workshop(() => {
     _ = edit_artisan(ramesh, "Ramesh", [:carving, :inlay])
-    _ = owner().post("/orders", chair_backs)
+    _ = place_order([chair_backs])
     (holder, line_id, stage) = each(
       (ramesh, 1, Craft.carving),
       (gopal, 1, Craft.carving),
@@ -912,16 +898,15 @@ test "a return that names no slip or fault is booked only if none of its pieces 
 
     is_unclear = is_out and (holder, line_id, stage) == (ramesh, 1, Craft.carving)
     _ = send(ramesh, :carving, 5)
-    for verdict in Verdict.all {
-      body = counts_in([verdict]).put("line_id", 1).put("stage", "carving").finish()
-      reply = owner().post("/artisans/1/returns", body)
+    for verdict in ["accepted", "rework", "unworked", "written_off"] {
+      reply = bring_back_unmatched(ramesh, 1, :carving, json.object().put(verdict, 1).finish())
       expect if is_unclear { is_refused(reply, "holds_repairs") } else { reply.status() == 201 }
     }
 
     // Their ordinary slips now have different rates, and too few pieces.
-    _ = owner().post("/slips", `{"line_id":1,"stage":"carving","artisan_id":1,"pieces":1,"rate":9}`)
+    _ = send(ramesh, :carving, 1, rate: 9)
     expect is_refused(
-      accept_carving(ramesh, 1, 9),
+      bring_back_unmatched(ramesh, 1, :carving, `{"accepted":9}`),
       if is_unclear { "holds_repairs" } else { "rates_differ" },
     )
   })
@@ -994,9 +979,7 @@ fn cancel_a_spoiled_piece() {
 }
 
 fn cancel_a_whole_order() {
-  stools = `{"item":"stool","pieces":3,"stages":[{"craft":"carving","rate":100}]}`
-  trays = `{"item":"tray","pieces":2,"stages":[{"craft":"carving","rate":100}]}`
-  _ = owner().post("/orders", "\{\"customer\":\"Haveli\",\"lines\":[{stools},{trays}]}")
+  _ = place_order([NewLine("stool", 3, [(:carving, 100)]), NewLine("tray", 2, [(:carving, 100)])])
   expect cancel(3, line_id: 2).status() == 201
   expect all_items("/orders?open=true", ["id", "ordered", "canceled"]) == ["2 5 3"]
   expect all_items("/work", ["item", "pieces"]) == [`"tray" 2`]
@@ -1016,9 +999,8 @@ fn cancel_wrongly() {
 test "a customer cuts an order, which closes once the rest is finished" {
   with_server(() => {
     _ = add_artisan("Ramesh", [:carving, :polishing])
-    order = `{"customer":"Hotel Amber","lines":[{"item":"panel","pieces":20,"stages":[`
-      + `{"craft":"carving","rate":150},{"craft":"polishing","rate":40}]}]}`
-    expect owner().post("/orders", order).int_at("canceled") == 0
+    order = place_order([NewLine("panel", 20, [(:carving, 150), (:polishing, 40)])])
+    expect order.int_at("canceled") == 0
 
     cancel_before_any_work()
     cancel_after_carving()
@@ -1080,7 +1062,7 @@ test "a correction can't bring back a canceled piece, or take back its pay" {
 
 // The next few functions are one story, and each begins where the one before it ends.
 fn return_repairs_beside_new_work() {
-  expect order_of("panel", 7, [(:carving, 150), (:polishing, 40)]) == 1
+  expect place_order([NewLine("panel", 7, [(:carving, 150), (:polishing, 40)])]).int_at("id") == 1
   work_on(1, :carving, 3, `{"accepted":3}`)
   expect send(ramesh, :carving, 4).int_at("number") == 2
   expect set_aside(3, :carving, :carving).int_at("id") == 1
@@ -1088,36 +1070,41 @@ fn return_repairs_beside_new_work() {
 
   before = test_db.read_rows()
   for pieces in [3, 8] {
-    refusal = accept_carving(ramesh, 1, pieces)
+    refusal = bring_back_unmatched(ramesh, 1, :carving, "\{\"accepted\":{pieces}}")
     expect is_refused(refusal, "holds_repairs")
     expect refusal.contains("slip's number") and refusal.contains("fault_id")
   }
 
   expect test_db.read_rows() == before and earned_by(ramesh) == "450.00"
-  expect accept_carving(ramesh, 1, 2, fault_id: 1).status() == 201
+  expect bring_back_unmatched(ramesh, 1, :carving, `{"accepted":2}`, fault_id: 1).status() == 201
   expect bring_back(2, `{"accepted":1}`).status() == 201 and earned_by(ramesh) == "600.00"
-  expect is_refused(accept_carving(ramesh, 1, 1), "holds_repairs")
+  expect is_refused(bring_back_unmatched(ramesh, 1, :carving, `{"accepted":1}`), "holds_repairs")
 
   expect bring_back(3, `{"unworked":1}`).status() == 201
-  expect table_of(accept_carving(ramesh, 1, 3), "returns", ["slip.number"]) == ["2"]
+  expect table_of(bring_back_unmatched(ramesh, 1, :carving, `{"accepted":3}`), "returns", [
+    "slip.number",
+  ]) == ["2"]
   expect earned_by(ramesh) == "1050.00" and ready_on(1) == "0 6" and progress_of(1) == "0 1 0"
 }
 
 fn return_paid_repairs() {
-  expect order_of("stool", 4, [(:carving, 100)]) == 2
+  expect place_order([NewLine("stool", 4, [(:carving, 100)])]).int_at("id") == 2
   work_on(2, :carving, 2, `{"accepted":2}`)
   expect set_aside(2, :carving, :carving, line_id: 2).int_at("id") == 2
   expect send_for_repair(2, ramesh, 2, rate: 100).status() == 201
-  expect is_refused(accept_carving(ramesh, 2, 1), "holds_repairs")
+  expect is_refused(bring_back_unmatched(ramesh, 2, :carving, `{"accepted":1}`), "holds_repairs")
 
   expect send(suresh, :carving, 2, line_id: 2).status() == 201
-  expect table_of(accept_carving(suresh, 2, 2), "returns", ["earned"]) == ["200.00"]
+  expect table_of(bring_back_unmatched(suresh, 2, :carving, `{"accepted":2}`), "returns", [
+    "earned",
+  ]) == ["200.00"]
 }
 
 fn take_back_spoilage() {
-  expect order_of("panel", 50, [(:carving, 150), (:polishing, 40)]) == 3
+  expect place_order([NewLine("panel", 50, [(:carving, 150), (:polishing, 40)])]).int_at("id") == 3
   _ = send(ramesh, :carving, 50, line_id: 3)
-  expect accept_carving(ramesh, 3, 50).status() == 201 and earned_by(ramesh) == "8750.00"
+  expect bring_back_unmatched(ramesh, 3, :carving, `{"accepted":50}`).status() == 201
+    and earned_by(ramesh) == "8750.00"
   expect spoil(:carving, 50, line_id: 3).status() == 201
 
   receipt = correct_spoilage(:carving, 45, line_id: 3)
@@ -1142,7 +1129,7 @@ fn take_back_spoilage() {
 }
 
 fn take_back_spoilage_of_finished_pieces() {
-  expect order_of("tray", 10, [(:carving, 100)]) == 4
+  expect place_order([NewLine("tray", 10, [(:carving, 100)])]).int_at("id") == 4
   work_on(4, :carving, 10, `{"accepted":10}`)
   expect spoil(:carving, 2, line_id: 4).status() == 201 and open_orders().has("4")
 
@@ -1206,7 +1193,7 @@ fn cancel_a_faulty_panel_and_a_sound_one() {
 }
 
 fn restart_beside_a_canceled_piece() {
-  expect order_of("panel", 4, [(:carving, 150), (:inlay, 80), (:polishing, 40)]) == 5
+  expect place_order([panels(4)]).int_at("id") == 5
   for (stage, pieces) in [(Craft.carving, 4), (Craft.inlay, 3)] {
     _ = bring_back(
       send(ramesh, stage, pieces, line_id: 5).int_at("number"),
@@ -1253,7 +1240,7 @@ test "a spoilage correction goes by the counts, and can't bring back a canceled 
 // 1 to 3 are its stages', and slip 4 is a repair.
 fn with_canceled_everywhere(scene: fn()) {
   with_workshop(() => {
-    _ = order_of("panel", 100, [(:carving, 150), (:inlay, 80), (:polishing, 40)])
+    _ = place_order([panels(100)])
     work_on(2, :carving, 100, `{"accepted":70,"unworked":2,"written_off":2}`)
     work_on(2, :inlay, 68, `{"accepted":50}`)
     work_on(2, :polishing, 48, `{"accepted":30}`)
@@ -1422,28 +1409,26 @@ test "every write keeps its note, up to 2,000 characters" {
 
 test "a name has up to 200 characters, and a rate is 0 to a million rupees" {
   with_server(() => {
-    for (usual, allowed, refused) in [
-      ("Hotel Amber", "क".repeat(200), "क".repeat(201)),
-      ("chair back", "क".repeat(200), "क".repeat(201)),
-      ("150", "1000000", "1000000.01"),
-      ("150", "0", "-0.01"),
-    ] {
-      expect owner().post("/orders", chair_backs.replace(usual, allowed)).status() == 201
-      expect owner().post("/orders", chair_backs.replace(usual, refused)).status() == 400
+    for (name, status) in [("क".repeat(200), 201), ("क".repeat(201), 400)] {
+      expect place_order([chair_backs], customer: name).status() == status
+      expect place_order([NewLine { ..chair_backs, item: name }]).status() == status
+    }
+
+    rates: List<(TypedRate, Int)> = [(1_000_000, 201), (1_000_000.01, 400), (0, 201), (-0.01, 400)]
+    for (rate, status) in rates {
+      expect place_order([NewLine { ..chair_backs, stages: [(:carving, rate)] }]).status() == status
     }
   })
 }
 
-// Gives this name to a new artisan, to artisan 1, to a customer and to an item. Returns each reply,
+// Gives this name to a new artisan, to Ramesh, to a customer and to an item. Returns each reply,
 // and where it would show the name.
 fn use_name(name: Str) -> List<(Reply, Text)> {
-  artisan = details_of(name, [:carving])
-  (customer, item) = (`"Hotel Amber"`, `"chair back"`)
   [
-    (owner().post("/artisans", artisan), "name"),
-    (owner().put("/artisans/1", artisan), "name"),
-    (owner().post("/orders", chair_backs.replace(customer, json.quote(name))), "customer"),
-    (owner().post("/orders", chair_backs.replace(item, json.quote(name))), "lines.0.item"),
+    (owner().post("/artisans", details_of(name, [:carving])), "name"),
+    (edit_artisan(ramesh, name, [:carving]), "name"),
+    (place_order([chair_backs], customer: name), "customer"),
+    (place_order([NewLine { ..chair_backs, item: name }]), "lines.0.item"),
   ]
 }
 
@@ -1466,21 +1451,21 @@ test "a name that nobody can see is refused as a blank one is, and any other is 
 test "a return with no slip number needs pieces, and open slips at one rate" {
   with_workshop(() => {
     _ = send(ramesh, :carving, 2)
-    _ = owner().post("/slips", `{"line_id":1,"stage":"carving","artisan_id":1,"pieces":2,"rate":0}`)
-    (path, body) = ("/artisans/{ramesh}/returns", `{"line_id":1,"stage":"carving","accepted":2}`)
-    expect owner().post(path, body.replace("2", "0")).status() == 400
-    expect is_refused(owner().post(path, body), "rates_differ")
+    _ = send(ramesh, :carving, 2, rate: 0)
+    expect bring_back_unmatched(ramesh, 1, :carving, `{"accepted":0}`).status() == 400
+    expect is_refused(bring_back_unmatched(ramesh, 1, :carving, `{"accepted":2}`), "rates_differ")
 
     _ = bring_back(1, `{"accepted":2}`)
-    expect table_of(owner().post(path, body), "returns", ["slip.number", "earned"]) == ["2 0.00"]
+    matched = bring_back_unmatched(ramesh, 1, :carving, `{"accepted":2}`)
+    expect table_of(matched, "returns", ["slip.number", "earned"]) == ["2 0.00"]
   })
 }
 
 test "a return that the account can't hold is refused whole" {
   with_workshop(() => {
-    costly = chair_backs.replace(`"pieces":10`, `"pieces":1000000`).replace("150", "1000000")
+    costly = NewLine("throne", 1_000_000, [(:carving, 1_000_000), (:inlay, 80.5)])
     for line_id in 2..=11 {
-      _ = owner().post("/orders", costly)
+      _ = place_order([costly])
       _ = send(ramesh, :carving, 1_000_000, line_id)
     }
 
@@ -1535,13 +1520,12 @@ test "a stranger can't tell what's in the books, even from a refusal" {
 fn set_up_books(name: Str) -> Customer {
   artisan_id = add_artisan(name, [:carving, :inlay])
   _ = edit_artisan(artisan_id, name, [:carving, :inlay])
-  line_id = owner().post("/orders", chair_backs.replace("Amber", name)).int_at("lines.0.id")
+  line_id = place_order([chair_backs], customer: "Hotel {name}").int_at("lines.0.id")
   number = send(artisan_id, :carving, 6, line_id).int_at("number")
   _ = bring_back(number, `{"accepted":3,"rework":1,"written_off":1}`)
   expect correct(number, `{"accepted":1,"written_off":1}`).status() == 201
   expect cancel(1, line_id).status() == 201
-  unmatched = json.object().put("line_id", line_id).put("stage", "carving").put("written_off", 1)
-  _ = owner().post("/artisans/{artisan_id}/returns", unmatched.finish())
+  _ = bring_back_unmatched(artisan_id, line_id, :carving, `{"written_off":1}`)
   _ = bring_back(send(artisan_id, :carving, 3, line_id).int_at("number"), `{"accepted":3}`)
   fault_id = set_aside(4, :carving, :carving, line_id: line_id).int_at("id")
   expect release(fault_id, 1).status() == 201
@@ -2319,7 +2303,7 @@ test "the database cancels a fault's pieces only on record, and never gives them
 test "the database lets only a cancellation name a fault, and only one of its own line's" {
   with_inlaid_pieces(() => {
     expect refusal_of(fault_by_hand("'carving', null, null")) == "it was saved"
-    _ = owner().post("/orders", chair_backs)
+    _ = place_order([chair_backs])
     from_fault: List<Sql> = [
       adjustment_by_hand("1, 'cancellation', null"),
       "update fault set waiting = 1, canceled = 1",
@@ -2492,7 +2476,8 @@ test "older books keep their invisible names, and their spoilage and faults can 
     }
 
     expect correct_spoilage(:carving, 1).status() == 201 and cancel(2, fault_id: 1).status() == 201
-    expect totals_of(1) == "10 1 3 0" and accept_carving(ramesh, 1, 2).status() == 201
+    expect totals_of(1) == "10 1 3 0"
+      and bring_back_unmatched(ramesh, 1, :carving, `{"accepted":2}`).status() == 201
     expect edit_artisan(ramesh, "Ramesh", [:carving]).status() == 200
     expect figures(account_of(ramesh), ["earned", "paid", "due"]) == "750.00 100.00 650.00"
   })
@@ -2521,8 +2506,8 @@ test "a return over many slips updates its line and its artisan's account only o
     }
 
     expect refusal_of(logging) == "it was saved"
-    body = `{"line_id":1,"stage":"carving","accepted":5,"rework":2,"written_off":3}`
-    expect table_of(owner().post("/artisans/{ramesh}/returns", body), "returns", ["earned"])
+    matched = bring_back_unmatched(ramesh, 1, :carving, `{"accepted":5,"rework":2,"written_off":3}`)
+    expect table_of(matched, "returns", ["earned"])
       == ["300.00", "300.00", "150.00", "0.00", "0.00"]
 
     // Two stages change, since the accepted pieces are now ready for inlay.
@@ -2582,20 +2567,14 @@ fn take_step(edit model: Workshop, edit rng: random.Rng) -> (Reply, Bool) {
 
   match rng.below(20) {
     0..=5 => (send(artisan, craft, count, line_id), model.send(line, craft.name, artisan, count))
-    6 => {
-      body = json.object()
-        .put("line_id", line_id)
-        .put("stage", craft.name)
-        .put("artisan_id", artisan)
-        .put("pieces", count)
-        .put("rate", 7)
-        .finish()
-      (owner().post("/slips", body), model.send(line, craft.name, artisan, count, agreed_rate: 700))
-    }
+    6 => (
+      send(artisan, craft, count, line_id, rate: 7),
+      model.send(line, craft.name, artisan, count, agreed_rate: 700),
+    )
     7..=11 if rng.choice(open_slips) is some(index) => {
       (bring_back(index + 1, counts.finish()), model.bring_back(index, verdicts))
     }
-    7..=14 => return_by_stage(edit model, line, craft.name, artisan, verdicts)
+    7..=14 => return_by_stage(edit model, line, craft, artisan, verdicts)
     15 => (spoil(craft, count, line_id), model.lines[line].spoil(craft.name, count))
     16 => (restart(count, line_id), model.lines[line].restart(count))
     17 => (hand_over(artisan, "advances", rupees(paise)), model.advance(artisan, paise))
@@ -2608,14 +2587,13 @@ fn take_step(edit model: Workshop, edit rng: random.Rng) -> (Reply, Bool) {
 fn return_by_stage(
   edit model: Workshop,
   line: Int,
-  craft: Str,
+  craft: Craft,
   artisan: Int,
   verdicts: [Verdict],
 ) -> (Reply, Bool) {
-  body = counts_in(verdicts).put("line_id", line + 1).put("stage", craft).finish()
-  reply = owner().post("/artisans/{artisan}/returns", body)
-  expect is_refused(reply, "holds_repairs") == model.holds_repairs(line, craft, artisan)
-  (reply, model.bring_back_unmatched(line, craft, artisan, verdicts))
+  reply = bring_back_unmatched(artisan, line + 1, craft, counts_in(verdicts).finish())
+  expect is_refused(reply, "holds_repairs") == model.holds_repairs(line, craft.name, artisan)
+  (reply, model.bring_back_unmatched(line, craft.name, artisan, verdicts))
 }
 
 // Like `take_step`, but it corrects spoilage, usually after a stage that has some.
@@ -2715,20 +2693,18 @@ fn take_repair_step(edit model: Workshop, edit rng: random.Rng) -> (Reply, Bool)
   match rng.below(8) {
     0..=1 => (release(fault + 1, count), model.release(fault, count))
     2..=6 if model.waiting(fault) > 0 => {
-      rate = if rng.below(2) == 0 { some(7 * rng.below(2)) } else { none }
+      rate = if rng.below(2) == 0 { some(700 * rng.below(2)) } else { none }
       (
-        send_for_repair(fault + 1, artisan, count, rate),
-        model.send_for_repair(fault, artisan, count, rate.map(whole => 100 * whole)),
+        send_for_repair(fault + 1, artisan, count, rate.map(paise => typed_rate(paise))),
+        model.send_for_repair(fault, artisan, count, rate),
       )
     }
     else => {
       ModelFault { line, stage, .. } = model.faults[fault]
-      (craft, verdicts) = (model.lines[line].stages[stage].craft, draw_verdicts(count, edit rng))
-      body =
-        counts_in(verdicts).put("line_id", line + 1).put("stage", craft).put("fault_id", fault + 1)
+      (craft, verdicts) = (crafts_of(model.lines[line])[stage], draw_verdicts(count, edit rng))
       (
-        owner().post("/artisans/{artisan}/returns", body.finish()),
-        model.bring_back_unmatched(line, craft, artisan, verdicts, fault),
+        bring_back_unmatched(artisan, line + 1, craft, counts_in(verdicts).finish(), fault + 1),
+        model.bring_back_unmatched(line, craft.name, artisan, verdicts, fault),
       )
     }
   }
@@ -2941,23 +2917,21 @@ fn expect_same_history(model: Workshop) {
   }
 }
 
-fn place_order(lines: [ModelLine]) {
-  wanted = lines.map(line => {
-    stages = line.stages.map(
-      stage => "\{\"craft\":{json.quote(stage.craft)},\"rate\":{rupees(stage.rate)}}"
-    )
+fn typed_rate(paise: Int) -> TypedRate { TypedRate.units(10 * paise) }
 
-    "\{\"item\":\"panel\",\"pieces\":{line.pieces.size},\"stages\":[{stages.join(",")}]}"
-  })
-
-  body = "\{\"customer\":\"Haveli\",\"lines\":[{wanted.join(",")}]}"
-  expect owner().post("/orders", body).status() == 201
+fn as_ordered(line: ModelLine) -> NewLine {
+  crafts = crafts_of(line)
+  stages = List.filled_by(crafts.size, at => (crafts[at], typed_rate(line.stages[at].rate)))
+  NewLine("panel", line.pieces.size, stages)
 }
 
 fn compare_with_model(lines: [ModelLine], edit rng: random.Rng, steps: Int) {
   with_server(() => {
     for name in ["Ramesh", "Suresh"] { _ = add_artisan(name, Craft.all) }
-    for _, own in lines.group_by(line => line.order_id) { place_order(own) }
+    for _, own in lines.group_by(line => line.order_id) {
+      expect place_order(own.map(line => as_ordered(line))).status() == 201
+    }
+
     var model = Workshop { lines }
     for step in 0..steps + 650 {
       // Corrections, faults and cancellations pull pieces back, so they begin in turn once the work

@@ -23,36 +23,63 @@ pub fn details_of(name: Str, crafts: [Craft]) -> Text {
   json.object().put("name", name).put("crafts", crafts.map(craft => craft.name)).finish()
 }
 
-pub const chair_backs: Str =
-  `{"customer":"Hotel Amber","lines":[{"item":"chair back","pieces":10,"stages":[`
-    + `{"craft":"carving","rate":150},{"craft":"inlay","rate":80.5},{"craft":"polishing","rate":40}]}]}`
+// A rate as the owner might type it, which can have one place too many.
+pub type TypedRate = Decimal(3)
 
-// Lines 2, 3 and 4, none of which has its stages in the order of the crafts' names.
-pub const haveli: Str = `{"customer":"Haveli","lines":[`
-  + `{"item":"panel","pieces":6,"stages":[{"craft":"polishing","rate":5},{"craft":"carving","rate":150}]},`
-  + `{"item":"box","pieces":5,"stages":[{"craft":"inlay","rate":30},{"craft":"carving","rate":70}]},`
-  + `{"item":"frame","pieces":4,"stages":[{"craft":"carving","rate":150}]}]}`
+fn as_typed(rate: TypedRate) -> Text { rate.text().without_trailing_zeros() }
 
-// Adds an order of one line, and returns the line's id.
-pub fn order_of(item: Str, pieces: Int, stages: [(Craft, Int)]) -> Int {
-  plan =
-    stages.map(((craft, rate)) => json.object().put("craft", craft.name).put("rate", rate).finish())
-  line = "\{\"item\":{json.quote(item)},\"pieces\":{pieces},\"stages\":[{plan.join(",")}]}"
-  owner().post("/orders", "\{\"customer\":\"Haveli\",\"lines\":[{line}]}").int_at("lines.0.id")
+pub data NewLine { item: Text, pieces: Int, stages: List<(Craft, TypedRate)> }
+
+pub fn NewLine.new(item: Str, pieces: Int, stages: [(Craft, TypedRate)]) -> NewLine {
+  NewLine { item, pieces, stages }
 }
 
-pub fn send(artisan_id: Int, stage: Craft, pieces: Int, line_id: Int = 1) -> Reply {
-  body =
-    json.object().put("line_id", line_id).put("stage", stage.name).put("artisan_id", artisan_id)
-  owner().post("/slips", body.put("pieces", pieces).finish())
+pub fn place_order(lines: [NewLine], customer: Str = "Hotel Amber") -> Reply {
+  wanted = lines.map(line => {
+    stages = line.stages.map(((craft, rate)) => {
+      json.object().put("craft", craft.name).raw("rate", as_typed(rate)).finish_raw()
+    })
+
+    json.object()
+      .put("item", line.item)
+      .put("pieces", line.pieces)
+      .put("stages", stages)
+      .finish_raw()
+  })
+
+  owner().post("/orders", json.object().put("customer", customer).put("lines", wanted).finish())
+}
+
+pub fn send(
+  artisan_id: Int,
+  stage: Craft,
+  pieces: Int,
+  line_id: Int = 1,
+  rate: TypedRate? = none,
+) -> Reply {
+  var body = json.object()
+    .put("line_id", line_id)
+    .put("stage", stage.name)
+    .put("artisan_id", artisan_id)
+    .put("pieces", pieces)
+  if rate is some(agreed) { body = body.raw("rate", as_typed(agreed)) }
+  owner().post("/slips", body.finish())
 }
 
 pub fn bring_back(number: Int, body: Str) -> Reply { owner().post("/slips/{number}/returns", body) }
 
-// Returns accepted carving with no slip number.
-pub fn accept_carving(artisan_id: Int, line_id: Int, pieces: Int, fault_id: Int? = none) -> Reply {
-  var body = json.object().put("line_id", line_id).put("stage", "carving").put("accepted", pieces)
+// `outcome` is the body that `bring_back` would take.
+pub fn bring_back_unmatched(
+  artisan_id: Int,
+  line_id: Int,
+  stage: Craft,
+  outcome: Str,
+  fault_id: Int? = none,
+) -> Reply {
+  var body = json.object().put("line_id", line_id).put("stage", stage.name)
   if fault_id is some(id) { body = body.put("fault_id", id) }
+  counts = json.try_decode<Map<Text, Int>>(outcome) else panic("an outcome is an object of counts")
+  for name, count in counts { body = body.put(name, count) }
   owner().post("/artisans/{artisan_id}/returns", body.finish())
 }
 
@@ -104,8 +131,13 @@ pub fn release(fault_id: Int, pieces: Int) -> Reply {
   owner().post("/faults/{fault_id}/releases", json.object().put("pieces", pieces).finish())
 }
 
-pub fn send_for_repair(fault_id: Int, artisan_id: Int, pieces: Int, rate: Int? = none) -> Reply {
+pub fn send_for_repair(
+  fault_id: Int,
+  artisan_id: Int,
+  pieces: Int,
+  rate: TypedRate? = none,
+) -> Reply {
   var body = json.object().put("artisan_id", artisan_id).put("pieces", pieces)
-  if rate is some(agreed) { body = body.put("rate", agreed) }
+  if rate is some(agreed) { body = body.raw("rate", as_typed(agreed)) }
   owner().post("/faults/{fault_id}/slips", body.finish())
 }

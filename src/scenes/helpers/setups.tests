@@ -3,12 +3,13 @@
 
 import keys { FakeKeys }
 import server/db { Schema }
+import server/scenarios { Reply }
 import server/test_db
 import /src/database
 import /src/main
 import /src/rules/craft { Craft }
 import ./replies { earnings }
-import ./requests { add_artisan, bring_back, chair_backs, owner, owner_token, send }
+import ./requests { NewLine, add_artisan, bring_back, owner_token, place_order, send }
 
 // The test database accepts any client, so its password is empty.
 pub fn test_keys(token: Str = owner_token) -> FakeKeys {
@@ -32,10 +33,30 @@ pub fn with_artisans(scene: fn()) {
   })
 }
 
+pub const chair_backs =
+  NewLine("chair back", 10, [(:carving, 150), (:inlay, 80.5), (:polishing, 40)])
+
+pub fn panels(pieces: Int) -> NewLine {
+  NewLine("panel", pieces, [(:carving, 150), (:inlay, 80), (:polishing, 40)])
+}
+
+// After `with_workshop`, these are lines 2, 3 and 4. Neither of the first two has its stages in the
+// order of the crafts' names.
+pub fn order_for_haveli() -> Reply {
+  place_order(
+    [
+      NewLine("panel", 6, [(:polishing, 5), (:carving, 150)]),
+      NewLine("box", 5, [(:inlay, 30), (:carving, 70)]),
+      NewLine("frame", 4, [(:carving, 150)]),
+    ],
+    customer: "Haveli",
+  )
+}
+
 // Line 1 is ten chair backs, and none has been sent.
 pub fn with_workshop(scene: fn()) {
   with_artisans(() => {
-    expect owner().post("/orders", chair_backs).status() == 201
+    expect place_order([chair_backs]).status() == 201
     scene()
   })
 }
@@ -51,7 +72,7 @@ pub fn work_on(line_id: Int, stage: Craft, pieces: Int, outcome: Str) {
 // Line 1 is 10 panels. Slips 1 and 2 had all 10 accepted, and on slip 3 Kamla polished 6.
 pub fn with_panels(scene: fn()) {
   with_artisans(() => {
-    _ = owner().post("/orders", chair_backs.replace("chair back", "panel").replace("80.5", "80"))
+    _ = place_order([panels(10)])
     for stage in [Craft.carving, :inlay] { work_on(1, stage, 10, `{"accepted":10}`) }
     work_on(1, :polishing, 10, `{"accepted":6,"unworked":4}`)
     expect earnings() == "1500.00 800.00 240.00 0.00"
