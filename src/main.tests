@@ -14,9 +14,9 @@ import server/two_worlds
 import ./model { ModelFault, ModelLine, ModelStage, Verdict, Workshop }
 import ./rules/craft { Craft }
 import ./scenes/helpers/replies {
-  account_of, all_items, carving_counts, counts_of, earned_by, earnings, entries_of,
-  expect_uncanceled, expect_uncorrected, figures, is_refused, open_orders, progress_of,
-  ready_for_inlay, ready_on, rupees, table_of, totals_of, work_to_send,
+  FaultCounts, StageCounts, Totals, account_of, all_items, carving_counts, counts_of, earned_by,
+  earnings, entries_of, expect_refused, figures, is_refused, open_orders, ready_on, rupees,
+  table_of, totals_of, work_to_send,
 }
 import ./scenes/helpers/requests {
   NewLine, TypedRate, add_artisan, bring_back, bring_back_unmatched, cancel, correct,
@@ -24,8 +24,8 @@ import ./scenes/helpers/requests {
   restart, send, send_for_repair, set_aside, spoil,
 }
 import ./scenes/helpers/setups {
-  chair_backs, gopal, kamla, order_for_haveli, panels, ramesh, suresh, test_keys, with_artisans,
-  with_panels, with_server, with_workshop, work_on,
+  chair_backs, earned_on_panels, gopal, kamla, order_for_haveli, panels, ramesh, suresh, test_keys,
+  with_artisans, with_panels, with_server, with_workshop, work_on,
 }
 
 with scenarios
@@ -499,14 +499,15 @@ test "mistyped returns and payments are put right, and the mistakes stay in the 
     // 50 is typed for 5.
     _ = bring_back(1, `{"accepted":50}`)
     _ = send(gopal, :inlay, 5)
-    expect_uncorrected(1, `{"accepted":51}`, "more_than_booked")
-    expect_uncorrected(1, `{"accepted":46}`, "not_in_workshop")
+    expect_refused("more_than_booked", () => correct(1, `{"accepted":51}`))
+    expect_refused("not_in_workshop", () => correct(1, `{"accepted":46}`))
     receipt = correct(1, `{"accepted":45}`)
     expect receipt.status() == 201 and receipt.json_at("slip") == owner().get("/slips/1").body
     expect figures(receipt, ["slip.accepted", "slip.returned", "slip.still_out"]) == "5 5 45"
     expect table_of(owner().get("/orders/1"), "lines.0.holders", ["name", "stage", "pieces"])
       == [`"Ramesh" "carving" 45`, `"Gopal" "carving" 10`, `"Gopal" "inlay" 5`]
-    expect ready_for_inlay() == [] and earned_by(ramesh) == "750.00"
+    expect work_to_send("/work?stage=inlay") == []
+    expect earned_by(ramesh) == "750.00"
     expect receipt.json_at("account") == account_of(ramesh).body
     expect table_of(owner().get("/slips/1/returns"), "items", ["accepted"]) == ["50"]
     expect figures(receipt, ["recorded.accepted", "recorded.written_off"]) == "45 0"
@@ -517,8 +518,8 @@ test "mistyped returns and payments are put right, and the mistakes stay in the 
     // Pieces that were written off turn up.
     _ = bring_back(1, `{"written_off":3}`)
     _ = restart(1)
-    expect_uncorrected(1, `{"written_off":3}`, "not_written_off")
-    expect_uncorrected(1, `{"written_off":2,"accepted":1}`, "not_in_workshop")
+    expect_refused("not_written_off", () => correct(1, `{"written_off":3}`))
+    expect_refused("not_in_workshop", () => correct(1, `{"written_off":2,"accepted":1}`))
     expect figures(correct(1, `{"written_off":2}`), ["slip.written_off", "slip.still_out"])
       == "1 44"
     expect figures(owner().get("/orders/1"), ["lines.0.to_restart", "lines.0.restarted"]) == "0 1"
@@ -527,7 +528,7 @@ test "mistyped returns and payments are put right, and the mistakes stay in the 
     // Pay was handed over for a mistyped return.
     _ = bring_back(2, `{"accepted":10}`)
     _ = hand_over(gopal, "payments", "1500")
-    expect_uncorrected(2, `{"accepted":2}`, "already_paid")
+    expect_refused("already_paid", () => correct(2, `{"accepted":2}`))
     expect is_refused(hand_over(gopal, "payment-corrections", "1500.01"), "more_than_paid")
     expect figures(hand_over(gopal, "payment-corrections", "300"), ["account.paid", "account.due"])
       == "1200.00 300.00"
@@ -535,11 +536,11 @@ test "mistyped returns and payments are put right, and the mistakes stay in the 
     expect correct(2, `{"accepted":2}`).status() == 201
     expect figures(account_of(gopal), ["earned", "paid", "due", "advance_outstanding"])
       == "1200.00 1200.00 0.00 300.00"
-    expect ready_for_inlay() == ["8"]
+    expect work_to_send("/work?stage=inlay") == ["inlay: 8"]
 
     // Ruined pieces stay paid for.
     expect spoil(:carving, 8).status() == 201
-    expect_uncorrected(1, `{"accepted":1}`, "not_in_workshop")
+    expect_refused("not_in_workshop", () => correct(1, `{"accepted":1}`))
     expect earned_by(ramesh) == "750.00" and earned_by(gopal) == "1200.00"
 
     // A finished order opens again, and the pay that's taken back is at the slip's own rate.
@@ -590,11 +591,11 @@ test "a correction gets the first refusal that applies" {
     _ = hand_over(ramesh, "payments", "300")
 
     // All of the later refusals apply to each of these too.
-    expect_uncorrected(1, `{"accepted":4,"written_off":2}`, "more_than_booked")
-    expect_uncorrected(1, `{"accepted":3,"written_off":3}`, "more_than_booked")
-    expect_uncorrected(1, `{"accepted":3,"written_off":2}`, "not_in_workshop")
-    expect_uncorrected(1, `{"accepted":2,"written_off":2}`, "not_written_off")
-    expect_uncorrected(1, `{"accepted":2,"written_off":1}`, "already_paid")
+    expect_refused("more_than_booked", () => correct(1, `{"accepted":4,"written_off":2}`))
+    expect_refused("more_than_booked", () => correct(1, `{"accepted":3,"written_off":3}`))
+    expect_refused("not_in_workshop", () => correct(1, `{"accepted":3,"written_off":2}`))
+    expect_refused("not_written_off", () => correct(1, `{"accepted":2,"written_off":2}`))
+    expect_refused("already_paid", () => correct(1, `{"accepted":2,"written_off":1}`))
     expect correct(1, `{"accepted":1,"written_off":1}`).status() == 201
   })
 }
@@ -624,10 +625,12 @@ fn find_loose_inlay() {
   expect figures(fault, ["id", "line_id", "after_stage", "stage", "pieces", "note"])
     == `1 1 "inlay" "inlay" 4 "loose inlay"`
   expect fault.text_at("made_at").starts_with("2027-03-01") and not fault.contains("redo_from")
-  expect counts_of(1) == "4 0 0 0 0" and progress_of(1) == "6 4 0" and work_to_send() == []
+  expect counts_of(1) == FaultCounts { waiting: 4 }
+  expect totals_of(1) == Totals { ordered: 10, finished: 6, in_repair: 4 }
+  expect work_to_send() == []
   expect all_items("/orders", ["in_repair"]) == ["4"]
   expect is_refused(send(kamla, :polishing, 1), "not_ready")
-  expect earnings() == "1500.00 800.00 240.00 0.00"
+  expect earnings() == earned_on_panels
 }
 
 fn repair_for_nothing() {
@@ -647,9 +650,10 @@ fn repair_for_nothing() {
   receipt = bring_back(4, `{"accepted":1,"rework":1,"unworked":1,"written_off":1}`)
   expect figures(receipt, ["rework_slip.number", "rework_slip.rate", "rework_slip.fault_id"])
     == "5 0.00 1"
-  expect counts_of(1) == "1 1 1 1 0"
-  expect work_to_send() == [`"polishing" 1`] and progress_of(1) == "6 2 1"
-  expect earnings() == "1500.00 800.00 240.00 0.00"
+  expect counts_of(1) == FaultCounts { waiting: 1, still_out: 1, repaired: 1, written_off: 1 }
+  expect work_to_send() == ["polishing: 1"]
+  expect totals_of(1) == Totals { ordered: 10, finished: 6, in_repair: 2, to_restart: 1 }
+  expect earnings() == earned_on_panels
 }
 
 fn repair_at_a_rate() {
@@ -659,36 +663,41 @@ fn repair_at_a_rate() {
   expect table_of(matched, "returns", ["slip.number"]) == ["6"] and earned_by(gopal) == "30.00"
 
   expect bring_back(5, `{"accepted":1}`).status() == 201
-  expect work_to_send() == [`"polishing" 3`] and all_items("/faults?open=true", ["id"]) == []
+  expect work_to_send() == ["polishing: 3"] and all_items("/faults?open=true", ["id"]) == []
 }
 
 fn repair_and_polish_again() {
   expect set_aside(3, :polishing, :carving, redo_from: :polishing).int_at("id") == 2
-  expect progress_of(1) == "3 3 1" and is_refused(release(2, 4), "not_ready")
-  expect release(2, 1).status() == 201 and progress_of(1) == "4 2 1"
+  expect totals_of(1) == Totals { ordered: 10, finished: 3, in_repair: 3, to_restart: 1 }
+  expect is_refused(release(2, 4), "not_ready")
+  expect release(2, 1).status() == 201
+  expect totals_of(1) == Totals { ordered: 10, finished: 4, in_repair: 2, to_restart: 1 }
 
   expect send_for_repair(2, ramesh, 2).int_at("number") == 7
   expect bring_back(7, `{"accepted":2}`).status() == 201 and earned_by(ramesh) == "1500.00"
-  expect progress_of(1) == "4 0 1" and work_to_send() == [`"polishing" 5`]
+  expect totals_of(1) == Totals { ordered: 10, finished: 4, to_restart: 1 }
+  expect work_to_send() == ["polishing: 5"]
 
   expect send(kamla, :polishing, 5).int_at("number") == 8
   expect bring_back(8, `{"accepted":5}`).status() == 201 and earned_by(kamla) == "440.00"
   expect owner().get("/orders/1").int_at("lines.0.stages.2.accepted") == 11
-  expect progress_of(1) == "9 0 1"
+  expect totals_of(1) == Totals { ordered: 10, finished: 9, to_restart: 1 }
 }
 
 fn correct_repairs() {
-  expect_uncorrected(7, `{"accepted":1}`, "not_in_workshop")
+  expect_refused("not_in_workshop", () => correct(7, `{"accepted":1}`))
   expect correct(4, `{"written_off":1}`).status() == 201
   expect all_items("/faults?open=true", ["id", "still_out"]) == ["1 1"]
-  expect progress_of(1) == "9 1 0"
+  expect totals_of(1) == Totals { ordered: 10, finished: 9, in_repair: 1 }
 
   expect bring_back(4, `{"accepted":1}`).status() == 201
   expect hand_over(gopal, "payments", "30").status() == 201
-  expect_uncorrected(6, `{"accepted":1}`, "already_paid")
+  expect_refused("already_paid", () => correct(6, `{"accepted":1}`))
   expect hand_over(gopal, "payment-corrections", "30").status() == 201
   expect correct(6, `{"accepted":1}`).status() == 201
-  expect earned_by(gopal) == "0.00" and work_to_send() == [] and counts_of(1) == "0 1 3 0 0"
+  expect earned_by(gopal) == "0.00"
+  expect work_to_send() == []
+  expect counts_of(1) == FaultCounts { still_out: 1, repaired: 3 }
 }
 
 fn repair_finished_stools() {
@@ -706,10 +715,11 @@ fn repair_finished_stools() {
   expect all_items("/faults", ["id"]) == ["1", "2", "3"]
   expect all_items("/orders?open=true", ["id"]) == ["1", "2"]
   expect is_refused(spoil(:carving, 1, line_id: 2), "not_in_workshop")
-  expect_uncorrected(9, `{"accepted":1}`, "not_in_workshop")
+  expect_refused("not_in_workshop", () => correct(9, `{"accepted":1}`))
 
   _ = bring_back(send_for_repair(3, ramesh, 2).int_at("number"), `{"accepted":2}`)
-  expect progress_of(2) == "2 0 0" and all_items("/orders?open=true", ["id"]) == ["1"]
+  expect totals_of(2) == Totals { ordered: 2, finished: 2 }
+  expect all_items("/orders?open=true", ["id"]) == ["1"]
   expect earned_by(ramesh) == "1700.00"
 }
 
@@ -804,12 +814,14 @@ test "released pieces go back where they were found, even if a repair would have
 
     released = release(1, 2)
     expect released.status() == 201 and released.body == owner().get("/faults/1").body
-    expect counts_of(1) == "1 0 0 0 2" and work_to_send() == [`"polishing" 3`]
-    expect release(2, 2).status() == 201 and progress_of(1) == "6 1 0"
+    expect counts_of(1) == FaultCounts { waiting: 1, released: 2 }
+    expect work_to_send() == ["polishing: 3"]
+    expect release(2, 2).status() == 201
+    expect totals_of(1) == Totals { ordered: 10, finished: 6, in_repair: 1 }
     expect is_refused(release(2, 1), "not_ready")
     expect all_items("/faults?open=true", ["id"]) == ["1"]
     expect all_items("/faults?open=false", ["id"]) == ["2"]
-    expect earnings() == "1500.00 800.00 240.00 0.00"
+    expect earnings() == earned_on_panels
   })
 }
 
@@ -857,7 +869,8 @@ test "a return with no slip number matches one fault's slips, or else ordinary o
 
     repairs = bring_back_unmatched(ramesh, 1, :carving, three, fault_id: 1)
     expect table_of(repairs, "returns", ["slip.number", "earned"]) == ["2 5.00", "4 5.00"]
-    expect counts_of(1) == "0 1 2 0 0" and counts_of(2) == "1 2 0 0 0"
+    expect counts_of(1) == FaultCounts { still_out: 1, repaired: 2 }
+    expect counts_of(2) == FaultCounts { waiting: 1, still_out: 2 }
 
     // Slip 6 has the rework of a repair.
     for (number, outcome) in [(3, `{"unworked":2}`), (6, `{"unworked":1}`)] {
@@ -867,7 +880,8 @@ test "a return with no slip number matches one fault's slips, or else ordinary o
 
     ordinary = bring_back_unmatched(ramesh, 1, :carving, three)
     expect table_of(ordinary, "returns", ["slip.number", "earned"]) == ["5 300.00"]
-    expect counts_of(1) == "1 0 2 0 0" and counts_of(2) == "3 0 0 0 0"
+    expect counts_of(1) == FaultCounts { waiting: 1, repaired: 2 }
+    expect counts_of(2) == FaultCounts { waiting: 3 }
   })
 }
 
@@ -922,13 +936,14 @@ test "a repair's correction gets the first refusal that applies, and looks where
     _ = hand_over(ramesh, "payments", "1520")
 
     // All of the later refusals apply to each of these too.
-    expect_uncorrected(4, `{"accepted":4,"written_off":2}`, "more_than_booked")
-    expect_uncorrected(4, `{"accepted":3,"written_off":2}`, "not_in_workshop")
-    expect_uncorrected(4, `{"accepted":2,"written_off":2}`, "not_written_off")
-    expect_uncorrected(4, `{"accepted":2,"written_off":1}`, "already_paid")
+    expect_refused("more_than_booked", () => correct(4, `{"accepted":4,"written_off":2}`))
+    expect_refused("not_in_workshop", () => correct(4, `{"accepted":3,"written_off":2}`))
+    expect_refused("not_written_off", () => correct(4, `{"accepted":2,"written_off":2}`))
+    expect_refused("already_paid", () => correct(4, `{"accepted":2,"written_off":1}`))
     expect correct(4, `{"accepted":1,"written_off":1}`).json_at("account.earned") == "1520.00"
-    expect counts_of(1) == "0 2 2 1 0" and progress_of(1) == "1 2 0"
-    expect work_to_send() == [`"carving" 1`, `"inlay" 1`, `"polishing" 4`]
+    expect counts_of(1) == FaultCounts { still_out: 2, repaired: 2, written_off: 1 }
+    expect totals_of(1) == Totals { ordered: 10, finished: 1, in_repair: 2 }
+    expect work_to_send() == ["carving: 1", "inlay: 1", "polishing: 4"]
   })
 }
 
@@ -941,40 +956,49 @@ fn cancel_before_any_work() {
   expect figures(receipt, ["recorded.kind", "recorded.pieces", "recorded.note"])
     == `"cancellation" 4 "hotel wants 16"`
   expect figures(receipt, ["line.ordered", "line.canceled"]) == "20 4"
-  expect work_to_send() == [`"carving" 16`] and open_orders() == ["1"]
+  expect work_to_send() == ["carving: 16"] and open_orders() == ["1"]
   expect is_refused(send(ramesh, :carving, 17), "not_ready")
 }
 
 fn cancel_after_carving() {
   work_on(1, :carving, 12, `{"accepted":10,"written_off":2}`)
-  expect cancel(3).status() == 201 and totals_of(1) == "20 0 7 0"
-  expect work_to_send() == [`"carving" 3`, `"polishing" 10`] and carving_counts() == "10 2 0"
+  expect cancel(3).status() == 201
+  expect totals_of(1) == Totals { ordered: 20, canceled: 7 }
+  expect work_to_send() == ["carving: 3", "polishing: 10"]
+  expect carving_counts() == StageCounts { accepted: 10, written_off: 2 }
   expect is_refused(restart(1), "not_written_off")
 }
 
 fn cancel_after_polishing() {
   expect send(ramesh, :polishing, 6).int_at("number") == 2
   expect bring_back(2, `{"accepted":6}`).status() == 201 and earned_by(ramesh) == "1740.00"
-  expect cancel(5).status() == 201 and totals_of(1) == "20 6 12 0"
-  expect work_to_send() == [`"polishing" 2`] and carving_counts() == "10 2 0"
+  expect cancel(5).status() == 201
+  expect totals_of(1) == Totals { ordered: 20, finished: 6, canceled: 12 }
+  expect work_to_send() == ["polishing: 2"]
+  expect carving_counts() == StageCounts { accepted: 10, written_off: 2 }
   expect earned_by(ramesh) == "1740.00"
 }
 
 fn cancel_the_rest() {
-  expect_uncanceled(3, "more_than_unfinished")
+  expect_refused("more_than_unfinished", () => cancel(3))
   client = owner().with_header("idempotency-key", "k")
   first = client.post("/lines/1/cancellations", `{"pieces":2}`)
   expect first.status() == 201
   expect client.post("/lines/1/cancellations", `{"pieces":2}`).body == first.body
-  expect totals_of(1) == "20 6 14 0" and work_to_send() == [] and open_orders() == []
+  expect totals_of(1) == Totals { ordered: 20, finished: 6, canceled: 14 }
+  expect work_to_send() == []
+  expect open_orders() == []
   expect all_items("/lines/1/adjustments", ["kind", "pieces"])
     == [`"cancellation" 4`, `"cancellation" 3`, `"cancellation" 5`, `"cancellation" 2`]
 }
 
 fn cancel_a_spoiled_piece() {
   expect spoil(:polishing, 1).int_at("line.canceled") == 14
-  expect totals_of(1) == "20 5 14 1" and open_orders() == ["1"]
-  expect cancel(1).status() == 201 and totals_of(1) == "20 5 15 0" and open_orders() == []
+  expect totals_of(1) == Totals { ordered: 20, finished: 5, to_restart: 1, canceled: 14 }
+  expect open_orders() == ["1"]
+  expect cancel(1).status() == 201
+  expect totals_of(1) == Totals { ordered: 20, finished: 5, canceled: 15 }
+  expect open_orders() == []
   expect earned_by(ramesh) == "1740.00"
 }
 
@@ -1015,17 +1039,19 @@ test "a customer cuts an order, which closes once the rest is finished" {
 test "pieces on a slip can be canceled only once they're back, and their pay is kept" {
   with_workshop(() => {
     _ = send(ramesh, :carving, 6)
-    expect_uncanceled(11, "more_than_unfinished")
-    for pieces in [10, 5] { expect_uncanceled(pieces, "not_in_workshop") }
+    expect_refused("more_than_unfinished", () => cancel(11))
+    for pieces in [10, 5] { expect_refused("not_in_workshop", () => cancel(pieces)) }
     expect cancel(4).status() == 201 and open_orders() == ["1"]
-    expect_uncanceled(7, "more_than_unfinished")
+    expect_refused("more_than_unfinished", () => cancel(7))
 
     _ = bring_back(1, `{"accepted":3,"rework":1,"unworked":1,"written_off":1}`)
-    expect_uncanceled(6, "not_in_workshop")
+    expect_refused("not_in_workshop", () => cancel(6))
     expect cancel(5).status() == 201 and work_to_send() == []
 
     _ = bring_back(2, `{"accepted":1}`)
-    expect cancel(1).status() == 201 and totals_of(1) == "10 0 10 0" and open_orders() == []
+    expect cancel(1).status() == 201
+    expect totals_of(1) == Totals { ordered: 10, canceled: 10 }
+    expect open_orders() == []
     expect earned_by(ramesh) == "600.00"
   })
 }
@@ -1034,16 +1060,20 @@ test "with no fault named, pieces in repair can be canceled only once they're re
   with_panels(() => {
     _ = set_aside(3, :inlay, :carving, redo_from: :inlay)
     _ = send_for_repair(1, ramesh, 2)
-    expect_uncanceled(5, "more_than_unfinished")
-    expect_uncanceled(2, "not_in_workshop")
-    expect cancel(1).status() == 201 and counts_of(1) == "1 2 0 0 0"
+    expect_refused("more_than_unfinished", () => cancel(5))
+    expect_refused("not_in_workshop", () => cancel(2))
+    expect cancel(1).status() == 201
+    expect counts_of(1) == FaultCounts { waiting: 1, still_out: 2 }
 
     _ = release(1, 1)
     _ = bring_back(4, `{"accepted":1,"written_off":1}`)
-    expect cancel(2).status() == 201 and work_to_send() == [`"polishing" 1`]
+    expect cancel(2).status() == 201 and work_to_send() == ["polishing: 1"]
     for body in [`{"accepted":1}`, `{"written_off":1}`] { expect correct(4, body).status() == 409 }
-    expect cancel(1).status() == 201 and totals_of(1) == "10 6 4 0" and open_orders() == []
-    expect counts_of(1) == "0 0 1 1 1" and earnings() == "1500.00 800.00 240.00 0.00"
+    expect cancel(1).status() == 201
+    expect totals_of(1) == Totals { ordered: 10, finished: 6, canceled: 4 }
+    expect open_orders() == []
+    expect counts_of(1) == FaultCounts { repaired: 1, written_off: 1, released: 1 }
+    expect earnings() == earned_on_panels
   })
 }
 
@@ -1051,10 +1081,11 @@ test "a correction can't bring back a canceled piece, or take back its pay" {
   with_workshop(() => {
     work_on(1, :carving, 10, `{"accepted":8,"written_off":2}`)
     _ = cancel(7)
-    expect_uncorrected(1, `{"written_off":1}`, "not_written_off")
-    expect_uncorrected(1, `{"accepted":4}`, "not_in_workshop")
+    expect_refused("not_written_off", () => correct(1, `{"written_off":1}`))
+    expect_refused("not_in_workshop", () => correct(1, `{"accepted":4}`))
     expect correct(1, `{"accepted":3}`).json_at("account.earned") == "750.00"
-    expect totals_of(1) == "10 0 7 0" and work_to_send() == []
+    expect totals_of(1) == Totals { ordered: 10, canceled: 7 }
+    expect work_to_send() == []
   })
 }
 
@@ -1084,7 +1115,9 @@ fn return_repairs_beside_new_work() {
   expect table_of(bring_back_unmatched(ramesh, 1, :carving, `{"accepted":3}`), "returns", [
     "slip.number",
   ]) == ["2"]
-  expect earned_by(ramesh) == "1050.00" and ready_on(1) == "0 6" and progress_of(1) == "0 1 0"
+  expect earned_by(ramesh) == "1050.00"
+  expect ready_on(1) == "carving: 0, polishing: 6"
+  expect totals_of(1) == Totals { ordered: 7, in_repair: 1 }
 }
 
 fn return_paid_repairs() {
@@ -1111,8 +1144,10 @@ fn take_back_spoilage() {
   expect receipt.status() == 201
   expect figures(receipt, ["recorded.kind", "recorded.after_stage", "recorded.pieces"])
     == `"spoilage_correction" "carving" 45`
-  expect receipt.int_at("line.to_restart") == 5 and progress_of(3) == "0 0 5"
-  expect ready_on(3) == "0 45" and carving_counts(3) == "50 0 5"
+  expect receipt.int_at("line.to_restart") == 5
+  expect totals_of(3) == Totals { ordered: 50, to_restart: 5 }
+  expect ready_on(3) == "carving: 0, polishing: 45"
+  expect carving_counts(3) == StageCounts { accepted: 50, spoiled: 5 }
 
   // All of the later refusals apply to each of these too.
   expect is_refused(correct_spoilage(:carving, 6, line_id: 3), "more_than_booked")
@@ -1123,7 +1158,9 @@ fn take_back_spoilage() {
   expect restart(3, line_id: 3).status() == 201
   expect is_refused(correct_spoilage(:carving, 3, line_id: 3), "not_written_off")
   expect correct_spoilage(:carving, 2, line_id: 3).status() == 201
-  expect ready_on(3) == "3 47" and progress_of(3) == "0 0 0" and carving_counts(3) == "50 0 3"
+  expect ready_on(3) == "carving: 3, polishing: 47"
+  expect totals_of(3) == Totals { ordered: 50 }
+  expect carving_counts(3) == StageCounts { accepted: 50, spoiled: 3 }
   expect all_items("/lines/3/adjustments", ["pieces"]) == ["50", "45", "3", "2"]
   expect earned_by(ramesh) == "8750.00"
 }
@@ -1137,7 +1174,9 @@ fn take_back_spoilage_of_finished_pieces() {
   (path, body) = ("/lines/4/spoilage-corrections", `{"after_stage":"carving","pieces":2}`)
   first = client.post(path, body)
   expect first.status() == 201 and client.post(path, body).body == first.body
-  expect progress_of(4) == "10 0 0" and carving_counts(4) == "10 0 0" and not open_orders().has("4")
+  expect totals_of(4) == Totals { ordered: 10, finished: 10 }
+  expect carving_counts(4) == StageCounts { accepted: 10 }
+  expect not open_orders().has("4")
   expect all_items("/lines/4/adjustments", ["kind"]) == [`"spoilage"`, `"spoilage_correction"`]
 
   for pieces in [0, 1_000_001] {
@@ -1168,23 +1207,26 @@ fn cancel_faulty_trays() {
   expect receipt.status() == 201 and not receipt.contains("after_stage")
   expect figures(receipt, ["recorded.kind", "recorded.fault_id"]) == `"cancellation" 3`
   expect figures(receipt, ["line.in_repair", "line.canceled"]) == "1 2"
-  expect figures(owner().get("/faults/3"), ["waiting", "still_out", "canceled"]) == "0 1 2"
+  expect counts_of(3) == FaultCounts { still_out: 1, canceled: 2 }
 
   expect bring_back(repair, `{"unworked":1}`).status() == 201
   expect cancel(1, line_id: 4, fault_id: 3).status() == 201
-  expect totals_of(4) == "10 7 3 0" and progress_of(4) == "7 0 0" and carving_counts(4) == "10 0 0"
+  expect totals_of(4) == Totals { ordered: 10, finished: 7, canceled: 3 }
+  expect carving_counts(4) == StageCounts { accepted: 10 }
   expect not all_items("/faults?open=true", ["id"]).has("3") and not open_orders().has("4")
   expect earned_by(ramesh) == "9750.00"
 }
 
 fn cancel_a_faulty_panel_and_a_sound_one() {
-  expect cancel(1, fault_id: 1).status() == 201 and ready_on(1) == "0 6"
-  expect figures(owner().get("/faults/1"), ["repaired", "canceled"]) == "2 1"
+  expect cancel(1, fault_id: 1).status() == 201
+  expect ready_on(1) == "carving: 0, polishing: 6"
+  expect counts_of(1) == FaultCounts { repaired: 2, canceled: 1 }
   expect is_refused(release(1, 1), "not_ready")
 
   receipt = cancel(1)
   expect receipt.int_at("line.canceled") == 2 and not receipt.contains("fault_id")
-  expect ready_on(1) == "0 5" and owner().get("/faults/1").int_at("canceled") == 1
+  expect ready_on(1) == "carving: 0, polishing: 5"
+  expect owner().get("/faults/1").int_at("canceled") == 1
 
   history = owner().get("/lines/1/adjustments")
   expect history.int_at("items.0.fault_id") == 1
@@ -1203,7 +1245,8 @@ fn restart_beside_a_canceled_piece() {
 
   expect cancel(1, line_id: 5).status() == 201 and spoil(:inlay, 1, line_id: 5).status() == 201
   expect restart(1, line_id: 5).status() == 201
-  expect ready_on(5) == "1 0 2" and totals_of(5) == "4 0 1 0"
+  expect ready_on(5) == "carving: 1, inlay: 0, polishing: 2"
+  expect totals_of(5) == Totals { ordered: 4, canceled: 1 }
 }
 
 test "mix-ups are refused or put right, and nobody is paid for them" {
@@ -1232,7 +1275,9 @@ test "a spoilage correction goes by the counts, and can't bring back a canceled 
     _ = bring_back(1, `{"written_off":1}`)
     expect is_refused(correct_spoilage(:inlay, 1), "more_than_booked")
     expect correct_spoilage(:carving, 1).status() == 201
-    expect totals_of(1) == "10 0 2 0" and ready_on(1) == "4 3 0" and carving_counts() == "4 1 1"
+    expect totals_of(1) == Totals { ordered: 10, canceled: 2 }
+    expect ready_on(1) == "carving: 4, inlay: 3, polishing: 0"
+    expect carving_counts() == StageCounts { accepted: 4, written_off: 1, spoiled: 1 }
   })
 }
 
@@ -1244,23 +1289,34 @@ fn with_canceled_everywhere(scene: fn()) {
     work_on(2, :carving, 100, `{"accepted":70,"unworked":2,"written_off":2}`)
     work_on(2, :inlay, 68, `{"accepted":50}`)
     work_on(2, :polishing, 48, `{"accepted":30}`)
-    expect cancel(8, line_id: 2).status() == 201 and ready_on(2) == "0 0 0"
+    expect cancel(8, line_id: 2).status() == 201
+    expect ready_on(2) == "carving: 0, inlay: 0, polishing: 0"
 
     for number in 1..=3 { _ = bring_back(number, `{"unworked":8}`) }
     _ = bring_back(1, `{"written_off":8}`)
     _ = set_aside(12, :polishing, :carving, redo_from: :inlay, line_id: 2)
     _ = send_for_repair(1, ramesh, 6)
-    expect cancel(2, line_id: 2, fault_id: 1).status() == 201 and ready_on(2) == "8 8 8"
+    expect cancel(2, line_id: 2, fault_id: 1).status() == 201
+    expect ready_on(2) == "carving: 8, inlay: 8, polishing: 8"
     scene()
   })
 }
 
-// Line 2's canceled pieces in all, and then at each stage and in its faults after each stage.
-fn where_canceled() -> Text {
-  rows = test_db.rows("select canceled from order_line where id = 2")
-    + test_db.rows("select canceled from stage where line_id = 2 order by position")
-    + test_db.rows("select canceled_in_repair from stage where line_id = 2 order by position")
-  rows.map(row => row[0] else panic("no count is null")).join(" ")
+// Line 2's canceled pieces. Each list has a count for each stage.
+data Canceled { in_all: Int, while_ready: List<Int>, in_faults_after: List<Int> }
+
+fn where_canceled() -> Canceled {
+  Canceled {
+    in_all: counts_from("select canceled from order_line where id = 2")[0],
+    while_ready: counts_from("select canceled from stage where line_id = 2 order by position"),
+    in_faults_after: counts_from(
+      "select canceled_in_repair from stage where line_id = 2 order by position"
+    ),
+  }
+}
+
+fn counts_from(query: Sql) -> List<Int> {
+  test_db.rows(query).map(row => row[0]?.to_int() else panic("it's a count"))
 }
 
 test "no write swaps a canceled piece for another, wherever it was canceled" {
@@ -1292,12 +1348,15 @@ test "no write swaps a canceled piece for another, wherever it was canceled" {
 
     for (path, fields) in writes {
       expect owner().post(path, "\{{fields}}").status() == 201
-      expect where_canceled() == "10 2 2 2 0 0 2"
+      expect where_canceled()
+        == Canceled { in_all: 10, while_ready: [2, 2, 2], in_faults_after: [0, 0, 2] }
     }
 
     // Seven are to be started again, so only the eighth comes from a stage.
     expect cancel(1, line_id: 2, fault_id: 2).status() == 201
-    expect cancel(8, line_id: 2).status() == 201 and where_canceled() == "19 3 2 2 1 0 2"
+    expect cancel(8, line_id: 2).status() == 201
+    expect where_canceled()
+      == Canceled { in_all: 19, while_ready: [3, 2, 2], in_faults_after: [1, 0, 2] }
   })
 }
 
@@ -1647,8 +1706,10 @@ test "a repair's returns and corrections can race with each other and with a rel
     }) == 4
 
     expect count_created(4, _ => correct(4, `{"accepted":3}`)) == 1
-    expect counts_of(1) == "0 3 1 0 2" and progress_of(1) == "2 3 0"
-    expect ready_for_inlay() == ["1"] and earned_by(ramesh) == "1510.00"
+    expect counts_of(1) == FaultCounts { still_out: 3, repaired: 1, released: 2 }
+    expect totals_of(1) == Totals { ordered: 10, finished: 2, in_repair: 3 }
+    expect work_to_send("/work?stage=inlay") == ["inlay: 1"]
+    expect earned_by(ramesh) == "1510.00"
   })
 }
 
@@ -1709,13 +1770,22 @@ test "a spoilage correction and a fault's cancellation that are retried are each
     _ = spoil(:carving, 5)
     _ = set_aside(5, :carving, :carving)
     (path, body, after) = each(
-      ("/lines/1/spoilage-corrections", `{"after_stage":"carving","pieces":2}`, "0 5 3"),
-      ("/lines/1/cancellations", `{"pieces":2,"fault_id":1}`, "0 3 5"),
+      (
+        "/lines/1/spoilage-corrections",
+        `{"after_stage":"carving","pieces":2}`,
+        Totals { ordered: 10, in_repair: 5, to_restart: 3 },
+      ),
+      (
+        "/lines/1/cancellations",
+        `{"pieces":2,"fault_id":1}`,
+        Totals { ordered: 10, in_repair: 3, to_restart: 5, canceled: 2 },
+      ),
     )
 
     client = owner().with_header("idempotency-key", "k")
     _ = simulate(() => client.post(path, body))
-    expect client.post(path, body).status() == 201 and progress_of(1) == after
+    expect client.post(path, body).status() == 201
+    expect totals_of(1) == after
     expect all_items("/lines/1/adjustments", ["pieces"]) == ["5", "2"]
   })
 }
@@ -1728,7 +1798,8 @@ test "a cancellation that's retried is made once, whatever fails" {
     _ = simulate(() => client.post(path, `{"pieces":3}`))
     expect client.post(path, `{"pieces":3}`).status() == 201
     expect all_items("/lines/1/adjustments", ["pieces"]) == ["3"]
-    expect totals_of(1) == "10 0 3 0" and work_to_send() == [`"inlay" 7`]
+    expect totals_of(1) == Totals { ordered: 10, canceled: 3 }
+    expect work_to_send() == ["inlay: 7"]
   })
 }
 
@@ -1737,16 +1808,25 @@ test "a fault, a release and a repair slip that are retried are each made once" 
   with_workshop(() => {
     work_on(1, :carving, 10, `{"accepted":10}`)
     _ = set_aside(6, :carving, :carving)
-    (path, body, after) = each(
-      ("/lines/1/faults", `{"after_stage":"carving","stage":"carving","pieces":2}`, "6 0 0,2 0 0"),
-      ("/faults/1/releases", `{"pieces":2}`, "4 0 2"),
-      ("/faults/1/slips", `{"artisan_id":1,"pieces":2}`, "4 2 0"),
+    (path, body, after): (Str, Str, List<FaultCounts>) = each(
+      (
+        "/lines/1/faults",
+        `{"after_stage":"carving","stage":"carving","pieces":2}`,
+        [FaultCounts { waiting: 6 }, FaultCounts { waiting: 2 }],
+      ),
+      ("/faults/1/releases", `{"pieces":2}`, [FaultCounts { waiting: 4, released: 2 }]),
+      (
+        "/faults/1/slips",
+        `{"artisan_id":1,"pieces":2}`,
+        [FaultCounts { waiting: 4, still_out: 2 }],
+      ),
     )
 
     client = owner().with_header("idempotency-key", "k")
     _ = simulate(() => client.post(path, body))
     expect client.post(path, body).status() == 201
-    expect all_items("/faults", ["waiting", "still_out", "released"]).join(",") == after
+    expect all_items("/faults", ["id"]).map(id => counts_of(id.to_int() else panic("it's an id")))
+      == after
   })
 }
 
@@ -1758,7 +1838,8 @@ test "a correction that's retried is made once, whatever fails" {
     _ = simulate(() => client.post("/slips/1/corrections", body))
     expect client.post("/slips/1/corrections", body).int_at("slip.still_out") == 4
     expect owner().get("/slips/1/corrections").int_at("items.size") == 1
-    expect ready_for_inlay() == ["5"] and earned_by(ramesh) == "750.00"
+    expect work_to_send("/work?stage=inlay") == ["inlay: 5"]
+    expect earned_by(ramesh) == "750.00"
   })
 }
 
@@ -2426,22 +2507,28 @@ test "books from before corrections open with the same figures, and can be corre
 test "books from before faults open with the same figures, and their pieces can be repaired" {
   with_older_books(migrations: 50, () => {
     expect figures(account_of(ramesh), ["earned", "paid", "due"]) == "450.00 100.00 350.00"
-    expect progress_of(1) == "3 0 1" and not owner().get("/slips/1").contains("fault_id")
+    expect totals_of(1) == Totals { ordered: 10, finished: 3, to_restart: 1 }
+    expect not owner().get("/slips/1").contains("fault_id")
     counts: List<Str> = ["ready", "still_out", "accepted", "written_off"]
     expect table_of(owner().get("/orders/1"), "lines.0.stages", counts) == ["4 2 3 1"]
 
     _ = set_aside(3, :carving, :carving)
     expect send_for_repair(1, ramesh, 3).json_at("rate") == "0.00"
-    expect bring_back(2, `{"accepted":2}`).status() == 201 and progress_of(1) == "2 1 1"
+    expect bring_back(2, `{"accepted":2}`).status() == 201
+    expect totals_of(1) == Totals { ordered: 10, finished: 2, in_repair: 1, to_restart: 1 }
   })
 }
 
 test "books from before cancellations open with the same figures, and none canceled" {
   with_older_books(migrations: 75, () => {
-    expect totals_of(1) == "10 3 0 1" and open_orders() == ["1"]
-    expect work_to_send() == [`"carving" 4`] and carving_counts() == "3 1 0"
+    expect totals_of(1) == Totals { ordered: 10, finished: 3, to_restart: 1 }
+    expect open_orders() == ["1"]
+    expect work_to_send() == ["carving: 4"]
+    expect carving_counts() == StageCounts { accepted: 3, written_off: 1 }
 
-    expect cancel(5).status() == 201 and totals_of(1) == "10 3 5 0" and work_to_send() == []
+    expect cancel(5).status() == 201
+    expect totals_of(1) == Totals { ordered: 10, finished: 3, canceled: 5 }
+    expect work_to_send() == []
     expect figures(account_of(ramesh), ["earned", "paid", "due"]) == "450.00 100.00 350.00"
   })
 }
@@ -2462,8 +2549,9 @@ test "older books keep their invisible names, and their spoilage and faults can 
     """
 
   with_older_books(migrations: 83, later_rows: [rows], () => {
-    expect totals_of(1) == "10 0 1 1" and progress_of(1) == "0 2 1" and carving_counts() == "3 1 1"
-    expect counts_of(1) == "2 0 0 0 0" and owner().get("/faults/1").int_at("canceled") == 0
+    expect totals_of(1) == Totals { ordered: 10, in_repair: 2, to_restart: 1, canceled: 1 }
+    expect carving_counts() == StageCounts { accepted: 3, written_off: 1, spoiled: 1 }
+    expect counts_of(1) == FaultCounts { waiting: 2 }
     expect not owner().get("/lines/1/adjustments").contains("fault_id")
     for (path, field) in [
       ("/artisans", "items.0.name"),
@@ -2476,7 +2564,7 @@ test "older books keep their invisible names, and their spoilage and faults can 
     }
 
     expect correct_spoilage(:carving, 1).status() == 201 and cancel(2, fault_id: 1).status() == 201
-    expect totals_of(1) == "10 1 3 0"
+    expect totals_of(1) == Totals { ordered: 10, finished: 1, canceled: 3 }
       and bring_back_unmatched(ramesh, 1, :carving, `{"accepted":2}`).status() == 201
     expect edit_artisan(ramesh, "Ramesh", [:carving]).status() == 200
     expect figures(account_of(ramesh), ["earned", "paid", "due"]) == "750.00 100.00 650.00"

@@ -3,7 +3,7 @@
 import json
 import server/scenarios { Reply }
 import server/test_db
-import ./requests { cancel, correct, owner }
+import ./requests { owner }
 
 // ## Refusals
 
@@ -11,17 +11,10 @@ pub fn is_refused(reply: Reply, code: Str) -> Bool {
   reply.status() == 409 and reply.text_at("code") == code
 }
 
-// Expects a correction to be refused, and to leave every row of the books as it was.
-pub fn expect_uncorrected(number: Int, body: Str, code: Str) {
+// Expects a request to be refused, and to leave every row of the books as it was.
+pub fn expect_refused(code: Str, request: fn() -> Reply) {
   before = test_db.read_rows()
-  expect is_refused(correct(number, body), code)
-  expect test_db.read_rows() == before
-}
-
-// Expects a cancellation to be refused, and to leave every row of the books as it was.
-pub fn expect_uncanceled(pieces: Int, code: Str) {
-  before = test_db.read_rows()
-  expect is_refused(cancel(pieces), code)
+  expect is_refused(request(), code)
   expect test_db.read_rows() == before
 }
 
@@ -55,43 +48,78 @@ pub fn rupees(paise: Int) -> Text { "{paise / 100}.{(paise % 100).zero_pad(2)}" 
 
 // ## Pieces
 
-// The pieces that are finished, in repair and to be started again, on an order of one line.
-pub fn progress_of(order_id: Int) -> Text {
-  order = owner().get("/orders/{order_id}")
-  names: List<Str> = ["finished", "in_repair", "to_restart"]
-  expect table_of(order, "lines", names) == [figures(order, names)]
-  figures(order, names)
+pub data Totals {
+  ordered: Int,
+  finished: Int = 0,
+  in_repair: Int = 0,
+  to_restart: Int = 0,
+  canceled: Int = 0,
 }
 
-// The pieces that were ordered, finished, canceled and to be started again, on an order of one
-// line.
-pub fn totals_of(order_id: Int) -> Text {
+// The totals of an order of one line, which has to show the same ones.
+pub fn totals_of(order_id: Int) -> Totals {
   order = owner().get("/orders/{order_id}")
-  names: List<Str> = ["ordered", "finished", "canceled", "to_restart"]
-  expect table_of(order, "lines", names) == [figures(order, names)]
-  figures(order, names)
+  [totals, of_line] = ["", "lines.0."].map(at => Totals {
+    ordered: order.int_at("{at}ordered"),
+    finished: order.int_at("{at}finished"),
+    in_repair: order.int_at("{at}in_repair"),
+    to_restart: order.int_at("{at}to_restart"),
+    canceled: order.int_at("{at}canceled"),
+  }) else panic("there are two")
+
+  expect order.int_at("lines.size") == 1 and of_line == totals
+  totals
 }
 
-// The pieces that are ready for each stage, on an order of one line.
+// The pieces that are ready for each stage of an order's first line, as "carving: 0, inlay: 6".
 pub fn ready_on(order_id: Int) -> Text {
-  table_of(owner().get("/orders/{order_id}"), "lines.0.stages", ["ready"]).join(" ")
-}
-
-pub fn carving_counts(order_id: Int = 1) -> Text {
   order = owner().get("/orders/{order_id}")
-  table_of(order, "lines.0.stages", ["accepted", "written_off", "spoiled"])[0]
+  List
+    .filled_by(order.int_at("lines.0.stages.size"), at => {
+      "{order.text_at("lines.0.stages.{at}.craft")}: {order.int_at("lines.0.stages.{at}.ready")}"
+    })
+    .join(", ")
 }
 
-// A fault's pieces that are waiting, still out, repaired, written off and released.
-pub fn counts_of(fault_id: Int) -> Text {
+pub data StageCounts { accepted: Int, written_off: Int = 0, spoiled: Int = 0 }
+
+// The counts of an order's first stage.
+pub fn carving_counts(order_id: Int = 1) -> StageCounts {
+  order = owner().get("/orders/{order_id}")
+  StageCounts {
+    accepted: order.int_at("lines.0.stages.0.accepted"),
+    written_off: order.int_at("lines.0.stages.0.written_off"),
+    spoiled: order.int_at("lines.0.stages.0.spoiled"),
+  }
+}
+
+pub data FaultCounts {
+  waiting: Int = 0,
+  still_out: Int = 0,
+  repaired: Int = 0,
+  written_off: Int = 0,
+  released: Int = 0,
+  canceled: Int = 0,
+}
+
+pub fn counts_of(fault_id: Int) -> FaultCounts {
   fault = owner().get("/faults/{fault_id}")
-  figures(fault, ["waiting", "still_out", "repaired", "written_off", "released"])
+  FaultCounts {
+    waiting: fault.int_at("waiting"),
+    still_out: fault.int_at("still_out"),
+    repaired: fault.int_at("repaired"),
+    written_off: fault.int_at("written_off"),
+    released: fault.int_at("released"),
+    canceled: fault.int_at("canceled"),
+  }
 }
 
-pub fn work_to_send() -> List<Text> { all_items("/work", ["stage", "pieces"]) }
-
-pub fn ready_for_inlay() -> List<Text> {
-  table_of(owner().get("/work?stage=inlay"), "items", ["pieces"])
+// Each item of the list of work, as "inlay: 6".
+pub fn work_to_send(path: Str = "/work") -> List<Text> {
+  work = owner().get(path)
+  List.filled_by(work.int_at("items.size"), at => {
+    "{work.text_at("items.{at}.stage")}: {work.int_at("items.{at}.pieces")}"
+  })
 }
 
 pub fn open_orders() -> List<Text> { all_items("/orders?open=true", ["id"]) }
@@ -102,7 +130,15 @@ pub fn account_of(artisan_id: Int) -> Reply { owner().get("/artisans/{artisan_id
 
 pub fn earned_by(artisan_id: Int) -> Text { account_of(artisan_id).json_at("earned") }
 
-pub fn earnings() -> Text { all_items("/artisans", ["account.earned"]).join(" ") }
+// What every artisan has earned, as "Ramesh: 1500.00, Suresh: 0.00".
+pub fn earnings() -> Text {
+  listed = owner().get("/artisans")
+  List
+    .filled_by(listed.int_at("items.size"), at => {
+      "{listed.text_at("items.{at}.name")}: {listed.json_at("items.{at}.account.earned")}"
+    })
+    .join(", ")
+}
 
 pub fn entries_of(artisan_id: Int) -> List<Text> {
   entries = owner().get("/artisans/{artisan_id}/entries")

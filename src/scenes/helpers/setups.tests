@@ -69,13 +69,15 @@ pub fn work_on(line_id: Int, stage: Craft, pieces: Int, outcome: Str) {
     == 201
 }
 
+pub const earned_on_panels: Str = "Ramesh: 1500.00, Suresh: 800.00, Kamla: 240.00, Gopal: 0.00"
+
 // Line 1 is 10 panels. Slips 1 and 2 had all 10 accepted, and on slip 3 Kamla polished 6.
 pub fn with_panels(scene: fn()) {
   with_artisans(() => {
     _ = place_order([panels(10)])
     for stage in [Craft.carving, :inlay] { work_on(1, stage, 10, `{"accepted":10}`) }
     work_on(1, :polishing, 10, `{"accepted":6,"unworked":4}`)
-    expect earnings() == "1500.00 800.00 240.00 0.00"
+    expect earnings() == earned_on_panels
     scene()
   })
 }
