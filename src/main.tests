@@ -14,9 +14,9 @@ import server/two_worlds
 import ./model { ModelFault, ModelLine, ModelStage, Verdict, Workshop }
 import ./rules/craft { Craft }
 import ./scenes/helpers/replies {
-  FaultCounts, StageCounts, Totals, account_of, all_items, carving_counts, counts_of, earned_by,
-  earnings, entries_of, expect_refused, figures, is_refused, open_orders, ready_on, rupees,
-  table_of, totals_of, work_to_send,
+  FaultCounts, StageCounts, Totals, account_of, carving_counts, counts_of, earned_by, earnings,
+  expect_fields, expect_items, expect_list, expect_refused, ids_in, is_refused, open_orders,
+  ready_on, rupees, totals_of, work_to_send,
 }
 import ./scenes/helpers/requests {
   NewLine, TypedRate, add_artisan, bring_back, bring_back_unmatched, cancel, correct,
@@ -127,8 +127,8 @@ test "pieces return a few at a time, and only accepted ones move on" {
     expect bring_back(1, `{"accepted":3}`).int_at("slip.still_out") == 7
 
     second = bring_back(1, `{"accepted":1,"unworked":2,"written_off":1}`)
-    counts = ["returned", "written_off", "still_out"].map(name => second.int_at("slip.{name}"))
-    expect counts == [6, 1, 3] and not second.contains("rework_slip")
+    expect_fields(second, "slip.returned: 6, slip.written_off: 1, slip.still_out: 3")
+    expect not second.contains("rework_slip")
     expect owner().get("/slips/1/returns").int_at("items.1.unworked") == 2
 
     order = owner().get("/orders/1")
@@ -249,13 +249,22 @@ test "a mistaken payment is corrected by a new entry, and no further than what w
 
     corrected = hand_over(ramesh, "payment-corrections", "349.50")
     expect corrected.status() == 201 and corrected.json_at("account") == account_of(ramesh).body
-    expect figures(corrected, ["recorded.kind", "recorded.amount", "account.paid", "account.due"])
-      == `"payment_correction" 349.50 150.50 399.50`
+    expect_fields(
+      corrected,
+      `recorded.kind: "payment_correction", recorded.amount: 349.50, account.paid: 150.50, account.due: 399.50`,
+    )
     expect is_refused(hand_over(ramesh, "payment-corrections", "150.51"), "more_than_paid")
     expect hand_over(ramesh, "payment-corrections", "150.50").json_at("account.paid") == "0.00"
     expect hand_over(ramesh, "payments", "550").status() == 201
-    expect table_of(owner().get("/artisans/{ramesh}/entries"), "items", ["amount"])
-      == ["600.00", "50.00", "300.00", "200.00", "349.50", "150.50", "550.00"]
+    expect_list("/artisans/{ramesh}/entries", [
+      "amount: 600.00",
+      "amount: 50.00",
+      "amount: 300.00",
+      "amount: 200.00",
+      "amount: 349.50",
+      "amount: 150.50",
+      "amount: 550.00",
+    ])
   })
 }
 
@@ -311,8 +320,10 @@ test "an order shows who holds each line's remaining pieces" {
     _ = send(suresh, :inlay, 2)
 
     order = owner().get("/orders/1")
-    holders = table_of(order, "lines.0.holders", ["name", "stage", "pieces", "slips"])
-    expect holders == [`"Ramesh" "carving" 5 [2,3,5]`, `"Suresh" "inlay" 2 [6]`]
+    expect_items(order, "lines.0.holders", [
+      `name: "Ramesh", stage: "carving", pieces: 5, slips: [2,3,5]`,
+      `name: "Suresh", stage: "inlay", pieces: 2, slips: [6]`,
+    ])
     expect order.int_at("lines.0.to_restart") == 1
   })
 }
@@ -372,7 +383,10 @@ test "faulty pieces go back to their artisan even after they've dropped that cra
 test "a line's stages are done in the order that they were listed" {
   with_workshop(() => {
     added = order_for_haveli()
-    expect table_of(added, "lines.0.stages", ["craft", "ready"]) == [`"polishing" 6`, `"carving" 0`]
+    expect_items(added, "lines.0.stages", [
+      `craft: "polishing", ready: 6`,
+      `craft: "carving", ready: 0`,
+    ])
     expect is_refused(send(ramesh, :carving, 1, line_id: 2), "not_ready")
     expect is_refused(send(suresh, :inlay, 1, line_id: 2), "no_such_stage")
     expect is_refused(spoil(:inlay, 1, line_id: 2), "no_such_stage")
@@ -382,22 +396,27 @@ test "a line's stages are done in the order that they were listed" {
     expect spoil(:polishing, 1, line_id: 2).status() == 201
     work_on(2, :carving, 2, `{"accepted":2}`)
     expect restart(1, line_id: 2).int_at("line.finished") == 2
-    expect table_of(owner().get("/orders/2"), "lines.0.stages", ["craft", "ready"])
-      == [`"polishing" 3`, `"carving" 1`]
+    expect_items(owner().get("/orders/2"), "lines.0.stages", [
+      `craft: "polishing", ready: 3`,
+      `craft: "carving", ready: 1`,
+    ])
   })
 }
 
 test "each line is shown with its own item and customer" {
   with_workshop(() => {
-    expect table_of(order_for_haveli(), "lines", ["id", "item"])
-      == [`2 "panel"`, `3 "box"`, `4 "frame"`]
-    expect table_of(owner().get("/orders"), "items", ["customer"]) == [`"Hotel Amber"`, `"Haveli"`]
-    expect table_of(owner().get("/work"), "items", ["customer", "item", "stage"]) == [
-      `"Hotel Amber" "chair back" "carving"`,
-      `"Haveli" "panel" "polishing"`,
-      `"Haveli" "box" "inlay"`,
-      `"Haveli" "frame" "carving"`,
-    ]
+    expect_items(order_for_haveli(), "lines", [
+      `id: 2, item: "panel"`,
+      `id: 3, item: "box"`,
+      `id: 4, item: "frame"`,
+    ])
+    expect_list("/orders", [`customer: "Hotel Amber"`, `customer: "Haveli"`])
+    expect_list("/work", [
+      `customer: "Hotel Amber", item: "chair back", stage: "carving"`,
+      `customer: "Haveli", item: "panel", stage: "polishing"`,
+      `customer: "Haveli", item: "box", stage: "inlay"`,
+      `customer: "Haveli", item: "frame", stage: "carving"`,
+    ])
   })
 }
 
@@ -415,9 +434,13 @@ test "a return with no slip number stays on its own line and stage" {
     expect is_refused(bring_back_unmatched(ramesh, 2, :carving, `{"accepted":3}`), "more_than_out")
     expect bring_back_unmatched(ramesh, 9, :carving, `{"accepted":2}`).status() == 404
     matched = bring_back_unmatched(ramesh, 2, :carving, `{"accepted":2}`)
-    expect table_of(matched, "returns", ["slip.number", "earned"]) == ["5 300.00"]
-    expect table_of(owner().get("/slips?open=true"), "items", ["number", "still_out"])
-      == ["1 3", "2 3", "4 3", "6 3"]
+    expect_items(matched, "returns", ["slip.number: 5, earned: 300.00"])
+    expect_list("/slips?open=true", [
+      "number: 1, still_out: 3",
+      "number: 2, still_out: 3",
+      "number: 4, still_out: 3",
+      "number: 6, still_out: 3",
+    ])
   })
 }
 
@@ -430,11 +453,17 @@ test "an order's totals are the sums of its lines', and it's open until all are 
     work_on(3, :carving, 3, `{"accepted":3}`)
     work_on(4, :carving, 4, `{"accepted":4}`)
 
-    counts: List<Str> = ["id", "ordered", "finished", "to_restart"]
     order = owner().get("/orders/2")
-    expect table_of(order, "lines", counts) == ["2 6 5 1", "3 5 3 2", "4 4 4 0"]
-    expect counts.map(name => order.int_at(name)) == [2, 15, 12, 3]
-    expect table_of(owner().get("/orders?open=true"), "items", counts) == ["1 10 0 0", "2 15 12 3"]
+    expect_items(order, "lines", [
+      "id: 2, ordered: 6, finished: 5, to_restart: 1",
+      "id: 3, ordered: 5, finished: 3, to_restart: 2",
+      "id: 4, ordered: 4, finished: 4, to_restart: 0",
+    ])
+    expect_fields(order, "id: 2, ordered: 15, finished: 12, to_restart: 3")
+    expect_list("/orders?open=true", [
+      "id: 1, ordered: 10, finished: 0, to_restart: 0",
+      "id: 2, ordered: 15, finished: 12, to_restart: 3",
+    ])
 
     for (line_id, first_stage, pieces) in [(2, Craft.polishing, 1), (3, Craft.inlay, 2)] {
       expect owner().get("/orders?open=false").int_at("items.size") == 0
@@ -444,9 +473,12 @@ test "an order's totals are the sums of its lines', and it's open until all are 
       }
     }
 
-    expect table_of(owner().get("/orders?open=false"), "items", counts) == ["2 15 15 0"]
+    expect_list("/orders?open=false", ["id: 2, ordered: 15, finished: 15, to_restart: 0"])
     _ = spoil(:carving, 1, line_id: 4)
-    expect table_of(owner().get("/orders?open=true"), "items", counts) == ["1 10 0 0", "2 15 14 1"]
+    expect_list("/orders?open=true", [
+      "id: 1, ordered: 10, finished: 0, to_restart: 0",
+      "id: 2, ordered: 15, finished: 14, to_restart: 1",
+    ])
   })
 }
 
@@ -459,10 +491,11 @@ test "a holder has had a line's pieces since their oldest slip that's still open
       wait(1h)
     }
 
-    fields: List<Str> = ["slips", "since"]
-    expect table_of(owner().get("/orders/2"), "lines.2.holders", fields) == ["[2,3,4] {sent_at[1]}"]
+    expect_items(owner().get("/orders/2"), "lines.2.holders", [
+      "slips: [2,3,4], since: {sent_at[1]}",
+    ])
     _ = bring_back(2, `{"accepted":1}`)
-    expect table_of(owner().get("/orders/2"), "lines.2.holders", fields) == ["[3,4] {sent_at[2]}"]
+    expect_items(owner().get("/orders/2"), "lines.2.holders", ["slips: [3,4], since: {sent_at[2]}"])
   })
 }
 
@@ -476,9 +509,9 @@ test "an artisan, a slip and a line each list only their own history" {
     }
 
     for id in 1..=3 {
-      expect table_of(owner().get("/artisans/{id}/entries"), "items", ["amount"]) == ["{id}.00"]
-      expect table_of(owner().get("/slips/{id}/returns"), "items", ["written_off"]) == ["{id}"]
-      expect table_of(owner().get("/lines/{id}/adjustments"), "items", ["pieces"]) == ["{id}"]
+      expect_list("/artisans/{id}/entries", ["amount: {id}.00"])
+      expect_list("/slips/{id}/returns", ["written_off: {id}"])
+      expect_list("/lines/{id}/adjustments", ["pieces: {id}"])
     }
   })
 }
@@ -503,39 +536,50 @@ test "mistyped returns and payments are put right, and the mistakes stay in the 
     expect_refused("not_in_workshop", () => correct(1, `{"accepted":46}`))
     receipt = correct(1, `{"accepted":45}`)
     expect receipt.status() == 201 and receipt.json_at("slip") == owner().get("/slips/1").body
-    expect figures(receipt, ["slip.accepted", "slip.returned", "slip.still_out"]) == "5 5 45"
-    expect table_of(owner().get("/orders/1"), "lines.0.holders", ["name", "stage", "pieces"])
-      == [`"Ramesh" "carving" 45`, `"Gopal" "carving" 10`, `"Gopal" "inlay" 5`]
+    expect_fields(receipt, "slip.accepted: 5, slip.returned: 5, slip.still_out: 45")
+    expect_items(owner().get("/orders/1"), "lines.0.holders", [
+      `name: "Ramesh", stage: "carving", pieces: 45`,
+      `name: "Gopal", stage: "carving", pieces: 10`,
+      `name: "Gopal", stage: "inlay", pieces: 5`,
+    ])
     expect work_to_send("/work?stage=inlay") == []
     expect earned_by(ramesh) == "750.00"
     expect receipt.json_at("account") == account_of(ramesh).body
-    expect table_of(owner().get("/slips/1/returns"), "items", ["accepted"]) == ["50"]
-    expect figures(receipt, ["recorded.accepted", "recorded.written_off"]) == "45 0"
+    expect_list("/slips/1/returns", ["accepted: 50"])
+    expect_fields(receipt, "recorded.accepted: 45, recorded.written_off: 0")
     expect owner().get("/slips/1/corrections").json_at("items") == "[{receipt.json_at("recorded")}]"
-    entries: List<Text> = [`"earning" 7500.00 50 1`, `"earning_correction" 6750.00 45 1`]
-    expect entries_of(ramesh) == entries
+    entries: List<Text> = [
+      `kind: "earning", amount: 7500.00, pieces: 50, slip_number: 1`,
+      `kind: "earning_correction", amount: 6750.00, pieces: 45, slip_number: 1`,
+    ]
+
+    expect_list("/artisans/{ramesh}/entries", entries)
 
     // Pieces that were written off turn up.
     _ = bring_back(1, `{"written_off":3}`)
     _ = restart(1)
     expect_refused("not_written_off", () => correct(1, `{"written_off":3}`))
     expect_refused("not_in_workshop", () => correct(1, `{"written_off":2,"accepted":1}`))
-    expect figures(correct(1, `{"written_off":2}`), ["slip.written_off", "slip.still_out"])
-      == "1 44"
-    expect figures(owner().get("/orders/1"), ["lines.0.to_restart", "lines.0.restarted"]) == "0 1"
-    expect earned_by(ramesh) == "750.00" and entries_of(ramesh) == entries
+    expect_fields(correct(1, `{"written_off":2}`), "slip.written_off: 1, slip.still_out: 44")
+    expect_fields(owner().get("/orders/1"), "lines.0.to_restart: 0, lines.0.restarted: 1")
+    expect earned_by(ramesh) == "750.00"
+    expect_list("/artisans/{ramesh}/entries", entries)
 
     // Pay was handed over for a mistyped return.
     _ = bring_back(2, `{"accepted":10}`)
     _ = hand_over(gopal, "payments", "1500")
     expect_refused("already_paid", () => correct(2, `{"accepted":2}`))
     expect is_refused(hand_over(gopal, "payment-corrections", "1500.01"), "more_than_paid")
-    expect figures(hand_over(gopal, "payment-corrections", "300"), ["account.paid", "account.due"])
-      == "1200.00 300.00"
+    expect_fields(
+      hand_over(gopal, "payment-corrections", "300"),
+      "account.paid: 1200.00, account.due: 300.00",
+    )
     _ = hand_over(gopal, "advances", "300")
     expect correct(2, `{"accepted":2}`).status() == 201
-    expect figures(account_of(gopal), ["earned", "paid", "due", "advance_outstanding"])
-      == "1200.00 1200.00 0.00 300.00"
+    expect_fields(
+      account_of(gopal),
+      "earned: 1200.00, paid: 1200.00, due: 0.00, advance_outstanding: 300.00",
+    )
     expect work_to_send("/work?stage=inlay") == ["inlay: 8"]
 
     // Ruined pieces stay paid for.
@@ -547,15 +591,17 @@ test "mistyped returns and payments are put right, and the mistakes stay in the 
     _ = place_order([NewLine("panel", 2, [(:carving, 100)])])
     _ = send(ramesh, :carving, 2, line_id: 2, rate: 120)
     _ = bring_back(4, `{"accepted":2}`)
-    expect earned_by(ramesh) == "990.00" and all_items("/orders?open=true", ["id"]) == ["1"]
+    expect earned_by(ramesh) == "990.00"
+    expect open_orders() == [1]
     client = owner().with_header("idempotency-key", "k")
     first = client.post("/slips/4/corrections", `{"accepted":1}`)
     expect first.status() == 201
     expect client.post("/slips/4/corrections", `{"accepted":1}`).body == first.body
     expect earned_by(ramesh) == "870.00"
-    expect all_items("/orders?open=true", ["id", "finished"]) == ["1 0", "2 1"]
+    expect_list("/orders?open=true", ["id: 1, finished: 0", "id: 2, finished: 1"])
     matched = bring_back_unmatched(ramesh, 2, :carving, `{"accepted":1}`)
-    expect table_of(matched, "returns", ["slip.number"]) == ["4"] and earned_by(ramesh) == "990.00"
+    expect_items(matched, "returns", ["slip.number: 4"])
+    expect earned_by(ramesh) == "990.00"
   })
 }
 
@@ -606,7 +652,10 @@ test "a correction works at a rate of nothing, and after the artisan has dropped
     _ = bring_back(1, `{"accepted":2}`)
     _ = edit_artisan(ramesh, "Ramesh", [:inlay])
     expect correct(1, `{"accepted":2}`).int_at("slip.still_out") == 2
-    expect entries_of(ramesh) == [`"earning" 0.00 2 1`, `"earning_correction" 0.00 2 1`]
+    expect_list("/artisans/{ramesh}/entries", [
+      `kind: "earning", amount: 0.00, pieces: 2, slip_number: 1`,
+      `kind: "earning_correction", amount: 0.00, pieces: 2, slip_number: 1`,
+    ])
   })
 }
 
@@ -622,13 +671,15 @@ fn find_loose_inlay() {
   body = `{"after_stage":"inlay","stage":"inlay","pieces":4,"note":"loose inlay"}`
   fault = owner().post("/lines/1/faults", body)
   expect fault.status() == 201 and fault.body == owner().get("/faults/1").body
-  expect figures(fault, ["id", "line_id", "after_stage", "stage", "pieces", "note"])
-    == `1 1 "inlay" "inlay" 4 "loose inlay"`
+  expect_fields(
+    fault,
+    `id: 1, line_id: 1, after_stage: "inlay", stage: "inlay", pieces: 4, note: "loose inlay"`,
+  )
   expect fault.text_at("made_at").starts_with("2027-03-01") and not fault.contains("redo_from")
   expect counts_of(1) == FaultCounts { waiting: 4 }
   expect totals_of(1) == Totals { ordered: 10, finished: 6, in_repair: 4 }
   expect work_to_send() == []
-  expect all_items("/orders", ["in_repair"]) == ["4"]
+  expect_list("/orders", ["in_repair: 4"])
   expect is_refused(send(kamla, :polishing, 1), "not_ready")
   expect earnings() == earned_on_panels
 }
@@ -641,15 +692,14 @@ fn repair_for_nothing() {
 
   slip = send_for_repair(1, suresh, 4)
   expect slip.status() == 201 and slip.body == owner().get("/slips/4").body
-  expect figures(slip, ["stage", "rate", "fault_id", "note"]) == `"inlay" 0.00 1 "loose inlay"`
+  expect_fields(slip, `stage: "inlay", rate: 0.00, fault_id: 1, note: "loose inlay"`)
   expect not owner().get("/slips/2").contains("fault_id")
   order = owner().get("/orders/1")
-  expect table_of(order, "lines.0.holders", ["name", "pieces"]) == [`"Suresh" 4`]
-  expect figures(order, ["lines.0.stages.1.still_out", "lines.0.stages.1.accepted"]) == "0 10"
+  expect_items(order, "lines.0.holders", [`name: "Suresh", pieces: 4`])
+  expect_fields(order, "lines.0.stages.1.still_out: 0, lines.0.stages.1.accepted: 10")
 
   receipt = bring_back(4, `{"accepted":1,"rework":1,"unworked":1,"written_off":1}`)
-  expect figures(receipt, ["rework_slip.number", "rework_slip.rate", "rework_slip.fault_id"])
-    == "5 0.00 1"
+  expect_fields(receipt, "rework_slip.number: 5, rework_slip.rate: 0.00, rework_slip.fault_id: 1")
   expect counts_of(1) == FaultCounts { waiting: 1, still_out: 1, repaired: 1, written_off: 1 }
   expect work_to_send() == ["polishing: 1"]
   expect totals_of(1) == Totals { ordered: 10, finished: 6, in_repair: 2, to_restart: 1 }
@@ -660,10 +710,12 @@ fn repair_at_a_rate() {
   expect send_for_repair(1, gopal, 1, rate: 30).int_at("number") == 6
   expect is_refused(bring_back_unmatched(gopal, 1, :inlay, `{"accepted":1}`), "holds_repairs")
   matched = bring_back_unmatched(gopal, 1, :inlay, `{"accepted":1}`, fault_id: 1)
-  expect table_of(matched, "returns", ["slip.number"]) == ["6"] and earned_by(gopal) == "30.00"
+  expect_items(matched, "returns", ["slip.number: 6"])
+  expect earned_by(gopal) == "30.00"
 
   expect bring_back(5, `{"accepted":1}`).status() == 201
-  expect work_to_send() == ["polishing: 3"] and all_items("/faults?open=true", ["id"]) == []
+  expect work_to_send() == ["polishing: 3"]
+  expect ids_in("/faults?open=true") == []
 }
 
 fn repair_and_polish_again() {
@@ -687,7 +739,7 @@ fn repair_and_polish_again() {
 fn correct_repairs() {
   expect_refused("not_in_workshop", () => correct(7, `{"accepted":1}`))
   expect correct(4, `{"written_off":1}`).status() == 201
-  expect all_items("/faults?open=true", ["id", "still_out"]) == ["1 1"]
+  expect_list("/faults?open=true", ["id: 1, still_out: 1"])
   expect totals_of(1) == Totals { ordered: 10, finished: 9, in_repair: 1 }
 
   expect bring_back(4, `{"accepted":1}`).status() == 201
@@ -703,7 +755,7 @@ fn correct_repairs() {
 fn repair_finished_stools() {
   _ = place_order([NewLine("stool", 2, [(:carving, 100)])])
   work_on(2, :carving, 2, `{"accepted":2}`)
-  expect all_items("/orders?open=true", ["id"]) == ["1"]
+  expect open_orders() == [1]
   expect is_refused(set_aside(2, :carving, :inlay, line_id: 2), "no_such_stage")
 
   client = owner().with_header("idempotency-key", "k")
@@ -712,19 +764,19 @@ fn repair_finished_stools() {
     expect fault.status() == 201 and fault.int_at("id") == 3
   }
 
-  expect all_items("/faults", ["id"]) == ["1", "2", "3"]
-  expect all_items("/orders?open=true", ["id"]) == ["1", "2"]
+  expect ids_in("/faults") == [1, 2, 3]
+  expect open_orders() == [1, 2]
   expect is_refused(spoil(:carving, 1, line_id: 2), "not_in_workshop")
   expect_refused("not_in_workshop", () => correct(9, `{"accepted":1}`))
 
   _ = bring_back(send_for_repair(3, ramesh, 2).int_at("number"), `{"accepted":2}`)
   expect totals_of(2) == Totals { ordered: 2, finished: 2 }
-  expect all_items("/orders?open=true", ["id"]) == ["1"]
+  expect open_orders() == [1]
   expect earned_by(ramesh) == "1700.00"
 }
 
 fn ask_wrongly_about_faults() {
-  expect all_items("/faults?line_id=1&stage=carving", ["id"]) == ["2"]
+  expect ids_in("/faults?line_id=1&stage=carving") == [2]
   for (path, name) in [
     ("/faults?line=1", "line"),
     ("/faults?open=", "open"),
@@ -819,8 +871,8 @@ test "released pieces go back where they were found, even if a repair would have
     expect release(2, 2).status() == 201
     expect totals_of(1) == Totals { ordered: 10, finished: 6, in_repair: 1 }
     expect is_refused(release(2, 1), "not_ready")
-    expect all_items("/faults?open=true", ["id"]) == ["1"]
-    expect all_items("/faults?open=false", ["id"]) == ["2"]
+    expect ids_in("/faults?open=true") == [1]
+    expect ids_in("/faults?open=false") == [2]
     expect earnings() == earned_on_panels
   })
 }
@@ -858,9 +910,8 @@ test "a return with no slip number matches one fault's slips, or else ordinary o
     _ = send_for_repair(2, ramesh, 2, rate: 7)
     _ = send_for_repair(1, ramesh, 2, rate: 5)
     _ = send(ramesh, :carving, 4)
-    expect table_of(owner().get("/orders/1"), "lines.0.holders", ["pieces", "slips"])
-      == ["9 [2,3,4,5]"]
-    expect all_items("/slips?open=true", ["number"]) == ["2", "3", "4", "5"]
+    expect_items(owner().get("/orders/1"), "lines.0.holders", ["pieces: 9, slips: [2,3,4,5]"])
+    expect_list("/slips?open=true", ["number: 2", "number: 3", "number: 4", "number: 5"])
 
     three = `{"accepted":2,"rework":1}`
     for (stage, fault_id) in [(Craft.inlay, 1), (Craft.carving, 2)] {
@@ -868,7 +919,10 @@ test "a return with no slip number matches one fault's slips, or else ordinary o
     }
 
     repairs = bring_back_unmatched(ramesh, 1, :carving, three, fault_id: 1)
-    expect table_of(repairs, "returns", ["slip.number", "earned"]) == ["2 5.00", "4 5.00"]
+    expect_items(repairs, "returns", [
+      "slip.number: 2, earned: 5.00",
+      "slip.number: 4, earned: 5.00",
+    ])
     expect counts_of(1) == FaultCounts { still_out: 1, repaired: 2 }
     expect counts_of(2) == FaultCounts { waiting: 1, still_out: 2 }
 
@@ -879,7 +933,7 @@ test "a return with no slip number matches one fault's slips, or else ordinary o
     }
 
     ordinary = bring_back_unmatched(ramesh, 1, :carving, three)
-    expect table_of(ordinary, "returns", ["slip.number", "earned"]) == ["5 300.00"]
+    expect_items(ordinary, "returns", ["slip.number: 5, earned: 300.00"])
     expect counts_of(1) == FaultCounts { waiting: 1, repaired: 2 }
     expect counts_of(2) == FaultCounts { waiting: 3 }
   })
@@ -953,10 +1007,12 @@ test "a repair's correction gets the first refusal that applies, and looks where
 fn cancel_before_any_work() {
   receipt = owner().post("/lines/1/cancellations", `{"pieces":4,"note":"hotel wants 16"}`)
   expect receipt.status() == 201 and not receipt.contains("after_stage")
-  expect figures(receipt, ["recorded.kind", "recorded.pieces", "recorded.note"])
-    == `"cancellation" 4 "hotel wants 16"`
-  expect figures(receipt, ["line.ordered", "line.canceled"]) == "20 4"
-  expect work_to_send() == ["carving: 16"] and open_orders() == ["1"]
+  expect_fields(
+    receipt,
+    `recorded.kind: "cancellation", recorded.pieces: 4, recorded.note: "hotel wants 16"`,
+  )
+  expect_fields(receipt, "line.ordered: 20, line.canceled: 4")
+  expect work_to_send() == ["carving: 16"] and open_orders() == [1]
   expect is_refused(send(ramesh, :carving, 17), "not_ready")
 }
 
@@ -988,14 +1044,18 @@ fn cancel_the_rest() {
   expect totals_of(1) == Totals { ordered: 20, finished: 6, canceled: 14 }
   expect work_to_send() == []
   expect open_orders() == []
-  expect all_items("/lines/1/adjustments", ["kind", "pieces"])
-    == [`"cancellation" 4`, `"cancellation" 3`, `"cancellation" 5`, `"cancellation" 2`]
+  expect_list("/lines/1/adjustments", [
+    `kind: "cancellation", pieces: 4`,
+    `kind: "cancellation", pieces: 3`,
+    `kind: "cancellation", pieces: 5`,
+    `kind: "cancellation", pieces: 2`,
+  ])
 }
 
 fn cancel_a_spoiled_piece() {
   expect spoil(:polishing, 1).int_at("line.canceled") == 14
   expect totals_of(1) == Totals { ordered: 20, finished: 5, to_restart: 1, canceled: 14 }
-  expect open_orders() == ["1"]
+  expect open_orders() == [1]
   expect cancel(1).status() == 201
   expect totals_of(1) == Totals { ordered: 20, finished: 5, canceled: 15 }
   expect open_orders() == []
@@ -1005,11 +1065,11 @@ fn cancel_a_spoiled_piece() {
 fn cancel_a_whole_order() {
   _ = place_order([NewLine("stool", 3, [(:carving, 100)]), NewLine("tray", 2, [(:carving, 100)])])
   expect cancel(3, line_id: 2).status() == 201
-  expect all_items("/orders?open=true", ["id", "ordered", "canceled"]) == ["2 5 3"]
-  expect all_items("/work", ["item", "pieces"]) == [`"tray" 2`]
+  expect_list("/orders?open=true", ["id: 2, ordered: 5, canceled: 3"])
+  expect_list("/work", [`item: "tray", pieces: 2`])
 
   expect cancel(2, line_id: 3).status() == 201 and open_orders() == []
-  expect all_items("/orders?open=false", ["id", "canceled"]) == ["1 15", "2 5"]
+  expect_list("/orders?open=false", ["id: 1, canceled: 15", "id: 2, canceled: 5"])
 }
 
 fn cancel_wrongly() {
@@ -1041,7 +1101,7 @@ test "pieces on a slip can be canceled only once they're back, and their pay is 
     _ = send(ramesh, :carving, 6)
     expect_refused("more_than_unfinished", () => cancel(11))
     for pieces in [10, 5] { expect_refused("not_in_workshop", () => cancel(pieces)) }
-    expect cancel(4).status() == 201 and open_orders() == ["1"]
+    expect cancel(4).status() == 201 and open_orders() == [1]
     expect_refused("more_than_unfinished", () => cancel(7))
 
     _ = bring_back(1, `{"accepted":3,"rework":1,"unworked":1,"written_off":1}`)
@@ -1097,7 +1157,7 @@ fn return_repairs_beside_new_work() {
   work_on(1, :carving, 3, `{"accepted":3}`)
   expect send(ramesh, :carving, 4).int_at("number") == 2
   expect set_aside(3, :carving, :carving).int_at("id") == 1
-  expect figures(send_for_repair(1, ramesh, 3), ["number", "rate"]) == "3 0.00"
+  expect_fields(send_for_repair(1, ramesh, 3), "number: 3, rate: 0.00")
 
   before = test_db.read_rows()
   for pieces in [3, 8] {
@@ -1112,9 +1172,9 @@ fn return_repairs_beside_new_work() {
   expect is_refused(bring_back_unmatched(ramesh, 1, :carving, `{"accepted":1}`), "holds_repairs")
 
   expect bring_back(3, `{"unworked":1}`).status() == 201
-  expect table_of(bring_back_unmatched(ramesh, 1, :carving, `{"accepted":3}`), "returns", [
-    "slip.number",
-  ]) == ["2"]
+  expect_items(bring_back_unmatched(ramesh, 1, :carving, `{"accepted":3}`), "returns", [
+    "slip.number: 2",
+  ])
   expect earned_by(ramesh) == "1050.00"
   expect ready_on(1) == "carving: 0, polishing: 6"
   expect totals_of(1) == Totals { ordered: 7, in_repair: 1 }
@@ -1128,9 +1188,9 @@ fn return_paid_repairs() {
   expect is_refused(bring_back_unmatched(ramesh, 2, :carving, `{"accepted":1}`), "holds_repairs")
 
   expect send(suresh, :carving, 2, line_id: 2).status() == 201
-  expect table_of(bring_back_unmatched(suresh, 2, :carving, `{"accepted":2}`), "returns", [
-    "earned",
-  ]) == ["200.00"]
+  expect_items(bring_back_unmatched(suresh, 2, :carving, `{"accepted":2}`), "returns", [
+    "earned: 200.00",
+  ])
 }
 
 fn take_back_spoilage() {
@@ -1142,8 +1202,10 @@ fn take_back_spoilage() {
 
   receipt = correct_spoilage(:carving, 45, line_id: 3)
   expect receipt.status() == 201
-  expect figures(receipt, ["recorded.kind", "recorded.after_stage", "recorded.pieces"])
-    == `"spoilage_correction" "carving" 45`
+  expect_fields(
+    receipt,
+    `recorded.kind: "spoilage_correction", recorded.after_stage: "carving", recorded.pieces: 45`,
+  )
   expect receipt.int_at("line.to_restart") == 5
   expect totals_of(3) == Totals { ordered: 50, to_restart: 5 }
   expect ready_on(3) == "carving: 0, polishing: 45"
@@ -1161,14 +1223,14 @@ fn take_back_spoilage() {
   expect ready_on(3) == "carving: 3, polishing: 47"
   expect totals_of(3) == Totals { ordered: 50 }
   expect carving_counts(3) == StageCounts { accepted: 50, spoiled: 3 }
-  expect all_items("/lines/3/adjustments", ["pieces"]) == ["50", "45", "3", "2"]
+  expect_list("/lines/3/adjustments", ["pieces: 50", "pieces: 45", "pieces: 3", "pieces: 2"])
   expect earned_by(ramesh) == "8750.00"
 }
 
 fn take_back_spoilage_of_finished_pieces() {
   expect place_order([NewLine("tray", 10, [(:carving, 100)])]).int_at("id") == 4
   work_on(4, :carving, 10, `{"accepted":10}`)
-  expect spoil(:carving, 2, line_id: 4).status() == 201 and open_orders().has("4")
+  expect spoil(:carving, 2, line_id: 4).status() == 201 and open_orders().has(4)
 
   client = owner().with_header("idempotency-key", "k")
   (path, body) = ("/lines/4/spoilage-corrections", `{"after_stage":"carving","pieces":2}`)
@@ -1176,8 +1238,8 @@ fn take_back_spoilage_of_finished_pieces() {
   expect first.status() == 201 and client.post(path, body).body == first.body
   expect totals_of(4) == Totals { ordered: 10, finished: 10 }
   expect carving_counts(4) == StageCounts { accepted: 10 }
-  expect not open_orders().has("4")
-  expect all_items("/lines/4/adjustments", ["kind"]) == [`"spoilage"`, `"spoilage_correction"`]
+  expect not open_orders().has(4)
+  expect_list("/lines/4/adjustments", [`kind: "spoilage"`, `kind: "spoilage_correction"`])
 
   for pieces in [0, 1_000_001] {
     expect correct_spoilage(:carving, pieces, line_id: 4).status() == 400
@@ -1205,15 +1267,16 @@ fn cancel_faulty_trays() {
 
   receipt = cancel(2, line_id: 4, fault_id: 3)
   expect receipt.status() == 201 and not receipt.contains("after_stage")
-  expect figures(receipt, ["recorded.kind", "recorded.fault_id"]) == `"cancellation" 3`
-  expect figures(receipt, ["line.in_repair", "line.canceled"]) == "1 2"
+  expect_fields(receipt, `recorded.kind: "cancellation", recorded.fault_id: 3`)
+  expect_fields(receipt, "line.in_repair: 1, line.canceled: 2")
   expect counts_of(3) == FaultCounts { still_out: 1, canceled: 2 }
 
   expect bring_back(repair, `{"unworked":1}`).status() == 201
   expect cancel(1, line_id: 4, fault_id: 3).status() == 201
   expect totals_of(4) == Totals { ordered: 10, finished: 7, canceled: 3 }
   expect carving_counts(4) == StageCounts { accepted: 10 }
-  expect not all_items("/faults?open=true", ["id"]).has("3") and not open_orders().has("4")
+  expect not ids_in("/faults?open=true").has(3)
+  expect not open_orders().has(4)
   expect earned_by(ramesh) == "9750.00"
 }
 
@@ -1371,7 +1434,7 @@ test "a list refuses a filter that it doesn't have" {
       expect refusal.status() == 400 and refusal.text_at("field") == name
     }
 
-    expect table_of(owner().get("/slips?artisan_id={gopal}&limit=1"), "items", ["number"]) == ["2"]
+    expect_items(owner().get("/slips?artisan_id={gopal}&limit=1"), "items", ["number: 2"])
   })
 }
 
@@ -1431,7 +1494,7 @@ test "every list refuses a filter with no value, and an empty `after` is its fir
     }
 
     expect filters == 9
-    expect table_of(owner().get("/slips?after="), "items", ["number"]) == ["1"]
+    expect_items(owner().get("/slips?after="), "items", ["number: 1"])
   })
 }
 
@@ -1516,7 +1579,7 @@ test "a return with no slip number needs pieces, and open slips at one rate" {
 
     _ = bring_back(1, `{"accepted":2}`)
     matched = bring_back_unmatched(ramesh, 1, :carving, `{"accepted":2}`)
-    expect table_of(matched, "returns", ["slip.number", "earned"]) == ["2 0.00"]
+    expect_items(matched, "returns", ["slip.number: 2, earned: 0.00"])
   })
 }
 
@@ -1786,7 +1849,7 @@ test "a spoilage correction and a fault's cancellation that are retried are each
     _ = simulate(() => client.post(path, body))
     expect client.post(path, body).status() == 201
     expect totals_of(1) == after
-    expect all_items("/lines/1/adjustments", ["pieces"]) == ["5", "2"]
+    expect_list("/lines/1/adjustments", ["pieces: 5", "pieces: 2"])
   })
 }
 
@@ -1797,7 +1860,7 @@ test "a cancellation that's retried is made once, whatever fails" {
     (client, path) = (owner().with_header("idempotency-key", "k"), "/lines/1/cancellations")
     _ = simulate(() => client.post(path, `{"pieces":3}`))
     expect client.post(path, `{"pieces":3}`).status() == 201
-    expect all_items("/lines/1/adjustments", ["pieces"]) == ["3"]
+    expect_list("/lines/1/adjustments", ["pieces: 3"])
     expect totals_of(1) == Totals { ordered: 10, canceled: 3 }
     expect work_to_send() == ["inlay: 7"]
   })
@@ -1825,8 +1888,7 @@ test "a fault, a release and a repair slip that are retried are each made once" 
     client = owner().with_header("idempotency-key", "k")
     _ = simulate(() => client.post(path, body))
     expect client.post(path, body).status() == 201
-    expect all_items("/faults", ["id"]).map(id => counts_of(id.to_int() else panic("it's an id")))
-      == after
+    expect ids_in("/faults").map(id => counts_of(id)) == after
   })
 }
 
@@ -2495,9 +2557,9 @@ fn with_older_books(migrations: Int, later_rows: [Sql] = [], scene: fn()) {
 test "books from before corrections open with the same figures, and can be corrected" {
   with_older_books(migrations: 38, () => {
     expect test_db.rows("select count(*) from slip_correction") == [["0"]]
-    expect figures(account_of(ramesh), ["earned", "paid", "due"]) == "450.00 100.00 350.00"
-    expect figures(owner().get("/slips/1"), ["accepted", "written_off", "still_out"]) == "3 1 2"
-    expect figures(owner().get("/orders/1"), ["ordered", "finished", "to_restart"]) == "10 3 1"
+    expect_fields(account_of(ramesh), "earned: 450.00, paid: 100.00, due: 350.00")
+    expect_fields(owner().get("/slips/1"), "accepted: 3, written_off: 1, still_out: 2")
+    expect_fields(owner().get("/orders/1"), "ordered: 10, finished: 3, to_restart: 1")
 
     expect hand_over(ramesh, "payment-corrections", "100").status() == 201
     expect correct(1, `{"accepted":3,"written_off":1}`).json_at("account.earned") == "0.00"
@@ -2506,11 +2568,12 @@ test "books from before corrections open with the same figures, and can be corre
 
 test "books from before faults open with the same figures, and their pieces can be repaired" {
   with_older_books(migrations: 50, () => {
-    expect figures(account_of(ramesh), ["earned", "paid", "due"]) == "450.00 100.00 350.00"
+    expect_fields(account_of(ramesh), "earned: 450.00, paid: 100.00, due: 350.00")
     expect totals_of(1) == Totals { ordered: 10, finished: 3, to_restart: 1 }
     expect not owner().get("/slips/1").contains("fault_id")
-    counts: List<Str> = ["ready", "still_out", "accepted", "written_off"]
-    expect table_of(owner().get("/orders/1"), "lines.0.stages", counts) == ["4 2 3 1"]
+    expect_items(owner().get("/orders/1"), "lines.0.stages", [
+      "ready: 4, still_out: 2, accepted: 3, written_off: 1",
+    ])
 
     _ = set_aside(3, :carving, :carving)
     expect send_for_repair(1, ramesh, 3).json_at("rate") == "0.00"
@@ -2522,14 +2585,14 @@ test "books from before faults open with the same figures, and their pieces can 
 test "books from before cancellations open with the same figures, and none canceled" {
   with_older_books(migrations: 75, () => {
     expect totals_of(1) == Totals { ordered: 10, finished: 3, to_restart: 1 }
-    expect open_orders() == ["1"]
+    expect open_orders() == [1]
     expect work_to_send() == ["carving: 4"]
     expect carving_counts() == StageCounts { accepted: 3, written_off: 1 }
 
     expect cancel(5).status() == 201
     expect totals_of(1) == Totals { ordered: 10, finished: 3, canceled: 5 }
     expect work_to_send() == []
-    expect figures(account_of(ramesh), ["earned", "paid", "due"]) == "450.00 100.00 350.00"
+    expect_fields(account_of(ramesh), "earned: 450.00, paid: 100.00, due: 350.00")
   })
 }
 
@@ -2567,7 +2630,7 @@ test "older books keep their invisible names, and their spoilage and faults can 
     expect totals_of(1) == Totals { ordered: 10, finished: 1, canceled: 3 }
       and bring_back_unmatched(ramesh, 1, :carving, `{"accepted":2}`).status() == 201
     expect edit_artisan(ramesh, "Ramesh", [:carving]).status() == 200
-    expect figures(account_of(ramesh), ["earned", "paid", "due"]) == "750.00 100.00 650.00"
+    expect_fields(account_of(ramesh), "earned: 750.00, paid: 100.00, due: 650.00")
   })
 }
 
@@ -2595,8 +2658,13 @@ test "a return over many slips updates its line and its artisan's account only o
 
     expect refusal_of(logging) == "it was saved"
     matched = bring_back_unmatched(ramesh, 1, :carving, `{"accepted":5,"rework":2,"written_off":3}`)
-    expect table_of(matched, "returns", ["earned"])
-      == ["300.00", "300.00", "150.00", "0.00", "0.00"]
+    expect_items(matched, "returns", [
+      "earned: 300.00",
+      "earned: 300.00",
+      "earned: 150.00",
+      "earned: 0.00",
+      "earned: 0.00",
+    ])
 
     // Two stages change, since the accepted pieces are now ready for inlay.
     expect test_db.rows("select name, count(*) from updated group by name order by name")
@@ -2605,6 +2673,25 @@ test "a return over many slips updates its line and its artisan's account only o
 }
 
 // ## Against a plain model
+
+// The given fields of each item in one of a reply's lists, with spaces between them.
+fn table_of(reply: Reply, list: Str, fields: [Str]) -> List<Text> {
+  List.filled_by(reply.int_at("{list}.size"), at => {
+    fields.map(field => reply.json_at("{list}.{at}.{field}")).join(" ")
+  })
+}
+
+// The fields of every item in a list, as `table_of` gives them, however many pages that takes.
+fn all_items(path: Str, fields: [Str], limit: Int = 100) -> List<Text> {
+  first_page = "{path}{if path.contains("?") { "&" } else { "?" }}limit={limit}"
+  var page = owner().get(first_page), items = List<Text>()
+  loop {
+    expect page.int_at("items.size") <= limit
+    items.append(table_of(page, "items", fields))
+    next = json.parse(page.body).at("next").opt_text() else return items
+    page = owner().get("{first_page}&after={next}")
+  }
+}
 
 // Half are accepted, so that pieces get as far as the last stage.
 fn draw_verdicts(count: Int, edit rng: random.Rng) -> List<Verdict> {

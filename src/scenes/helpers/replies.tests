@@ -20,28 +20,54 @@ pub fn expect_refused(code: Str, request: fn() -> Reply) {
 
 // ## Fields and lists
 
-// The given fields of a reply, with spaces between them.
-pub fn figures(reply: Reply, fields: [Str]) -> Text {
-  fields.map(field => reply.json_at(field)).join(" ")
+// These three take the fields that they expect as `slip.accepted: 5, note: "loose inlay"`. Each
+// value is JSON, and has to match exactly.
+
+pub fn expect_fields(reply: Reply, wanted: Str) { expect fields_like(wanted, reply, "") == wanted }
+
+// `wanted` has the fields of every item in one of the reply's lists.
+pub fn expect_items(reply: Reply, list: Str, wanted: [Text]) {
+  expect reply.int_at("{list}.size") == wanted.size
+  for at, fields in wanted { expect fields_like(fields, reply, "{list}.{at}.") == fields }
 }
 
-// The given fields of each item in one of a reply's lists, with spaces between them.
-pub fn table_of(reply: Reply, list: Str, fields: [Str]) -> List<Text> {
-  List.filled_by(reply.int_at("{list}.size"), at => {
-    fields.map(field => reply.json_at("{list}.{at}.{field}")).join(" ")
-  })
-}
-
-// The fields of every item in a list, as `table_of` gives them, however many pages that takes.
-pub fn all_items(path: Str, fields: [Str], limit: Int = 100) -> List<Text> {
-  first_page = "{path}{if path.contains("?") { "&" } else { "?" }}limit={limit}"
-  var page = owner().get(first_page), items = List<Text>()
-  loop {
-    expect page.int_at("items.size") <= limit
-    items.append(table_of(page, "items", fields))
-    next = json.parse(page.body).at("next").opt_text() else return items
-    page = owner().get("{first_page}&after={next}")
+// `wanted` has the fields of every item that a route lists, however many pages that takes.
+pub fn expect_list(path: Str, wanted: [Text], limit: Int = 100) {
+  var seen = 0
+  for page in pages_of(path, limit) {
+    size = page.int_at("items.size")
+    expect size <= limit and seen + size <= wanted.size
+    expect_items(page, "items", wanted[seen..seen + size])
+    seen += size
   }
+
+  expect seen == wanted.size
+}
+
+// The fields that `wanted` names, written in the same way, but with the reply's values.
+fn fields_like(wanted: Str, reply: Reply, prefix: Str) -> Text {
+  wanted.split_text(", ")
+    .map(field => {
+      (name, _) = field.cut(':')
+      "{name}: {reply.json_at("{prefix}{name}")}"
+    })
+    .join(", ")
+}
+
+fn pages_of(path: Str, limit: Int = 100) -> List<Reply> {
+  first_page = "{path}{if path.contains("?") { "&" } else { "?" }}limit={limit}"
+  var pages: List<Reply> = [owner().get(first_page)]
+  while json.parse(pages[pages.size - 1].body).at("next").opt_text() is some(next) {
+    pages.push(owner().get("{first_page}&after={next}"))
+  }
+
+  pages
+}
+
+pub fn ids_in(path: Str) -> List<Int> {
+  pages_of(path).flat_map(page => {
+    List.filled_by(page.int_at("items.size"), at => page.int_at("items.{at}.id"))
+  })
 }
 
 pub fn rupees(paise: Int) -> Text { "{paise / 100}.{(paise % 100).zero_pad(2)}" }
@@ -122,7 +148,7 @@ pub fn work_to_send(path: Str = "/work") -> List<Text> {
   })
 }
 
-pub fn open_orders() -> List<Text> { all_items("/orders?open=true", ["id"]) }
+pub fn open_orders() -> List<Int> { ids_in("/orders?open=true") }
 
 // ## Money
 
@@ -138,9 +164,4 @@ pub fn earnings() -> Text {
       "{listed.text_at("items.{at}.name")}: {listed.json_at("items.{at}.account.earned")}"
     })
     .join(", ")
-}
-
-pub fn entries_of(artisan_id: Int) -> List<Text> {
-  entries = owner().get("/artisans/{artisan_id}/entries")
-  table_of(entries, "items", ["kind", "amount", "pieces", "slip_number"])
 }
