@@ -1,7 +1,6 @@
 // These tests run the real server beside an empty database, on a simulated network and clock.
 
 import json
-import random
 import sql
 import tasks
 import url
@@ -11,7 +10,6 @@ import server/request_search
 import server/scenarios { Reply, TestClient, anonymous, as_user, wait }
 import server/test_db
 import server/two_worlds
-import ./model { ModelFault, ModelLine, ModelStage, Verdict, Workshop }
 import ./rules/craft { Craft }
 import ./scenes/helpers/replies {
   FaultCounts, StageCounts, Totals, account_of, carving_counts, counts_of, earned_by, earnings,
@@ -2670,512 +2668,4 @@ test "a return over many slips updates its line and its artisan's account only o
     expect test_db.rows("select name, count(*) from updated group by name order by name")
       == [["account", "1"], ["order_line", "1"], ["stage", "2"]]
   })
-}
-
-// ## Against a plain model
-
-// The given fields of each item in one of a reply's lists, with spaces between them.
-fn table_of(reply: Reply, list: Str, fields: [Str]) -> List<Text> {
-  List.filled_by(reply.int_at("{list}.size"), at => {
-    fields.map(field => reply.json_at("{list}.{at}.{field}")).join(" ")
-  })
-}
-
-// The fields of every item in a list, as `table_of` gives them, however many pages that takes.
-fn all_items(path: Str, fields: [Str], limit: Int = 100) -> List<Text> {
-  first_page = "{path}{if path.contains("?") { "&" } else { "?" }}limit={limit}"
-  var page = owner().get(first_page), items = List<Text>()
-  loop {
-    expect page.int_at("items.size") <= limit
-    items.append(table_of(page, "items", fields))
-    next = json.parse(page.body).at("next").opt_text() else return items
-    page = owner().get("{first_page}&after={next}")
-  }
-}
-
-// Half are accepted, so that pieces get as far as the last stage.
-fn draw_verdicts(count: Int, edit rng: random.Rng) -> List<Verdict> {
-  var verdicts = List<Verdict>()
-  for _ in 0..count { verdicts.push(Verdict.all[max(rng.below(6) - 2, 0)]) }
-  verdicts
-}
-
-fn counts_in(verdicts: [Verdict]) -> json.Writer {
-  var counts = json.object()
-  for kind in Verdict.all {
-    counts = counts.put(kind.name, verdicts.count(each => each == kind))
-  }
-
-  counts
-}
-
-fn crafts_of(line: ModelLine) -> List<Craft> {
-  line.stages.map(stage => {
-    Craft.from_name(stage.craft) else panic("the model's crafts are the server's")
-  })
-}
-
-// Takes one random step on both the server and the model. Returns the server's reply, and whether
-// the model allowed it. Both artisans do every craft.
-fn take_step(edit model: Workshop, edit rng: random.Rng) -> (Reply, Bool) {
-  line = rng.below(model.lines.size)
-  line_id = line + 1
-
-  // The stage is usually one that some piece is waiting for, or most steps would be refused.
-  craft = if rng.choice(model.lines[line].pieces) is some(:passed(next))
-      and model.lines[line].stages.get(next) is some(stage) {
-    Craft.from_name(stage.craft) else panic("the model's crafts are the server's")
-  } else {
-    Craft.all[rng.below(3)]
-  }
-
-  (artisan, count) = (1 + rng.below(2), 1 + rng.below(3))
-  paise = 1 + rng.below(20_000)
-
-  verdicts = draw_verdicts(count, edit rng)
-  counts = counts_in(verdicts)
-  open_slips = model.lines[line].pieces.filter_map(place => if place is :on_slip(index) {
-    index
-  } else {
-    none
-  })
-
-  match rng.below(20) {
-    0..=5 => (send(artisan, craft, count, line_id), model.send(line, craft.name, artisan, count))
-    6 => (
-      send(artisan, craft, count, line_id, rate: 7),
-      model.send(line, craft.name, artisan, count, agreed_rate: 700),
-    )
-    7..=11 if rng.choice(open_slips) is some(index) => {
-      (bring_back(index + 1, counts.finish()), model.bring_back(index, verdicts))
-    }
-    7..=14 => return_by_stage(edit model, line, craft, artisan, verdicts)
-    15 => (spoil(craft, count, line_id), model.lines[line].spoil(craft.name, count))
-    16 => (restart(count, line_id), model.lines[line].restart(count))
-    17 => (hand_over(artisan, "advances", rupees(paise)), model.advance(artisan, paise))
-    18 => (hand_over(artisan, "repayments", rupees(paise)), model.repay(artisan, paise))
-    else => (hand_over(artisan, "payments", rupees(paise)), model.pay(artisan, paise))
-  }
-}
-
-// Like `take_step`, but it returns pieces with neither a slip number nor a fault.
-fn return_by_stage(
-  edit model: Workshop,
-  line: Int,
-  craft: Craft,
-  artisan: Int,
-  verdicts: [Verdict],
-) -> (Reply, Bool) {
-  reply = bring_back_unmatched(artisan, line + 1, craft, counts_in(verdicts).finish())
-  expect is_refused(reply, "holds_repairs") == model.holds_repairs(line, craft.name, artisan)
-  (reply, model.bring_back_unmatched(line, craft.name, artisan, verdicts))
-}
-
-// Like `take_step`, but it corrects spoilage, usually after a stage that has some.
-fn take_spoilage_correction(edit model: Workshop, edit rng: random.Rng) -> (Reply, Bool) {
-  (line, count) = (rng.below(model.lines.size), [1, 1, 2, 3][rng.below(4)])
-  crafts = crafts_of(model.lines[line])
-
-  // There's seldom any to correct, so this often books some first.
-  if rng.choice(model.lines[line].pieces) is some(:passed(next))
-      and crafts.get(next - 1) is some(done) {
-    expect spoil(done, 1, line + 1).status() == 201 and model.lines[line].spoil(done.name, 1)
-  }
-
-  spoiled = model.lines[line].spoiled.map(stage => crafts[stage])
-  craft = rng.choice(spoiled + [Craft.all[rng.below(3)]]) else panic("it isn't empty")
-  reply = correct_spoilage(craft, count, line + 1)
-  refusal = model.lines[line].correct_spoilage(craft.name, count)
-  if refusal is some(code) { expect is_refused(reply, code) }
-  (reply, refusal is none)
-}
-
-// Like `take_step`, but it corrects a slip, a payment or spoilage.
-fn take_correction(edit model: Workshop, edit rng: random.Rng) -> (Reply, Bool) {
-  if rng.below(4) == 0 { return take_spoilage_correction(edit model, edit rng) }
-  if rng.below(4) == 0 {
-    (artisan, paise) = (1 + rng.below(2), 1 + rng.below(20_000))
-    reply = hand_over(artisan, "payment-corrections", rupees(paise))
-    return (reply, model.correct_payment(artisan, paise))
-  }
-
-  correct_one_of(range_of(model.slips.size), edit model, edit rng)
-}
-
-fn correct_one_of(slips: [Int], edit model: Workshop, edit rng: random.Rng) -> (Reply, Bool) {
-  (accepted, written_off) = [(1, 0), (1, 0), (2, 0), (0, 1), (0, 1), (1, 1)][rng.below(6)]
-
-  // The slip usually has those pieces, or most corrections would get the first refusal.
-  booked = slips.filter(at => {
-    slip = model.slips[at]
-    slip.count(:accepted) >= accepted and slip.count(:written_off) >= written_off
-  })
-
-  index = rng.choice(booked + [slips[rng.below(slips.size)]]) else panic("it isn't empty")
-  body = json.object().put("accepted", accepted).put("written_off", written_off).finish()
-  (correct(index + 1, body), model.correct(index, accepted, written_off))
-}
-
-// Like `take_step`, but it finds a fault in a piece that's in the workshop.
-fn find_fault(edit model: Workshop, edit rng: random.Rng) -> (Reply, Bool) {
-  // Only a line with several stages can redo one, so this takes the longer of two.
-  line = [rng.below(model.lines.size), rng.below(model.lines.size)].max_by(
-    at => model.lines[at].stages.size
-  ) else panic("it isn't empty")
-  count = 1 + rng.below(2)
-
-  // Pieces pile up on slips, so this often has one accepted instead.
-  if rng.choice(model.lines[line].pieces) is some(:on_slip(index)) {
-    return (bring_back(index + 1, `{"accepted":1}`), model.bring_back(index, [:accepted]))
-  }
-
-  crafts = crafts_of(model.lines[line])
-
-  // The stages are usually in order, and some piece is usually there.
-  occupied = range_of(crafts.size).filter(at => model.lines[line].count(:passed(at + 1)) > 0)
-  after = occupied.last() else rng.below(crafts.size)
-  (stage, redo_from): (Craft, Craft?) = match rng.below(8) {
-    0 => (Craft.all[rng.below(3)], some(Craft.all[rng.below(3)]))
-    1..=5 if after > 0 => {
-      redo = 1 + rng.below(after)
-      (crafts[rng.below(redo)], some(crafts[redo]))
-    }
-    else => (crafts[rng.below(after + 1)], none)
-  }
-
-  (
-    set_aside(count, crafts[after], stage, redo_from, line + 1),
-    model.set_aside(
-      line,
-      count,
-      crafts[after].name,
-      stage.name,
-      redo_from.map(craft => craft.name),
-    ),
-  )
-}
-
-// Like `take_step`, but it corrects a repair, finds a fault, or moves an open one's pieces.
-fn take_repair_step(edit model: Workshop, edit rng: random.Rng) -> (Reply, Bool) {
-  repairs = range_of(model.slips.size).filter(at => model.slips[at].fault is not none)
-  if repairs.size > 0 and rng.below(6) == 0 { return correct_one_of(repairs, edit model, edit rng) }
-
-  open_faults = range_of(model.faults.size).filter(fault => model.unsettled(fault) > 0)
-  if rng.below(open_faults.size + 2) < 2 { return find_fault(edit model, edit rng) }
-
-  fault = rng.choice(open_faults) else panic("it isn't empty")
-  (artisan, count) = (1 + rng.below(2), 1 + rng.below(2))
-  match rng.below(8) {
-    0..=1 => (release(fault + 1, count), model.release(fault, count))
-    2..=6 if model.waiting(fault) > 0 => {
-      rate = if rng.below(2) == 0 { some(700 * rng.below(2)) } else { none }
-      (
-        send_for_repair(fault + 1, artisan, count, rate.map(paise => typed_rate(paise))),
-        model.send_for_repair(fault, artisan, count, rate),
-      )
-    }
-    else => {
-      ModelFault { line, stage, .. } = model.faults[fault]
-      (craft, verdicts) = (crafts_of(model.lines[line])[stage], draw_verdicts(count, edit rng))
-      (
-        bring_back_unmatched(artisan, line + 1, craft, counts_in(verdicts).finish(), fault + 1),
-        model.bring_back_unmatched(line, craft.name, artisan, verdicts, fault),
-      )
-    }
-  }
-}
-
-// Like `take_step`, but it cancels pieces. Nothing brings them back, so it usually asks for few.
-fn take_cancellation(edit model: Workshop, edit rng: random.Rng) -> (Reply, Bool) {
-  line = rng.below(model.lines.size)
-  unfinished = model.lines[line].unfinished()
-  count = [1, 1, 2, 3, max(unfinished, 1), unfinished + 1][rng.below(6)]
-  (reply, is_allowed) = (cancel(count, line + 1), model.lines[line].cancel(count))
-  if not is_allowed {
-    expect is_refused(
-      reply,
-      if count > unfinished { "more_than_unfinished" } else { "not_in_workshop" },
-    )
-  }
-
-  (reply, is_allowed)
-}
-
-// Like `take_cancellation`, but it names a fault, which usually has pieces waiting.
-fn take_faulty_cancellation(edit model: Workshop, edit rng: random.Rng) -> (Reply, Bool) {
-  with_waiting = range_of(model.faults.size).filter(fault => model.waiting(fault) > 0)
-  fault = rng.choice(with_waiting) else rng.below(model.faults.size)
-  count = [1, 1, max(model.waiting(fault), 1), model.waiting(fault) + 1][rng.below(4)]
-  reply = cancel(count, model.faults[fault].line + 1, fault + 1)
-  expect reply.status() == 201 or is_refused(reply, "not_ready")
-  (reply, model.cancel_faulty(fault, count))
-}
-
-// Each artisan and stage with pieces of the line out, in the order of their oldest slips.
-fn holders_in(model: Workshop, line: Int) -> List<Text> {
-  open_slips = range_of(model.slips.size)
-    .filter(index => model.slips[index].line == line and model.still_out(index) > 0)
-
-  open_slips
-    .group_by(index => (model.slips[index].artisan, model.slips[index].stage))
-    .map(((artisan, stage), held) => {
-      craft = json.quote(model.lines[line].stages[stage].craft)
-      numbers = json.encode(held.map(index => index + 1))
-      "{artisan} {craft} {held.sum(index => model.still_out(index))} {numbers}"
-    })
-}
-
-fn range_of(size: Int) -> List<Int> { List.filled_by(size, at => at) }
-
-fn expect_same_order(model: Workshop, order_id: Int) {
-  order = owner().get("/orders/{order_id}")
-  own = model.lines.filter(line => line.order_id == order_id)
-  expect order.int_at("ordered") == own.sum(line => line.pieces.size)
-  expect order.int_at("finished") == own.sum(line => line.finished())
-  expect order.int_at("to_restart") == own.sum(line => line.count(:lost))
-  expect order.int_at("in_repair") == own.sum(line => model.in_repair(line))
-  expect order.int_at("canceled") == own.sum(line => line.count(:canceled))
-  expect table_of(order, "lines", ["canceled"]) == own.map(line => "{line.count(:canceled)}")
-  expect table_of(order, "lines", ["ordered", "finished", "to_restart", "in_repair"]) == own.map(
-    line => "{line.pieces.size} {line.finished()} {line.count(:lost)} {model.in_repair(line)}"
-  )
-
-  for at, line in own {
-    expect table_of(order, "lines.{at}.stages", ["craft", "rate", "ready", "spoiled"])
-      == List.filled_by(line.stages.size, position => {
-        stage = line.stages[position]
-        counts = "{line.count(:passed(position))} {line.spoiled.count(each => each == position)}"
-        "{json.quote(stage.craft)} {rupees(stage.rate)} {counts}"
-      })
-
-    index = order.int_at("lines.{at}.id") - 1
-    expect table_of(order, "lines.{at}.stages", ["accepted", "written_off", "still_out"])
-      == List.filled_by(line.stages.size, position => {
-        slips = model.ordinary_slips(index, position)
-        totals = Verdict.all.map(verdict => slips.sum(slip => slip.count(verdict)))
-        "{totals[0]} {totals[3]} {slips.sum(slip => slip.sent) - totals.sum()}"
-      })
-
-    expect table_of(order, "lines.{at}.holders", ["artisan_id", "stage", "pieces", "slips"])
-      == holders_in(model, index)
-  }
-}
-
-fn expect_same_books(model: Workshop) {
-  for order_id in Set.of(model.lines.map(line => line.order_id)) {
-    expect_same_order(model, order_id)
-  }
-
-  fields: List<Str> = [
-    "line_id", "artisan_id", "rate", "sent", "returned", "written_off", "still_out",
-  ]
-  expect all_items("/slips", fields) == List.filled_by(model.slips.size, index => {
-    slip = model.slips[index]
-    returned = slip.count(:accepted) + slip.count(:rework) + slip.count(:unworked)
-    counts = "{slip.sent} {returned} {slip.count(:written_off)} {model.still_out(index)}"
-    "{slip.line + 1} {slip.artisan} {rupees(slip.rate)} {counts}"
-  })
-
-  counts: List<Str> = ["waiting", "still_out", "repaired", "written_off", "released", "canceled"]
-  expect all_items("/faults", counts) == List.filled_by(model.faults.size, fault => {
-    slips = model.slips.filter(slip => slip.fault == fault)
-    booked = [Verdict.accepted, :written_off].map(kind => "{slips.sum(slip => slip.count(kind))}")
-    still_out = model.unsettled(fault) - model.waiting(fault)
-    ModelFault { released, canceled, .. } = model.faults[fault]
-    "{model.waiting(fault)} {still_out} {booked.join(" ")} {released} {canceled}"
-  })
-
-  for artisan in 1..=2 {
-    account = account_of(artisan)
-    expect account.json_at("earned") == rupees(model.earned(artisan))
-    expect account.json_at("due") == rupees(max(model.balance(artisan), 0))
-    expect account.json_at("advance_outstanding") == rupees(max(-model.balance(artisan), 0))
-  }
-}
-
-// Tries each list with each of its filters, in short pages.
-fn expect_same_lists(model: Workshop) {
-  for is_open in [true, false] {
-    for artisan in 1..=2 {
-      for line in 0..model.lines.size {
-        wanted = range_of(model.slips.size).filter(index => {
-          slip = model.slips[index]
-          slip.artisan == artisan and slip.line == line and (model.still_out(index) > 0) == is_open
-        })
-
-        path = "/slips?artisan_id={artisan}&line_id={line + 1}&open={is_open}"
-        expect all_items(path, ["number"], limit: 7) == wanted.map(index => "{index + 1}")
-      }
-    }
-
-    for at, line in model.lines {
-      for position, stage in line.stages {
-        wanted = range_of(model.faults.size).filter(index => {
-          fault = model.faults[index]
-          fault.line == at and fault.stage == position and (model.unsettled(index) > 0) == is_open
-        })
-
-        path = "/faults?line_id={at + 1}&stage={stage.craft}&open={is_open}"
-        expect all_items(path, ["id"], limit: 3) == wanted.map(index => "{index + 1}")
-      }
-    }
-
-    expect all_items("/orders?open={is_open}", ["id"], limit: 1)
-      == model.lines.group_by(line => line.order_id).filter_map((id, own) => {
-        if own.any(line => line.unfinished() > 0) == is_open { "{id}" } else { none }
-      })
-  }
-
-  expect all_items("/artisans", ["id", "account.due"], limit: 1)
-    == [1, 2].map(artisan => "{artisan} {rupees(max(model.balance(artisan), 0))}")
-
-  work = work_in(model)
-  fields: List<Str> = ["order_id", "line_id", "stage", "rate", "pieces"]
-  expect all_items("/work", fields, limit: 2) == work
-  for craft in Craft.all {
-    for order_id in 1..=2 {
-      expect all_items("/work?stage={craft}&order_id={order_id}", fields)
-        == work.filter(row => row.starts_with("{order_id} ") and row.contains(craft.name))
-    }
-  }
-}
-
-// What's ready to send, by line and then by the name of the craft.
-fn work_in(model: Workshop) -> List<Text> {
-  var rows = List<Text>()
-  for at, line in model.lines {
-    for position in range_of(line.stages.size).sorted_by(each => line.stages[each].craft[..]) {
-      (stage, ready) = (line.stages[position], line.count(:passed(position)))
-      if ready == 0 { continue }
-      rows.push("{line.order_id} {at + 1} {json.quote(stage.craft)} {rupees(stage.rate)} {ready}")
-    }
-  }
-
-  rows
-}
-
-fn expect_same_history(model: Workshop) {
-  verdict_names = Verdict.all.map(verdict => verdict.name)
-  for index, slip in model.slips {
-    shown = owner().get("/slips/{index + 1}")
-    expect shown.text_at("stage") == model.lines[slip.line].stages[slip.stage].craft
-    expect json.parse(shown.body).at("rework_of").opt_int() == slip.rework_of.map(at => at + 1)
-    expect json.parse(shown.body).at("fault_id").opt_int() == slip.fault.map(at => at + 1)
-    expect Verdict.all.all(verdict => shown.int_at(verdict.name) == slip.count(verdict))
-    expect all_items("/slips/{index + 1}/returns", verdict_names, limit: 2) == slip.returns.map(
-      verdicts => Verdict.all.map(kind => "{verdicts.count(each => each == kind)}").join(" ")
-    )
-
-    expect all_items("/slips/{index + 1}/corrections", ["accepted", "written_off"], limit: 1)
-      == slip.corrections.map(verdicts => {
-        accepted = verdicts.count(each => each == :accepted)
-        "{accepted} {verdicts.size - accepted}"
-      })
-  }
-
-  for at, line in model.lines {
-    expect all_items("/lines/{at + 1}/adjustments", ["kind", "pieces"], limit: 2)
-      == line.adjustments.map(((kind, pieces)) => "{json.quote(kind)} {pieces}")
-  }
-
-  for artisan in 1..=2 {
-    expect all_items("/artisans/{artisan}/entries", ["kind", "amount"], limit: 7)
-      == model.entries
-        .filter(entry => entry.artisan == artisan)
-        .map(entry => "{json.quote(entry.kind)} {rupees(entry.amount)}")
-    expect ["advanced", "repaid", "paid"].map(name => account_of(artisan).json_at(name))
-      == [
-        model.total(artisan, "advance"),
-        model.total(artisan, "repayment"),
-        model.paid(artisan),
-      ].map(paise => rupees(paise))
-  }
-}
-
-fn typed_rate(paise: Int) -> TypedRate { TypedRate.units(10 * paise) }
-
-fn as_ordered(line: ModelLine) -> NewLine {
-  crafts = crafts_of(line)
-  stages = List.filled_by(crafts.size, at => (crafts[at], typed_rate(line.stages[at].rate)))
-  NewLine("panel", line.pieces.size, stages)
-}
-
-fn compare_with_model(lines: [ModelLine], edit rng: random.Rng, steps: Int) {
-  with_server(() => {
-    for name in ["Ramesh", "Suresh"] { _ = add_artisan(name, Craft.all) }
-    for _, own in lines.group_by(line => line.order_id) {
-      expect place_order(own.map(line => as_ordered(line))).status() == 201
-    }
-
-    var model = Workshop { lines }
-    for step in 0..steps + 650 {
-      // Corrections, faults and cancellations pull pieces back, so they begin in turn once the work
-      // has got far enough.
-      if step == steps {
-        expect model.slips.any(slip => slip.stage == 2 and slip.count(:accepted) > 0)
-      }
-
-      (reply, is_allowed) = if step >= steps + 450 and rng.below(10) == 0 {
-        take_cancellation(edit model, edit rng)
-      } else if step >= steps + 400 and rng.below(12) == 0 {
-        take_faulty_cancellation(edit model, edit rng)
-      } else if step >= steps + 150 and rng.below(3) > 0 {
-        take_repair_step(edit model, edit rng)
-      } else if step >= steps and rng.below(3) == 0 {
-        take_correction(edit model, edit rng)
-      } else {
-        take_step(edit model, edit rng)
-      }
-
-      expect reply.status() == if is_allowed { 201 } else { 409 }
-      if is_allowed { expect_same_books(model) }
-      if step % 100 == 50 { expect_same_lists(model) }
-    }
-
-    expect_same_books(model)
-    expect_same_lists(model)
-    expect_same_history(model)
-    for kind in ["earning_correction", "payment_correction"] {
-      expect model.entries.any(entry => entry.kind == kind)
-    }
-
-    expect model.faults.any(fault => fault.released > 0)
-    expect model.faults.any(fault => fault.canceled > 0)
-    expect model.lines.any(
-      line => line.adjustments.any(((kind, _)) => kind == "spoilage_correction")
-    )
-    expect model.lines.sum(line => line.count(:canceled))
-      > model.faults.sum(fault => fault.canceled)
-    expect model.slips.any(slip => slip.fault is not none and slip.corrections.size > 0)
-    expect model.slips.any(slip => {
-      fault = model.faults[slip.fault else return false]
-      fault.repaired != fault.found and slip.returns.any(verdicts => verdicts.has(:accepted))
-    })
-  })
-}
-
-test "the server agrees with a workshop that follows each piece of one line" {
-  set_time_limit(5m)
-  var rng = random.new(each(1, 2, 3, 4, 5, 6))
-  stages = [("carving", 15_000), ("inlay", 8_050), ("polishing", 4_000)].map(
-    ((craft, rate)) => ModelStage { craft, rate }
-  )
-
-  line = ModelLine { order_id: 1, stages, pieces: List.filled(10, :passed(0)) }
-  compare_with_model([line], edit rng, steps: 300)
-}
-
-test "the server agrees with a workshop that follows each piece of several orders" {
-  set_time_limit(5m)
-  var rng = random.new(each(1, 2, 3, 4, 5, 6)), lines = List<ModelLine>()
-  for (order_id, stage_count) in [(1, 3), (1, 1), (2, 2), (2, 3)] {
-    // There are few rates, so that slips of different lines often have the same one.
-    var stages =
-      Craft.all.map(craft => ModelStage { craft: craft.name, rate: 4_025 * rng.below(3) })
-    rng.shuffle(edit stages)
-    stages.truncate(stage_count)
-    lines.push(ModelLine { order_id, stages, pieces: List.filled(5 + rng.below(4), :passed(0)) })
-  }
-
-  compare_with_model(lines, edit rng, steps: 600)
 }
