@@ -1,6 +1,6 @@
 // A slow, plain workshop that follows each piece by itself. It's written from SPEC.md and NOTES.md,
 // and uses none of the server's code. Money is in paise, lines, stages, slips and faults are
-// counted from 0, and each method returns false if the workshop would refuse.
+// counted from 0, and each method that changes it returns false if the workshop would refuse.
 
 pub type Verdict = accepted | rework | unworked | written_off
 
@@ -282,19 +282,22 @@ pub fn ModelLine.spoil(edit self, craft: Str, count: Int) -> Bool {
   true
 }
 
-// Returns the first reason to refuse it, or none once it's done.
-pub fn ModelLine.correct_spoilage(edit self, craft: Str, count: Int) -> Text? {
+// The code of the first reason to refuse a spoilage correction, if there is one.
+pub fn ModelLine.why_spoilage_stays(self, craft: Str, count: Int) -> Text? {
   stage = @stage_of(craft) else return "no_such_stage"
-  var spoiled = copy @spoiled
-  for _ in 0..count {
-    _ = spoiled.remove(spoiled.find(stage) else return "more_than_booked")
-  }
+  if @spoiled.count(each => each == stage) < count { return "more_than_booked" }
+  if @count(:lost) < count { "not_written_off" } else { none }
+}
 
-  if not @move(count, :lost, :passed(stage + 1)) { return "not_written_off" }
+pub fn ModelLine.correct_spoilage(edit self, craft: Str, count: Int) -> Bool {
+  stage = @stage_of(craft) else return false
+  var spoiled = copy @spoiled
+  for _ in 0..count { _ = spoiled.remove(spoiled.find(stage) else return false) }
+  if not @move(count, :lost, :passed(stage + 1)) { return false }
 
   @spoiled = spoiled
   @adjustments.push(("spoilage_correction", count))
-  none
+  true
 }
 
 pub fn ModelLine.restart(edit self, count: Int) -> Bool {
