@@ -1,31 +1,66 @@
 // Compares what the server shows with the model.
 
 import json
-import server/scenarios { Reply }
-import /src/model { ModelFault, Verdict, Workshop }
+import /src/model { ModelLine, Verdict, Workshop }
 import /src/rules/craft { Craft }
-import ./replies { account_of, rupees }
+import ./replies { account_of, expect_fields, expect_items, expect_list, rupees }
 import ./requests { owner }
 
 pub fn range_of(size: Int) -> List<Int> { List.filled_by(size, at => at) }
 
-// The given fields of each item in one of a reply's lists, with spaces between them.
-fn table_of(reply: Reply, list: Str, fields: [Str]) -> List<Text> {
-  List.filled_by(reply.int_at("{list}.size"), at => {
-    fields.map(field => reply.json_at("{list}.{at}.{field}")).join(" ")
-  })
+// ## The books as they stand
+
+pub fn expect_same_books(model: Workshop) {
+  for order_id in Set.of(model.lines.map(line => line.order_id)) {
+    expect_same_order(model, order_id)
+  }
+
+  expect_list("/slips", List.filled_by(model.slips.size, index => slip_in(model, index)))
+  expect_list("/faults", List.filled_by(model.faults.size, fault => fault_in(model, fault)))
+  for artisan in 1..=2 {
+    account = account_of(artisan)
+    expect account.json_at("earned") == rupees(model.earned(artisan))
+    expect account.json_at("due") == rupees(max(model.balance(artisan), 0))
+    expect account.json_at("advance_outstanding") == rupees(max(-model.balance(artisan), 0))
+  }
 }
 
-// The fields of every item in a list, as `table_of` gives them, however many pages that takes.
-fn all_items(path: Str, fields: [Str], limit: Int = 100) -> List<Text> {
-  first_page = "{path}{if path.contains("?") { "&" } else { "?" }}limit={limit}"
-  var page = owner().get(first_page), items = List<Text>()
-  loop {
-    expect page.int_at("items.size") <= limit
-    items.append(table_of(page, "items", fields))
-    next = json.parse(page.body).at("next").opt_text() else return items
-    page = owner().get("{first_page}&after={next}")
+fn expect_same_order(model: Workshop, order_id: Int) {
+  order = owner().get("/orders/{order_id}")
+  own = model.lines.filter(line => line.order_id == order_id)
+  expect_fields(order, totals_in(model, own))
+  expect_items(order, "lines", own.map(line => totals_in(model, [line])))
+  for at, line in own {
+    index = order.int_at("lines.{at}.id") - 1
+    stages = List.filled_by(line.stages.size, position => stage_in(model, index, position))
+    expect model.lines[index] == line
+    expect_items(order, "lines.{at}.stages", stages)
+    expect_items(order, "lines.{at}.holders", holders_in(model, index))
   }
+}
+
+fn totals_in(model: Workshop, lines: [ModelLine]) -> Text {
+  [
+    "ordered: {lines.sum(line => line.pieces.size)}",
+    "finished: {lines.sum(line => line.finished())}",
+    "to_restart: {lines.sum(line => line.count(:lost))}",
+    "in_repair: {lines.sum(line => model.in_repair(line))}",
+    "canceled: {lines.sum(line => line.count(:canceled))}",
+  ].join(", ")
+}
+
+fn stage_in(model: Workshop, index: Int, position: Int) -> Text {
+  line = model.lines[index]
+  slips = model.ordinary_slips(index, position)
+  [
+    "craft: {json.quote(line.stages[position].craft)}",
+    "rate: {rupees(line.stages[position].rate)}",
+    "ready: {line.count(:passed(position))}",
+    "spoiled: {line.spoiled.count(each => each == position)}",
+    "accepted: {slips.sum(slip => slip.count(:accepted))}",
+    "written_off: {slips.sum(slip => slip.count(:written_off))}",
+    "still_out: {slips.sum(slip => slip.sent - Verdict.all.sum(verdict => slip.count(verdict)))}",
+  ].join(", ")
 }
 
 // Each artisan and stage with pieces of the line out, in the order of their oldest slips.
@@ -37,76 +72,38 @@ fn holders_in(model: Workshop, line: Int) -> List<Text> {
     .group_by(index => (model.slips[index].artisan, model.slips[index].stage))
     .map(((artisan, stage), held) => {
       craft = json.quote(model.lines[line].stages[stage].craft)
+      pieces = held.sum(index => model.still_out(index))
       numbers = json.encode(held.map(index => index + 1))
-      "{artisan} {craft} {held.sum(index => model.still_out(index))} {numbers}"
+      "artisan_id: {artisan}, stage: {craft}, pieces: {pieces}, slips: {numbers}"
     })
 }
 
-fn expect_same_order(model: Workshop, order_id: Int) {
-  order = owner().get("/orders/{order_id}")
-  own = model.lines.filter(line => line.order_id == order_id)
-  expect order.int_at("ordered") == own.sum(line => line.pieces.size)
-  expect order.int_at("finished") == own.sum(line => line.finished())
-  expect order.int_at("to_restart") == own.sum(line => line.count(:lost))
-  expect order.int_at("in_repair") == own.sum(line => model.in_repair(line))
-  expect order.int_at("canceled") == own.sum(line => line.count(:canceled))
-  expect table_of(order, "lines", ["canceled"]) == own.map(line => "{line.count(:canceled)}")
-  expect table_of(order, "lines", ["ordered", "finished", "to_restart", "in_repair"]) == own.map(
-    line => "{line.pieces.size} {line.finished()} {line.count(:lost)} {model.in_repair(line)}"
-  )
-
-  for at, line in own {
-    expect table_of(order, "lines.{at}.stages", ["craft", "rate", "ready", "spoiled"])
-      == List.filled_by(line.stages.size, position => {
-        stage = line.stages[position]
-        counts = "{line.count(:passed(position))} {line.spoiled.count(each => each == position)}"
-        "{json.quote(stage.craft)} {rupees(stage.rate)} {counts}"
-      })
-
-    index = order.int_at("lines.{at}.id") - 1
-    expect table_of(order, "lines.{at}.stages", ["accepted", "written_off", "still_out"])
-      == List.filled_by(line.stages.size, position => {
-        slips = model.ordinary_slips(index, position)
-        totals = Verdict.all.map(verdict => slips.sum(slip => slip.count(verdict)))
-        "{totals[0]} {totals[3]} {slips.sum(slip => slip.sent) - totals.sum()}"
-      })
-
-    expect table_of(order, "lines.{at}.holders", ["artisan_id", "stage", "pieces", "slips"])
-      == holders_in(model, index)
-  }
+fn slip_in(model: Workshop, index: Int) -> Text {
+  slip = model.slips[index]
+  [
+    "line_id: {slip.line + 1}",
+    "artisan_id: {slip.artisan}",
+    "rate: {rupees(slip.rate)}",
+    "sent: {slip.sent}",
+    "returned: {slip.count(:accepted) + slip.count(:rework) + slip.count(:unworked)}",
+    "written_off: {slip.count(:written_off)}",
+    "still_out: {model.still_out(index)}",
+  ].join(", ")
 }
 
-pub fn expect_same_books(model: Workshop) {
-  for order_id in Set.of(model.lines.map(line => line.order_id)) {
-    expect_same_order(model, order_id)
-  }
-
-  fields: List<Str> = [
-    "line_id", "artisan_id", "rate", "sent", "returned", "written_off", "still_out",
-  ]
-  expect all_items("/slips", fields) == List.filled_by(model.slips.size, index => {
-    slip = model.slips[index]
-    returned = slip.count(:accepted) + slip.count(:rework) + slip.count(:unworked)
-    counts = "{slip.sent} {returned} {slip.count(:written_off)} {model.still_out(index)}"
-    "{slip.line + 1} {slip.artisan} {rupees(slip.rate)} {counts}"
-  })
-
-  counts: List<Str> = ["waiting", "still_out", "repaired", "written_off", "released", "canceled"]
-  expect all_items("/faults", counts) == List.filled_by(model.faults.size, fault => {
-    slips = model.slips.filter(slip => slip.fault == fault)
-    booked = [Verdict.accepted, :written_off].map(kind => "{slips.sum(slip => slip.count(kind))}")
-    still_out = model.unsettled(fault) - model.waiting(fault)
-    ModelFault { released, canceled, .. } = model.faults[fault]
-    "{model.waiting(fault)} {still_out} {booked.join(" ")} {released} {canceled}"
-  })
-
-  for artisan in 1..=2 {
-    account = account_of(artisan)
-    expect account.json_at("earned") == rupees(model.earned(artisan))
-    expect account.json_at("due") == rupees(max(model.balance(artisan), 0))
-    expect account.json_at("advance_outstanding") == rupees(max(-model.balance(artisan), 0))
-  }
+fn fault_in(model: Workshop, fault: Int) -> Text {
+  slips = model.slips.filter(slip => slip.fault == fault)
+  [
+    "waiting: {model.waiting(fault)}",
+    "still_out: {model.unsettled(fault) - model.waiting(fault)}",
+    "repaired: {slips.sum(slip => slip.count(:accepted))}",
+    "written_off: {slips.sum(slip => slip.count(:written_off))}",
+    "released: {model.faults[fault].released}",
+    "canceled: {model.faults[fault].canceled}",
+  ].join(", ")
 }
+
+// ## Lists
 
 // Tries each list with each of its filters, in short pages.
 pub fn expect_same_lists(model: Workshop) {
@@ -119,7 +116,7 @@ pub fn expect_same_lists(model: Workshop) {
         })
 
         path = "/slips?artisan_id={artisan}&line_id={line + 1}&open={is_open}"
-        expect all_items(path, ["number"], limit: 7) == wanted.map(index => "{index + 1}")
+        expect_list(path, wanted.map(index => "number: {index + 1}"), limit: 7)
       }
     }
 
@@ -131,26 +128,27 @@ pub fn expect_same_lists(model: Workshop) {
         })
 
         path = "/faults?line_id={at + 1}&stage={stage.craft}&open={is_open}"
-        expect all_items(path, ["id"], limit: 3) == wanted.map(index => "{index + 1}")
+        expect_list(path, wanted.map(index => "id: {index + 1}"), limit: 3)
       }
     }
 
-    expect all_items("/orders?open={is_open}", ["id"], limit: 1)
-      == model.lines.group_by(line => line.order_id).filter_map((id, own) => {
-        if own.any(line => line.unfinished() > 0) == is_open { "{id}" } else { none }
-      })
+    orders = model.lines.group_by(line => line.order_id).filter_map((id, own) => {
+      if own.any(line => line.unfinished() > 0) == is_open { "id: {id}" } else { none }
+    })
+
+    expect_list("/orders?open={is_open}", orders, limit: 1)
   }
 
-  expect all_items("/artisans", ["id", "account.due"], limit: 1)
-    == [1, 2].map(artisan => "{artisan} {rupees(max(model.balance(artisan), 0))}")
+  dues = [1, 2].map(id => "id: {id}, account.due: {rupees(max(model.balance(id), 0))}")
+  expect_list("/artisans", dues, limit: 1)
 
   work = work_in(model)
-  fields: List<Str> = ["order_id", "line_id", "stage", "rate", "pieces"]
-  expect all_items("/work", fields, limit: 2) == work
+  expect_list("/work", work, limit: 2)
   for craft in Craft.all {
     for order_id in 1..=2 {
-      expect all_items("/work?stage={craft}&order_id={order_id}", fields)
-        == work.filter(row => row.starts_with("{order_id} ") and row.contains(craft.name))
+      wanted =
+        work.filter(row => row.starts_with("order_id: {order_id},") and row.contains(craft.name))
+      expect_list("/work?stage={craft}&order_id={order_id}", wanted)
     }
   }
 }
@@ -162,47 +160,48 @@ fn work_in(model: Workshop) -> List<Text> {
     for position in range_of(line.stages.size).sorted_by(each => line.stages[each].craft[..]) {
       (stage, ready) = (line.stages[position], line.count(:passed(position)))
       if ready == 0 { continue }
-      rows.push("{line.order_id} {at + 1} {json.quote(stage.craft)} {rupees(stage.rate)} {ready}")
+      terms = "stage: {json.quote(stage.craft)}, rate: {rupees(stage.rate)}"
+      rows.push("order_id: {line.order_id}, line_id: {at + 1}, {terms}, pieces: {ready}")
     }
   }
 
   rows
 }
 
+// ## History
+
 pub fn expect_same_history(model: Workshop) {
-  verdict_names = Verdict.all.map(verdict => verdict.name)
   for index, slip in model.slips {
     shown = owner().get("/slips/{index + 1}")
     expect shown.text_at("stage") == model.lines[slip.line].stages[slip.stage].craft
     expect json.parse(shown.body).at("rework_of").opt_int() == slip.rework_of.map(at => at + 1)
     expect json.parse(shown.body).at("fault_id").opt_int() == slip.fault.map(at => at + 1)
     expect Verdict.all.all(verdict => shown.int_at(verdict.name) == slip.count(verdict))
-    expect all_items("/slips/{index + 1}/returns", verdict_names, limit: 2) == slip.returns.map(
-      verdicts => Verdict.all.map(kind => "{verdicts.count(each => each == kind)}").join(" ")
-    )
 
-    expect all_items("/slips/{index + 1}/corrections", ["accepted", "written_off"], limit: 1)
-      == slip.corrections.map(verdicts => {
-        accepted = verdicts.count(each => each == :accepted)
-        "{accepted} {verdicts.size - accepted}"
-      })
+    returns = slip.returns.map(verdicts => tally(verdicts, Verdict.all))
+    corrections = slip.corrections.map(verdicts => tally(verdicts, [:accepted, :written_off]))
+    expect_list("/slips/{index + 1}/returns", returns, limit: 2)
+    expect_list("/slips/{index + 1}/corrections", corrections, limit: 1)
   }
 
   for at, line in model.lines {
-    expect all_items("/lines/{at + 1}/adjustments", ["kind", "pieces"], limit: 2)
-      == line.adjustments.map(((kind, pieces)) => "{json.quote(kind)} {pieces}")
+    wanted = line.adjustments.map(((kind, pieces)) => "kind: {json.quote(kind)}, pieces: {pieces}")
+    expect_list("/lines/{at + 1}/adjustments", wanted, limit: 2)
   }
 
   for artisan in 1..=2 {
-    expect all_items("/artisans/{artisan}/entries", ["kind", "amount"], limit: 7)
-      == model.entries
-        .filter(entry => entry.artisan == artisan)
-        .map(entry => "{json.quote(entry.kind)} {rupees(entry.amount)}")
-    expect ["advanced", "repaid", "paid"].map(name => account_of(artisan).json_at(name))
-      == [
-        model.total(artisan, "advance"),
-        model.total(artisan, "repayment"),
-        model.paid(artisan),
-      ].map(paise => rupees(paise))
+    entries = model.entries
+      .filter(entry => entry.artisan == artisan)
+      .map(entry => "kind: {json.quote(entry.kind)}, amount: {rupees(entry.amount)}")
+    expect_list("/artisans/{artisan}/entries", entries, limit: 7)
+
+    account = account_of(artisan)
+    expect account.json_at("advanced") == rupees(model.total(artisan, "advance"))
+    expect account.json_at("repaid") == rupees(model.total(artisan, "repayment"))
+    expect account.json_at("paid") == rupees(model.paid(artisan))
   }
+}
+
+fn tally(verdicts: [Verdict], kinds: [Verdict]) -> Text {
+  kinds.map(kind => "{kind.name}: {verdicts.count(each => each == kind)}").join(", ")
 }
