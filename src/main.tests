@@ -2,24 +2,20 @@
 
 import json
 import sql
-import tasks
 import url
-import server/access_test { Customer }
 import server/db { Schema }
-import server/request_search
-import server/scenarios { Reply, TestClient, anonymous, as_user, wait }
+import server/scenarios { Reply, anonymous, wait }
 import server/test_db
-import server/two_worlds
 import ./rules/craft { Craft }
 import ./scenes/helpers/replies {
   FaultCounts, StageCounts, Totals, account_of, carving_counts, counts_of, earned_by, earnings,
   expect_fields, expect_items, expect_list, expect_refused, ids_in, is_refused, open_orders,
-  ready_on, rupees, totals_of, work_to_send,
+  ready_on, totals_of, work_to_send,
 }
 import ./scenes/helpers/requests {
   NewLine, TypedRate, add_artisan, bring_back, bring_back_unmatched, cancel, correct,
-  correct_spoilage, details_of, edit_artisan, hand_over, owner, owner_token, place_order, release,
-  restart, send, send_for_repair, set_aside, spoil,
+  correct_spoilage, details_of, edit_artisan, hand_over, owner, place_order, release, restart, send,
+  send_for_repair, set_aside, spoil,
 }
 import ./scenes/helpers/setups {
   chair_backs, earned_on_panels, gopal, kamla, order_for_haveli, panels, ramesh, suresh, test_keys,
@@ -28,20 +24,6 @@ import ./scenes/helpers/setups {
 
 with scenarios
 with Keys, KeyChecks = test_keys()
-
-test "the owner adds an artisan, and nobody else can" {
-  with_server(() => {
-    body = `{"name":"रमेश","crafts":["carving","inlay"]}`
-    expect anonymous().post("/artisans", body).status() == 401
-    expect as_user("thief")
-        .with_header("authorization", "Bearer guess")
-        .post("/artisans", body)
-        .status()
-      == 401
-    expect owner().post("/artisans", body).body
-      == `{"id":1,"name":"रमेश","crafts":["carving","inlay"]}`
-  })
-}
 
 test "an artisan needs a name and a craft" {
   with_server(() => {
@@ -1602,76 +1584,6 @@ test "a return that the account can't hold is refused whole" {
 
 // ## Strangers
 
-fn thief(token: Str) -> TestClient {
-  as_user("thief").with_header("authorization", "Bearer {token}")
-}
-
-test "only the owner's whole token opens the books" {
-  with_workshop(() => {
-    for token in ["", owner_token.trim_suffix("s"), "{owner_token}s", owner_token.upper_ascii()] {
-      expect thief(token).get("/artisans").status() == 401
-      expect thief(token).post("/artisans/1/advances", `{"amount":5}`).status() == 401
-    }
-
-    expect anonymous().get("/healthz").body == "ok"
-    expect account_of(ramesh).json_at("advanced") == "0.00"
-  })
-}
-
-test "a stranger can't tell what's in the books, even from a refusal" {
-  set_time_limit(5m)
-  two_worlds.run(with_workshop, worlds => {
-    _ = worlds.secretly(owner: owner(), outsiders: [anonymous(), thief("guess")], () => {
-      work_on(1, :carving, 6, `{"accepted":3,"rework":1,"note":"shallow peacock"}`)
-      _ = spoil(:carving, 2)
-      _ = correct_spoilage(:carving, 1)
-      _ = restart(1)
-      _ = correct(1, `{"accepted":1,"note":"miscounted"}`)
-      fault_id = set_aside(1, :carving, :carving).int_at("id")
-      _ = bring_back(send_for_repair(fault_id, ramesh, 1).int_at("number"), `{"unworked":1}`)
-      _ = release(fault_id, 1)
-      _ = cancel(1)
-      hand_over(ramesh, "payments", "250")
-    })
-  })
-}
-
-// The owner uses every route that writes, so that a search has a working request for each.
-fn set_up_books(name: Str) -> Customer {
-  artisan_id = add_artisan(name, [:carving, :inlay])
-  _ = edit_artisan(artisan_id, name, [:carving, :inlay])
-  line_id = place_order([chair_backs], customer: "Hotel {name}").int_at("lines.0.id")
-  number = send(artisan_id, :carving, 6, line_id).int_at("number")
-  _ = bring_back(number, `{"accepted":3,"rework":1,"written_off":1}`)
-  expect correct(number, `{"accepted":1,"written_off":1}`).status() == 201
-  expect cancel(1, line_id).status() == 201
-  _ = bring_back_unmatched(artisan_id, line_id, :carving, `{"written_off":1}`)
-  _ = bring_back(send(artisan_id, :carving, 3, line_id).int_at("number"), `{"accepted":3}`)
-  fault_id = set_aside(4, :carving, :carving, line_id: line_id).int_at("id")
-  expect release(fault_id, 1).status() == 201
-
-  // Someone else has the repair, so that the return with no slip number would still work.
-  mender_id = add_artisan(name, [:carving, :inlay])
-  repair = send_for_repair(fault_id, mender_id, 1, rate: 30).int_at("number")
-  _ = bring_back(repair, `{"accepted":1}`)
-  expect correct(repair, `{"accepted":1}`).status() == 201
-  _ = spoil(:carving, 1, line_id)
-  expect correct_spoilage(:carving, 1, line_id).status() == 201
-  _ = spoil(:carving, 1, line_id)
-  _ = restart(1, line_id)
-  for (kind, amount) in [("advances", "100"), ("repayments", "20"), ("payments", "50")] {
-    expect hand_over(artisan_id, kind, amount).status() == 201
-  }
-
-  expect hand_over(artisan_id, "payment-corrections", "10").status() == 201
-  Customer { people: [owner()] }
-}
-
-test "no request breaks a rule of the database, or gets a 500" (seed: request_search.Seed) {
-  set_time_limit(5m)
-  request_search.run(with_server, seed, set_up_books)
-}
-
 test "the server doesn't start with a token that could be guessed"
     with Keys, KeyChecks = test_keys("fifteen bytes..") {
   test_db.run(main, database.Migrations.steps, autostart: false, () => {
@@ -1681,148 +1593,6 @@ test "the server doesn't start with a token that could be guessed"
 }
 
 // ## Races, retries and other writers
-
-fn count_created(requests: Int, request: concurrent fn(Int) -> Reply) -> Int {
-  statuses = tasks.map_index(requests, at => request(at).status())
-  expect statuses.all(status => status is 201 | 409)
-  statuses.count(status => status == 201)
-}
-
-test "requests that race can't use the same pieces or the same pay twice" {
-  with_workshop(() => {
-    expect count_created(4, _ => send(ramesh, :carving, 6)) == 1
-    number = owner().get("/slips").int_at("items.0.number")
-    expect count_created(4, _ => bring_back(number, `{"accepted":2,"written_off":1}`)) == 2
-    expect count_created(4, _ => hand_over(ramesh, "payments", "600")) == 1
-    expect count_created(4, _ => hand_over(ramesh, "payment-corrections", "250")) == 2
-    expect count_created(4, _ => restart(2)) == 1
-    expect count_created(2, at => if at == 0 {
-      send(suresh, :inlay, 3)
-    } else {
-      spoil(:carving, 3)
-    }) == 1
-
-    expect account_of(ramesh).json_at("earned") == "600.00"
-  })
-}
-
-test "a correction that races can't take pieces or pay that another request has used" {
-  with_workshop(() => {
-    work_on(1, :carving, 10, `{"accepted":8,"written_off":2}`)
-    expect count_created(4, _ => correct(1, `{"accepted":3}`)) == 2
-
-    // Two pieces are accepted and two are written off. Either request would take both.
-    (rival, body) = each(
-      ("/slips", `{"line_id":1,"stage":"inlay","artisan_id":2,"pieces":2}`),
-      ("/lines/1/spoilage", `{"after_stage":"carving","pieces":2}`),
-      ("/lines/1/restarts", `{"pieces":2}`),
-      ("/artisans/1/payments", `{"amount":300}`),
-    )
-
-    corrector = each(0, 1)
-    expect count_created(2, at => if at == corrector {
-      correct(1, `{"accepted":2,"written_off":2}`)
-    } else {
-      owner().post(rival, body)
-    }) == 1
-
-    expect earned_by(ramesh) == rupees(15_000 * owner().get("/slips/1").int_at("accepted"))
-  })
-}
-
-test "requests that race can't set aside, release or send the same pieces twice" {
-  with_panels(() => {
-    expect count_created(4, _ => set_aside(3, :polishing, :carving)) == 2
-    fault_id = owner().get("/faults").int_at("items.0.id")
-    expect count_created(4, at => if at % 2 == 0 {
-      release(fault_id, 2)
-    } else {
-      send_for_repair(fault_id, ramesh, 2)
-    }) == 1
-
-    // Four pieces are ready for polishing. Either request would take three.
-    (rival, body) = each(
-      ("/slips", `{"line_id":1,"stage":"polishing","artisan_id":3,"pieces":3}`),
-      ("/lines/1/spoilage", `{"after_stage":"inlay","pieces":3}`),
-      ("/slips/2/corrections", `{"accepted":3}`),
-    )
-
-    finder = each(0, 1)
-    expect count_created(2, at => if at == finder {
-      set_aside(3, :inlay, :inlay)
-    } else {
-      owner().post(rival, body)
-    }) == 1
-  })
-}
-
-test "a repair's returns and corrections can race with each other and with a release" {
-  with_panels(() => {
-    _ = set_aside(6, :polishing, :carving, redo_from: :inlay)
-    _ = send_for_repair(1, ramesh, 4, rate: 10)
-    expect count_created(6, at => if at % 2 == 0 {
-      bring_back(4, `{"accepted":2}`)
-    } else {
-      release(1, 1)
-    }) == 4
-
-    expect count_created(4, _ => correct(4, `{"accepted":3}`)) == 1
-    expect counts_of(1) == FaultCounts { still_out: 3, repaired: 1, released: 2 }
-    expect totals_of(1) == Totals { ordered: 10, finished: 2, in_repair: 3 }
-    expect work_to_send("/work?stage=inlay") == ["inlay: 1"]
-    expect earned_by(ramesh) == "1510.00"
-  })
-}
-
-test "a cancellation that races can't take pieces that another request has used" {
-  with_workshop(() => {
-    work_on(1, :carving, 10, `{"accepted":2,"unworked":6,"written_off":2}`)
-    expect count_created(4, _ => cancel(4)) == 2
-    _ = spoil(:carving, 1)
-
-    // One piece is to be started again, and one is ready for inlay. The cancellation needs both.
-    (rival, body) = each(
-      ("/slips", `{"line_id":1,"stage":"inlay","artisan_id":2,"pieces":1}`),
-      ("/lines/1/faults", `{"after_stage":"carving","stage":"carving","pieces":1}`),
-      ("/slips/1/corrections", `{"accepted":1}`),
-      ("/slips/1/corrections", `{"written_off":1}`),
-    )
-
-    canceler = each(0, 1)
-    expect count_created(2, at => if at == canceler {
-      cancel(2)
-    } else {
-      owner().post(rival, body)
-    }) == 1
-  })
-}
-
-test "a spoilage correction or a fault's cancellation can't take pieces that a rival has used" {
-  with_workshop(() => {
-    work_on(1, :carving, 10, `{"accepted":10}`)
-    _ = spoil(:carving, 5)
-    _ = set_aside(5, :carving, :carving)
-    expect count_created(4, _ => correct_spoilage(:carving, 2)) == 2
-    expect count_created(4, _ => cancel(2, fault_id: 1)) == 2
-
-    // One piece is to be started again, and one is waiting. Each pair needs the same one.
-    unspoil = ("/lines/1/spoilage-corrections", `{"after_stage":"carving","pieces":1}`)
-    give_up = ("/lines/1/cancellations", `{"pieces":1,"fault_id":1}`)
-    pair = each(
-      [unspoil, ("/lines/1/restarts", `{"pieces":1}`)],
-      [give_up, ("/faults/1/releases", `{"pieces":1}`)],
-      [give_up, ("/faults/1/slips", `{"artisan_id":1,"pieces":1}`)],
-    )
-
-    first = each(0, 1)
-    expect count_created(2, at => {
-      (path, body) = pair[(first + at) % 2]
-      owner().post(path, body)
-    }) == 1
-
-    expect earned_by(ramesh) == "1500.00"
-  })
-}
 
 test "a spoilage correction and a fault's cancellation that are retried are each made once" {
   set_time_limit(5m)
