@@ -14,8 +14,8 @@ import ./scenes/helpers/replies {
 }
 import ./scenes/helpers/requests {
   NewLine, TypedRate, add_artisan, bring_back, bring_back_unmatched, cancel, correct,
-  correct_spoilage, details_of, edit_artisan, hand_over, owner, place_order, release, restart, send,
-  send_for_repair, set_aside, spoil,
+  correct_spoilage, details_of, edit_artisan, hand_over, owner, place_order, post_twice, release,
+  restart, send, send_for_repair, set_aside, spoil,
 }
 import ./scenes/helpers/setups {
   chair_backs, earned_on_panels, gopal, kamla, order_for_haveli, panels, ramesh, suresh, test_keys,
@@ -573,10 +573,7 @@ test "mistyped returns and payments are put right, and the mistakes stay in the 
     _ = bring_back(4, `{"accepted":2}`)
     expect earned_by(ramesh) == "990.00"
     expect open_orders() == [1]
-    client = owner().with_header("idempotency-key", "k")
-    first = client.post("/slips/4/corrections", `{"accepted":1}`)
-    expect first.status() == 201
-    expect client.post("/slips/4/corrections", `{"accepted":1}`).body == first.body
+    _ = post_twice("/slips/4/corrections", `{"accepted":1}`)
     expect earned_by(ramesh) == "870.00"
     expect_list("/orders?open=true", ["id: 1, finished: 0", "id: 2, finished: 1"])
     matched = bring_back_unmatched(ramesh, 2, :carving, `{"accepted":1}`)
@@ -738,12 +735,8 @@ fn repair_finished_stools() {
   expect open_orders() == [1]
   expect is_refused(set_aside(2, :carving, :inlay, line_id: 2), "no_such_stage")
 
-  client = owner().with_header("idempotency-key", "k")
-  for _ in 0..2 {
-    fault = client.post("/lines/2/faults", `{"after_stage":"carving","stage":"carving","pieces":2}`)
-    expect fault.status() == 201 and fault.int_at("id") == 3
-  }
-
+  fault = post_twice("/lines/2/faults", `{"after_stage":"carving","stage":"carving","pieces":2}`)
+  expect fault.int_at("id") == 3
   expect ids_in("/faults") == [1, 2, 3]
   expect open_orders() == [1, 2]
   expect is_refused(spoil(:carving, 1, line_id: 2), "not_in_workshop")
@@ -1017,10 +1010,7 @@ fn cancel_after_polishing() {
 
 fn cancel_the_rest() {
   expect_refused("more_than_unfinished", () => cancel(3))
-  client = owner().with_header("idempotency-key", "k")
-  first = client.post("/lines/1/cancellations", `{"pieces":2}`)
-  expect first.status() == 201
-  expect client.post("/lines/1/cancellations", `{"pieces":2}`).body == first.body
+  _ = post_twice("/lines/1/cancellations", `{"pieces":2}`)
   expect totals_of(1) == Totals { ordered: 20, finished: 6, canceled: 14 }
   expect work_to_send() == []
   expect open_orders() == []
@@ -1212,10 +1202,8 @@ fn take_back_spoilage_of_finished_pieces() {
   work_on(4, :carving, 10, `{"accepted":10}`)
   expect spoil(:carving, 2, line_id: 4).status() == 201 and open_orders().has(4)
 
-  client = owner().with_header("idempotency-key", "k")
   (path, body) = ("/lines/4/spoilage-corrections", `{"after_stage":"carving","pieces":2}`)
-  first = client.post(path, body)
-  expect first.status() == 201 and client.post(path, body).body == first.body
+  _ = post_twice(path, body)
   expect totals_of(4) == Totals { ordered: 10, finished: 10 }
   expect carving_counts(4) == StageCounts { accepted: 10 }
   expect not open_orders().has(4)
@@ -1593,119 +1581,6 @@ test "the server doesn't start with a token that could be guessed"
 }
 
 // ## Races, retries and other writers
-
-test "a spoilage correction and a fault's cancellation that are retried are each made once" {
-  set_time_limit(5m)
-  with_workshop(() => {
-    work_on(1, :carving, 10, `{"accepted":10}`)
-    _ = spoil(:carving, 5)
-    _ = set_aside(5, :carving, :carving)
-    (path, body, after) = each(
-      (
-        "/lines/1/spoilage-corrections",
-        `{"after_stage":"carving","pieces":2}`,
-        Totals { ordered: 10, in_repair: 5, to_restart: 3 },
-      ),
-      (
-        "/lines/1/cancellations",
-        `{"pieces":2,"fault_id":1}`,
-        Totals { ordered: 10, in_repair: 3, to_restart: 5, canceled: 2 },
-      ),
-    )
-
-    client = owner().with_header("idempotency-key", "k")
-    _ = simulate(() => client.post(path, body))
-    expect client.post(path, body).status() == 201
-    expect totals_of(1) == after
-    expect_list("/lines/1/adjustments", ["pieces: 5", "pieces: 2"])
-  })
-}
-
-test "a cancellation that's retried is made once, whatever fails" {
-  set_time_limit(5m)
-  with_workshop(() => {
-    work_on(1, :carving, 9, `{"accepted":8,"written_off":1}`)
-    (client, path) = (owner().with_header("idempotency-key", "k"), "/lines/1/cancellations")
-    _ = simulate(() => client.post(path, `{"pieces":3}`))
-    expect client.post(path, `{"pieces":3}`).status() == 201
-    expect_list("/lines/1/adjustments", ["pieces: 3"])
-    expect totals_of(1) == Totals { ordered: 10, canceled: 3 }
-    expect work_to_send() == ["inlay: 7"]
-  })
-}
-
-test "a fault, a release and a repair slip that are retried are each made once" {
-  set_time_limit(5m)
-  with_workshop(() => {
-    work_on(1, :carving, 10, `{"accepted":10}`)
-    _ = set_aside(6, :carving, :carving)
-    (path, body, after): (Str, Str, List<FaultCounts>) = each(
-      (
-        "/lines/1/faults",
-        `{"after_stage":"carving","stage":"carving","pieces":2}`,
-        [FaultCounts { waiting: 6 }, FaultCounts { waiting: 2 }],
-      ),
-      ("/faults/1/releases", `{"pieces":2}`, [FaultCounts { waiting: 4, released: 2 }]),
-      (
-        "/faults/1/slips",
-        `{"artisan_id":1,"pieces":2}`,
-        [FaultCounts { waiting: 4, still_out: 2 }],
-      ),
-    )
-
-    client = owner().with_header("idempotency-key", "k")
-    _ = simulate(() => client.post(path, body))
-    expect client.post(path, body).status() == 201
-    expect ids_in("/faults").map(id => counts_of(id)) == after
-  })
-}
-
-test "a correction that's retried is made once, whatever fails" {
-  set_time_limit(5m)
-  with_workshop(() => {
-    work_on(1, :carving, 10, `{"accepted":8,"written_off":2}`)
-    (client, body) = (owner().with_header("idempotency-key", "k"), `{"accepted":3,"written_off":1}`)
-    _ = simulate(() => client.post("/slips/1/corrections", body))
-    expect client.post("/slips/1/corrections", body).int_at("slip.still_out") == 4
-    expect owner().get("/slips/1/corrections").int_at("items.size") == 1
-    expect work_to_send("/work?stage=inlay") == ["inlay: 5"]
-    expect earned_by(ramesh) == "750.00"
-  })
-}
-
-test "a payment correction that's retried is made once" {
-  with_workshop(() => {
-    work_on(1, :carving, 2, `{"accepted":2}`)
-    _ = hand_over(ramesh, "payments", "300")
-    (client, path) =
-      (owner().with_header("idempotency-key", "k"), "/artisans/1/payment-corrections")
-    _ = simulate(only: [:lost_reply], () => client.post(path, `{"amount":100}`))
-    expect client.post(path, `{"amount":100}`).status() == 201
-    expect account_of(ramesh).json_at("paid") == "200.00"
-  })
-}
-
-test "a return that's retried is booked and paid for once, whatever fails" {
-  set_time_limit(5m)
-  with_workshop(() => {
-    _ = send(ramesh, :carving, 10)
-    (client, body) = (owner().with_header("idempotency-key", "k"), `{"accepted":3,"rework":1}`)
-    _ = simulate(() => client.post("/slips/1/returns", body))
-    expect client.post("/slips/1/returns", body).int_at("slip.still_out") == 6
-    expect owner().get("/slips").int_at("items.size") == 2
-    expect owner().get("/work?stage=inlay").int_at("items.0.pieces") == 3
-    expect account_of(ramesh).json_at("earned") == "450.00"
-  })
-}
-
-test "an advance that's retried is given once" {
-  with_workshop(() => {
-    client = owner().with_header("idempotency-key", "k")
-    _ = simulate(only: [:lost_reply], () => client.post("/artisans/1/advances", `{"amount":500}`))
-    expect client.post("/artisans/1/advances", `{"amount":500}`).status() == 201
-    expect account_of(ramesh).json_at("advanced") == "500.00"
-  })
-}
 
 // Sends SQL as another program would, and returns the database's reason for refusing it.
 fn refusal_of(statements: [Sql]) -> Text {

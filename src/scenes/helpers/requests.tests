@@ -10,6 +10,17 @@ pub fn owner() -> TestClient {
   as_user("owner").with_header("authorization", "Bearer {owner_token}")
 }
 
+pub fn post_with_key(path: Str, body: Str) -> Reply {
+  owner().with_header("idempotency-key", "k").post(path, body)
+}
+
+// Makes a write and repeats it under the same key, which has to get the same reply.
+pub fn post_twice(path: Str, body: Str) -> Reply {
+  (first, second) = (post_with_key(path, body), post_with_key(path, body))
+  expect first.status() == 201 and second.status() == 201 and second.body == first.body
+  first
+}
+
 // Returns the new artisan's id.
 pub fn add_artisan(name: Str, crafts: [Craft]) -> Int {
   owner().post("/artisans", details_of(name, crafts)).int_at("id")
