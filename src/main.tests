@@ -18,8 +18,8 @@ import ./scenes/helpers/requests {
   restart, send, send_for_repair, set_aside, spoil,
 }
 import ./scenes/helpers/setups {
-  chair_backs, earned_on_panels, gopal, kamla, order_for_haveli, panels, ramesh, suresh, test_keys,
-  with_artisans, with_panels, with_server, with_workshop, work_on,
+  chair_backs, earned_on_panels, find_loose_inlay, gopal, kamla, order_for_haveli, panels, ramesh,
+  suresh, test_keys, with_artisans, with_panels, with_server, with_workshop, work_on,
 }
 
 with scenarios
@@ -638,158 +638,171 @@ test "a correction works at a rate of nothing, and after the artisan has dropped
 
 // ## Faults
 
-// The next few functions are one story, and each begins where the one before it ends.
-fn find_loose_inlay() {
-  expect is_refused(set_aside(1, :inlay, :polishing), "wrong_order")
-  expect is_refused(set_aside(1, :inlay, :inlay, redo_from: :inlay), "wrong_order")
-  expect is_refused(set_aside(1, :inlay, :carving, redo_from: :polishing), "wrong_order")
-  expect is_refused(set_aside(5, :inlay, :inlay), "not_in_workshop")
-
-  body = `{"after_stage":"inlay","stage":"inlay","pieces":4,"note":"loose inlay"}`
-  fault = owner().post("/lines/1/faults", body)
-  expect fault.status() == 201 and fault.body == owner().get("/faults/1").body
-  expect_fields(
-    fault,
-    `id: 1, line_id: 1, after_stage: "inlay", stage: "inlay", pieces: 4, note: "loose inlay"`,
-  )
-  expect fault.text_at("made_at").starts_with("2027-03-01") and not fault.contains("redo_from")
-  expect counts_of(1) == FaultCounts { waiting: 4 }
-  expect totals_of(1) == Totals { ordered: 10, finished: 6, in_repair: 4 }
-  expect work_to_send() == []
-  expect_list("/orders", ["in_repair: 4"])
-  expect is_refused(send(kamla, :polishing, 1), "not_ready")
-  expect earnings() == earned_on_panels
-}
-
-fn repair_for_nothing() {
-  _ = edit_artisan(suresh, "Suresh", [:carving])
-  expect is_refused(send_for_repair(1, kamla, 1), "wrong_craft")
-  expect is_refused(send_for_repair(1, gopal, 1), "rate_needed")
-  expect is_refused(send_for_repair(1, suresh, 5), "not_ready")
-
-  slip = send_for_repair(1, suresh, 4)
-  expect slip.status() == 201 and slip.body == owner().get("/slips/4").body
-  expect_fields(slip, `stage: "inlay", rate: 0.00, fault_id: 1, note: "loose inlay"`)
-  expect not owner().get("/slips/2").contains("fault_id")
-  order = owner().get("/orders/1")
-  expect_items(order, "lines.0.holders", [`name: "Suresh", pieces: 4`])
-  expect_fields(order, "lines.0.stages.1.still_out: 0, lines.0.stages.1.accepted: 10")
-
-  receipt = bring_back(4, `{"accepted":1,"rework":1,"unworked":1,"written_off":1}`)
-  expect_fields(receipt, "rework_slip.number: 5, rework_slip.rate: 0.00, rework_slip.fault_id: 1")
-  expect counts_of(1) == FaultCounts { waiting: 1, still_out: 1, repaired: 1, written_off: 1 }
-  expect work_to_send() == ["polishing: 1"]
-  expect totals_of(1) == Totals { ordered: 10, finished: 6, in_repair: 2, to_restart: 1 }
-  expect earnings() == earned_on_panels
-}
-
-fn repair_at_a_rate() {
-  expect send_for_repair(1, gopal, 1, rate: 30).int_at("number") == 6
-  expect is_refused(bring_back_unmatched(gopal, 1, :inlay, `{"accepted":1}`), "holds_repairs")
-  matched = bring_back_unmatched(gopal, 1, :inlay, `{"accepted":1}`, fault_id: 1)
-  expect_items(matched, "returns", ["slip.number: 6"])
-  expect earned_by(gopal) == "30.00"
-
-  expect bring_back(5, `{"accepted":1}`).status() == 201
-  expect work_to_send() == ["polishing: 3"]
-  expect ids_in("/faults?open=true") == []
-}
-
-fn repair_and_polish_again() {
-  expect set_aside(3, :polishing, :carving, redo_from: :polishing).int_at("id") == 2
-  expect totals_of(1) == Totals { ordered: 10, finished: 3, in_repair: 3, to_restart: 1 }
-  expect is_refused(release(2, 4), "not_ready")
-  expect release(2, 1).status() == 201
-  expect totals_of(1) == Totals { ordered: 10, finished: 4, in_repair: 2, to_restart: 1 }
-
-  expect send_for_repair(2, ramesh, 2).int_at("number") == 7
-  expect bring_back(7, `{"accepted":2}`).status() == 201 and earned_by(ramesh) == "1500.00"
-  expect totals_of(1) == Totals { ordered: 10, finished: 4, to_restart: 1 }
-  expect work_to_send() == ["polishing: 5"]
-
-  expect send(kamla, :polishing, 5).int_at("number") == 8
-  expect bring_back(8, `{"accepted":5}`).status() == 201 and earned_by(kamla) == "440.00"
-  expect owner().get("/orders/1").int_at("lines.0.stages.2.accepted") == 11
-  expect totals_of(1) == Totals { ordered: 10, finished: 9, to_restart: 1 }
-}
-
-fn correct_repairs() {
-  expect_refused("not_in_workshop", () => correct(7, `{"accepted":1}`))
-  expect correct(4, `{"written_off":1}`).status() == 201
-  expect_list("/faults?open=true", ["id: 1, still_out: 1"])
-  expect totals_of(1) == Totals { ordered: 10, finished: 9, in_repair: 1 }
-
-  expect bring_back(4, `{"accepted":1}`).status() == 201
-  expect hand_over(gopal, "payments", "30").status() == 201
-  expect_refused("already_paid", () => correct(6, `{"accepted":1}`))
-  expect hand_over(gopal, "payment-corrections", "30").status() == 201
-  expect correct(6, `{"accepted":1}`).status() == 201
-  expect earned_by(gopal) == "0.00"
-  expect work_to_send() == []
-  expect counts_of(1) == FaultCounts { still_out: 1, repaired: 3 }
-}
-
-fn repair_finished_stools() {
-  _ = place_order([NewLine("stool", 2, [(:carving, 100)])])
-  work_on(2, :carving, 2, `{"accepted":2}`)
-  expect open_orders() == [1]
-  expect is_refused(set_aside(2, :carving, :inlay, line_id: 2), "no_such_stage")
-
-  fault = post_twice("/lines/2/faults", `{"after_stage":"carving","stage":"carving","pieces":2}`)
-  expect fault.int_at("id") == 3
-  expect ids_in("/faults") == [1, 2, 3]
-  expect open_orders() == [1, 2]
-  expect is_refused(spoil(:carving, 1, line_id: 2), "not_in_workshop")
-  expect_refused("not_in_workshop", () => correct(9, `{"accepted":1}`))
-
-  _ = bring_back(send_for_repair(3, ramesh, 2).int_at("number"), `{"accepted":2}`)
-  expect totals_of(2) == Totals { ordered: 2, finished: 2 }
-  expect open_orders() == [1]
-  expect earned_by(ramesh) == "1700.00"
-}
-
-fn ask_wrongly_about_faults() {
-  expect ids_in("/faults?line_id=1&stage=carving") == [2]
-  for (path, name) in [
-    ("/faults?line=1", "line"),
-    ("/faults?open=", "open"),
-    ("/slips?artisan_id=", "artisan_id"),
-  ] {
-    refusal = owner().get(path)
-    expect refusal.status() == 400 and refusal.text_at("field") == name
-  }
-
-  expect owner().get("/slips?after=").body == owner().get("/slips").body
-  for reply in [set_aside(0, :carving, :carving), send_for_repair(1, suresh, 0), release(1, 0)] {
-    expect reply.status() == 400
-  }
-
-  for reply in [
-    set_aside(1, :carving, :carving, line_id: 99),
-    owner().get("/faults/99"),
-    send_for_repair(99, suresh, 1),
-    send_for_repair(1, 99, 1),
-    release(99, 1),
-    bring_back_unmatched(gopal, 1, :inlay, `{"accepted":1}`, fault_id: 99),
-  ] {
-    expect reply.status() == 404
-  }
-
-  for path in ["/faults", "/faults/1"] { expect anonymous().get(path).status() == 401 }
-  for path in ["/lines/1/faults", "/faults/1/slips", "/faults/1/releases"] {
-    expect anonymous().post(path, `{"pieces":1}`).status() == 401
-  }
-}
-
-test "faulty panels go back to the stage at fault, and then on through the line" {
+test "a fault takes its pieces out of the workshop, and leaves everyone's pay alone" {
   with_panels(() => {
-    find_loose_inlay()
-    repair_for_nothing()
-    repair_at_a_rate()
-    repair_and_polish_again()
-    correct_repairs()
-    repair_finished_stools()
-    ask_wrongly_about_faults()
+    fault = find_loose_inlay()
+    expect fault.status() == 201 and fault.body == owner().get("/faults/1").body
+    expect_fields(fault, `id: 1, line_id: 1, after_stage: "inlay", stage: "inlay", pieces: 4`)
+    expect fault.text_at("note") == "loose inlay" and not fault.contains("redo_from")
+    expect fault.text_at("made_at").starts_with("2027-03-01")
+
+    expect counts_of(1) == FaultCounts { waiting: 4 }
+    expect totals_of(1) == Totals { ordered: 10, finished: 6, in_repair: 4 }
+    expect_list("/orders", ["in_repair: 4"])
+    expect work_to_send() == [] and is_refused(send(kamla, :polishing, 1), "not_ready")
+    expect earnings() == earned_on_panels
+  })
+}
+
+test "a fault needs its stages in order, and its pieces in the workshop" {
+  with_panels(() => {
+    expect is_refused(set_aside(1, :inlay, :polishing), "wrong_order")
+    expect is_refused(set_aside(1, :inlay, :inlay, redo_from: :inlay), "wrong_order")
+    expect is_refused(set_aside(1, :inlay, :carving, redo_from: :polishing), "wrong_order")
+    expect is_refused(set_aside(5, :inlay, :inlay), "not_in_workshop")
+  })
+}
+
+test "whoever did the work repairs it for nothing, even if they've dropped the craft" {
+  with_panels(() => {
+    _ = find_loose_inlay()
+    _ = edit_artisan(suresh, "Suresh", [:carving])
+    expect is_refused(send_for_repair(1, suresh, 5), "not_ready")
+
+    slip = send_for_repair(1, suresh, 4)
+    expect slip.status() == 201 and slip.body == owner().get("/slips/4").body
+    expect_fields(slip, `stage: "inlay", rate: 0.00, fault_id: 1, note: "loose inlay"`)
+    expect not owner().get("/slips/2").contains("fault_id")
+    order = owner().get("/orders/1")
+    expect_items(order, "lines.0.holders", [`name: "Suresh", pieces: 4`])
+    expect_fields(order, "lines.0.stages.1.still_out: 0, lines.0.stages.1.accepted: 10")
+
+    receipt = bring_back(4, `{"accepted":1,"rework":1,"unworked":1,"written_off":1}`)
+    expect_fields(receipt, "rework_slip.number: 5, rework_slip.rate: 0.00, rework_slip.fault_id: 1")
+    expect counts_of(1) == FaultCounts { waiting: 1, still_out: 1, repaired: 1, written_off: 1 }
+    expect totals_of(1) == Totals { ordered: 10, finished: 6, in_repair: 2, to_restart: 1 }
+    expect work_to_send() == ["polishing: 1"] and earnings() == earned_on_panels
+  })
+}
+
+test "anyone else needs the craft and a rate, and is paid for the repair" {
+  with_panels(() => {
+    _ = find_loose_inlay()
+    _ = send_for_repair(1, suresh, 4)
+    _ = bring_back(4, `{"accepted":1,"rework":1,"unworked":1,"written_off":1}`)
+    expect is_refused(send_for_repair(1, kamla, 1), "wrong_craft")
+    expect is_refused(send_for_repair(1, gopal, 1), "rate_needed")
+
+    expect send_for_repair(1, gopal, 1, rate: 30).int_at("number") == 6
+    expect is_refused(bring_back_unmatched(gopal, 1, :inlay, `{"accepted":1}`), "holds_repairs")
+    matched = bring_back_unmatched(gopal, 1, :inlay, `{"accepted":1}`, fault_id: 1)
+    expect_items(matched, "returns", ["slip.number: 6"])
+    expect earned_by(gopal) == "30.00"
+
+    // Suresh's rework is the fault's last piece.
+    expect bring_back(5, `{"accepted":1}`).status() == 201
+    expect work_to_send() == ["polishing: 3"] and ids_in("/faults?open=true") == []
+  })
+}
+
+test "a stage that's redone after a repair is accepted again, and paid again" {
+  with_panels(() => {
+    expect set_aside(3, :polishing, :carving, redo_from: :polishing).int_at("id") == 1
+    expect totals_of(1) == Totals { ordered: 10, finished: 3, in_repair: 3 }
+    expect is_refused(release(1, 4), "not_ready") and release(1, 1).status() == 201
+    expect totals_of(1) == Totals { ordered: 10, finished: 4, in_repair: 2 }
+
+    expect send_for_repair(1, ramesh, 2).int_at("number") == 4
+    expect bring_back(4, `{"accepted":2}`).status() == 201 and earned_by(ramesh) == "1500.00"
+    expect totals_of(1) == Totals { ordered: 10, finished: 4 }
+    expect work_to_send() == ["polishing: 6"]
+
+    expect send(kamla, :polishing, 6).int_at("number") == 5
+    expect bring_back(5, `{"accepted":6}`).status() == 201 and earned_by(kamla) == "480.00"
+    expect owner().get("/orders/1").int_at("lines.0.stages.2.accepted") == 12
+    expect totals_of(1) == Totals { ordered: 10, finished: 10 }
+
+    // The repaired pieces have moved on.
+    expect_refused("not_in_workshop", () => correct(4, `{"accepted":1}`))
+  })
+}
+
+test "correcting a repair opens its fault again, and takes back its pay" {
+  with_panels(() => {
+    _ = find_loose_inlay()
+    _ = send_for_repair(1, suresh, 3)
+    _ = send_for_repair(1, gopal, 1, rate: 30)
+    _ = bring_back(4, `{"accepted":2,"written_off":1}`)
+    _ = bring_back(5, `{"accepted":1}`)
+    work_on(1, :polishing, 3, `{"accepted":3}`)
+    expect ids_in("/faults?open=true") == []
+
+    expect correct(4, `{"written_off":1}`).status() == 201
+    expect_list("/faults?open=true", ["id: 1, still_out: 1"])
+    expect totals_of(1) == Totals { ordered: 10, finished: 9, in_repair: 1 }
+
+    // Suresh's last piece is now the only one in the workshop, and it stands in for Gopal's.
+    expect bring_back(4, `{"accepted":1}`).status() == 201
+    expect hand_over(gopal, "payments", "30").status() == 201
+    expect_refused("already_paid", () => correct(5, `{"accepted":1}`))
+    expect hand_over(gopal, "payment-corrections", "30").status() == 201
+    expect correct(5, `{"accepted":1}`).status() == 201
+    expect earned_by(gopal) == "0.00" and work_to_send() == []
+    expect counts_of(1) == FaultCounts { still_out: 1, repaired: 3 }
+  })
+}
+
+test "a fault in finished pieces opens their order again, until they're repaired" {
+  with_workshop(() => {
+    _ = place_order([NewLine("stool", 2, [(:carving, 100)])])
+    work_on(2, :carving, 2, `{"accepted":2}`)
+    expect open_orders() == [1]
+    expect is_refused(set_aside(2, :carving, :inlay, line_id: 2), "no_such_stage")
+
+    fault = post_twice("/lines/2/faults", `{"after_stage":"carving","stage":"carving","pieces":2}`)
+    expect fault.int_at("id") == 1 and ids_in("/faults") == [1] and open_orders() == [1, 2]
+    expect is_refused(spoil(:carving, 1, line_id: 2), "not_in_workshop")
+    expect_refused("not_in_workshop", () => correct(1, `{"accepted":1}`))
+
+    _ = bring_back(send_for_repair(1, ramesh, 2).int_at("number"), `{"accepted":2}`)
+    expect totals_of(2) == Totals { ordered: 2, finished: 2 } and open_orders() == [1]
+    expect earned_by(ramesh) == "200.00"
+  })
+}
+
+test "faults are listed by their line and the stage at fault" {
+  with_panels(() => {
+    _ = place_order([NewLine("stool", 2, [(:carving, 100)])])
+    work_on(2, :carving, 2, `{"accepted":2}`)
+    _ = find_loose_inlay()
+    _ = set_aside(3, :polishing, :carving)
+    _ = set_aside(2, :carving, :carving, line_id: 2)
+    expect ids_in("/faults") == [1, 2, 3] and ids_in("/faults?line_id=1&stage=carving") == [2]
+  })
+}
+
+test "a fault, a repair and a release need pieces, ids that exist, and the owner's token" {
+  with_panels(() => {
+    _ = find_loose_inlay()
+    for reply in [set_aside(0, :carving, :carving), send_for_repair(1, suresh, 0), release(1, 0)] {
+      expect reply.status() == 400
+    }
+
+    for reply in [
+      set_aside(1, :carving, :carving, line_id: 99),
+      owner().get("/faults/99"),
+      send_for_repair(99, suresh, 1),
+      send_for_repair(1, 99, 1),
+      release(99, 1),
+      bring_back_unmatched(gopal, 1, :inlay, `{"accepted":1}`, fault_id: 99),
+    ] {
+      expect reply.status() == 404
+    }
+
+    for path in ["/faults", "/faults/1"] { expect anonymous().get(path).status() == 401 }
+    for path in ["/lines/1/faults", "/faults/1/slips", "/faults/1/releases"] {
+      expect anonymous().post(path, `{"pieces":1}`).status() == 401
+    }
   })
 }
 
@@ -1397,7 +1410,11 @@ test "a list refuses a filter that it doesn't have" {
   with_workshop(() => {
     for artisan_id in [ramesh, gopal] { _ = send(artisan_id, :carving, 5) }
 
-    for (path, name) in [("/slips?artisan=4", "artisan"), ("/artisans?craft=inlay", "craft")] {
+    for (path, name) in [
+      ("/slips?artisan=4", "artisan"),
+      ("/artisans?craft=inlay", "craft"),
+      ("/faults?line=1", "line"),
+    ] {
       refusal = owner().get(path)
       expect refusal.status() == 400 and refusal.text_at("field") == name
     }
@@ -1462,6 +1479,7 @@ test "every list refuses a filter with no value, and an empty `after` is its fir
     }
 
     expect filters == 9
+    expect owner().get("/slips?after=").body == owner().get("/slips").body
     expect_items(owner().get("/slips?after="), "items", ["number: 1"])
   })
 }

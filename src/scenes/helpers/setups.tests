@@ -9,7 +9,7 @@ import /src/database
 import /src/main
 import /src/rules/craft { Craft }
 import ./replies { earnings }
-import ./requests { NewLine, add_artisan, bring_back, owner_token, place_order, send }
+import ./requests { NewLine, add_artisan, bring_back, owner, owner_token, place_order, send }
 
 // The test database accepts any client, so its password is empty.
 pub fn test_keys(token: Str = owner_token) -> FakeKeys {
@@ -80,4 +80,10 @@ pub fn with_panels(scene: fn()) {
     expect earnings() == earned_on_panels
     scene()
   })
+}
+
+// After `with_panels`, this makes fault 1, of the 4 pieces that were ready for polishing.
+pub fn find_loose_inlay() -> Reply {
+  body = `{"after_stage":"inlay","stage":"inlay","pieces":4,"note":"loose inlay"}`
+  owner().post("/lines/1/faults", body)
 }
