@@ -507,13 +507,14 @@ fn with_two_carvers(scene: fn()) {
   })
 }
 
-test "mistyped returns and payments are put right, and the mistakes stay in the history" {
+test "a mistyped return is put right, and the mistake stays in the history" {
   with_two_carvers(() => {
     // 50 is typed for 5.
     _ = bring_back(1, `{"accepted":50}`)
     _ = send(gopal, :inlay, 5)
     expect_refused("more_than_booked", () => correct(1, `{"accepted":51}`))
     expect_refused("not_in_workshop", () => correct(1, `{"accepted":46}`))
+
     receipt = correct(1, `{"accepted":45}`)
     expect receipt.status() == 201 and receipt.json_at("slip") == owner().get("/slips/1").body
     expect_fields(receipt, "slip.accepted: 5, slip.returned: 5, slip.still_out: 45")
@@ -522,63 +523,78 @@ test "mistyped returns and payments are put right, and the mistakes stay in the 
       `name: "Gopal", stage: "carving", pieces: 10`,
       `name: "Gopal", stage: "inlay", pieces: 5`,
     ])
-    expect work_to_send("/work?stage=inlay") == []
-    expect earned_by(ramesh) == "750.00"
+    expect work_to_send("/work?stage=inlay") == [] and earned_by(ramesh) == "750.00"
     expect receipt.json_at("account") == account_of(ramesh).body
+
     expect_list("/slips/1/returns", ["accepted: 50"])
     expect_fields(receipt, "recorded.accepted: 45, recorded.written_off: 0")
     expect owner().get("/slips/1/corrections").json_at("items") == "[{receipt.json_at("recorded")}]"
-    entries: List<Text> = [
+    expect_list("/artisans/{ramesh}/entries", [
       `kind: "earning", amount: 7500.00, pieces: 50, slip_number: 1`,
       `kind: "earning_correction", amount: 6750.00, pieces: 45, slip_number: 1`,
-    ]
+    ])
+  })
+}
 
-    expect_list("/artisans/{ramesh}/entries", entries)
-
-    // Pieces that were written off turn up.
-    _ = bring_back(1, `{"written_off":3}`)
+test "pieces that were written off can turn up, until they've been replaced" {
+  with_two_carvers(() => {
+    _ = bring_back(1, `{"accepted":5,"written_off":3}`)
+    _ = send(gopal, :inlay, 5)
     _ = restart(1)
     expect_refused("not_written_off", () => correct(1, `{"written_off":3}`))
     expect_refused("not_in_workshop", () => correct(1, `{"written_off":2,"accepted":1}`))
+
     expect_fields(correct(1, `{"written_off":2}`), "slip.written_off: 1, slip.still_out: 44")
     expect_fields(owner().get("/orders/1"), "lines.0.to_restart: 0, lines.0.restarted: 1")
     expect earned_by(ramesh) == "750.00"
-    expect_list("/artisans/{ramesh}/entries", entries)
+    expect_list("/artisans/{ramesh}/entries", [
+      `kind: "earning", amount: 750.00, pieces: 5, slip_number: 1`,
+    ])
+  })
+}
 
-    // Pay was handed over for a mistyped return.
+test "pay that was handed over for a mistyped return becomes an advance" {
+  with_two_carvers(() => {
     _ = bring_back(2, `{"accepted":10}`)
     _ = hand_over(gopal, "payments", "1500")
     expect_refused("already_paid", () => correct(2, `{"accepted":2}`))
     expect is_refused(hand_over(gopal, "payment-corrections", "1500.01"), "more_than_paid")
-    expect_fields(
-      hand_over(gopal, "payment-corrections", "300"),
-      "account.paid: 1200.00, account.due: 300.00",
-    )
+
+    corrected = hand_over(gopal, "payment-corrections", "300")
+    expect_fields(corrected, "account.paid: 1200.00, account.due: 300.00")
     _ = hand_over(gopal, "advances", "300")
     expect correct(2, `{"accepted":2}`).status() == 201
-    expect_fields(
-      account_of(gopal),
-      "earned: 1200.00, paid: 1200.00, due: 0.00, advance_outstanding: 300.00",
-    )
+    account = account_of(gopal)
+    expect_fields(account, "earned: 1200.00, paid: 1200.00, due: 0.00, advance_outstanding: 300.00")
     expect work_to_send("/work?stage=inlay") == ["inlay: 8"]
+  })
+}
 
-    // Ruined pieces stay paid for.
+test "a correction can't take back the pay for pieces that were spoiled" {
+  with_two_carvers(() => {
+    _ = bring_back(1, `{"accepted":5}`)
+    _ = send(gopal, :inlay, 5)
+    _ = bring_back(2, `{"accepted":8}`)
     expect spoil(:carving, 8).status() == 201
     expect_refused("not_in_workshop", () => correct(1, `{"accepted":1}`))
     expect earned_by(ramesh) == "750.00" and earned_by(gopal) == "1200.00"
+  })
+}
 
-    // A finished order opens again, and the pay that's taken back is at the slip's own rate.
+test "a correction opens a finished order again, and takes back pay at its slip's own rate" {
+  with_two_carvers(() => {
     _ = place_order([NewLine("panel", 2, [(:carving, 100)])])
     _ = send(ramesh, :carving, 2, line_id: 2, rate: 120)
-    _ = bring_back(4, `{"accepted":2}`)
-    expect earned_by(ramesh) == "990.00"
-    expect open_orders() == [1]
-    _ = post_twice("/slips/4/corrections", `{"accepted":1}`)
-    expect earned_by(ramesh) == "870.00"
+    _ = bring_back(3, `{"accepted":2}`)
+    expect earned_by(ramesh) == "240.00" and open_orders() == [1]
+
+    _ = post_twice("/slips/3/corrections", `{"accepted":1}`)
+    expect earned_by(ramesh) == "120.00"
     expect_list("/orders?open=true", ["id: 1, finished: 0", "id: 2, finished: 1"])
+
     matched = bring_back_unmatched(ramesh, 2, :carving, `{"accepted":1}`)
-    expect_items(matched, "returns", ["slip.number: 4"])
-    expect earned_by(ramesh) == "990.00"
+    expect_items(matched, "returns", ["slip.number: 3"])
+    expect earned_by(ramesh) == "240.00"
   })
 }
 
@@ -989,93 +1005,84 @@ test "a repair's correction gets the first refusal that applies, and looks where
 
 // ## Cancellations
 
-// The next few functions are one story, and each begins where the one before it ends.
-fn cancel_before_any_work() {
-  receipt = owner().post("/lines/1/cancellations", `{"pieces":4,"note":"hotel wants 16"}`)
-  expect receipt.status() == 201 and not receipt.contains("after_stage")
-  expect_fields(
-    receipt,
-    `recorded.kind: "cancellation", recorded.pieces: 4, recorded.note: "hotel wants 16"`,
-  )
-  expect_fields(receipt, "line.ordered: 20, line.canceled: 4")
-  expect work_to_send() == ["carving: 16"] and open_orders() == [1]
-  expect is_refused(send(ramesh, :carving, 17), "not_ready")
-}
-
-fn cancel_after_carving() {
-  work_on(1, :carving, 12, `{"accepted":10,"written_off":2}`)
-  expect cancel(3).status() == 201
-  expect totals_of(1) == Totals { ordered: 20, canceled: 7 }
-  expect work_to_send() == ["carving: 3", "polishing: 10"]
-  expect carving_counts() == StageCounts { accepted: 10, written_off: 2 }
-  expect is_refused(restart(1), "not_written_off")
-}
-
-fn cancel_after_polishing() {
-  expect send(ramesh, :polishing, 6).int_at("number") == 2
-  expect bring_back(2, `{"accepted":6}`).status() == 201 and earned_by(ramesh) == "1740.00"
-  expect cancel(5).status() == 201
-  expect totals_of(1) == Totals { ordered: 20, finished: 6, canceled: 12 }
-  expect work_to_send() == ["polishing: 2"]
-  expect carving_counts() == StageCounts { accepted: 10, written_off: 2 }
-  expect earned_by(ramesh) == "1740.00"
-}
-
-fn cancel_the_rest() {
-  expect_refused("more_than_unfinished", () => cancel(3))
-  _ = post_twice("/lines/1/cancellations", `{"pieces":2}`)
-  expect totals_of(1) == Totals { ordered: 20, finished: 6, canceled: 14 }
-  expect work_to_send() == []
-  expect open_orders() == []
-  expect_list("/lines/1/adjustments", [
-    `kind: "cancellation", pieces: 4`,
-    `kind: "cancellation", pieces: 3`,
-    `kind: "cancellation", pieces: 5`,
-    `kind: "cancellation", pieces: 2`,
-  ])
-}
-
-fn cancel_a_spoiled_piece() {
-  expect spoil(:polishing, 1).int_at("line.canceled") == 14
-  expect totals_of(1) == Totals { ordered: 20, finished: 5, to_restart: 1, canceled: 14 }
-  expect open_orders() == [1]
-  expect cancel(1).status() == 201
-  expect totals_of(1) == Totals { ordered: 20, finished: 5, canceled: 15 }
-  expect open_orders() == []
-  expect earned_by(ramesh) == "1740.00"
-}
-
-fn cancel_a_whole_order() {
-  _ = place_order([NewLine("stool", 3, [(:carving, 100)]), NewLine("tray", 2, [(:carving, 100)])])
-  expect cancel(3, line_id: 2).status() == 201
-  expect_list("/orders?open=true", ["id: 2, ordered: 5, canceled: 3"])
-  expect_list("/work", [`item: "tray", pieces: 2`])
-
-  expect cancel(2, line_id: 3).status() == 201 and open_orders() == []
-  expect_list("/orders?open=false", ["id: 1, canceled: 15", "id: 2, canceled: 5"])
-}
-
-fn cancel_wrongly() {
-  expect cancel(0).status() == 400 and cancel(1_000_001).status() == 400
-  expect owner().post("/lines/1/cancellations", `{"pieces":1,"after_stage":"carving"}`).status()
-    == 400
-  expect cancel(1, line_id: 99).status() == 404
-  expect anonymous().post("/lines/1/cancellations", `{"pieces":1}`).status() == 401
-}
-
-test "a customer cuts an order, which closes once the rest is finished" {
-  with_server(() => {
-    _ = add_artisan("Ramesh", [:carving, :polishing])
+// Line 1 is 20 panels, to be carved and then polished.
+fn with_twenty_panels(scene: fn()) {
+  with_artisans(() => {
     order = place_order([NewLine("panel", 20, [(:carving, 150), (:polishing, 40)])])
     expect order.int_at("canceled") == 0
+    scene()
+  })
+}
 
-    cancel_before_any_work()
-    cancel_after_carving()
-    cancel_after_polishing()
-    cancel_the_rest()
-    cancel_a_spoiled_piece()
-    cancel_a_whole_order()
-    cancel_wrongly()
+test "a customer cuts an order before any work, and the canceled pieces can't be sent" {
+  with_twenty_panels(() => {
+    receipt = owner().post("/lines/1/cancellations", `{"pieces":4,"note":"hotel wants 16"}`)
+    expect receipt.status() == 201 and not receipt.contains("after_stage")
+    expect_fields(receipt, `recorded.kind: "cancellation", recorded.note: "hotel wants 16"`)
+    expect_fields(receipt, "recorded.pieces: 4, line.ordered: 20, line.canceled: 4")
+    expect work_to_send() == ["carving: 16"] and open_orders() == [1]
+    expect is_refused(send(ramesh, :carving, 17), "not_ready")
+  })
+}
+
+test "cancellations take the pieces with the least work, until the rest are finished" {
+  with_twenty_panels(() => {
+    _ = cancel(4)
+    work_on(1, :carving, 12, `{"accepted":10,"written_off":2}`)
+    expect cancel(3).status() == 201 and totals_of(1) == Totals { ordered: 20, canceled: 7 }
+    expect work_to_send() == ["carving: 3", "polishing: 10"]
+    expect carving_counts() == StageCounts { accepted: 10, written_off: 2 }
+    expect is_refused(restart(1), "not_written_off")
+
+    work_on(1, :polishing, 6, `{"accepted":6}`)
+    expect cancel(5).status() == 201 and work_to_send() == ["polishing: 2"]
+    expect totals_of(1) == Totals { ordered: 20, finished: 6, canceled: 12 }
+    expect carving_counts() == StageCounts { accepted: 10, written_off: 2 }
+    expect earned_by(ramesh) == "1500.00" and earned_by(kamla) == "240.00"
+
+    expect_refused("more_than_unfinished", () => cancel(3))
+    _ = post_twice("/lines/1/cancellations", `{"pieces":2}`)
+    expect totals_of(1) == Totals { ordered: 20, finished: 6, canceled: 14 }
+    expect work_to_send() == [] and open_orders() == []
+    expect_list("/lines/1/adjustments", [4, 3, 5, 2].map(pieces => {
+      "kind: \"cancellation\", pieces: {pieces}"
+    }))
+  })
+}
+
+test "a finished piece that's spoiled opens its order again, until it's canceled too" {
+  with_twenty_panels(() => {
+    for stage in [Craft.carving, :polishing] { work_on(1, stage, 6, `{"accepted":6}`) }
+    expect cancel(14).status() == 201 and open_orders() == []
+
+    expect spoil(:polishing, 1).int_at("line.canceled") == 14 and open_orders() == [1]
+    expect totals_of(1) == Totals { ordered: 20, finished: 5, to_restart: 1, canceled: 14 }
+    expect cancel(1).status() == 201 and open_orders() == []
+    expect totals_of(1) == Totals { ordered: 20, finished: 5, canceled: 15 }
+    expect earned_by(ramesh) == "900.00" and earned_by(kamla) == "240.00"
+  })
+}
+
+test "an order closes once all of its lines are canceled" {
+  with_twenty_panels(() => {
+    _ = cancel(20)
+    _ = place_order([NewLine("stool", 3, [(:carving, 100)]), NewLine("tray", 2, [(:carving, 100)])])
+    expect cancel(3, line_id: 2).status() == 201
+    expect_list("/orders?open=true", ["id: 2, ordered: 5, canceled: 3"])
+    expect_list("/work", [`item: "tray", pieces: 2`])
+
+    expect cancel(2, line_id: 3).status() == 201 and open_orders() == []
+    expect_list("/orders?open=false", ["id: 1, canceled: 20", "id: 2, canceled: 5"])
+  })
+}
+
+test "a cancellation needs pieces, a line, and the owner's token" {
+  with_twenty_panels(() => {
+    path = "/lines/1/cancellations"
+    expect cancel(0).status() == 400 and cancel(1_000_001).status() == 400
+    expect owner().post(path, `{"pieces":1,"after_stage":"carving"}`).status() == 400
+    expect cancel(1, line_id: 99).status() == 404
+    expect anonymous().post(path, `{"pieces":1}`).status() == 401
   })
 }
 
