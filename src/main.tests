@@ -13,9 +13,9 @@ import ./scenes/helpers/replies {
   ready_on, totals_of, work_to_send,
 }
 import ./scenes/helpers/requests {
-  NewLine, TypedRate, add_artisan, bring_back, bring_back_unmatched, cancel, correct,
-  correct_spoilage, details_of, edit_artisan, hand_over, owner, place_order, post_twice, release,
-  restart, send, send_for_repair, set_aside, spoil,
+  NewLine, TypedRate, bring_back, bring_back_unmatched, cancel, correct, correct_spoilage,
+  details_of, edit_artisan, hand_over, owner, place_order, post_twice, release, restart, send,
+  send_for_repair, set_aside, spoil,
 }
 import ./scenes/helpers/setups {
   chair_backs, earned_on_panels, find_loose_inlay, gopal, kamla, order_for_haveli, panels, ramesh,
@@ -1141,177 +1141,179 @@ test "a correction can't bring back a canceled piece, or take back its pay" {
 
 // ## Mix-ups, and putting them right
 
-// The next few functions are one story, and each begins where the one before it ends.
-fn return_repairs_beside_new_work() {
-  expect place_order([NewLine("panel", 7, [(:carving, 150), (:polishing, 40)])]).int_at("id") == 1
-  work_on(1, :carving, 3, `{"accepted":3}`)
-  expect send(ramesh, :carving, 4).int_at("number") == 2
-  expect set_aside(3, :carving, :carving).int_at("id") == 1
-  expect_fields(send_for_repair(1, ramesh, 3), "number: 3, rate: 0.00")
+test "repairs that are held beside new work aren't paid as new work" {
+  with_artisans(() => {
+    _ = place_order([NewLine("panel", 7, [(:carving, 150), (:polishing, 40)])])
+    work_on(1, :carving, 3, `{"accepted":3}`)
+    expect send(ramesh, :carving, 4).int_at("number") == 2
+    expect set_aside(3, :carving, :carving).int_at("id") == 1
+    expect_fields(send_for_repair(1, ramesh, 3), "number: 3, rate: 0.00")
 
-  before = test_db.read_rows()
-  for pieces in [3, 8] {
-    refusal = bring_back_unmatched(ramesh, 1, :carving, "\{\"accepted\":{pieces}}")
-    expect is_refused(refusal, "holds_repairs")
-    expect refusal.contains("slip's number") and refusal.contains("fault_id")
-  }
+    before = test_db.read_rows()
+    for outcome in [`{"accepted":3}`, `{"accepted":8}`] {
+      refusal = bring_back_unmatched(ramesh, 1, :carving, outcome)
+      expect is_refused(refusal, "holds_repairs")
+      expect refusal.contains("slip's number") and refusal.contains("fault_id")
+    }
 
-  expect test_db.read_rows() == before and earned_by(ramesh) == "450.00"
-  expect bring_back_unmatched(ramesh, 1, :carving, `{"accepted":2}`, fault_id: 1).status() == 201
-  expect bring_back(2, `{"accepted":1}`).status() == 201 and earned_by(ramesh) == "600.00"
-  expect is_refused(bring_back_unmatched(ramesh, 1, :carving, `{"accepted":1}`), "holds_repairs")
+    expect test_db.read_rows() == before and earned_by(ramesh) == "450.00"
+    expect bring_back_unmatched(ramesh, 1, :carving, `{"accepted":2}`, fault_id: 1).status() == 201
+    expect bring_back(2, `{"accepted":1}`).status() == 201 and earned_by(ramesh) == "600.00"
+    expect is_refused(bring_back_unmatched(ramesh, 1, :carving, `{"accepted":1}`), "holds_repairs")
 
-  expect bring_back(3, `{"unworked":1}`).status() == 201
-  expect_items(bring_back_unmatched(ramesh, 1, :carving, `{"accepted":3}`), "returns", [
-    "slip.number: 2",
-  ])
-  expect earned_by(ramesh) == "1050.00"
-  expect ready_on(1) == "carving: 0, polishing: 6"
-  expect totals_of(1) == Totals { ordered: 7, in_repair: 1 }
+    expect bring_back(3, `{"unworked":1}`).status() == 201
+    matched = bring_back_unmatched(ramesh, 1, :carving, `{"accepted":3}`)
+    expect_items(matched, "returns", ["slip.number: 2"])
+    expect earned_by(ramesh) == "1050.00" and ready_on(1) == "carving: 0, polishing: 6"
+    expect totals_of(1) == Totals { ordered: 7, in_repair: 1 }
+  })
 }
 
-fn return_paid_repairs() {
-  expect place_order([NewLine("stool", 4, [(:carving, 100)])]).int_at("id") == 2
-  work_on(2, :carving, 2, `{"accepted":2}`)
-  expect set_aside(2, :carving, :carving, line_id: 2).int_at("id") == 2
-  expect send_for_repair(2, ramesh, 2, rate: 100).status() == 201
-  expect is_refused(bring_back_unmatched(ramesh, 2, :carving, `{"accepted":1}`), "holds_repairs")
+test "a repair at the stage's own rate still has to be named, but only by whoever holds it" {
+  with_workshop(() => {
+    _ = place_order([NewLine("stool", 4, [(:carving, 100)])])
+    work_on(2, :carving, 2, `{"accepted":2}`)
+    _ = set_aside(2, :carving, :carving, line_id: 2)
+    expect send_for_repair(1, ramesh, 2, rate: 100).status() == 201
+    expect is_refused(bring_back_unmatched(ramesh, 2, :carving, `{"accepted":1}`), "holds_repairs")
 
-  expect send(suresh, :carving, 2, line_id: 2).status() == 201
-  expect_items(bring_back_unmatched(suresh, 2, :carving, `{"accepted":2}`), "returns", [
-    "earned: 200.00",
-  ])
+    expect send(gopal, :carving, 2, line_id: 2).status() == 201
+    matched = bring_back_unmatched(gopal, 2, :carving, `{"accepted":2}`)
+    expect_items(matched, "returns", ["earned: 200.00"])
+  })
 }
 
-fn take_back_spoilage() {
-  expect place_order([NewLine("panel", 50, [(:carving, 150), (:polishing, 40)])]).int_at("id") == 3
-  _ = send(ramesh, :carving, 50, line_id: 3)
-  expect bring_back_unmatched(ramesh, 3, :carving, `{"accepted":50}`).status() == 201
-    and earned_by(ramesh) == "8750.00"
-  expect spoil(:carving, 50, line_id: 3).status() == 201
+test "mistyped spoilage is taken back, and gets the first refusal that applies" {
+  with_artisans(() => {
+    _ = place_order([NewLine("panel", 50, [(:carving, 150), (:polishing, 40)])])
+    _ = send(ramesh, :carving, 50)
+    expect bring_back_unmatched(ramesh, 1, :carving, `{"accepted":50}`).status() == 201
+    expect earned_by(ramesh) == "7500.00" and spoil(:carving, 50).status() == 201
 
-  receipt = correct_spoilage(:carving, 45, line_id: 3)
-  expect receipt.status() == 201
-  expect_fields(
-    receipt,
-    `recorded.kind: "spoilage_correction", recorded.after_stage: "carving", recorded.pieces: 45`,
-  )
-  expect receipt.int_at("line.to_restart") == 5
-  expect totals_of(3) == Totals { ordered: 50, to_restart: 5 }
-  expect ready_on(3) == "carving: 0, polishing: 45"
-  expect carving_counts(3) == StageCounts { accepted: 50, spoiled: 5 }
+    receipt = correct_spoilage(:carving, 45)
+    expect receipt.status() == 201
+    expect_fields(receipt, `recorded.kind: "spoilage_correction", recorded.after_stage: "carving"`)
+    expect_fields(receipt, "recorded.pieces: 45, line.to_restart: 5")
+    expect totals_of(1) == Totals { ordered: 50, to_restart: 5 }
+    expect ready_on(1) == "carving: 0, polishing: 45"
+    expect carving_counts() == StageCounts { accepted: 50, spoiled: 5 }
 
-  // All of the later refusals apply to each of these too.
-  expect is_refused(correct_spoilage(:carving, 6, line_id: 3), "more_than_booked")
-  for pieces in [1, 6] {
-    expect is_refused(correct_spoilage(:inlay, pieces, line_id: 3), "no_such_stage")
-  }
+    // All of the later refusals apply to each of these too.
+    for pieces in [1, 6] {
+      expect is_refused(correct_spoilage(:inlay, pieces), "no_such_stage")
+    }
 
-  expect restart(3, line_id: 3).status() == 201
-  expect is_refused(correct_spoilage(:carving, 3, line_id: 3), "not_written_off")
-  expect correct_spoilage(:carving, 2, line_id: 3).status() == 201
-  expect ready_on(3) == "carving: 3, polishing: 47"
-  expect totals_of(3) == Totals { ordered: 50 }
-  expect carving_counts(3) == StageCounts { accepted: 50, spoiled: 3 }
-  expect_list("/lines/3/adjustments", ["pieces: 50", "pieces: 45", "pieces: 3", "pieces: 2"])
-  expect earned_by(ramesh) == "8750.00"
+    expect is_refused(correct_spoilage(:carving, 6), "more_than_booked")
+    expect restart(3).status() == 201
+    expect is_refused(correct_spoilage(:carving, 3), "not_written_off")
+
+    expect correct_spoilage(:carving, 2).status() == 201
+    expect ready_on(1) == "carving: 3, polishing: 47" and totals_of(1) == Totals { ordered: 50 }
+    expect carving_counts() == StageCounts { accepted: 50, spoiled: 3 }
+    expect_list("/lines/1/adjustments", ["pieces: 50", "pieces: 45", "pieces: 3", "pieces: 2"])
+    expect not owner().get("/lines/1/adjustments").contains("fault_id")
+    expect earned_by(ramesh) == "7500.00"
+  })
 }
 
-fn take_back_spoilage_of_finished_pieces() {
-  expect place_order([NewLine("tray", 10, [(:carving, 100)])]).int_at("id") == 4
-  work_on(4, :carving, 10, `{"accepted":10}`)
-  expect spoil(:carving, 2, line_id: 4).status() == 201 and open_orders().has(4)
+test "taking back the spoilage of finished pieces closes their order again" {
+  with_workshop(() => {
+    _ = place_order([NewLine("tray", 10, [(:carving, 100)])])
+    work_on(2, :carving, 10, `{"accepted":10}`)
+    expect spoil(:carving, 2, line_id: 2).status() == 201 and open_orders() == [1, 2]
 
-  (path, body) = ("/lines/4/spoilage-corrections", `{"after_stage":"carving","pieces":2}`)
-  _ = post_twice(path, body)
-  expect totals_of(4) == Totals { ordered: 10, finished: 10 }
-  expect carving_counts(4) == StageCounts { accepted: 10 }
-  expect not open_orders().has(4)
-  expect_list("/lines/4/adjustments", [`kind: "spoilage"`, `kind: "spoilage_correction"`])
-
-  for pieces in [0, 1_000_001] {
-    expect correct_spoilage(:carving, pieces, line_id: 4).status() == 400
-  }
-
-  expect correct_spoilage(:carving, 1, line_id: 99).status() == 404
-  expect anonymous().post(path, body).status() == 401
+    _ = post_twice("/lines/2/spoilage-corrections", `{"after_stage":"carving","pieces":2}`)
+    expect totals_of(2) == Totals { ordered: 10, finished: 10 } and open_orders() == [1]
+    expect carving_counts(2) == StageCounts { accepted: 10 }
+    expect_list("/lines/2/adjustments", [`kind: "spoilage"`, `kind: "spoilage_correction"`])
+  })
 }
 
-fn cancel_faulty_trays() {
-  expect set_aside(3, :carving, :carving, line_id: 4).int_at("canceled") == 0
-  repair = send_for_repair(3, ramesh, 1).int_at("number")
-
-  before = test_db.read_rows()
-  expect is_refused(cancel(1, line_id: 4), "not_in_workshop")
-  for (pieces, line_id, fault_id) in [(1, 4, 1), (2, 4, 1), (1, 4, 99), (1, 99, 3)] {
-    expect cancel(pieces, line_id, fault_id).status() == 404
-  }
-
-  for pieces in [3, 4, 11] {
-    expect is_refused(cancel(pieces, line_id: 4, fault_id: 3), "not_ready")
-  }
-
-  expect cancel(0, line_id: 4, fault_id: 3).status() == 400 and test_db.read_rows() == before
-
-  receipt = cancel(2, line_id: 4, fault_id: 3)
-  expect receipt.status() == 201 and not receipt.contains("after_stage")
-  expect_fields(receipt, `recorded.kind: "cancellation", recorded.fault_id: 3`)
-  expect_fields(receipt, "line.in_repair: 1, line.canceled: 2")
-  expect counts_of(3) == FaultCounts { still_out: 1, canceled: 2 }
-
-  expect bring_back(repair, `{"unworked":1}`).status() == 201
-  expect cancel(1, line_id: 4, fault_id: 3).status() == 201
-  expect totals_of(4) == Totals { ordered: 10, finished: 7, canceled: 3 }
-  expect carving_counts(4) == StageCounts { accepted: 10 }
-  expect not ids_in("/faults?open=true").has(3)
-  expect not open_orders().has(4)
-  expect earned_by(ramesh) == "9750.00"
+test "a spoilage correction needs pieces, a line, and the owner's token" {
+  with_workshop(() => {
+    for pieces in [0, 1_000_001] { expect correct_spoilage(:carving, pieces).status() == 400 }
+    expect correct_spoilage(:carving, 1, line_id: 99).status() == 404
+    body = `{"after_stage":"carving","pieces":2}`
+    expect anonymous().post("/lines/1/spoilage-corrections", body).status() == 401
+  })
 }
 
-fn cancel_a_faulty_panel_and_a_sound_one() {
-  expect cancel(1, fault_id: 1).status() == 201
-  expect ready_on(1) == "carving: 0, polishing: 6"
-  expect counts_of(1) == FaultCounts { repaired: 2, canceled: 1 }
-  expect is_refused(release(1, 1), "not_ready")
-
-  receipt = cancel(1)
-  expect receipt.int_at("line.canceled") == 2 and not receipt.contains("fault_id")
-  expect ready_on(1) == "carving: 0, polishing: 5"
-  expect owner().get("/faults/1").int_at("canceled") == 1
-
-  history = owner().get("/lines/1/adjustments")
-  expect history.int_at("items.0.fault_id") == 1
-  expect history.json_at("items.1") == receipt.json_at("recorded")
-  expect not owner().get("/lines/3/adjustments").contains("fault_id")
+// Line 2 is 10 carved trays. Fault 2 has 3 of them: 2 are waiting, and 1 is out on slip 3. Fault 1
+// is line 1's, and has 1 waiting.
+fn with_faulty_trays(scene: fn()) {
+  with_workshop(() => {
+    _ = place_order([NewLine("tray", 10, [(:carving, 100)])])
+    work_on(1, :carving, 1, `{"accepted":1}`)
+    work_on(2, :carving, 10, `{"accepted":10}`)
+    _ = set_aside(1, :carving, :carving)
+    expect_fields(set_aside(3, :carving, :carving, line_id: 2), "id: 2, canceled: 0")
+    expect send_for_repair(2, ramesh, 1).int_at("number") == 3
+    scene()
+  })
 }
 
-fn restart_beside_a_canceled_piece() {
-  expect place_order([panels(4)]).int_at("id") == 5
-  for (stage, pieces) in [(Craft.carving, 4), (Craft.inlay, 3)] {
-    _ = bring_back(
-      send(ramesh, stage, pieces, line_id: 5).int_at("number"),
-      "\{\"accepted\":{pieces}}",
-    )
-  }
+test "faulty pieces are canceled only by naming their own line's fault, and only if they're waiting" {
+  with_faulty_trays(() => {
+    before = test_db.read_rows()
+    expect is_refused(cancel(1, line_id: 2), "not_in_workshop")
+    for (pieces, line_id, fault_id) in [(1, 2, 1), (2, 2, 1), (1, 2, 99), (1, 99, 2)] {
+      expect cancel(pieces, line_id, fault_id).status() == 404
+    }
 
-  expect cancel(1, line_id: 5).status() == 201 and spoil(:inlay, 1, line_id: 5).status() == 201
-  expect restart(1, line_id: 5).status() == 201
-  expect ready_on(5) == "carving: 1, inlay: 0, polishing: 2"
-  expect totals_of(5) == Totals { ordered: 4, canceled: 1 }
+    for pieces in [3, 4, 11] {
+      expect is_refused(cancel(pieces, line_id: 2, fault_id: 2), "not_ready")
+    }
+
+    expect cancel(0, line_id: 2, fault_id: 2).status() == 400 and test_db.read_rows() == before
+  })
 }
 
-test "mix-ups are refused or put right, and nobody is paid for them" {
-  with_server(() => {
-    _ = add_artisan("Ramesh", [:carving, :inlay, :polishing])
-    _ = add_artisan("Suresh", [:carving])
+test "canceling a fault's last pieces closes it and its order, and their pay is kept" {
+  with_faulty_trays(() => {
+    receipt = cancel(2, line_id: 2, fault_id: 2)
+    expect receipt.status() == 201 and not receipt.contains("after_stage")
+    expect_fields(receipt, `recorded.kind: "cancellation", recorded.fault_id: 2`)
+    expect_fields(receipt, "line.in_repair: 1, line.canceled: 2")
+    expect counts_of(2) == FaultCounts { still_out: 1, canceled: 2 }
 
-    return_repairs_beside_new_work()
-    return_paid_repairs()
-    take_back_spoilage()
-    take_back_spoilage_of_finished_pieces()
-    cancel_faulty_trays()
-    cancel_a_faulty_panel_and_a_sound_one()
-    restart_beside_a_canceled_piece()
+    expect bring_back(3, `{"unworked":1}`).status() == 201
+    expect cancel(1, line_id: 2, fault_id: 2).status() == 201
+    expect totals_of(2) == Totals { ordered: 10, finished: 7, canceled: 3 }
+    expect carving_counts(2) == StageCounts { accepted: 10 }
+    expect ids_in("/faults?open=true") == [1] and open_orders() == [1]
+    expect earned_by(ramesh) == "1150.00"
+  })
+}
+
+test "a cancellation takes faulty pieces or sound ones, and its record says which" {
+  with_artisans(() => {
+    _ = place_order([NewLine("panel", 7, [(:carving, 150), (:polishing, 40)])])
+    work_on(1, :carving, 7, `{"accepted":7}`)
+    _ = set_aside(3, :carving, :carving)
+    _ = bring_back(send_for_repair(1, ramesh, 3).int_at("number"), `{"accepted":2,"unworked":1}`)
+
+    expect cancel(1, fault_id: 1).status() == 201 and ready_on(1) == "carving: 0, polishing: 6"
+    expect counts_of(1) == FaultCounts { repaired: 2, canceled: 1 }
+    expect is_refused(release(1, 1), "not_ready")
+
+    receipt = cancel(1)
+    expect receipt.int_at("line.canceled") == 2 and not receipt.contains("fault_id")
+    expect ready_on(1) == "carving: 0, polishing: 5" and counts_of(1).canceled == 1
+
+    history = owner().get("/lines/1/adjustments")
+    expect history.int_at("items.0.fault_id") == 1
+    expect history.json_at("items.1") == receipt.json_at("recorded")
+  })
+}
+
+test "a restart beside a canceled piece makes a fresh one, and doesn't bring that one back" {
+  with_artisans(() => {
+    _ = place_order([panels(4)])
+    work_on(1, :carving, 4, `{"accepted":4}`)
+    work_on(1, :inlay, 3, `{"accepted":3}`)
+    expect cancel(1).status() == 201 and spoil(:inlay, 1).status() == 201
+    expect restart(1).status() == 201 and ready_on(1) == "carving: 1, inlay: 0, polishing: 2"
+    expect totals_of(1) == Totals { ordered: 4, canceled: 1 }
   })
 }
 
