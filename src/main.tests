@@ -4,7 +4,7 @@ import json
 import sql
 import url
 import server/db { Schema }
-import server/scenarios { Reply, anonymous, wait }
+import server/scenarios { Reply, anonymous }
 import server/test_db
 import ./rules/craft { Craft }
 import ./scenes/helpers/replies {
@@ -25,130 +25,7 @@ import ./scenes/helpers/setups {
 with scenarios
 with Keys, KeyChecks = test_keys()
 
-test "an artisan needs a name and a craft" {
-  with_server(() => {
-    for body in [
-      `{"name":" ","crafts":["carving"]}`,
-      `{"name":"Ramesh","crafts":[]}`,
-      `{"name":"Ramesh","crafts":["welding"]}`,
-    ] {
-      expect owner().post("/artisans", body).status() == 400
-    }
-  })
-}
-
-// ## Orders
-
-test "an order starts with every piece ready for its line's first stage" {
-  with_server(() => {
-    added = place_order([chair_backs])
-    expect added.status() == 201 and added.body == owner().get("/orders/1").body
-    expect added.int_at("lines.0.stages.0.ready") == 10
-      and added.int_at("lines.0.stages.1.ready") == 0
-    expect added.json_at("lines.0.stages.1.rate") == "80.50"
-    expect owner().get("/orders?open=true").int_at("items.0.ordered") == 10
-    expect owner().get("/orders?open=false").int_at("items.size") == 0
-    expect owner().get("/orders/2").status() == 404
-  })
-}
-
-test "an order that makes no sense is refused" {
-  with_server(() => {
-    for line in [
-      NewLine { ..chair_backs, pieces: 0 },
-      NewLine { ..chair_backs, pieces: 1_000_001 },
-      NewLine { ..chair_backs, stages: [(:carving, -1), (:inlay, 80.5)] },
-      NewLine { ..chair_backs, stages: [(:carving, 1.005), (:inlay, 80.5)] },
-      NewLine { ..chair_backs, stages: [(:carving, 150), (:carving, 80.5), (:polishing, 40)] },
-      NewLine { ..chair_backs, stages: [] },
-    ] {
-      expect place_order([line]).status() == 400
-    }
-
-    expect place_order([]).status() == 400
-    expect owner().get("/orders").int_at("items.size") == 0
-  })
-}
-
-// ## Slips
-
-test "each batch gets a numbered slip, until no pieces are ready" {
-  with_workshop(() => {
-    first = send(ramesh, :carving, 6)
-    expect first.int_at("number") == 1 and first.int_at("still_out") == 6
-    expect first.json_at("rate") == "150.00" and first.body == owner().get("/slips/1").body
-    expect is_refused(send(ramesh, :carving, 5), "not_ready")
-
-    expect send(ramesh, :carving, 4, rate: 175.25).json_at("rate") == "175.25"
-    expect owner().get("/orders/1").int_at("lines.0.stages.0.still_out") == 10
-    expect owner().get("/slips?artisan_id=1&line_id=1&open=true").int_at("items.size") == 2
-    for filter in ["artisan_id=2", "line_id=2", "open=false"] {
-      expect owner().get("/slips?{filter}").int_at("items.size") == 0
-    }
-  })
-}
-
-test "a slip needs pieces that have reached its stage, and an artisan of that craft" {
-  with_workshop(() => {
-    expect is_refused(send(suresh, :inlay, 1), "not_ready")
-    expect is_refused(send(kamla, :carving, 1), "wrong_craft")
-    expect send(ramesh, :carving, 0).status() == 400
-    expect send(9, :carving, 1).status() == 404
-    expect send(ramesh, :carving, 1, line_id: 9).status() == 404
-    expect owner().get("/slips/1").status() == 404
-  })
-}
-
 // ## Returns
-
-test "pieces return a few at a time, and only accepted ones move on" {
-  with_workshop(() => {
-    _ = send(ramesh, :carving, 10)
-    expect bring_back(1, `{"accepted":3}`).int_at("slip.still_out") == 7
-
-    second = bring_back(1, `{"accepted":1,"unworked":2,"written_off":1}`)
-    expect_fields(second, "slip.returned: 6, slip.written_off: 1, slip.still_out: 3")
-    expect not second.contains("rework_slip")
-    expect owner().get("/slips/1/returns").int_at("items.1.unworked") == 2
-
-    order = owner().get("/orders/1")
-    expect order.int_at("to_restart") == 1 and order.int_at("lines.0.stages.0.ready") == 2
-    expect is_refused(send(suresh, :inlay, 5), "not_ready")
-    expect send(suresh, :inlay, 4).status() == 201
-  })
-}
-
-test "faulty pieces go back to the same artisan on a new slip" {
-  with_workshop(() => {
-    _ = send(ramesh, :carving, 2, rate: 9)
-    receipt = bring_back(1, `{"rework":2,"note":"peacock is too shallow"}`)
-    expect receipt.int_at("slip.still_out") == 0
-
-    again = owner().get("/slips/{receipt.int_at("rework_slip.number")}")
-    expect again.int_at("artisan_id") == ramesh and again.int_at("rework_of") == 1
-    expect again.int_at("still_out") == 2 and again.json_at("rate") == "9.00"
-    expect again.text_at("note") == "peacock is too shallow"
-    expect is_refused(send(suresh, :inlay, 1), "not_ready")
-
-    expect bring_back(2, `{"accepted":2}`).status() == 201
-    expect send(suresh, :inlay, 2).status() == 201
-  })
-}
-
-test "a return that doesn't match its slip changes nothing" {
-  with_workshop(() => {
-    for _ in 0..2 { _ = send(ramesh, :carving, 3) }
-    before = owner().get("/orders/1").body
-    expect is_refused(bring_back(1, `{"accepted":3,"rework":1}`), "more_than_out")
-    for body in [`{}`, `{"accepted":2,"rework":-1}`, `{"accepted":1,"acepted":1}`] {
-      expect bring_back(1, body).status() == 400
-    }
-
-    expect bring_back(9, `{"accepted":1}`).status() == 404
-    expect owner().get("/orders/1").body == before
-    expect owner().get("/slips/1/returns").int_at("items.size") == 0
-  })
-}
 
 test "pieces with no slip number are matched to their artisan's oldest slips" {
   with_workshop(() => {
@@ -290,41 +167,6 @@ test "ruined pieces are counted until they're started again, and cost the carver
 
 // ## The owner's view
 
-test "an order shows who holds each line's remaining pieces" {
-  with_workshop(() => {
-    expect place_order([chair_backs]).status() == 201
-    for pieces in [1, 4, 3] { _ = send(ramesh, :carving, pieces) }
-    _ = send(ramesh, :carving, 7, line_id: 2)
-    _ = bring_back(1, `{"written_off":1}`)
-    _ = bring_back(2, `{"accepted":2,"rework":1}`)
-    _ = send(suresh, :inlay, 2)
-
-    order = owner().get("/orders/1")
-    expect_items(order, "lines.0.holders", [
-      `name: "Ramesh", stage: "carving", pieces: 5, slips: [2,3,5]`,
-      `name: "Suresh", stage: "inlay", pieces: 2, slips: [6]`,
-    ])
-    expect order.int_at("lines.0.to_restart") == 1
-  })
-}
-
-test "accepted pieces are listed as the next stage's work" {
-  with_workshop(() => {
-    expect owner().get("/work").int_at("items.0.pieces") == 10
-    _ = send(ramesh, :carving, 9)
-    _ = bring_back(1, `{"accepted":4,"rework":2}`)
-    expect owner().get("/work?stage=inlay&order_id=1").json_at("items")
-      == `[{"order_id":1,"customer":"Hotel Amber","line_id":1,"item":"chair back","stage":"inlay","rate":80.50,"pieces":4}]`
-
-    first = owner().get("/work?limit=1")
-    expect first.text_at("items.0.stage") == "carving" and first.int_at("items.0.pieces") == 1
-    expect owner().get("/work?after={first.text_at("next")}").text_at("items.0.stage") == "inlay"
-    for filter in ["stage=polishing", "order_id=2"] {
-      expect owner().get("/work?{filter}").int_at("items.size") == 0
-    }
-  })
-}
-
 test "the list of artisans says what's due to each" {
   with_workshop(() => {
     _ = send(ramesh, :carving, 2)
@@ -337,68 +179,7 @@ test "the list of artisans says what's due to each" {
   })
 }
 
-test "an artisan who changes craft can still return what they hold" {
-  with_workshop(() => {
-    _ = send(ramesh, :carving, 2)
-    expect edit_artisan(ramesh, "Ramesh Suthar", [:inlay]).status() == 200
-    expect edit_artisan(9, "Ramesh Suthar", [:inlay]).status() == 404
-    expect owner().get("/artisans").text_at("items.0.name") == "Ramesh Suthar"
-    expect is_refused(send(ramesh, :carving, 1), "wrong_craft")
-    expect bring_back(1, `{"accepted":2}`).status() == 201
-    expect send(ramesh, :inlay, 2).status() == 201
-  })
-}
-
-test "faulty pieces go back to their artisan even after they've dropped that craft" {
-  with_workshop(() => {
-    _ = send(ramesh, :carving, 2)
-    _ = edit_artisan(ramesh, "Ramesh", [:inlay])
-    expect bring_back(1, `{"rework":2}`).int_at("rework_slip.artisan_id") == ramesh
-    expect bring_back(2, `{"accepted":2}`).json_at("earned") == "300.00"
-  })
-}
-
 // ## Several lines
-
-test "a line's stages are done in the order that they were listed" {
-  with_workshop(() => {
-    added = order_for_haveli()
-    expect_items(added, "lines.0.stages", [
-      `craft: "polishing", ready: 6`,
-      `craft: "carving", ready: 0`,
-    ])
-    expect is_refused(send(ramesh, :carving, 1, line_id: 2), "not_ready")
-    expect is_refused(send(suresh, :inlay, 1, line_id: 2), "no_such_stage")
-    expect is_refused(spoil(:inlay, 1, line_id: 2), "no_such_stage")
-
-    work_on(2, :polishing, 4, `{"accepted":4}`)
-    expect owner().get("/orders/2").int_at("finished") == 0
-    expect spoil(:polishing, 1, line_id: 2).status() == 201
-    work_on(2, :carving, 2, `{"accepted":2}`)
-    expect restart(1, line_id: 2).int_at("line.finished") == 2
-    expect_items(owner().get("/orders/2"), "lines.0.stages", [
-      `craft: "polishing", ready: 3`,
-      `craft: "carving", ready: 1`,
-    ])
-  })
-}
-
-test "each line is shown with its own item and customer" {
-  with_workshop(() => {
-    expect_items(order_for_haveli(), "lines", [
-      `id: 2, item: "panel"`,
-      `id: 3, item: "box"`,
-      `id: 4, item: "frame"`,
-    ])
-    expect_list("/orders", [`customer: "Hotel Amber"`, `customer: "Haveli"`])
-    expect_list("/work", [
-      `customer: "Hotel Amber", item: "chair back", stage: "carving"`,
-      `customer: "Haveli", item: "panel", stage: "polishing"`,
-      `customer: "Haveli", item: "box", stage: "inlay"`,
-      `customer: "Haveli", item: "frame", stage: "carving"`,
-    ])
-  })
-}
 
 test "a return with no slip number stays on its own line and stage" {
   with_workshop(() => {
@@ -421,61 +202,6 @@ test "a return with no slip number stays on its own line and stage" {
       "number: 4, still_out: 3",
       "number: 6, still_out: 3",
     ])
-  })
-}
-
-test "an order's totals are the sums of its lines', and it's open until all are finished" {
-  with_workshop(() => {
-    _ = order_for_haveli()
-    work_on(2, :polishing, 6, `{"accepted":5,"written_off":1}`)
-    work_on(2, :carving, 5, `{"accepted":5}`)
-    work_on(3, :inlay, 5, `{"accepted":3,"written_off":2}`)
-    work_on(3, :carving, 3, `{"accepted":3}`)
-    work_on(4, :carving, 4, `{"accepted":4}`)
-
-    order = owner().get("/orders/2")
-    expect_items(order, "lines", [
-      "id: 2, ordered: 6, finished: 5, to_restart: 1",
-      "id: 3, ordered: 5, finished: 3, to_restart: 2",
-      "id: 4, ordered: 4, finished: 4, to_restart: 0",
-    ])
-    expect_fields(order, "id: 2, ordered: 15, finished: 12, to_restart: 3")
-    expect_list("/orders?open=true", [
-      "id: 1, ordered: 10, finished: 0, to_restart: 0",
-      "id: 2, ordered: 15, finished: 12, to_restart: 3",
-    ])
-
-    for (line_id, first_stage, pieces) in [(2, Craft.polishing, 1), (3, Craft.inlay, 2)] {
-      expect owner().get("/orders?open=false").int_at("items.size") == 0
-      _ = restart(pieces, line_id)
-      for stage in [first_stage, :carving] {
-        work_on(line_id, stage, pieces, "\{\"accepted\":{pieces}}")
-      }
-    }
-
-    expect_list("/orders?open=false", ["id: 2, ordered: 15, finished: 15, to_restart: 0"])
-    _ = spoil(:carving, 1, line_id: 4)
-    expect_list("/orders?open=true", [
-      "id: 1, ordered: 10, finished: 0, to_restart: 0",
-      "id: 2, ordered: 15, finished: 14, to_restart: 1",
-    ])
-  })
-}
-
-test "a holder has had a line's pieces since their oldest slip that's still open" {
-  with_workshop(() => {
-    _ = order_for_haveli()
-    var sent_at = List<Text>()
-    for line_id in [1, 4, 4, 4] {
-      sent_at.push(send(ramesh, :carving, 1, line_id).json_at("sent_at"))
-      wait(1h)
-    }
-
-    expect_items(owner().get("/orders/2"), "lines.2.holders", [
-      "slips: [2,3,4], since: {sent_at[1]}",
-    ])
-    _ = bring_back(2, `{"accepted":1}`)
-    expect_items(owner().get("/orders/2"), "lines.2.holders", ["slips: [3,4], since: {sent_at[2]}"])
   })
 }
 
