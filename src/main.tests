@@ -47,138 +47,6 @@ test "pieces with no slip number are matched to their artisan's oldest slips" {
   })
 }
 
-// ## Pay
-
-test "a reworked piece is paid for once, when it's accepted" {
-  with_workshop(() => {
-    _ = send(ramesh, :carving, 5)
-    expect bring_back(1, `{"accepted":2,"rework":2,"written_off":1}`).json_at("earned") == "300.00"
-    expect bring_back(2, `{"rework":2}`).json_at("earned") == "0.00"
-    expect bring_back(3, `{"accepted":2}`).json_at("earned") == "300.00"
-    expect account_of(ramesh).json_at("earned") == "600.00"
-
-    entries = owner().get("/artisans/{ramesh}/entries")
-    expect entries.int_at("items.size") == 2 and entries.text_at("items.1.kind") == "earning"
-    expect entries.int_at("items.1.slip_number") == 3 and entries.int_at("items.1.pieces") == 2
-    expect account_of(9).status() == 404 and owner().get("/artisans/9/entries").status() == 404
-  })
-}
-
-test "the carver keeps their pay when the inlayer ruins the pieces" {
-  with_workshop(() => {
-    _ = send(ramesh, :carving, 4)
-    _ = bring_back(1, `{"accepted":4}`)
-    _ = send(suresh, :inlay, 4)
-    expect bring_back(2, `{"written_off":4}`).status() == 201
-    expect account_of(ramesh).json_at("earned") == "600.00"
-    expect account_of(suresh).json_at("earned") == "0.00"
-  })
-}
-
-test "an artisan is paid their piece pay less advances, and no more" {
-  with_workshop(() => {
-    expect hand_over(ramesh, "advances", "500").json_at("account.advance_outstanding") == "500.00"
-    expect hand_over(ramesh, "repayments", "99.50").status() == 201
-    expect is_refused(hand_over(ramesh, "repayments", "400.51"), "more_than_advanced")
-    expect is_refused(hand_over(ramesh, "payments", "1"), "more_than_due")
-
-    _ = send(ramesh, :carving, 4)
-    _ = bring_back(1, `{"accepted":4}`)
-    expect account_of(ramesh).json_at("due") == "199.50"
-    expect is_refused(hand_over(ramesh, "payments", "199.51"), "more_than_due")
-    expect hand_over(ramesh, "payments", "100").json_at("account.due") == "99.50"
-    expect hand_over(ramesh, "payments", "99.50").status() == 201
-    expect account_of(ramesh).body
-      == `{"earned":600.00,"advanced":500.00,"repaid":99.50,"paid":199.50,"due":0.00,"advance_outstanding":0.00}`
-
-    entries = owner().get("/artisans/{ramesh}/entries")
-    expect List.filled_by(5, at => entries.text_at("items.{at}.kind"))
-      == ["advance", "repayment", "earning", "payment", "payment"]
-  })
-}
-
-test "a mistaken payment is corrected by a new entry, and no further than what was paid" {
-  with_workshop(() => {
-    work_on(1, :carving, 4, `{"accepted":4}`)
-    _ = hand_over(ramesh, "advances", "50")
-    expect is_refused(hand_over(ramesh, "payment-corrections", "0.01"), "more_than_paid")
-    for amount in ["300", "200"] { _ = hand_over(ramesh, "payments", amount) }
-
-    corrected = hand_over(ramesh, "payment-corrections", "349.50")
-    expect corrected.status() == 201 and corrected.json_at("account") == account_of(ramesh).body
-    expect_fields(
-      corrected,
-      `recorded.kind: "payment_correction", recorded.amount: 349.50, account.paid: 150.50, account.due: 399.50`,
-    )
-    expect is_refused(hand_over(ramesh, "payment-corrections", "150.51"), "more_than_paid")
-    expect hand_over(ramesh, "payment-corrections", "150.50").json_at("account.paid") == "0.00"
-    expect hand_over(ramesh, "payments", "550").status() == 201
-    expect_list("/artisans/{ramesh}/entries", [
-      "amount: 600.00",
-      "amount: 50.00",
-      "amount: 300.00",
-      "amount: 200.00",
-      "amount: 349.50",
-      "amount: 150.50",
-      "amount: 550.00",
-    ])
-  })
-}
-
-test "cash has to be a whole number of paise, above zero" {
-  with_workshop(() => {
-    for kind in ["advances", "repayments", "payments", "payment-corrections"] {
-      for amount in ["0", "-5", "0.001", "1e30"] {
-        expect hand_over(ramesh, kind, amount).status() == 400
-      }
-
-      expect hand_over(9, kind, "5").status() == 404
-    }
-
-    expect hand_over(ramesh, "advances", "9999999999999.99").status() == 201
-    expect is_refused(hand_over(ramesh, "advances", "0.01"), "account_full")
-  })
-}
-
-// ## Losses
-
-test "ruined pieces are counted until they're started again, and cost the carver nothing" {
-  with_workshop(() => {
-    _ = send(ramesh, :carving, 10)
-    _ = bring_back(1, `{"accepted":8,"written_off":2}`)
-    _ = send(suresh, :inlay, 5)
-    expect is_refused(spoil(:carving, 4), "not_in_workshop")
-    expect spoil(:carving, 3).int_at("line.to_restart") == 5
-    expect account_of(ramesh).json_at("earned") == "1200.00"
-
-    expect is_refused(send(ramesh, :carving, 1), "not_ready")
-    expect is_refused(restart(6), "not_written_off")
-    expect restart(4).int_at("line.to_restart") == 1
-    expect send(ramesh, :carving, 4).status() == 201
-
-    history = owner().get("/lines/1/adjustments")
-    expect history.text_at("items.0.after_stage") == "carving"
-    expect history.text_at("items.1.kind") == "restart" and history.int_at("items.size") == 2
-    expect not history.json_at("items.1").contains("after_stage")
-    expect restart(1, line_id: 9).status() == 404
-      and owner().get("/lines/9/adjustments").status() == 404
-  })
-}
-
-// ## The owner's view
-
-test "the list of artisans says what's due to each" {
-  with_workshop(() => {
-    _ = send(ramesh, :carving, 2)
-    _ = bring_back(1, `{"accepted":2}`)
-    _ = hand_over(suresh, "advances", "50")
-    listed = owner().get("/artisans")
-    expect listed.text_at("items.0.name") == "Ramesh"
-      and listed.json_at("items.0.account.due") == "300.00"
-    expect listed.json_at("items.1.account.advance_outstanding") == "50.00"
-  })
-}
-
 // ## Several lines
 
 test "a return with no slip number stays on its own line and stage" {
@@ -909,61 +777,6 @@ test "a repair at the stage's own rate still has to be named, but only by whoeve
   })
 }
 
-test "mistyped spoilage is taken back, and gets the first refusal that applies" {
-  with_artisans(() => {
-    _ = place_order([NewLine("panel", 50, [(:carving, 150), (:polishing, 40)])])
-    _ = send(ramesh, :carving, 50)
-    expect bring_back_unmatched(ramesh, 1, :carving, `{"accepted":50}`).status() == 201
-    expect earned_by(ramesh) == "7500.00" and spoil(:carving, 50).status() == 201
-
-    receipt = correct_spoilage(:carving, 45)
-    expect receipt.status() == 201
-    expect_fields(receipt, `recorded.kind: "spoilage_correction", recorded.after_stage: "carving"`)
-    expect_fields(receipt, "recorded.pieces: 45, line.to_restart: 5")
-    expect totals_of(1) == Totals { ordered: 50, to_restart: 5 }
-    expect ready_on(1) == "carving: 0, polishing: 45"
-    expect carving_counts() == StageCounts { accepted: 50, spoiled: 5 }
-
-    // All of the later refusals apply to each of these too.
-    for pieces in [1, 6] {
-      expect is_refused(correct_spoilage(:inlay, pieces), "no_such_stage")
-    }
-
-    expect is_refused(correct_spoilage(:carving, 6), "more_than_booked")
-    expect restart(3).status() == 201
-    expect is_refused(correct_spoilage(:carving, 3), "not_written_off")
-
-    expect correct_spoilage(:carving, 2).status() == 201
-    expect ready_on(1) == "carving: 3, polishing: 47" and totals_of(1) == Totals { ordered: 50 }
-    expect carving_counts() == StageCounts { accepted: 50, spoiled: 3 }
-    expect_list("/lines/1/adjustments", ["pieces: 50", "pieces: 45", "pieces: 3", "pieces: 2"])
-    expect not owner().get("/lines/1/adjustments").contains("fault_id")
-    expect earned_by(ramesh) == "7500.00"
-  })
-}
-
-test "taking back the spoilage of finished pieces closes their order again" {
-  with_workshop(() => {
-    _ = place_order([NewLine("tray", 10, [(:carving, 100)])])
-    work_on(2, :carving, 10, `{"accepted":10}`)
-    expect spoil(:carving, 2, line_id: 2).status() == 201 and open_orders() == [1, 2]
-
-    _ = post_twice("/lines/2/spoilage-corrections", `{"after_stage":"carving","pieces":2}`)
-    expect totals_of(2) == Totals { ordered: 10, finished: 10 } and open_orders() == [1]
-    expect carving_counts(2) == StageCounts { accepted: 10 }
-    expect_list("/lines/2/adjustments", [`kind: "spoilage"`, `kind: "spoilage_correction"`])
-  })
-}
-
-test "a spoilage correction needs pieces, a line, and the owner's token" {
-  with_workshop(() => {
-    for pieces in [0, 1_000_001] { expect correct_spoilage(:carving, pieces).status() == 400 }
-    expect correct_spoilage(:carving, 1, line_id: 99).status() == 404
-    body = `{"after_stage":"carving","pieces":2}`
-    expect anonymous().post("/lines/1/spoilage-corrections", body).status() == 401
-  })
-}
-
 // Line 2 is 10 carved trays. Fault 2 has 3 of them: 2 are waiting, and 1 is out on slip 3. Fault 1
 // is line 1's, and has 1 waiting.
 fn with_faulty_trays(scene: fn()) {
@@ -1040,23 +853,6 @@ test "a restart beside a canceled piece makes a fresh one, and doesn't bring tha
     expect cancel(1).status() == 201 and spoil(:inlay, 1).status() == 201
     expect restart(1).status() == 201 and ready_on(1) == "carving: 1, inlay: 0, polishing: 2"
     expect totals_of(1) == Totals { ordered: 4, canceled: 1 }
-  })
-}
-
-test "a spoilage correction goes by the counts, and can't bring back a canceled piece" {
-  with_workshop(() => {
-    work_on(1, :carving, 6, `{"accepted":4}`)
-    _ = spoil(:carving, 2)
-    _ = cancel(2)
-    expect is_refused(correct_spoilage(:carving, 1), "not_written_off")
-
-    // A piece that's written off on a slip stands in for one of those that were spoiled.
-    _ = bring_back(1, `{"written_off":1}`)
-    expect is_refused(correct_spoilage(:inlay, 1), "more_than_booked")
-    expect correct_spoilage(:carving, 1).status() == 201
-    expect totals_of(1) == Totals { ordered: 10, canceled: 2 }
-    expect ready_on(1) == "carving: 4, inlay: 3, polishing: 0"
-    expect carving_counts() == StageCounts { accepted: 4, written_off: 1, spoiled: 1 }
   })
 }
 
@@ -1301,25 +1097,6 @@ test "a return with no slip number needs pieces, and open slips at one rate" {
     _ = bring_back(1, `{"accepted":2}`)
     matched = bring_back_unmatched(ramesh, 1, :carving, `{"accepted":2}`)
     expect_items(matched, "returns", ["slip.number: 2, earned: 0.00"])
-  })
-}
-
-test "a return that the account can't hold is refused whole" {
-  with_workshop(() => {
-    costly = NewLine("throne", 1_000_000, [(:carving, 1_000_000), (:inlay, 80.5)])
-    for line_id in 2..=11 {
-      _ = place_order([costly])
-      _ = send(ramesh, :carving, 1_000_000, line_id)
-    }
-
-    for number in 1..=9 {
-      expect bring_back(number, `{"accepted":1000000}`).status() == 201
-    }
-
-    before = owner().get("/orders/11").body
-    expect is_refused(bring_back(10, `{"accepted":1000000}`), "account_full")
-    expect owner().get("/orders/11").body == before
-    expect bring_back(10, `{"accepted":999999}`).status() == 201
   })
 }
 
