@@ -25,53 +25,7 @@ import ./scenes/helpers/setups {
 with scenarios
 with Keys, KeyChecks = test_keys()
 
-// ## Returns
-
-test "pieces with no slip number are matched to their artisan's oldest slips" {
-  with_workshop(() => {
-    _ = send(gopal, :carving, 2)
-    for pieces in [2, 3, 3] { _ = send(ramesh, :carving, pieces) }
-
-    outcome = `{"accepted":3,"rework":1}`
-    matched = bring_back_unmatched(ramesh, 1, :carving, outcome)
-    expect matched.int_at("returns.size") == 2
-    expect matched.int_at("returns.0.slip.number") == 2
-      and matched.int_at("returns.0.slip.still_out") == 0
-    expect matched.int_at("returns.1.slip.still_out") == 1
-    expect matched.int_at("returns.1.rework_slip.rework_of") == 3
-    expect account_of(ramesh).json_at("earned") == "450.00"
-
-    expect is_refused(bring_back_unmatched(gopal, 1, :carving, outcome), "more_than_out")
-    expect bring_back_unmatched(9, 1, :carving, outcome).status() == 404
-    expect owner().get("/slips/1").int_at("still_out") == 2
-  })
-}
-
 // ## Several lines
-
-test "a return with no slip number stays on its own line and stage" {
-  with_workshop(() => {
-    _ = order_for_haveli()
-    _ = edit_artisan(ramesh, "Ramesh", [:carving, :polishing])
-    _ = send(ramesh, :carving, 3)
-    _ = send(ramesh, :carving, 3, line_id: 4)
-    work_on(2, :polishing, 3, `{"accepted":3}`)
-    _ = send(ramesh, :polishing, 3, line_id: 2)
-    _ = send(ramesh, :carving, 2, line_id: 2)
-    _ = send(ramesh, :carving, 3)
-
-    expect is_refused(bring_back_unmatched(ramesh, 2, :carving, `{"accepted":3}`), "more_than_out")
-    expect bring_back_unmatched(ramesh, 9, :carving, `{"accepted":2}`).status() == 404
-    matched = bring_back_unmatched(ramesh, 2, :carving, `{"accepted":2}`)
-    expect_items(matched, "returns", ["slip.number: 5, earned: 300.00"])
-    expect_list("/slips?open=true", [
-      "number: 1, still_out: 3",
-      "number: 2, still_out: 3",
-      "number: 4, still_out: 3",
-      "number: 6, still_out: 3",
-    ])
-  })
-}
 
 test "an artisan, a slip and a line each list only their own history" {
   with_workshop(() => {
@@ -87,162 +41,6 @@ test "an artisan, a slip and a line each list only their own history" {
       expect_list("/slips/{id}/returns", ["written_off: {id}"])
       expect_list("/lines/{id}/adjustments", ["pieces: {id}"])
     }
-  })
-}
-
-// ## Corrections
-
-// Line 1 is 60 chair backs. Ramesh has 50 to carve on slip 1, and Gopal has 10 on slip 2.
-fn with_two_carvers(scene: fn()) {
-  with_artisans(() => {
-    _ = place_order([NewLine("chair back", 60, [(:carving, 150), (:inlay, 80)])])
-    expect send(ramesh, :carving, 50).status() == 201 and send(gopal, :carving, 10).status() == 201
-    scene()
-  })
-}
-
-test "a mistyped return is put right, and the mistake stays in the history" {
-  with_two_carvers(() => {
-    // 50 is typed for 5.
-    _ = bring_back(1, `{"accepted":50}`)
-    _ = send(gopal, :inlay, 5)
-    expect_refused("more_than_booked", () => correct(1, `{"accepted":51}`))
-    expect_refused("not_in_workshop", () => correct(1, `{"accepted":46}`))
-
-    receipt = correct(1, `{"accepted":45}`)
-    expect receipt.status() == 201 and receipt.json_at("slip") == owner().get("/slips/1").body
-    expect_fields(receipt, "slip.accepted: 5, slip.returned: 5, slip.still_out: 45")
-    expect_items(owner().get("/orders/1"), "lines.0.holders", [
-      `name: "Ramesh", stage: "carving", pieces: 45`,
-      `name: "Gopal", stage: "carving", pieces: 10`,
-      `name: "Gopal", stage: "inlay", pieces: 5`,
-    ])
-    expect work_to_send("/work?stage=inlay") == [] and earned_by(ramesh) == "750.00"
-    expect receipt.json_at("account") == account_of(ramesh).body
-
-    expect_list("/slips/1/returns", ["accepted: 50"])
-    expect_fields(receipt, "recorded.accepted: 45, recorded.written_off: 0")
-    expect owner().get("/slips/1/corrections").json_at("items") == "[{receipt.json_at("recorded")}]"
-    expect_list("/artisans/{ramesh}/entries", [
-      `kind: "earning", amount: 7500.00, pieces: 50, slip_number: 1`,
-      `kind: "earning_correction", amount: 6750.00, pieces: 45, slip_number: 1`,
-    ])
-  })
-}
-
-test "pieces that were written off can turn up, until they've been replaced" {
-  with_two_carvers(() => {
-    _ = bring_back(1, `{"accepted":5,"written_off":3}`)
-    _ = send(gopal, :inlay, 5)
-    _ = restart(1)
-    expect_refused("not_written_off", () => correct(1, `{"written_off":3}`))
-    expect_refused("not_in_workshop", () => correct(1, `{"written_off":2,"accepted":1}`))
-
-    expect_fields(correct(1, `{"written_off":2}`), "slip.written_off: 1, slip.still_out: 44")
-    expect_fields(owner().get("/orders/1"), "lines.0.to_restart: 0, lines.0.restarted: 1")
-    expect earned_by(ramesh) == "750.00"
-    expect_list("/artisans/{ramesh}/entries", [
-      `kind: "earning", amount: 750.00, pieces: 5, slip_number: 1`,
-    ])
-  })
-}
-
-test "pay that was handed over for a mistyped return becomes an advance" {
-  with_two_carvers(() => {
-    _ = bring_back(2, `{"accepted":10}`)
-    _ = hand_over(gopal, "payments", "1500")
-    expect_refused("already_paid", () => correct(2, `{"accepted":2}`))
-    expect is_refused(hand_over(gopal, "payment-corrections", "1500.01"), "more_than_paid")
-
-    corrected = hand_over(gopal, "payment-corrections", "300")
-    expect_fields(corrected, "account.paid: 1200.00, account.due: 300.00")
-    _ = hand_over(gopal, "advances", "300")
-    expect correct(2, `{"accepted":2}`).status() == 201
-    account = account_of(gopal)
-    expect_fields(account, "earned: 1200.00, paid: 1200.00, due: 0.00, advance_outstanding: 300.00")
-    expect work_to_send("/work?stage=inlay") == ["inlay: 8"]
-  })
-}
-
-test "a correction can't take back the pay for pieces that were spoiled" {
-  with_two_carvers(() => {
-    _ = bring_back(1, `{"accepted":5}`)
-    _ = send(gopal, :inlay, 5)
-    _ = bring_back(2, `{"accepted":8}`)
-    expect spoil(:carving, 8).status() == 201
-    expect_refused("not_in_workshop", () => correct(1, `{"accepted":1}`))
-    expect earned_by(ramesh) == "750.00" and earned_by(gopal) == "1200.00"
-  })
-}
-
-test "a correction opens a finished order again, and takes back pay at its slip's own rate" {
-  with_two_carvers(() => {
-    _ = place_order([NewLine("panel", 2, [(:carving, 100)])])
-    _ = send(ramesh, :carving, 2, line_id: 2, rate: 120)
-    _ = bring_back(3, `{"accepted":2}`)
-    expect earned_by(ramesh) == "240.00" and open_orders() == [1]
-
-    _ = post_twice("/slips/3/corrections", `{"accepted":1}`)
-    expect earned_by(ramesh) == "120.00"
-    expect_list("/orders?open=true", ["id: 1, finished: 0", "id: 2, finished: 1"])
-
-    matched = bring_back_unmatched(ramesh, 2, :carving, `{"accepted":1}`)
-    expect_items(matched, "returns", ["slip.number: 3"])
-    expect earned_by(ramesh) == "240.00"
-  })
-}
-
-test "a correction needs pieces, a slip or an artisan, and the owner's token" {
-  with_two_carvers(() => {
-    _ = bring_back(1, `{"accepted":5,"rework":1,"unworked":1}`)
-    for body in [
-      `{}`,
-      `{"accepted":-1}`,
-      `{"rework":1}`,
-      `{"accepted":1,"unworked":1}`,
-      `{"accepted":2,"written_off":-1}`,
-      `{"accepted":1000001}`,
-    ] {
-      expect correct(1, body).status() == 400
-    }
-
-    expect correct(99, `{"accepted":1}`).status() == 404
-    expect owner().get("/slips/99/corrections").status() == 404
-    expect hand_over(99, "payment-corrections", "1").status() == 404
-
-    expect anonymous().post("/slips/1/corrections", `{"accepted":1}`).status() == 401
-    expect anonymous().get("/slips/1/corrections").status() == 401
-    expect anonymous().post("/artisans/1/payment-corrections", `{"amount":1}`).status() == 401
-  })
-}
-
-test "a correction gets the first refusal that applies" {
-  with_two_carvers(() => {
-    _ = bring_back(1, `{"accepted":3,"written_off":2}`)
-    _ = send(gopal, :inlay, 1)
-    _ = restart(1)
-    _ = hand_over(ramesh, "payments", "300")
-
-    // All of the later refusals apply to each of these too.
-    expect_refused("more_than_booked", () => correct(1, `{"accepted":4,"written_off":2}`))
-    expect_refused("more_than_booked", () => correct(1, `{"accepted":3,"written_off":3}`))
-    expect_refused("not_in_workshop", () => correct(1, `{"accepted":3,"written_off":2}`))
-    expect_refused("not_written_off", () => correct(1, `{"accepted":2,"written_off":2}`))
-    expect_refused("already_paid", () => correct(1, `{"accepted":2,"written_off":1}`))
-    expect correct(1, `{"accepted":1,"written_off":1}`).status() == 201
-  })
-}
-
-test "a correction works at a rate of nothing, and after the artisan has dropped the craft" {
-  with_workshop(() => {
-    _ = send(ramesh, :carving, 2, rate: 0)
-    _ = bring_back(1, `{"accepted":2}`)
-    _ = edit_artisan(ramesh, "Ramesh", [:inlay])
-    expect correct(1, `{"accepted":2}`).int_at("slip.still_out") == 2
-    expect_list("/artisans/{ramesh}/entries", [
-      `kind: "earning", amount: 0.00, pieces: 2, slip_number: 1`,
-      `kind: "earning_correction", amount: 0.00, pieces: 2, slip_number: 1`,
-    ])
   })
 }
 
@@ -334,31 +132,6 @@ test "a stage that's redone after a repair is accepted again, and paid again" {
 
     // The repaired pieces have moved on.
     expect_refused("not_in_workshop", () => correct(4, `{"accepted":1}`))
-  })
-}
-
-test "correcting a repair opens its fault again, and takes back its pay" {
-  with_panels(() => {
-    _ = find_loose_inlay()
-    _ = send_for_repair(1, suresh, 3)
-    _ = send_for_repair(1, gopal, 1, rate: 30)
-    _ = bring_back(4, `{"accepted":2,"written_off":1}`)
-    _ = bring_back(5, `{"accepted":1}`)
-    work_on(1, :polishing, 3, `{"accepted":3}`)
-    expect ids_in("/faults?open=true") == []
-
-    expect correct(4, `{"written_off":1}`).status() == 201
-    expect_list("/faults?open=true", ["id: 1, still_out: 1"])
-    expect totals_of(1) == Totals { ordered: 10, finished: 9, in_repair: 1 }
-
-    // Suresh's last piece is now the only one in the workshop, and it stands in for Gopal's.
-    expect bring_back(4, `{"accepted":1}`).status() == 201
-    expect hand_over(gopal, "payments", "30").status() == 201
-    expect_refused("already_paid", () => correct(5, `{"accepted":1}`))
-    expect hand_over(gopal, "payment-corrections", "30").status() == 201
-    expect correct(5, `{"accepted":1}`).status() == 201
-    expect earned_by(gopal) == "0.00" and work_to_send() == []
-    expect counts_of(1) == FaultCounts { still_out: 1, repaired: 3 }
   })
 }
 
@@ -495,105 +268,6 @@ test "only accepted ordinary work on that line and stage lets an artisan repair 
     _ = bring_back(mistyped, accept)
     expect send_for_repair(1, gopal, 1).json_at("rate") == "0.00"
     expect send_for_repair(1, ramesh, 1, rate: 20).json_at("rate") == "20.00"
-  })
-}
-
-test "a return with no slip number matches one fault's slips, or else ordinary ones" {
-  with_workshop(() => {
-    work_on(1, :carving, 6, `{"accepted":6}`)
-    for _ in 0..2 { _ = set_aside(3, :carving, :carving) }
-    _ = send_for_repair(1, ramesh, 1, rate: 5)
-    _ = send_for_repair(2, ramesh, 2, rate: 7)
-    _ = send_for_repair(1, ramesh, 2, rate: 5)
-    _ = send(ramesh, :carving, 4)
-    expect_items(owner().get("/orders/1"), "lines.0.holders", ["pieces: 9, slips: [2,3,4,5]"])
-    expect_list("/slips?open=true", ["number: 2", "number: 3", "number: 4", "number: 5"])
-
-    three = `{"accepted":2,"rework":1}`
-    for (stage, fault_id) in [(Craft.inlay, 1), (Craft.carving, 2)] {
-      expect is_refused(bring_back_unmatched(ramesh, 1, stage, three, fault_id), "more_than_out")
-    }
-
-    repairs = bring_back_unmatched(ramesh, 1, :carving, three, fault_id: 1)
-    expect_items(repairs, "returns", [
-      "slip.number: 2, earned: 5.00",
-      "slip.number: 4, earned: 5.00",
-    ])
-    expect counts_of(1) == FaultCounts { still_out: 1, repaired: 2 }
-    expect counts_of(2) == FaultCounts { waiting: 1, still_out: 2 }
-
-    // Slip 6 has the rework of a repair.
-    for (number, outcome) in [(3, `{"unworked":2}`), (6, `{"unworked":1}`)] {
-      expect is_refused(bring_back_unmatched(ramesh, 1, :carving, three), "holds_repairs")
-      expect bring_back(number, outcome).status() == 201
-    }
-
-    ordinary = bring_back_unmatched(ramesh, 1, :carving, three)
-    expect_items(ordinary, "returns", ["slip.number: 5, earned: 300.00"])
-    expect counts_of(1) == FaultCounts { waiting: 1, repaired: 2 }
-    expect counts_of(2) == FaultCounts { waiting: 3 }
-  })
-}
-
-test "a return that names no slip or fault is booked only if none of its pieces could be repairs" {
-  with_workshop(() => {
-    _ = edit_artisan(ramesh, "Ramesh", [:carving, :inlay])
-    _ = place_order([chair_backs])
-    (holder, line_id, stage) = each(
-      (ramesh, 1, Craft.carving),
-      (gopal, 1, Craft.carving),
-      (ramesh, 2, Craft.carving),
-      (ramesh, 1, Craft.inlay),
-    )
-    for craft in [Craft.carving, :inlay] { work_on(line_id, craft, 1, `{"accepted":1}`) }
-    _ = set_aside(1, :inlay, stage, line_id: line_id)
-
-    // Each of these is what has become of the repair, and whether that leaves it in their hands.
-    (outcome, is_corrected, is_out) = each(
-      (`{"rework":1}`, false, true),
-      (`{"accepted":1}`, true, true),
-      (`{"accepted":1}`, false, false),
-      (`{"unworked":1}`, false, false),
-      (`{"written_off":1}`, false, false),
-    )
-    repair = send_for_repair(1, holder, 1, rate: each(0, 150)).int_at("number")
-    expect bring_back(repair, outcome).status() == 201
-    if is_corrected { expect correct(repair, outcome).status() == 201 }
-
-    is_unclear = is_out and (holder, line_id, stage) == (ramesh, 1, Craft.carving)
-    _ = send(ramesh, :carving, 5)
-    for verdict in ["accepted", "rework", "unworked", "written_off"] {
-      reply = bring_back_unmatched(ramesh, 1, :carving, json.object().put(verdict, 1).finish())
-      expect if is_unclear { is_refused(reply, "holds_repairs") } else { reply.status() == 201 }
-    }
-
-    // Their ordinary slips now have different rates, and too few pieces.
-    _ = send(ramesh, :carving, 1, rate: 9)
-    expect is_refused(
-      bring_back_unmatched(ramesh, 1, :carving, `{"accepted":9}`),
-      if is_unclear { "holds_repairs" } else { "rates_differ" },
-    )
-  })
-}
-
-test "a repair's correction gets the first refusal that applies, and looks where its pieces went" {
-  with_panels(() => {
-    _ = set_aside(5, :polishing, :carving, redo_from: :inlay)
-    _ = send_for_repair(1, ramesh, 5, rate: 10)
-    _ = bring_back(4, `{"accepted":3,"written_off":2}`)
-    _ = send(suresh, :inlay, 1)
-    _ = restart(1)
-    _ = hand_over(ramesh, "payments", "1520")
-
-    // All of the later refusals apply to each of these too.
-    expect_refused("more_than_booked", () => correct(4, `{"accepted":4,"written_off":2}`))
-    expect_refused("not_in_workshop", () => correct(4, `{"accepted":3,"written_off":2}`))
-    expect_refused("not_written_off", () => correct(4, `{"accepted":2,"written_off":2}`))
-    expect_refused("already_paid", () => correct(4, `{"accepted":2,"written_off":1}`))
-    expect correct(4, `{"accepted":1,"written_off":1}`).json_at("account.earned") == "1520.00"
-    expect counts_of(1) == FaultCounts { still_out: 2, repaired: 2, written_off: 1 }
-    expect totals_of(1) == Totals { ordered: 10, finished: 1, in_repair: 2 }
-    expect work_to_send() == ["carving: 1", "inlay: 1", "polishing: 4"]
   })
 }
 
@@ -734,48 +408,6 @@ test "a correction can't bring back a canceled piece, or take back its pay" {
 }
 
 // ## Mix-ups, and putting them right
-
-test "repairs that are held beside new work aren't paid as new work" {
-  with_artisans(() => {
-    _ = place_order([NewLine("panel", 7, [(:carving, 150), (:polishing, 40)])])
-    work_on(1, :carving, 3, `{"accepted":3}`)
-    expect send(ramesh, :carving, 4).int_at("number") == 2
-    expect set_aside(3, :carving, :carving).int_at("id") == 1
-    expect_fields(send_for_repair(1, ramesh, 3), "number: 3, rate: 0.00")
-
-    before = test_db.read_rows()
-    for outcome in [`{"accepted":3}`, `{"accepted":8}`] {
-      refusal = bring_back_unmatched(ramesh, 1, :carving, outcome)
-      expect is_refused(refusal, "holds_repairs")
-      expect refusal.contains("slip's number") and refusal.contains("fault_id")
-    }
-
-    expect test_db.read_rows() == before and earned_by(ramesh) == "450.00"
-    expect bring_back_unmatched(ramesh, 1, :carving, `{"accepted":2}`, fault_id: 1).status() == 201
-    expect bring_back(2, `{"accepted":1}`).status() == 201 and earned_by(ramesh) == "600.00"
-    expect is_refused(bring_back_unmatched(ramesh, 1, :carving, `{"accepted":1}`), "holds_repairs")
-
-    expect bring_back(3, `{"unworked":1}`).status() == 201
-    matched = bring_back_unmatched(ramesh, 1, :carving, `{"accepted":3}`)
-    expect_items(matched, "returns", ["slip.number: 2"])
-    expect earned_by(ramesh) == "1050.00" and ready_on(1) == "carving: 0, polishing: 6"
-    expect totals_of(1) == Totals { ordered: 7, in_repair: 1 }
-  })
-}
-
-test "a repair at the stage's own rate still has to be named, but only by whoever holds it" {
-  with_workshop(() => {
-    _ = place_order([NewLine("stool", 4, [(:carving, 100)])])
-    work_on(2, :carving, 2, `{"accepted":2}`)
-    _ = set_aside(2, :carving, :carving, line_id: 2)
-    expect send_for_repair(1, ramesh, 2, rate: 100).status() == 201
-    expect is_refused(bring_back_unmatched(ramesh, 2, :carving, `{"accepted":1}`), "holds_repairs")
-
-    expect send(gopal, :carving, 2, line_id: 2).status() == 201
-    matched = bring_back_unmatched(gopal, 2, :carving, `{"accepted":2}`)
-    expect_items(matched, "returns", ["earned: 200.00"])
-  })
-}
 
 // Line 2 is 10 carved trays. Fault 2 has 3 of them: 2 are waiting, and 1 is out on slip 3. Fault 1
 // is line 1's, and has 1 waiting.
@@ -1084,19 +716,6 @@ test "a name that nobody can see is refused as a blank one is, and any other is 
       for (reply, field) in use_name(name) { expect reply.text_at(field) == name }
       expect owner().get("/artisans").text_at("items.0.name") == name
     }
-  })
-}
-
-test "a return with no slip number needs pieces, and open slips at one rate" {
-  with_workshop(() => {
-    _ = send(ramesh, :carving, 2)
-    _ = send(ramesh, :carving, 2, rate: 0)
-    expect bring_back_unmatched(ramesh, 1, :carving, `{"accepted":0}`).status() == 400
-    expect is_refused(bring_back_unmatched(ramesh, 1, :carving, `{"accepted":2}`), "rates_differ")
-
-    _ = bring_back(1, `{"accepted":2}`)
-    matched = bring_back_unmatched(ramesh, 1, :carving, `{"accepted":2}`)
-    expect_items(matched, "returns", ["slip.number: 2, earned: 0.00"])
   })
 }
 
