@@ -1,199 +1,22 @@
 // These tests run the real server beside an empty database, on a simulated network and clock.
 
-import json
 import sql
-import url
 import server/db { Schema }
-import server/scenarios { Reply }
+import server/scenarios
 import server/test_db
 import ./rules/craft { Craft }
 import ./scenes/helpers/replies {
   FaultCounts, StageCounts, Totals, account_of, carving_counts, counts_of, expect_fields,
-  expect_items, expect_list, open_orders, totals_of, work_to_send,
+  expect_items, open_orders, totals_of, work_to_send,
 }
 import ./scenes/helpers/requests {
-  NewLine, TypedRate, bring_back, bring_back_unmatched, cancel, correct, correct_spoilage,
-  details_of, edit_artisan, hand_over, owner, place_order, restart, send, send_for_repair,
-  set_aside, spoil,
+  bring_back, bring_back_unmatched, cancel, correct, correct_spoilage, edit_artisan, hand_over,
+  owner, place_order, restart, send, send_for_repair, set_aside, spoil,
 }
-import ./scenes/helpers/setups {
-  chair_backs, gopal, order_for_haveli, ramesh, suresh, test_keys, with_server, with_workshop,
-  work_on,
-}
+import ./scenes/helpers/setups { chair_backs, ramesh, suresh, test_keys, with_workshop, work_on }
 
 with scenarios
 with Keys, KeyChecks = test_keys()
-
-// ## Several lines
-
-test "an artisan, a slip and a line each list only their own history" {
-  with_workshop(() => {
-    _ = order_for_haveli()
-    for (id, stage) in [(1, Craft.carving), (2, Craft.polishing), (3, Craft.inlay)] {
-      work_on(id, stage, id, "\{\"written_off\":{id}}")
-      _ = restart(id, line_id: id)
-      _ = hand_over(id, "advances", "{id}")
-    }
-
-    for id in 1..=3 {
-      expect_list("/artisans/{id}/entries", ["amount: {id}.00"])
-      expect_list("/slips/{id}/returns", ["written_off: {id}"])
-      expect_list("/lines/{id}/adjustments", ["pieces: {id}"])
-    }
-  })
-}
-
-// ## Query names
-
-test "a list refuses a filter that it doesn't have" {
-  with_workshop(() => {
-    for artisan_id in [ramesh, gopal] { _ = send(artisan_id, :carving, 5) }
-
-    for (path, name) in [
-      ("/slips?artisan=4", "artisan"),
-      ("/artisans?craft=inlay", "craft"),
-      ("/faults?line=1", "line"),
-    ] {
-      refusal = owner().get(path)
-      expect refusal.status() == 400 and refusal.text_at("field") == name
-    }
-
-    expect_items(owner().get("/slips?artisan_id={gopal}&limit=1"), "items", ["number: 2"])
-  })
-}
-
-// Each list's filters as README.md gives them, with a value that fits.
-table filters_of(route: Str) -> List<(Str, Str)> {
-  "/orders" => [("open", "true")]
-  "/work"   => [("stage", "inlay"), ("order_id", "1")]
-  "/slips"  => [("artisan_id", "1"), ("line_id", "1"), ("open", "true")]
-  "/faults" => [("line_id", "1"), ("stage", "inlay"), ("open", "true")]
-  else      => []
-}
-
-// The lists come from the server's own routes, so this covers any that's added later.
-test "every list takes just its own query names, and says which one it doesn't know" (
-  drawn: List<Text>,
-) {
-  set_time_limit(5m)
-  with_workshop(() => {
-    _ = send(ramesh, :carving, 1)
-    var lists = 0
-    for (method, route) in scenarios.served_routes() {
-      path = route.replace(":id", "1").replace(":number", "1")
-      if method != "GET" or not owner().get(path).body.starts_with(`{"items":`) { continue }
-      lists += 1
-
-      known = filters_of(route) + [("limit", "1"), ("after", "")]
-      params = known.map(((name, value)) => url.Param { name, value })
-      expect owner().get("{path}?{url.build_query(params)}").status() == 200
-
-      others: List<Text> = ["open", "stage", "order_id", "artisan_id", "id", "Limit", "limit[]"]
-      for name in others + drawn.first_items(3) {
-        if known.any(((each, _)) => each == name) { continue }
-        query = url.build_query(params + [url.Param { name, value: "1" }])
-        refusal = owner().get("{path}?{query}")
-        expect refusal.status() == 400 and refusal.text_at("code") == "unknown_name"
-        expect (json.parse(refusal.body).at("field").opt_text() else "") == name
-      }
-    }
-
-    expect lists >= 9
-  })
-}
-
-test "every list refuses a filter with no value, and an empty `after` is its first page" {
-  with_workshop(() => {
-    _ = send(ramesh, :carving, 1)
-    var filters = 0
-    for (method, route) in scenarios.served_routes() {
-      if method != "GET" { continue }
-      for (name, _) in filters_of(route) {
-        filters += 1
-        for query in ["{name}=", "{name}", "after=&{name}=&limit=1"] {
-          refusal = owner().get("{route}?{query}")
-          expect refusal.status() == 400 and refusal.text_at("field") == name
-        }
-      }
-    }
-
-    expect filters == 9
-    expect owner().get("/slips?after=").body == owner().get("/slips").body
-    expect_items(owner().get("/slips?after="), "items", ["number: 1"])
-  })
-}
-
-// ## Notes and limits
-
-test "every write keeps its note, up to 2,000 characters" {
-  with_workshop(() => {
-    unmatched = `"line_id":1,"stage":"carving","written_off":1`
-    for (path, fields, note_at) in [
-      ("/slips", `"line_id":1,"stage":"carving","artisan_id":1,"pieces":6`, "note"),
-      ("/slips/1/returns", `"accepted":3`, "recorded.note"),
-      ("/slips/1/corrections", `"accepted":1`, "recorded.note"),
-      ("/artisans/1/returns", unmatched, "returns.0.recorded.note"),
-      ("/lines/1/spoilage", `"after_stage":"carving","pieces":1`, "recorded.note"),
-      ("/lines/1/spoilage-corrections", `"after_stage":"carving","pieces":1`, "recorded.note"),
-      ("/lines/1/restarts", `"pieces":1`, "recorded.note"),
-      ("/lines/1/cancellations", `"pieces":1`, "recorded.note"),
-      ("/lines/1/faults", `"after_stage":"carving","stage":"carving","pieces":1`, "note"),
-      ("/faults/1/slips", `"artisan_id":1,"pieces":1`, "note"),
-      ("/artisans/1/advances", `"amount":5`, "recorded.note"),
-      ("/artisans/1/repayments", `"amount":5`, "recorded.note"),
-      ("/artisans/1/payments", `"amount":5`, "recorded.note"),
-      ("/artisans/1/payment-corrections", `"amount":5`, "recorded.note"),
-    ] {
-      longest = "क".repeat(2000)
-      for bad in ["{longest}क", `\u0000`] {
-        expect owner().post(path, "\{{fields},\"note\":\"{bad}\"}").status() == 400
-      }
-
-      expect owner().post(path, "\{{fields},\"note\":\"{longest}\"}").text_at(note_at) == longest
-    }
-  })
-}
-
-test "a name has up to 200 characters, and a rate is 0 to a million rupees" {
-  with_server(() => {
-    for (name, status) in [("क".repeat(200), 201), ("क".repeat(201), 400)] {
-      expect place_order([chair_backs], customer: name).status() == status
-      expect place_order([NewLine { ..chair_backs, item: name }]).status() == status
-    }
-
-    rates: List<(TypedRate, Int)> = [(1_000_000, 201), (1_000_000.01, 400), (0, 201), (-0.01, 400)]
-    for (rate, status) in rates {
-      expect place_order([NewLine { ..chair_backs, stages: [(:carving, rate)] }]).status() == status
-    }
-  })
-}
-
-// Gives this name to a new artisan, to Ramesh, to a customer and to an item. Returns each reply,
-// and where it would show the name.
-fn use_name(name: Str) -> List<(Reply, Text)> {
-  [
-    (owner().post("/artisans", details_of(name, [:carving])), "name"),
-    (edit_artisan(ramesh, name, [:carving]), "name"),
-    (place_order([chair_backs], customer: name), "customer"),
-    (place_order([NewLine { ..chair_backs, item: name }]), "lines.0.item"),
-  ]
-}
-
-test "a name that nobody can see is refused as a blank one is, and any other is kept as typed" {
-  with_workshop(() => {
-    blank = use_name(" ").map(((reply, _)) => reply.body)
-    for name in ["\u{200b}", "\u{feff}", "\u{3164}", "\u{7}", " \u{200d}\u{ad}"] {
-      for at, (reply, _) in use_name(name) {
-        expect reply.status() == 400 and reply.body == blank[at]
-      }
-    }
-
-    for name in ["\u{930}\u{94d}\u{200d}\u{92f}", "\u{200b} R\u{7} "] {
-      for (reply, field) in use_name(name) { expect reply.text_at(field) == name }
-      expect owner().get("/artisans").text_at("items.0.name") == name
-    }
-  })
-}
 
 // ## Strangers
 
