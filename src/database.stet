@@ -1,4 +1,5 @@
-// The tables, and the rules that the database checks before each commit.
+// The tables, and the rules that the database checks before each commit. These steps are a history,
+// so some add a rule that a later one drops. database.tests lists the rules that hold today.
 
 import server/db
 import server/db_rules
