@@ -5,6 +5,7 @@ import server/db { Schema }
 import server/scenarios
 import server/test_db
 import ./rules/craft { Craft }
+import ./scenes/helpers/by_hand { expect_broken, expect_saved, refusal_of }
 import ./scenes/helpers/replies {
   FaultCounts, StageCounts, Totals, account_of, carving_counts, counts_of, expect_fields,
   expect_items, open_orders, totals_of, work_to_send,
@@ -30,48 +31,36 @@ test "the server doesn't start with a token that could be guessed"
 
 // ## Races, retries and other writers
 
-// Sends SQL as another program would, and returns the database's reason for refusing it.
-fn refusal_of(statements: [Sql]) -> Text {
-  with db.Pool = db.new_pool(), db.Db = test_db.of_scene() {
-    db.transaction(tx => {
-      for statement in statements { tx.execute(db.unchecked(statement)) }
-    }) catch e {
-      return "{e.detail()}"
-    }
-  }
-
-  "it was saved"
-}
-
 test "the database refuses a write that breaks a rule" {
   with_workshop(() => {
     _ = send(ramesh, :carving, 6)
     _ = bring_back(1, `{"accepted":2}`)
     _ = hand_over(ramesh, "advances", "100")
 
-    expect refusal_of(["update slip set still_out = 3"]).contains("slip_adds_up")
-    expect refusal_of(["update slip set sent = 7, still_out = 5"]).contains("slip_terms_are_final")
-    expect refusal_of(["update stage set ready = 3, still_out = 5 where position = 0"])
-      .contains("stage_matches_ordinary_slips")
-    expect refusal_of([slip_by_hand(2, "'carving', null, null")])
-      .contains("stage_matches_ordinary_slips")
-    expect refusal_of(["update order_line set to_restart = 1"]).contains("line_adds_up")
-    expect refusal_of(["update order_line set finished = 1"]).contains("finished_passed_last_stage")
-    expect refusal_of(["update stage set ready = ready + position - 1 where position <> 1"])
-      .contains("pieces_move_in_order")
-    expect refusal_of(["update slip set rate = 1"]).contains("earnings_match_slips")
-    expect refusal_of(["update account set advanced = 0"]).contains("account_matches_net_entries")
-    expect refusal_of(["update entry set note = 'changed'"]).contains("entry_is_final")
-    expect refusal_of(["delete from entry where kind = 'advance'"]).contains("entry_is_kept")
+    expect_broken(:slip_adds_up, ["update slip set still_out = 3"])
+    expect_broken(:slip_terms_are_final, ["update slip set sent = 7, still_out = 5"])
+    expect_broken(:stage_matches_ordinary_slips, [
+      "update stage set ready = 3, still_out = 5 where position = 0",
+    ])
+    expect_broken(:stage_matches_ordinary_slips, [slip_by_hand(2, "'carving', null, null")])
+    expect_broken(:line_adds_up_with_canceled_faults, ["update order_line set to_restart = 1"])
+    expect_broken(:finished_passed_last_stage_less_canceled, ["update order_line set finished = 1"])
+    expect_broken(:pieces_move_in_order_less_canceled, [
+      "update stage set ready = ready + position - 1 where position <> 1",
+    ])
+    expect_broken(:earnings_match_slips, ["update slip set rate = 1"])
+    expect_broken(:account_matches_net_entries, ["update account set advanced = 0"])
+    expect_broken(:entry_is_final, ["update entry set note = 'changed'"])
+    expect_broken(:entry_is_kept, ["delete from entry where kind = 'advance'"])
     expect refusal_of([
       "update slip set rate = 0",
       "update account set earned = 0",
       "insert into entry (artisan_id, kind, amount) values (1, 'earning', -300)",
-    ]).contains("entry_amount_check")
-    expect refusal_of([
+    ]) == "entry_amount_check"
+    expect_broken(:payment_was_due, [
       "insert into entry (artisan_id, kind, amount) values (1, 'payment', 201)",
       "update account set paid = 201 where artisan_id = 1",
-    ]).contains("payment_was_due")
+    ])
   })
 }
 
@@ -80,23 +69,25 @@ test "the database refuses a piece that skips a stage, or is no longer ordered" 
     work_on(1, :carving, 6, `{"accepted":4,"written_off":2}`)
     work_on(1, :inlay, 3, `{"accepted":3}`)
 
-    expect refusal_of(["update order_line set finished = 1, to_restart = 1"])
-      .contains("finished_passed_last_stage")
-    expect refusal_of([
+    expect_broken(:finished_passed_last_stage_less_canceled, [
+      "update order_line set finished = 1, to_restart = 1",
+    ])
+    expect_broken(:stage_is_kept, [
       "delete from stage where craft = 'polishing'",
       "update order_line set finished = 3",
-    ]).contains("stage_is_kept")
-    expect refusal_of(["update stage set craft = 'gilding' where craft = 'polishing'"])
-      .contains("stage_terms_are_final")
-    expect refusal_of(["update stage set rate = 0"]).contains("stage_terms_are_final")
-    expect refusal_of([
+    ])
+    expect_broken(:stage_terms_are_final, [
+      "update stage set craft = 'gilding' where craft = 'polishing'",
+    ])
+    expect_broken(:stage_terms_are_final, ["update stage set rate = 0"])
+    expect_broken(:line_terms_are_final, [
       "update order_line set ordered = 9",
       "update stage set ready = 3 where craft = 'carving'",
-    ]).contains("line_terms_are_final")
-    expect refusal_of([
+    ])
+    expect_broken(:stage_follows_another, [
       "insert into order_line (order_id, item, ordered) values (1, 'panel', 5)",
       "insert into stage values (2, 1, 'inlay', 80, 5, 0, 0, 0)",
-    ]).contains("stage_follows_another")
+    ])
   })
 }
 
@@ -105,37 +96,38 @@ test "the database keeps a slip's terms, its returns and its rework" {
     work_on(1, :carving, 6, `{"accepted":2}`)
     _ = send(ramesh, :carving, 1)
 
-    expect refusal_of(["update slip set sent = sent + 4, rework = rework + 4 where number = 1"])
-      .contains("rework_is_sent_back")
-    expect refusal_of(["delete from slip_return"]).contains("return_is_kept")
+    expect_broken(:rework_is_sent_back, [
+      "update slip set sent = sent + 4, rework = rework + 4 where number = 1",
+    ])
+    expect_broken(:return_is_kept, ["delete from slip_return"])
     extra_returns: List<Sql> = ["1, 0, 0, 0", "0, 1, 0, 0", "0, 0, 1, 0", "0, 0, 0, 1"]
     for counts in extra_returns {
-      expect refusal_of(["insert into slip_return values (9, 1, {counts}, '')"])
-        .contains("slip_matches_net_returns")
+      expect_broken(:slip_matches_net_returns, [
+        "insert into slip_return values (9, 1, {counts}, '')",
+      ])
     }
 
     expect refusal_of(["truncate slip_return"]) == "it failed"  // This refusal names no rule.
-    expect refusal_of(["update slip_return set note = 'changed'"]).contains("return_is_final")
+    expect_broken(:return_is_final, ["update slip_return set note = 'changed'"])
 
     // Each of these leaves all of the counts in agreement.
-    expect refusal_of([
+    expect_broken(:return_is_kept, [
       "delete from slip_return",
       "insert into slip_return values (9, 1, 2, 0, 0, 0, 'rewritten')",
-    ]).contains("return_is_kept")
-    expect refusal_of(["update slip set artisan_id = 2 where number = 2"])
-      .contains("slip_terms_are_final")
-    expect refusal_of([
+    ])
+    expect_broken(:slip_terms_are_final, ["update slip set artisan_id = 2 where number = 2"])
+    expect_broken(:slip_terms_are_final, [
       "update slip set sent = 5, still_out = 3 where number = 1",
       "update slip set sent = 2, still_out = 2 where number = 2",
-    ]).contains("slip_terms_are_final")
-    expect refusal_of([
+    ])
+    expect_broken(:slip_is_kept, [
       "delete from slip where number = 2",
       "update stage set ready = 4, still_out = 4 where position = 0",
-    ]).contains("slip_is_kept")
+    ])
 
-    expect refusal_of(rework_by_hand(suresh, 150)).contains("rework_keeps_its_terms")
-    expect refusal_of(rework_by_hand(ramesh, 1)).contains("rework_keeps_its_terms")
-    expect refusal_of(rework_by_hand(ramesh, 150)) == "it was saved"
+    expect_broken(:rework_keeps_its_terms_and_fault, rework_by_hand(suresh, 150))
+    expect_broken(:rework_keeps_its_terms_and_fault, rework_by_hand(ramesh, 1))
+    expect_saved(rework_by_hand(ramesh, 150))
   })
 }
 
@@ -156,20 +148,20 @@ test "the database refuses spoilage or a restart that isn't on record" {
     work_on(1, :carving, 6, `{"accepted":6}`)
     _ = spoil(:carving, 2)
 
-    expect refusal_of([
+    expect_broken(:restarts_match_adjustments, [
       "update order_line set to_restart = 0, restarted = 2",
       "update stage set ready = 6 where position = 0",
-    ]).contains("restarts_match_adjustments")
-    expect refusal_of([
+    ])
+    expect_broken(:spoilage_matches_net_adjustments, [
       "update order_line set to_restart = 3",
       "update stage set spoiled = 3 where position = 0",
       "update stage set ready = 3 where position = 1",
-    ]).contains("spoilage_matches_net_adjustments")
-    expect refusal_of(["update adjustment set note = 'changed'"]).contains("adjustment_is_final")
-    expect refusal_of([
+    ])
+    expect_broken(:adjustment_is_final, ["update adjustment set note = 'changed'"])
+    expect_broken(:adjustment_is_kept, [
       "delete from adjustment",
       "insert into adjustment values (9, 1, 'spoilage', 'carving', 2, 'rewritten')",
-    ]).contains("adjustment_is_kept")
+    ])
   })
 }
 
@@ -195,15 +187,15 @@ test "the database takes spoilage back only on record, and only while it's to be
     record = spoilage_correction_by_hand("carving", 1)
     elsewhere = spoilage_correction_by_hand("inlay", 1)
     for statements in [[record], unspoil_by_hand(1), unspoil_by_hand(1) + [elsewhere]] {
-      expect refusal_of(statements).contains("spoilage_matches_net_adjustments")
+      expect_broken(:spoilage_matches_net_adjustments, statements)
     }
 
-    for (pieces, rule) in [(3, "stage_spoiled_check"), (2, "order_line_to_restart_check")] {
+    for (pieces, constraint) in [(3, "stage_spoiled_check"), (2, "order_line_to_restart_check")] {
       expect refusal_of(unspoil_by_hand(pieces) + [spoilage_correction_by_hand("carving", pieces)])
-        .contains(rule)
+        == constraint
     }
 
-    expect refusal_of(unspoil_by_hand(1) + [record]) == "it was saved"
+    expect_saved(unspoil_by_hand(1) + [record])
   })
 }
 
@@ -215,23 +207,29 @@ test "the database cancels pieces only on record, and never gives them back" {
     record: Sql = "insert into adjustment values (9, 1, 'cancellation', null, 3, '')"
     from_line: Sql = "update order_line set to_restart = 0, canceled = 3"
     from_stage: Sql = "update stage set ready = 3, canceled = 1 where position = 0"
-    expect refusal_of([record]).contains("cancellations_match_adjustments")
-    expect refusal_of([from_line, from_stage]).contains("cancellations_match_adjustments")
-    expect refusal_of([record, from_line]).contains("line_adds_up_with_canceled_faults")
-    expect refusal_of([record, from_line, "update stage set ready = 3 where position = 0"])
-      .contains("pieces_move_in_order_less_canceled")
-    expect refusal_of([from_stage, "update order_line set to_restart = 3"])
-      .contains("line_adds_up_with_canceled_faults")
-    expect refusal_of([record, from_line, from_stage]) == "it was saved"
+    expect_broken(:cancellations_match_adjustments, [record])
+    expect_broken(:cancellations_match_adjustments, [from_line, from_stage])
+    expect_broken(:line_adds_up_with_canceled_faults, [record, from_line])
+    expect_broken(:pieces_move_in_order_less_canceled, [
+      record,
+      from_line,
+      "update stage set ready = 3 where position = 0",
+    ])
+    expect_broken(:line_adds_up_with_canceled_faults, [
+      from_stage,
+      "update order_line set to_restart = 3",
+    ])
+    expect_saved([record, from_line, from_stage])
 
-    expect refusal_of(["update order_line set to_restart = 2, canceled = 1"])
-      .contains("cancellations_match_adjustments")
+    expect_broken(:cancellations_match_adjustments, [
+      "update order_line set to_restart = 2, canceled = 1",
+    ])
 
     // This leaves all of the counts in agreement.
-    expect refusal_of([
+    expect_broken(:stage_keeps_its_cancellations, [
       "update stage set ready = 4, canceled = 0 where position = 0",
       "update stage set ready = 3, canceled = 1 where position = 1",
-    ]).contains("stage_keeps_its_cancellations")
+    ])
   })
 }
 
@@ -245,19 +243,19 @@ fn cash_by_hand(kind: Str, total: Sql, amount: Int) -> List<Sql> {
 
 test "the database refuses cash that the account doesn't cover" {
   with_workshop(() => {
-    expect refusal_of(cash_by_hand("repayment", "repaid", 900)).contains("repaid_was_advanced")
+    expect_broken(:repaid_was_advanced, cash_by_hand("repayment", "repaid", 900))
     work_on(1, :carving, 2, `{"accepted":2}`)
     _ = hand_over(ramesh, "advances", "100")
-    expect refusal_of(cash_by_hand("repayment", "repaid", 101)).contains("repaid_was_advanced")
-    expect refusal_of(cash_by_hand("payment", "paid", 301)).contains("paid_was_earned")
-    expect refusal_of([
+    expect_broken(:repaid_was_advanced, cash_by_hand("repayment", "repaid", 101))
+    expect_broken(:paid_was_earned, cash_by_hand("payment", "paid", 301))
+    expect_broken(:payment_is_covered, [
       "insert into entry (artisan_id, kind, amount) values (1, 'payment', 201)",
       "update account set advanced = 0, paid = 201 where artisan_id = 1",
       "update account set advanced = 100 where artisan_id = 1",
-    ]).contains("payment_is_covered")
+    ])
 
-    expect refusal_of(cash_by_hand("payment", "paid", 200)) == "it was saved"
-    expect refusal_of(cash_by_hand("repayment", "repaid", 100)) == "it was saved"
+    expect_saved(cash_by_hand("payment", "paid", 200))
+    expect_saved(cash_by_hand("repayment", "repaid", 100))
   })
 }
 
@@ -274,9 +272,9 @@ test "the database refuses an entry that isn't cash, or pay for its artisan's sl
     ]
 
     for entry in entries {
-      expect refusal_of([
+      expect_broken(:entry_is_cash_or_from_a_slip, [
         "insert into entry (artisan_id, kind, amount, slip_number, pieces) values ({entry})",
-      ]).contains("entry_is_cash_or_from_a_slip")
+      ])
     }
   })
 }
@@ -285,19 +283,19 @@ test "the database lowers what was paid only by a correction, and never below ze
   with_workshop(() => {
     work_on(1, :carving, 2, `{"accepted":2}`)
     _ = hand_over(ramesh, "payments", "100")
-    expect refusal_of(["update account set paid = 0"]).contains("account_matches_net_entries")
-    expect refusal_of(payment_correction_by_hand(1)[..1]).contains("account_matches_net_entries")
-    expect refusal_of(payment_correction_by_hand(101)).contains("paid_is_not_negative")
+    expect_broken(:account_matches_net_entries, ["update account set paid = 0"])
+    expect_broken(:account_matches_net_entries, payment_correction_by_hand(1)[..1])
+    expect_broken(:paid_is_not_negative, payment_correction_by_hand(101))
 
     // Neither order changes a total, but 900 wasn't due, and hadn't been paid.
     kinds: List<Str> = ["payment", "payment_correction"]
     for pair in [kinds, kinds.reversed()] {
-      expect refusal_of([
+      expect_broken(:payment_is_corrected_apart, [
         "insert into entry (artisan_id, kind, amount) values (1, {pair[0]}, 900), (1, {pair[1]}, 900)",
-      ]).contains("payment_is_corrected_apart")
+      ])
     }
 
-    expect refusal_of(payment_correction_by_hand(100)) == "it was saved"
+    expect_saved(payment_correction_by_hand(100))
   })
 }
 
@@ -337,14 +335,14 @@ test "the database lowers a slip's counts only by a correction, which it keeps" 
   with_workshop(() => {
     work_on(1, :carving, 6, `{"accepted":2,"written_off":2}`)
     record = correction_by_hand("1, 1, 0, 1, null")
-    expect refusal_of(undo_write_off_by_hand()).contains("slip_matches_net_returns")
-    expect refusal_of(unaccept_by_hand()).contains("slip_matches_net_returns")
-    expect refusal_of([record]).contains("slip_matches_net_returns")
-    expect refusal_of([correction_by_hand("1, 1, 0, 0, null")]).contains("correction_has_pieces")
-    expect refusal_of(undo_write_off_by_hand() + [record]) == "it was saved"
+    expect_broken(:slip_matches_net_returns, undo_write_off_by_hand())
+    expect_broken(:slip_matches_net_returns, unaccept_by_hand())
+    expect_broken(:slip_matches_net_returns, [record])
+    expect_broken(:correction_has_pieces, [correction_by_hand("1, 1, 0, 0, null")])
+    expect_saved(undo_write_off_by_hand() + [record])
 
-    expect refusal_of(["update slip_correction set note = 'a'"]).contains("correction_is_final")
-    expect refusal_of(["delete from slip_correction", record]).contains("correction_is_kept")
+    expect_broken(:correction_is_final, ["update slip_correction set note = 'a'"])
+    expect_broken(:correction_is_kept, ["delete from slip_correction", record])
     expect refusal_of(["truncate slip_correction"]) == "it failed"
   })
 }
@@ -356,13 +354,14 @@ test "the database lowers earnings only for a correction's pieces, at its slip's
     entry = entry_by_hand("1, 'earning_correction', 150, 1, 1")
     record = correction_by_hand("1, 1, 1, 0, 90")
 
-    expect refusal_of(
-      [entry_by_hand("2, 'earning_correction', 150, 1, 1"), record] + unaccept_by_hand()
-    ).contains("account_matches_net_entries")
+    expect_broken(
+      :account_matches_net_entries,
+      [entry_by_hand("2, 'earning_correction', 150, 1, 1"), record] + unaccept_by_hand(),
+    )
 
     // Each of these leaves all of the totals in agreement.
     extra: Sql = "insert into entry (artisan_id, kind, amount, slip_number, pieces) values (1, 'earning', 150, 1, 1)"
-    expect refusal_of([entry, extra]).contains("entry_is_cash_or_from_a_slip")
+    expect_broken(:entry_is_cash_or_from_a_slip, [entry, extra])
     wrong_entries: List<List<Sql>> = [
       [entry_by_hand("1, 'earning_correction', 150, 2, 1")],
       [entry_by_hand("1, 'earning_correction', 300, 1, 1"), extra],
@@ -370,20 +369,18 @@ test "the database lowers earnings only for a correction's pieces, at its slip's
     ]
 
     for wrong in wrong_entries {
-      expect refusal_of(wrong + [record] + unaccept_by_hand())
-        .contains("entry_is_cash_or_from_a_slip")
+      expect_broken(:entry_is_cash_or_from_a_slip, wrong + [record] + unaccept_by_hand())
     }
 
     // Entry 1 is an earning.
     wrong_records: List<Sql> = ["1, 1, 1, 0, null", "1, 1, 1, 0, 1"]
     for wrong in wrong_records {
-      expect refusal_of([correction_by_hand(wrong)] + unaccept_by_hand())
-        .contains("correction_has_its_entry")
+      expect_broken(:correction_has_its_entry, [correction_by_hand(wrong)] + unaccept_by_hand())
     }
 
-    expect refusal_of([entry, record] + unaccept_by_hand()) == "it was saved"
+    expect_saved([entry, record] + unaccept_by_hand())
     expect refusal_of([correction_by_hand("2, 1, 1, 0, 90")] + unaccept_by_hand())
-      .contains("slip_correction_entry_id_key")
+      == "slip_correction_entry_id_key"
   })
 }
 
@@ -396,9 +393,9 @@ test "the database refuses a correction of a piece that has moved on, or been pa
     ]
 
     _ = hand_over(ramesh, "payments", "0.01")
-    expect refusal_of(unaccept_by_hand() + records).contains("paid_was_earned")
+    expect_broken(:paid_was_earned, unaccept_by_hand() + records)
     _ = send(suresh, :inlay, 1)
-    expect refusal_of(unaccept_by_hand() + records).contains("stage_ready_check")
+    expect refusal_of(unaccept_by_hand() + records) == "stage_ready_check"
   })
 }
 
@@ -434,12 +431,16 @@ fn fault_by_hand(stages: Sql, after_position: Int = 1) -> List<Sql> {
 test "the database takes pieces into repair only for a fault whose stages are in order" {
   with_inlaid_pieces(() => {
     fault = fault_by_hand("'carving', 'inlay', 1")
-    expect refusal_of(fault[..1]).contains("stage_matches_faults")
-    expect refusal_of(set_aside_by_hand(2)).contains("stage_matches_faults")
-    expect refusal_of(fault + ["update order_line set in_repair = 0, to_restart = 2"])
-      .contains("line_adds_up_with_canceled_faults")
-    expect refusal_of(fault + ["update stage set ready = 4 where position in (0, 2)"])
-      .contains("pieces_move_in_order_less_canceled")
+    expect_broken(:stage_matches_faults_with_canceled, fault[..1])
+    expect_broken(:stage_matches_faults_with_canceled, set_aside_by_hand(2))
+    expect_broken(
+      :line_adds_up_with_canceled_faults,
+      fault + ["update order_line set in_repair = 0, to_restart = 2"],
+    )
+    expect_broken(
+      :pieces_move_in_order_less_canceled,
+      fault + ["update stage set ready = 4 where position in (0, 2)"],
+    )
 
     wrong_orders: List<Sql> = [
       "'polishing', null, null",
@@ -448,32 +449,34 @@ test "the database takes pieces into repair only for a fault whose stages are in
       "'carving', 'inlay', 2",
     ]
     for stages in wrong_orders {
-      expect refusal_of(fault_by_hand(stages)).contains("fault_stages_are_in_order")
+      expect_broken(:fault_stages_are_in_order, fault_by_hand(stages))
     }
 
-    expect refusal_of(fault_by_hand("'carving', null, null", after_position: 0))
-      .contains("fault_stages_are_in_order")
-    expect refusal_of(fault_by_hand("'carving', null, 1")).contains("fault_redoes_from_a_stage")
-    expect refusal_of(fault_by_hand("'carving', 'gilding', 1")).contains("redo_from_fkey")
-    expect refusal_of(fault) == "it was saved"
+    expect_broken(
+      :fault_stages_are_in_order,
+      fault_by_hand("'carving', null, null", after_position: 0),
+    )
+    expect_broken(:fault_redoes_from_a_stage, fault_by_hand("'carving', null, 1"))
+    expect refusal_of(fault_by_hand("'carving', 'gilding', 1")) == "fault_line_id_redo_from_fkey"
+    expect_saved(fault)
 
     // Each of these leaves all of the line's counts in agreement.
-    expect refusal_of([
+    expect_broken(:stage_matches_faults_with_canceled, [
       "update stage set redone = 1, ready = 1 where position = 1",
       "update stage set ready = 1 where position = 2",
-    ]).contains("stage_matches_faults")
-    expect refusal_of([
+    ])
+    expect_broken(:stage_matches_faults_with_canceled, [
       "update order_line set to_restart = 1",
       "update stage set lost_in_repair = 1 where position = 1",
       "update stage set ready = 1 where position = 2",
-    ]).contains("stage_matches_faults")
+    ])
   })
 }
 
 test "the database keeps a fault's terms and its releases" {
   with_inlaid_pieces(() => {
-    expect refusal_of(fault_by_hand("'carving', null, null")) == "it was saved"
-    expect refusal_of(["update fault set waiting = 1"]).contains("fault_adds_up")
+    expect_saved(fault_by_hand("'carving', null, null"))
+    expect_broken(:fault_adds_up, ["update fault set waiting = 1"])
     changes: List<Sql> = [
       "stage = 'inlay'",
       "redo_from = 'inlay', redo_position = 1",
@@ -482,20 +485,22 @@ test "the database keeps a fault's terms and its releases" {
       "id = 2",
     ]
     for change in changes {
-      expect refusal_of(["update fault set {change}"]).contains("fault_terms_are_final")
+      expect_broken(:fault_terms_are_final, ["update fault set {change}"])
     }
 
-    expect refusal_of(["update fault set pieces = 1, waiting = 1"] + set_aside_by_hand(-1))
-      .contains("fault_terms_are_final")
-    expect refusal_of(["delete from fault"] + set_aside_by_hand(-2)).contains("fault_is_kept")
+    expect_broken(
+      :fault_terms_are_final,
+      ["update fault set pieces = 1, waiting = 1"] + set_aside_by_hand(-1),
+    )
+    expect_broken(:fault_is_kept, ["delete from fault"] + set_aside_by_hand(-2))
 
     release = set_aside_by_hand(-1) + ["update fault set waiting = 1, released = 1"]
     record: Sql = "insert into fault_release (fault_id, pieces) values (1, 1)"
-    expect refusal_of(release).contains("fault_matches_releases")
-    expect refusal_of([record]).contains("fault_matches_releases")
-    expect refusal_of(release + [record]) == "it was saved"
-    expect refusal_of(["update fault_release set id = 9"]).contains("release_is_final")
-    expect refusal_of(["delete from fault_release", record]).contains("release_is_kept")
+    expect_broken(:fault_matches_releases, release)
+    expect_broken(:fault_matches_releases, [record])
+    expect_saved(release + [record])
+    expect_broken(:release_is_final, ["update fault_release set id = 9"])
+    expect_broken(:release_is_kept, ["delete from fault_release", record])
     expect refusal_of(["truncate fault_release"]) == "it failed"
   })
 }
@@ -507,8 +512,8 @@ fn adjustment_by_hand(values: Sql) -> Sql {
 
 test "the database cancels a fault's pieces only on record, and never gives them back" {
   with_inlaid_pieces(() => {
-    expect refusal_of(fault_by_hand("'carving', null, null")) == "it was saved"
-    expect refusal_of(["update fault set canceled = 1"]).contains("fault_adds_up")
+    expect_saved(fault_by_hand("'carving', null, null"))
+    expect_broken(:fault_adds_up, ["update fault set canceled = 1"])
 
     // These cancel one of the two pieces that are waiting.
     record = adjustment_by_hand("1, 'cancellation', 1")
@@ -518,25 +523,30 @@ test "the database cancels a fault's pieces only on record, and never gives them
 
     // Each of these leaves all of the line's counts in agreement.
     unnamed = adjustment_by_hand("1, 'cancellation', null")
-    expect refusal_of([unnamed, from_fault, from_line, from_stage])
-      .contains("fault_matches_cancellations")
+    expect_broken(:fault_matches_cancellations, [unnamed, from_fault, from_line, from_stage])
     sound: Sql = "update stage set ready = ready - 1, canceled = 1 where position = 2"
-    expect refusal_of([record, "update order_line set canceled = 1", sound])
-      .contains("fault_matches_cancellations")
-    expect refusal_of([record, from_fault, from_line, from_stage]) == "it was saved"
-    expect refusal_of([
+    expect_broken(:fault_matches_cancellations, [
+      record,
+      "update order_line set canceled = 1",
+      sound,
+    ])
+    expect_saved([record, from_fault, from_line, from_stage])
+    expect_broken(:stage_matches_faults_with_canceled, [
       "update stage set canceled_in_repair = 0 where position = 1",
       "update stage set canceled = 1 where position = 2",
-    ]).contains("stage_matches_faults")
+    ])
 
     // This would start the piece again, and cancel a sound one in its place.
-    expect refusal_of([sound, "update order_line set to_restart = 1"]).contains("line_adds_up")
+    expect_broken(:line_adds_up_with_canceled_faults, [
+      sound,
+      "update order_line set to_restart = 1",
+    ])
   })
 }
 
 test "the database lets only a cancellation name a fault, and only one of its own line's" {
   with_inlaid_pieces(() => {
-    expect refusal_of(fault_by_hand("'carving', null, null")) == "it was saved"
+    expect_saved(fault_by_hand("'carving', null, null"))
     _ = place_order([chair_backs])
     from_fault: List<Sql> = [
       adjustment_by_hand("1, 'cancellation', null"),
@@ -556,7 +566,7 @@ test "the database lets only a cancellation name a fault, and only one of its ow
       from_fault + from_line_2 + [adjustment_by_hand("2, 'cancellation', 1")],
       from_line_2 + [adjustment_by_hand("2, 'cancellation', 9")],
     ] {
-      expect refusal_of(statements).contains("only_cancellations_name_a_fault")
+      expect_broken(:only_cancellations_name_a_fault, statements)
     }
   })
 }
@@ -572,39 +582,41 @@ fn slip_by_hand(number: Int, values: Sql) -> Sql {
 
 test "the database keeps a repair slip, and its rework, with their fault" {
   with_inlaid_pieces(() => {
-    expect refusal_of(fault_by_hand("'carving', null, null")) == "it was saved"
+    expect_saved(fault_by_hand("'carving', null, null"))
     sent: Sql = "update fault set waiting = 1, still_out = 1"
     slip = slip_by_hand(3, "'carving', 1, null")
-    expect refusal_of([sent]).contains("fault_matches_slips")
-    expect refusal_of([slip]).contains("fault_matches_slips")
-    expect refusal_of([sent, slip_by_hand(3, "'inlay', 1, null")])
-      .contains("repair_is_for_its_fault")
-    expect refusal_of([sent, slip]) == "it was saved"
+    expect_broken(:fault_matches_slips, [sent])
+    expect_broken(:fault_matches_slips, [slip])
+    expect_broken(:repair_is_for_its_fault, [sent, slip_by_hand(3, "'inlay', 1, null")])
+    expect_saved([sent, slip])
 
     // The rest leave all of the line's counts in agreement.
-    expect refusal_of(set_aside_by_hand(-1) + ["update fault set waiting = 0, repaired = 1"])
-      .contains("fault_matches_slips")
-    expect refusal_of([
+    expect_broken(
+      :fault_matches_slips,
+      set_aside_by_hand(-1) + ["update fault set waiting = 0, repaired = 1"],
+    )
+    expect_broken(:fault_matches_slips, [
       "update fault set waiting = 0, written_off = 1",
       "update stage set in_repair = 1, lost_in_repair = 1 where position = 1",
       "update order_line set in_repair = 1, to_restart = 1",
-    ]).contains("fault_matches_slips")
+    ])
 
     as_ordinary: List<Sql> = [
       "update fault set waiting = 2, still_out = 0",
       "update stage set ready = 5, still_out = 1 where position = 0",
     ]
 
-    expect refusal_of(as_ordinary + ["update slip set fault_id = null"])
-      .contains("slip_keeps_its_fault")
+    expect_broken(:slip_keeps_its_fault, as_ordinary + ["update slip set fault_id = null"])
     rework: List<Sql> = [
       "update slip set rework = 1, still_out = 0 where number = 3",
       "insert into slip_return values (9, 3, 0, 1, 0, 0, '')",
     ]
 
-    expect refusal_of(rework + as_ordinary + [slip_by_hand(4, "'carving', null, 3")])
-      .contains("rework_keeps_its_terms_and_fault")
-    expect refusal_of(rework + [slip_by_hand(4, "'carving', 1, 3")]) == "it was saved"
+    expect_broken(
+      :rework_keeps_its_terms_and_fault,
+      rework + as_ordinary + [slip_by_hand(4, "'carving', null, 3")],
+    )
+    expect_saved(rework + [slip_by_hand(4, "'carving', 1, 3")])
   })
 }
 
@@ -747,7 +759,7 @@ test "a return over many slips updates its line and its artisan's account only o
       )
     }
 
-    expect refusal_of(logging) == "it was saved"
+    expect_saved(logging)
     matched = bring_back_unmatched(ramesh, 1, :carving, `{"accepted":5,"rework":2,"written_off":3}`)
     expect_items(matched, "returns", [
       "earned: 300.00",
