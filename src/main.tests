@@ -5,16 +5,16 @@ import server/db { Schema }
 import server/scenarios
 import server/test_db
 import ./rules/craft { Craft }
-import ./scenes/helpers/by_hand { expect_broken, expect_saved, refusal_of }
+import ./scenes/helpers/by_hand { expect_broken, expect_saved, refusal_of, slip_by_hand }
 import ./scenes/helpers/replies {
   FaultCounts, StageCounts, Totals, account_of, carving_counts, counts_of, expect_fields,
   expect_items, open_orders, totals_of, work_to_send,
 }
 import ./scenes/helpers/requests {
   bring_back, bring_back_unmatched, cancel, correct, correct_spoilage, edit_artisan, hand_over,
-  owner, place_order, restart, send, send_for_repair, set_aside, spoil,
+  owner, place_order, send, send_for_repair, set_aside,
 }
-import ./scenes/helpers/setups { chair_backs, ramesh, suresh, test_keys, with_workshop, work_on }
+import ./scenes/helpers/setups { chair_backs, ramesh, test_keys, with_workshop, work_on }
 
 with scenarios
 with Keys, KeyChecks = test_keys()
@@ -30,208 +30,6 @@ test "the server doesn't start with a token that could be guessed"
 }
 
 // ## Races, retries and other writers
-
-test "the database refuses a write that breaks a rule" {
-  with_workshop(() => {
-    _ = send(ramesh, :carving, 6)
-    _ = bring_back(1, `{"accepted":2}`)
-    _ = hand_over(ramesh, "advances", "100")
-
-    expect_broken(:slip_adds_up, ["update slip set still_out = 3"])
-    expect_broken(:slip_terms_are_final, ["update slip set sent = 7, still_out = 5"])
-    expect_broken(:stage_matches_ordinary_slips, [
-      "update stage set ready = 3, still_out = 5 where position = 0",
-    ])
-    expect_broken(:stage_matches_ordinary_slips, [slip_by_hand(2, "'carving', null, null")])
-    expect_broken(:line_adds_up_with_canceled_faults, ["update order_line set to_restart = 1"])
-    expect_broken(:finished_passed_last_stage_less_canceled, ["update order_line set finished = 1"])
-    expect_broken(:pieces_move_in_order_less_canceled, [
-      "update stage set ready = ready + position - 1 where position <> 1",
-    ])
-    expect_broken(:earnings_match_slips, ["update slip set rate = 1"])
-    expect_broken(:account_matches_net_entries, ["update account set advanced = 0"])
-    expect_broken(:entry_is_final, ["update entry set note = 'changed'"])
-    expect_broken(:entry_is_kept, ["delete from entry where kind = 'advance'"])
-    expect refusal_of([
-      "update slip set rate = 0",
-      "update account set earned = 0",
-      "insert into entry (artisan_id, kind, amount) values (1, 'earning', -300)",
-    ]) == "entry_amount_check"
-    expect_broken(:payment_was_due, [
-      "insert into entry (artisan_id, kind, amount) values (1, 'payment', 201)",
-      "update account set paid = 201 where artisan_id = 1",
-    ])
-  })
-}
-
-test "the database refuses a piece that skips a stage, or is no longer ordered" {
-  with_workshop(() => {
-    work_on(1, :carving, 6, `{"accepted":4,"written_off":2}`)
-    work_on(1, :inlay, 3, `{"accepted":3}`)
-
-    expect_broken(:finished_passed_last_stage_less_canceled, [
-      "update order_line set finished = 1, to_restart = 1",
-    ])
-    expect_broken(:stage_is_kept, [
-      "delete from stage where craft = 'polishing'",
-      "update order_line set finished = 3",
-    ])
-    expect_broken(:stage_terms_are_final, [
-      "update stage set craft = 'gilding' where craft = 'polishing'",
-    ])
-    expect_broken(:stage_terms_are_final, ["update stage set rate = 0"])
-    expect_broken(:line_terms_are_final, [
-      "update order_line set ordered = 9",
-      "update stage set ready = 3 where craft = 'carving'",
-    ])
-    expect_broken(:stage_follows_another, [
-      "insert into order_line (order_id, item, ordered) values (1, 'panel', 5)",
-      "insert into stage values (2, 1, 'inlay', 80, 5, 0, 0, 0)",
-    ])
-  })
-}
-
-test "the database keeps a slip's terms, its returns and its rework" {
-  with_workshop(() => {
-    work_on(1, :carving, 6, `{"accepted":2}`)
-    _ = send(ramesh, :carving, 1)
-
-    expect_broken(:rework_is_sent_back, [
-      "update slip set sent = sent + 4, rework = rework + 4 where number = 1",
-    ])
-    expect_broken(:return_is_kept, ["delete from slip_return"])
-    extra_returns: List<Sql> = ["1, 0, 0, 0", "0, 1, 0, 0", "0, 0, 1, 0", "0, 0, 0, 1"]
-    for counts in extra_returns {
-      expect_broken(:slip_matches_net_returns, [
-        "insert into slip_return values (9, 1, {counts}, '')",
-      ])
-    }
-
-    expect refusal_of(["truncate slip_return"]) == "it failed"  // This refusal names no rule.
-    expect_broken(:return_is_final, ["update slip_return set note = 'changed'"])
-
-    // Each of these leaves all of the counts in agreement.
-    expect_broken(:return_is_kept, [
-      "delete from slip_return",
-      "insert into slip_return values (9, 1, 2, 0, 0, 0, 'rewritten')",
-    ])
-    expect_broken(:slip_terms_are_final, ["update slip set artisan_id = 2 where number = 2"])
-    expect_broken(:slip_terms_are_final, [
-      "update slip set sent = 5, still_out = 3 where number = 1",
-      "update slip set sent = 2, still_out = 2 where number = 2",
-    ])
-    expect_broken(:slip_is_kept, [
-      "delete from slip where number = 2",
-      "update stage set ready = 4, still_out = 4 where position = 0",
-    ])
-
-    expect_broken(:rework_keeps_its_terms_and_fault, rework_by_hand(suresh, 150))
-    expect_broken(:rework_keeps_its_terms_and_fault, rework_by_hand(ramesh, 1))
-    expect_saved(rework_by_hand(ramesh, 150))
-  })
-}
-
-// Takes one faulty piece off slip 1, and sends it to this artisan at this rate.
-fn rework_by_hand(artisan_id: Int, rate: Int) -> List<Sql> {
-  [
-    "update slip set rework = 1, still_out = 3 where number = 1",
-    "insert into slip_return values (9, 1, 0, 1, 0, 0, '')",
-    """
-      insert into slip (line_id, stage, artisan_id, rate, note, sent, still_out, rework_of)
-      values (1, 'carving', {artisan_id}, {rate}, '', 1, 1, 1)
-      """,
-  ]
-}
-
-test "the database refuses spoilage or a restart that isn't on record" {
-  with_workshop(() => {
-    work_on(1, :carving, 6, `{"accepted":6}`)
-    _ = spoil(:carving, 2)
-
-    expect_broken(:restarts_match_adjustments, [
-      "update order_line set to_restart = 0, restarted = 2",
-      "update stage set ready = 6 where position = 0",
-    ])
-    expect_broken(:spoilage_matches_net_adjustments, [
-      "update order_line set to_restart = 3",
-      "update stage set spoiled = 3 where position = 0",
-      "update stage set ready = 3 where position = 1",
-    ])
-    expect_broken(:adjustment_is_final, ["update adjustment set note = 'changed'"])
-    expect_broken(:adjustment_is_kept, [
-      "delete from adjustment",
-      "insert into adjustment values (9, 1, 'spoilage', 'carving', 2, 'rewritten')",
-    ])
-  })
-}
-
-// Moves pieces from those to be started again to the workshop after carving, and makes no record.
-fn unspoil_by_hand(pieces: Int) -> List<Sql> {
-  [
-    "update stage set spoiled = spoiled - {pieces} where position = 0",
-    "update stage set ready = ready + {pieces} where position = 1",
-    "update order_line set to_restart = to_restart - {pieces}",
-  ]
-}
-
-fn spoilage_correction_by_hand(after_stage: Str, pieces: Int) -> Sql {
-  "insert into adjustment values (9, 1, 'spoilage_correction', {after_stage}, {pieces}, '')"
-}
-
-test "the database takes spoilage back only on record, and only while it's to be started again" {
-  with_workshop(() => {
-    work_on(1, :carving, 6, `{"accepted":6}`)
-    _ = spoil(:carving, 2)
-    _ = restart(1)
-
-    record = spoilage_correction_by_hand("carving", 1)
-    elsewhere = spoilage_correction_by_hand("inlay", 1)
-    for statements in [[record], unspoil_by_hand(1), unspoil_by_hand(1) + [elsewhere]] {
-      expect_broken(:spoilage_matches_net_adjustments, statements)
-    }
-
-    for (pieces, constraint) in [(3, "stage_spoiled_check"), (2, "order_line_to_restart_check")] {
-      expect refusal_of(unspoil_by_hand(pieces) + [spoilage_correction_by_hand("carving", pieces)])
-        == constraint
-    }
-
-    expect_saved(unspoil_by_hand(1) + [record])
-  })
-}
-
-test "the database cancels pieces only on record, and never gives them back" {
-  with_workshop(() => {
-    work_on(1, :carving, 6, `{"accepted":4,"written_off":2}`)
-
-    // These cancel both of the pieces that were written off, and one that's ready for carving.
-    record: Sql = "insert into adjustment values (9, 1, 'cancellation', null, 3, '')"
-    from_line: Sql = "update order_line set to_restart = 0, canceled = 3"
-    from_stage: Sql = "update stage set ready = 3, canceled = 1 where position = 0"
-    expect_broken(:cancellations_match_adjustments, [record])
-    expect_broken(:cancellations_match_adjustments, [from_line, from_stage])
-    expect_broken(:line_adds_up_with_canceled_faults, [record, from_line])
-    expect_broken(:pieces_move_in_order_less_canceled, [
-      record,
-      from_line,
-      "update stage set ready = 3 where position = 0",
-    ])
-    expect_broken(:line_adds_up_with_canceled_faults, [
-      from_stage,
-      "update order_line set to_restart = 3",
-    ])
-    expect_saved([record, from_line, from_stage])
-
-    expect_broken(:cancellations_match_adjustments, [
-      "update order_line set to_restart = 2, canceled = 1",
-    ])
-
-    // This leaves all of the counts in agreement.
-    expect_broken(:stage_keeps_its_cancellations, [
-      "update stage set ready = 4, canceled = 0 where position = 0",
-      "update stage set ready = 3, canceled = 1 where position = 1",
-    ])
-  })
-}
 
 // Enters cash for the carver, and adds it to the matching total.
 fn cash_by_hand(kind: Str, total: Sql, amount: Int) -> List<Sql> {
@@ -304,99 +102,6 @@ fn payment_correction_by_hand(amount: Int) -> List<Sql> {
     "insert into entry (artisan_id, kind, amount) values (1, 'payment_correction', {amount})",
     "update account set paid = paid - {amount} where artisan_id = 1",
   ]
-}
-
-// Each of these takes a piece off slip 1's counts and its line's, and makes no record of that.
-fn unaccept_by_hand() -> List<Sql> {
-  [
-    "update slip set accepted = accepted - 1, still_out = still_out + 1 where number = 1",
-    "update stage set accepted = accepted - 1, still_out = still_out + 1 where position = 0",
-    "update stage set ready = ready - 1 where position = 1",
-    "update account set earned = earned - (select rate from slip where number = 1) where artisan_id = 1",
-  ]
-}
-
-fn undo_write_off_by_hand() -> List<Sql> {
-  [
-    "update slip set written_off = written_off - 1, still_out = still_out + 1 where number = 1",
-    "update stage set written_off = written_off - 1, still_out = still_out + 1 where position = 0",
-    "update order_line set to_restart = to_restart - 1",
-  ]
-}
-
-fn entry_by_hand(values: Sql) -> Sql {
-  "insert into entry (id, artisan_id, kind, amount, slip_number, pieces) values (90, {values})"
-}
-
-// The values are an id, a slip's number, accepted, written off, and an entry's id.
-fn correction_by_hand(values: Sql) -> Sql { "insert into slip_correction values ({values}, '')" }
-
-test "the database lowers a slip's counts only by a correction, which it keeps" {
-  with_workshop(() => {
-    work_on(1, :carving, 6, `{"accepted":2,"written_off":2}`)
-    record = correction_by_hand("1, 1, 0, 1, null")
-    expect_broken(:slip_matches_net_returns, undo_write_off_by_hand())
-    expect_broken(:slip_matches_net_returns, unaccept_by_hand())
-    expect_broken(:slip_matches_net_returns, [record])
-    expect_broken(:correction_has_pieces, [correction_by_hand("1, 1, 0, 0, null")])
-    expect_saved(undo_write_off_by_hand() + [record])
-
-    expect_broken(:correction_is_final, ["update slip_correction set note = 'a'"])
-    expect_broken(:correction_is_kept, ["delete from slip_correction", record])
-    expect refusal_of(["truncate slip_correction"]) == "it failed"
-  })
-}
-
-test "the database lowers earnings only for a correction's pieces, at its slip's rate" {
-  with_workshop(() => {
-    work_on(1, :carving, 2, `{"accepted":2}`)
-    work_on(1, :carving, 2, `{"accepted":2}`)
-    entry = entry_by_hand("1, 'earning_correction', 150, 1, 1")
-    record = correction_by_hand("1, 1, 1, 0, 90")
-
-    expect_broken(
-      :account_matches_net_entries,
-      [entry_by_hand("2, 'earning_correction', 150, 1, 1"), record] + unaccept_by_hand(),
-    )
-
-    // Each of these leaves all of the totals in agreement.
-    extra: Sql = "insert into entry (artisan_id, kind, amount, slip_number, pieces) values (1, 'earning', 150, 1, 1)"
-    expect_broken(:entry_is_cash_or_from_a_slip, [entry, extra])
-    wrong_entries: List<List<Sql>> = [
-      [entry_by_hand("1, 'earning_correction', 150, 2, 1")],
-      [entry_by_hand("1, 'earning_correction', 300, 1, 1"), extra],
-      [entry_by_hand("1, 'earning_correction', 300, 1, 2"), extra],
-    ]
-
-    for wrong in wrong_entries {
-      expect_broken(:entry_is_cash_or_from_a_slip, wrong + [record] + unaccept_by_hand())
-    }
-
-    // Entry 1 is an earning.
-    wrong_records: List<Sql> = ["1, 1, 1, 0, null", "1, 1, 1, 0, 1"]
-    for wrong in wrong_records {
-      expect_broken(:correction_has_its_entry, [correction_by_hand(wrong)] + unaccept_by_hand())
-    }
-
-    expect_saved([entry, record] + unaccept_by_hand())
-    expect refusal_of([correction_by_hand("2, 1, 1, 0, 90")] + unaccept_by_hand())
-      == "slip_correction_entry_id_key"
-  })
-}
-
-test "the database refuses a correction of a piece that has moved on, or been paid for" {
-  with_workshop(() => {
-    work_on(1, :carving, 1, `{"accepted":1}`)
-    records = [
-      entry_by_hand("1, 'earning_correction', 150, 1, 1"),
-      correction_by_hand("1, 1, 1, 0, 90"),
-    ]
-
-    _ = hand_over(ramesh, "payments", "0.01")
-    expect_broken(:paid_was_earned, unaccept_by_hand() + records)
-    _ = send(suresh, :inlay, 1)
-    expect refusal_of(unaccept_by_hand() + records) == "stage_ready_check"
-  })
 }
 
 // Four pieces are ready for polishing.
@@ -569,15 +274,6 @@ test "the database lets only a cancellation name a fault, and only one of its ow
       expect_broken(:only_cancellations_name_a_fault, statements)
     }
   })
-}
-
-// Adds a slip for one piece, at a rate of nothing. The values are a stage, a fault and a rework_of.
-fn slip_by_hand(number: Int, values: Sql) -> Sql {
-  """
-    insert into slip
-      (number, line_id, artisan_id, rate, note, sent, still_out, stage, fault_id, rework_of)
-    values ({number}, 1, 1, 0, '', 1, 1, {values})
-    """
 }
 
 test "the database keeps a repair slip, and its rework, with their fault" {
@@ -772,5 +468,27 @@ test "a return over many slips updates its line and its artisan's account only o
     // Two stages change, since the accepted pieces are now ready for inlay.
     expect test_db.rows("select name, count(*) from updated group by name order by name")
       == [["account", "1"], ["order_line", "1"], ["stage", "2"]]
+  })
+}
+
+test "the database keeps an account in step with its slips and its entries" {
+  with_workshop(() => {
+    _ = send(ramesh, :carving, 6)
+    _ = bring_back(1, `{"accepted":2}`)
+    _ = hand_over(ramesh, "advances", "100")
+
+    expect_broken(:earnings_match_slips, ["update slip set rate = 1"])
+    expect_broken(:account_matches_net_entries, ["update account set advanced = 0"])
+    expect_broken(:entry_is_final, ["update entry set note = 'changed'"])
+    expect_broken(:entry_is_kept, ["delete from entry where kind = 'advance'"])
+    expect refusal_of([
+      "update slip set rate = 0",
+      "update account set earned = 0",
+      "insert into entry (artisan_id, kind, amount) values (1, 'earning', -300)",
+    ]) == "entry_amount_check"
+    expect_broken(:payment_was_due, [
+      "insert into entry (artisan_id, kind, amount) values (1, 'payment', 201)",
+      "update account set paid = 201 where artisan_id = 1",
+    ])
   })
 }

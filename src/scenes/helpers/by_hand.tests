@@ -29,3 +29,12 @@ fn name_in(reason: Str) -> Text {
 
 pub fn expect_broken(rule: Rule, statements: [Sql]) { expect refusal_of(statements) == rule.name }
 pub fn expect_saved(statements: [Sql]) { expect refusal_of(statements) == saved }
+
+// Adds a slip for one piece, at a rate of nothing. The values are a stage, a fault and a rework_of.
+pub fn slip_by_hand(number: Int, values: Sql) -> Sql {
+  """
+    insert into slip
+      (number, line_id, artisan_id, rate, note, sent, still_out, stage, fault_id, rework_of)
+    values ({number}, 1, 1, 0, '', 1, 1, {values})
+    """
+}
