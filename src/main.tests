@@ -1,184 +1,17 @@
-// These tests run the real server beside an empty database, on a simulated network and clock.
+// How the server starts. The tests of its routes are in scenes/, with a file for each subject.
 
-import sql
+import keys
 import server/db { Schema }
 import server/scenarios
 import server/test_db
-import ./scenes/helpers/by_hand { expect_saved }
-import ./scenes/helpers/replies {
-  FaultCounts, StageCounts, Totals, account_of, carving_counts, counts_of, expect_fields,
-  expect_items, open_orders, totals_of, work_to_send,
-}
-import ./scenes/helpers/requests {
-  bring_back, bring_back_unmatched, cancel, correct, correct_spoilage, edit_artisan, hand_over,
-  owner, send, send_for_repair, set_aside,
-}
-import ./scenes/helpers/setups { ramesh, test_keys, with_workshop }
+import ./scenes/helpers/setups { test_keys }
 
 with scenarios
-with Keys, KeyChecks = test_keys()
-
-// ## Strangers
 
 test "the server doesn't start with a token that could be guessed"
-    with Keys, KeyChecks = test_keys("fifteen bytes..") {
+    with Keys, keys.KeyChecks = test_keys("fifteen bytes..") {
   test_db.run(main, database.Migrations.steps, autostart: false, () => {
     ended = scenarios.run_command("")
     expect ended.exit_code == 2 and ended.stderr.contains("OWNER_TOKEN")
-  })
-}
-
-// ## Older books
-
-// Ramesh has had 3 of 6 accepted and 1 written off, and has been paid 100 of his 450.
-fn with_older_books(migrations: Int, later_rows: [Sql] = [], scene: fn()) {
-  // One statement is one transaction, as the database's rules need.
-  rows: Sql = """
-    do $$ begin
-    insert into artisan (name, crafts) values ('Ramesh', array['carving']);
-    insert into customer_order (customer) values ('Hotel Amber');
-    insert into order_line (order_id, item, ordered, finished, to_restart)
-      values (1, 'panel', 10, 3, 1);
-    insert into stage values (1, 0, 'carving', 150, 4, 2, 3, 1);
-    insert into slip (line_id, stage, artisan_id, rate, note, sent, accepted, written_off, still_out)
-      values (1, 'carving', 1, 150, '', 6, 3, 1, 2);
-    insert into slip_return (slip_number, accepted, rework, unworked, written_off, note)
-      values (1, 3, 0, 0, 1, '');
-    insert into account (artisan_id, earned, paid) values (1, 450, 100);
-    insert into entry (artisan_id, kind, amount, slip_number, pieces)
-      values (1, 'earning', 450, 1, 3), (1, 'payment', 100, null, null);
-    end $$
-    """
-
-  // The later migrations take more simulated time than the 10 s that `autostart` waits.
-  steps = database.Migrations.steps[..migrations]
-  test_db.run(
-    main,
-    steps,
-    autostart: false,
-    settings: ["PORT=8090"],
-    inserts: [rows] + later_rows,
-    () => {
-      scenarios.main_host().start_service("")
-      scene()
-    },
-  )
-}
-
-test "books from before corrections open with the same figures, and can be corrected" {
-  with_older_books(migrations: 38, () => {
-    expect test_db.rows("select count(*) from slip_correction") == [["0"]]
-    expect_fields(account_of(ramesh), "earned: 450.00, paid: 100.00, due: 350.00")
-    expect_fields(owner().get("/slips/1"), "accepted: 3, written_off: 1, still_out: 2")
-    expect_fields(owner().get("/orders/1"), "ordered: 10, finished: 3, to_restart: 1")
-
-    expect hand_over(ramesh, "payment-corrections", "100").status() == 201
-    expect correct(1, `{"accepted":3,"written_off":1}`).json_at("account.earned") == "0.00"
-  })
-}
-
-test "books from before faults open with the same figures, and their pieces can be repaired" {
-  with_older_books(migrations: 50, () => {
-    expect_fields(account_of(ramesh), "earned: 450.00, paid: 100.00, due: 350.00")
-    expect totals_of(1) == Totals { ordered: 10, finished: 3, to_restart: 1 }
-    expect not owner().get("/slips/1").contains("fault_id")
-    expect_items(owner().get("/orders/1"), "lines.0.stages", [
-      "ready: 4, still_out: 2, accepted: 3, written_off: 1",
-    ])
-
-    _ = set_aside(3, :carving, :carving)
-    expect send_for_repair(1, ramesh, 3).json_at("rate") == "0.00"
-    expect bring_back(2, `{"accepted":2}`).status() == 201
-    expect totals_of(1) == Totals { ordered: 10, finished: 2, in_repair: 1, to_restart: 1 }
-  })
-}
-
-test "books from before cancellations open with the same figures, and none canceled" {
-  with_older_books(migrations: 75, () => {
-    expect totals_of(1) == Totals { ordered: 10, finished: 3, to_restart: 1 }
-    expect open_orders() == [1]
-    expect work_to_send() == ["carving: 4"]
-    expect carving_counts() == StageCounts { accepted: 3, written_off: 1 }
-
-    expect cancel(5).status() == 201
-    expect totals_of(1) == Totals { ordered: 10, finished: 3, canceled: 5 }
-    expect work_to_send() == []
-    expect_fields(account_of(ramesh), "earned: 450.00, paid: 100.00, due: 350.00")
-  })
-}
-
-test "older books keep their invisible names, and their spoilage and faults can be put right" {
-  // Of the 3 finished pieces, 1 has been spoiled and 2 set aside. One lost piece was canceled.
-  rows: Sql = """
-    do $$ begin
-    update artisan set name = chr(8203);
-    update customer_order set customer = chr(8203);
-    update order_line set item = chr(8203), finished = 0, in_repair = 2, canceled = 1;
-    update stage set spoiled = 1, in_repair = 2;
-    insert into adjustment (line_id, kind, after_stage, pieces, note)
-      values (1, 'spoilage', 'carving', 1, ''), (1, 'cancellation', null, 1, '');
-    insert into fault (line_id, after_stage, stage, after_position, pieces, waiting, note)
-      values (1, 'carving', 'carving', 0, 2, 2, '');
-    end $$
-    """
-
-  with_older_books(migrations: 83, later_rows: [rows], () => {
-    expect totals_of(1) == Totals { ordered: 10, in_repair: 2, to_restart: 1, canceled: 1 }
-    expect carving_counts() == StageCounts { accepted: 3, written_off: 1, spoiled: 1 }
-    expect counts_of(1) == FaultCounts { waiting: 2 }
-    expect not owner().get("/lines/1/adjustments").contains("fault_id")
-    for (path, field) in [
-      ("/artisans", "items.0.name"),
-      ("/orders", "items.0.customer"),
-      ("/orders/1", "lines.0.item"),
-      ("/orders/1", "lines.0.holders.0.name"),
-      ("/work", "items.0.item"),
-    ] {
-      expect owner().get(path).text_at(field) == "\u{200b}"
-    }
-
-    expect correct_spoilage(:carving, 1).status() == 201 and cancel(2, fault_id: 1).status() == 201
-    expect totals_of(1) == Totals { ordered: 10, finished: 1, canceled: 3 }
-      and bring_back_unmatched(ramesh, 1, :carving, `{"accepted":2}`).status() == 201
-    expect edit_artisan(ramesh, "Ramesh", [:carving]).status() == 200
-    expect_fields(account_of(ramesh), "earned: 750.00, paid: 100.00, due: 650.00")
-  })
-}
-
-// ## The cost of a large request
-
-// Each update of a row is slower than the one before it in the same transaction, and a slow
-// transaction loses to every other write. A scene takes no time, so this counts the updates.
-test "a return over many slips updates its line and its artisan's account only once" {
-  with_workshop(() => {
-    for _ in 0..5 { _ = send(ramesh, :carving, 2) }
-    var logging: List<Sql> = [
-      "create table updated (name text)",
-      """
-        create function log_update() returns trigger language plpgsql
-        as 'begin insert into updated values (tg_table_name); return null; end'
-        """,
-    ]
-
-    names: List<Sql> = ["account", "order_line", "stage"]
-    for name in names {
-      logging.push(
-        "create trigger log after update on {name} for each row execute function log_update()"
-      )
-    }
-
-    expect_saved(logging)
-    matched = bring_back_unmatched(ramesh, 1, :carving, `{"accepted":5,"rework":2,"written_off":3}`)
-    expect_items(matched, "returns", [
-      "earned: 300.00",
-      "earned: 300.00",
-      "earned: 150.00",
-      "earned: 0.00",
-      "earned: 0.00",
-    ])
-
-    // Two stages change, since the accepted pieces are now ready for inlay.
-    expect test_db.rows("select name, count(*) from updated group by name order by name")
-      == [["account", "1"], ["order_line", "1"], ["stage", "2"]]
   })
 }

@@ -2,9 +2,11 @@
 
 import json
 import keys
+import sql
 import server/scenarios
 import server/test_db
 import /src/rules/craft { Craft }
+import ./helpers/by_hand { expect_saved }
 import ./helpers/replies {
   FaultCounts, Totals, account_of, counts_of, earned_by, expect_fields, expect_items, expect_list,
   is_refused, ready_on, totals_of,
@@ -74,6 +76,42 @@ test "a return with no slip number needs pieces, and open slips at one rate" {
     _ = bring_back(1, `{"accepted":2}`)
     matched = bring_back_unmatched(ramesh, 1, :carving, `{"accepted":2}`)
     expect_items(matched, "returns", ["slip.number: 2, earned: 0.00"])
+  })
+}
+
+// Each update of a row is slower than the one before it in the same transaction, and a slow
+// transaction loses to every other write. A scene takes no time, so this counts the updates.
+test "a return over many slips updates its line and its artisan's account only once" {
+  with_workshop(() => {
+    for _ in 0..5 { _ = send(ramesh, :carving, 2) }
+    var logging: List<Sql> = [
+      "create table updated (name text)",
+      """
+        create function log_update() returns trigger language plpgsql
+        as 'begin insert into updated values (tg_table_name); return null; end'
+        """,
+    ]
+
+    names: List<Sql> = ["account", "order_line", "stage"]
+    for name in names {
+      logging.push(
+        "create trigger log after update on {name} for each row execute function log_update()"
+      )
+    }
+
+    expect_saved(logging)
+    matched = bring_back_unmatched(ramesh, 1, :carving, `{"accepted":5,"rework":2,"written_off":3}`)
+    expect_items(matched, "returns", [
+      "earned: 300.00",
+      "earned: 300.00",
+      "earned: 150.00",
+      "earned: 0.00",
+      "earned: 0.00",
+    ])
+
+    // Two stages change, since the accepted pieces are now ready for inlay.
+    expect test_db.rows("select name, count(*) from updated group by name order by name")
+      == [["account", "1"], ["order_line", "1"], ["stage", "2"]]
   })
 }
 
