@@ -106,3 +106,11 @@ test "every list refuses a filter with no value, and an empty `after` is its fir
     expect_items(owner().get("/slips?after="), "items", ["number: 1"])
   })
 }
+
+test "a page's `limit` is 1 to 100" {
+  with_workshop(() => {
+    _ = send(ramesh, :carving, 1)
+    expect owner().get("/slips?limit=100").status() == 200
+    for limit in ["", "0", "101"] { expect owner().get("/slips?limit={limit}").status() == 400 }
+  })
+}
