@@ -81,6 +81,9 @@ pub type Line { pub readonly totals: Totals, pub readonly stages: List<Stage> }
       and every at, was in old @stages { @stages[at].spoiled == was.spoiled }
   }
 
+  // Only a restart replaces a piece.
+  claim every method except [restart] { @totals.restarted == old @totals.restarted }
+
   // Nothing brings a canceled piece back, even in exchange for another, and only a cancellation
   // adds to them.
   claim every method { keeps_canceled(old self, self) }
@@ -280,14 +283,11 @@ pub fn Line.receive(edit self, craft: Craft, outcome: Outcome) {
       and @stages[at].written_off == (old @stages)[at].written_off + outcome.written_off
       and in_workshop_after(at, self) == in_workshop_after(at, old self) + outcome.accepted
       and @totals.to_restart == old @totals.to_restart + outcome.written_off
-      and @totals.restarted == old @totals.restarted
       and every other, stage in @stages {
         was = (old @stages)[other]
         other == at or (stage.still_out == was.still_out and stage.written_off == was.written_off)
       }
   }
-
-  claim every at, stage in @stages { stage.spoiled == (old @stages)[at].spoiled }
 
   // Only an acceptance moves a piece on, and only past its own stage.
   claim if succeeds and (old @stages).find_where(stage => stage.craft == craft) is some(done) {
@@ -321,7 +321,6 @@ fn add_to_workshop(edit totals: Totals, edit stages: [Stage], after: Size, piece
 spec fn adds_spoilage(pieces: Int, after_stage: Int, before: Line, after: Line) -> Bool {
   in_workshop_after(after_stage, after) == in_workshop_after(after_stage, before) - pieces
     and after.totals.to_restart == before.totals.to_restart + pieces
-    and after.totals.restarted == before.totals.restarted
     and before.stages.size == after.stages.size
     and every at, stage in after.stages {
       stage.spoiled == before.stages[at].spoiled + if at == after_stage { pieces } else { 0 }
@@ -395,7 +394,6 @@ pub fn Line.restart(edit self, pieces: Pieces) {
   }
 
   claim keeps_slip_counts(old @stages, @stages)
-  claim every at, stage in @stages { stage.spoiled == (old @stages)[at].spoiled }
 
   @check_to_restart(pieces)
   @totals.to_restart -= pieces
@@ -426,7 +424,6 @@ pub fn Line.correct(edit self, craft: Craft, correction: Correction) {
         == (old @stages)[at].still_out + correction.accepted + correction.written_off
       and in_workshop_after(at, self) == in_workshop_after(at, old self) - correction.accepted
       and @totals.to_restart == old @totals.to_restart - correction.written_off
-      and @totals.restarted == old @totals.restarted
       and every other, stage in @stages {
         was = (old @stages)[other]
         other == at
@@ -435,8 +432,6 @@ pub fn Line.correct(edit self, craft: Craft, correction: Correction) {
             and stage.written_off == was.written_off)
       }
   }
-
-  claim every at, stage in @stages { stage.spoiled == (old @stages)[at].spoiled }
 
   at = @position(craft)
   @check_in_workshop(at, correction.accepted)

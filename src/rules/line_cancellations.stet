@@ -25,7 +25,7 @@ pub fn Line.cancel(edit self, pieces: Pieces) {
   claim if fails { self == old self }
   claim if succeeds { @totals.canceled == old @totals.canceled + pieces }
   claim @totals.finished == old @totals.finished
-  claim keeps_slip_counts(old @stages, @stages) and keeps_spoilage_and_restarts(old self, self)
+  claim keeps_slip_counts(old @stages, @stages)
 
   // No work is thrown away while a piece with less work in it is left, and no new work is offered.
   claim @totals.to_restart <= old @totals.to_restart
@@ -88,7 +88,7 @@ pub fn Line.cancel_faulty(edit self, finding: Finding, pieces: Pieces) {
       }
   }
 
-  claim keeps_slip_counts(old @stages, @stages) and keeps_spoilage_and_restarts(old self, self)
+  claim keeps_slip_counts(old @stages, @stages)
 
   // No sound piece is taken, and no faulty one is finished, offered as work or started again.
   claim @totals.finished == old @totals.finished and @totals.to_restart == old @totals.to_restart

@@ -59,7 +59,7 @@ pub fn Line.set_aside(edit self, finding: Finding, pieces: Pieces) -> Fault {
       and adds_to_repair(pieces, found, old self, self)
   }
 
-  claim keeps_slip_counts(old @stages, @stages) and keeps_spoilage_and_restarts(old self, self)
+  claim keeps_slip_counts(old @stages, @stages)
   claim @totals.to_restart == old @totals.to_restart
 
   (at, _) = @locate(finding)
@@ -80,7 +80,7 @@ pub fn Line.release(edit self, finding: Finding, pieces: Pieces) {
       and adds_to_repair(-pieces, found, old self, self)
   }
 
-  claim keeps_slip_counts(old @stages, @stages) and keeps_spoilage_and_restarts(old self, self)
+  claim keeps_slip_counts(old @stages, @stages)
   claim @totals.to_restart == old @totals.to_restart
 
   (at, _) = @locate(finding)
@@ -99,7 +99,7 @@ pub fn Line.receive_repair(edit self, finding: Finding, outcome: Outcome) {
     ends_repair(outcome.accepted, outcome.written_off, finding, old self, self)
   }
 
-  claim keeps_slip_counts(old @stages, @stages) and keeps_spoilage_and_restarts(old self, self)
+  claim keeps_slip_counts(old @stages, @stages)
 
   // A repair never puts a piece further on than where it was found.
   claim every at in found_after(finding, old @stages) + 1..@stages.size {
@@ -129,7 +129,7 @@ pub fn Line.correct_repair(edit self, finding: Finding, correction: Correction) 
     ends_repair(-correction.accepted, -correction.written_off, finding, old self, self)
   }
 
-  claim keeps_slip_counts(old @stages, @stages) and keeps_spoilage_and_restarts(old self, self)
+  claim keeps_slip_counts(old @stages, @stages)
 
   (found, back) = @locate(finding)
   @check_in_workshop(back, correction.accepted)
@@ -159,10 +159,4 @@ spec fn ends_repair(repaired: Int, lost: Int, finding: Finding, before: Line, af
       stage.lost_in_repair == was.lost_in_repair + (if at == found { lost } else { 0 })
         and stage.redone == was.redone + (if back < at <= found { repaired } else { 0 })
     }
-}
-
-spec fn keeps_spoilage_and_restarts(before: Line, after: Line) -> Bool {
-  after.totals.restarted == before.totals.restarted
-    and before.stages.size == after.stages.size
-    and every at, stage in after.stages { stage.spoiled == before.stages[at].spoiled }
 }
