@@ -95,10 +95,7 @@ pub fn Line.cancel_faulty(edit self, finding: Finding, pieces: Pieces) {
   claim every at, stage in @stages { stage.ready == (old @stages)[at].ready }
 
   (at, _) = @locate(finding)
-  if pieces > @stages[at].in_repair { panic("a fault has more in repair than its line has") }
-
-  @stages[at].in_repair -= pieces
-  @totals.in_repair -= pieces
+  take_out_of_repair(edit @totals, edit @stages[at], pieces)
   @stages[at].canceled_in_repair += pieces
   @totals.canceled += pieces
 }

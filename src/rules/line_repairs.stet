@@ -47,6 +47,14 @@ fn Line.locate(self, finding: Finding) -> (Int, Int) {
   (found, if redo is some(at) { at - 1 } else { found })
 }
 
+// The caller has to put the pieces somewhere else, or the line won't add up.
+fn take_out_of_repair(edit totals: Totals, edit stage: Stage, pieces: Size) {
+  if pieces > stage.in_repair { panic("a fault has more in repair than its line has") }
+
+  stage.in_repair -= pieces
+  totals.in_repair -= pieces
+}
+
 // Takes faulty pieces out of the workshop, so that nothing more is done to them until they're
 // repaired or released.
 pub fn Line.set_aside(edit self, finding: Finding, pieces: Pieces) -> Fault {
@@ -84,10 +92,7 @@ pub fn Line.release(edit self, finding: Finding, pieces: Pieces) {
   claim @totals.to_restart == old @totals.to_restart
 
   (at, _) = @locate(finding)
-  if pieces > @stages[at].in_repair { panic("a fault has more in repair than its line has") }
-
-  @stages[at].in_repair -= pieces
-  @totals.in_repair -= pieces
+  take_out_of_repair(edit @totals, edit @stages[at], pieces)
   add_to_workshop(edit @totals, edit @stages, at, pieces)
 }
 
@@ -107,11 +112,7 @@ pub fn Line.receive_repair(edit self, finding: Finding, outcome: Outcome) {
   }
 
   (found, back) = @locate(finding)
-  leaving = outcome.accepted + outcome.written_off
-  if leaving > @stages[found].in_repair { panic("a fault has more in repair than its line has") }
-
-  @stages[found].in_repair -= leaving
-  @totals.in_repair -= leaving
+  take_out_of_repair(edit @totals, edit @stages[found], outcome.accepted + outcome.written_off)
   @stages[found].lost_in_repair += outcome.written_off
   @totals.to_restart += outcome.written_off
   add_to_workshop(edit @totals, edit @stages, back, outcome.accepted)
