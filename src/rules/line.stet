@@ -1,5 +1,5 @@
 // Where the pieces of one order line are, as they pass through its stages.
-part line_cancellations, line_repairs
+part line_cancellations, line_proofs, line_repairs, line_spec
 
 import error
 import json { Json }
@@ -89,111 +89,7 @@ pub type Line { pub readonly totals: Totals, pub readonly stages: List<Stage> }
   claim every method { keeps_canceled(old self, self) }
   claim every method except [cancel, cancel_faulty] { @totals.canceled == old @totals.canceled }
 
-// Only claims use these spec functions. The code does its own sums, so that one slip can't change
-// both a rule and its check.
-
-// Every piece that was ordered is in exactly one place.
-spec fn adds_up(totals: Totals, stages: [Stage]) -> Bool {
-  totals.in_repair == stages.sum(stage => stage.in_repair)
-    and totals.canceled >= stages.sum(stage => stage.canceled + stage.canceled_in_repair)
-    and totals.ordered
-      == stages.sum(stage => stage.ready + stage.still_out)
-        + totals.in_repair
-        + totals.finished
-        + totals.to_restart
-        + totals.canceled
-}
-
-// The pieces that have reached a stage, or are finished, are just those that the stage before it
-// has passed on.
-spec fn moves_in_order(totals: Totals, stages: [Stage]) -> Bool {
-  totals.finished == supplied_to(stages.size, totals, stages) and every at, stage in stages {
-    stage.ready + stage.still_out + standing(stage) + stage.written_off + stage.canceled
-      == supplied_to(at, totals, stages)
-  }
-}
-
-spec fn supplied_to(at: Int, totals: Totals, stages: [Stage]) -> Int {
-  earlier = stages.get(at - 1) else return totals.ordered + totals.restarted
-  standing(earlier)
-    - earlier.spoiled
-    - earlier.in_repair
-    - earlier.lost_in_repair
-    - earlier.canceled_in_repair
-}
-
-// The acceptances that still count. A piece that has to pass a stage again can't use its old one.
-spec fn standing(stage: Stage) -> Int { stage.accepted - stage.redone }
-
-// The pieces in the workshop that were last accepted at this stage.
-spec fn in_workshop_after(at: Int, line: Line) -> Int {
-  next = line.stages.get(at + 1) else return line.totals.finished
-  next.ready
-}
-
-// Whether the counts that come from slips are all as they were.
-spec fn keeps_slip_counts(before: [Stage], after: [Stage]) -> Bool {
-  before.size == after.size and every at, stage in after {
-    stage.still_out == before[at].still_out
-      and stage.accepted == before[at].accepted
-      and stage.written_off == before[at].written_off
-  }
-}
-
-// No piece is worked on at a stage, or counted as finished, without having been accepted at every
-// stage before that, and accepted again at each that a repair sent it back to.
-pub proof fn no_stage_is_skipped(line: Line, earlier: Size, later: Size) {
-  require earlier < later < line.stages.size
-  claim line.stages[later].still_out + line.stages[later].ready + standing(line.stages[later])
-    <= standing(line.stages[earlier])
-
-  if earlier + 1 < later { no_stage_is_skipped(line, earlier, later - 1) }
-}
-
-pub proof fn finished_pieces_passed_every_stage(line: Line, at: Size) {
-  require at < line.stages.size
-  claim line.totals.finished <= standing(line.stages[at]) <= line.stages[at].accepted
-
-  // A finished piece was accepted at the last stage, and so at each one before it.
-  if at + 1 < line.stages.size { no_stage_is_skipped(line, at, line.stages.size - 1) }
-}
-
-// However pieces have been repaired or released, no more are past a stage than it has accepted.
-// That includes those in repair, which can be put back where they were found.
-pub proof fn pieces_past_a_stage_were_accepted(line: Line, at: Size) {
-  require at < line.stages.size
-  claim line.stages[at + 1..].sum(stage => stage.ready + stage.still_out)
-      + line.stages[at..].sum(stage => stage.in_repair)
-      + line.totals.finished
-    <= standing(line.stages[at])
-  claim 0 <= standing(line.stages[at]) <= line.stages[at].accepted
-  decreases line.stages.size - at
-
-  if at + 1 < line.stages.size { pieces_past_a_stage_were_accepted(line, at + 1) }
-}
-
-// The owner is told to start again just the pieces that were lost and haven't been replaced or
-// canceled.
-pub proof fn every_loss_is_to_be_restarted(line: Line) {
-  claim line.totals.to_restart
-    == line.stages.sum(stage => stage.written_off + stage.spoiled + stage.lost_in_repair)
-      - line.totals.restarted
-      - canceled_losses(line)
-
-  accounted_for(line, line.stages.size)
-}
-
-proof fn accounted_for(line: Line, upto: Size) {
-  require upto <= line.stages.size
-  claim line.totals.ordered + line.totals.restarted
-    == line.stages[..upto].sum(stage => stage.ready + stage.still_out)
-      + line.stages[..upto].sum(stage => stage.in_repair)
-      + line.stages[..upto].sum(stage => stage.written_off + stage.spoiled + stage.lost_in_repair)
-      + line.stages[..upto].sum(stage => stage.canceled + stage.canceled_in_repair)
-      + supplied_to(upto, line.totals, line.stages)
-
-  if upto > 0 { accounted_for(line, upto - 1) }
-}
+// ## Making a line
 
 // Starts a line with all of its pieces ready for the first stage.
 pub fn Line.new(ordered: Pieces, plan: [(Craft, Rate)]) -> Line {
@@ -241,10 +137,7 @@ fn Stage.passed_on(self) -> Int {
   @accepted - @redone - @spoiled - @in_repair - @lost_in_repair - @canceled_in_repair
 }
 
-fn Line.position(self, craft: Craft) -> Int {
-  @stages.find_where(stage => stage.craft == craft)
-    else fail error.conflict("the line has no {craft} stage", code: "no_such_stage")
-}
+// ## Ordinary slips
 
 // Sends pieces that are ready for a stage, at the stage's rate unless another was agreed.
 pub fn Line.send(edit self, craft: Craft, pieces: Pieces, agreed_rate: Rate? = none) -> Batch {
@@ -308,24 +201,46 @@ pub fn Line.receive(edit self, craft: Craft, outcome: Outcome) {
   add_to_workshop(edit @totals, edit @stages, at, outcome.accepted)
 }
 
-// The pieces in the workshop after a stage are ready for the next, or finished if it's the last.
-fn add_to_workshop(edit totals: Totals, edit stages: [Stage], after: Size, pieces: Int) {
-  if after + 1 < stages.size {
-    stages[after + 1].ready += pieces
-  } else {
-    totals.finished += pieces
+// Moves pieces that were booked by mistake, on one of this line's batches, back to being out.
+pub fn Line.correct(edit self, craft: Craft, correction: Correction) {
+  claim succeeds
+    == ((old @stages).find_where(stage => stage.craft == craft) is some(at)
+      and correction.accepted <= in_workshop_after(at, old self)
+      and correction.written_off <= old @totals.to_restart)
+  claim if fails { self == old self }
+  claim if succeeds and (old @stages).find_where(stage => stage.craft == craft) is some(at) {
+    @stages[at].accepted == (old @stages)[at].accepted - correction.accepted
+      and @stages[at].written_off == (old @stages)[at].written_off - correction.written_off
+      and @stages[at].still_out
+        == (old @stages)[at].still_out + correction.accepted + correction.written_off
+      and in_workshop_after(at, self) == in_workshop_after(at, old self) - correction.accepted
+      and @totals.to_restart == old @totals.to_restart - correction.written_off
+      and every other, stage in @stages {
+        was = (old @stages)[other]
+        other == at
+          or (stage.still_out == was.still_out
+            and stage.accepted == was.accepted
+            and stage.written_off == was.written_off)
+      }
   }
+
+  at = @position(craft)
+  @check_in_workshop(at, correction.accepted)
+  @check_to_restart(correction.written_off)
+
+  edit stage = @stages[at]
+  if correction.written_off > stage.written_off {
+    panic("a slip has more written off than its stage has")
+  }
+
+  stage.accepted -= correction.accepted
+  stage.written_off -= correction.written_off
+  stage.still_out += correction.total()
+  @totals.to_restart -= correction.written_off
+  add_to_workshop(edit @totals, edit @stages, at, -correction.accepted)
 }
 
-// Whether just this many pieces have left the workshop after a stage, as spoiled there.
-spec fn adds_spoilage(pieces: Int, after_stage: Int, before: Line, after: Line) -> Bool {
-  in_workshop_after(after_stage, after) == in_workshop_after(after_stage, before) - pieces
-    and after.totals.to_restart == before.totals.to_restart + pieces
-    and before.stages.size == after.stages.size
-    and every at, stage in after.stages {
-      stage.spoiled == before.stages[at].spoiled + if at == after_stage { pieces } else { 0 }
-    }
-}
+// ## Spoilage and restarts
 
 // Writes off pieces that were accepted at a stage and have been in the workshop since.
 pub fn Line.spoil(edit self, after_stage: Craft, pieces: Pieces) {
@@ -373,16 +288,6 @@ pub fn Line.correct_spoilage(edit self, after_stage: Craft, pieces: Pieces) {
   add_to_workshop(edit @totals, edit @stages, at, pieces)
 }
 
-fn Line.check_in_workshop(self, after: Size, pieces: Count) {
-  waiting = if after + 1 < @stages.size { @stages[after + 1].ready } else { @totals.finished }
-  if pieces > waiting {
-    fail error.conflict(
-      "only {waiting} are in the workshop after {@stages[after].craft}",
-      code: "not_in_workshop",
-    )
-  }
-}
-
 // Replaces pieces that were written off with fresh ones, which begin at the first stage.
 pub fn Line.restart(edit self, pieces: Pieces) {
   claim fails == (pieces > old @totals.to_restart)
@@ -401,6 +306,23 @@ pub fn Line.restart(edit self, pieces: Pieces) {
   @stages[0].ready += pieces
 }
 
+// ## What the changes share
+
+fn Line.position(self, craft: Craft) -> Int {
+  @stages.find_where(stage => stage.craft == craft)
+    else fail error.conflict("the line has no {craft} stage", code: "no_such_stage")
+}
+
+fn Line.check_in_workshop(self, after: Size, pieces: Count) {
+  waiting = if after + 1 < @stages.size { @stages[after + 1].ready } else { @totals.finished }
+  if pieces > waiting {
+    fail error.conflict(
+      "only {waiting} are in the workshop after {@stages[after].craft}",
+      code: "not_in_workshop",
+    )
+  }
+}
+
 fn Line.check_to_restart(self, pieces: Count) {
   if pieces > @totals.to_restart {
     fail error.conflict(
@@ -410,41 +332,11 @@ fn Line.check_to_restart(self, pieces: Count) {
   }
 }
 
-// Moves pieces that were booked by mistake, on one of this line's batches, back to being out.
-pub fn Line.correct(edit self, craft: Craft, correction: Correction) {
-  claim succeeds
-    == ((old @stages).find_where(stage => stage.craft == craft) is some(at)
-      and correction.accepted <= in_workshop_after(at, old self)
-      and correction.written_off <= old @totals.to_restart)
-  claim if fails { self == old self }
-  claim if succeeds and (old @stages).find_where(stage => stage.craft == craft) is some(at) {
-    @stages[at].accepted == (old @stages)[at].accepted - correction.accepted
-      and @stages[at].written_off == (old @stages)[at].written_off - correction.written_off
-      and @stages[at].still_out
-        == (old @stages)[at].still_out + correction.accepted + correction.written_off
-      and in_workshop_after(at, self) == in_workshop_after(at, old self) - correction.accepted
-      and @totals.to_restart == old @totals.to_restart - correction.written_off
-      and every other, stage in @stages {
-        was = (old @stages)[other]
-        other == at
-          or (stage.still_out == was.still_out
-            and stage.accepted == was.accepted
-            and stage.written_off == was.written_off)
-      }
+// The pieces in the workshop after a stage are ready for the next, or finished if it's the last.
+fn add_to_workshop(edit totals: Totals, edit stages: [Stage], after: Size, pieces: Int) {
+  if after + 1 < stages.size {
+    stages[after + 1].ready += pieces
+  } else {
+    totals.finished += pieces
   }
-
-  at = @position(craft)
-  @check_in_workshop(at, correction.accepted)
-  @check_to_restart(correction.written_off)
-
-  edit stage = @stages[at]
-  if correction.written_off > stage.written_off {
-    panic("a slip has more written off than its stage has")
-  }
-
-  stage.accepted -= correction.accepted
-  stage.written_off -= correction.written_off
-  stage.still_out += correction.total()
-  @totals.to_restart -= correction.written_off
-  add_to_workshop(edit @totals, edit @stages, at, -correction.accepted)
 }

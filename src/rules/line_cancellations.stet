@@ -1,22 +1,6 @@
 // How pieces that the customer no longer wants leave a line.
 part of line
 
-// Whether every piece that was canceled still is. Pieces aren't told apart, so this goes by where
-// each was canceled from: a stage that it was ready for, a fault, or `to_restart`.
-pub spec fn keeps_canceled(before: Line, after: Line) -> Bool {
-  canceled_losses(after) >= canceled_losses(before)
-    and before.stages.size == after.stages.size
-    and every at, stage in after.stages {
-      stage.canceled >= before.stages[at].canceled
-        and stage.canceled_in_repair >= before.stages[at].canceled_in_repair
-    }
-}
-
-// The pieces that were canceled when they'd otherwise have been started again.
-spec fn canceled_losses(line: Line) -> Int {
-  line.totals.canceled - line.stages.sum(stage => stage.canceled + stage.canceled_in_repair)
-}
-
 // Cancels the pieces that have had the least work: those that would have to be started again, and
 // then those that are ready for each stage in turn. Pieces that are out or in repair have to stay
 // on their slip or in their fault, so it refuses if it would need any of those.

@@ -1,37 +1,6 @@
 // How a line's pieces leave its stages for a fault, and come back.
 part of line
 
-// Whether the line has every stage that a finding names, and in an order that makes sense.
-spec fn fits(finding: Finding, stages: [Stage]) -> Bool {
-  stages.find_where(stage => stage.craft == finding.after_stage) is some(found)
-    and stages.find_where(stage => stage.craft == finding.stage) is some(cause)
-    and cause <= found
-    and match finding.redo_from {
-      none => true
-      some(craft) =>
-        stages.find_where(stage => stage.craft == craft) is some(redo) and cause < redo <= found
-    }
-}
-
-// This and the next are positions, and mean nothing unless the finding fits.
-spec fn found_after(finding: Finding, stages: [Stage]) -> Int {
-  stages.find_where(stage => stage.craft == finding.after_stage) else 0
-}
-
-spec fn repaired_after(finding: Finding, stages: [Stage]) -> Int {
-  redo_from = finding.redo_from else return found_after(finding, stages)
-  (stages.find_where(stage => stage.craft == redo_from) else 0) - 1
-}
-
-// Whether just this many pieces have joined those in repair, all of them found after this stage.
-spec fn adds_to_repair(pieces: Int, after_stage: Int, before: Line, after: Line) -> Bool {
-  after.totals.in_repair == before.totals.in_repair + pieces
-    and before.stages.size == after.stages.size
-    and every at, stage in after.stages {
-      stage.in_repair == before.stages[at].in_repair + if at == after_stage { pieces } else { 0 }
-    }
-}
-
 // Returns the position of the stage that a fault's pieces were found after, and of the one that
 // they're put after once they're repaired.
 fn Line.locate(self, finding: Finding) -> (Int, Int) {
@@ -145,19 +114,4 @@ pub fn Line.correct_repair(edit self, finding: Finding, correction: Correction) 
   @totals.to_restart -= correction.written_off
   @stages[found].in_repair += correction.total()
   @totals.in_repair += correction.total()
-}
-
-// Whether just these pieces of a fault have left repair, for the workshop or to be started again.
-// The repaired ones can't use their acceptances at the stages that they have to redo.
-spec fn ends_repair(repaired: Int, lost: Int, finding: Finding, before: Line, after: Line) -> Bool {
-  found = found_after(finding, before.stages)
-  back = repaired_after(finding, before.stages)
-  adds_to_repair(-repaired - lost, found, before, after)
-    and in_workshop_after(back, after) == in_workshop_after(back, before) + repaired
-    and after.totals.to_restart == before.totals.to_restart + lost
-    and every at, stage in after.stages {
-      was = before.stages[at]
-      stage.lost_in_repair == was.lost_in_repair + (if at == found { lost } else { 0 })
-        and stage.redone == was.redone + (if back < at <= found { repaired } else { 0 })
-    }
 }
