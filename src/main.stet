@@ -9,11 +9,11 @@ import server/config
 import server/db { Db }
 import server/http
 import ./access
+import ./adjustments
 import ./artisans
 import ./corrections
 import ./database
 import ./faults
-import ./losses
 import ./accounts
 import ./returns
 import ./slips
@@ -33,10 +33,10 @@ claim before lines.change(_, changed, _) inside slips.send,
     returns.return_on_slip,
     returns.return_without_slip,
     corrections.correct_slip,
-    losses.spoil,
-    losses.correct_spoilage,
-    losses.restart,
-    losses.cancel,
+    adjustments.spoil,
+    adjustments.correct_spoilage,
+    adjustments.restart,
+    adjustments.cancel,
     faults.add_fault,
     faults.release {
   lines.change(id: changed) never called
@@ -53,7 +53,7 @@ claim before accounts.change(_, changed, _) inside accounts.add_advance,
 }
 
 claim before faults.change(_, changed, _) inside faults.release,
-    losses.cancel,
+    adjustments.cancel,
     slips.send_for_repair,
     returns.return_on_slip,
     returns.return_without_slip,
@@ -92,7 +92,7 @@ claim before Line.release(_, _, released) inside faults.release {
   Line.release never called and Fault.release(pieces: released) returned _
 }
 
-claim before Line.cancel_faulty(_, _, canceled) inside losses.cancel {
+claim before Line.cancel_faulty(_, _, canceled) inside adjustments.cancel {
   Line.cancel_faulty never called and Fault.cancel(pieces: canceled) returned _
 }
 
@@ -100,11 +100,11 @@ claim before Line.receive_repair(_, _, _) inside returns.return_on_slip,
   returns.return_without_slip { faults.change returned _ }
 
 // Only a request to cancel pieces can do that, and it does so once.
-claim before Line.cancel(_, _) inside losses.cancel { Line.cancel never called }
-claim before Fault.cancel(_, _) inside losses.cancel { Fault.cancel never called }
+claim before Line.cancel(_, _) inside adjustments.cancel { Line.cancel never called }
+claim before Fault.cancel(_, _) inside adjustments.cancel { Fault.cancel never called }
 
 // Only a request to correct spoilage can lower it, and it does so once.
-claim before Line.correct_spoilage(_, _, _) inside losses.correct_spoilage {
+claim before Line.correct_spoilage(_, _, _) inside adjustments.correct_spoilage {
   Line.correct_spoilage never called
 }
 
@@ -115,7 +115,7 @@ fn add_routes(edit router: http.Router<Text>) {
   returns.add_routes(edit router)
   corrections.add_routes(edit router)
   accounts.add_routes(edit router)
-  losses.add_routes(edit router)
+  adjustments.add_routes(edit router)
   faults.add_routes(edit router)
   router.health("/healthz", () => true)
 }

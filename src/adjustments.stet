@@ -1,5 +1,5 @@
-// Pieces that are ruined in the workshop itself, the fresh ones that replace any written off, and
-// those that the customer no longer wants.
+// Changes to a line that involve no slip: spoilage and its correction, restarts and cancellations.
+// Each is kept as a record.
 
 import error
 import json { Json }
