@@ -143,11 +143,15 @@ fn cancel_faulty(edit tx: Tx, line_id: Int, fault_id: Int, pieces: Pieces) -> To
     fail error.not_found("the line has no such fault")
   }
 
-  (updated, _) = faults.change(edit tx, fault_id, fault => fault.cancel(pieces))
-  lines.change(edit tx, line_id, line => {
-    line.cancel_faulty(updated.fault.finding, pieces)
-    line.totals
-  })
+  faults.change_with_line(
+    edit tx,
+    fault_id,
+    fault => fault.cancel(pieces),
+    (line, updated) => {
+      line.cancel_faulty(updated.fault.finding, pieces)
+      line.totals
+    },
+  )
 }
 
 fn record(

@@ -49,11 +49,11 @@ fn correct_slip(_: Owner, edit tx: Tx, number: Int, new: NewCorrection) -> Creat
   // The order of the slip, the line and the account decides which refusal the caller gets.
   slip = slips.correct(edit tx, slips.find(edit tx, number), correction)
   if slip.fault_id is some(fault_id) {
-    (updated, _) = faults.change(edit tx, fault_id, fault => fault.correct(correction))
-    lines.change(
+    faults.change_with_line(
       edit tx,
-      slip.line_id,
-      line => line.correct_repair(updated.fault.finding, correction),
+      fault_id,
+      fault => fault.correct(correction),
+      (line, updated) => line.correct_repair(updated.fault.finding, correction),
     )
   } else {
     lines.change(edit tx, slip.line_id, line => line.correct(slip.batch.stage, correction))

@@ -13,9 +13,11 @@ import server/verbs { Verbs }
 import ./access { Owner }
 import ./fields { KnownNames, Note, Paging }
 import ./lines
-import ./rules/amounts { Pieces }
+import ./rules/amounts { Pieces, Rate }
+import ./rules/batch { Batch }
 import ./rules/craft { Craft }
 import ./rules/fault { Fault, Finding }
+import ./rules/line { Line }
 
 pub fn add_routes(edit router: http.Router<Text>) {
   router.change("POST /lines/:id/faults", add_fault)
@@ -43,18 +45,38 @@ pub fn find(edit tx: Tx, id: Int) -> FaultRow {
   tx.find<FaultRow>(Faults.rows(), id) else fail no_such_fault()
 }
 
-// Loads a fault, calls `update` on it, and saves it. Returns it as it now is, and that call's
-// answer.
-pub fn change<T: Owned>(
+// Loads a fault, calls `update` on it, and saves it.
+fn change<T: Owned>(
   edit tx: Tx,
   id: Int,
-  update: pure fn(edit Fault) -> T fails error.Error,
-) -> (FaultRow, T) {
+  update: pure fn(edit FaultRow) -> T fails error.Error,
+) -> T {
   saved = tx.find_for_update<FaultRow>(Faults.rows(), id) else fail no_such_fault()
   var updated = copy saved
-  answer = update(edit updated.fault)
+  answer = update(edit updated)
   tx.save(Faults.rows(), saved, updated)
-  (updated, answer)
+  answer
+}
+
+// The line doesn't change, since its pieces are in repair whether they're waiting or out.
+pub fn send(edit tx: Tx, id: Int, pieces: Pieces, rate: Rate) -> Batch {
+  change(edit tx, id, found => found.fault.send(pieces, rate))
+}
+
+// Calls `update` on a fault, and then `move` on its line, with the fault as it now is. The fault
+// comes first, since it's the one that refuses pieces that it doesn't have.
+pub fn change_with_line<T: Owned>(
+  edit tx: Tx,
+  id: Int,
+  update: pure fn(edit Fault) fails error.Error,
+  move: pure fn(edit Line, FaultRow) -> T fails error.Error,
+) -> T {
+  updated = change(edit tx, id, found => {
+    update(edit found.fault)
+    found
+  })
+
+  lines.change(edit tx, updated.line_id, line => move(edit line, updated))
 }
 
 // ## Routes
@@ -123,10 +145,18 @@ fn add_fault(_: Owner, edit tx: Tx, id: Int, new: NewFault) -> Created<FaultView
 data Release is Json { pieces: Pieces }
 
 fn release(_: Owner, edit tx: Tx, id: Int, new: Release) -> Created<FaultView> {
-  (updated, _) = change(edit tx, id, fault => fault.release(new.pieces))
-  lines.change(edit tx, updated.line_id, line => line.release(updated.fault.finding, new.pieces))
+  view = change_with_line(
+    edit tx,
+    id,
+    fault => fault.release(new.pieces),
+    (line, updated) => {
+      line.release(updated.fault.finding, new.pieces)
+      updated.view()
+    },
+  )
+
   tx.execute("insert into {Releases.rows()} (fault_id, pieces) values ({id}, {new.pieces})")
-  Created(updated.view())
+  Created(view)
 }
 
 fn show_fault(_: Owner, edit tx: Tx, id: Int) -> FaultView { find(edit tx, id).view() }

@@ -58,13 +58,16 @@ fn book(edit tx: Tx, shares: [Share], note: Str) -> List<Receipt> {
   // The slips come first, since it's they that refuse more pieces than are out.
   received = shares.map(share => slips.receive(edit tx, share.slip, share.outcome, note))
   if shares[0].slip.fault_id is some(fault_id) {
-    (updated, _) = faults.change(edit tx, fault_id, fault => {
-      for share in shares { fault.receive(share.outcome) }
-    })
-
-    lines.change(edit tx, updated.line_id, line => {
-      for share in shares { line.receive_repair(updated.fault.finding, share.outcome) }
-    })
+    faults.change_with_line(
+      edit tx,
+      fault_id,
+      fault => {
+        for share in shares { fault.receive(share.outcome) }
+      },
+      (line, updated) => {
+        for share in shares { line.receive_repair(updated.fault.finding, share.outcome) }
+      },
+    )
   } else {
     lines.change(edit tx, shares[0].slip.line_id, line => {
       for share in shares { line.receive(share.slip.batch.stage, share.outcome) }

@@ -220,8 +220,7 @@ fn send_for_repair(_: Owner, edit tx: Tx, id: Int, new: NewRepair) -> Created<Sl
     agreed_rate: new.rate,
   )
 
-  // The line doesn't change, since its pieces are in repair whether they're waiting or out.
-  (_, batch) = faults.change(edit tx, id, fault => fault.send(new.pieces, rate))
+  batch = faults.send(edit tx, id, new.pieces, rate)
   slip = issue(edit tx, Unnumbered {
     line_id: found.line_id,
     artisan_id: new.artisan_id,
