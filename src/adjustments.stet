@@ -50,66 +50,82 @@ data Adjustment is Json, Row {
 
 data Receipt is Json { recorded: Adjustment, line: Totals }
 
-data Spoilage is Json { after_stage: Craft, pieces: Pieces, note: Note = "" }
+data Unrecorded {
+  kind: Kind,
+  after_stage: Craft? = none,
+  fault_id: Int? = none,
+  pieces: Int,
+  note: Text,
+}
 
-fn spoil(_: Owner, edit tx: Tx, id: Int, new: Spoilage) -> Created<Receipt> {
-  totals = lines.change(edit tx, id, line => {
-    line.spoil(new.after_stage, new.pieces)
+// Calls `move` on a line, and records that as `new`.
+fn adjust(
+  edit tx: Tx,
+  line_id: Int,
+  new: Unrecorded,
+  move: pure fn(edit Line) fails error.Error,
+) -> Created<Receipt> {
+  totals = lines.change(edit tx, line_id, line => {
+    move(edit line)
     line.totals
   })
 
-  Created(Receipt {
-    recorded: record(edit tx, id, :spoilage, new.after_stage, new.pieces, new.note),
-    line: totals,
-  })
+  record(edit tx, line_id, new, totals)
+}
+
+fn record(edit tx: Tx, line_id: Int, new: Unrecorded, totals: Totals) -> Created<Receipt> {
+  recorded = row.required(tx.execute_one<Adjustment>("""
+    insert into {Adjustments.rows()} (line_id, kind, after_stage, fault_id, pieces, note)
+    values ({line_id}, {new.kind}, {new.after_stage}, {new.fault_id}, {new.pieces}, {new.note})
+    returning *
+    """))
+
+  Created(Receipt { recorded, line: totals })
+}
+
+// ## Routes
+
+data Spoilage is Json { after_stage: Craft, pieces: Pieces, note: Note = "" }
+
+fn spoil(_: Owner, edit tx: Tx, id: Int, new: Spoilage) -> Created<Receipt> {
+  Spoilage { after_stage, pieces, note } = new
+  adjustment = Unrecorded { kind: :spoilage, after_stage, pieces, note }
+  adjust(edit tx, id, adjustment, line => line.spoil(after_stage, pieces))
 }
 
 fn correct_spoilage(_: Owner, edit tx: Tx, id: Int, new: Spoilage) -> Created<Receipt> {
   claim if succeeds {
     Line.correct_spoilage(after_stage: new.after_stage, pieces: new.pieces) returned _
-      and record(
-        line_id: id,
-        kind: Kind.spoilage_correction,
-        after_stage: some(new.after_stage),
-        pieces: new.pieces,
-      ) returned _
+      and any record(_, line_id, asked, _) returned _ {
+        line_id == id
+          and asked.kind == :spoilage_correction
+          and asked.after_stage == new.after_stage
+          and asked.pieces == new.pieces
+      }
   }
 
-  totals = lines.change(edit tx, id, line => {
-    line.correct_spoilage(new.after_stage, new.pieces)
-    line.totals
-  })
-
-  Created(Receipt {
-    recorded: record(edit tx, id, :spoilage_correction, new.after_stage, new.pieces, new.note),
-    line: totals,
-  })
+  Spoilage { after_stage, pieces, note } = new
+  adjustment = Unrecorded { kind: :spoilage_correction, after_stage, pieces, note }
+  adjust(edit tx, id, adjustment, line => line.correct_spoilage(after_stage, pieces))
 }
 
 data Restart is Json { pieces: Pieces, note: Note = "" }
 
 fn restart(_: Owner, edit tx: Tx, id: Int, new: Restart) -> Created<Receipt> {
-  totals = lines.change(edit tx, id, line => {
-    line.restart(new.pieces)
-    line.totals
-  })
-
-  Created(Receipt {
-    recorded: record(edit tx, id, :restart, none, new.pieces, new.note),
-    line: totals,
-  })
+  Restart { pieces, note } = new
+  adjust(edit tx, id, Unrecorded { kind: :restart, pieces, note }, line => line.restart(pieces))
 }
 
 data Cancellation is Json { pieces: Pieces, fault_id: Int? = none, note: Note = "" }
 
 fn cancel(_: Owner, edit tx: Tx, id: Int, new: Cancellation) -> Created<Receipt> {
   claim if succeeds {
-    record(
-      line_id: id,
-      kind: Kind.cancellation,
-      pieces: new.pieces,
-      fault_id: new.fault_id,
-    ) returned _
+    any record(_, line_id, asked, _) returned _ {
+      line_id == id
+        and asked.kind == :cancellation
+        and asked.pieces == new.pieces
+        and asked.fault_id == new.fault_id
+    }
   }
 
   claim if new.fault_id is some(fault_id) {
@@ -123,27 +139,29 @@ fn cancel(_: Owner, edit tx: Tx, id: Int, new: Cancellation) -> Created<Receipt>
     Fault.cancel never called and if succeeds { Line.cancel(pieces: new.pieces) returned _ }
   }
 
-  totals = if new.fault_id is some(fault_id) {
-    cancel_faulty(edit tx, id, fault_id, new.pieces)
-  } else {
-    lines.change(edit tx, id, line => {
-      line.cancel(new.pieces)
-      line.totals
-    })
+  match new.fault_id {
+    none => cancel_sound(edit tx, id, new.pieces, new.note)
+    some(fault_id) => cancel_faulty(edit tx, id, fault_id, new.pieces, new.note)
   }
-
-  Created(Receipt {
-    recorded: record(edit tx, id, :cancellation, none, new.pieces, new.note, new.fault_id),
-    line: totals,
-  })
 }
 
-fn cancel_faulty(edit tx: Tx, line_id: Int, fault_id: Int, pieces: Pieces) -> Totals {
+fn cancel_sound(edit tx: Tx, line_id: Int, pieces: Pieces, note: Str) -> Created<Receipt> {
+  adjustment = Unrecorded { kind: :cancellation, pieces, note }
+  adjust(edit tx, line_id, adjustment, line => line.cancel(pieces))
+}
+
+fn cancel_faulty(
+  edit tx: Tx,
+  line_id: Int,
+  fault_id: Int,
+  pieces: Pieces,
+  note: Str,
+) -> Created<Receipt> {
   if faults.find(edit tx, fault_id).line_id != line_id {
     fail error.not_found("the line has no such fault")
   }
 
-  faults.change_with_line(
+  totals = faults.change_with_line(
     edit tx,
     fault_id,
     fault => fault.cancel(pieces),
@@ -152,22 +170,8 @@ fn cancel_faulty(edit tx: Tx, line_id: Int, fault_id: Int, pieces: Pieces) -> To
       line.totals
     },
   )
-}
 
-fn record(
-  edit tx: Tx,
-  line_id: Int,
-  kind: Kind,
-  after_stage: Craft?,
-  pieces: Int,
-  note: Str,
-  fault_id: Int? = none,
-) -> Adjustment {
-  row.required(tx.execute_one<Adjustment>("""
-    insert into {Adjustments.rows()} (line_id, kind, after_stage, fault_id, pieces, note)
-    values ({line_id}, {kind}, {after_stage}, {fault_id}, {pieces}, {note})
-    returning *
-    """))
+  record(edit tx, line_id, Unrecorded { kind: :cancellation, fault_id, pieces, note }, totals)
 }
 
 fn list_adjustments(
