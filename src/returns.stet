@@ -20,7 +20,7 @@ import ./rules/amounts { Rupees }
 import ./rules/batch { Outcome }
 import ./rules/craft { Craft }
 import ./rules/matching
-import ./slips { Share, SlipView }
+import ./slips { Share, Slip, SlipView }
 
 pub fn add_routes(edit router: http.Router<Text>) {
   router.change("POST /slips/:number/returns", return_on_slip)
@@ -135,26 +135,49 @@ data Matched is Json { returns: List<Receipt> }
 fn return_without_slip(_: Owner, edit tx: Tx, id: Int, new: UnmatchedReturn) -> Created<Matched> {
   // Pieces are booked only if every slip that they could be from is for the work that was named.
   claim before book(_, _, _) {
-    last slips.held_by(_, id, new.line_id, new.stage, new.fault_id) returned held
-      and (new.fault_id is not none or every slip in held { slip.fault_id is none })
+    if new.fault_id is some(fault_id) {
+      last slips.held_for_fault(_, id, new.line_id, new.stage, fault_id) returned _
+    } else {
+      last slips.held_by(_, id, new.line_id, new.stage) returned held
+        and every slip in held { slip.fault_id is none }
+    }
   }
 
   check_has_pieces(new.outcome.value)
   _ = artisans.find(edit tx, id)
   lines.check_exists(edit tx, new.line_id)
-  if new.fault_id is some(fault_id) { _ = faults.find(edit tx, fault_id) }
-  held = slips.held_by(edit tx, id, new.line_id, new.stage, new.fault_id)
-  if new.fault_id is none and held.any(slip => slip.fault_id is not none) {
+  held = match new.fault_id {
+    none => ordinary_slips(edit tx, id, new)
+    some(fault_id) => repair_slips(edit tx, id, new, fault_id)
+  }
+
+  Created(Matched { returns: book(edit tx, shares_of(held, new.outcome.value), new.note) })
+}
+
+// Refuses if the artisan holds repairs too, since the pieces could then be either.
+fn ordinary_slips(edit tx: Tx, artisan_id: Int, new: UnmatchedReturn) -> List<Slip> {
+  held = slips.held_by(edit tx, artisan_id, new.line_id, new.stage)
+  if held.any(slip => slip.fault_id is not none) {
     fail error.conflict(
       "they hold repairs for that line and stage, so give the slip's number or the fault_id",
       code: "holds_repairs",
     )
   }
 
+  held
+}
+
+fn repair_slips(edit tx: Tx, artisan_id: Int, new: UnmatchedReturn, fault_id: Int) -> List<Slip> {
+  _ = faults.find(edit tx, fault_id)
+  slips.held_for_fault(edit tx, artisan_id, new.line_id, new.stage, fault_id)
+}
+
+// Splits an outcome among the slips, and leaves out those that get none of it.
+fn shares_of(held: [Slip], whole: Outcome) -> List<Share> {
   var shares = List<Share>()
-  for at, outcome in matching.share_out(held.map(slip => slip.batch), new.outcome.value) {
+  for at, outcome in matching.share_out(held.map(slip => slip.batch), whole) {
     if outcome.total() > 0 { shares.push(Share { slip: held[at], outcome }) }
   }
 
-  Created(Matched { returns: book(edit tx, shares, new.note) })
+  shares
 }

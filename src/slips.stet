@@ -56,19 +56,29 @@ pub fn find(edit tx: Tx, number: Int) -> Slip {
   tx.find<Slip>(Slips.rows(), number) else fail error.not_found("there's no such slip")
 }
 
-// The slips on which an artisan still has pieces of a line for this stage, oldest first. They're
-// the repair slips of one fault, or with no fault all of them, repairs included.
-pub fn held_by(
+// The slips on which an artisan still has pieces of a line for this stage, oldest first. They
+// include any repair slips.
+pub fn held_by(edit tx: Tx, artisan_id: Int, line_id: Int, stage: Craft) -> List<Slip> {
+  oldest_first(edit tx, held_rows(artisan_id, line_id, stage))
+}
+
+// Like `held_by`, but just one fault's repair slips.
+pub fn held_for_fault(
   edit tx: Tx,
   artisan_id: Int,
   line_id: Int,
   stage: Craft,
-  fault_id: Int?,
+  fault_id: Int,
 ) -> List<Slip> {
-  var held =
-    open_rows().where("artisan_id = {artisan_id} and line_id = {line_id} and stage = {stage}")
-  if fault_id is some(id) { held = held.where("fault_id = {id}") }
-  tx.all<Slip>("select * from {held} order by number")
+  oldest_first(edit tx, held_rows(artisan_id, line_id, stage).where("fault_id = {fault_id}"))
+}
+
+fn held_rows(artisan_id: Int, line_id: Int, stage: Craft) -> sql.Rows<Slips> {
+  open_rows().where("artisan_id = {artisan_id} and line_id = {line_id} and stage = {stage}")
+}
+
+fn oldest_first(edit tx: Tx, rows: sql.Rows<Slips>) -> List<Slip> {
+  tx.all<Slip>("select * from {rows} order by number")
 }
 
 // Whether an artisan's ordinary slips show accepted pieces for this line and stage.
