@@ -1,6 +1,6 @@
 #!/usr/bin/env python3
-"""Runs two copies of the built server on one database: an order from start to finish with many
-callers at once, and then the largest requests that the limits allow."""
+"""Runs two copies of the built server on one database: races between many callers, and then
+the largest requests that the limits allow."""
 
 import json
 import os
@@ -14,6 +14,10 @@ from decimal import Decimal
 TOKEN = "a token for this script"
 PORTS = [int(os.environ["PORT"]), int(os.environ["PORT"]) + 1]
 MAX_BODY = 65_536
+MAX_PIECES = 1_000_000
+MAX_RATE = 1_000_000
+LONGEST_NOTE = "क" * 2000
+MOST_PIECES = {"pieces": MAX_PIECES, "note": LONGEST_NOTE}
 RATES = {"carving": 150, "inlay": 80.5, "polishing": 40}
 STAGES = [{"craft": craft, "rate": rate} for craft, rate in RATES.items()]
 FINDING = {"after_stage": "inlay", "stage": "carving", "redo_from": "inlay"}
@@ -70,7 +74,29 @@ def add_order(pieces, stages):
     return order["id"], order["lines"][0]["id"]
 
 
-def busy_order():
+def send(artisan, line, stage, pieces):
+    """Returns the slip's path."""
+    slip = ok("/slips", {"line_id": line, "stage": stage, "artisan_id": artisan, "pieces": pieces})
+    return f"/slips/{slip['number']}"
+
+
+def inlaid_line(pieces):
+    """Adds a line whose pieces are all carved and inlaid. Returns its artisan, order and line."""
+    artisan = add_artisan()
+    order, line = add_order(pieces, STAGES)
+    for stage in ["carving", "inlay"]:
+        ok(f"{send(artisan, line, stage, pieces)}/returns", {"accepted": pieces})
+    return artisan, order, line
+
+
+def largest_slip(rate):
+    """Sends all of the largest line for its only stage. Returns the artisan, line and slip's path."""
+    artisan = add_artisan()
+    _, line = add_order(MAX_PIECES, [{"craft": "carving", "rate": rate}])
+    return artisan, line, send(artisan, line, "carving", MAX_PIECES)
+
+
+def race_slips_returns_payments_and_corrections():
     artisan = add_artisan()
     order, line = add_order(20, STAGES)
     ok(f"/artisans/{artisan}/advances", {"amount": 410})
@@ -93,17 +119,7 @@ def busy_order():
     assert ok(f"/orders/{order}")["finished"] == 18
 
 
-def inlaid_line(pieces):
-    """Adds a line whose pieces are all carved and inlaid. Returns its artisan, order and line."""
-    artisan = add_artisan()
-    order, line = add_order(pieces, STAGES)
-    for stage in ["carving", "inlay"]:
-        slip = ok("/slips", {"line_id": line, "stage": stage, "artisan_id": artisan, "pieces": pieces})
-        ok(f"/slips/{slip['number']}/returns", {"accepted": pieces})
-    return artisan, order, line
-
-
-def busy_repairs():
+def race_faults_releases_and_repairs():
     artisan, order, line = inlaid_line(20)
     found = {**FINDING, "pieces": 8}
     fault = race(f"/lines/{line}/faults", found, callers=12, winners=2)[0]["id"]
@@ -116,7 +132,7 @@ def busy_repairs():
     assert (shown["in_repair"], [stage["ready"] for stage in shown["stages"]]) == (8, [0, 6, 6]), shown
 
 
-def busy_cancellations():
+def race_cancellations():
     _, order, line = inlaid_line(20)
     ok(f"/lines/{line}/spoilage", {"after_stage": "inlay", "pieces": 5})
     race(f"/lines/{line}/cancellations", {"pieces": 3}, callers=16, winners=6)
@@ -125,7 +141,7 @@ def busy_cancellations():
     assert (shown["canceled"], shown["to_restart"], shown["stages"][2]["ready"]) == (18, 0, 2), shown
 
 
-def busy_second_thoughts():
+def race_spoilage_corrections_and_fault_cancellations():
     _, order, line = inlaid_line(20)
     ok(f"/lines/{line}/spoilage", {"after_stage": "inlay", "pieces": 10})
     fault = ok(f"/lines/{line}/faults", {**FINDING, "pieces": 10})["id"]
@@ -137,63 +153,58 @@ def busy_second_thoughts():
     assert counts == [1, 2, 8, 9], shown
 
 
-def largest_second_thoughts():
-    _, order, line = inlaid_line(1_000_000)
-    everything = {"pieces": 1_000_000, "note": "क" * 2000}
-    for path in ["spoilage", "spoilage-corrections"]:
-        ok(f"/lines/{line}/{path}", {"after_stage": "inlay", **everything})
-    fault = ok(f"/lines/{line}/faults", {**FINDING, **everything})["id"]
-    ok(f"/lines/{line}/cancellations", {"fault_id": fault, **everything})
-    assert ok(f"/orders/{order}")["canceled"] == ok(f"/faults/{fault}")["canceled"] == 1_000_000
-
-
-def largest_cancellation():
-    _, order, line = inlaid_line(1_000_000)
-    ok(f"/lines/{line}/spoilage", {"after_stage": "inlay", "pieces": 600_000})
-    ok(f"/lines/{line}/restarts", {"pieces": 300_000})
-    ok(f"/lines/{line}/cancellations", {"pieces": 1_000_000, "note": "क" * 2000})
-    assert ok(f"/orders/{order}")["canceled"] == 1_000_000
-    assert ok(f"/work?order_id={order}")["items"] == []
-
-
-def largest_repairs():
-    artisan, order, line = inlaid_line(1_000_000)
-    everything = {"pieces": 1_000_000}
-    found = {**FINDING, **everything, "note": "क" * 2000}
-    ok(f"/faults/{ok(f'/lines/{line}/faults', found)['id']}/releases", everything)
-
-    fault = ok(f"/lines/{line}/faults", found)["id"]
-    slip = ok(f"/faults/{fault}/slips", {"artisan_id": artisan, "rate": 1_000_000, **everything})
-    for count in ["accepted", "written_off"]:
-        ok(f"/slips/{slip['number']}/returns", {count: 1_000_000})
-        assert ok(f"/orders/{order}")["in_repair"] == 0
-        ok(f"/slips/{slip['number']}/corrections", {count: 1_000_000})
-        assert ok(f"/faults/{fault}")["still_out"] == 1_000_000
-
-
-def largest_numbers():
-    artisan = add_artisan()
-    _, line = add_order(1_000_000, [{"craft": "carving", "rate": 999_999.99}])
-    slip = ok("/slips", {"line_id": line, "stage": "carving", "artisan_id": artisan, "pieces": 1_000_000})
-    receipt = ok(f"/slips/{slip['number']}/returns", {"accepted": 1_000_000, "note": "क" * 2000})
+def largest_return_payment_spoilage_and_restart():
+    artisan, line, slip = largest_slip(MAX_RATE - 0.01)
+    receipt = ok(f"{slip}/returns", {"accepted": MAX_PIECES, "note": LONGEST_NOTE})
     assert receipt["earned"] == 999_999_990_000
     ok(f"/artisans/{artisan}/payments", {"amount": 999_999_990_000})
-    ok(f"/lines/{line}/spoilage", {"after_stage": "carving", "pieces": 1_000_000})
-    assert ok(f"/lines/{line}/restarts", {"pieces": 1_000_000})["line"]["to_restart"] == 0
+    ok(f"/lines/{line}/spoilage", {"after_stage": "carving", **MOST_PIECES})
+    assert ok(f"/lines/{line}/restarts", MOST_PIECES)["line"]["to_restart"] == 0
 
 
-def largest_corrections():
-    artisan = add_artisan()
-    _, line = add_order(1_000_000, [{"craft": "carving", "rate": 1_000_000}])
-    slip = ok("/slips", {"line_id": line, "stage": "carving", "artisan_id": artisan, "pieces": 1_000_000})
+def largest_slip_and_payment_corrections():
+    artisan, _, slip = largest_slip(MAX_RATE)
     for count in ["accepted", "written_off"]:
-        pieces = {count: 1_000_000, "note": "क" * 2000}
-        earned = ok(f"/slips/{slip['number']}/returns", pieces)["earned"]
+        pieces = {count: MAX_PIECES, "note": LONGEST_NOTE}
+        earned = ok(f"{slip}/returns", pieces)["earned"]
         if earned > 0:
             ok(f"/artisans/{artisan}/payments", {"amount": int(earned)})
             ok(f"/artisans/{artisan}/payment-corrections", {"amount": int(earned)})
-        receipt = ok(f"/slips/{slip['number']}/corrections", pieces)
-        assert (receipt["slip"]["still_out"], receipt["account"]["earned"]) == (1_000_000, 0)
+        receipt = ok(f"{slip}/corrections", pieces)
+        assert (receipt["slip"]["still_out"], receipt["account"]["earned"]) == (MAX_PIECES, 0)
+
+
+def largest_fault_release_and_repair():
+    artisan, order, line = inlaid_line(MAX_PIECES)
+    found = {**FINDING, **MOST_PIECES}
+    false_alarm = ok(f"/lines/{line}/faults", found)["id"]
+    ok(f"/faults/{false_alarm}/releases", {"pieces": MAX_PIECES})
+
+    fault = ok(f"/lines/{line}/faults", found)["id"]
+    slip = ok(f"/faults/{fault}/slips", {"artisan_id": artisan, "rate": MAX_RATE, "pieces": MAX_PIECES})
+    for count in ["accepted", "written_off"]:
+        ok(f"/slips/{slip['number']}/returns", {count: MAX_PIECES})
+        assert ok(f"/orders/{order}")["in_repair"] == 0
+        ok(f"/slips/{slip['number']}/corrections", {count: MAX_PIECES})
+        assert ok(f"/faults/{fault}")["still_out"] == MAX_PIECES
+
+
+def largest_cancellation():
+    _, order, line = inlaid_line(MAX_PIECES)
+    ok(f"/lines/{line}/spoilage", {"after_stage": "inlay", "pieces": 600_000})
+    ok(f"/lines/{line}/restarts", {"pieces": 300_000})
+    ok(f"/lines/{line}/cancellations", MOST_PIECES)
+    assert ok(f"/orders/{order}")["canceled"] == MAX_PIECES
+    assert ok(f"/work?order_id={order}")["items"] == []
+
+
+def largest_spoilage_correction_and_fault_cancellation():
+    _, order, line = inlaid_line(MAX_PIECES)
+    for path in ["spoilage", "spoilage-corrections"]:
+        ok(f"/lines/{line}/{path}", {"after_stage": "inlay", **MOST_PIECES})
+    fault = ok(f"/lines/{line}/faults", {**FINDING, **MOST_PIECES})["id"]
+    ok(f"/lines/{line}/cancellations", {"fault_id": fault, **MOST_PIECES})
+    assert ok(f"/orders/{order}")["canceled"] == ok(f"/faults/{fault}")["canceled"] == MAX_PIECES
 
 
 def largest_order(stages):
@@ -208,7 +219,7 @@ def return_across_many_slips(count):
     artisan = add_artisan()
     order, line = add_order(count * 2, STAGES)
     for _ in range(count):
-        ok("/slips", {"line_id": line, "stage": "carving", "artisan_id": artisan, "pieces": 2})
+        send(artisan, line, "carving", 2)
     assert len(ok(f"/orders/{order}")["lines"][0]["holders"][0]["slips"]) == count
 
     returned = {"line_id": line, "stage": "carving", "accepted": count, "rework": count}
@@ -243,15 +254,15 @@ try:
             servers.append(subprocess.Popen([os.environ["PROGRAM"]], env=settings, stderr=log))
         wait_until_up(port)
 
-    timed(busy_order)
-    timed(busy_repairs)
-    timed(busy_cancellations)
-    timed(busy_second_thoughts)
-    timed(largest_second_thoughts)
+    timed(race_slips_returns_payments_and_corrections)
+    timed(race_faults_releases_and_repairs)
+    timed(race_cancellations)
+    timed(race_spoilage_corrections_and_fault_cancellations)
+    timed(largest_return_payment_spoilage_and_restart)
+    timed(largest_slip_and_payment_corrections)
+    timed(largest_fault_release_and_repair)
     timed(largest_cancellation)
-    timed(largest_repairs)
-    timed(largest_numbers)
-    timed(largest_corrections)
+    timed(largest_spoilage_correction_and_fault_cancellation)
     timed(largest_order, STAGES[:1])
     timed(largest_order, STAGES)
     timed(return_across_many_slips, 1000)
