@@ -64,10 +64,13 @@ fn pages_of(path: Str, limit: Int = 100) -> List<Reply> {
   pages
 }
 
+// Calls `read_item` for each item in one of a reply's lists, with the prefix of that item's fields.
+fn each_in<T: Owned>(reply: Reply, list: Str, read_item: fn(Str) -> T) -> List<T> {
+  List.filled_by(reply.int_at("{list}.size"), at => read_item("{list}.{at}."))
+}
+
 pub fn ids_in(path: Str) -> List<Int> {
-  pages_of(path).flat_map(page => {
-    List.filled_by(page.int_at("items.size"), at => page.int_at("items.{at}.id"))
-  })
+  pages_of(path).flat_map(page => each_in(page, "items", item => page.int_at("{item}id")))
 }
 
 pub fn rupees(paise: Int) -> Text { "{paise / 100}.{(paise % 100).zero_pad(2)}" }
@@ -85,26 +88,28 @@ pub data Totals {
 // The totals of an order of one line, which has to show the same ones.
 pub fn totals_of(order_id: Int) -> Totals {
   order = owner().get("/orders/{order_id}")
-  [totals, of_line] = ["", "lines.0."].map(at => Totals {
-    ordered: order.int_at("{at}ordered"),
-    finished: order.int_at("{at}finished"),
-    in_repair: order.int_at("{at}in_repair"),
-    to_restart: order.int_at("{at}to_restart"),
-    canceled: order.int_at("{at}canceled"),
-  }) else panic("there are two")
+  expect each_in(order, "lines", line => totals_at(order, line)) == [totals_at(order, "")]
+  totals_at(order, "")
+}
 
-  expect order.int_at("lines.size") == 1 and of_line == totals
-  totals
+fn totals_at(order: Reply, prefix: Str) -> Totals {
+  Totals {
+    ordered: order.int_at("{prefix}ordered"),
+    finished: order.int_at("{prefix}finished"),
+    in_repair: order.int_at("{prefix}in_repair"),
+    to_restart: order.int_at("{prefix}to_restart"),
+    canceled: order.int_at("{prefix}canceled"),
+  }
 }
 
 // The pieces that are ready for each stage of an order's first line, as "carving: 0, inlay: 6".
 pub fn ready_on(order_id: Int) -> Text {
   order = owner().get("/orders/{order_id}")
-  List
-    .filled_by(order.int_at("lines.0.stages.size"), at => {
-      "{order.text_at("lines.0.stages.{at}.craft")}: {order.int_at("lines.0.stages.{at}.ready")}"
-    })
-    .join(", ")
+  stages = each_in(order, "lines.0.stages", stage => {
+    "{order.text_at("{stage}craft")}: {order.int_at("{stage}ready")}"
+  })
+
+  stages.join(", ")
 }
 
 pub data StageCounts { accepted: Int, written_off: Int = 0, spoiled: Int = 0 }
@@ -143,9 +148,7 @@ pub fn counts_of(fault_id: Int) -> FaultCounts {
 // Each item of the list of work, as "inlay: 6".
 pub fn work_to_send(path: Str = "/work") -> List<Text> {
   work = owner().get(path)
-  List.filled_by(work.int_at("items.size"), at => {
-    "{work.text_at("items.{at}.stage")}: {work.int_at("items.{at}.pieces")}"
-  })
+  each_in(work, "items", item => "{work.text_at("{item}stage")}: {work.int_at("{item}pieces")}")
 }
 
 pub fn open_orders() -> List<Int> { ids_in("/orders?open=true") }
@@ -159,9 +162,9 @@ pub fn earned_by(artisan_id: Int) -> Text { account_of(artisan_id).json_at("earn
 // What every artisan has earned, as "Ramesh: 1500.00, Suresh: 0.00".
 pub fn earnings() -> Text {
   listed = owner().get("/artisans")
-  List
-    .filled_by(listed.int_at("items.size"), at => {
-      "{listed.text_at("items.{at}.name")}: {listed.json_at("items.{at}.account.earned")}"
-    })
-    .join(", ")
+  artisans = each_in(listed, "items", item => {
+    "{listed.text_at("{item}name")}: {listed.json_at("{item}account.earned")}"
+  })
+
+  artisans.join(", ")
 }
