@@ -14,6 +14,7 @@ import ./access { Owner }
 import ./faults
 import ./fields { KnownNames, NoFilter, Note, Paging }
 import ./lines
+import ./losses
 import ./rules/amounts { Pieces }
 import ./rules/craft { Craft }
 import ./rules/fault { Fault }
@@ -30,16 +31,13 @@ pub fn add_routes(edit router: http.Router<Text>) {
 pub type Adjustments {}
 Adjustments is tables.Shared { name = "adjustment" }
 
-pub Adjustments is row_ids.Table {
-  Key = Int
-  fn column() -> row_ids.Column { Adjustments.whole().ids_in("id") }
-}
+pub fn id_column() -> row_ids.Column { Adjustments.whole().ids_in("id") }
 
 type Kind = spoilage | restart | cancellation | spoilage_correction
 Kind is Row
 
 data Adjustment is Json, Row {
-  id: Id<Adjustments>,
+  id: Id<losses.Adjustments>,
   kind: Kind,
   after_stage: Craft?,
   fault_id: Int?,  // Only a cancellation of a fault's pieces has one.

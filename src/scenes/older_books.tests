@@ -13,7 +13,7 @@ import ./helpers/replies {
 }
 import ./helpers/requests {
   bring_back, bring_back_unmatched, cancel, correct, correct_spoilage, edit_artisan, hand_over,
-  owner, send_for_repair, set_aside,
+  owner, post_with_key, send_for_repair, set_aside,
 }
 import ./helpers/setups { ramesh, test_keys }
 
@@ -141,5 +141,35 @@ test "older books keep their invisible names, and their spoilage and faults can 
       and bring_back_unmatched(ramesh, 1, :carving, `{"accepted":2}`).status() == 201
     expect edit_artisan(ramesh, "Ramesh", [:carving]).status() == 200
     expect_fields(account_of(ramesh), "earned: 750.00, paid: 100.00, due: 650.00")
+  })
+}
+
+// A kept reply names its rows by their types and modules, so moving one of those can lose it. This
+// one is encrypted, just as the build that had its routes in losses.stet saved it.
+test "a retry of an adjustment that an older build made gets its first reply" {
+  rows: Sql = """
+    do $$ begin
+    update order_line set to_restart = 0, canceled = 1;
+    insert into adjustment (line_id, kind, pieces, note) values (1, 'cancellation', 1, '');
+    insert into acted_once (who, key, sum, status, rank, response) values (
+      'owner',
+      chr(10) || chr(10) || '5cc9ea7d9d58c026ab3ccd865299e3dba4aebecd44a5e2844426fe9b1281464e',
+      decode('7df113f212a9893d783013a60062a4afe23cd08de59a86ab7619a02db296f038', 'hex'),
+      201,
+      1,
+      decode('
+      a2VwdDHze88Ns/9yxpv7KpjsEPJ2imZq417S4uHLkwdfMS6e8wnFkPyGYuOni0RQBoxR0p8QWFAu
+      aS0hjH06nVhz+QjZ5LhGg5OsP8pmDyv2IeFX5chjRj2FzAimtfCh01sz8tT1C93TGjDBt1Ifs/aM
+      9qgOgqAthLyNfuL8fdskbDEBg89w0amBOxdRmmDDgVIpX3GM+3r/GzBTGVXZklHHhpENNVrLExZB
+      5B9ams2kE8DG0tKzIQWqFCIdqerDLieTeTUxbucUzd4/IY6xrNhm5gQMoshN/rkPf6qp5ufb/j+N
+      JEQ9oc4R2MovajfXXhDkLL7+8y1N9ppcdSY4rG6GtXffDl97P/iFlBycweiFJoKESA5UqibXOuAt
+      CD9PQ9lM1aMvX2ILJua/cRcDZXDyGOvpoI5uzACBdA+J3we6BZi2Qev6', 'base64'));
+    end $$
+    """
+
+  with_older_books(:before_spoilage_corrections, later_rows: [rows], () => {
+    reply = post_with_key("/lines/1/cancellations", `{"pieces":1}`)
+    expect reply.status() == 201 and reply.text_at("recorded.made_at").starts_with("2027-01-09")
+    expect totals_of(1) == Totals { ordered: 10, finished: 3, canceled: 1 }
   })
 }
